@@ -1,0 +1,19 @@
+# Notes
+
+## Open questions
+
+SPEC.md is a brief, so these were decided here. An electrician should confirm them.
+
+- **Do generators in parallel have breakers of their own in the tree?** The whole fault current is taken to pass through every breaker above the fault. So the tree should start where the generators' currents have joined. A breaker that carries only a share of the fault isn't modeled.
+- **What makes a cable protected?** Its own breaker has to clear every fault before the adiabatic limit, t = (kS/I)², be rated no higher than the cable, and be sure to trip at 1.45 times the cable's rating. That follows IEC 60364-4-43. No credit is given for a breaker further up, or for current limiting.
+- **Is a position one dial, or all of them?** It's the whole breaker's setting, with one tolerance band. For a breaker with several dials, list each combination that may be used.
+- **Which comes first when a cable and a blackout pull opposite ways?** The cable. The suggestion then names the overlap that it adds.
+
+## Rules that must always hold
+
+1. A suggested setting is always one of the breaker's listed positions.
+2. A suggestion never sacrifices cable protection: any breaker that I'm told to change protects its cable afterwards, in every generator arrangement.
+3. A pair is passed only when its tolerance bands stay apart at every tested current.
+4. The tested currents include each curve's corners and both ends of each fault range, so a narrow overlap can't hide between two steps.
+5. The fast trip times match the plain version's to 1 part in 100,000, and that error never turns an overlap into a pass.
+6. A study with something missing or mistyped is refused, and never passed.
