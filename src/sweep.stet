@@ -1,0 +1,102 @@
+// The vector code that works out a curve's time at every current of an axis.
+import ./axis { Axis }
+import ./curve { Corner, Curve, Edge }
+import ./units { Microamps }
+
+// The most by which a time may differ from the exact one, as a fraction of it.
+pub const tolerance = 1e-5
+
+// A line multiplies the rounding in a current's logarithm, about 1e-14, by its slope. Up to this
+// slope that's far inside the tolerance.
+const max_vector_slope = 1e6
+
+// A straight line on log-log paper: log2(seconds) = y + slope * (log2(microamps) - x).
+data Line { x: F64, y: F64, slope: F64 }
+
+// Returns 2 to the power of y, for y from -126 to 127, in a form that can be vectorized.
+inline fn exp2(y: F32) -> F32 {
+  // A float near 1.5 * 2^23 has no fraction, so this sum rounds y to a whole number. That's left in
+  // the low bits, with the 127 that a float's exponent needs.
+  shift = F32(12_582_912.0 + 127.0)
+  shifted = y + shift
+  whole_power = F32.from_bits(shifted.bits() <<% 23)
+
+  // The Taylor series of 2^f, which is within 2e-7 for f from -0.5 to 0.5.
+  f = y - (shifted - shift)
+  series = f
+    .mul_add(1.540353e-4, 1.3333558e-3)
+    .mul_add(f, 9.618129e-3)
+    .mul_add(f, 5.550411e-2)
+    .mul_add(f, 0.2402265)
+    .mul_add(f, 0.6931472)
+    .mul_add(f, 1.0)
+  whole_power * series
+}
+
+// The subtraction needs an F64's digits. The rest runs in F32 lanes, of which twice as many fit.
+simd fn fill_line(line: Line, logs: [F64], edit times: [F32]) {
+  require logs.size == times.size
+
+  for i in 0..times.size {
+    times[i] = exp2(F32(line.slope.mul_add(logs[i] - line.x, line.y)))
+  }
+}
+
+// Returns ln(to / from), accurately even if they're nearly equal.
+fn log_ratio(from: Int, to: Int) -> F64 {
+  if to >= from {
+    (F64(to - from) / F64(from)).log1p()
+  } else {
+    -(F64(from - to) / F64(to)).log1p()
+  }
+}
+
+// Fills in times[start..end], whose currents are between these two corners.
+fn fill_segment(from: Corner, to: Corner, tested: Axis, start: Size, end: Size, edit times: [F32]) {
+  seconds = units.to_float(from.time)
+  slope = log_ratio(from.time, to.time) / log_ratio(from.current, to.current)
+  if slope == 0.0 {
+    times[start..end].fill(F32(seconds))
+  } else if slope.abs() <= max_vector_slope {
+    line = Line { x: axis.log_of(from.current), y: seconds.log2(), slope }
+    fill_line(line, tested.logs[start..end], edit times[start..end])
+  } else {
+    for i in start..end {
+      times[i] = F32(seconds * (slope * log_ratio(from.current, tested.currents[i])).exp())
+    }
+  }
+}
+
+// Returns how many tested currents come before a corner. A current that's exactly on it comes after
+// it on the earliest edge, and before it on the latest, which gives each the right end of a drop.
+fn count_before(corner: Corner, edge: Edge, tested: Axis) -> Size {
+  match edge {
+    :earliest => tested.count_below(corner.current)
+    :latest => tested.count_up_to(corner.current)
+  }
+}
+
+// Returns the trip time in seconds at each tested current, which is infinite if there's no trip.
+pub fn trip_times(shape: Curve, edge: Edge, tested: Axis) -> List<F32> {
+  claim result.size == tested.size()
+
+  var times = List.filled(tested.size(), F32.infinity())
+  var start = count_before(shape.first(), edge, tested)
+  for i in 1..shape.corners.size {
+    end = count_before(shape.corners[i], edge, tested)
+    if start < end {
+      fill_segment(shape.corners[i - 1], shape.corners[i], tested, start, end, edit times)
+    }
+
+    start = end
+  }
+
+  // The segments leave out the corner at one end.
+  left_out = if edge is :earliest { shape.last() } else { shape.first() }
+  past_left_out = tested.count_up_to(left_out.current)
+  times[tested.count_below(left_out.current)..past_left_out].fill(
+    F32(units.to_float(left_out.time))
+  )
+  if edge is :earliest { times[past_left_out..].fill(0.0) }
+  times
+}
