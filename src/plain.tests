@@ -1,5 +1,6 @@
 // The plain version: slow and obvious, one current at a time. It calls none of the code it checks.
 import ./curve { Curve, Edge }
+import ./equipment { Cable }
 
 // Returns ln(to / from), without losing the digits of two currents that are nearly equal.
 fn distance(from: Int, to: Int) -> F64 { (F64(to - from) / F64(from)).log1p() }
@@ -23,6 +24,11 @@ pub fn trip_time(shape: Curve, edge: Edge, current: Int) -> F64 {
   }
 
   if edge is :earliest { 0.0 } else { F64.infinity() }
+}
+
+// Returns the seconds for which a cable can carry a current.
+pub fn withstand_time(cable: Cable, current: Int) -> F64 {
+  (F64(cable.k) / 1e6 * F64(cable.area) / 1e6 / (F64(current) / 1e6)).powi(2)
 }
 
 // Whether a fast time is within 1 part in 100,000 of the plain one.

@@ -100,3 +100,17 @@ pub fn trip_times(shape: Curve, edge: Edge, tested: Axis) -> List<F32> {
   if edge is :earliest { times[past_left_out..].fill(0.0) }
   times
 }
+
+// Returns (one_second_amps / amps)² at each tested current.
+pub fn inverse_square_times(one_second_amps: F64, tested: Axis) -> List<F32> {
+  require 0.99e-12 <= one_second_amps <= 1.01e12  // This keeps exp2 inside its range.
+  claim result.size == tested.size()
+
+  var times = List.filled(tested.size(), F32(0.0))
+  fill_line(
+    Line { x: (one_second_amps * 1e6).log2(), y: 0.0, slope: -2.0 },
+    tested.logs,
+    edit times,
+  )
+  times
+}
