@@ -113,7 +113,7 @@ fn read_cable(line: Line) -> Cable {
 // Adds what a line declares, unless its name is taken.
 pub fn add_named<T: Owned>(edit known: Map<Text, T>, line: Line, name: Str, take item: T) {
   if known.has(name) {
-    fail line.mistake("there's already a {line.keyword.name} named {name}")
+    fail line.mistake("{line.keyword.name} {name} is given twice")
   }
 
   known[name] = item

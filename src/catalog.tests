@@ -42,7 +42,7 @@ test complaint {
   "32A", "1000kA"               => "2: at a rating of 1000000 A, a current is outside the range 0.000001A to 1000kA"
   "20ms", "2ms"                 => "6: curve C's earliest time is later than its latest at 160 A"
   "curve=C", "curve=D"          => "6: there's no curve named D"
-  "high", "low"                 => "7: there's already a position named low"
+  "high", "low"                 => "7: position low is given twice"
   "model m", "model n\nmodel m" => "5: a model needs at least one position"
   "k=115 ", ""                  => "8: cable thin needs k="
 }

@@ -35,8 +35,8 @@ pub type Problem = malformed | out_of_range | too_precise
 
 const number_chars = ascii_set("0123456789.")
 
-// Reads a number and its unit, such as "1.2kA".
-pub fn parse(word: Str, kind: Kind) -> Millionths {
+// Returns the millionths in a number and its unit, with no limit on their range.
+fn parse_unlimited(word: Str, kind: Kind) -> i128 {
   end = word.skip(0, number_chars)
   unit = Unit.all.first_where(
     each_unit => each_unit.kind == kind and each_unit.suffix == word[end..]
@@ -49,7 +49,17 @@ pub fn parse(word: Str, kind: Kind) -> Millionths {
   digits = "{whole}{fraction.pad_end(6, '0')}".parse_digits(10) else fail Problem.out_of_range
   billionths = i128(digits) * i128(unit.size)
   if billionths % 1000 != 0 { fail Problem.too_precise }
-  Millionths.of(billionths / 1000) else fail Problem.out_of_range
+  billionths / 1000
+}
+
+// Reads a number and its unit, such as "1.2kA".
+pub fn parse(word: Str, kind: Kind) -> Millionths {
+  Millionths.of(parse_unlimited(word, kind)) else fail Problem.out_of_range
+}
+
+// Whether this is a well-formed zero, such as "0ms", which has no place on a log scale.
+pub fn is_zero(word: Str, kind: Kind) -> Bool {
+  (parse_unlimited(word, kind) == 0) catch _ { false }
 }
 
 // Returns a multiple of a current, to the nearest microamp, or none if that's out of range.

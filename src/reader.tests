@@ -1,0 +1,92 @@
+import ./station { Loss }
+
+const sample = """
+  curve C
+    earliest 1.1x 1h, 10kA 5ms
+    latest 1.4x 1h, 10kA 20ms
+  model m
+    position low curve=C rating=16A
+    position high curve=C rating=32A
+  cable thin size=2.5mm2 k=115 rating=24A
+  margin 50ms
+  breaker main model=m set=high
+  breaker hut under=main model=m set=high
+  breaker stove under=hut model=m set=low load=9A cable=thin
+  breaker radio under=main model=m set=low
+  arrangement winter
+    fault main 1kA 2kA
+    fault hut 500A 2kA
+    fault stove 300A 900A
+    fault radio 200A 800A
+  arrangement storm
+    fault radio 100A 100A
+    off hut
+    fault main 150A 400A
+  """
+
+test "a study's tree and faults are read" {
+  site = read(sample)
+  expect site.margin == 50_000 and site.arrangements == ["winter", "storm"]
+  expect site.above(2) == [1, 0] and site.above(0).is_empty()
+
+  (stove, radio) = (site.breakers[2], site.breakers[3])
+  expect stove.position().name == "low" and stove.load == 9_000_000 and stove.cable?.name == "thin"
+  expect stove.faults
+    == [Fault { arrangement: 0, range: Range { low: 300_000_000, high: 900_000_000 } }]
+  expect radio.fault_range() == Range { low: 100_000_000, high: 800_000_000 }
+  expect read(sample.replace("50ms", "0ms")).margin == 0
+}
+
+test "only live circuits count toward a blackout" {
+  losses = read(sample).losses()
+  expect losses[0].map(loss => loss.dark) == [2, 1, 1, 1]
+  expect losses[0].map(loss => loss.is_blackout()) == [true, false, false, false]
+  expect losses[1][3] == Loss { dark: 1, total: 1 } and losses[1][1].dark == 0
+}
+
+// Returns the complaint about the sample once it's been changed.
+fn complaint(from: Str, to: Str) -> Text {
+  _ = read(sample.replace(from, to)) catch mistake {
+    return "{mistake.line else 0}: {mistake.message}"
+  }
+
+  "accepted"
+}
+
+test complaint {
+  "margin 50ms", "margin"                 => "8: expected one time, as in 'margin 50ms'"
+  "margin 50ms", "margin 0"               => "8: expected a time, such as 20ms, 5s, 2min or 1h, but found '0'"
+  "margin 50ms", "margin 1s\nmargin 2s"   => "9: the margin is given twice"
+  "model=m", "model=n"                    => "9: there's no model named n"
+  "set=low", "set=lo"                     => "11: model m has no position named lo"
+  "under=hut", "under=stove"              => "11: no earlier line has a breaker named stove"
+  "cable=thin", "cable=thick"             => "11: there's no cable named thick"
+  "breaker radio", "breaker hut"          => "12: breaker hut is given twice"
+  "fault stove 300A 900A", ""             => "13: this needs a fault or off line for stove"
+  "300A 900A", "900A 300A"                => "16: the lower current has to come first"
+  "300A 900A", "300A"                     => "16: expected a breaker and two currents, as in 'fault heater 300A 900A'"
+  "storm", "winter"                       => "18: arrangement winter is given twice"
+  "off hut", "off shed"                   => "20: there's no breaker named shed"
+  "off hut", "off radio"                  => "20: this arrangement already has a line for radio"
+  "off hut", "off hut\nfault stove 1A 2A" => "21: stove is under a breaker that's off"
+  "off hut", "off hut\noff stove"         => "accepted"
+  "fault stove 300A 900A", "off stove"    => "11: stove is off in every arrangement"
+  "900A", "10kA"                          => "accepted"
+  "900A", "11kA"                          => "11: stove carries faults of 11000 A, but position low's curve ends at 10000 A"
+}
+
+test "a curve has to reach the faults further down the tree too" {
+  short = "curve S\nearliest 1x 1h, 2kA 5ms\nlatest 2x 1h, 2kA 9ms\nmodel s\nposition high curve=S rating=9A"
+  study = sample.replace("breaker main model=m", "breaker main model=s").replace("900A", "3kA")
+  expect read("{study}\n{short}") fails Mistake {
+    line: 9,
+    message: "main carries faults of 3000 A, but position high's curve ends at 2000 A",
+  }
+}
+
+expect read("") fails Mistake { line: none, message: "there are no breakers" }
+
+expect read(sample.cut_text("arrangement").0) fails Mistake {
+  line: none,
+  message: "there are no arrangements",
+}
