@@ -59,6 +59,11 @@ pub fn Axis.count_up_to(self, current: Microamps) -> Size {
   @currents.partition_point(other => other <= current)
 }
 
+// Returns the indexes start..end of the currents in a range.
+pub fn Axis.window(self, range: Range) -> (Size, Size) {
+  (@count_below(range.low), @count_up_to(range.high))
+}
+
 // Returns this axis's currents in a range, along with the range's ends and the corners inside it.
 pub fn Axis.with_corners(self, range: Range, corners: [Microamps]) -> Axis {
   claim result.currents.has(range.low) and result.currents.has(range.high)

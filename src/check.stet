@@ -1,0 +1,60 @@
+// Judges each breaker's zone at the present settings.
+import parallel
+import ./axis { Axis }
+import ./equipment { Cable, Overload, Position }
+import ./station { Station }
+import ./zone { Clash, Zone }
+
+// How a breaker's band lies against that of one above it.
+pub data Pair { upstream: Size, overlaps: List<Clash> }
+
+pub fn Pair.is_passed(self) -> Bool { @overlaps.is_empty() }
+
+// `exposures` are the faults that may outlast the cable, or never be cleared.
+pub data Protection { exposures: List<Clash>, overload: Overload? }
+
+pub fn Protection.is_complete(self) -> Bool { @exposures.is_empty() and @overload is none }
+
+pub data Verdict { pairs: List<Pair>, protection: Protection, currents_tested: Size }
+
+pub fn Verdict.is_clear(self) -> Bool {
+  @protection.is_complete() and @pairs.all(pair => pair.is_passed())
+}
+
+// Returns the time by which a fault has to be cleared. With no cable any will do, but not never.
+pub fn deadlines(cable: Cable?, tested: Axis) -> List<F32> {
+  match cable {
+    some(wire) => wire.withstand_times(tested)
+    none => List.filled(tested.size(), F32.max_value())
+  }
+}
+
+pub fn protection(below: Zone, cable: Cable?, position: Position) -> Protection {
+  Protection {
+    exposures: below.clashes(below.latest(position), deadlines(cable, below.tested), 0.0),
+    overload: if cable is some(wire) { wire.overload(position) } else { none },
+  }
+}
+
+// A breaker is compared with all of those above it, since passing its parent says nothing about the
+// others: the parent was compared with them at its own fault currents, and not at these.
+pub fn judge(site: Station, index: Size, grid: Axis) -> Verdict {
+  breaker = site.breakers[index]
+  below = Zone(site, index, grid)
+  latest = below.latest(breaker.position())
+  pairs = site.above(index).map(upstream => {
+    earliest = below.earliest(site.breakers[upstream].position())
+    Pair { upstream, overlaps: below.clashes(latest, earliest, site.margin_seconds()) }
+  })
+
+  Verdict {
+    pairs,
+    protection: protection(below, breaker.cable, breaker.position()),
+    currents_tested: below.tested.size(),
+  }
+}
+
+// Returns a verdict for each breaker.
+pub fn judge_all(site: Station, grid: Axis) -> List<Verdict> {
+  parallel.filled_by(site.breakers.size, index => judge(site, index, grid))
+}

@@ -1,0 +1,80 @@
+import ./axis { Range }
+import ./reader
+
+// Each curve drops from a slow time to a fast one. The small one has dropped by 100 A, and the
+// large one starts to at 500 A.
+const sample = """
+  curve step
+    earliest 1x 10s, 5x 10s, 5x 10ms, 10kA 10ms
+    latest 1.4x 20s, 10x 20s, 10x 20ms, 10kA 20ms
+  model m
+    position small curve=step rating=10A
+    position large curve=step rating=100A
+  cable wire size=2.5mm2 k=115 rating=20A
+  breaker main model=m set=large
+  breaker heater under=main model=m set=small cable=wire
+  arrangement only
+    fault main 200A 900A
+    fault heater 150A 499A
+  """
+
+// Uses the coarsest grid, so that only the corners and the ends can find anything.
+fn verdicts(study: Str) -> List<Verdict> {
+  site = reader.read(study)
+  judge_all(site, zone.grid_for(site, 1))
+}
+
+fn amps(low: Int, high: Int) -> Range { Range { low: low * 1_000_000, high: high * 1_000_000 } }
+
+fn heater_overlaps(study: Str) -> List<Range> {
+  verdicts(study)[1].pairs[0].overlaps.flat_map(clash => clash.ranges)
+}
+
+fn heater_exposures(study: Str) -> List<Range> {
+  verdicts(study)[1].protection.exposures.flat_map(clash => clash.ranges)
+}
+
+expect verdicts(sample).all(verdict => verdict.is_clear())
+
+test "an overlap starts exactly at the upstream breaker's drop" {
+  expect heater_overlaps(sample.replace("499A", "500A")) == [amps(500, 500)]
+  expect heater_overlaps(sample.replace("499A", "800A")) == [amps(500, 800)]
+}
+
+test "two corners that only touch are an overlap, between any two steps of the grid" {
+  study = sample.replace("rating=100A", "rating=101A").replace("rating=10A", "rating=10.1A")
+  expect heater_overlaps(study.replace("150A", "30A")) == [amps(101, 101)]
+  expect heater_overlaps(study.replace("150A", "30A").replace("101A", "101.000001A")).is_empty()
+}
+
+test "the margin has to fit between the bands" {
+  expect heater_overlaps("{sample}\nmargin 9.9s").is_empty()
+  expect heater_overlaps("{sample}\nmargin 9.98s") == [amps(150, 499)]
+}
+
+test "a breaker that passes its parent is still compared with the one above" {
+  study = sample
+    .replace("499A", "600A")
+    .replace(
+      "breaker heater under=main",
+      "breaker hut under=main model=n set=slow\nbreaker heater under=hut",
+    )
+  pairs =
+    verdicts("{study}\nfault hut 2kA 3kA\nmodel n\nposition slow curve=step rating=900A")[2].pairs
+  expect pairs.map(pair => (pair.upstream, pair.is_passed())) == [(1, true), (0, false)]
+}
+
+test "a cable is exposed by a weak fault that lasts, or by a strong one" {
+  // It can take 20 s of 64.3 A, and 20 ms of 2033 A.
+  expect heater_exposures(sample.replace("150A 499A", "20A 64A")).is_empty()
+  expect heater_exposures(sample.replace("150A 499A", "65A 499A")) == [amps(65, 100)]
+  expect heater_exposures(sample.replace("499A", "2032A")).is_empty()
+  expect heater_exposures(sample.replace("499A", "2034A")) == [amps(2034, 2034)]
+}
+
+test "a fault that may never trip its breaker is found, even with no cable" {
+  [clash] = verdicts(sample.replace("200A", "139A"))[0].protection.exposures else panic("one")
+  expect clash.ranges == [amps(139, 139)] and clash.worst.first == F32.infinity()
+}
+
+expect verdicts(sample.replace("rating=20A", "rating=9A"))[1].protection.overload == :rated_too_high
