@@ -1,5 +1,7 @@
 import ./axis { Range }
+import ./plain
 import ./reader
+import ./samples
 
 // Each curve drops from a slow time to a fast one. The small one has dropped by 100 A, and the
 // large one starts to at 500 A.
@@ -78,3 +80,57 @@ test "a fault that may never trip its breaker is found, even with no cable" {
 }
 
 expect verdicts(sample.replace("rating=20A", "rating=9A"))[1].protection.overload == :rated_too_high
+
+// A pass has to hold at every probe, even those that the program didn't test. A clash has to be
+// real at its worst current, and at both ends of each range, give or take the clearance.
+fn expect_fair(clashes: [Clash], fault: station.Fault, probes: [Int], share: fn([Int]) -> F64) {
+  if clashes.first_where(clash => clash.arrangement == fault.arrangement) is some(clash) {
+    expect share([clash.worst.current]) >= share(probes) * 0.9999
+    for range in clash.ranges {
+      expect fault.range.low <= range.low and range.high <= fault.range.high
+      expect share([range.low]) > 0.9998 and share([range.high]) > 0.9998
+    }
+  } else {
+    expect share(probes) < 1.0
+  }
+}
+
+fn expect_plain_verdicts(seed: Int, steps: axis.StepsPerDecade) {
+  site = reader.read(samples.study(seed))
+  losses = site.losses()
+  for index, verdict in judge_all(site, zone.grid_for(site, steps)) {
+    breaker = site.breakers[index]
+    lower = breaker.position()
+    expect verdict.pairs.map(pair => Int(pair.upstream)) == plain.path(site, index)[1..]
+    expect (verdict.protection.overload is not none) == plain.allows_overload(lower, breaker.cable)
+    for fault in breaker.faults {
+      expect losses[fault.arrangement][index].is_blackout()
+        == plain.blacks_out(site, index, fault.arrangement)
+      expect_fair(
+        verdict.protection.exposures,
+        fault,
+        plain.probes(fault.range, [lower]),
+        currents => { plain.cable_share(lower, breaker.cable, currents) },
+      )
+      for pair in verdict.pairs {
+        upper = site.breakers[pair.upstream].position()
+        expect_fair(pair.overlaps, fault, plain.probes(fault.range, [lower, upper]), currents => {
+          plain.pair_share(lower, upper, site.margin, currents)
+        })
+      }
+    }
+  }
+}
+
+test "any station's verdicts agree with the plain version" (seed: Int, is_fine: Bool) {
+  expect_plain_verdicts(seed, if is_fine { 200 } else { 1 })
+}
+
+test "the random stations have both passes and failures to find" {
+  all = List.filled_by(60, seed => verdicts(samples.study(seed))).flat_map(found => found)
+  pairs = all.flat_map(verdict => verdict.pairs)
+  passed = pairs.count(pair => pair.is_passed())
+  protected = all.count(verdict => verdict.protection.is_complete())
+  expect pairs.size / 5 < passed < pairs.size * 4 / 5
+  expect all.size / 5 < protected < all.size * 4 / 5
+}

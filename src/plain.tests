@@ -1,6 +1,8 @@
 // The plain version: slow and obvious, one current at a time. It calls none of the code it checks.
+import ./axis { Range }
 import ./curve { Curve, Edge }
-import ./equipment { Cable }
+import ./equipment { Cable, Position }
+import ./station { Station }
 
 // Returns ln(to / from), without losing the digits of two currents that are nearly equal.
 fn distance(from: Int, to: Int) -> F64 { (F64(to - from) / F64(from)).log1p() }
@@ -34,4 +36,66 @@ pub fn withstand_time(cable: Cable, current: Int) -> F64 {
 // Whether a fast time is within 1 part in 100,000 of the plain one.
 pub fn agrees(fast: F32, plain: F64) -> Bool {
   if plain.is_finite() { (F64(fast) - plain).abs() <= plain * 1e-5 } else { F64(fast) == plain }
+}
+
+// Returns the breakers that a fault below this one passes through, starting with itself.
+pub fn path(site: Station, index: Int) -> List<Int> {
+  parent = site.breakers[index].parent else return [index]
+  [index] + path(site, parent)
+}
+
+// Returns a range's ends, the positions' corners inside it with a current on either side of each,
+// and a spread of currents that aren't on the program's grid.
+pub fn probes(range: Range, positions: [Position]) -> List<Int> {
+  var currents = List.filled_by(24, i => range.low + (range.high - range.low) * i / 23)
+  for position in positions {
+    for corner in position.band.earliest.corners + position.band.latest.corners {
+      currents.extend([corner.current - 1, corner.current, corner.current + 1])
+    }
+  }
+
+  currents.filter(current => range.low <= current <= range.high)
+}
+
+// Returns the largest share of the upstream breaker's time that's used up by the other's time and
+// the margin. The bands overlap if it's 1 or more.
+pub fn pair_share(lower: Position, upper: Position, margin: Int, currents: [Int]) -> F64 {
+  var share = 0.0
+  for current in currents {
+    limit = trip_time(upper.band.earliest, :earliest, current)
+    taken = trip_time(lower.band.latest, :latest, current) + F64(margin) / 1e6
+    if limit.is_finite() { share = max(share, taken / limit) }
+  }
+
+  share
+}
+
+// The same for a cable's time. Without a cable, only a breaker that may never trip uses any.
+pub fn cable_share(position: Position, cable: Cable?, currents: [Int]) -> F64 {
+  var share = 0.0
+  for current in currents {
+    taken = trip_time(position.band.latest, :latest, current)
+    if not taken.is_finite() { return taken }
+    if cable is some(wire) { share = max(share, taken / withstand_time(wire, current)) }
+  }
+
+  share
+}
+
+pub fn allows_overload(position: Position, cable: Cable?) -> Bool {
+  wire = cable else return false
+  position.rating > wire.rating
+    or not trip_time(position.band.latest, :latest, wire.rating * 145 / 100).is_finite()
+}
+
+// Whether tripping this breaker leaves no load running.
+pub fn blacks_out(site: Station, tripped: Int, arrangement: Int) -> Bool {
+  for index, breaker in site.breakers {
+    is_live = breaker.faults.any(fault => fault.arrangement == arrangement)
+    if is_live and not path(site, index).has(tripped) and not path(site, tripped).has(index) {
+      return false
+    }
+  }
+
+  true
 }

@@ -1,0 +1,62 @@
+// Makes small random studies. Their numbers are round, so that corners often meet exactly.
+import random
+
+fn pick(edit rng: random.Rng, choices: [Int]) -> Int { choices[rng.below(choices.size)] }
+
+// A sloping thermal part and then a drop, or a steep slope, to a fixed delay.
+fn curve_text(edit rng: random.Rng, name: Int) -> Text {
+  pickup = pick(edit rng, [3, 5, 10])
+  foot = pickup + pick(edit rng, [0, 0, 1])
+  knee = pick(edit rng, [1, 2, 6])
+  delay = pick(edit rng, [5, 5, 20, 100, 300])
+  """
+    curve c{name}
+      earliest 1.1x 600s, {pickup}x {knee}s, {foot}x {delay}ms, 20kA {delay}ms
+      latest 1.45x 1h, {pickup * 2}x {knee * 2}s, {foot * 2}x {delay + 15}ms, 20kA {delay + 15}ms
+
+    """
+}
+
+pub fn study(seed: Int) -> Text {
+  var rng = random.new(seed), text = "margin {pick(edit rng, [0, 0, 50])}ms\n"
+  for name in 0..4 { text.add(curve_text(edit rng, name)) }
+
+  var parents = List<Int?>(), depths = List<Int>()
+  for index in 0..rng.between(1, 6) {
+    parent: Int? = if index == 0 or rng.chance(0.1) { none } else { rng.below(index) }
+    depth = if parent is some(above) { depths[above] + 1 } else { 0 }
+    parents.push(parent)
+    depths.push(depth)
+
+    text.add("model m{index}\n")
+    position_count = 1 + rng.below(3)
+    for position in 0..position_count {
+      rating = pick(edit rng, [40, 80, 160, 200]) / (depth + 1)
+      text.add("  position p{position} curve=c{rng.below(4)} rating={rating}A\n")
+    }
+
+    size = pick(edit rng, [2, 6, 25, 70])
+    text.add("cable w{index} size={size}mm2 k=115 rating={pick(edit rng, [40, 80, 200])}A\n")
+    text.add("breaker b{index} model=m{index} set=p{rng.below(position_count)}")
+    if parent is some(above) { text.add(" under=b{above}") }
+    if rng.chance(0.6) { text.add(" cable=w{index}") }
+    if rng.chance(0.3) { text.add(" load={pick(edit rng, [20, 40, 80])}A") }
+    text.add("\n")
+  }
+
+  for arrangement in 0..1 + rng.below(3) {
+    text.add("arrangement a{arrangement}\n")
+    var is_live = List<Bool>()
+    for index, parent in parents {
+      is_fed = if parent is some(above) { is_live[above] } else { true }
+      is_live.push(is_fed and (arrangement == 0 or rng.chance(0.8)))
+      low = pick(edit rng, [60, 200, 240, 400, 800, 1000])
+      high = low * pick(edit rng, [1, 2, 3, 8])
+      text.add(
+        if is_live[index] { "  fault b{index} {low}A {high}A\n" } else { "  off b{index}\n" }
+      )
+    }
+  }
+
+  text
+}
