@@ -1,11 +1,70 @@
+// The command line, the files and the exit codes. No other module reaches the outside world.
 import cli
+import io
+import system
+import ./axis { StepsPerDecade }
+import ./check { Verdict }
+import ./reader
+import ./report
+import ./station { Station }
+import ./zone
 
-// Finds where one fault could trip the wrong circuit breaker.
-data Options {}
+// Compares circuit breakers' trip curves across a station's fault currents. Exits with 1 if it
+// finds an overlap or an unprotected cable, and with 2 if the study can't be used.
+data Options {
+  steps: StepsPerDecade = 1000,  // test this many currents in each decade, besides the corners
+  command: Command,
+}
 
-Options is cli.Cli
+type Command =
+  | check(study: cli.File)  // report blackouts, overlaps and unprotected cables
+
+Options is cli.Cli { steps as "--steps N", command as "COMMAND" }
+
+// The ways that a run can fail. Each one holds the message for the user.
+type Failure = bad_input(Text) | write_failed(Text)
+
+fn load(study: cli.File) -> Station {
+  bytes = io.reader(study.path()).read_all() catch e { fail Failure.bad_input("{e.unquoted()}") }
+  reader.read(bytes) catch mistake {
+    place = if mistake.line is some(line) { "{study.text()}:{line}" } else { Text(study.text()) }
+    fail Failure.bad_input("{place}: {mistake.message}")
+  }
+}
+
+fn print(text: Str) {
+  io.with_stdout(add => add(text)) catch e {
+    fail Failure.write_failed("the output is incomplete: {e.text()}")
+  }
+}
+
+fn exit_code(verdicts: [Verdict]) -> u8 {
+  if verdicts.all(verdict => verdict.is_clear()) { 0 } else { 1 }
+}
+
+fn run_check(site: Station, steps: StepsPerDecade) -> u8 {
+  verdicts = check.judge_all(site, zone.grid_for(site, steps))
+  print(report.of_check(site, verdicts))
+  exit_code(verdicts)
+}
+
+fn run(options: Options) -> u8 {
+  match options.command {
+    :check(study) => run_check(load(study), options.steps)
+  }
+}
+
+// Prints the message on standard error, with any control characters escaped, and returns the code.
+fn report_error(code: u8, message: Str) -> u8 {
+  io.report(code, "breakers: {system.unquoted_line(message)}")
+}
 
 fn main() -> u8 {
-  _ = cli.read<Options>("breakers") catch e { return cli.report(e) }
-  0
+  options = cli.read<Options>("breakers") catch e { return cli.report(e) }
+  run(options) catch failure {
+    match failure {
+      :bad_input(message) => report_error(2, message)
+      :write_failed(message) => report_error(3, message)
+    }
+  }
 }

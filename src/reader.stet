@@ -70,16 +70,16 @@ fn Tree.add_faults(edit self, block: Block, arrangement: Size) {
   var is_live = List<Bool>()
   for index, edit breaker in @breakers {
     is_fed = if breaker.parent is some(parent) { is_live[parent] } else { true }
-    match supplies.get(index) {
-      some(:fault(line, range)) => {
-        if not is_fed {
-          fail line.mistake("{breaker.name} is under a breaker that's off")
-        }
+    if is_fed and not supplies.has(index) {
+      fail block.head.mistake("this needs a fault or off line for {breaker.name}")
+    }
 
-        breaker.faults.push(Fault { arrangement, range })
+    if supplies.get(index) is some(:fault(line, range)) {
+      if not is_fed {
+        fail line.mistake("{breaker.name} is under a breaker that's off")
       }
-      none if is_fed => fail block.head.mistake("this needs a fault or off line for {breaker.name}")
-      else => {}
+
+      breaker.faults.push(Fault { arrangement, range })
     }
 
     is_live.push(supplies.get(index) is some(:fault(_, _)))

@@ -18,5 +18,14 @@ expect_text() {
   grep -qF -- "$2" "$1" || { echo "expected '$2' in $1, but got: $(cat "$1")"; exit 1; }
 }
 
+here=$(dirname "$0")
+study="$here/../examples/polar-base.txt"
+
+expect_exit 1 "$PROGRAM" check "$study"
+diff "$here/expected/check.txt" out
+
+expect_exit 2 "$PROGRAM" check missing
+expect_text err 'no such file or folder'
+
 expect_exit 0 "$PROGRAM" --help
 expect_text out usage

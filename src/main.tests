@@ -1,0 +1,78 @@
+// These tests run the real main on a simulated machine.
+import server/scenarios { CommandResult, run_command, write_file }
+
+const polar_base: Str = embed "../examples/polar-base.txt"
+const polar_base_check: Str = embed "../test/expected/check.txt"
+
+const one_breaker = """
+  curve c
+    earliest 1.1x 1s, 1kA 5ms
+    latest 1.4x 2s, 1kA 20ms
+  model m
+    position p curve=c rating=10A
+  cable wire size=2.5mm2 k=115 rating=20A
+  breaker main model=m set=p cable=wire
+  arrangement only
+    fault main 100A 100A
+  """
+
+fn with_tool(scene: fn()) {
+  scenarios.run(main, autostart: false, files: [("base", polar_base), ("one", one_breaker)], scene)
+}
+
+// Runs a command on the study of one breaker, once it's been changed.
+fn run_changed(command: Str, from: Str, to: Str) -> CommandResult {
+  write_file("changed", one_breaker.replace(from, to))
+  run_command("{command} changed")
+}
+
+test "check reports the example's blackouts, overlaps and cable" with scenarios {
+  with_tool(() => {
+    expect run_command("check base") == CommandResult { exit_code: 1, stdout: polar_base_check }
+  })
+}
+
+test "a station with nothing wrong exits with 0" with scenarios {
+  with_tool(() => {
+    expect run_command("check one") == CommandResult {
+      stdout: "Pairs passed: 0 of 0, with a margin of 0 s\nCables protected: 1 of 1\nCurrents evaluated: 1\n",
+    }
+  })
+}
+
+test "overloads and faults that never trip are explained" with scenarios {
+  (from, to, explanation) = each(
+    ("rating=20A", "rating=9A", "wire.\n    main is rated 10 A, which is above the cable's 9 A.\n"),
+    (
+      "1.4x",
+      "3x",
+      "main is only sure to trip at 30 A, which is over 1.45 times the cable's 20 A.\n",
+    ),
+    ("100A 100A", "13A 13A", "Worst at 13 A: main may never trip, and the cable lasts 489 s.\n"),
+    (
+      " cable=wire\narrangement only\n  fault main 100A",
+      "\narrangement only\nfault main 13A",
+      "a fault below main may not trip it.\n",
+    ),
+  )
+  with_tool(() => {
+    result = run_changed("check", from, to)
+    expect result.exit_code == 1 and result.stdout.starts_with("Unprotected: 1\n")
+    expect result.stdout.contains(explanation)
+  })
+}
+
+test "a study that can't be used exits with 2, and prints no verdict" with scenarios {
+  with_tool(() => {
+    expect run_changed("check", "set=p", "set=q") == CommandResult {
+      exit_code: 2,
+      stderr: "breakers: changed:7: model m has no position named q\n",
+    }
+
+    expect run_changed("check", one_breaker, "")
+      == CommandResult { exit_code: 2, stderr: "breakers: changed: there are no breakers\n" }
+    expect run_command("check x")
+      == CommandResult { exit_code: 2, stderr: "breakers: x: no such file or folder\n" }
+    expect run_command("check one --steps 0").exit_code == 2
+  })
+}
