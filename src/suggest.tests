@@ -1,0 +1,100 @@
+import ./plain
+import ./reader
+import ./samples
+
+const polar_base: Str = embed "../examples/polar-base.txt"
+
+fn suggested(study: Str) -> List<Text> {
+  site = reader.read(study)
+  suggest(site, zone.grid_for(site, 10)).changes.map(change => {
+    breaker = site.breakers[change.breaker]
+    "{breaker.name} {breaker.positions[change.position].name}"
+  })
+}
+
+expect suggested(polar_base) == ["main 125A/0.3s", "science 63A/0.1s", "ice-drill 5x"]
+
+test "two settings that only help together are both found" {
+  // Delaying science by itself would trade its overlaps for a blackout.
+  study = polar_base
+    .replace("set=20x", "set=5x")
+    .replace("breaker living    under=main ", "breaker living ")
+  expect suggested(study) == ["main 125A/0.3s", "science 63A/0.1s"]
+}
+
+test "a delay that would end a blackout isn't suggested if the cable can't take it" {
+  // 2.4 kA for 140 ms is within this cable's limit, but not for 320 ms.
+  study = polar_base.replace("load=110A", "cable=short") + "cable short size=8mm2 k=143 rating=160A"
+  expect not suggested(study).any(change => change.starts_with("main"))
+}
+
+test "a position that's rated below the load isn't suggested" {
+  study = polar_base.replace("rating=80A", "rating=50A")
+  expect suggested(study).has("science 50A/0.1s")
+  expect not suggested(study).any(change => change.starts_with("living"))
+}
+
+test "a changed breaker protects its cable and carries its load, by the plain version" (seed: Int) {
+  site = reader.read(samples.study(seed))
+  changes = suggest(site, zone.grid_for(site, 1)).changes
+  for index, breaker in apply(site, changes).breakers {
+    is_changed = breaker.setting != site.breakers[index].setting
+    expect is_changed == changes.any(change => change.breaker == index)
+    if not is_changed { continue }
+
+    position = breaker.position()
+    expect position.rating >= (breaker.load else 0)
+    expect not plain.allows_overload(position, breaker.cable)
+    for fault in breaker.faults {
+      expect plain.cable_share(position, breaker.cable, plain.probes(fault.range, [position])) < 1.0
+    }
+  }
+}
+
+// Counts what a check finds once the changes are made, or returns none if one of them is unsafe.
+fn score(site: Station, changes: [Change], grid: Axis) -> Cost? {
+  changed = apply(site, changes)
+  verdicts = check.judge_all(changed, grid)
+  var cost = Cost { changes: u32(changes.size) }
+  for change in changes {
+    breaker = changed.breakers[change.breaker]
+    rating = breaker.position().rating
+    if rating < (breaker.load else 0) { return none }
+    if not verdicts[change.breaker].protection.is_complete() { return none }
+    if rating != site.breakers[change.breaker].position().rating { cost.changed_ratings += 1 }
+  }
+
+  for verdict in verdicts {
+    if not verdict.protection.is_complete() { cost.unprotected += 1 }
+    for pair in verdict.pairs {
+      for clash in pair.overlaps {
+        is_blackout = plain.blacks_out(site, pair.upstream, clash.arrangement)
+        if is_blackout { cost.blackouts += 1 } else { cost.overlaps += 1 }
+      }
+    }
+  }
+
+  cost
+}
+
+fn every_set_of_changes(site: Station) -> List<List<Change>> {
+  var sets: List<List<Change>> = [[]]
+  for index, breaker in site.breakers {
+    for earlier in copy sets {
+      for position in 0..breaker.positions.size {
+        if position != breaker.setting {
+          sets.push(earlier + [Change { breaker: index, position }])
+        }
+      }
+    }
+  }
+
+  sets
+}
+
+test "no other safe settings would give a better check" (seed: Int) {
+  site = reader.read(samples.study(seed))
+  grid = zone.grid_for(site, 1)
+  best = every_set_of_changes(site).filter_map(changes => score(site, changes, grid)).min()
+  expect score(site, suggest(site, grid).changes, grid) == best
+}
