@@ -7,6 +7,7 @@ import ./check { Verdict }
 import ./reader
 import ./report
 import ./station { Station }
+import ./suggest
 import ./zone
 
 // Compares circuit breakers' trip curves across a station's fault currents. Exits with 1 if it
@@ -17,7 +18,8 @@ data Options {
 }
 
 type Command =
-  | check(study: cli.File)  // report blackouts, overlaps and unprotected cables
+  | check(study: cli.File)    // report blackouts, overlaps and unprotected cables
+  | suggest(study: cli.File)  // suggest settings, and report what would remain with them
 
 Options is cli.Cli { steps as "--steps N", command as "COMMAND" }
 
@@ -48,9 +50,18 @@ fn run_check(site: Station, steps: StepsPerDecade) -> u8 {
   exit_code(verdicts)
 }
 
+fn run_suggest(site: Station, steps: StepsPerDecade) -> u8 {
+  grid = zone.grid_for(site, steps)
+  suggestion = suggest.suggest(site, grid)
+  after = check.judge_all(suggest.apply(site, suggestion.changes), grid)
+  print(report.of_suggestion(site, suggestion, check.judge_all(site, grid), after))
+  exit_code(after)
+}
+
 fn run(options: Options) -> u8 {
   match options.command {
     :check(study) => run_check(load(study), options.steps)
+    :suggest(study) => run_suggest(load(study), options.steps)
   }
 }
 

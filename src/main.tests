@@ -3,6 +3,7 @@ import server/scenarios { CommandResult, run_command, write_file }
 
 const polar_base: Str = embed "../examples/polar-base.txt"
 const polar_base_check: Str = embed "../test/expected/check.txt"
+const polar_base_suggest: Str = embed "../test/expected/suggest.txt"
 
 const one_breaker = """
   curve c
@@ -74,5 +75,45 @@ test "a study that can't be used exits with 2, and prints no verdict" with scena
     expect run_command("check x")
       == CommandResult { exit_code: 2, stderr: "breakers: x: no such file or folder\n" }
     expect run_command("check one --steps 0").exit_code == 2
+  })
+}
+
+test "suggest clears the example" with scenarios {
+  with_tool(() => {
+    expect run_command("suggest base") == CommandResult { stdout: polar_base_suggest }
+  })
+}
+
+test "a breaker that no position can make safe is left alone, and still reported" with scenarios {
+  with_tool(() => {
+    result = run_changed("suggest", "rating=20A", "rating=9A")
+    expect result.exit_code == 1
+    expect result.stdout.starts_with("""
+      Suggested settings, for review: 0
+
+      Findings: 1 now, and 1 with these settings, as follows.
+
+      Unprotected: 1
+      """)
+  })
+}
+
+test "a suggestion owns up to a lower rating, and to an overlap that it adds" with scenarios {
+  // The feeders have to come down to 50 A for their cables, and no such position has a delay.
+  study = polar_base
+    .replace("16mm2  k=143 rating=80A", "16mm2 k=143 rating=55A")
+    .replace("load=55A", "")
+    .replace("50A/0.1s    curve=delay-100", "50A/quick curve=instant")
+  with_tool(() => {
+    write_file("tight", study)
+    result = run_command("suggest tight")
+    expect result.exit_code == 1
+    expect result.stdout.contains("""
+      Set living to 50A/instant (now 63A/0.1s).
+          No load is given for it. Check that 50 A is enough.
+      """)
+    expect result.stdout.contains(
+      "living may trip in 10 ms.\n    The suggested settings add this one.\n"
+    )
   })
 }

@@ -3,6 +3,7 @@ import ./axis { Range }
 import ./check { Verdict }
 import ./equipment { Cable, Overload }
 import ./station { Breaker, Loss, Station }
+import ./suggest { Suggestion }
 import ./units { current_text }
 import ./zone { Clash }
 
@@ -159,4 +160,47 @@ fn totals_text(site: Station, verdicts: [Verdict]) -> Text {
 
 pub fn of_check(site: Station, verdicts: [Verdict]) -> Text {
   sections_text(findings(site, verdicts)) + totals_text(site, verdicts)
+}
+
+fn changes_text(site: Station, suggestion: Suggestion) -> Text {
+  var text = "Suggested settings, for review: {suggestion.changes.size}\n"
+  for change in suggestion.changes {
+    breaker = site.breakers[change.breaker]
+    (from, to) = (breaker.position(), breaker.positions[change.position])
+    text.add("  Set {breaker.name} to {to.name} (now {from.name}).\n")
+    if to.rating < from.rating and breaker.load is none {
+      text.add("    No load is given for it. Check that {current_text(to.rating)} is enough.\n")
+    }
+  }
+
+  if not suggestion.is_exact {
+    text.add("  There were too many combinations to try them all, so better settings may exist.\n")
+  }
+
+  text
+}
+
+// `before` has the verdicts at the present settings, and `after` those at the suggested ones.
+pub fn of_suggestion(
+  site: Station,
+  suggestion: Suggestion,
+  before: [Verdict],
+  after: [Verdict],
+) -> Text {
+  changed = suggest.apply(site, suggestion.changes)
+  known = Set.of(findings(site, before).map(finding => finding.headline))
+  var remaining = findings(changed, after)
+  for edit finding in remaining {
+    if not known.has(finding.headline) {
+      finding.details.push("The suggested settings add this one.")
+    }
+  }
+
+  outcome = if remaining.is_empty() {
+    Text("Findings: {known.size} now, and none with these settings.")
+  } else {
+    "Findings: {known.size} now, and {remaining.size} with these settings, as follows."
+  }
+
+  "{changes_text(site, suggestion)}\n{outcome}\n\n{sections_text(remaining)}{totals_text(changed, after)}"
 }

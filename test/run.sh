@@ -24,6 +24,9 @@ study="$here/../examples/polar-base.txt"
 expect_exit 1 "$PROGRAM" check "$study"
 diff "$here/expected/check.txt" out
 
+expect_exit 0 "$PROGRAM" suggest "$study"
+diff "$here/expected/suggest.txt" out
+
 expect_exit 2 "$PROGRAM" check missing
 expect_text err 'no such file or folder'
 
