@@ -4,6 +4,8 @@ import io
 import system
 import ./axis { StepsPerDecade }
 import ./check { Verdict }
+import ./figure { Figure }
+import ./plot
 import ./reader
 import ./report
 import ./station { Station }
@@ -11,17 +13,23 @@ import ./suggest
 import ./zone
 
 // Compares circuit breakers' trip curves across a station's fault currents. Exits with 1 if it
-// finds an overlap or an unprotected cable, and with 2 if the study can't be used.
+// reports an overlap or an unprotected cable, and with 2 if the study can't be used.
 data Options {
   steps: StepsPerDecade = 1000,  // test this many currents in each decade, besides the corners
   command: Command,
 }
 
 type Command =
-  | check(study: cli.File)    // report blackouts, overlaps and unprotected cables
+  | check(study: cli.File)  // report blackouts, overlaps and unprotected cables
   | suggest(study: cli.File)  // suggest settings, and report what would remain with them
+  | draw(study: cli.File, breaker: Text, Drawing)  // draw a breaker's curves and those above it
+
+data Drawing {
+  suggested: Bool,  // draw the suggested settings in place of the present ones
+}
 
 Options is cli.Cli { steps as "--steps N", command as "COMMAND" }
+Drawing is cli.Cli
 
 // The ways that a run can fail. Each one holds the message for the user.
 type Failure = bad_input(Text) | write_failed(Text)
@@ -58,10 +66,24 @@ fn run_suggest(site: Station, steps: StepsPerDecade) -> u8 {
   exit_code(after)
 }
 
+fn run_draw(take site: Station, name: Str, drawing: Drawing, steps: StepsPerDecade) -> u8 {
+  index = site.breakers.find_where(breaker => breaker.name == name)
+    else fail Failure.bad_input("there's no breaker named {name}")
+  grid = zone.grid_for(site, steps)
+  if drawing.suggested {
+    changes = suggest.suggest(site, grid).changes
+    site = suggest.apply(site, changes)
+  }
+
+  print(plot.draw(Figure(site, index, check.judge(site, index, grid))))
+  0
+}
+
 fn run(options: Options) -> u8 {
   match options.command {
     :check(study) => run_check(load(study), options.steps)
     :suggest(study) => run_suggest(load(study), options.steps)
+    :draw(study, name, drawing) => run_draw(load(study), name, drawing, options.steps)
   }
 }
 

@@ -4,6 +4,7 @@ import server/scenarios { CommandResult, run_command, write_file }
 const polar_base: Str = embed "../examples/polar-base.txt"
 const polar_base_check: Str = embed "../test/expected/check.txt"
 const polar_base_suggest: Str = embed "../test/expected/suggest.txt"
+const polar_base_draw: Str = embed "../test/expected/draw.txt"
 
 const one_breaker = """
   curve c
@@ -115,5 +116,16 @@ test "a suggestion owns up to a lower rating, and to an overlap that it adds" wi
     expect result.stdout.contains(
       "living may trip in 10 ms.\n    The suggested settings add this one.\n"
     )
+  })
+}
+
+test "draw shows a breaker at its present or its suggested setting" with scenarios {
+  with_tool(() => {
+    expect run_command("draw base ice-drill") == CommandResult { stdout: polar_base_draw }
+    mended = run_command("draw base ice-drill --suggested").stdout
+    expect mended.contains("1 ice-drill (5x)")
+      and mended.contains(" {"=".repeat(27)} two-generators")
+    expect run_command("draw base sauna")
+      == CommandResult { exit_code: 2, stderr: "breakers: there's no breaker named sauna\n" }
   })
 }
