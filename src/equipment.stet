@@ -38,11 +38,13 @@ pub data Position { name: Text, rating: Microamps, band: Band }
 // current that it can carry for ever.
 pub data Cable { name: Text, area: Millionths, k: Millionths, rating: Microamps }
 
+pub fn Cable.one_second_amps(self) -> F64 { units.to_float(@k) * units.to_float(@area) }
+
 // Returns the seconds for which the cable can carry each tested current, which is (kS/I)².
 pub fn Cable.withstand_times(self, tested: Axis) -> List<F32> {
   claim result.size == tested.size()
 
-  sweep.inverse_square_times(units.to_float(@k) * units.to_float(@area), tested)
+  sweep.inverse_square_times(@one_second_amps(), tested)
 }
 
 // The ways that a steady overload could overheat a cable without tripping its breaker.

@@ -10,6 +10,7 @@ import ./reader
 import ./report
 import ./station { Station }
 import ./suggest
+import ./svg
 import ./zone
 
 // Compares circuit breakers' trip curves across a station's fault currents. Exits with 1 if it
@@ -25,11 +26,12 @@ type Command =
   | draw(study: cli.File, breaker: Text, Drawing)  // draw a breaker's curves and those above it
 
 data Drawing {
+  svg: cli.File?,   // save a picture, in place of drawing in the terminal
   suggested: Bool,  // draw the suggested settings in place of the present ones
 }
 
 Options is cli.Cli { steps as "--steps N", command as "COMMAND" }
-Drawing is cli.Cli
+Drawing is cli.Cli { svg as "--svg FILE" }
 
 // The ways that a run can fail. Each one holds the message for the user.
 type Failure = bad_input(Text) | write_failed(Text)
@@ -66,7 +68,22 @@ fn run_suggest(site: Station, steps: StepsPerDecade) -> u8 {
   exit_code(after)
 }
 
-fn run_draw(take site: Station, name: Str, drawing: Drawing, steps: StepsPerDecade) -> u8 {
+fn save(out: cli.File, study: cli.File, picture: Str) {
+  is_study = io.is_same_file(out.path(), study.path()) catch e {
+    fail Failure.write_failed("{e.unquoted()}")
+  }
+
+  if is_study {
+    fail Failure.bad_input("the picture would overwrite the study")
+  }
+
+  io.save_or_print(out.path(), add => add(picture)) catch e {
+    fail Failure.write_failed("{e.unquoted()}")
+  }
+}
+
+fn run_draw(study: cli.File, name: Str, drawing: Drawing, steps: StepsPerDecade) -> u8 {
+  var site = load(study)
   index = site.breakers.find_where(breaker => breaker.name == name)
     else fail Failure.bad_input("there's no breaker named {name}")
   grid = zone.grid_for(site, steps)
@@ -75,7 +92,8 @@ fn run_draw(take site: Station, name: Str, drawing: Drawing, steps: StepsPerDeca
     site = suggest.apply(site, changes)
   }
 
-  print(plot.draw(Figure(site, index, check.judge(site, index, grid))))
+  shown = Figure(site, index, check.judge(site, index, grid))
+  if drawing.svg is some(out) { save(out, study, svg.draw(shown)) } else { print(plot.draw(shown)) }
   0
 }
 
@@ -83,7 +101,7 @@ fn run(options: Options) -> u8 {
   match options.command {
     :check(study) => run_check(load(study), options.steps)
     :suggest(study) => run_suggest(load(study), options.steps)
-    :draw(study, name, drawing) => run_draw(load(study), name, drawing, options.steps)
+    :draw(study, name, drawing) => run_draw(study, name, drawing, options.steps)
   }
 }
 

@@ -1,5 +1,5 @@
 // These tests run the real main on a simulated machine.
-import server/scenarios { CommandResult, run_command, write_file }
+import server/scenarios { CommandResult, read_file, run_command, write_file }
 
 const polar_base: Str = embed "../examples/polar-base.txt"
 const polar_base_check: Str = embed "../test/expected/check.txt"
@@ -127,5 +127,16 @@ test "draw shows a breaker at its present or its suggested setting" with scenari
       and mended.contains(" {"=".repeat(27)} two-generators")
     expect run_command("draw base sauna")
       == CommandResult { exit_code: 2, stderr: "breakers: there's no breaker named sauna\n" }
+  })
+}
+
+test "draw saves a picture, but never over the study" with scenarios {
+  with_tool(() => {
+    expect run_command("draw base heater --svg heater.svg") == CommandResult {}
+    expect read_file("heater.svg") is some(text) and text.contains("Faults below heater")
+    expect run_command("draw base heater --svg ./base")
+      == CommandResult { exit_code: 2, stderr: "breakers: the picture would overwrite the study\n" }
+    expect read_file("base") == polar_base
+    expect run_command("draw base heater --svg nowhere/heater.svg").exit_code == 3
   })
 }

@@ -27,6 +27,11 @@ diff "$here/expected/check.txt" out
 expect_exit 0 "$PROGRAM" suggest "$study"
 diff "$here/expected/suggest.txt" out
 
+expect_exit 0 "$PROGRAM" draw "$study" ice-drill
+diff "$here/expected/draw.txt" out
+expect_exit 0 "$PROGRAM" draw "$study" ice-drill --svg drill.svg
+expect_text drill.svg '<polygon'
+
 expect_exit 2 "$PROGRAM" check missing
 expect_text err 'no such file or folder'
 
