@@ -3,6 +3,7 @@ import parallel
 import ./axis { Axis }
 import ./equipment { Cable, Overload, Position }
 import ./station { Station }
+import ./sweep
 import ./zone { Clash, Zone }
 
 // How a breaker's band lies against that of one above it.
@@ -30,6 +31,23 @@ pub fn deadlines(cable: Cable?, tested: Axis) -> List<F32> {
 }
 
 pub fn protection(below: Zone, cable: Cable?, position: Position) -> Protection {
+  claim result.exposures.is_empty() == every fault in below.faults {
+    below.keeps_apart(
+      fault,
+      sweep.trip_times(position.band.latest, :latest, below.tested),
+      deadlines(cable, below.tested),
+      0.0,
+    )
+  }
+
+  claim (result.overload is none)
+    == if cable is some(wire) {
+      position.rating <= wire.rating
+        and position.band.latest.corners[0].current * 100 <= wire.rating * 145
+    } else {
+      true
+    }
+
   Protection {
     exposures: below.clashes(below.latest(position), deadlines(cable, below.tested), 0.0),
     overload: if cable is some(wire) { wire.overload(position) } else { none },
@@ -39,6 +57,25 @@ pub fn protection(below: Zone, cable: Cable?, position: Position) -> Protection 
 // A breaker is compared with all of those above it, since passing its parent says nothing about the
 // others: the parent was compared with them at its own fault currents, and not at these.
 pub fn judge(site: Station, index: Size, grid: Axis) -> Verdict {
+  require index < site.breakers.size
+  spec zoned = Zone(site, index, grid)
+  spec own_band = site.breakers[index].position().band
+  claim result.pairs.map(pair => pair.upstream) == site.above(index)
+  claim every pair in result.pairs {
+    pair.is_passed() == every fault in site.breakers[index].faults {
+      zoned.keeps_apart(
+        fault,
+        sweep.trip_times(own_band.latest, :latest, zoned.tested),
+        sweep.trip_times(
+          site.breakers[pair.upstream].position().band.earliest,
+          :earliest,
+          zoned.tested,
+        ),
+        site.margin_seconds(),
+      )
+    }
+  }
+
   breaker = site.breakers[index]
   below = Zone(site, index, grid)
   latest = below.latest(breaker.position())

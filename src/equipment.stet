@@ -8,6 +8,8 @@ import ./units { Microamps, Millionths }
 pub data Band { earliest: Curve, latest: Curve }
 
 pub fn Band.corner_currents(self) -> List<Microamps> {
+  claim every corner in @earliest.corners + @latest.corners { result.has(corner.current) }
+
   (@earliest.corners + @latest.corners).map(corner => corner.current)
 }
 

@@ -22,6 +22,10 @@ pub fn Breaker.position(self) -> read Position { @positions[@setting] }
 
 // Returns the range that covers its faults in every arrangement.
 pub fn Breaker.fault_range(self) -> Range {
+  claim every fault in @faults {
+    result.low <= fault.range.low and fault.range.high <= result.high
+  }
+
   first = @faults.first() else panic("the reader refuses a breaker that's never live")
   var range = first.range
   for fault in @faults { range = range.join(fault.range) }
@@ -31,13 +35,26 @@ pub fn Breaker.fault_range(self) -> Range {
 // A breaker always comes after its parent. `margin` is the least number of microseconds that has to
 // be left between two bands.
 pub data Station { margin: Size, breakers: List<Breaker>, arrangements: List<Text> }
+  where every i, breaker in breakers {
+    if breaker.parent is some(parent) { parent < i } else { true }
+  }
 
 pub fn Station.margin_seconds(self) -> F32 { F32(units.to_float(@margin)) }
 
 // Returns the breakers above this one, nearest first. Each carries its fault current too.
 pub fn Station.above(self, index: Size) -> List<Size> {
+  require index < @breakers.size
+  claim every upstream in result { upstream < @breakers.size }
+  claim result.first() == @breakers[index].parent
+  claim every i, upstream in result { result.get(i + 1) == @breakers[upstream].parent }
+
   var chain = List<Size>(), at = index
   while @breakers[at].parent is some(parent) {
+    invariant at == (chain.last() else index)
+    invariant every upstream in chain { upstream < @breakers.size }
+    invariant chain.is_empty() or chain.first() == @breakers[index].parent
+    invariant every i in 1..chain.size { @breakers[chain[i - 1]].parent == chain[i] }
+
     chain.push(parent)
     at = parent
   }

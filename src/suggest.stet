@@ -24,6 +24,12 @@ fn is_safe(below: Zone, breaker: Breaker, position: Position) -> Bool {
 
 // Returns the other positions that a breaker may be moved to.
 fn alternatives(site: Station, index: Size, grid: Axis) -> List<Size> {
+  require index < site.breakers.size
+  claim every at in result {
+    at < site.breakers[index].positions.size
+      and is_safe(Zone(site, index, grid), site.breakers[index], site.breakers[index].positions[at])
+  }
+
   breaker = site.breakers[index]
   var safe = List<Size>()
   if breaker.positions.size == 1 { return safe }
@@ -88,6 +94,20 @@ fn node(
 }
 
 pub fn suggest(site: Station, grid: Axis) -> Suggestion {
+  // A suggested setting is one of that breaker's listed positions.
+  claim every change in result.changes {
+    change.breaker < site.breakers.size
+      and change.position < site.breakers[change.breaker].positions.size
+  }
+
+  // There it protects its cable, and carries its load.
+  claim every change in result.changes {
+    breaker = site.breakers[change.breaker]
+    position = breaker.positions[change.position]
+    check.protection(Zone(site, change.breaker, grid), breaker.cable, position).is_complete()
+      and if breaker.load is some(load) { position.rating >= load } else { true }
+  }
+
   others = parallel.filled_by(site.breakers.size, index => alternatives(site, index, grid))
   losses = site.losses()
   nodes = parallel.filled_by(site.breakers.size, index => node(site, index, grid, others, losses))

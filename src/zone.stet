@@ -1,8 +1,8 @@
 // The currents that are tested for a fault just below one breaker.
 import ./axis { Axis, Range, StepsPerDecade }
-import ./equipment { Position }
+import ./equipment { Band, Position }
 import ./gap
-import ./station { Fault, Station }
+import ./station { Breaker, Fault, Station }
 import ./sweep
 import ./units { Microamps }
 
@@ -17,15 +17,61 @@ pub fn grid_for(site: Station, steps: StepsPerDecade) -> Axis {
 // One axis covers the faults of all arrangements, so that each curve is evaluated only once.
 pub data Zone { tested: Axis, faults: List<Fault> }
 
+// Whether each of a band's corners is tested, if a fault can have that current.
+spec fn Zone.tests_corners_of(self, band: Band) -> Bool {
+  every corner in band.earliest.corners + band.latest.corners {
+    if any fault in @faults { fault.range.low <= corner.current <= fault.range.high } {
+      @tested.currents.has(corner.current)
+    }
+  }
+}
+
+spec fn has_corners_of(currents: [Microamps], breaker: Breaker) -> Bool {
+  every position in breaker.positions.value {
+    every corner in position.band.earliest.corners + position.band.latest.corners {
+      currents.has(corner.current)
+    }
+  }
+}
+
+fn corners_of(breaker: Breaker) -> List<Microamps> {
+  claim has_corners_of(result, breaker)
+
+  breaker.positions.flat_map(position => position.band.corner_currents())
+}
+
 // The axis has the corners of every listed position, and not just of those in use, so that a check
 // and a search for better settings test the same currents.
 pub fn Zone.new(site: Station, index: Size, grid: Axis) -> Zone {
+  require index < site.breakers.size
+  claim result.faults == site.breakers[index].faults
+  claim every fault in result.faults {
+    result.tested.currents.has(fault.range.low) and result.tested.currents.has(fault.range.high)
+  }
+
+  claim every position in site.breakers[index].positions.value {
+    result.tests_corners_of(position.band)
+  }
+
+  claim every upstream in site.above(index) {
+    every position in site.breakers[upstream].positions.value {
+      result.tests_corners_of(position.band)
+    }
+  }
+
   breaker = site.breakers[index]
   var corners = breaker.faults.flat_map(fault => [fault.range.low, fault.range.high])
-  for carrier in [index] + site.above(index) {
-    for position in site.breakers[carrier].positions.value {
-      corners.append(position.band.corner_currents())
+  corners.append(corners_of(breaker))
+  above = site.above(index)
+  for done, upstream in above {
+    invariant every fault in breaker.faults {
+      corners.has(fault.range.low) and corners.has(fault.range.high)
     }
+
+    invariant has_corners_of(corners, breaker)
+    invariant every earlier in above[..done] { has_corners_of(corners, site.breakers[earlier]) }
+
+    corners.append(corners_of(site.breakers[upstream]))
   }
 
   Zone { tested: grid.with_corners(breaker.fault_range(), corners), faults: breaker.faults }
@@ -46,7 +92,21 @@ pub data Sample { current: Microamps, first: F32, second: F32 }
 // to another.
 pub data Clash { arrangement: Size, ranges: List<Range>, worst: Sample }
 
+// Whether two rows of times are apart at every tested current that this fault can have.
+pub spec fn Zone.keeps_apart(self, fault: Fault, first: [F32], second: [F32], margin: F32) -> Bool {
+  first.size == @tested.currents.size
+    and second.size == first.size
+    and every i, current in @tested.currents {
+      if fault.range.low <= current <= fault.range.high {
+        gap.is_apart(first[i], second[i], margin)
+      }
+    }
+}
+
 fn Zone.clash(self, fault: Fault, first: [F32], second: [F32], margin: F32) -> Clash? {
+  require first.size == @tested.size(), second.size == @tested.size()
+  claim (result is none) == @keeps_apart(fault, first, second, margin)
+
   (start, end) = @tested.window(fault.range)
   runs = gap.clashes(first[start..end], second[start..end], margin)
   var worst = start + (try runs.first()).start, worst_ratio = F32(0.0), ranges = List<Range>()
@@ -65,5 +125,8 @@ fn Zone.clash(self, fault: Fault, first: [F32], second: [F32], margin: F32) -> C
 
 // Returns a clash for each arrangement in which the two rows of times don't stay apart.
 pub fn Zone.clashes(self, first: [F32], second: [F32], margin: F32) -> List<Clash> {
+  require first.size == @tested.size(), second.size == @tested.size()
+  claim result.is_empty() == every fault in @faults { @keeps_apart(fault, first, second, margin) }
+
   @faults.filter_map(fault => @clash(fault, first, second, margin))
 }
