@@ -1,0 +1,50 @@
+#!/bin/sh
+# Runs the built program on stations far larger and deeper than a real one, and on the finest grid.
+set -eu
+
+# Prints a study of $1 breakers with $2 under each, 10 positions apiece and 4 arrangements. Every
+# breaker starts at the shortest delay, so each pair overlaps.
+study() {
+  awk -v count="$1" -v fan="$2" 'BEGIN {
+    for (p = 0; p < 10; p++) {
+      print "curve c" p
+      print "  earliest 1.05x 2h, 3x 30s, 3x " 20 + 100 * p "ms, 50kA " 10 + 100 * p "ms"
+      print "  latest 1.3x 2h, 4x 40s, 4x " 70 + 100 * p "ms, 50kA " 60 + 100 * p "ms"
+    }
+    print "model m"
+    for (p = 0; p < 10; p++) print "  position p" p " curve=c" p " rating=16A"
+    print "cable wire size=70mm2 k=143 rating=200A"
+    for (b = 0; b < count; b++) {
+      print "breaker b" b " model=m set=p0 cable=wire" (b ? " under=b" int((b - 1) / fan) : "")
+    }
+    for (a = 1; a <= 4; a++) {
+      print "arrangement a" a
+      for (b = 0; b < count; b++) print "  fault b" b " " 100 * a + b % 50 "A " 2000 * a + b % 70 "A"
+    }
+  }'
+}
+
+# Checks a command's exit code, and that it prints a line.
+expect() {
+  expected_code=$1
+  line=$2
+  shift 2
+  code=0
+  "$PROGRAM" "$@" > out || code=$?
+  if [ "$code" != "$expected_code" ] || ! grep -qF -- "$line" out; then
+    echo "$*: expected exit code $expected_code and '$line', but got $code: $(tail -n 3 out)"
+    exit 1
+  fi
+}
+
+# Four levels, which can be searched in full.
+study 10000 22 > wide
+expect 1 'Pairs passed: 0 of 29469,' check wide
+expect 0 'Pairs passed: 29469 of 29469,' suggest wide
+expect 0 'b9999 (p0)' draw wide b9999 --suggested
+
+# Too deep to search in full, and there aren't enough delays to go around.
+study 16 1 > deep
+expect 1 'better settings may exist' suggest deep
+
+expect 1 'Pairs passed: 7 of 11,' check --steps 100000 "$(dirname "$0")/../examples/polar-base.txt"
