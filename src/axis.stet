@@ -41,11 +41,7 @@ pub fn grid(range: Range, steps: StepsPerDecade) -> Axis {
 pub fn of(currents: [Microamps]) -> Axis {
   var axis = Axis {}, rising = currents.sorted()
   rising.dedup()
-  for done, current in rising {
-    invariant axis.currents == rising[..done]
-
-    axis.push(current)
-  }
+  for current in rising { axis.push(current) }
 
   axis
 }

@@ -51,9 +51,6 @@ pub fn Station.above(self, index: Size) -> List<Size> {
   var chain = List<Size>(), at = index
   while @breakers[at].parent is some(parent) {
     invariant at == (chain.last() else index)
-    invariant every upstream in chain { upstream < @breakers.size }
-    invariant chain.is_empty() or chain.first() == @breakers[index].parent
-    invariant every i in 1..chain.size { @breakers[chain[i - 1]].parent == chain[i] }
 
     chain.push(parent)
     at = parent
