@@ -61,6 +61,10 @@ pub fn judge(site: Station, index: Size, grid: Axis) -> Verdict {
   spec zoned = Zone(site, index, grid)
   spec own_band = site.breakers[index].position().band
   claim result.pairs.map(pair => pair.upstream) == site.above(index)
+  claim identical(
+    result.protection,
+    protection(zoned, site.breakers[index].cable, site.breakers[index].position()),
+  )
   claim every pair in result.pairs {
     pair.is_passed() == every fault in site.breakers[index].faults {
       zoned.keeps_apart(
