@@ -17,3 +17,19 @@ SPEC.md is a brief, so these were decided here. An electrician should confirm th
 4. The tested currents include each curve's corners and both ends of each fault range, so a narrow overlap can't hide between two steps.
 5. The fast trip times match the plain version's to 1 part in 100,000, and that error never turns an overlap into a pass.
 6. A study with something missing or mistyped is refused, and never passed.
+
+## Other rules
+
+- Times within 1 part in 10,000 of each other count as touching, so the pair or the cable fails.
+- At a current that's exactly on a vertical drop, the band covers the whole drop. Two drops that meet at one current are an overlap there.
+- A pair passes at a current that's too low to trip the upstream breaker. If it may not trip the downstream one either, that's reported as unprotected, even with no cable.
+- A circuit is a live breaker with no live breaker below it. A blackout is an overlap with a breaker that feeds every circuit of that arrangement.
+- A fault on the top breaker's own bus isn't reported as a blackout, since no setting could prevent it.
+- A pair that overlaps in two arrangements is two findings. The suggestion counts it twice too.
+- A reported range runs between failing tested currents, so the true one may be up to one step wider at each end.
+- A suggestion may add an overlap if that removes more, or worse ones. It says which it added.
+- A breaker with no safe position is left as it is, and still reported.
+- Between suggestions that are equally good, the one that changes fewer ratings wins, and then the position that's listed first.
+- A present setting that's rated below its `load` isn't a finding. The load only limits suggestions.
+- A breaker that's off in every arrangement is refused, since it would never be tested.
+- Quantities have at most six decimal places, and run from a millionth to a million amps, seconds or mm². Only the margin may be 0.
