@@ -48,3 +48,19 @@ study 16 1 > deep
 expect 1 'better settings may exist' suggest deep
 
 expect 1 'Pairs passed: 7 of 11,' check --steps 100000 "$(dirname "$0")/../examples/polar-base.txt"
+
+# Checks every byte that a command prints. The sums are of what the plain program printed, when it
+# swept every current of every pair.
+expect_sum() {
+  expected_sum=$1
+  shift
+  sum=$("$PROGRAM" "$@" | cksum)
+  if [ "$sum" != "$expected_sum" ]; then
+    echo "$*: expected the sum $expected_sum, but got $sum"
+    exit 1
+  fi
+}
+
+awk -v count=20000 -v kinds=3 -f "$(dirname "$0")/station.awk" > station
+expect_sum '531923213 52810841' check station
+expect_sum '1991744031 19591608' suggest station
