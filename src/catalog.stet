@@ -1,10 +1,10 @@
 // Reads the curves, breaker models and cables that a study lists.
 import ./curve { Corner, Curve, Edge }
-import ./equipment { Band, Cable, Position }
+import ./equipment { Band, Cable, Model, Position }
 import ./syntax { Block, Line, Mistake }
 import ./units { Microamps, Microseconds, Millionths }
 
-pub data Catalog { models: Map<Text, Frozen<List<Position>>>, cables: Map<Text, Cable> }
+pub data Catalog { models: Map<Text, Model>, cables: Map<Text, Cable> }
 
 // A curve's point as it's written, before a position gives it a rating.
 data Point { line: Size, current: PointCurrent, time: Microseconds }
@@ -130,8 +130,8 @@ pub fn read(blocks: [Block]) -> Catalog {
   for block in blocks {
     line = block.head
     if line.keyword is :model {
-      positions = Frozen.of(read_positions(block, templates))
-      add_named(edit catalog.models, line, line.only_name(), positions)
+      model = Model { positions: read_positions(block, templates) }
+      add_named(edit catalog.models, line, line.only_name(), model)
     } else if line.keyword is :cable {
       cable = read_cable(line)
       add_named(edit catalog.cables, line, cable.name, cable)

@@ -11,7 +11,7 @@ const sample = """
 
 test "multiples follow a position's rating, and amps stay as they are" {
   catalog = read(syntax.read_blocks(sample))
-  positions = catalog.models.get("m") else panic("it's in the sample")
+  positions = catalog.models.get("m")?.positions else panic("it's in the sample")
   expect positions.map(position => position.name) == ["low", "high"]
   expect positions[1].band.earliest.corners == [
     Corner { current: 35_200_000, time: 3_600_000_000 },

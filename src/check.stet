@@ -59,38 +59,30 @@ pub fn protection(below: Zone, cable: Cable?, position: Position) -> Protection 
 pub fn judge(site: Station, index: Size, grid: Axis) -> Verdict {
   require index < site.breakers.size
   spec zoned = Zone(site, index, grid)
-  spec own_band = site.breakers[index].position().band
+  spec own_band = site.position(index).band
   claim result.pairs.map(pair => pair.upstream) == site.above(index)
-  claim identical(
-    result.protection,
-    protection(zoned, site.breakers[index].cable, site.breakers[index].position()),
-  )
+  claim identical(result.protection, protection(zoned, site.cable(index), site.position(index)))
   claim every pair in result.pairs {
-    pair.is_passed() == every fault in site.breakers[index].faults {
+    pair.is_passed() == every fault in site.faults(index) {
       zoned.keeps_apart(
         fault,
         sweep.trip_times(own_band.latest, :latest, zoned.tested),
-        sweep.trip_times(
-          site.breakers[pair.upstream].position().band.earliest,
-          :earliest,
-          zoned.tested,
-        ),
+        sweep.trip_times(site.position(pair.upstream).band.earliest, :earliest, zoned.tested),
         site.margin_seconds(),
       )
     }
   }
 
-  breaker = site.breakers[index]
   below = Zone(site, index, grid)
-  latest = below.latest(breaker.position())
+  latest = below.latest(site.position(index))
   pairs = site.above(index).map(upstream => {
-    earliest = below.earliest(site.breakers[upstream].position())
+    earliest = below.earliest(site.position(upstream))
     Pair { upstream, overlaps: below.clashes(latest, earliest, site.margin_seconds()) }
   })
 
   Verdict {
     pairs,
-    protection: protection(below, breaker.cable, breaker.position()),
+    protection: protection(below, site.cable(index), site.position(index)),
     currents_tested: below.tested.size(),
   }
 }

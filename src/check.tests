@@ -99,21 +99,21 @@ fn expect_plain_verdicts(seed: Int, steps: axis.StepsPerDecade) {
   site = reader.read(samples.study(seed))
   losses = site.losses()
   for index, verdict in judge_all(site, zone.grid_for(site, steps)) {
-    breaker = site.breakers[index]
-    lower = breaker.position()
+    lower = site.position(index)
     expect verdict.pairs.map(pair => Int(pair.upstream)) == plain.path(site, index)[1..]
-    expect (verdict.protection.overload is not none) == plain.allows_overload(lower, breaker.cable)
-    for fault in breaker.faults {
+    expect (verdict.protection.overload is not none)
+      == plain.allows_overload(lower, site.cable(index))
+    for fault in site.faults(index) {
       expect losses[fault.arrangement][index].is_blackout()
         == plain.blacks_out(site, index, fault.arrangement)
       expect_fair(
         verdict.protection.exposures,
         fault,
         plain.probes(fault.range, [lower]),
-        currents => { plain.cable_share(lower, breaker.cable, currents) },
+        currents => { plain.cable_share(lower, site.cable(index), currents) },
       )
       for pair in verdict.pairs {
-        upper = site.breakers[pair.upstream].position()
+        upper = site.position(pair.upstream)
         expect_fair(pair.overlaps, fault, plain.probes(fault.range, [lower, upper]), currents => {
           plain.pair_share(lower, upper, site.margin, currents)
         })

@@ -36,6 +36,9 @@ pub fn Band.find_crossing(self) -> Microamps? {
 // One way that a breaker can be set.
 pub data Position { name: Text, rating: Microamps, band: Band }
 
+// A kind of breaker.
+pub data Model { positions: List<Position> }
+
 // `area` is in square millimeters, `k` is the material's factor in A·√s/mm², and `rating` is the
 // current that it can carry for ever.
 pub data Cable { name: Text, area: Millionths, k: Millionths, rating: Microamps }

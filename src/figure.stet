@@ -53,20 +53,21 @@ fn ranges_in(clashes: [Clash], arrangement: Size) -> List<Range> {
 pub fn Figure.new(site: Station, index: Size, verdict: Verdict) -> Figure {
   breaker = site.breakers[index]
   layers = ([index] + site.above(index)).map(at => {
-    position = site.breakers[at].position()
+    position = site.position(at)
     Layer { label: "{site.breakers[at].name} ({position.name})", band: position.band }
   })
 
   overlaps = verdict.pairs.flat_map(pair => pair.overlaps)
-  strips = breaker.faults.map(fault => Strip {
-    name: site.arrangements[fault.arrangement],
+  strips = site.faults(index).map(fault => Strip {
+    name: site.arrangements[fault.arrangement].name,
     faults: fault.range,
     overlaps: ranges_in(overlaps, fault.arrangement),
     exposures: ranges_in(verdict.protection.exposures, fault.arrangement),
   })
 
   // The currents run from where the curves begin to the highest fault.
-  var currents: List<Int> = [breaker.fault_range().low, breaker.fault_range().high]
+  range = station.joined(site.faults(index))
+  var currents: List<Int> = [range.low, range.high]
   var times = List<Int>()
   for layer in layers {
     currents.extend([layer.band.earliest.first().current, layer.band.latest.first().current])
@@ -78,7 +79,7 @@ pub fn Figure.new(site: Station, index: Size, verdict: Verdict) -> Figure {
   Figure {
     title: "Faults below {breaker.name}",
     layers,
-    cable: breaker.cable,
+    cable: site.cable(index),
     strips,
     currents: scale_around(currents),
     times: scale_around(times),

@@ -90,8 +90,8 @@ pub fn allows_overload(position: Position, cable: Cable?) -> Bool {
 
 // Whether tripping this breaker leaves no load running.
 pub fn blacks_out(site: Station, tripped: Int, arrangement: Int) -> Bool {
-  for index, breaker in site.breakers {
-    is_live = breaker.faults.any(fault => fault.arrangement == arrangement)
+  for index in 0..site.breakers.size {
+    is_live = site.faults(index).any(fault => fault.arrangement == arrangement)
     if is_live and not path(site, index).has(tripped) and not path(site, tripped).has(index) {
       return false
     }

@@ -1,7 +1,7 @@
 // Reads a whole study, and refuses one that leaves anything unknown.
 import ./axis { Range }
 import ./catalog { Catalog, add_named }
-import ./station { Breaker, Fault, Station }
+import ./station { Arrangement, Breaker, Station }
 import ./syntax { Block, Keyword, Line, Mistake }
 import ./units
 
@@ -10,20 +10,12 @@ type Tree { breakers: List<Breaker> = [], lines: List<Line> = [], by_name: Map<T
 
 fn Tree.add(edit self, line: Line, listed: Catalog) {
   fields = line.fields(["under", "model", "set", "load", "cable"])
-  (model, set) = (fields.required("model"), fields.required("set"))
-  positions = listed.models.get(model) else fail line.mistake("there's no model named {model}")
-  setting = positions.find_where(position => position.name == set)
-    else fail line.mistake("model {model} has no position named {set}")
+  (kind, set) = (fields.required("model"), fields.required("set"))
+  model = listed.models.position(kind) else fail line.mistake("there's no model named {kind}")
+  setting = listed.models.value_at(model).positions.find_where(position => position.name == set)
+    else fail line.mistake("model {kind} has no position named {set}")
 
-  var breaker = Breaker {
-    name: fields.name,
-    parent: none,
-    positions,
-    setting,
-    load: none,
-    cable: none,
-    faults: [],
-  }
+  var breaker = Breaker { name: fields.name, parent: none, model, setting, load: none, cable: none }
 
   if fields.optional("under") is some(name) {
     parent = @by_name.get(name) else fail line.mistake("no earlier line has a breaker named {name}")
@@ -31,7 +23,7 @@ fn Tree.add(edit self, line: Line, listed: Catalog) {
   }
 
   if fields.optional("cable") is some(name) {
-    cable = listed.cables.get(name) else fail line.mistake("there's no cable named {name}")
+    cable = listed.cables.position(name) else fail line.mistake("there's no cable named {name}")
     breaker.cable = cable
   }
 
@@ -55,7 +47,7 @@ fn read_supply(line: Line) -> (Text, Supply) {
 }
 
 // Every breaker has to be accounted for, so that a forgotten line can't pass for a safe circuit.
-fn Tree.add_faults(edit self, block: Block, arrangement: Size) {
+fn Tree.read_faults(self, block: Block) -> List<Range?> {
   var supplies = Map<Size, Supply>()
   for line in block.body {
     (name, supply) = read_supply(line)
@@ -67,9 +59,9 @@ fn Tree.add_faults(edit self, block: Block, arrangement: Size) {
     supplies[index] = supply
   }
 
-  var is_live = List<Bool>()
-  for index, edit breaker in @breakers {
-    is_fed = if breaker.parent is some(parent) { is_live[parent] } else { true }
+  var faults = List<Range?>()
+  for index, breaker in @breakers {
+    is_fed = if breaker.parent is some(parent) { faults[parent] is not none } else { true }
     if is_fed and not supplies.has(index) {
       fail block.head.mistake("this needs a fault or off line for {breaker.name}")
     }
@@ -79,25 +71,28 @@ fn Tree.add_faults(edit self, block: Block, arrangement: Size) {
         fail line.mistake("{breaker.name} is under a breaker that's off")
       }
 
-      breaker.faults.push(Fault { arrangement, range })
+      faults.push(range)
+    } else {
+      faults.push(none)
     }
-
-    is_live.push(supplies.get(index) is some(:fault(_, _)))
   }
+
+  faults
 }
 
 // Refuses a breaker that's never tested, or whose curves stop short of a fault that it would carry.
-fn Tree.check_coverage(self) {
-  var highest = List.filled(@breakers.size, 0)
-  for index, breaker in reverse @breakers {
-    line = @lines[index]
-    if breaker.faults.is_empty() {
+fn check_coverage(site: Station, lines: [Line]) {
+  var highest = List.filled(site.breakers.size, 0)
+  for index, breaker in reverse site.breakers {
+    (line, faults) = (lines[index], site.faults(index))
+    if faults.is_empty() {
       fail line.mistake("{breaker.name} is off in every arrangement")
     }
 
-    current = max(highest[index], breaker.fault_range().high)
+    current = max(highest[index], station.joined(faults).high)
     if breaker.parent is some(parent) { highest[parent] = max(highest[parent], current) }
-    if breaker.positions.first_where(position => position.band.reach() < current) is some(short) {
+    if site.positions(index).first_where(position => position.band.reach() < current)
+        is some(short) {
       fail line.mistake(
         "{breaker.name} carries faults of {units.current_text(current)}, but position {short.name}'s curve ends at {units.current_text(short.band.reach())}"
       )
@@ -121,21 +116,30 @@ pub fn read(file: [u8]) -> Station {
   margin = read_margin(of_kind(blocks, :margin))
   listed = catalog.read(blocks)
 
-  var tree = Tree {}, arrangements = Map<Text, Size>()
+  var tree = Tree {}, arrangements = Map<Text, Arrangement>()
   for block in of_kind(blocks, :breaker) { tree.add(block.head, listed) }
   if tree.breakers.is_empty() {
     fail Mistake { line: none, message: "there are no breakers" }
   }
 
-  for index, block in of_kind(blocks, :arrangement) {
-    add_named(edit arrangements, block.head, block.head.only_name(), index)
-    tree.add_faults(block, index)
+  for block in of_kind(blocks, :arrangement) {
+    name = block.head.only_name()
+    add_named(edit arrangements, block.head, name, Arrangement { name, faults: [] })
+    arrangements[name].faults = tree.read_faults(block)
   }
 
   if arrangements.is_empty() {
     fail Mistake { line: none, message: "there are no arrangements" }
   }
 
-  tree.check_coverage()
-  Station { margin, breakers: tree.breakers, arrangements: arrangements.keys() }
+  site = Station {
+    margin,
+    models: listed.models.values(),
+    cables: listed.cables.values(),
+    breakers: tree.breakers,
+    arrangements: arrangements.values(),
+  }
+
+  check_coverage(site, tree.lines)
+  site
 }

@@ -1,4 +1,4 @@
-import ./station { Loss }
+import ./station { Fault, Loss }
 
 const sample = """
   curve C
@@ -26,14 +26,17 @@ const sample = """
 
 test "a study's tree and faults are read" {
   site = read(sample)
-  expect site.margin == 50_000 and site.arrangements == ["winter", "storm"]
+  expect site.margin == 50_000
+    and site.arrangements.map(arrangement => arrangement.name) == ["winter", "storm"]
   expect site.above(2) == [1, 0] and site.above(0).is_empty()
 
-  (stove, radio) = (site.breakers[2], site.breakers[3])
-  expect stove.position().name == "low" and stove.load == 9_000_000 and stove.cable?.name == "thin"
-  expect stove.faults
+  (stove, radio) = (2, 3)
+  expect site.position(stove).name == "low"
+    and site.breakers[stove].load == 9_000_000
+    and site.cable(stove)?.name == "thin"
+  expect site.faults(stove)
     == [Fault { arrangement: 0, range: Range { low: 300_000_000, high: 900_000_000 } }]
-  expect radio.fault_range() == Range { low: 100_000_000, high: 800_000_000 }
+  expect station.joined(site.faults(radio)) == Range { low: 100_000_000, high: 800_000_000 }
   expect read(sample.replace("50ms", "0ms")).margin == 0
 }
 

@@ -1,7 +1,7 @@
 // Puts verdicts into words.
 import ./axis { Range }
 import ./check { Verdict }
-import ./equipment { Cable, Overload }
+import ./equipment { Cable, Overload, Position }
 import ./station { Breaker, Loss, Station }
 import ./suggest { Suggestion }
 import ./units { current_text }
@@ -52,7 +52,7 @@ fn overlap(
 
   Finding {
     section: if loss.is_blackout() { :blackouts } else { :overlaps },
-    headline: "With {site.arrangements[clash.arrangement]}, a fault below {breaker.name} may trip {upstream.name} and cut off {cut_off}.",
+    headline: "With {site.arrangements[clash.arrangement].name}, a fault below {breaker.name} may trip {upstream.name} and cut off {cut_off}.",
     details: clash_details(
       breaker,
       clash,
@@ -61,8 +61,9 @@ fn overlap(
   }
 }
 
-fn exposure(site: Station, breaker: Breaker, clash: Clash) -> Finding {
-  (harm, limit) = match breaker.cable {
+fn exposure(site: Station, index: Size, clash: Clash) -> Finding {
+  breaker = site.breakers[index]
+  (harm, limit) = match site.cable(index) {
     some(cable) => (
       "may overheat its cable, {cable.name}",
       ", and the cable lasts {time_text(clash.worst.second)}",
@@ -72,13 +73,12 @@ fn exposure(site: Station, breaker: Breaker, clash: Clash) -> Finding {
 
   Finding {
     section: :unprotected,
-    headline: "With {site.arrangements[clash.arrangement]}, a fault below {breaker.name} {harm}.",
+    headline: "With {site.arrangements[clash.arrangement].name}, a fault below {breaker.name} {harm}.",
     details: clash_details(breaker, clash, limit),
   }
 }
 
-fn overload(breaker: Breaker, cable: Cable, reason: Overload) -> Finding {
-  position = breaker.position()
+fn overload(breaker: Breaker, position: Position, cable: Cable, reason: Overload) -> Finding {
   detail = match reason {
     :rated_too_high => "{breaker.name} is rated {current_text(position.rating)}, which is above"
     :trips_too_late => {
@@ -106,9 +106,9 @@ fn findings(site: Station, verdicts: [Verdict]) -> List<Finding> {
       }
     }
 
-    for clash in verdict.protection.exposures { found.push(exposure(site, breaker, clash)) }
-    if verdict.protection.overload is some(reason) and breaker.cable is some(cable) {
-      found.push(overload(breaker, cable, reason))
+    for clash in verdict.protection.exposures { found.push(exposure(site, index, clash)) }
+    if verdict.protection.overload is some(reason) and site.cable(index) is some(cable) {
+      found.push(overload(breaker, site.position(index), cable, reason))
     }
   }
 
@@ -166,7 +166,7 @@ fn changes_text(site: Station, suggestion: Suggestion) -> Text {
   var text = "Suggested settings, for review: {suggestion.changes.size}\n"
   for change in suggestion.changes {
     breaker = site.breakers[change.breaker]
-    (from, to) = (breaker.position(), breaker.positions[change.position])
+    (from, to) = (site.position(change.breaker), site.positions(change.breaker)[change.position])
     text.add("  Set {breaker.name} to {to.name} (now {from.name}).\n")
     if to.rating < from.rating and breaker.load is none {
       text.add("    No load is given for it. Check that {current_text(to.rating)} is enough.\n")

@@ -1,43 +1,69 @@
 // The breaker tree, and the faults that each generator arrangement can deliver.
 import ./axis { Range }
-import ./equipment { Cable, Position }
+import ./equipment { Cable, Model, Position }
 import ./units { Microamps }
 
 // The currents of a fault anywhere between a breaker and the next ones down, or its load.
 pub data Fault { arrangement: Size, range: Range }
 
-// `parent` indexes the station's breakers, and `setting` this one's positions. `faults` has an
-// entry for each arrangement in which it's live, in their order.
+// `parent`, `model` and `cable` index the station's lists, and `setting` its model's positions.
 pub data Breaker {
   name: Text,
   parent: Size?,
-  positions: Frozen<List<Position>>,
+  model: Size,
   setting: Size,
   load: Microamps?,
-  cable: Cable?,
-  faults: List<Fault>,
-} where setting < positions.size
-
-pub fn Breaker.position(self) -> read Position { @positions[@setting] }
-
-// Returns the range that covers its faults in every arrangement.
-pub fn Breaker.fault_range(self) -> Range {
-  claim every fault in @faults {
-    result.low <= fault.range.low and fault.range.high <= result.high
-  }
-
-  first = @faults.first() else panic("the reader refuses a breaker that's never live")
-  var range = first.range
-  for fault in @faults { range = range.join(fault.range) }
-  range
+  cable: Size?,
 }
+
+// `faults` has an item for each breaker, which is none if that one is off.
+pub data Arrangement { name: Text, faults: List<Range?> }
 
 // A breaker always comes after its parent. `margin` is the least number of microseconds that has to
 // be left between two bands.
-pub data Station { margin: Size, breakers: List<Breaker>, arrangements: List<Text> }
+pub data Station {
+  margin: Size,
+  models: List<Model>,
+  cables: List<Cable>,
+  breakers: List<Breaker>,
+  arrangements: List<Arrangement>,
+}
   where every i, breaker in breakers {
     if breaker.parent is some(parent) { parent < i } else { true }
   }
+
+pub fn Station.positions(self, index: Size) -> [Position] {
+  @models[@breakers[index].model].positions
+}
+
+// Returns the position that a breaker is set to.
+pub fn Station.position(self, index: Size) -> read Position {
+  @positions(index)[@breakers[index].setting]
+}
+
+pub fn Station.cable(self, index: Size) -> read Cable? { @cables[try @breakers[index].cable] }
+
+// Returns a fault for each arrangement in which a breaker is live, in their order.
+pub fn Station.faults(self, index: Size) -> List<Fault> {
+  var faults = List<Fault>()
+  for at, arrangement in @arrangements {
+    if arrangement.faults[index] is some(range) { faults.push(Fault { arrangement: at, range }) }
+  }
+
+  faults
+}
+
+// Returns the range that covers all of these faults.
+pub fn joined(faults: [Fault]) -> Range {
+  claim every fault in faults {
+    result.low <= fault.range.low and fault.range.high <= result.high
+  }
+
+  first = faults.first() else panic("the reader refuses a breaker that's never live")
+  var range = first.range
+  for fault in faults { range = range.join(fault.range) }
+  range
+}
 
 pub fn Station.margin_seconds(self) -> F32 { F32(units.to_float(@margin)) }
 
@@ -70,7 +96,7 @@ pub fn Station.losses(self) -> List<List<Loss>> {
   var dark = List.filled(@arrangements.size, List.filled(@breakers.size, Size(0)))
   var totals = List.filled(@arrangements.size, Size(0))
   for index, breaker in reverse @breakers {
-    for fault in breaker.faults {
+    for fault in @faults(index) {
       edit counts = dark[fault.arrangement]
       if counts[index] == 0 {
         counts[index] = 1

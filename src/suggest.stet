@@ -5,7 +5,7 @@ import ./axis { Axis }
 import ./check
 import ./equipment { Position }
 import ./search { Cost, Link, Node }
-import ./station { Breaker, Loss, Station }
+import ./station { Loss, Station }
 import ./zone { Zone }
 import ./gap
 
@@ -17,34 +17,39 @@ pub data Change { breaker: Size, position: Size }
 // If `is_exact` is false, the tree was too deep to try every combination.
 pub data Suggestion { changes: List<Change>, is_exact: Bool }
 
-fn is_safe(below: Zone, breaker: Breaker, position: Position) -> Bool {
-  carries_load = position.rating >= (breaker.load else 0)
-  carries_load and check.protection(below, breaker.cable, position).is_complete()
+fn is_safe(below: Zone, site: Station, index: Size, position: Position) -> Bool {
+  carries_load = position.rating >= (site.breakers[index].load else 0)
+  carries_load and check.protection(below, site.cable(index), position).is_complete()
 }
 
 // Returns the other positions that a breaker may be moved to.
 fn alternatives(site: Station, index: Size, grid: Axis) -> List<Size> {
   require index < site.breakers.size
   claim every at in result {
-    at < site.breakers[index].positions.size
-      and is_safe(Zone(site, index, grid), site.breakers[index], site.breakers[index].positions[at])
+    at < site.positions(index).size
+      and is_safe(Zone(site, index, grid), site, index, site.positions(index)[at])
   }
 
   breaker = site.breakers[index]
   var safe = List<Size>()
-  if breaker.positions.size == 1 { return safe }
+  if site.positions(index).size == 1 { return safe }
 
   below = Zone(site, index, grid)
-  for at, position in breaker.positions.value {
-    if at != breaker.setting and is_safe(below, breaker, position) { safe.push(at) }
+  for at, position in site.positions(index) {
+    if at != breaker.setting and is_safe(below, site, index, position) { safe.push(at) }
   }
 
   safe
 }
 
 // Returns a row of times for each of the search's choices: the present setting, then the others.
-fn rows(breaker: Breaker, others: [Size], times: fn(Position) -> List<F32>) -> List<List<F32>> {
-  [times(breaker.position())] + others.map(at => times(breaker.positions[at]))
+fn rows(
+  site: Station,
+  index: Size,
+  others: [Size],
+  times: fn(Position) -> List<F32>,
+) -> List<List<F32>> {
+  [times(site.position(index))] + others.map(at => times(site.positions(index)[at]))
 }
 
 // Sweeps every choice of one breaker against every choice of each breaker above it.
@@ -57,22 +62,18 @@ fn node(
 ) -> Node {
   breaker = site.breakers[index]
   below = Zone(site, index, grid)
-  latest_rows = rows(breaker, others[index], position => below.latest(position))
-  windows = breaker.faults.map(fault => below.tested.window(fault.range))
+  latest_rows = rows(site, index, others[index], position => below.latest(position))
+  windows = below.faults.map(fault => below.tested.window(fault.range))
   margin = site.margin_seconds()
 
   links = site.above(index).map(upstream => {
     var costs = List<Cost>()
-    for earliest in rows(
-      site.breakers[upstream],
-      others[upstream],
-      position => below.earliest(position),
-    ) {
+    for earliest in rows(site, upstream, others[upstream], position => below.earliest(position)) {
       for latest in latest_rows {
         var cost = Cost {}
         for at, (start, end) in windows {
           if gap.all_apart(latest[start..end], earliest[start..end], margin) { continue }
-          loss = losses[breaker.faults[at].arrangement][upstream]
+          loss = losses[below.faults[at].arrangement][upstream]
           if loss.is_blackout() { cost.blackouts += 1 } else { cost.overlaps += 1 }
         }
 
@@ -83,10 +84,10 @@ fn node(
     Link { upstream, costs }
   })
 
-  is_protected = check.protection(below, breaker.cable, breaker.position()).is_complete()
+  is_protected = check.protection(below, site.cable(index), site.position(index)).is_complete()
   var costs: List<Cost> = [Cost { unprotected: if is_protected { 0 } else { 1 } }]
   for at in others[index] {
-    keeps_rating = breaker.positions[at].rating == breaker.position().rating
+    keeps_rating = site.positions(index)[at].rating == site.position(index).rating
     costs.push(Cost { changes: 1, changed_ratings: if keeps_rating { 0 } else { 1 } })
   }
 
@@ -96,15 +97,15 @@ fn node(
 pub fn suggest(site: Station, grid: Axis) -> Suggestion {
   // A suggested setting is one of that breaker's listed positions.
   claim every change in result.changes {
-    change.breaker < site.breakers.size
-      and change.position < site.breakers[change.breaker].positions.size
+    change.breaker < site.breakers.size and change.position < site.positions(change.breaker).size
   }
 
   // There it protects its cable, and carries its load.
   claim every change in result.changes {
     breaker = site.breakers[change.breaker]
-    position = breaker.positions[change.position]
-    check.protection(Zone(site, change.breaker, grid), breaker.cable, position).is_complete()
+    position = site.positions(change.breaker)[change.position]
+    check.protection(Zone(site, change.breaker, grid), site.cable(change.breaker), position)
+        .is_complete()
       and if breaker.load is some(load) { position.rating >= load } else { true }
   }
 

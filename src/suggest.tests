@@ -8,7 +8,7 @@ fn suggested(study: Str) -> List<Text> {
   site = reader.read(study)
   suggest(site, zone.grid_for(site, 10)).changes.map(change => {
     breaker = site.breakers[change.breaker]
-    "{breaker.name} {breaker.positions[change.position].name}"
+    "{breaker.name} {site.positions(change.breaker)[change.position].name}"
   })
 }
 
@@ -42,11 +42,12 @@ test "a changed breaker protects its cable and carries its load, by the plain ve
     expect is_changed == changes.any(change => change.breaker == index)
     if not is_changed { continue }
 
-    position = breaker.position()
+    position = site.positions(index)[breaker.setting]
     expect position.rating >= (breaker.load else 0)
-    expect not plain.allows_overload(position, breaker.cable)
-    for fault in breaker.faults {
-      expect plain.cable_share(position, breaker.cable, plain.probes(fault.range, [position])) < 1.0
+    expect not plain.allows_overload(position, site.cable(index))
+    for fault in site.faults(index) {
+      expect plain.cable_share(position, site.cable(index), plain.probes(fault.range, [position]))
+        < 1.0
     }
   }
 }
@@ -58,10 +59,10 @@ fn score(site: Station, changes: [Change], grid: Axis) -> Cost? {
   var cost = Cost { changes: u32(changes.size) }
   for change in changes {
     breaker = changed.breakers[change.breaker]
-    rating = breaker.position().rating
+    rating = changed.position(change.breaker).rating
     if rating < (breaker.load else 0) { return none }
     if not verdicts[change.breaker].protection.is_complete() { return none }
-    if rating != site.breakers[change.breaker].position().rating { cost.changed_ratings += 1 }
+    if rating != site.position(change.breaker).rating { cost.changed_ratings += 1 }
   }
 
   for verdict in verdicts {
@@ -81,7 +82,7 @@ fn every_set_of_changes(site: Station) -> List<List<Change>> {
   var sets: List<List<Change>> = [[]]
   for index, breaker in site.breakers {
     for earlier in copy sets {
-      for position in 0..breaker.positions.size {
+      for position in 0..site.positions(index).size {
         if position != breaker.setting {
           sets.push(earlier + [Change { breaker: index, position }])
         }

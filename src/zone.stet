@@ -2,15 +2,14 @@
 import ./axis { Axis, Range, StepsPerDecade }
 import ./equipment { Band, Position }
 import ./gap
-import ./station { Breaker, Fault, Station }
+import ./station { Fault, Station }
 import ./sweep
 import ./units { Microamps }
 
 // Returns the fine grid that all of a station's zones share.
 pub fn grid_for(site: Station, steps: StepsPerDecade) -> Axis {
-  first = site.breakers.first() else panic("the reader refuses a study with no breakers")
-  var range = first.fault_range()
-  for breaker in site.breakers { range = range.join(breaker.fault_range()) }
+  var range = station.joined(site.faults(0))
+  for index in 0..site.breakers.size { range = range.join(station.joined(site.faults(index))) }
   axis.grid(range, steps)
 }
 
@@ -26,55 +25,51 @@ spec fn Zone.tests_corners_of(self, band: Band) -> Bool {
   }
 }
 
-spec fn has_corners_of(currents: [Microamps], breaker: Breaker) -> Bool {
-  every position in breaker.positions.value {
+spec fn has_corners_of(currents: [Microamps], positions: [Position]) -> Bool {
+  every position in positions {
     every corner in position.band.earliest.corners + position.band.latest.corners {
       currents.has(corner.current)
     }
   }
 }
 
-fn corners_of(breaker: Breaker) -> List<Microamps> {
-  claim has_corners_of(result, breaker)
+fn corners_of(positions: [Position]) -> List<Microamps> {
+  claim has_corners_of(result, positions)
 
-  breaker.positions.flat_map(position => position.band.corner_currents())
+  positions.flat_map(position => position.band.corner_currents())
 }
 
 // The axis has the corners of every listed position, and not just of those in use, so that a check
 // and a search for better settings test the same currents.
 pub fn Zone.new(site: Station, index: Size, grid: Axis) -> Zone {
   require index < site.breakers.size
-  claim result.faults == site.breakers[index].faults
+  claim result.faults == site.faults(index)
   claim every fault in result.faults {
     result.tested.currents.has(fault.range.low) and result.tested.currents.has(fault.range.high)
   }
 
-  claim every position in site.breakers[index].positions.value {
-    result.tests_corners_of(position.band)
-  }
+  claim every position in site.positions(index) { result.tests_corners_of(position.band) }
 
   claim every upstream in site.above(index) {
-    every position in site.breakers[upstream].positions.value {
-      result.tests_corners_of(position.band)
-    }
+    every position in site.positions(upstream) { result.tests_corners_of(position.band) }
   }
 
-  breaker = site.breakers[index]
-  var corners = breaker.faults.flat_map(fault => [fault.range.low, fault.range.high])
-  corners.append(corners_of(breaker))
+  faults = site.faults(index)
+  var corners = faults.flat_map(fault => [fault.range.low, fault.range.high])
+  corners.append(corners_of(site.positions(index)))
   above = site.above(index)
   for done, upstream in above {
-    invariant every fault in breaker.faults {
+    invariant every fault in faults {
       corners.has(fault.range.low) and corners.has(fault.range.high)
     }
 
-    invariant has_corners_of(corners, breaker)
-    invariant every earlier in above[..done] { has_corners_of(corners, site.breakers[earlier]) }
+    invariant has_corners_of(corners, site.positions(index))
+    invariant every earlier in above[..done] { has_corners_of(corners, site.positions(earlier)) }
 
-    corners.append(corners_of(site.breakers[upstream]))
+    corners.append(corners_of(site.positions(upstream)))
   }
 
-  Zone { tested: grid.with_corners(breaker.fault_range(), corners), faults: breaker.faults }
+  Zone { tested: grid.with_corners(station.joined(faults), corners), faults }
 }
 
 pub fn Zone.earliest(self, position: Position) -> List<F32> {
