@@ -1,10 +1,19 @@
 // Reads the curves, breaker models and cables that a study lists.
+import parallel
 import ./curve { Corner, Curve, Edge }
 import ./equipment { Band, Cable, Model, Position }
-import ./syntax { Block, Line, Mistake }
+import ./syntax { Block, Blocks, Line, Mistake, Names }
 import ./units { Microamps, Microseconds, Millionths }
 
-pub data Catalog { models: Map<Text, Model>, cables: Map<Text, Cable> }
+// Models whose positions are written in just the same way are kept once. `model_of` has the index
+// in `models` for each block.
+pub data Catalog {
+  models: List<Model>,
+  model_of: List<Size>,
+  model_names: Names,
+  cables: List<Cable>,
+  cable_names: Names,
+}
 
 // A curve's point as it's written, before a position gives it a rating.
 data Point { line: Size, current: PointCurrent, time: Microseconds }
@@ -14,7 +23,7 @@ data Template { earliest: List<Point> = [], latest: List<Point> = [] }
 // Reads a line such as `earliest 1.13x 1h, 5x 2s, 10kA 10ms`.
 fn read_points(line: Line) -> List<Point> {
   var points = List<Point>()
-  for point in line.words.join(" ").trim_suffix(",").split(',') {
+  for point in line.rest.words().list().join(" ").trim_suffix(",").split(',') {
     [amount, time] = point.words().list() else fail line.mistake(
       "expected points such as '5x 2s, 10kA 10ms', but found '{point.trim()}'"
     )
@@ -32,7 +41,7 @@ fn read_points(line: Line) -> List<Point> {
 
 fn read_template(block: Block) -> Template {
   var template = Template {}
-  for line in block.body {
+  for line in block.lines() {
     edit points = if line.keyword is :earliest { template.earliest } else { template.latest }
     points.append(read_points(line))
   }
@@ -44,16 +53,18 @@ fn read_template(block: Block) -> Template {
   template
 }
 
+fn at_rating(rating: Microamps) -> Text { "at a rating of {units.current_text(rating)}" }
+
 // Points in amps may be mixed with multiples, so their order is only known once there's a rating.
 fn scale(points: [Point], rating: Microamps) -> Curve {
-  at_rating = "at a rating of {units.current_text(rating)}"
   var corners = List<Corner>()
+  corners.reserve_exact(points.size)
   for point in points {
     current = match point.current {
       :fixed(amount) => amount
       :times_rating(multiple) => units.multiply(rating, multiple) else fail Mistake {
         line: point.line,
-        message: "{at_rating}, a current is outside the range {units.Kind.current.range}",
+        message: "{at_rating(rating)}, a current is outside the range {units.Kind.current.range}",
       }
     }
 
@@ -61,7 +72,7 @@ fn scale(points: [Point], rating: Microamps) -> Curve {
     if corners.last() is some(before) and not curve.may_follow(before, corner) {
       fail Mistake {
         line: point.line,
-        message: "{at_rating}, the point at {units.current_text(current)} has less current or more time than the one before",
+        message: "{at_rating(rating)}, the point at {units.current_text(current)} has less current or more time than the one before",
       }
     }
 
@@ -86,18 +97,20 @@ fn read_position(line: Line, templates: Map<Text, Template>) -> Position {
   Position { name: fields.name, rating, band }
 }
 
-fn read_positions(block: Block, templates: Map<Text, Template>) -> List<Position> {
-  var positions = Map<Text, Position>()
-  for line in block.body {
+fn read_model(block: Block, templates: Map<Text, Template>) -> Model {
+  var positions = List<Position>(), names = Set<Text>()
+  for line in block.lines() {
     position = read_position(line, templates)
-    add_named(edit positions, line, position.name, position)
+    if names.has(position.name) { fail line.mistake("position {position.name} is given twice") }
+    names.add(position.name)
+    positions.push(position)
   }
 
   if positions.is_empty() {
     fail block.head.mistake("a model needs at least one position")
   }
 
-  positions.values()
+  Model { positions }
 }
 
 fn read_cable(line: Line) -> Cable {
@@ -110,33 +123,56 @@ fn read_cable(line: Line) -> Cable {
   }
 }
 
-// Adds what a line declares, unless its name is taken.
-pub fn add_named<T: Owned>(edit known: Map<Text, T>, line: Line, name: Str, take item: T) {
-  if known.has(name) {
-    fail line.mistake("{line.keyword.name} {name} is given twice")
-  }
-
-  known[name] = item
+fn read_templates(blocks: [Block]) -> Map<Text, Template> {
+  names = Names(blocks)
+  Map.of_pairs(parallel.filled_by(blocks.size, index => {
+    name = blocks[index].head.only_name()
+    template = read_template(blocks[index])
+    names.refuse_repeat(blocks[index].head, name, index)
+    (Text(name), template)
+  }))
 }
 
-pub fn read(blocks: [Block]) -> Catalog {
-  var templates = Map<Text, Template>(), catalog = Catalog { models: Map(), cables: Map() }
-  for block in blocks {
-    if block.head.keyword is :curve {
-      add_named(edit templates, block.head, block.head.only_name(), read_template(block))
-    }
+// Returns the different models, and which of them each block has.
+fn read_models(
+  blocks: [Block],
+  names: Names,
+  templates: Map<Text, Template>,
+) -> (List<Model>, List<Size>) {
+  var firsts = Map<[u8], Size>(), model_of = List<Size>()
+  for index, block in blocks { model_of.push(firsts.position_or_insert(block.body, index)) }
+
+  found = parallel.filled_by(blocks.size, index => {
+    block = blocks[index]
+    is_first = firsts.value_at(model_of[index]) == index
+    model: Model? = if is_first { read_model(block, templates) } else { none }
+    names.refuse_repeat(block.head, block.head.only_name(), index)
+    model
+  })
+
+  var models = List<Model>()
+  for item in take found {
+    if take item is some(model) { models.push(model) }
   }
 
-  for block in blocks {
-    line = block.head
-    if line.keyword is :model {
-      model = Model { positions: read_positions(block, templates) }
-      add_named(edit catalog.models, line, line.only_name(), model)
-    } else if line.keyword is :cable {
-      cable = read_cable(line)
-      add_named(edit catalog.cables, line, cable.name, cable)
-    }
+  (models, model_of)
+}
+
+pub fn read(blocks: Blocks) -> Catalog {
+  templates = read_templates(blocks.of(:curve))
+  (model_blocks, cable_blocks) = (blocks.of(:model), blocks.of(:cable))
+  (model_names, cable_names) = (Names(model_blocks), Names(cable_blocks))
+  cables = parallel.filled_by(cable_blocks.size, index => {
+    cable = read_cable(cable_blocks[index].head)
+    cable_names.refuse_repeat(cable_blocks[index].head, cable.name, index)
+    cable
+  }) catch mistake {
+    // A mistake in a model comes first if the model does.
+    earlier = model_blocks.partition_point(block => block.head.number < (mistake.line else 0))
+    _ = read_models(model_blocks[..earlier], model_names, templates)
+    fail mistake
   }
 
-  catalog
+  (models, model_of) = read_models(model_blocks, model_names, templates)
+  Catalog { models, model_of, model_names, cables, cable_names }
 }

@@ -10,8 +10,9 @@ const sample = """
   """
 
 test "multiples follow a position's rating, and amps stay as they are" {
-  catalog = read(syntax.read_blocks(sample))
-  positions = catalog.models.get("m")?.positions else panic("it's in the sample")
+  blocks = syntax.read_blocks(sample)
+  catalog = read(blocks)
+  positions = catalog.models[0].positions
   expect positions.map(position => position.name) == ["low", "high"]
   expect positions[1].band.earliest.corners == [
     Corner { current: 35_200_000, time: 3_600_000_000 },
@@ -19,7 +20,7 @@ test "multiples follow a position's rating, and amps stay as they are" {
     Corner { current: 160_000_000, time: 5000 },
     Corner { current: 10_000_000_000, time: 5000 },
   ]
-  expect catalog.cables.get("thin")
+  expect catalog.cables[0]
     == Cable { name: "thin", area: 2_500_000, k: 115_000_000, rating: 24_000_000 }
 }
 

@@ -1,79 +1,118 @@
 // Reads a whole study, and refuses one that leaves anything unknown.
+import parallel
 import ./axis { Range }
-import ./catalog { Catalog, add_named }
+import ./catalog { Catalog }
 import ./station { Arrangement, Breaker, Station }
-import ./syntax { Block, Keyword, Line, Mistake }
+import ./syntax { Block, Line, Mistake, Names, skip_blanks }
 import ./units
 
-// The breakers that have been declared, with the line of each and its index by name.
-type Tree { breakers: List<Breaker> = [], lines: List<Line> = [], by_name: Map<Text, Size> = Map() }
-
-fn Tree.add(edit self, line: Line, listed: Catalog) {
+fn read_breaker(line: Line, index: Size, names: Names, listed: Catalog) -> Breaker {
   fields = line.fields(["under", "model", "set", "load", "cable"])
   (kind, set) = (fields.required("model"), fields.required("set"))
-  model = listed.models.position(kind) else fail line.mistake("there's no model named {kind}")
-  setting = listed.models.value_at(model).positions.find_where(position => position.name == set)
+  block = listed.model_names.find(kind) else fail line.mistake("there's no model named {kind}")
+  model = listed.model_of[block]
+  setting = listed.models[model].positions.find_where(position => position.name == set)
     else fail line.mistake("model {kind} has no position named {set}")
 
   var breaker = Breaker { name: fields.name, parent: none, model, setting, load: none, cable: none }
-
   if fields.optional("under") is some(name) {
-    parent = @by_name.get(name) else fail line.mistake("no earlier line has a breaker named {name}")
+    parent = names.find(name) else index
+    if parent >= index {
+      fail line.mistake("no earlier line has a breaker named {name}")
+    }
+
     breaker.parent = parent
   }
 
   if fields.optional("cable") is some(name) {
-    cable = listed.cables.position(name) else fail line.mistake("there's no cable named {name}")
+    cable = listed.cable_names.find(name) else fail line.mistake("there's no cable named {name}")
     breaker.cable = cable
   }
 
   if fields.optional("load") is some(load) { breaker.load = line.quantity(load, :current) }
-  add_named(edit @by_name, line, breaker.name, @breakers.size)
-  @breakers.push(breaker)
-  @lines.push(line)
+  names.refuse_repeat(line, fields.name, index)
+  breaker
 }
 
-// What an arrangement says about one breaker.
-type Supply = off | fault(Line, Range)
+// What an arrangement says about one breaker. `faults` is none if it's off.
+data Supply { name: [u8], faults: Range? }
 
-fn read_supply(line: Line) -> (Text, Supply) {
-  if line.keyword is :off { return (line.only_name(), :off) }
+fn read_supply(line: Line) -> Supply {
+  if line.keyword is :off { return Supply { name: line.only_name(), faults: none } }
 
-  [name, least, most] = line.words
+  [name, least, most] = line.rest.words().list()
     else fail line.mistake("expected a breaker and two currents, as in 'fault heater 300A 900A'")
   (low, high) = (line.quantity(least, :current), line.quantity(most, :current))
   if low > high { fail line.mistake("the lower current has to come first") }
-  (name, :fault(line, Range { low, high }))
+  Supply { name, faults: Range { low, high } }
+}
+
+// Reads an ordinary fault line in one pass, and returns where it ends. It returns none for any
+// other line, which `read_supply` can then read or refuse.
+inline fn scan_fault(body: [u8], start: Size) -> (Supply, Size)? {
+  keyword = skip_blanks(body, start)
+  if not body[keyword..].starts_with("fault ") { return none }
+
+  name = skip_blanks(body, keyword + 6)
+  var name_end = name
+  while name_end < body.size and body[name_end] > '#' { name_end += 1 }
+  least = skip_blanks(body, name_end)
+  (low, low_end) = try units.scan_current(body, least)
+  most = skip_blanks(body, low_end)
+  (high, high_end) = try units.scan_current(body, most)
+  var end = skip_blanks(body, high_end)
+  if body.get(end) == '\r' { end += 1 }
+  if most == low_end or low > high or (body.get(end) else '\n') != '\n' { return none }
+  (Supply { name: body[name..name_end], faults: Range { low, high } }, end)
 }
 
 // Every breaker has to be accounted for, so that a forgotten line can't pass for a safe circuit.
-fn Tree.read_faults(self, block: Block) -> List<Range?> {
-  var supplies = Map<Size, Supply>()
-  for line in block.body {
-    (name, supply) = read_supply(line)
-    index = @by_name.get(name) else fail line.mistake("there's no breaker named {name}")
-    if supplies.has(index) {
-      fail line.mistake("this arrangement already has a line for {name}")
+fn read_faults(block: Block, breakers: [Breaker], names: Names) -> List<Range?> {
+  var faults = List<Range?>.filled(breakers.size, none)
+  var lines = List.filled(breakers.size, Size(0))  // Each breaker's line, or 0 until it has one.
+  var at: Size = 0, number = block.head.number, next: Size = 0
+  body = block.body
+  while at < body.size {
+    number += 1
+    (supply, end) = scan_fault(body, at) else {
+      bytes = body[at..].cut('\n').0
+      line = syntax.read_line(number, bytes) else {
+        at += bytes.size + 1
+        continue
+      }
+
+      (read_supply(line), at + bytes.size)
     }
 
-    supplies[index] = supply
+    // The lines are usually in the breakers' order, which saves looking the name up.
+    index = if next < breakers.size and breakers[next].name.bytes == supply.name {
+      next
+    } else {
+      names.find(supply.name) else fail Mistake {
+        line: number,
+        message: "there's no breaker named {supply.name.utf8_lossy()}",
+      }
+    }
+
+    if lines[index] != 0 {
+      fail Mistake {
+        line: number,
+        message: "this arrangement already has a line for {breakers[index].name}",
+      }
+    }
+
+    (faults[index], lines[index]) = (supply.faults, number)
+    (at, next) = (end + 1, index + 1)
   }
 
-  var faults = List<Range?>()
-  for index, breaker in @breakers {
+  for index, breaker in breakers {
     is_fed = if breaker.parent is some(parent) { faults[parent] is not none } else { true }
-    if is_fed and not supplies.has(index) {
+    if is_fed and lines[index] == 0 {
       fail block.head.mistake("this needs a fault or off line for {breaker.name}")
     }
 
-    if supplies.get(index) is some(:fault(line, range)) {
-      if not is_fed {
-        fail line.mistake("{breaker.name} is under a breaker that's off")
-      }
-
-      faults.push(range)
-    } else {
-      faults.push(none)
+    if not is_fed and faults[index] is not none {
+      fail Mistake { line: lines[index], message: "{breaker.name} is under a breaker that's off" }
     }
   }
 
@@ -81,18 +120,27 @@ fn Tree.read_faults(self, block: Block) -> List<Range?> {
 }
 
 // Refuses a breaker that's never tested, or whose curves stop short of a fault that it would carry.
-fn check_coverage(site: Station, lines: [Line]) {
+fn check_coverage(site: Station, blocks: [Block]) {
   var highest = List.filled(site.breakers.size, 0)
+  for arrangement in site.arrangements {
+    for index, faults in arrangement.faults {
+      highest[index] = max(highest[index], faults?.high else 0)
+    }
+  }
+
+  reaches = site.models.map(model => model.positions.map(position => position.band.reach()).min())
   for index, breaker in reverse site.breakers {
-    (line, faults) = (lines[index], site.faults(index))
-    if faults.is_empty() {
+    (line, current) = (blocks[index].head, highest[index])
+
+    // Those below it would be off too, and have been refused already.
+    if current == 0 {
       fail line.mistake("{breaker.name} is off in every arrangement")
     }
 
-    current = max(highest[index], station.joined(faults).high)
     if breaker.parent is some(parent) { highest[parent] = max(highest[parent], current) }
-    if site.positions(index).first_where(position => position.band.reach() < current)
-        is some(short) {
+    if current > (reaches[breaker.model] else 0)
+        and site.positions(index).first_where(position => position.band.reach() < current)
+          is some(short) {
       fail line.mistake(
         "{breaker.name} carries faults of {units.current_text(current)}, but position {short.name}'s curve ends at {units.current_text(short.band.reach())}"
       )
@@ -103,43 +151,47 @@ fn check_coverage(site: Station, lines: [Line]) {
 fn read_margin(blocks: [Block]) -> Size {
   if blocks.get(1) is some(second) { fail second.head.mistake("the margin is given twice") }
   block = blocks.first() else return 0
-  [time] = block.head.words else fail block.head.mistake("expected one time, as in 'margin 50ms'")
+  [time] = block.head.rest.words().list()
+    else fail block.head.mistake("expected one time, as in 'margin 50ms'")
   if units.is_zero(time, :time) { 0 } else { block.head.quantity(time, :time) }
 }
 
-fn of_kind(blocks: [Block], keyword: Keyword) -> List<Block> {
-  blocks.filter(block => block.head.keyword == keyword)
-}
-
-pub fn read(file: [u8]) -> Station {
-  blocks = syntax.read_blocks(file)
-  margin = read_margin(of_kind(blocks, :margin))
-  listed = catalog.read(blocks)
-
-  var tree = Tree {}, arrangements = Map<Text, Arrangement>()
-  for block in of_kind(blocks, :breaker) { tree.add(block.head, listed) }
-  if tree.breakers.is_empty() {
-    fail Mistake { line: none, message: "there are no breakers" }
-  }
-
-  for block in of_kind(blocks, :arrangement) {
-    name = block.head.only_name()
-    add_named(edit arrangements, block.head, name, Arrangement { name, faults: [] })
-    arrangements[name].faults = tree.read_faults(block)
-  }
-
-  if arrangements.is_empty() {
+fn read_arrangements(blocks: [Block], breakers: [Breaker], names: Names) -> List<Arrangement> {
+  if blocks.is_empty() {
     fail Mistake { line: none, message: "there are no arrangements" }
   }
 
-  site = Station {
-    margin,
-    models: listed.models.values(),
-    cables: listed.cables.values(),
-    breakers: tree.breakers,
-    arrangements: arrangements.values(),
+  own_names = Names(blocks)
+  parallel.filled_by(blocks.size, index => {
+    name = blocks[index].head.only_name()
+    own_names.refuse_repeat(blocks[index].head, name, index)
+    Arrangement { name, faults: read_faults(blocks[index], breakers, names) }
+  })
+}
+
+// If there are several mistakes, it fails with the same one however the work is shared out.
+pub fn read(file: [u8], part_size: Size = syntax.usual_part_size) -> Station {
+  require part_size > 0
+
+  blocks = syntax.read_blocks(file, part_size)
+  margin = read_margin(blocks.of(:margin))
+  lines = blocks.of(:breaker)
+  (listed, names) = (catalog.read(blocks), Names(lines))
+  if lines.is_empty() {
+    fail Mistake { line: none, message: "there are no breakers" }
   }
 
-  check_coverage(site, tree.lines)
+  breakers =
+    parallel.filled_by(lines.size, index => read_breaker(lines[index].head, index, names, listed))
+  arrangements = read_arrangements(blocks.of(:arrangement), breakers, names)
+  site = Station {
+    margin,
+    models: take listed.models,
+    cables: take listed.cables,
+    breakers,
+    arrangements,
+  }
+
+  check_coverage(site, lines)
   site
 }

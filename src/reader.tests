@@ -1,3 +1,6 @@
+import random
+import ./plain_reader
+import ./samples
 import ./station { Fault, Loss }
 
 const sample = """
@@ -92,4 +95,80 @@ expect read("") fails Mistake { line: none, message: "there are no breakers" }
 expect read(sample.cut_text("arrangement").0) fails Mistake {
   line: none,
   message: "there are no arrangements",
+}
+
+// Returns all that was read, in a form that doesn't depend on which models are shared.
+fn outcome(reading: fn() -> Station fails Mistake) -> Text {
+  site = reading() catch mistake { return "{mistake.line else 0}: {mistake.message}" }
+  breakers = List.filled_by(site.breakers.size, index => {
+    (Breaker { ..site.breakers[index], model: 0 }, copy site.positions(index))
+  })
+
+  "{site.margin} {site.cables} {breakers} {site.arrangements}"
+}
+
+const slips: List<Text> = [
+  "",
+  " ",
+  "\t",
+  "\r",
+  "\n",
+  "\u{c}",
+  "\u{b}",
+  "\u{202e}",
+  "#",
+  "!",
+  "é",
+  "=",
+  ",",
+  ".",
+  "0",
+  "1",
+  "0000000",
+  "k",
+  "A",
+  "x",
+  "b0",
+  " b1",
+  "\nfault ",
+  "\noff b1\n",
+]
+
+// Makes a typing mistake, or one that does no harm.
+fn slip(edit rng: random.Rng, text: [u8]) -> List<u8> {
+  var lines = text.split('\n').map(line => copy line)
+  (at, other) = (rng.below(lines.size), rng.below(lines.size))
+  match rng.below(8) {
+    0 => lines.swap(at, other)
+    1 => lines.insert(at, copy lines[other])
+    2 => lines[at].clear()
+    3 => lines[at].push(0xFF)
+    else => {
+      start = rng.below(lines[at].size + 1)
+      end = min(start + rng.below(2), lines[at].size)
+      lines[at].replace_range(start, end, copy slips[rng.below(slips.size)].bytes)
+    }
+  }
+
+  lines.join("\n")
+}
+
+test "a study is read or refused just as the plain reader would, however it's cut up" (seed: Int) {
+  var rng = random.new(seed), file = copy samples.study(seed).bytes
+  for _ in 0..rng.below(4) { file = slip(edit rng, file) }
+  part_size = 1 + rng.below(400)
+  expect outcome(() => read(file, part_size)) == outcome(() => plain_reader.read(file))
+}
+
+test "a fault line is read as the plain reader would, with a slip anywhere in it" {
+  line = "fault hut 500.5A 2kA"
+  (at, width) = (each(0..line.size), each(0, 1))
+  study = sample.replace("fault hut 500A 2kA", "{line[..at]}{each(slips)}{line[at + width..]}")
+  expect outcome(() => read(study)) == outcome(() => plain_reader.read(study))
+}
+
+test "models that are written the same way are kept once" {
+  twin = "model n\n  position low curve=C rating=16A\n  position high curve=C rating=32A"
+  site = read("{sample.replace("radio under=main model=m", "radio under=main model=n")}\n{twin}")
+  expect site.models.size == 1 and site.position(3).name == "low"
 }

@@ -1,18 +1,17 @@
 test "lines are grouped into blocks, whatever their spacing and comments" {
   blocks = read_blocks("\u{FEFF}# Notes\r\n\r\nmodel\tm # one\r\nposition a  b\r\n  cable c")
-  expect blocks == [
-    Block {
-      head: Line { number: 3, keyword: :model, words: ["m"] },
-      body: [Line { number: 4, keyword: :position, words: ["a", "b"] }],
-    },
-    Block { head: Line { number: 5, keyword: :cable, words: ["c"] }, body: [] },
-  ]
+  expect Keyword.all.sum(keyword => blocks.of(keyword).size) == 2
+  (model, cable) = (blocks.of(:model)[0], blocks.of(:cable)[0])
+  expect model.head == Line { number: 3, keyword: :model, rest: "\tm " }
+  expect model.lines() == [Line { number: 4, keyword: :position, rest: " a  b\r" }]
+  expect cable == Block { head: Line { number: 5, keyword: :cable, rest: " c" }, body: [] }
 }
 
 // Reads the first line as one that needs `size=`, and may have `k=`.
 fn outcome(file: [u8]) -> Text {
   {
-    fields = read_blocks(file)[0].head.fields(["size", "k"])
+    blocks = read_blocks(file)
+    fields = blocks.of(:cable)[0].head.fields(["size", "k"])
     "{fields.name} {fields.quantity("size", :area)}"
   } catch mistake {
     "{mistake.line else 0}: {mistake.message}"
@@ -37,7 +36,7 @@ test outcome {
 
 expect outcome([0xFF]) == "1: this isn't UTF-8"
 
-expect read_blocks("model a b")[0].head.only_name() fails Mistake {
+expect read_blocks("model a b").of(:model)[0].head.only_name() fails Mistake {
   line: 1,
   message: "unexpected 'b' after the name",
 }

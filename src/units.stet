@@ -33,6 +33,8 @@ table Unit     | suffix: Str | kind: Kind | size: Int {
 
 pub type Problem = malformed | out_of_range | too_precise
 
+const powers_of_ten = [1, 10, 100, 1000, 10_000, 100_000, 1_000_000]
+
 const number_chars = ascii_set("0123456789.")
 
 // Returns the millionths in a number and its unit, with no limit on their range.
@@ -46,15 +48,45 @@ fn parse_unlimited(word: Str, kind: Kind) -> i128 {
   if whole.is_empty() or fraction.is_empty() or fraction.has('.') { fail Problem.malformed }
   if fraction.size > 6 { fail Problem.too_precise }
 
-  digits = "{whole}{fraction.pad_end(6, '0')}".parse_digits(10) else fail Problem.out_of_range
-  billionths = i128(digits) * i128(unit.size)
-  if billionths % 1000 != 0 { fail Problem.too_precise }
-  billionths / 1000
+  whole_part = whole.parse_digits(10) else fail Problem.out_of_range
+  fraction_part = fraction.parse_digits(10) else panic("it's one to six digits")
+  digits = Int.of(
+    i128(whole_part) * million + i128(fraction_part * powers_of_ten[6 - fraction.size])
+  ) else fail Problem.out_of_range
+  if unit.size % 1000 == 0 { return i128(digits) * i128(unit.size / 1000) }
+  if digits % 1000 != 0 { fail Problem.too_precise }
+  i128(digits / 1000) * i128(unit.size)
 }
 
 // Reads a number and its unit, such as "1.2kA".
 pub fn parse(word: Str, kind: Kind) -> Millionths {
   Millionths.of(parse_unlimited(word, kind)) else fail Problem.out_of_range
+}
+
+// Reads the current that begins at `start`, and returns it with where it ends. It returns none for
+// anything unusual, which `parse` can then read or refuse.
+pub inline fn scan_current(bytes: [u8], start: Size) -> (Microamps, Size)? {
+  var at = start, digits = 0, places = 0
+  while at < bytes.size and bytes[at].is_digit() and at < start + 7 {
+    digits = digits * 10 + Int(bytes[at] - '0')
+    at += 1
+  }
+
+  if at == start { return none }
+  if bytes.get(at) == '.' {
+    at += 1
+    while at < bytes.size and bytes[at].is_digit() and places < 6 {
+      digits = digits * 10 + Int(bytes[at] - '0')
+      (at, places) = (at + 1, places + 1)
+    }
+
+    if places == 0 { return none }
+  }
+
+  var microamps = digits * powers_of_ten[6 - places]
+  if bytes.get(at) == 'k' { (microamps, at) = (microamps * 1000, at + 1) }
+  if bytes.get(at) != 'A' { return none }
+  (try Microamps.of(microamps), at + 1)
 }
 
 // Whether this is a well-formed zero, such as "0ms", which has no place on a log scale.

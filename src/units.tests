@@ -18,7 +18,7 @@ test "a number needs digits and a unit of the right kind" {
 
 test "a number is never rounded or cut down to fit" {
   expect parse(
-    each("0A", "1000.001kA", "99999999999999999999A"),
+    each("0A", "1000.001kA", "99999999999999999999A", "9999999999999A"),
     :current,
   ) fails Problem.out_of_range
   expect parse(each("0.0000001s", "0.0001ms"), :time) fails Problem.too_precise
@@ -44,3 +44,12 @@ test time_text {
   12.34   => "12.3 s"
   3600.0  => "3600 s"
 }
+
+test "a current that's scanned is the one that's parsed" {
+  word = "{each("", "0", "7", "0012", "1000000", "12345678")}{each("", ".", ".5", ".000001", ".1234567")}{each("", "A", "kA", "k")}"
+  if scan_current(word, 0) is some((current, end)) {
+    expect end == word.size and parse(word, :current) == current
+  }
+}
+
+expect scan_current("x 1.25kA y", 2) == (1_250_000_000, 8)
