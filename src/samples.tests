@@ -1,5 +1,8 @@
 // Makes small random studies. Their numbers are round, so that corners often meet exactly.
 import random
+import ./axis { Axis }
+import ./curve { Corner, Curve }
+import ./units { Microamps }
 
 fn pick(edit rng: random.Rng, choices: [Int]) -> Int { choices[rng.below(choices.size)] }
 
@@ -59,4 +62,44 @@ pub fn study(seed: Int) -> Text {
   }
 
   text
+}
+
+const top = 1_000_000_000_000
+
+// Returns a number of any magnitude. It's often the same as an earlier one, or very near it.
+pub fn any_amount(edit rng: random.Rng, earlier: [Int]) -> Int {
+  if rng.chance(0.4) and rng.choice(earlier) is some(other) {
+    gaps = [0, 0, 1, 5, 1000, other / 50_000]
+    return min(other + gaps[rng.below(gaps.size)], top)
+  }
+
+  10.0.pow(rng.float() * 12.0).to_int_clamped(1, top)
+}
+
+pub fn any_curve(edit rng: random.Rng) -> Curve {
+  var currents = List<Int>(), times = List<Int>()
+  for _ in 0..rng.between(2, 9) {
+    currents.push(any_amount(edit rng, currents))
+    times.push(any_amount(edit rng, times))
+  }
+
+  currents.sort()
+  times.sort()
+  times.reverse()
+  Curve {
+    corners: List.filled_by(currents.size, i => Corner { current: currents[i], time: times[i] }),
+  }
+}
+
+// A coarse grid over every current, with each corner and the two currents on either side of it.
+pub fn axis_around(shape: Curve) -> Axis {
+  everything = axis.Range { low: 1, high: top }
+  var near = List<Microamps>()
+  for corner in shape.corners {
+    for offset in -2..=2 {
+      if Microamps.of(corner.current + offset) is some(current) { near.push(current) }
+    }
+  }
+
+  axis.grid(everything, 20).with_corners(everything, near)
 }

@@ -11,7 +11,7 @@ pub const tolerance = 1e-5
 const max_vector_slope = 1e6
 
 // A straight line on log-log paper: log2(seconds) = y + slope * (log2(microamps) - x).
-data Line { x: F64, y: F64, slope: F64 }
+pub data Line { x: F64, y: F64, slope: F64 }
 
 // Returns 2 to the power of y, for y from -126 to 127, in a form that can be vectorized.
 inline fn exp2(y: F32) -> F32 {
@@ -34,12 +34,12 @@ inline fn exp2(y: F32) -> F32 {
 }
 
 // The subtraction needs an F64's digits. The rest runs in F32 lanes, of which twice as many fit.
+inline fn Line.time(self, log: F64) -> F32 { exp2(F32(@slope.mul_add(log - @x, @y))) }
+
 simd fn fill_line(line: Line, logs: [F64], edit times: [F32]) {
   require logs.size == times.size
 
-  for i in 0..times.size {
-    times[i] = exp2(F32(line.slope.mul_add(logs[i] - line.x, line.y)))
-  }
+  for i in 0..times.size { times[i] = line.time(logs[i]) }
 }
 
 // Returns ln(to / from), accurately even if they're nearly equal.
@@ -51,18 +51,45 @@ fn log_ratio(from: Int, to: Int) -> F64 {
   }
 }
 
-// Fills in times[start..end], whose currents are between these two corners.
-fn fill_segment(from: Corner, to: Corner, tested: Axis, start: Size, end: Size, edit times: [F32]) {
+// How the time follows from the current, between two corners.
+pub type Rule = fixed(F32) | line(Line) | steep(from: Corner, slope: F64)
+
+pub fn Rule.between(from: Corner, to: Corner) -> Rule {
   seconds = units.to_float(from.time)
+  if from.time == to.time { return :fixed(F32(seconds)) }
+
   slope = log_ratio(from.time, to.time) / log_ratio(from.current, to.current)
-  if slope == 0.0 {
-    times[start..end].fill(F32(seconds))
-  } else if slope.abs() <= max_vector_slope {
-    line = Line { x: axis.log_of(from.current), y: seconds.log2(), slope }
-    fill_line(line, tested.logs[start..end], edit times[start..end])
-  } else {
-    for i in start..end {
-      times[i] = F32(seconds * (slope * log_ratio(from.current, tested.currents[i])).exp())
+  if slope.abs() > max_vector_slope { return :steep(from, slope) }
+  :line(Line { x: axis.log_of(from.current), y: seconds.log2(), slope })
+}
+
+// The time is (one_second_amps / amps)².
+pub fn Rule.inverse_square(one_second_amps: F64) -> Rule {
+  require 0.99e-12 <= one_second_amps <= 1.01e12  // This keeps exp2 inside its range.
+
+  :line(Line { x: (one_second_amps * 1e6).log2(), y: 0.0, slope: -2.0 })
+}
+
+fn steep_time(from: Corner, slope: F64, current: Microamps) -> F32 {
+  F32(units.to_float(from.time) * (slope * log_ratio(from.current, current)).exp())
+}
+
+// Returns just what `fill` would, for one current and its logarithm.
+pub inline fn Rule.time(self, current: Microamps, log: F64) -> F32 {
+  match self {
+    :fixed(time) => time
+    :line(line) => line.time(log)
+    :steep(from, slope) => steep_time(from, slope, current)
+  }
+}
+
+// Works out a time for each of the tested currents from `start` on.
+pub fn Rule.fill(self, tested: Axis, start: Size, edit times: [F32]) {
+  match self {
+    :fixed(time) => times.fill(time)
+    :line(line) => fill_line(line, tested.logs[start..start + times.size], edit times)
+    :steep(from, slope) => {
+      for i, edit time in times { time = steep_time(from, slope, tested.currents[start + i]) }
     }
   }
 }
@@ -85,7 +112,8 @@ pub fn trip_times(shape: Curve, edge: Edge, tested: Axis) -> List<F32> {
   for i in 1..shape.corners.size {
     end = count_before(shape.corners[i], edge, tested)
     if start < end {
-      fill_segment(shape.corners[i - 1], shape.corners[i], tested, start, end, edit times)
+      Rule.between(shape.corners[i - 1], shape.corners[i])
+        .fill(tested, start, edit times[start..end])
     }
 
     start = end
@@ -103,14 +131,10 @@ pub fn trip_times(shape: Curve, edge: Edge, tested: Axis) -> List<F32> {
 
 // Returns (one_second_amps / amps)² at each tested current.
 pub fn inverse_square_times(one_second_amps: F64, tested: Axis) -> List<F32> {
-  require 0.99e-12 <= one_second_amps <= 1.01e12  // This keeps exp2 inside its range.
+  require 0.99e-12 <= one_second_amps <= 1.01e12
   claim result.size == tested.size()
 
   var times = List.filled(tested.size(), F32(0.0))
-  fill_line(
-    Line { x: (one_second_amps * 1e6).log2(), y: 0.0, slope: -2.0 },
-    tested.logs,
-    edit times,
-  )
+  Rule.inverse_square(one_second_amps).fill(tested, 0, edit times)
   times
 }

@@ -1,5 +1,6 @@
 import random
 import ./plain
+import ./samples
 
 const top = 1_000_000_000_000
 
@@ -13,19 +14,6 @@ fn expect_plain_times(shape: Curve, tested: Axis) {
       expect plain.agrees(time, plain.trip_time(shape, edge, tested.currents[i]))
     }
   }
-}
-
-// A coarse grid over every current, with each corner and the two currents on either side of it.
-fn axis_around(shape: Curve) -> Axis {
-  everything = axis.Range { low: 1, high: top }
-  var near = List<Microamps>()
-  for corner in shape.corners {
-    for offset in -2..=2 {
-      if Microamps.of(corner.current + offset) is some(current) { near.push(current) }
-    }
-  }
-
-  axis.grid(everything, 20).with_corners(everything, near)
 }
 
 test "times that were worked out by hand" {
@@ -44,34 +32,16 @@ test "times that were worked out by hand" {
   for i, time in trip_times(shape, :latest, tested) { expect plain.agrees(time, latest[i]) }
 }
 
-// Returns a number of any magnitude. It's often the same as an earlier one, or very near it.
-fn draw(edit rng: random.Rng, earlier: [Int]) -> Int {
-  if rng.chance(0.4) and rng.choice(earlier) is some(other) {
-    gaps = [0, 0, 1, 5, 1000, other / 50_000]
-    return min(other + gaps[rng.below(gaps.size)], top)
-  }
-
-  10.0.pow(rng.float() * 12.0).to_int_clamped(1, top)
-}
-
 test "the times of any curve match the plain version's" (seed: u64) {
-  var rng = random.new(seed), currents = List<Int>(), times = List<Int>()
-  for _ in 0..rng.between(2, 9) {
-    currents.push(draw(edit rng, currents))
-    times.push(draw(edit rng, times))
-  }
-
-  currents.sort()
-  times.sort()
-  times.reverse()
-  shape = curve_of(List.filled_by(currents.size, i => (currents[i], times[i])))
-  expect_plain_times(shape, axis_around(shape))
+  var rng = random.new(seed)
+  shape = samples.any_curve(edit rng)
+  expect_plain_times(shape, samples.axis_around(shape))
 }
 
 test "the widest, steepest and upright curves match the plain version's" {
   width = each(0, 1, 4, 1000, 27_000_000, 28_000_000, 1_000_000_000, top - 1)
   shape = curve_of([(top - width, top), (top, 1)])
-  expect_plain_times(shape, axis_around(shape))
+  expect_plain_times(shape, samples.axis_around(shape))
 }
 
 test "exp2 is accurate over its whole range" {
