@@ -1,11 +1,15 @@
 // Breakers' positions and cables, apart from where they're installed.
 import ./axis { Axis }
-import ./curve { Curve }
+import ./curve { Curve, Edge }
 import ./sweep
 import ./units { Microamps, Millionths }
 
 // A breaker may trip at any time between these two curves.
 pub data Band { earliest: Curve, latest: Curve }
+
+pub fn Band.edge(self, edge: Edge) -> read Curve {
+  if edge is :earliest { @earliest } else { @latest }
+}
 
 pub fn Band.corner_currents(self) -> List<Microamps> {
   claim every corner in @earliest.corners + @latest.corners { result.has(corner.current) }
