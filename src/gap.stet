@@ -2,7 +2,7 @@
 import ./sweep
 
 // Times within 1 part in 10,000 count as touching. That's more than the errors in two of them.
-const clearance = F32(1.0001)
+pub const clearance = F32(1.0001)
 
 // Whether the first time is at least the margin before the second. An infinite second time stands
 // for a breaker that doesn't trip, which is clear of anything.

@@ -103,3 +103,29 @@ pub fn axis_around(shape: Curve) -> Axis {
 
   axis.grid(everything, 20).with_corners(everything, near)
 }
+
+// Returns a curve and another that's often a near copy, so that they cross, touch or run together.
+pub fn close_curves(edit rng: random.Rng) -> (Curve, Curve) {
+  lower = any_curve(edit rng)
+  if rng.chance(0.3) { return (lower, any_curve(edit rng)) }
+
+  // One part in 10,000 is where two times stop touching.
+  factors = [1.0, 1.0001, 1.0001, 1.000_09, 1.000_11, 0.5, 1.3, 3.0]
+  var factor = 1.0, times = List<Int>()
+  for corner in lower.corners {
+    if times.is_empty() or rng.chance(0.3) { factor = factors[rng.below(factors.size)] }
+    times.push((F64(corner.time) * factor).round().to_int_clamped(1, times.last() else top))
+  }
+
+  shift = pick(edit rng, [0, 0, 1, 1000])
+  corners = List.filled_by(times.size, i => {
+    Corner { current: min(lower.corners[i].current + shift, top), time: times[i] }
+  })
+
+  (lower, Curve { corners })
+}
+
+// Returns a margin in microseconds, which is often comparable to one of a curve's times.
+pub fn any_margin(edit rng: random.Rng, shape: Curve) -> Int {
+  shape.corners[rng.below(shape.corners.size)].time * pick(edit rng, [0, 0, 1, 30, 90]) / 100
+}

@@ -1,0 +1,264 @@
+// Finds where two curves need a close look, from their times at the ends of their pieces.
+//
+// Where each curve follows one rule, the ratio (first + margin) / second is convex on log-log
+// paper. So between two currents it's never above the straight line that joins its values there.
+// Where it only rises or only falls, it's never below the lesser of them either.
+import ./axis { Range }
+import ./gap
+import ./piece { End, Piece }
+import ./sweep { Line, Rule }
+import ./units { Microamps }
+
+// More than twice the rounding in a ratio, which is under 4.5e-6 of it even for a cable's time of
+// 1e36 s. Two ratios that differ by less might be in either order.
+pub const noise = F32(1e-5)
+
+// Between these, only a sweep can say whether two times are apart.
+const surely_apart = (1.0 - noise) / gap.clearance
+const surely_clashing = (1.0 + noise) / gap.clearance
+
+// The ratio at one current. `is_tested` says that it's known to be a corner or a fault's end.
+pub data Point { current: Microamps, log: F64, ratio: F32, is_tested: Bool }
+
+// A current that's tested, with its logarithm.
+pub data Mark { current: Microamps, log: F64 }
+
+pub inline fn Mark.new(current: Microamps) -> Mark { Mark { current, log: axis.log_of(current) } }
+
+// The currents from `low` to `high`, over which both curves keep to one rule.
+pub data Span { low: Point, high: Point, first: Rule, second: Rule, margin: F32 }
+
+pub inline fn Span.point(self, current: Microamps, log: F64, is_tested: Bool) -> Point {
+  ratio = (@first.time(current, log) + @margin) / @second.time(current, log)
+  Point { current, log, ratio, is_tested }
+}
+
+// Whether the ratio is exactly the same at every current.
+pub inline fn Span.is_level(self) -> Bool {
+  match (@first, @second) {
+    (:fixed(_), :fixed(_)) => true
+    (:fixed(time), _) => time == F32.infinity()
+    (_, :fixed(time)) => time == 0.0
+    else => false
+  }
+}
+
+// A steep rule changes too much between two logarithms for them to say anything about it.
+pub inline fn Span.is_steep(self) -> Bool { @first is :steep(_, _) or @second is :steep(_, _) }
+
+// Adds the spans from `low` to `high` in which the first curve might not be apart from the second.
+// Both rows of pieces have to cover those currents.
+pub inline fn find(
+  first: [Piece],
+  second: [Piece],
+  margin: F32,
+  low: Mark,
+  high: Mark,
+  edit spans: List<Span>,
+) {
+  var i: Size = 0, j: Size = 0
+  while first[i].high.current < low.current { i += 1 }
+  while second[j].high.current < low.current { j += 1 }
+  loop {
+    (lower, upper) = (first[i], second[j])
+    last = min(lower.high.current, upper.high.current)
+
+    // Times never rise, so this is the most that the ratio could be.
+    if not ((lower.low.time + margin) <= upper.high.time * surely_apart) {
+      start = later(lower.low, upper.low)
+      end = sooner(lower.high, upper.high)
+      unmeasured = Point { current: 1, log: 0.0, ratio: 0.0, is_tested: false }
+      var span = Span {
+        low: unmeasured,
+        high: unmeasured,
+        first: lower.rule,
+        second: upper.rule,
+        margin,
+      }
+
+      span.low = if start.current <= low.current {
+        span.point(low.current, low.log, true)
+      } else {
+        span.point(start.current, start.log, start.is_corner)
+      }
+
+      span.high = if end.current >= high.current {
+        span.point(high.current, high.log, true)
+      } else {
+        span.point(end.current, end.log, end.is_corner)
+      }
+
+      if max(span.low.ratio, span.high.ratio) > surely_apart { spans.push(span) }
+    }
+
+    if last >= high.current { return }
+    (i, j) = (i + Int(lower.high.current == last), j + Int(upper.high.current == last))
+  }
+}
+
+inline fn later(one: End, other: End) -> End {
+  if one.current > other.current { one } else { other }
+}
+
+inline fn sooner(one: End, other: End) -> End {
+  if one.current <= other.current { one } else { other }
+}
+
+inline fn slope_of(rule: Rule) -> F64 {
+  if rule is :line(line) { line.slope } else { 0.0 }
+}
+
+// Returns the slope of the ratio on log-log paper, where the first curve has this time.
+inline fn Span.slope(self, first_time: F32) -> F64 {
+  slope_of(@first) * F64(first_time / (first_time + @margin)) - slope_of(@second)
+}
+
+// Returns the current nearest to a logarithm, from one point to another.
+inline fn current_at(log: F64, low: Point, high: Point) -> Microamps {
+  log.exp2().to_int_clamped(low.current, high.current)
+}
+
+// Returns the current at which the ratio stops falling and starts to rise, if it does. That takes a
+// first time that falls faster than the second, until the margin outweighs it.
+inline fn Span.bottom(self) -> Microamps? {
+  (:line(first), :line(second)) = (@first, @second) else return none
+  if @margin == 0.0 or first.slope >= second.slope { return none }
+
+  seconds = F64(@margin) * second.slope / (first.slope - second.slope)
+  log = first.x + (seconds.log2() - first.y) / first.slope
+  if @low.log < log < @high.log {
+    min(current_at(log, @low, @high), @high.current - 1)
+  } else {
+    none
+  }
+}
+
+// Returns a guess at the logarithms on either side of where the ratio is in doubt, by Newton's
+// method. The first is toward `weak`, which has the lesser ratio.
+inline fn Span.guess_doubt(self, weak: Point, strong: Point) -> (F64, F64) {
+  var log = strong.log, slope = 0.0
+  for _ in 0..12 {
+    first = @first.time(strong.current, log)
+    ratio = F64((first + @margin) / @second.time(strong.current, log) * gap.clearance)
+    slope = @slope(first)
+    is_near = (ratio - 1.0).abs() < 1e-3
+    next = log - (if is_near { (ratio - 1.0) * log2_e } else { ratio.log2() }) / slope
+    log = next.clamp(min(weak.log, strong.log), max(weak.log, strong.log))
+    if is_near { break }
+  }
+
+  width = 1.3 * F64(noise) * log2_e / slope
+  (log - width, log + width)
+}
+
+const log2_e = 1.4426950408889634
+
+// Some currents at which two curves clash, or might. Each end says if it's known to be tested.
+pub data Stretch { range: Range, is_sure: Bool, is_low_tested: Bool, is_high_tested: Bool }
+
+// Adds a stretch, or lengthens the last one if it's of the same kind.
+inline fn add(edit stretches: List<Stretch>, next: Stretch) {
+  if edit stretches.last() is some(last)
+      and last.is_sure == next.is_sure
+      and last.range.high + 1 == next.range.low {
+    last.range = Range { low: last.range.low, high: next.range.high }
+    last.is_high_tested = next.is_high_tested
+  } else {
+    stretches.push(next)
+  }
+}
+
+// Adds the stretches between two points, where the ratio only rises or only falls.
+simd fn Span.divide_slope(self, low: Point, high: Point, edit stretches: List<Stretch>) {
+  is_rising = low.ratio < high.ratio
+  (weak, strong) = if is_rising { (low, high) } else { (high, low) }
+  if strong.ratio <= surely_apart { return }
+
+  // The ratio is surely apart up to `apart`, and surely clashing from `clashing` on, counting from
+  // the weak end. The guess only saves time, since each of those is measured before it's believed.
+  toward_strong = if is_rising { 1 } else { -1 }
+  var apart = weak.current - toward_strong, clashing = strong.current + toward_strong
+  if weak.ratio >= surely_clashing {
+    clashing = weak.current
+  } else if not @is_level() and not @is_steep() {
+    (before, after) = @guess_doubt(weak, strong)
+    if weak.ratio <= surely_apart {
+      near = current_at(before, low, high)
+      is_right = @point(near, axis.log_of(near), false).ratio <= surely_apart
+      apart = if is_right { near } else { weak.current }
+    }
+
+    if strong.ratio >= surely_clashing {
+      near = current_at(after, low, high)
+      is_right = @point(near, axis.log_of(near), false).ratio >= surely_clashing
+      clashing = if is_right { near } else { strong.current }
+    }
+  }
+
+  for is_sure in [not is_rising, is_rising] {
+    (from, to) = if is_sure {
+      (Int(clashing), Int(strong.current))
+    } else {
+      (apart + toward_strong, clashing - toward_strong)
+    }
+
+    (first, last) = if is_rising { (from, to) } else { (to, from) }
+    if first > last { continue }
+    add(edit stretches, Stretch {
+      range: Range { low: first, high: last },
+      is_sure,
+      is_low_tested: first == low.current and low.is_tested,
+      is_high_tested: last == high.current and high.is_tested,
+    })
+  }
+}
+
+// Adds the span's stretches in order. Every current that clashes is in one of them, and every
+// current of a sure one clashes.
+pub inline fn Span.divide(self, edit stretches: List<Stretch>) {
+  is_clashing = min(@low.ratio, @high.ratio) >= surely_clashing
+  if @is_steep() and not @is_level() {
+    add(edit stretches, @whole(false))
+  } else if @bottom() is some(bottom) {
+    @divide_slope(@low, @point(bottom, axis.log_of(bottom), false), edit stretches)
+    @divide_slope(@point(bottom + 1, axis.log_of(bottom + 1), false), @high, edit stretches)
+  } else if is_clashing {
+    add(edit stretches, @whole(true))
+  } else {
+    @divide_slope(@low, @high, edit stretches)
+  }
+}
+
+inline fn Span.whole(self, is_sure: Bool) -> Stretch {
+  Stretch {
+    range: Range { low: @low.current, high: @high.current },
+    is_sure,
+    is_low_tested: @low.is_tested,
+    is_high_tested: @high.is_tested,
+  }
+}
+
+// Returns the part of the currents from `low` to `high` in which the ratio could reach `least`. One
+// end's ratio has to.
+pub inline fn Span.reaching(self, low: Point, high: Point, least: F32) -> Range {
+  (weak, strong) = (F64(min(low.ratio, high.ratio)), F64(max(low.ratio, high.ratio)))
+  whole = Range { low: low.current, high: high.current }
+  if weak >= F64(least) or @is_steep() { return whole }
+
+  // This overstates ln(strong / least) / ln(strong / weak), which is how far the straight line
+  // runs.
+  share = (strong - F64(least)) * (strong + weak) / (2.0 * F64(least) * (strong - weak))
+  octaves = share * (high.log - low.log)
+  if not (octaves < 0.1) { return whole }
+
+  // For up to a tenth of an octave, 2^x is within 0.72x of 1.
+  if low.ratio > high.ratio {
+    end = (F64(low.current) * (1.0 + 0.72 * octaves) + 1.0).to_int_clamped(
+      low.current, high.current,
+    )
+    Range { low: low.current, high: end }
+  } else {
+    start = (F64(high.current) * (1.0 - 0.72 * octaves)).to_int_clamped(low.current, high.current)
+    Range { low: start, high: high.current }
+  }
+}
