@@ -87,3 +87,16 @@ fn Grid.search(self, current: Int, guess: Size) -> Size {
 pub inline fn Grid.has(self, current: Microamps, log: F64) -> Bool {
   @currents.get(@count_below(current, log)) == current
 }
+
+// Returns the indexes start..end of the currents from `low` to `high`. It's quickest if they're
+// few.
+pub inline fn Grid.window(self, low: Microamps, high: Int) -> (Size, Size) {
+  if high < low { return (0, 0) }
+
+  start = @count_below(low, axis.log_of(low))
+  for end in start..start + 3 {
+    if end == @currents.size or @currents[end] > high { return (start, end) }
+  }
+
+  (start, @count_below(high + 1, F64(high).log2()))
+}

@@ -1,6 +1,8 @@
 // Makes small random studies. Their numbers are round, so that corners often meet exactly.
 import random
-import ./axis { Axis }
+import ./axis { Axis, Range }
+import ./equipment { Band, Cable, Model, Position }
+import ./station { Arrangement, Breaker, Station }
 import ./curve { Corner, Curve }
 import ./units { Microamps }
 
@@ -128,4 +130,62 @@ pub fn close_curves(edit rng: random.Rng) -> (Curve, Curve) {
 // Returns a margin in microseconds, which is often comparable to one of a curve's times.
 pub fn any_margin(edit rng: random.Rng, shape: Curve) -> Int {
   shape.corners[rng.below(shape.corners.size)].time * pick(edit rng, [0, 0, 1, 30, 90]) / 100
+}
+
+pub const polar_base: Str = embed "../examples/polar-base.txt"
+
+// Returns a chain of breakers whose curves are close to each other, at any scale. Its faults begin
+// and end near the corners, and the steps are as fine as a full sweep can afford.
+pub fn extreme_station(seed: u64) -> (Station, axis.StepsPerDecade) {
+  var rng = random.new(seed), bands = List<Band>()
+  for _ in 0..rng.between(1, 4) {
+    (latest, earliest) = close_curves(edit rng)
+    bands.push(Band { earliest, latest })
+  }
+
+  positions = bands.map(band => Position { name: "p", rating: 1, band })
+  models = [Model { positions }, Model { positions: positions.reversed() }]
+  corners = bands[0].corner_currents().map(current => Int(current))
+  center = corners[rng.below(corners.size)]
+  (steps, spread) = [(3, 12.0), (100, 3.0), (3000, 0.1), (100_000, 0.005)][rng.below(4)]
+
+  // The cable's limit passes through one of the corners.
+  corner = bands[0].latest.corners[0]
+  amps = units.to_float(corner.current) * (units.to_float(corner.time) * 1.0001).sqrt()
+  cables = [
+    Cable { name: "near", area: (amps * 1e6).to_int_clamped(1, top), k: 1_000_000, rating: top },
+    Cable { name: "any", area: any_amount(edit rng, []), k: any_amount(edit rng, []), rating: top },
+  ]
+
+  var breakers = List<Breaker>()
+  for index in 0..rng.between(2, 4) {
+    breakers.push(Breaker {
+      name: "b{index}",
+      parent: Size.of(index - 1),
+      model: rng.below(2),
+      setting: rng.below(bands.size),
+      load: none,
+      cable: Size.of(rng.below(3) - 1),
+    })
+  }
+
+  var arrangements = List<Arrangement>()
+  for index in 0..rng.between(1, 4) {
+    var faults = List<Range?>()
+    for _ in breakers {
+      var ends = List<Int>()
+      for _ in 0..2 {
+        anywhere = F64(center) * 10.0.pow((rng.float() - 0.5) * spread)
+        end = if rng.chance(0.3) { F64(center + rng.below(3) - 1) } else { anywhere }
+        ends.push(end.to_int_clamped(1, top))
+      }
+
+      faults.push(Range { low: min(ends[0], ends[1]), high: max(ends[0], ends[1]) })
+    }
+
+    arrangements.push(Arrangement { name: "a{index}", faults })
+  }
+
+  margin = any_margin(edit rng, bands[0].earliest)
+  (Station { margin, models: copy models, cables: copy cables, breakers, arrangements }, steps)
 }

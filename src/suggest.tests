@@ -1,8 +1,6 @@
 import ./plain
 import ./reader
-import ./samples
-
-const polar_base: Str = embed "../examples/polar-base.txt"
+import ./samples { polar_base }
 
 fn suggested(study: Str) -> List<Text> {
   site = reader.read(study)
