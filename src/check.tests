@@ -104,7 +104,7 @@ fn expect_plain_verdicts(seed: Int, steps: axis.StepsPerDecade) {
     expect (verdict.protection.overload is not none)
       == plain.allows_overload(lower, site.cable(index))
     for fault in site.faults(index) {
-      expect losses[fault.arrangement][index].is_blackout()
+      expect losses.of(fault.arrangement, index).is_blackout()
         == plain.blacks_out(site, index, fault.arrangement)
       expect_fair(
         verdict.protection.exposures,

@@ -1,15 +1,17 @@
 // The command line, the files and the exit codes. No other module reaches the outside world.
 import cli
+import cores
 import io
 import system
 import ./axis { StepsPerDecade }
-import ./check { Verdict }
+import ./check
 import ./figure { Figure }
 import ./plot
 import ./reader
-import ./report
+import ./report { Report }
 import ./station { Station }
 import ./suggest
+import ./survey { Survey }
 import ./svg
 import ./zone
 
@@ -44,28 +46,31 @@ fn load(study: cli.File) -> Station {
   }
 }
 
-fn print(text: Str) {
+fn print(text: [u8]) {
   io.with_stdout(add => add(text)) catch e {
     fail Failure.write_failed("the output is incomplete: {e.text()}")
   }
 }
 
-fn exit_code(verdicts: [Verdict]) -> u8 {
-  if verdicts.all(verdict => verdict.is_clear()) { 0 } else { 1 }
+// Prints each part while the next ones are being written, and returns the exit code.
+fn print_report(found: Report) -> u8 {
+  _ = cores.fold(
+    found.parts,
+    :in_order,
+    0,
+    part => found.text(part),
+    (edit _, take text) => print(text),
+  )
+  if found.is_clear() { 0 } else { 1 }
 }
 
 fn run_check(site: Station, steps: StepsPerDecade) -> u8 {
-  verdicts = check.judge_all(site, zone.grid_for(site, steps))
-  print(report.of_check(site, verdicts))
-  exit_code(verdicts)
+  print_report(report.of_check(Survey(site, steps)))
 }
 
 fn run_suggest(site: Station, steps: StepsPerDecade) -> u8 {
-  grid = zone.grid_for(site, steps)
-  suggestion = suggest.suggest(site, grid)
-  after = check.judge_all(suggest.apply(site, suggestion.changes), grid)
-  print(report.of_suggestion(site, suggestion, check.judge_all(site, grid), after))
-  exit_code(after)
+  suggestion = suggest.suggest(site, zone.grid_for(site, steps))
+  print_report(report.of_suggestion(Survey(site, steps), suggestion))
 }
 
 fn save(out: cli.File, study: cli.File, picture: Str) {

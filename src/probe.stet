@@ -6,6 +6,7 @@ import ./gap
 import ./grid { Grid }
 import ./piece { Piece }
 import ./span { Mark, Point, Span, Stretch }
+import ./station { Fault }
 import ./survey { Survey }
 import ./units { Microamps }
 import ./zone { Sample }
@@ -75,6 +76,19 @@ pub inline fn Probe.clashes_in(edit self, faults: Range) -> Bool {
   if not is_in_doubt { return false }
   @find_runs()
   @runs.any(run => meets(run, faults))
+}
+
+// Whether the curves are surely apart all through the zone.
+pub fn Probe.is_clear(self) -> Bool { @stretches.is_empty() }
+
+// Passes `visit` each of the zone's faults in which the curves clash.
+pub inline fn Probe.each_clash(edit self, visit: fn(Fault)) {
+  if @is_clear() { return }
+
+  for at in 0..@tested.faults.size {
+    fault = copy @tested.faults[at]
+    if @clashes_in(fault.range) { visit(fault) }
+  }
 }
 
 // Adds a run, or lengthens the last one if no tested current lies between them.

@@ -45,9 +45,10 @@ test "a study's tree and faults are read" {
 
 test "only live circuits count toward a blackout" {
   losses = read(sample).losses()
-  expect losses[0].map(loss => loss.dark) == [2, 1, 1, 1]
-  expect losses[0].map(loss => loss.is_blackout()) == [true, false, false, false]
-  expect losses[1][3] == Loss { dark: 1, total: 1 } and losses[1][1].dark == 0
+  winter = List.filled_by(4, index => losses.of(0, index))
+  expect winter.map(loss => loss.dark) == [2, 1, 1, 1]
+  expect winter.map(loss => loss.is_blackout()) == [true, false, false, false]
+  expect losses.of(1, 3) == Loss { dark: 1, total: 1 } and losses.of(1, 1).dark == 0
 }
 
 // Returns the complaint about the sample once it's been changed.

@@ -1,146 +1,62 @@
-// Puts verdicts into words.
+// Puts findings into words. A report is made of parts that can be written side by side, and printed
+// as they're ready, so a long one is never held whole.
 import ./axis { Range }
-import ./check { Verdict }
-import ./equipment { Cable, Overload, Position }
-import ./station { Breaker, Loss, Station }
+import ./currents
+import ./equipment { Overload }
+import ./probe { Probe }
+import ./station { Fault, Loss, Station }
 import ./suggest { Suggestion }
-import ./units { current_text }
-import ./zone { Clash }
+import ./survey { Survey }
+import ./tally { Count, Section }
+import ./units { add_amps, add_time, current_text }
+import ./zone { Sample }
 
-table Section | title: Str {
-  blackouts   | "Blackouts"
-  overlaps    | "Other overlaps"
-  unprotected | "Unprotected"
+// A part is some finished text, or one section's findings for the breakers start..end.
+pub type Part = text(Text) | findings(Section, start: Size, end: Size)
+
+// It's about the station at `settings`. If those are suggested ones, `present` has what they'd
+// replace.
+pub type Report {
+  survey: read Survey,
+  settings: List<Size>,
+  present: List<Size>?,
+  counts: List<Count>,
+  pub readonly parts: List<Part> = [],
 }
 
-// The headline has no numbers that a setting could change, so it identifies the finding.
-data Finding { section: Section, headline: Text, details: List<Text> }
+// A part holds about this many findings, which is about 128 KB.
+pub const usual_part_size = 640
 
-fn range_text(range: Range) -> Text {
-  (low, high) = (current_text(range.low), current_text(range.high))
-  if low == high { low } else { "{low} to {high}" }
-}
+fn Report.add_sections(edit self, part_size: Size) {
+  for section in Section.all {
+    listed = @counts.sum(count => count.of(section))
+    if listed == 0 { continue }
 
-fn time_text(seconds: F32) -> Text { units.time_text(F64(seconds)) }
-
-fn clash_details(breaker: Breaker, clash: Clash, other_side: Str) -> List<Text> {
-  worst = clash.worst
-  own_side = if worst.first.is_finite() {
-    "may take {time_text(worst.first)}"
-  } else {
-    "may never trip"
-  }
-
-  [
-    "Faults of {clash.ranges.map(range_text).join(", and ")}.",
-    "Worst at {current_text(worst.current)}: {breaker.name} {own_side}{other_side}.",
-  ]
-}
-
-fn overlap(
-  site: Station,
-  breaker: Breaker,
-  upstream: Breaker,
-  clash: Clash,
-  loss: Loss,
-) -> Finding {
-  cut_off = if loss.is_blackout() {
-    "every circuit"
-  } else {
-    "{loss.dark} of {loss.total} circuits"
-  }
-
-  Finding {
-    section: if loss.is_blackout() { :blackouts } else { :overlaps },
-    headline: "With {site.arrangements[clash.arrangement].name}, a fault below {breaker.name} may trip {upstream.name} and cut off {cut_off}.",
-    details: clash_details(
-      breaker,
-      clash,
-      ", and {upstream.name} may trip in {time_text(clash.worst.second)}",
-    ),
-  }
-}
-
-fn exposure(site: Station, index: Size, clash: Clash) -> Finding {
-  breaker = site.breakers[index]
-  (harm, limit) = match site.cable(index) {
-    some(cable) => (
-      "may overheat its cable, {cable.name}",
-      ", and the cable lasts {time_text(clash.worst.second)}",
-    )
-    none => (Text("may not trip it"), Text(""))
-  }
-
-  Finding {
-    section: :unprotected,
-    headline: "With {site.arrangements[clash.arrangement].name}, a fault below {breaker.name} {harm}.",
-    details: clash_details(breaker, clash, limit),
-  }
-}
-
-fn overload(breaker: Breaker, position: Position, cable: Cable, reason: Overload) -> Finding {
-  detail = match reason {
-    :rated_too_high => "{breaker.name} is rated {current_text(position.rating)}, which is above"
-    :trips_too_late => {
-      pickup = current_text(position.band.latest.first().current)
-      "{breaker.name} is only sure to trip at {pickup}, which is over 1.45 times"
-    }
-  }
-
-  Finding {
-    section: :unprotected,
-    headline: "An overload below {breaker.name} may overheat its cable, {cable.name}.",
-    details: ["{detail} the cable's {current_text(cable.rating)}."],
-  }
-}
-
-fn findings(site: Station, verdicts: [Verdict]) -> List<Finding> {
-  var found = List<Finding>()
-  losses = site.losses()
-  for index, verdict in verdicts {
-    breaker = site.breakers[index]
-    for pair in verdict.pairs {
-      for clash in pair.overlaps {
-        loss = losses[clash.arrangement][pair.upstream]
-        found.push(overlap(site, breaker, site.breakers[pair.upstream], clash, loss))
+    @parts.push(:text("{section.title}: {listed}\n"))
+    var start: Size = 0, held: Size = 0
+    for index, count in @counts {
+      held += count.of(section)
+      if held >= part_size or index == @counts.size - 1 {
+        @parts.push(:findings(section, start, index + 1))
+        (start, held) = (index + 1, 0)
       }
     }
 
-    for clash in verdict.protection.exposures { found.push(exposure(site, index, clash)) }
-    if verdict.protection.overload is some(reason) and site.cable(index) is some(cable) {
-      found.push(overload(breaker, site.position(index), cable, reason))
-    }
+    @parts.push(:text("\n"))
   }
 
-  found
+  @parts.push(:text(totals_text(@survey, @counts)))
 }
 
-fn sections_text(found: [Finding]) -> Text {
-  var text = ""
-  for section in Section.all {
-    listed = found.filter(finding => finding.section == section)
-    if listed.is_empty() { continue }
-
-    text.add("{section.title}: {listed.size}\n")
-    for finding in listed {
-      text.add("  {finding.headline}\n")
-      for detail in finding.details { text.add("    {detail}\n") }
-    }
-
-    text.add("\n")
-  }
-
-  text
-}
-
-fn totals_text(site: Station, verdicts: [Verdict]) -> Text {
-  pairs = verdicts.sum(verdict => verdict.pairs.size)
-  passed = verdicts.sum(verdict => verdict.pairs.count(pair => pair.is_passed()))
+fn totals_text(survey: Survey, counts: [Count]) -> Text {
+  site = survey.site
+  pairs = counts.sum(count => Int(count.pairs))
+  passed = counts.sum(count => Int(count.passed))
   var cables = 0, protected = 0
   for index, breaker in site.breakers {
     if breaker.cable is none { continue }
     cables += 1
-    if verdicts[index].protection.is_complete() { protected += 1 }
+    if counts[index].of(:unprotected) == 0 { protected += 1 }
   }
 
   no_cable = site.breakers.size - cables
@@ -153,13 +69,16 @@ fn totals_text(site: Station, verdicts: [Verdict]) -> Text {
   """
     Pairs passed: {passed} of {pairs}, with a margin of {units.time_text(units.to_float(site.margin))}
     Cables protected: {protected} of {cables}{note}
-    Currents evaluated: {verdicts.sum(verdict => verdict.currents_tested).with_commas()}
+    Currents evaluated: {currents.count_all(survey).with_commas()}
 
     """
 }
 
-pub fn of_check(site: Station, verdicts: [Verdict]) -> Text {
-  sections_text(findings(site, verdicts)) + totals_text(site, verdicts)
+pub fn of_check(survey: Survey, part_size: Size = usual_part_size) -> Report {
+  settings = survey.site.settings()
+  var report = Report { survey, counts: tally.count_all(survey, settings), settings, present: none }
+  report.add_sections(part_size)
+  report
 }
 
 fn changes_text(site: Station, suggestion: Suggestion) -> Text {
@@ -169,7 +88,8 @@ fn changes_text(site: Station, suggestion: Suggestion) -> Text {
     (from, to) = (site.position(change.breaker), site.positions(change.breaker)[change.position])
     text.add("  Set {breaker.name} to {to.name} (now {from.name}).\n")
     if to.rating < from.rating and breaker.load is none {
-      text.add("    No load is given for it. Check that {current_text(to.rating)} is enough.\n")
+      text.add("    No load is given for it. Check that ")
+      text.add("{current_text(to.rating)} is enough.\n")
     }
   }
 
@@ -180,27 +100,214 @@ fn changes_text(site: Station, suggestion: Suggestion) -> Text {
   text
 }
 
-// `before` has the verdicts at the present settings, and `after` those at the suggested ones.
 pub fn of_suggestion(
-  site: Station,
+  survey: Survey,
   suggestion: Suggestion,
-  before: [Verdict],
-  after: [Verdict],
-) -> Text {
-  changed = suggest.apply(site, suggestion.changes)
-  known = Set.of(findings(site, before).map(finding => finding.headline))
-  var remaining = findings(changed, after)
-  for edit finding in remaining {
-    if not known.has(finding.headline) {
-      finding.details.push("The suggested settings add this one.")
+  part_size: Size = usual_part_size,
+) -> Report {
+  from survey
+
+  present = survey.site.settings()
+  var settings = copy present
+  for change in suggestion.changes { settings[change.breaker] = change.position }
+
+  known = tally.total(tally.count_all(survey, present))
+  var report = Report { survey, counts: tally.count_all(survey, settings), settings, present }
+  outcome = if report.is_clear() {
+    Text("Findings: {known} now, and none with these settings.")
+  } else {
+    "Findings: {known} now, and {tally.total(report.counts)} with these settings, as follows."
+  }
+
+  report.parts = [:text(changes_text(survey.site, suggestion)), :text("\n{outcome}\n\n")]
+  report.add_sections(part_size)
+  report
+}
+
+pub fn Report.is_clear(self) -> Bool { tally.total(@counts) == 0 }
+
+// The text of one part so far. `now` compares the curves at the report's settings. `before` does at
+// the present ones, if `is_changed` says that those are different.
+type Writer {
+  site: read Station,
+  now: Probe,
+  before: Probe,
+  is_changed: Bool = false,
+  out: List<u8> = [],
+}
+
+// Adds all that two findings about a clash have in common, up to what the other side does.
+inline fn Writer.add_details(edit self, name: Str, faults: Range) -> Sample {
+  var is_first = true
+  @now.each_range(faults, range => {
+    if is_first { @out.extend(".\n    Faults of ") } else { @out.extend(" A, and ") }
+    is_first = false
+
+    low = @out.size
+    add_amps(edit @out, range.low)
+    low_end = @out.size
+    @out.extend(" A to ")
+    high = @out.size
+    add_amps(edit @out, range.high)
+
+    // A range whose ends look the same is shown as one current. Most are too wide for that.
+    if range.high - range.low <= range.high / 100 and @out[low..low_end] == @out[high..] {
+      @out.truncate(low_end)
+    }
+  })
+
+  worst = @now.worst(faults)
+  @out.extend(" A.\n    Worst at ")
+  add_amps(edit @out, worst.current)
+  @out.extend(" A: ")
+  @out.extend(name)
+  if worst.first.is_finite() {
+    @out.extend(" may take ")
+    add_time(edit @out, worst.first)
+  } else {
+    @out.extend(" may never trip")
+  }
+
+  worst
+}
+
+const added_note = "    The suggested settings add this one.\n"
+
+inline fn Writer.end_finding(edit self, faults: Range) {
+  @out.extend(".\n")
+  if @is_changed and not @before.clashes_in(faults) { @out.extend(added_note) }
+}
+
+inline fn Writer.add_opening(edit self, name: Str, fault: Fault) {
+  @out.extend("  With ")
+  @out.extend(@site.arrangements[fault.arrangement].name)
+  @out.extend(", a fault below ")
+  @out.extend(name)
+}
+
+simd fn Writer.add_overlap(edit self, name: Str, upper_name: Str, fault: Fault, loss: Loss) {
+  @add_opening(name, fault)
+  @out.extend(" may trip ")
+  @out.extend(upper_name)
+  if loss.is_blackout() {
+    @out.extend(" and cut off every circuit")
+  } else {
+    @out.extend(" and cut off ")
+    @out.extend_number(loss.dark, 10)
+    @out.extend(" of ")
+    @out.extend_number(loss.total, 10)
+    @out.extend(" circuits")
+  }
+
+  worst = @add_details(name, fault.range)
+  @out.extend(", and ")
+  @out.extend(upper_name)
+  @out.extend(" may trip in ")
+  add_time(edit @out, worst.second)
+  @end_finding(fault.range)
+}
+
+simd fn Writer.add_exposure(edit self, index: Size, fault: Fault) {
+  site = @site
+  name = site.breakers[index].name[..]
+  @add_opening(name, fault)
+  if site.cable(index) is some(cable) {
+    @out.extend(" may overheat its cable, ")
+    @out.extend(cable.name)
+    worst = @add_details(name, fault.range)
+    @out.extend(", and the cable lasts ")
+    add_time(edit @out, worst.second)
+  } else {
+    @out.extend(" may not trip it")
+    _ = @add_details(name, fault.range)
+  }
+
+  @end_finding(fault.range)
+}
+
+fn overload_text(site: Station, index: Size, setting: Size, reason: Overload) -> Text {
+  (name, position) = (site.breakers[index].name[..], site.positions(index)[setting])
+  cable = site.cable(index) else panic("only a cable can be overloaded")
+  detail = match reason {
+    :rated_too_high => "{name} is rated {current_text(position.rating)}, which is above"
+    :trips_too_late => {
+      pickup = current_text(position.band.latest.first().current)
+      "{name} is only sure to trip at {pickup}, which is over 1.45 times"
     }
   }
 
-  outcome = if remaining.is_empty() {
-    Text("Findings: {known.size} now, and none with these settings.")
-  } else {
-    "Findings: {known.size} now, and {remaining.size} with these settings, as follows."
+  """
+      An overload below {name} may overheat its cable, {cable.name}.
+        {detail} the cable's {current_text(cable.rating)}.
+
+    """
+}
+
+// Adds a breaker's blackouts, or else its other overlaps.
+fn Report.add_overlaps(self, edit writer: Writer, index: Size, section: Section) {
+  site = @survey.site
+  var above = site.breakers[index].parent, left = @counts[index].of(section)
+  while left > 0 and above is some(upstream) {
+    above = site.breakers[upstream].parent
+    writer.now.against_breaker(@settings[index], upstream, @settings[upstream])
+    if writer.now.is_clear() { continue }
+
+    if @present is some(present) {
+      writer.is_changed =
+        present[index] != @settings[index] or present[upstream] != @settings[upstream]
+      if writer.is_changed {
+        writer.before.against_breaker(present[index], upstream, present[upstream])
+      }
+    }
+
+    for at in 0..writer.now.tested.faults.size {
+      fault = copy writer.now.tested.faults[at]
+      loss = @survey.losses.of(fault.arrangement, upstream)
+      if loss.is_blackout() == (section is :blackouts) and writer.now.clashes_in(fault.range) {
+        writer.add_overlap(site.breakers[index].name, site.breakers[upstream].name, fault, loss)
+        left -= 1
+      }
+    }
+  }
+}
+
+fn Report.add_unprotected(self, edit writer: Writer, index: Size) {
+  (site, setting) = (@survey.site, @settings[index])
+  present = if @present is some(settings) { settings[index] } else { setting }
+  deadline = writer.now.deadline()
+  writer.now.against_deadline(setting, deadline)
+  writer.is_changed = present != setting
+  if writer.is_changed { writer.before.against_deadline(present, deadline) }
+
+  for at in 0..writer.now.tested.faults.size {
+    fault = copy writer.now.tested.faults[at]
+    if writer.now.clashes_in(fault.range) { writer.add_exposure(index, fault) }
   }
 
-  "{changes_text(site, suggestion)}\n{outcome}\n\n{sections_text(remaining)}{totals_text(changed, after)}"
+  reason = site.overload(index, setting) else return
+  writer.out.extend(overload_text(site, index, setting, reason))
+  if site.overload(index, present) is none { writer.out.extend(added_note) }
+}
+
+pub fn Report.text(self, part: Part) -> List<u8> {
+  (section, start, end) = match part {
+    :text(text) => return copy text.bytes
+    :findings(section, start, end) => (section, start, end)
+  }
+
+  var writer = Writer { site: @survey.site, now: Probe(@survey), before: Probe(@survey) }
+  writer.out.reserve_exact(@counts[start..end].sum(count => count.of(section)) * 256)
+  for index in start..end {
+    if @counts[index].of(section) == 0 { continue }
+
+    writer.now.move_to(index)
+    if @present is not none { writer.before.move_to(index) }
+    if section is :unprotected {
+      @add_unprotected(edit writer, index)
+    } else {
+      @add_overlaps(edit writer, index, section)
+    }
+  }
+
+  take writer.out
 }

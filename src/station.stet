@@ -1,6 +1,7 @@
 // The breaker tree, and the faults that each generator arrangement can deliver.
+import parallel
 import ./axis { Range }
-import ./equipment { Cable, Model, Position }
+import ./equipment { Cable, Model, Overload, Position }
 import ./units { Microamps }
 
 // The currents of a fault anywhere between a breaker and the next ones down, or its load.
@@ -41,7 +42,14 @@ pub fn Station.position(self, index: Size) -> read Position {
   @positions(index)[@breakers[index].setting]
 }
 
+pub fn Station.settings(self) -> List<Size> { @breakers.map(breaker => breaker.setting) }
+
 pub fn Station.cable(self, index: Size) -> read Cable? { @cables[try @breakers[index].cable] }
+
+// Returns how an overload could overheat a breaker's cable, if it's at this position.
+pub fn Station.overload(self, index: Size, position: Size) -> Overload? {
+  (try @cable(index)).overload(@positions(index)[position])
+}
 
 // Returns a fault for each arrangement in which a breaker is live, in their order.
 pub fn Station.faults(self, index: Size) -> List<Fault> {
@@ -91,21 +99,27 @@ pub data Loss { dark: Size, total: Size }
 
 pub fn Loss.is_blackout(self) -> Bool { @dark == @total }
 
-// Returns what each breaker's trip would cost, indexed by arrangement and then by breaker.
-pub fn Station.losses(self) -> List<List<Loss>> {
-  var dark = List.filled(@arrangements.size, List.filled(@breakers.size, Size(0)))
-  var totals = List.filled(@arrangements.size, Size(0))
-  for index, breaker in reverse @breakers {
-    for fault in @faults(index) {
-      edit counts = dark[fault.arrangement]
-      if counts[index] == 0 {
-        counts[index] = 1
-        totals[fault.arrangement] += 1
-      }
+// One arrangement's circuits below each breaker, and in all.
+data Circuits { below: List<u32>, total: Size }
 
-      if breaker.parent is some(parent) { counts[parent] += counts[index] }
+// What each breaker's trip would cost in each arrangement.
+pub type Losses { arrangements: List<Circuits> }
+
+pub inline fn Losses.of(self, arrangement: Size, index: Size) -> Loss {
+  Loss { dark: @arrangements[arrangement].below[index], total: @arrangements[arrangement].total }
+}
+
+pub fn Station.losses(self) -> Losses {
+  arrangements = parallel.map(@arrangements, arrangement => {
+    var below = List.filled(@breakers.size, u32(0)), total: Size = 0
+    for index, breaker in reverse @breakers {
+      if arrangement.faults[index] is none { continue }
+      if below[index] == 0 { (below[index], total) = (1, total + 1) }
+      if breaker.parent is some(parent) { below[parent] += below[index] }
     }
-  }
 
-  List.filled_by(dark.size, at => dark[at].map(count => Loss { dark: count, total: totals[at] }))
+    Circuits { below, total }
+  })
+
+  Losses { arrangements }
 }

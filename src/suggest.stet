@@ -5,7 +5,7 @@ import ./axis { Axis }
 import ./check
 import ./equipment { Position }
 import ./search { Cost, Link, Node }
-import ./station { Loss, Station }
+import ./station { Losses, Station }
 import ./zone { Zone }
 import ./gap
 
@@ -53,13 +53,7 @@ fn rows(
 }
 
 // Sweeps every choice of one breaker against every choice of each breaker above it.
-fn node(
-  site: Station,
-  index: Size,
-  grid: Axis,
-  others: [List<Size>],
-  losses: [List<Loss>],
-) -> Node {
+fn node(site: Station, index: Size, grid: Axis, others: [List<Size>], losses: Losses) -> Node {
   breaker = site.breakers[index]
   below = Zone(site, index, grid)
   latest_rows = rows(site, index, others[index], position => below.latest(position))
@@ -73,7 +67,7 @@ fn node(
         var cost = Cost {}
         for at, (start, end) in windows {
           if gap.all_apart(latest[start..end], earliest[start..end], margin) { continue }
-          loss = losses[below.faults[at].arrangement][upstream]
+          loss = losses.of(below.faults[at].arrangement, upstream)
           if loss.is_blackout() { cost.blackouts += 1 } else { cost.overlaps += 1 }
         }
 

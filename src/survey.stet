@@ -5,7 +5,7 @@ import ./curve { Edge }
 import ./equipment { Model }
 import ./grid { Grid }
 import ./piece { Piece }
-import ./station { Station }
+import ./station { Losses, Station }
 import ./units { Microamps }
 
 // A model's curves, over the range of the faults that its breakers carry. `starts` says where each
@@ -47,6 +47,7 @@ pub inline fn Outline.edge(self, position: Size, edge: Edge) -> [Piece] {
 pub type Survey {
   pub readonly site: read Station,
   pub readonly grid: Grid,
+  pub readonly losses: Losses,
   outlines: List<Outline?>,
 }
 
@@ -78,7 +79,7 @@ pub fn Survey.new(site: Station, steps: StepsPerDecade) -> Survey {
     by_model[model].map(range => Outline(site.models[model], range, fine))
   })
 
-  Survey { site, grid: fine, outlines }
+  Survey { site, grid: fine, losses: site.losses(), outlines }
 }
 
 pub inline fn Survey.outline(self, model: Size) -> read Outline {

@@ -1,0 +1,207 @@
+// The reports as they were before they were tuned: from whole verdicts, with a text for each
+// finding.
+import ./axis { Range }
+import ./check { Verdict }
+import ./equipment { Cable, Overload, Position }
+import ./station { Breaker, Loss, Station }
+import ./suggest { Suggestion }
+import ./units { current_text }
+import ./zone { Clash }
+
+table Section | title: Str {
+  blackouts   | "Blackouts"
+  overlaps    | "Other overlaps"
+  unprotected | "Unprotected"
+}
+
+// The headline has no numbers that a setting could change, so it identifies the finding.
+data Finding { section: Section, headline: Text, details: List<Text> }
+
+fn range_text(range: Range) -> Text {
+  (low, high) = (current_text(range.low), current_text(range.high))
+  if low == high { low } else { "{low} to {high}" }
+}
+
+fn time_text(seconds: F32) -> Text { units.time_text(F64(seconds)) }
+
+fn clash_details(breaker: Breaker, clash: Clash, other_side: Str) -> List<Text> {
+  worst = clash.worst
+  own_side = if worst.first.is_finite() {
+    "may take {time_text(worst.first)}"
+  } else {
+    "may never trip"
+  }
+
+  [
+    "Faults of {clash.ranges.map(range_text).join(", and ")}.",
+    "Worst at {current_text(worst.current)}: {breaker.name} {own_side}{other_side}.",
+  ]
+}
+
+fn overlap(
+  site: Station,
+  breaker: Breaker,
+  upstream: Breaker,
+  clash: Clash,
+  loss: Loss,
+) -> Finding {
+  cut_off = if loss.is_blackout() {
+    "every circuit"
+  } else {
+    "{loss.dark} of {loss.total} circuits"
+  }
+
+  Finding {
+    section: if loss.is_blackout() { :blackouts } else { :overlaps },
+    headline: "With {site.arrangements[clash.arrangement].name}, a fault below {breaker.name} may trip {upstream.name} and cut off {cut_off}.",
+    details: clash_details(
+      breaker,
+      clash,
+      ", and {upstream.name} may trip in {time_text(clash.worst.second)}",
+    ),
+  }
+}
+
+fn exposure(site: Station, index: Size, clash: Clash) -> Finding {
+  breaker = site.breakers[index]
+  (harm, limit) = match site.cable(index) {
+    some(cable) => (
+      "may overheat its cable, {cable.name}",
+      ", and the cable lasts {time_text(clash.worst.second)}",
+    )
+    none => (Text("may not trip it"), Text(""))
+  }
+
+  Finding {
+    section: :unprotected,
+    headline: "With {site.arrangements[clash.arrangement].name}, a fault below {breaker.name} {harm}.",
+    details: clash_details(breaker, clash, limit),
+  }
+}
+
+fn overload(breaker: Breaker, position: Position, cable: Cable, reason: Overload) -> Finding {
+  detail = match reason {
+    :rated_too_high => "{breaker.name} is rated {current_text(position.rating)}, which is above"
+    :trips_too_late => {
+      pickup = current_text(position.band.latest.first().current)
+      "{breaker.name} is only sure to trip at {pickup}, which is over 1.45 times"
+    }
+  }
+
+  Finding {
+    section: :unprotected,
+    headline: "An overload below {breaker.name} may overheat its cable, {cable.name}.",
+    details: ["{detail} the cable's {current_text(cable.rating)}."],
+  }
+}
+
+fn findings(site: Station, verdicts: [Verdict]) -> List<Finding> {
+  var found = List<Finding>()
+  losses = site.losses()
+  for index, verdict in verdicts {
+    breaker = site.breakers[index]
+    for pair in verdict.pairs {
+      for clash in pair.overlaps {
+        loss = losses.of(clash.arrangement, pair.upstream)
+        found.push(overlap(site, breaker, site.breakers[pair.upstream], clash, loss))
+      }
+    }
+
+    for clash in verdict.protection.exposures { found.push(exposure(site, index, clash)) }
+    if verdict.protection.overload is some(reason) and site.cable(index) is some(cable) {
+      found.push(overload(breaker, site.position(index), cable, reason))
+    }
+  }
+
+  found
+}
+
+fn sections_text(found: [Finding]) -> Text {
+  var text = ""
+  for section in Section.all {
+    listed = found.filter(finding => finding.section == section)
+    if listed.is_empty() { continue }
+
+    text.add("{section.title}: {listed.size}\n")
+    for finding in listed {
+      text.add("  {finding.headline}\n")
+      for detail in finding.details { text.add("    {detail}\n") }
+    }
+
+    text.add("\n")
+  }
+
+  text
+}
+
+fn totals_text(site: Station, verdicts: [Verdict]) -> Text {
+  pairs = verdicts.sum(verdict => verdict.pairs.size)
+  passed = verdicts.sum(verdict => verdict.pairs.count(pair => pair.is_passed()))
+  var cables = 0, protected = 0
+  for index, breaker in site.breakers {
+    if breaker.cable is none { continue }
+    cables += 1
+    if verdicts[index].protection.is_complete() { protected += 1 }
+  }
+
+  no_cable = site.breakers.size - cables
+  note = if no_cable == 0 {
+    Text("")
+  } else {
+    " (none is given for {no_cable.with_noun("breaker", "breakers")})"
+  }
+
+  """
+    Pairs passed: {passed} of {pairs}, with a margin of {units.time_text(units.to_float(site.margin))}
+    Cables protected: {protected} of {cables}{note}
+    Currents evaluated: {verdicts.sum(verdict => verdict.currents_tested).with_commas()}
+
+    """
+}
+
+pub fn of_check(site: Station, verdicts: [Verdict]) -> Text {
+  sections_text(findings(site, verdicts)) + totals_text(site, verdicts)
+}
+
+fn changes_text(site: Station, suggestion: Suggestion) -> Text {
+  var text = "Suggested settings, for review: {suggestion.changes.size}\n"
+  for change in suggestion.changes {
+    breaker = site.breakers[change.breaker]
+    (from, to) = (site.position(change.breaker), site.positions(change.breaker)[change.position])
+    text.add("  Set {breaker.name} to {to.name} (now {from.name}).\n")
+    if to.rating < from.rating and breaker.load is none {
+      text.add("    No load is given for it. Check that {current_text(to.rating)} is enough.\n")
+    }
+  }
+
+  if not suggestion.is_exact {
+    text.add("  There were too many combinations to try them all, so better settings may exist.\n")
+  }
+
+  text
+}
+
+// `before` has the verdicts at the present settings, and `after` those at the suggested ones.
+pub fn of_suggestion(
+  site: Station,
+  suggestion: Suggestion,
+  before: [Verdict],
+  after: [Verdict],
+) -> Text {
+  changed = suggest.apply(site, suggestion.changes)
+  known = Set.of(findings(site, before).map(finding => finding.headline))
+  var remaining = findings(changed, after)
+  for edit finding in remaining {
+    if not known.has(finding.headline) {
+      finding.details.push("The suggested settings add this one.")
+    }
+  }
+
+  outcome = if remaining.is_empty() {
+    Text("Findings: {known.size} now, and none with these settings.")
+  } else {
+    "Findings: {known.size} now, and {remaining.size} with these settings, as follows."
+  }
+
+  "{changes_text(site, suggestion)}\n{outcome}\n\n{sections_text(remaining)}{totals_text(changed, after)}"
+}

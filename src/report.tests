@@ -1,0 +1,41 @@
+import random
+import ./check
+import ./plain_report
+import ./reader
+import ./samples
+import ./suggest { Change }
+
+fn whole_text(report: Report) -> Text {
+  report.parts.flat_map(part => report.text(part)).utf8_lossy()
+}
+
+// The changes are random, so that they add findings of every kind.
+fn expect_plain_reports(site: Station, steps: axis.StepsPerDecade, seed: u64) {
+  var rng = random.new(seed), changes = List<Change>()
+  for breaker in 0..site.breakers.size {
+    position = rng.below(site.positions(breaker).size)
+    if position != site.breakers[breaker].setting { changes.push(Change { breaker, position }) }
+  }
+
+  suggestion = Suggestion { changes, is_exact: rng.chance(0.5) }
+  (surveyed, fine) = (Survey(site, steps), zone.grid_for(site, steps))
+  before = check.judge_all(site, fine)
+  after = check.judge_all(suggest.apply(site, changes), fine)
+
+  checked = of_check(surveyed, 1 + rng.below(5))
+  expect whole_text(checked) == plain_report.of_check(site, before)
+  expect checked.is_clear() == before.all(verdict => verdict.is_clear())
+
+  suggested = of_suggestion(surveyed, suggestion, 1 + rng.below(5))
+  expect whole_text(suggested) == plain_report.of_suggestion(site, suggestion, before, after)
+  expect suggested.is_clear() == after.all(verdict => verdict.is_clear())
+}
+
+test "an ordinary station's reports are the plain ones, in parts of any size" (seed: u32) {
+  expect_plain_reports(reader.read(samples.study(seed)), 20, seed)
+}
+
+test "so are an extreme station's" (seed: u64) {
+  (site, steps) = samples.extreme_station(seed)
+  expect_plain_reports(site, steps, seed)
+}
