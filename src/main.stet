@@ -4,6 +4,7 @@ import cores
 import io
 import system
 import ./axis { StepsPerDecade }
+import ./chart { Charts }
 import ./check
 import ./figure { Figure }
 import ./plot
@@ -70,7 +71,8 @@ fn run_check(site: Station, steps: StepsPerDecade) -> u8 {
 
 fn run_suggest(site: Station, steps: StepsPerDecade) -> u8 {
   suggestion = suggest.suggest(site, zone.grid_for(site, steps))
-  print_report(report.of_suggestion(Survey(site, steps), suggestion))
+  surveyed = Survey(site, steps)
+  print_report(report.of_suggestion(surveyed, Charts(surveyed, :every_setting), suggestion))
 }
 
 fn save(out: cli.File, study: cli.File, picture: Str) {

@@ -6,7 +6,6 @@ import ./gap
 import ./grid { Grid }
 import ./piece { Piece }
 import ./span { Mark, Point, Span, Stretch }
-import ./station { Fault }
 import ./survey { Survey }
 import ./units { Microamps }
 import ./zone { Sample }
@@ -81,14 +80,17 @@ pub inline fn Probe.clashes_in(edit self, faults: Range) -> Bool {
 // Whether the curves are surely apart all through the zone.
 pub fn Probe.is_clear(self) -> Bool { @stretches.is_empty() }
 
-// Passes `visit` each of the zone's faults in which the curves clash.
-pub inline fn Probe.each_clash(edit self, visit: fn(Fault)) {
-  if @is_clear() { return }
+// Returns in how many of the zone's faults the curves clash.
+pub fn Probe.count_clashes(edit self) -> Size {
+  var count: Size = 0
+  if @is_clear() { return count }
 
   for at in 0..@tested.faults.size {
-    fault = copy @tested.faults[at]
-    if @clashes_in(fault.range) { visit(fault) }
+    faults = copy @tested.faults[at].range
+    count += Int(@clashes_in(faults))
   }
+
+  count
 }
 
 // Adds a run, or lengthens the last one if no tested current lies between them.

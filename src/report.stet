@@ -1,6 +1,7 @@
 // Puts findings into words. A report is made of parts that can be written side by side, and printed
 // as they're ready, so a long one is never held whole.
 import ./axis { Range }
+import ./chart { Charts }
 import ./currents
 import ./equipment { Overload }
 import ./probe { Probe }
@@ -76,7 +77,8 @@ fn totals_text(survey: Survey, counts: [Count]) -> Text {
 
 pub fn of_check(survey: Survey, part_size: Size = usual_part_size) -> Report {
   settings = survey.site.settings()
-  var report = Report { survey, counts: tally.count_all(survey, settings), settings, present: none }
+  counts = tally.count_all(survey, Charts(survey, :one_setting), settings)
+  var report = Report { survey, settings, present: none, counts }
   report.add_sections(part_size)
   report
 }
@@ -102,6 +104,7 @@ fn changes_text(site: Station, suggestion: Suggestion) -> Text {
 
 pub fn of_suggestion(
   survey: Survey,
+  charts: Charts,
   suggestion: Suggestion,
   part_size: Size = usual_part_size,
 ) -> Report {
@@ -111,8 +114,9 @@ pub fn of_suggestion(
   var settings = copy present
   for change in suggestion.changes { settings[change.breaker] = change.position }
 
-  known = tally.total(tally.count_all(survey, present))
-  var report = Report { survey, counts: tally.count_all(survey, settings), settings, present }
+  known = tally.total(tally.count_all(survey, charts, present))
+  counts = tally.count_all(survey, charts, settings)
+  var report = Report { survey, settings, present, counts }
   outcome = if report.is_clear() {
     Text("Findings: {known} now, and none with these settings.")
   } else {

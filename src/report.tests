@@ -26,7 +26,8 @@ fn expect_plain_reports(site: Station, steps: axis.StepsPerDecade, seed: u64) {
   expect whole_text(checked) == plain_report.of_check(site, before)
   expect checked.is_clear() == before.all(verdict => verdict.is_clear())
 
-  suggested = of_suggestion(surveyed, suggestion, 1 + rng.below(5))
+  suggested =
+    of_suggestion(surveyed, Charts(surveyed, :every_setting, 1), suggestion, 1 + rng.below(5))
   expect whole_text(suggested) == plain_report.of_suggestion(site, suggestion, before, after)
   expect suggested.is_clear() == after.all(verdict => verdict.is_clear())
 }
@@ -38,4 +39,9 @@ test "an ordinary station's reports are the plain ones, in parts of any size" (s
 test "so are an extreme station's" (seed: u64) {
   (site, steps) = samples.extreme_station(seed)
   expect_plain_reports(site, steps, seed)
+}
+
+test "so are those of a station with many positions and arrangements" {
+  seed = each(0..4)
+  expect_plain_reports(reader.read(samples.crowded_study(seed, 8)), 3, u64(seed))
 }

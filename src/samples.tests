@@ -189,3 +189,44 @@ pub fn extreme_station(seed: u64) -> (Station, axis.StepsPerDecade) {
   margin = any_margin(edit rng, bands[0].earliest)
   (Station { margin, models: copy models, cables: copy cables, breakers, arrangements }, steps)
 }
+
+// Returns a study of `count` breakers that share two models, one of which has 19 positions, in 11
+// arrangements.
+pub fn crowded_study(seed: Int, count: Size) -> Text {
+  var rng = random.new(seed), text = "margin {pick(edit rng, [0, 10])}ms\n"
+  for name in 0..6 { text.add(curve_text(edit rng, name)) }
+
+  sizes = [19, 3]
+  for model, size in sizes {
+    text.add("model m{model}\n")
+    for position in 0..size {
+      rating = pick(edit rng, [10, 20, 40, 80])
+      text.add("  position p{position} curve=c{rng.below(6)} rating={rating}A\n")
+    }
+  }
+
+  text.add("cable w size=25mm2 k=115 rating=50A\n")
+  var parents = List<Int>()
+  for index in 0..count {
+    model = if index == 0 { 0 } else { rng.below(2) }
+    parents.push(if index == 0 { 0 } else { rng.below(index) })
+    text.add("breaker b{index} model=m{model} set=p{rng.below(sizes[model])}")
+    if index > 0 { text.add(" under=b{parents[index]}") }
+    text.add(if rng.chance(0.3) { " cable=w\n" } else { "\n" })
+  }
+
+  for arrangement in 0..11 {
+    text.add("arrangement a{arrangement}\n")
+    var is_live = List<Bool>()
+    for index, parent in parents {
+      is_live.push(index == 0 or (is_live[parent] and (arrangement == 0 or rng.chance(0.9))))
+      low = pick(edit rng, [120, 200, 240, 400, 800])
+      high = low * pick(edit rng, [1, 2, 3, 8])
+      text.add(
+        if is_live[index] { "  fault b{index} {low}A {high}A\n" } else { "  off b{index}\n" }
+      )
+    }
+  }
+
+  text
+}

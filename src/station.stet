@@ -103,7 +103,10 @@ pub fn Loss.is_blackout(self) -> Bool { @dark == @total }
 data Circuits { below: List<u32>, total: Size }
 
 // What each breaker's trip would cost in each arrangement.
-pub type Losses { arrangements: List<Circuits> }
+pub type Losses { arrangements: List<Circuits>, blacks_out: List<Bool> }
+
+// Whether a breaker's trip is a blackout in any arrangement.
+pub inline fn Losses.may_black_out(self, index: Size) -> Bool { @blacks_out[index] }
 
 pub inline fn Losses.of(self, arrangement: Size, index: Size) -> Loss {
   Loss { dark: @arrangements[arrangement].below[index], total: @arrangements[arrangement].total }
@@ -121,5 +124,10 @@ pub fn Station.losses(self) -> Losses {
     Circuits { below, total }
   })
 
-  Losses { arrangements }
+  var blacks_out = List.filled(@breakers.size, false)
+  for circuits in arrangements {
+    for index, dark in circuits.below { blacks_out[index] |= Size(dark) == circuits.total }
+  }
+
+  Losses { arrangements, blacks_out }
 }

@@ -1,5 +1,6 @@
 // Counts what a check finds at some settings, without working out the details.
-import ./probe { Probe }
+import ./chart { Charts, lanes }
+import ./sieve { Sieve }
 import ./survey { Survey }
 
 pub table Section | title: Str {
@@ -13,36 +14,42 @@ pub data Count { findings: [u32; 3] = [0; 3], pairs: u32 = 0, passed: u32 = 0 }
 
 pub fn Count.of(self, section: Section) -> Size { @findings[Int(section)] }
 
-fn count(edit probe: Probe, index: Size, settings: [Size]) -> Count {
-  (site, losses) = (probe.survey.site, probe.survey.losses)
+simd fn count(edit sieve: Sieve, charts: Charts, index: Size, settings: [Size]) -> Count {
+  site = sieve.probe.survey.site
   var found = Count {}, above = site.breakers[index].parent
-  probe.move_to(index)
+  sieve.move_to(index)
   while above is some(upstream) {
-    probe.against_breaker(settings[index], upstream, settings[upstream])
-    var is_passed = true
-    probe.each_clash(fault => {
-      is_blackout = losses.of(fault.arrangement, upstream).is_blackout()
-      found.findings[Int(if is_blackout { Section.blackouts } else { Section.overlaps })] += 1
-      is_passed = false
-    })
+    charted = charts.find(site.breakers[index].model, site.breakers[upstream].model)
+    (block, lane) = (settings[upstream] / lanes, settings[upstream] % lanes)
+    var wanted = [u8(0); lanes], is_passed = true
+    for k in 0..lanes {
+      wanted[k] = if k == lane { 255 } else { 0 }
+    }
+
+    for group in 0..sieve.group_count() {
+      clashes = sieve.clashes(charted, settings[index], upstream, block, wanted, group)[lane]
+      blackouts = sieve.blackouts(upstream, group)
+      found.findings[Int(Section.blackouts)] += u32((clashes & blackouts).count_ones())
+      found.findings[Int(Section.overlaps)] += u32((clashes & ~blackouts).count_ones())
+      is_passed &= clashes == 0
+    }
 
     (found.pairs, found.passed) = (found.pairs + 1, found.passed + u32(is_passed))
     above = site.breakers[upstream].parent
   }
 
-  edit unprotected = found.findings[Int(Section.unprotected)]
-  probe.against_deadline(settings[index], probe.deadline())
-  probe.each_clash(_ => { unprotected += 1 })
-  unprotected += u32(site.overload(index, settings[index]) is not none)
+  sieve.probe.against_deadline(settings[index], sieve.probe.deadline())
+  overloads = Int(site.overload(index, settings[index]) is not none)
+  found.findings[Int(Section.unprotected)] = u32(sieve.probe.count_clashes() + overloads)
   found
 }
 
 // Returns a count for each breaker, where `settings` has the position of each.
-pub fn count_all(survey: Survey, settings: [Size]) -> List<Count> {
+pub fn count_all(survey: Survey, charts: Charts, settings: [Size]) -> List<Count> {
   var counts = List.filled(settings.size, Count {})
   counts.parallel_chunks(128, (start, edit batch) => {
-    var probe = Probe(survey)
-    for i, edit found in batch { found = count(edit probe, start + i, settings) }
+    var sieve = Sieve(survey)
+    for i, edit found in batch { found = count(edit sieve, charts, start + i, settings) }
   })
 
   counts
