@@ -70,9 +70,9 @@ fn run_check(site: Station, steps: StepsPerDecade) -> u8 {
 }
 
 fn run_suggest(site: Station, steps: StepsPerDecade) -> u8 {
-  suggestion = suggest.suggest(site, zone.grid_for(site, steps))
   surveyed = Survey(site, steps)
-  print_report(report.of_suggestion(surveyed, Charts(surveyed, :every_setting), suggestion))
+  charts = Charts(surveyed, :every_setting)
+  print_report(report.of_suggestion(surveyed, charts, suggest.suggest_from(surveyed, charts)))
 }
 
 fn save(out: cli.File, study: cli.File, picture: Str) {
@@ -95,7 +95,7 @@ fn run_draw(study: cli.File, name: Str, drawing: Drawing, steps: StepsPerDecade)
     else fail Failure.bad_input("there's no breaker named {name}")
   grid = zone.grid_for(site, steps)
   if drawing.suggested {
-    changes = suggest.suggest(site, grid).changes
+    changes = suggest.suggest(site, steps).changes
     site = suggest.apply(site, changes)
   }
 

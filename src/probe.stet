@@ -93,6 +93,12 @@ pub fn Probe.count_clashes(edit self) -> Size {
   count
 }
 
+// Whether one of the breaker's positions clears every fault in time.
+pub fn Probe.meets_deadline(edit self, position: Size, deadline: Piece) -> Bool {
+  @against_deadline(position, deadline)
+  @count_clashes() == 0
+}
+
 // Adds a run, or lengthens the last one if no tested current lies between them.
 fn add_run(edit runs: List<Range>, tested: Currents, low: Microamps, high: Microamps) {
   if edit runs.last() is some(last) and tested.at_least(last.high + 1) == low {

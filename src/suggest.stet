@@ -1,13 +1,14 @@
 // Suggests settings. The search is only ever offered positions that are safe to move to, so
 // whatever it picks, no cable loses its protection.
-import parallel
-import ./axis { Axis }
+import ./axis { StepsPerDecade }
+import ./chart { Charts, lanes }
 import ./check
-import ./equipment { Position }
+import ./probe { Probe }
 import ./search { Cost, Link, Node }
-import ./station { Losses, Station }
+import ./sieve { Sieve }
+import ./station { Station }
+import ./survey { Survey }
 import ./zone { Zone }
-import ./gap
 
 // This is enough to try everything in four levels of 10 positions, or six levels of 5.
 const search_budget = 20_000
@@ -17,70 +18,67 @@ pub data Change { breaker: Size, position: Size }
 // If `is_exact` is false, the tree was too deep to try every combination.
 pub data Suggestion { changes: List<Change>, is_exact: Bool }
 
-fn is_safe(below: Zone, site: Station, index: Size, position: Position) -> Bool {
-  carries_load = position.rating >= (site.breakers[index].load else 0)
-  carries_load and check.protection(below, site.cable(index), position).is_complete()
+// What the search may pick for a breaker: its present setting, or one of the `others`.
+data Options { is_protected: Bool, others: List<Size> }
+
+// Whether a position carries the breaker's load, and keeps any overload off its cable.
+fn is_rated_right(site: Station, index: Size, position: Size) -> Bool {
+  site.positions(index)[position].rating >= (site.breakers[index].load else 0)
+    and site.overload(index, position) is none
 }
 
-// Returns the other positions that a breaker may be moved to.
-fn alternatives(site: Station, index: Size, grid: Axis) -> List<Size> {
-  require index < site.breakers.size
-  claim every at in result {
-    at < site.positions(index).size
-      and is_safe(Zone(site, index, grid), site, index, site.positions(index)[at])
+fn options(edit probe: Probe, site: Station, index: Size) -> Options {
+  probe.move_to(index)
+  (setting, deadline) = (site.breakers[index].setting, probe.deadline())
+  var others = List<Size>()
+  others.reserve_exact(site.positions(index).size - 1)
+  for at in 0..site.positions(index).size {
+    if at != setting and is_rated_right(site, index, at) and probe.meets_deadline(at, deadline) {
+      others.push(at)
+    }
   }
 
-  breaker = site.breakers[index]
-  var safe = List<Size>()
-  if site.positions(index).size == 1 { return safe }
-
-  below = Zone(site, index, grid)
-  for at, position in site.positions(index) {
-    if at != breaker.setting and is_safe(below, site, index, position) { safe.push(at) }
-  }
-
-  safe
+  is_protected = site.overload(index, setting) is none and probe.meets_deadline(setting, deadline)
+  Options { is_protected, others }
 }
 
-// Returns a row of times for each of the search's choices: the present setting, then the others.
-fn rows(
-  site: Station,
-  index: Size,
-  others: [Size],
-  times: fn(Position) -> List<F32>,
-) -> List<List<F32>> {
-  [times(site.position(index))] + others.map(at => times(site.positions(index)[at]))
-}
-
-// Sweeps every choice of one breaker against every choice of each breaker above it.
-fn node(site: Station, index: Size, grid: Axis, others: [List<Size>], losses: Losses) -> Node {
+// Compares every choice of one breaker with every choice of each breaker above it.
+simd fn node(edit sieve: Sieve, charts: Charts, index: Size, all: [Options]) -> Node {
+  site = sieve.probe.survey.site
   breaker = site.breakers[index]
-  below = Zone(site, index, grid)
-  latest_rows = rows(site, index, others[index], position => below.latest(position))
-  windows = below.faults.map(fault => below.tested.window(fault.range))
-  margin = site.margin_seconds()
+  own = [breaker.setting] + all[index].others
+  sieve.move_to(index)
 
-  links = site.above(index).map(upstream => {
-    var costs = List<Cost>()
-    for earliest in rows(site, upstream, others[upstream], position => below.earliest(position)) {
-      for latest in latest_rows {
-        var cost = Cost {}
-        for at, (start, end) in windows {
-          if gap.all_apart(latest[start..end], earliest[start..end], margin) { continue }
-          loss = losses.of(below.faults[at].arrangement, upstream)
-          if loss.is_blackout() { cost.blackouts += 1 } else { cost.overlaps += 1 }
+  var links = List<Link>()
+  for upstream in site.above(index) {
+    charted = charts.find(breaker.model, site.breakers[upstream].model)
+    upper = [site.breakers[upstream].setting] + all[upstream].others
+    var costs = List.filled(upper.size * own.size, Cost {})
+    for block in 0..site.positions(upstream).size.ceil_div(lanes) {
+      var wanted = [u8(0); lanes]
+      for at in upper {
+        if at / lanes == block { wanted[at % lanes] = 255 }
+      }
+
+      for group in 0..sieve.group_count() {
+        blackouts = sieve.blackouts(upstream, group)
+        for column, position in own {
+          clashes = sieve.clashes(charted, position, upstream, block, wanted, group)
+          for row, at in upper {
+            if at / lanes != block { continue }
+            edit cost = costs[row * own.size + column]
+            cost.blackouts += u32((clashes[at % lanes] & blackouts).count_ones())
+            cost.overlaps += u32((clashes[at % lanes] & ~blackouts).count_ones())
+          }
         }
-
-        costs.push(cost)
       }
     }
 
-    Link { upstream, costs }
-  })
+    links.push(Link { upstream, costs })
+  }
 
-  is_protected = check.protection(below, site.cable(index), site.position(index)).is_complete()
-  var costs: List<Cost> = [Cost { unprotected: if is_protected { 0 } else { 1 } }]
-  for at in others[index] {
+  var costs: List<Cost> = [Cost { unprotected: if all[index].is_protected { 0 } else { 1 } }]
+  for at in all[index].others {
     keeps_rating = site.positions(index)[at].rating == site.position(index).rating
     costs.push(Cost { changes: 1, changed_ratings: if keeps_rating { 0 } else { 1 } })
   }
@@ -88,14 +86,43 @@ fn node(site: Station, index: Size, grid: Axis, others: [List<Size>], losses: Lo
   Node { parent: breaker.parent, costs, links }
 }
 
-pub fn suggest(site: Station, grid: Axis) -> Suggestion {
+const batch_size = 64
+
+pub fn suggest_from(survey: Survey, charts: Charts, budget: Size = search_budget) -> Suggestion {
+  site = survey.site
+  var all = List.filled(site.breakers.size, Options { is_protected: false, others: [] })
+  all.parallel_chunks(batch_size, (start, edit batch) => {
+    var probe = Probe(survey)
+    for i, edit found in batch { found = options(edit probe, site, start + i) }
+  })
+
+  var nodes = List.filled(site.breakers.size, Node { parent: none, costs: [Cost {}], links: [] })
+  nodes.parallel_chunks(batch_size, (start, edit batch) => {
+    var sieve = Sieve(survey)
+    for i, edit found in batch { found = node(edit sieve, charts, start + i, all) }
+  })
+
+  answer = search.cheapest(nodes, budget)
+  var changes = List<Change>()
+  for breaker, pick in answer.picks {
+    if pick > 0 {
+      changes.push(Change { breaker, position: all[breaker].others[pick - 1] })
+    }
+  }
+
+  Suggestion { changes, is_exact: answer.is_exact }
+}
+
+pub fn suggest(site: Station, steps: StepsPerDecade) -> Suggestion {
+  spec grid = zone.grid_for(site, steps)
+
   // A suggested setting is one of that breaker's listed positions.
-  claim every change in result.changes {
+  tested claim every change in result.changes {
     change.breaker < site.breakers.size and change.position < site.positions(change.breaker).size
   }
 
   // There it protects its cable, and carries its load.
-  claim every change in result.changes {
+  tested claim every change in result.changes {
     breaker = site.breakers[change.breaker]
     position = site.positions(change.breaker)[change.position]
     check.protection(Zone(site, change.breaker, grid), site.cable(change.breaker), position)
@@ -103,19 +130,8 @@ pub fn suggest(site: Station, grid: Axis) -> Suggestion {
       and if breaker.load is some(load) { position.rating >= load } else { true }
   }
 
-  others = parallel.filled_by(site.breakers.size, index => alternatives(site, index, grid))
-  losses = site.losses()
-  nodes = parallel.filled_by(site.breakers.size, index => node(site, index, grid, others, losses))
-  answer = search.cheapest(nodes, search_budget)
-
-  var changes = List<Change>()
-  for breaker, pick in answer.picks {
-    if pick > 0 {
-      changes.push(Change { breaker, position: others[breaker][pick - 1] })
-    }
-  }
-
-  Suggestion { changes, is_exact: answer.is_exact }
+  surveyed = Survey(site, steps)
+  suggest_from(surveyed, Charts(surveyed, :every_setting))
 }
 
 // Returns the station as it would be after these changes.

@@ -1,10 +1,12 @@
+import ./axis { Axis }
 import ./plain
+import ./plain_suggest
 import ./reader
 import ./samples { polar_base }
 
 fn suggested(study: Str) -> List<Text> {
   site = reader.read(study)
-  suggest(site, zone.grid_for(site, 10)).changes.map(change => {
+  suggest(site, 10).changes.map(change => {
     breaker = site.breakers[change.breaker]
     "{breaker.name} {site.positions(change.breaker)[change.position].name}"
   })
@@ -34,7 +36,7 @@ test "a position that's rated below the load isn't suggested" {
 
 test "a changed breaker protects its cable and carries its load, by the plain version" (seed: Int) {
   site = reader.read(samples.study(seed))
-  changes = suggest(site, zone.grid_for(site, 1)).changes
+  changes = suggest(site, 1).changes
   for index, breaker in apply(site, changes).breakers {
     is_changed = breaker.setting != site.breakers[index].setting
     expect is_changed == changes.any(change => change.breaker == index)
@@ -95,5 +97,24 @@ test "no other safe settings would give a better check" (seed: Int) {
   site = reader.read(samples.study(seed))
   grid = zone.grid_for(site, 1)
   best = every_set_of_changes(site).filter_map(changes => score(site, changes, grid)).min()
-  expect score(site, suggest(site, grid).changes, grid) == best
+  expect score(site, suggest(site, 1).changes, grid) == best
+}
+
+fn expect_plain_suggestion(site: Station, steps: StepsPerDecade, budget: Size) {
+  surveyed = Survey(site, steps)
+  expect suggest_from(surveyed, Charts(surveyed, :every_setting, 2), budget)
+    == plain_suggest.suggest(site, zone.grid_for(site, steps), budget)
+}
+
+test "an ordinary station's suggestion is the plain one, on any budget" (seed: Int, budget: u8) {
+  expect_plain_suggestion(reader.read(samples.study(seed)), 10, budget)
+}
+
+test "so is an extreme station's" (seed: u64) {
+  (site, steps) = samples.extreme_station(seed)
+  expect_plain_suggestion(site, steps, search_budget)
+}
+
+test "so is that of a station with many positions and arrangements" {
+  expect_plain_suggestion(reader.read(samples.crowded_study(each(0..3), 7)), 1, each(20, 400))
 }

@@ -1,0 +1,90 @@
+// The suggestion as it was before it was tuned: every choice is swept against every other.
+import ./axis { Axis }
+import ./check
+import ./equipment { Position }
+import ./search { Cost, Link, Node }
+import ./station { Losses, Station }
+import ./suggest { Change, Suggestion }
+import ./zone { Zone }
+import ./gap
+
+fn is_safe(below: Zone, site: Station, index: Size, position: Position) -> Bool {
+  carries_load = position.rating >= (site.breakers[index].load else 0)
+  carries_load and check.protection(below, site.cable(index), position).is_complete()
+}
+
+// Returns the other positions that a breaker may be moved to.
+fn alternatives(site: Station, index: Size, grid: Axis) -> List<Size> {
+  breaker = site.breakers[index]
+  var safe = List<Size>()
+  if site.positions(index).size == 1 { return safe }
+
+  below = Zone(site, index, grid)
+  for at, position in site.positions(index) {
+    if at != breaker.setting and is_safe(below, site, index, position) { safe.push(at) }
+  }
+
+  safe
+}
+
+// Returns a row of times for each of the search's choices: the present setting, then the others.
+fn rows(
+  site: Station,
+  index: Size,
+  others: [Size],
+  times: fn(Position) -> List<F32>,
+) -> List<List<F32>> {
+  [times(site.position(index))] + others.map(at => times(site.positions(index)[at]))
+}
+
+// Sweeps every choice of one breaker against every choice of each breaker above it.
+fn node(site: Station, index: Size, grid: Axis, others: [List<Size>], losses: Losses) -> Node {
+  breaker = site.breakers[index]
+  below = Zone(site, index, grid)
+  latest_rows = rows(site, index, others[index], position => below.latest(position))
+  windows = below.faults.map(fault => below.tested.window(fault.range))
+  margin = site.margin_seconds()
+
+  links = site.above(index).map(upstream => {
+    var costs = List<Cost>()
+    for earliest in rows(site, upstream, others[upstream], position => below.earliest(position)) {
+      for latest in latest_rows {
+        var cost = Cost {}
+        for at, (start, end) in windows {
+          if gap.all_apart(latest[start..end], earliest[start..end], margin) { continue }
+          loss = losses.of(below.faults[at].arrangement, upstream)
+          if loss.is_blackout() { cost.blackouts += 1 } else { cost.overlaps += 1 }
+        }
+
+        costs.push(cost)
+      }
+    }
+
+    Link { upstream, costs }
+  })
+
+  is_protected = check.protection(below, site.cable(index), site.position(index)).is_complete()
+  var costs: List<Cost> = [Cost { unprotected: if is_protected { 0 } else { 1 } }]
+  for at in others[index] {
+    keeps_rating = site.positions(index)[at].rating == site.position(index).rating
+    costs.push(Cost { changes: 1, changed_ratings: if keeps_rating { 0 } else { 1 } })
+  }
+
+  Node { parent: breaker.parent, costs, links }
+}
+
+pub fn suggest(site: Station, grid: Axis, budget: Size) -> Suggestion {
+  others = List.filled_by(site.breakers.size, index => alternatives(site, index, grid))
+  losses = site.losses()
+  nodes = List.filled_by(site.breakers.size, index => node(site, index, grid, others, losses))
+  answer = search.cheapest(nodes, budget)
+
+  var changes = List<Change>()
+  for breaker, pick in answer.picks {
+    if pick > 0 {
+      changes.push(Change { breaker, position: others[breaker][pick - 1] })
+    }
+  }
+
+  Suggestion { changes, is_exact: answer.is_exact }
+}
