@@ -4,9 +4,10 @@ import parallel
 import ./span { Mark, Span, Stretch }
 import ./station { Fault }
 import ./survey { Survey }
+import ./tree
 
 // The upper model's positions are dealt with in blocks of this many, one in each lane.
-pub const lanes = 16
+pub const lanes = tree.lanes
 
 // A zone's faults are dealt with in groups of this many, one in each bit of a byte.
 pub const group_size = 8

@@ -2,7 +2,7 @@
 import ./axis { Axis }
 import ./check
 import ./equipment { Position }
-import ./search { Cost, Link, Node }
+import ./plain_search { Cost, Link, Node }
 import ./station { Losses, Station }
 import ./suggest { Change, Suggestion }
 import ./zone { Zone }
@@ -77,7 +77,7 @@ pub fn suggest(site: Station, grid: Axis, budget: Size) -> Suggestion {
   others = List.filled_by(site.breakers.size, index => alternatives(site, index, grid))
   losses = site.losses()
   nodes = List.filled_by(site.breakers.size, index => node(site, index, grid, others, losses))
-  answer = search.cheapest(nodes, budget)
+  answer = plain_search.cheapest(nodes, budget)
 
   var changes = List<Change>()
   for breaker, pick in answer.picks {

@@ -1,127 +1,86 @@
-// Picks one choice for each node of a tree, so that the total cost is least. It knows nothing of
-// curves: what each choice costs, and each pair of choices, has been worked out already.
+// Picks one choice for each node of a tree, so that the total cost is least.
+import parallel
+import ./branch { Branch, Move, Outcome }
+import ./tree { Node, Tree }
 
-// Each field matters more than all of those after it.
-pub data Cost {
-  unprotected: u32 = 0,
-  blackouts: u32 = 0,
-  overlaps: u32 = 0,
-  changes: u32 = 0,
-  changed_ratings: u32 = 0,
-}
-
-Cost is Ordered
-
-fn Cost.plus(self, other: Cost) -> Cost {
-  Cost {
-    unprotected: @unprotected + other.unprotected,
-    blackouts: @blackouts + other.blackouts,
-    overlaps: @overlaps + other.overlaps,
-    changes: @changes + other.changes,
-    changed_ratings: @changed_ratings + other.changed_ratings,
-  }
-}
-
-// What a node's choices cost together with those of a node above it. There's a row for each of the
-// upper node's choices, and in it a column for each of this one's.
-pub data Link { upstream: Size, costs: List<Cost> }
-
-// A node comes after its parent, and has a cost for each of its choices.
-pub data Node { parent: Size?, costs: List<Cost>, links: List<Link> } where costs.size > 0
-
-// If `is_exact` is false, there may be a cheaper answer that the search didn't reach.
+// `picks` has the index of each node's choice. If `is_exact` is false, there may be a cheaper
+// answer that the search didn't reach.
 pub data Answer { picks: List<Size>, is_exact: Bool }
 
-fn Node.cost(self, choice: Size, picks: [Size]) -> Cost {
-  var cost = @costs[choice]
-  for link in @links {
-    cost = cost.plus(link.costs[picks[link.upstream] * @costs.size + choice])
-  }
+// A place is settled if searching from it would change nothing. That's known once it has been
+// tried, until a pick changes above it or in its branch.
+type Progress { picks: List<u32>, is_settled: List<Bool> }
 
-  cost
+fn Progress.apply(edit self, searched: Tree, move: Move) {
+  @picks[move.place] = move.pick
+  @is_settled[move.place..searched.places[move.place].end].fill(false)
+  var upper = searched.place_above(move.place)
+  while upper is some(place) {
+    @is_settled[place] = false
+    upper = searched.place_above(place)
+  }
 }
 
-fn total_cost(nodes: [Node], picks: [Size]) -> Cost {
-  var total = Cost {}
-  for index, node in nodes { total = total.plus(node.cost(picks[index], picks)) }
-  total
-}
+// What the search found from one place.
+data Result { top: Size, outcome: Outcome, moves: List<Move> }
 
-// Frees the nodes from one depth downward, for as long as the combinations of choices along a path
-// stay within the budget. The first node on a path that has a choice is always freed.
-fn free_from(nodes: [Node], depths: [Size], top: Size, budget: Size) -> List<Bool> {
-  var is_free = List<Bool>(), combinations = List<Int>()
-  for index, node in nodes {
-    above = if node.parent is some(parent) { combinations[parent] } else { 1 }
-    with_this = above * node.costs.size
-    is_free.push(depths[index] >= top and (above == 1 or with_this <= max(budget, above)))
-    combinations.push(if is_free[index] { with_this } else { above })
-  }
-
-  is_free
-}
-
-// One round of the search, in which only the free nodes may change.
-data Round { nodes: [Node], children: [List<Size>], is_free: [Bool] }
-
-// Returns a node's best choice given the picks above it, and the least cost of its subtree. Once
-// those above are settled, its children don't affect each other, so each is searched by itself.
-// This overwrites the picks of the free nodes in the subtree.
-fn Round.best(self, index: Size, edit picks: [Size]) -> (Size, Cost) {
-  node = @nodes[index]
-  (first, last) = if @is_free[index] {
-    (0, node.costs.size - 1)
-  } else {
-    (picks[index], picks[index])
-  }
-
-  var best_choice = first, least = Cost {}
-  for choice in first..=last {
-    picks[index] = choice
-    var cost = node.cost(choice, picks)
-    for child in @children[index] {
-      if choice > first and cost >= least { break }
-      cost = cost.plus(@best(child, edit picks).1)
-    }
-
-    if choice == first or cost < least { (best_choice, least) = (choice, cost) }
-  }
-
-  (best_choice, least)
-}
-
-// Returns the cheapest picks that differ from these only at free nodes.
-fn Round.improve(self, take picks: List<Size>) -> List<Size> {
-  for index, is_free in @is_free {
-    if is_free { picks[index] = @best(index, edit picks).0 }
-  }
-
-  picks
+// Searches from each of these places, which are at one depth and so don't affect each other.
+fn try_all(searched: Tree, picks: [u32], tops: [Size], budget: Size) -> List<Result> {
+  parallel
+    .map(tops.chunks(1 + tops.size / 64).list(), batch => {
+      var each_branch = Branch(searched, picks)
+      batch.map(top => {
+        var moves = List<Move>()
+        outcome = each_branch.improve(top, budget, edit moves)
+        Result { top, outcome, moves }
+      })
+    })
+    .flatten()
 }
 
 // Starts from each node's first choice, and never ends up costing more. The answer is exact unless
 // some path down the tree has more than `budget` combinations of choices. Then a few levels at a
 // time are searched in full, until that gains nothing.
 pub fn cheapest(nodes: [Node], budget: Size) -> Answer {
-  var children = List.filled(nodes.size, List<Size>()), depths = List.filled(nodes.size, Size(0))
-  for index, node in nodes {
-    parent = node.parent else continue
-    children[parent].push(index)
-    depths[index] = depths[parent] + 1
+  searched = Tree(nodes)
+  var levels = List<List<u32>>()
+  for at, place in searched.places {
+    levels.grow_to(place.depth + 1, [])
+    levels[place.depth].push(u32(at))
   }
 
-  var picks = List.filled(nodes.size, Size(0)), least = total_cost(nodes, picks)
-  loop {
-    before = least
-    for top in 0..=(depths.max() else 0) {
-      is_free = free_from(nodes, depths, top, budget)
-      tried = Round { nodes, children, is_free }.improve(picks)
-      if not is_free.has(false) { return Answer { picks: tried, is_exact: true } }
+  var progress = Progress {
+    picks: List.filled(nodes.size, u32(0)),
+    is_settled: List.filled(nodes.size, false),
+  }
 
-      cost = total_cost(nodes, tried)
-      if cost < least { (picks, least) = (tried, cost) }
+  var is_exact = false, has_gained = true
+  while has_gained and not is_exact {
+    has_gained = false
+    for depth, level in levels {
+      tops = level.filter_map(top => if progress.is_settled[top] { none } else { Size(top) })
+      results = try_all(searched, progress.picks, tops, budget)
+      is_exact =
+        depth == 0 and results.size == level.size and results.all(result => result.outcome.is_whole)
+
+      // A round's moves are made together or not at all, even those that gain nothing.
+      is_taken = is_exact or results.any(result => result.outcome.is_better)
+      has_gained |= is_taken
+      for result in results {
+        if not is_taken and not result.moves.is_empty() { continue }
+        for move in result.moves { progress.apply(searched, move) }
+        end = if result.outcome.is_whole {
+          Size(searched.places[result.top].end)
+        } else {
+          result.top + 1
+        }
+
+        progress.is_settled[result.top..end].fill(true)
+      }
+
+      if is_exact { break }
     }
-
-    if least == before { return Answer { picks, is_exact: false } }
   }
+
+  Answer { picks: searched.place_of.map(place => Size(progress.picks[place])), is_exact }
 }

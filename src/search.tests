@@ -1,62 +1,100 @@
 import random
+import ./plain_search { Cost }
+import ./tree { Choice, Kind, Link, Row, lanes }
 
-fn random_costs(edit rng: random.Rng, count: Size) -> List<Cost> {
-  List.filled_by(count, _ => Cost { blackouts: u32(rng.below(2)), changes: u32(rng.below(4)) })
+// Few findings, so that there are many ties.
+fn random_row(edit rng: random.Rng, most: Int) -> Row {
+  var row = [u8(0); lanes]
+  for k in 0..lanes { row[k] = u8(rng.below(most + 1)) }
+  row
 }
 
-fn random_tree(seed: Int) -> List<Node> {
-  var rng = random.new(seed), nodes = List<Node>()
-  for index in 0..1 + rng.below(6) {
-    parent: Size? = if index == 0 or rng.chance(0.1) { none } else { Size(rng.below(index)) }
-    costs = random_costs(edit rng, 1 + rng.below(3))
-    var links = List<Link>(), above = parent
-    while above is some(upstream) {
-      count = costs.size * nodes[upstream].costs.size
-      links.push(Link { upstream, costs: random_costs(edit rng, count) })
-      above = nodes[upstream].parent
+fn random_tree(edit rng: random.Rng, size: Size, most_choices: Size) -> List<Node> {
+  var nodes = List<Node>()
+  for index in 0..size {
+    parent: Size? = if index == 0 or rng.chance(0.05) { none } else { Size(rng.below(index)) }
+    var columns = List.filled_by(if rng.chance(0.2) { 20 } else { 6 }, column => u32(column))
+    rng.shuffle(edit columns)
+    choices = List.filled_by(1 + rng.below(most_choices), at => {
+      kinds: [Kind; 2] = if at == 0 {
+        [:stays, :stays_unprotected]
+      } else {
+        [:changes, :changes_rating]
+      }
+
+      Choice { column: columns[at], kind: kinds[Int(rng.chance(0.3))] }
+    })
+
+    var links = List<Link>(), rows = List<Row>()
+    above = chain(nodes, parent)
+    for steps, upstream in above {
+      for block in 0..=(nodes[upstream].choices.map(choice => choice.column).max() else 0) / lanes {
+        for is_blackout in [true, false] {
+          if rng.chance(if is_blackout { 0.8 } else { 0.2 }) { continue }
+          links.push(Link { depth: u32(above.size - 1 - steps), block, is_blackout })
+          most = 1 + rng.below(2)
+          for _ in choices { rows.push(random_row(edit rng, most)) }
+        }
+      }
     }
 
-    nodes.push(Node { parent, costs, links })
+    nodes.push(Node { parent, offered: choices.size, choices, links, rows })
   }
 
   nodes
 }
 
-// Tries every way to finish these picks.
-fn least_by_trying_all(nodes: [Node], picks: List<Size>) -> Cost {
-  node = nodes.get(picks.size) else return total_cost(nodes, picks)
-  totals =
-    List.filled_by(node.costs.size, choice => least_by_trying_all(nodes, picks + [Size(choice)]))
-  totals.min() else panic("a node has a choice")
+// Returns this node and those above it.
+fn chain(nodes: [Node], start: Size?) -> List<Size> {
+  index = start else return []
+  [index] + chain(nodes, nodes[index].parent)
 }
 
-test "within its budget, the search finds the cheapest picks" (seed: Int) {
-  nodes = random_tree(seed)
-  answer = cheapest(nodes, 3.pow(6))
-  expect answer.is_exact
-  expect total_cost(nodes, answer.picks) == least_by_trying_all(nodes, [])
+fn plain_node(nodes: [Node], node: Node) -> plain_search.Node {
+  above = chain(nodes, node.parent)
+  var links = List<plain_search.Link>()
+  for at, link in node.links {
+    upstream = above[above.size - 1 - link.depth]
+    costs = nodes[upstream].choices.flat_map(upper => node.rows_of(at).map(row => {
+      count = if upper.column / lanes == link.block { u32(row[upper.column % lanes]) } else { 0 }
+      if link.is_blackout { Cost { blackouts: count } } else { Cost { overlaps: count } }
+    }))
+
+    links.push(plain_search.Link { upstream, costs })
+  }
+
+  costs = node.choices.map(choice => match choice.kind {
+    :stays => Cost {}
+    :changes => Cost { changes: 1 }
+    :changes_rating => Cost { changes: 1, changed_ratings: 1 }
+    :stays_unprotected => Cost { unprotected: 1 }
+  })
+
+  plain_search.Node { parent: node.parent, costs, links }
 }
 
-test "past its budget, it's never worse than the start, and no one change would help" (
-  seed: Int,
-  is_tiny: Bool,
-) {
-  nodes = random_tree(seed)
-  answer = cheapest(nodes, if is_tiny { 1 } else { 6 })
-  cost = total_cost(nodes, answer.picks)
-  expect cost <= total_cost(nodes, List.filled(nodes.size, Size(0)))
-  expect not answer.is_exact or cost == least_by_trying_all(nodes, [])
-  for index, node in nodes {
-    for choice in 0..node.costs.size {
-      var changed = copy answer.picks
-      changed[index] = choice
-      expect total_cost(nodes, changed) >= cost
-    }
+fn expect_plain_picks(nodes: [Node], budget: Size) {
+  var kept = List<Size>()
+  pruned = List.filled_by(nodes.size, index => {
+    has_below = nodes.any(node => node.parent == index)
+    if has_below { copy nodes[index] } else { nodes[index].without_useless(edit kept) }
+  })
+
+  plain = plain_search.cheapest(nodes.map(node => plain_node(nodes, node)), budget)
+  answer = cheapest(pruned, budget)
+  expect answer.is_exact == plain.is_exact
+  for index, pick in answer.picks {
+    expect pruned[index].choices[pick] == nodes[index].choices[plain.picks[index]]
   }
 }
 
-test "a cable outweighs any number of blackouts, and a blackout any number of overlaps" {
-  expect Cost { unprotected: 1 } > Cost { blackouts: 999 }
-  expect Cost { blackouts: 1 } > Cost { overlaps: 999 }
-  expect Cost { overlaps: 1 } > Cost { changes: 999 }
+test "the picks are the plain search's, ties and all, on any budget" (seed: u64) {
+  var rng = random.new(seed)
+  nodes = random_tree(edit rng, 1 + rng.below(14), 4)
+  expect_plain_picks(nodes, try rng.choice([1, 4, 10, 30, 1000]))
+}
+
+test "and in a tree that's large enough to share among the cores" {
+  var rng = random.new(1)
+  expect_plain_picks(random_tree(edit rng, 900, 3), 60)
 }

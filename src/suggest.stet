@@ -4,10 +4,11 @@ import ./axis { StepsPerDecade }
 import ./chart { Charts, lanes }
 import ./check
 import ./probe { Probe }
-import ./search { Cost, Link, Node }
+import ./search
 import ./sieve { Sieve }
 import ./station { Station }
 import ./survey { Survey }
+import ./tree { Choice, Link, Node, Row }
 import ./zone { Zone }
 
 // This is enough to try everything in four levels of 10 positions, or six levels of 5.
@@ -18,95 +19,151 @@ pub data Change { breaker: Size, position: Size }
 // If `is_exact` is false, the tree was too deep to try every combination.
 pub data Suggestion { changes: List<Change>, is_exact: Bool }
 
-// What the search may pick for a breaker: its present setting, or one of the `others`.
-data Options { is_protected: Bool, others: List<Size> }
-
 // Whether a position carries the breaker's load, and keeps any overload off its cable.
 fn is_rated_right(site: Station, index: Size, position: Size) -> Bool {
   site.positions(index)[position].rating >= (site.breakers[index].load else 0)
     and site.overload(index, position) is none
 }
 
-fn options(edit probe: Probe, site: Station, index: Size) -> Options {
-  probe.move_to(index)
+// Lists what the search may pick for a breaker: its present setting, and then each other position
+// that's safe. A choice's column is its position.
+fn list_choices(edit probe: Probe, index: Size, edit choices: List<Choice>) {
+  site = probe.survey.site
   (setting, deadline) = (site.breakers[index].setting, probe.deadline())
-  var others = List<Size>()
-  others.reserve_exact(site.positions(index).size - 1)
-  for at in 0..site.positions(index).size {
+  is_protected = site.overload(index, setting) is none and probe.meets_deadline(setting, deadline)
+  choices.clear()
+  choices.push(Choice {
+    column: u32(setting),
+    kind: if is_protected { :stays } else { :stays_unprotected },
+  })
+
+  for at, position in site.positions(index) {
     if at != setting and is_rated_right(site, index, at) and probe.meets_deadline(at, deadline) {
-      others.push(at)
+      keeps_rating = position.rating == site.position(index).rating
+      choices.push(Choice {
+        column: u32(at),
+        kind: if keeps_rating { :changes } else { :changes_rating },
+      })
     }
   }
-
-  is_protected = site.overload(index, setting) is none and probe.meets_deadline(setting, deadline)
-  Options { is_protected, others }
 }
 
-// Compares every choice of one breaker with every choice of each breaker above it.
-simd fn node(edit sieve: Sieve, charts: Charts, index: Size, all: [Options]) -> Node {
-  site = sieve.probe.survey.site
+// Returns a row for each block of a breaker's positions, with 255 for those that may be picked.
+fn pickable(survey: Survey, index: Size) -> List<Row> {
+  var probe = Probe(survey), choices = List<Choice>()
+  probe.move_to(index)
+  list_choices(edit probe, index, edit choices)
+  var rows = List.filled(survey.site.positions(index).size.ceil_div(lanes), [u8(0); lanes])
+  for choice in choices { rows[choice.column / lanes][choice.column % lanes] = 255 }
+  rows
+}
+
+// Adds a link that counts some of the faults that clash, unless there are none.
+inline fn add_link(edit node: Node, link: Link, clashes: [Row], counted: u8) {
+  var any = [u8(0); lanes]
+  for bits in clashes {
+    var row = [u8(0); lanes]
+    for k in 0..lanes { row[k] = u8.wrap((bits[k] & counted).count_ones()) }
+    for k in 0..lanes { any[k] |= row[k] }
+    node.rows.push(row)
+  }
+
+  if any == [0; lanes] {
+    node.rows.truncate(node.rows.size - clashes.size)
+  } else {
+    node.links.push(link)
+  }
+}
+
+// What's kept from one breaker to the next, so that only the finished node is allocated.
+type Builder {
+  sieve: Sieve,
+  node: Node = Node { parent: none, offered: 0, choices: [], links: [], rows: [] },
+  clashes: List<Row> = [],
+  kept: List<Size> = [],
+}
+
+// Compares every choice of one breaker with every choice of each breaker above it. `feeders` has
+// the pickable positions of those that have others below them.
+simd fn Builder.build(edit self, charts: Charts, index: Size, feeders: [Feeder?]) -> Node {
+  site = @sieve.probe.survey.site
   breaker = site.breakers[index]
-  own = [breaker.setting] + all[index].others
-  sieve.move_to(index)
+  @sieve.move_to(index)
+  list_choices(edit @sieve.probe, index, edit @node.choices)
+  (@node.parent, @node.offered) = (breaker.parent, @node.choices.size)
+  @node.links.clear()
+  @node.rows.clear()
 
-  var links = List<Link>()
-  for upstream in site.above(index) {
+  var above = breaker.parent
+  while above is some(upstream) {
+    feeder = feeders[upstream] else panic("it has this one below it")
     charted = charts.find(breaker.model, site.breakers[upstream].model)
-    upper = [site.breakers[upstream].setting] + all[upstream].others
-    var costs = List.filled(upper.size * own.size, Cost {})
-    for block in 0..site.positions(upstream).size.ceil_div(lanes) {
-      var wanted = [u8(0); lanes]
-      for at in upper {
-        if at / lanes == block { wanted[at % lanes] = 255 }
-      }
+    for block, wanted in feeder.pickable {
+      for group in 0..@sieve.group_count() {
+        @clashes.clear()
+        for choice in @node.choices {
+          @clashes.push(@sieve.clashes(charted, choice.column, upstream, block, wanted, group))
+        }
 
-      for group in 0..sieve.group_count() {
-        blackouts = sieve.blackouts(upstream, group)
-        for column, position in own {
-          clashes = sieve.clashes(charted, position, upstream, block, wanted, group)
-          for row, at in upper {
-            if at / lanes != block { continue }
-            edit cost = costs[row * own.size + column]
-            cost.blackouts += u32((clashes[at % lanes] & blackouts).count_ones())
-            cost.overlaps += u32((clashes[at % lanes] & ~blackouts).count_ones())
-          }
+        blackouts = @sieve.blackouts(upstream, group)
+        link = Link { depth: feeder.depth, block: u32(block), is_blackout: false }
+        if blackouts != 255 { add_link(edit @node, link, @clashes, ~blackouts) }
+        if blackouts != 0 {
+          add_link(edit @node, Link { ..link, is_blackout: true }, @clashes, blackouts)
         }
       }
     }
 
-    links.push(Link { upstream, costs })
+    above = site.breakers[upstream].parent
   }
 
-  var costs: List<Cost> = [Cost { unprotected: if all[index].is_protected { 0 } else { 1 } }]
-  for at in all[index].others {
-    keeps_rating = site.positions(index)[at].rating == site.position(index).rating
-    costs.push(Cost { changes: 1, changed_ratings: if keeps_rating { 0 } else { 1 } })
-  }
-
-  Node { parent: breaker.parent, costs, links }
+  if feeders[index] is none { @node.without_useless(edit @kept) } else { @node }
 }
 
-const batch_size = 64
+data Feeder { depth: u32, pickable: List<Row> }
+
+fn list_feeders(survey: Survey) -> List<Feeder?> {
+  breakers = survey.site.breakers[..]
+  var feeders = List<Feeder?>.filled(breakers.size, none)
+  for breaker in breakers {
+    parent = breaker.parent else continue
+    if feeders[parent] is not none { continue }
+
+    depth = if breakers[parent].parent is some(above) {
+      (feeders[above]?.depth else 0) + 1
+    } else {
+      0
+    }
+
+    feeders[parent] = Feeder { depth, pickable: [] }
+  }
+
+  feeders.parallel_each((index, edit item) => {
+    if edit item is some(feeder) { feeder.pickable = pickable(survey, index) }
+  })
+
+  feeders
+}
+
+fn list_nodes(survey: Survey, charts: Charts) -> List<Node> {
+  feeders = list_feeders(survey)
+  var nodes =
+    List.filled(feeders.size, Node { parent: none, offered: 0, choices: [], links: [], rows: [] })
+  nodes.parallel_chunks(64, (start, edit batch) => {
+    var builder = Builder { sieve: Sieve(survey) }
+    for i, edit node in batch { node = builder.build(charts, start + i, feeders) }
+  })
+
+  nodes
+}
 
 pub fn suggest_from(survey: Survey, charts: Charts, budget: Size = search_budget) -> Suggestion {
-  site = survey.site
-  var all = List.filled(site.breakers.size, Options { is_protected: false, others: [] })
-  all.parallel_chunks(batch_size, (start, edit batch) => {
-    var probe = Probe(survey)
-    for i, edit found in batch { found = options(edit probe, site, start + i) }
-  })
-
-  var nodes = List.filled(site.breakers.size, Node { parent: none, costs: [Cost {}], links: [] })
-  nodes.parallel_chunks(batch_size, (start, edit batch) => {
-    var sieve = Sieve(survey)
-    for i, edit found in batch { found = node(edit sieve, charts, start + i, all) }
-  })
-
+  nodes = list_nodes(survey, charts)
   answer = search.cheapest(nodes, budget)
   var changes = List<Change>()
   for breaker, pick in answer.picks {
     if pick > 0 {
-      changes.push(Change { breaker, position: all[breaker].others[pick - 1] })
+      changes.push(Change { breaker, position: nodes[breaker].choices[pick].column })
     }
   }
 

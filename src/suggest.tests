@@ -1,5 +1,6 @@
 import ./axis { Axis }
 import ./plain
+import ./plain_search { Cost }
 import ./plain_suggest
 import ./reader
 import ./samples { polar_base }

@@ -1,0 +1,309 @@
+// Finds the cheapest picks in one branch of the tree, while those above it stay as they are.
+//
+// A node is open if it may change. Whatever involves just one open node is first added to the keys
+// of that node's choices, so that the search itself only visits the open ones.
+import parallel
+import ./tree { Choice, Row, Tree, lanes }
+
+// The sum of some keys. It has the blackouts and overlaps above the changes and changed ratings,
+// with 32 bits for each of those.
+type Cost = i128
+
+inline fn findings_in(key: Int) -> Int { key >> tree.overlap_shift }
+
+inline fn edits_in(key: Int) -> Int { ((key & 0b10) << 31) | (key & 0b01) }
+
+inline fn cost_of(findings: Int, edits: Int) -> Cost { (i128(findings) << 64) + i128(edits) }
+
+inline fn widened(key: Int) -> Cost { cost_of(findings_in(key), edits_in(key)) }
+
+// A link between two open nodes, with a row for each of the lower one's choices.
+data Term { depth: Size, block: Size, shift: Int where 0 <= it < 40, rows: [Row] }
+
+// An open node. Those below it follow it, up to `end`. Its keys start at `keys`. Its terms are
+// `terms..terms_end`, and those from `near_terms` on are with the nearest open node above.
+data Open {
+  place: Size,
+  depth: Size,
+  choices: [Choice],
+  pick: Size,
+  above: Size?,
+  end: Size,
+  keys: Size,
+  terms: Size,
+  near_terms: Size,
+  terms_end: Size,
+}
+
+// A node on the way down to the one that's being added. `open` is the nearest one that's open,
+// which may be itself, and `combinations` is the number of ways to pick the free ones.
+data Step { column: Size, is_open: Bool, open: Size?, combinations: Int, pressure: Size }
+
+// The lists are kept from one branch to the next. `pressures` has the keys that each open node's
+// columns gain from the closed nodes below it, and `path` has a step for each depth.
+pub type Branch {
+  tree: read Tree,
+  picks: [u32],
+  opens: List<Open> = [],
+  keys: List<Int> = [],
+  terms: List<Term> = [],
+  pressures: List<[Int; lanes]> = [],
+  pressure_of: List<Size> = [],
+  path: List<Step> = [],
+}
+
+// `picks` has the choice at each place.
+pub fn Branch.new(searched: Tree, picks: [u32]) -> Branch { Branch { tree: searched, picks } }
+
+inline fn blocks_in(choices: [Choice]) -> Size {
+  var last: u32 = 0
+  for choice in choices { last = max(last, choice.column) }
+  Size(last) / lanes + 1
+}
+
+inline fn Branch.add_open(edit self, place: Size, above: Size?) {
+  (node, searched) = (@tree.node_at(place), @tree)
+  (keys, terms) = (@keys.size, @terms.size)
+  for choice in node.choices { @keys.push(choice.kind.key) }
+
+  // The links run upward, so going through them backward puts the nearest last.
+  var near_terms = terms
+  near_depth = if above is some(open) { @opens[open].depth } else { 0 }
+  for at, link in reverse node.links {
+    step = copy @path[link.depth]
+    rows = searched.node_at(place).rows_of(at)
+    if step.is_open {
+      @terms.push(Term { depth: link.depth, block: link.block, shift: link.shift(), rows })
+      near_terms += Int(link.depth < near_depth)
+    } else if step.column / lanes == link.block {
+      for i, row in rows {
+        @keys[keys + i] += Int(row[step.column % lanes]) << link.shift()
+      }
+    }
+  }
+
+  @opens.push(Open {
+    place,
+    depth: searched.places[place].depth,
+    choices: searched.node_at(place).choices,
+    pick: @picks[place],
+    above,
+    end: @opens.size + 1,
+    keys,
+    terms,
+    near_terms,
+    terms_end: @terms.size,
+  })
+}
+
+inline fn Branch.add_closed(edit self, place: Size) {
+  node = @tree.node_at(place)
+  for at, link in node.links {
+    step = @path[link.depth]
+    if not step.is_open { continue }
+
+    row = node.rows[at * node.choices.size + @picks[place]]
+    edit pressure = @pressures[step.pressure + link.block]
+    for k in 0..lanes { pressure[k] += Int(row[k]) << link.shift() }
+  }
+}
+
+// Frees the nodes from `top` downward, for as long as the combinations of choices along a path stay
+// within the budget. The first node on a path that has a choice is always freed. Returns whether
+// they all were.
+simd fn Branch.fill(edit self, top: Size, budget: Size) -> Bool {
+  searched = @tree
+  @opens.clear()
+  @keys.clear()
+  @terms.clear()
+  @pressures.clear()
+  @pressure_of.clear()
+
+  closed = Step { column: 0, is_open: false, open: none, combinations: 1, pressure: 0 }
+  @path.grow_to(searched.places[top].depth, closed)
+  var upper = searched.place_above(top)
+  while upper is some(place) {
+    column = searched.node_at(place).choices[@picks[place]].column
+    @path[searched.places[place].depth] = Step { ..closed, column }
+    upper = searched.place_above(place)
+  }
+
+  var is_whole = true
+  for place in top..searched.places[top].end {
+    (node, depth) = (searched.node_at(place), Size(searched.places[place].depth))
+    var step = if depth == 0 { closed } else { @path[depth - 1] }
+    with_this = step.combinations * node.offered
+    is_free = step.combinations == 1 or with_this <= max(budget, step.combinations)
+    is_whole &= is_free
+    if is_free { step.combinations = with_this }
+
+    has_below = searched.places[place].end > place + 1
+    (step.column, step.is_open) =
+      (node.choices[@picks[place]].column, is_free and node.choices.size > 1)
+    if step.is_open {
+      @add_open(place, step.open)
+      (step.open, step.pressure) = (@opens.size - 1, @pressures.size)
+      @pressure_of.push(step.pressure)
+      if has_below { @pressures.grow_by(blocks_in(node.choices), [0; lanes]) }
+    } else {
+      @add_closed(place)
+    }
+
+    if has_below {
+      @path.grow_to(depth + 1, closed)
+      @path[depth] = step
+    }
+  }
+
+  for at in reverse 0..@opens.size {
+    open = copy @opens[at]
+    if open.above is some(above) { @opens[above].end = max(@opens[above].end, open.end) }
+    if searched.places[open.place].end == open.place + 1 { continue }
+    for i, choice in open.choices {
+      column = Size(choice.column)
+      @keys[open.keys + i] += @pressures[@pressure_of[at] + column / lanes][column % lanes]
+    }
+  }
+
+  is_whole
+}
+
+// Returns a choice's key with some of its terms, given the column that's picked at each depth.
+inline fn Branch.key(self, open: Open, choice: Size, terms_end: Size, columns: [Size]) -> Int {
+  var key = @keys[open.keys + choice]
+  for term in @terms[open.terms..terms_end] {
+    column = columns[term.depth]
+    count = if column / lanes == term.block { term.rows[choice][column % lanes] } else { 0 }
+    key += Int(count) << term.shift
+  }
+
+  key
+}
+
+// Adds to each of a node's choices the least cost of the open nodes just below it that have none
+// below them. Its columns are tried side by side, one in each lane.
+simd fn Branch.add_leaves(self, at: Size, columns: [Size], edit costs: [Cost]) {
+  open = @opens[at]
+  for block in 0..blocks_in(open.choices) {
+    var findings = [0; lanes], edits = [0; lanes], next = at + 1
+    while next < open.end {
+      leaf = @opens[next]
+      is_leaf = leaf.end == next + 1
+      next = leaf.end
+      if not is_leaf { continue }
+
+      var least = [Int.max_value(); lanes]
+      for choice in 0..leaf.choices.size {
+        var keys = [@key(leaf, choice, leaf.near_terms, columns); lanes]
+        for term in @terms[leaf.near_terms..leaf.terms_end] {
+          if term.block != block { continue }
+          row = term.rows[choice]
+          for k in 0..lanes { keys[k] += Int(row[k]) << term.shift }
+        }
+
+        for k in 0..lanes { least[k] = min(least[k], keys[k]) }
+      }
+
+      for k in 0..lanes {
+        findings[k] += findings_in(least[k])
+        edits[k] += edits_in(least[k])
+      }
+    }
+
+    for i, choice in open.choices {
+      lane = Size(choice.column) % lanes
+      if choice.column / lanes == block { costs[i] += cost_of(findings[lane], edits[lane]) }
+    }
+  }
+}
+
+// Where a search has got to: the column at each depth, and a stack of the costs of choices.
+type Trail { columns: List<Size>, costs: List<Cost> = [] }
+
+// A branch with more open nodes than this is worth sharing among the cores.
+const large_branch = 400
+
+// Returns `start` plus the least cost of the branches below a node, leaving out the leaves. It may
+// give up once that has reached `limit`.
+fn Branch.add_branches(self, at: Size, start: Cost, limit: Cost, edit trail: Trail) -> Cost {
+  var cost = start, next = at + 1, shared = List<Size>()
+  end = @opens[at].end
+  while next < end and cost < limit {
+    if @opens[next].end > next + 1 {
+      if end - at > large_branch { shared.push(next) } else { cost += @best(next, edit trail).1 }
+    }
+
+    next = @opens[next].end
+  }
+
+  if shared.is_empty() { return cost }
+  columns = trail.columns[..]
+  cost
+    + parallel
+      .map(shared, below => {
+        var own = Trail { columns }
+        @best(below, edit own).1
+      })
+      .sum()
+}
+
+// Returns a node's best choice given the columns above it, and the least cost of it and those
+// below. Once those above are settled, the branches below a node don't affect each other.
+fn Branch.best(self, at: Size, edit trail: Trail) -> (Size, Cost) {
+  open = @opens[at]
+  start = trail.costs.size
+  for choice in 0..open.choices.size {
+    trail.costs.push(widened(@key(open, choice, open.terms_end, trail.columns)))
+  }
+
+  if open.end > at + 1 { @add_leaves(at, trail.columns, edit trail.costs[start..]) }
+
+  // The present pick goes first, as it's likely to rule out many of the others.
+  var best = open.pick
+  trail.columns[open.depth] = open.choices[best].column
+  var least = @add_branches(at, trail.costs[start + best], Cost.max_value(), edit trail)
+  for choice in 0..open.choices.size {
+    limit = least + i128(choice < best)
+    if choice == open.pick or trail.costs[start + choice] >= limit { continue }
+
+    trail.columns[open.depth] = open.choices[choice].column
+    cost = @add_branches(at, trail.costs[start + choice], limit, edit trail)
+    if cost < limit { (best, least) = (choice, cost) }
+  }
+
+  trail.costs.truncate(start)
+  (best, least)
+}
+
+// A new pick at a place.
+pub data Move { place: u32, pick: u32 }
+
+// `is_whole` says that every node was free, and `is_better` that the moves lower the cost.
+pub data Outcome { is_whole: Bool, is_better: Bool }
+
+// Finds the cheapest picks for the free nodes from `top` down, and adds those that are new to
+// `moves`. Of choices that are equally good, each node takes its first, starting from the top.
+pub fn Branch.improve(edit self, top: Size, budget: Size, edit moves: List<Move>) -> Outcome {
+  is_whole = @fill(top, budget)
+  var trail = Trail { columns: List.filled(@path.size + 1, Size(0)) }
+
+  var present: Cost = 0, is_exposed = false
+  for open in @opens {
+    trail.columns[open.depth] = open.choices[open.pick].column
+    if open.choices[open.pick].kind is :stays_unprotected {
+      is_exposed = true
+    } else {
+      present += widened(@key(open, open.pick, open.terms_end, trail.columns))
+    }
+  }
+
+  var least: Cost = 0
+  for at, open in @opens {
+    (pick, cost) = @best(at, edit trail)
+    trail.columns[open.depth] = open.choices[pick].column
+    if open.above is none { least += cost }
+    if pick != open.pick { moves.push(Move { place: u32(open.place), pick: u32(pick) }) }
+  }
+
+  Outcome { is_whole, is_better: is_exposed or least < present }
+}

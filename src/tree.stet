@@ -1,0 +1,112 @@
+// What the search is given: a tree of nodes, each with choices that have costs. It knows nothing of
+// curves.
+
+// A row is this many columns, so that it fits in a vector.
+pub const lanes = 16
+
+// What a choice costs by itself. Any of the later kinds is worse than the ones before it.
+pub table Kind      | key: Int {
+  stays             | 0
+  changes           | 0b10
+  changes_rating    | 0b11
+  stays_unprotected | 1 << 62
+}
+
+// A key is a cost of one node's choice, as one number. The fields, from the one that matters most,
+// are an unprotected cable, blackouts, other overlaps, a change, and a change of rating.
+pub const blackout_shift = 34
+pub const overlap_shift = 2
+
+// `column` is where to find this choice in the rows of the nodes below.
+pub data Choice { column: u32, kind: Kind }
+
+// For one choice, the number of findings with each of a block of the columns of a node above.
+pub type Row = [u8; lanes]
+
+// Says what some of a node's rows count. `depth` is that of the node above, where the top is 0.
+pub data Link { depth: u32, block: u32, is_blackout: Bool }
+
+pub inline fn Link.shift(self) -> Int {
+  if @is_blackout { blackout_shift } else { overlap_shift }
+}
+
+// A node comes after its parent, and starts at its first choice. Each link has a row for each
+// choice. `offered` is how many choices there were before the useless ones were dropped.
+pub data Node {
+  parent: Size?,
+  offered: Size,
+  choices: List<Choice>,
+  links: List<Link>,
+  rows: List<Row>,
+}
+
+pub inline fn Node.rows_of(self, link: Size) -> [Row] { @rows.chunk(link, @choices.size) }
+
+// Whether one choice would always be picked before another, whatever is picked above it.
+inline fn Node.beats(self, one: Size, other: Size) -> Bool {
+  (key, other_key) = (@choices[one].kind.key, @choices[other].kind.key)
+  if key > other_key or (key == other_key and one >= other) { return false }
+
+  var excess = [u8(0); lanes]
+  for link in 0..@links.size {
+    (row, other_row) = (@rows[link * @choices.size + one], @rows[link * @choices.size + other])
+    for k in 0..lanes { excess[k] |= row[k].saturating_sub(other_row[k]) }
+  }
+
+  excess == [0; lanes]
+}
+
+// Returns a copy without the choices that could never be picked. That's only right for a node with
+// none below it, whose choice affects no other.
+pub simd fn Node.without_useless(self, edit kept: List<Size>) -> Node {
+  kept.clear()
+  kept.push(0)
+  for choice in 1..@choices.size {
+    if kept.any(earlier => @beats(earlier, choice)) { continue }
+    kept.retain(earlier => earlier == 0 or not @beats(choice, earlier))
+    kept.push(choice)
+  }
+
+  var rows = List<Row>()
+  rows.reserve_exact(@links.size * kept.size)
+  for link in 0..@links.size {
+    for choice in kept { rows.push(@rows[link * @choices.size + choice]) }
+  }
+
+  choices = kept.map(choice => @choices[choice])
+  Node { parent: @parent, offered: @offered, choices, links: @links, rows }
+}
+
+// A node's place when each is followed by all of those below it, which go up to `end`.
+pub data Place { node: u32, end: u32, depth: u32 }
+
+// `place_of` has each node's index in `places`.
+pub type Tree {
+  pub readonly nodes: [Node],
+  pub readonly places: List<Place>,
+  pub readonly place_of: List<u32>,
+}
+
+pub fn Tree.new(nodes: [Node]) -> Tree {
+  var sizes = List.filled(nodes.size, u32(1))
+  for index, node in reverse nodes {
+    if node.parent is some(parent) { sizes[parent] += sizes[index] }
+  }
+
+  var places = List.filled(nodes.size, Place { node: 0, end: 0, depth: 0 })
+  var place_of = List.filled(nodes.size, u32(0)), next_top: u32 = 0
+  var next_below = List.filled(nodes.size, u32(0))
+  for index, node in nodes {
+    edit next = if node.parent is some(parent) { next_below[parent] } else { next_top }
+    at = replace(edit next, next + sizes[index])
+    depth = if node.parent is some(parent) { places[place_of[parent]].depth + 1 } else { 0 }
+    places[at] = Place { node: u32(index), end: at + sizes[index], depth }
+    (place_of[index], next_below[index]) = (at, at + 1)
+  }
+
+  Tree { nodes, places, place_of }
+}
+
+pub inline fn Tree.node_at(self, place: Size) -> read Node { @nodes[@places[place].node] }
+
+pub inline fn Tree.place_above(self, place: Size) -> Size? { @place_of[try @node_at(place).parent] }
