@@ -6,34 +6,29 @@ import ./station { Fault, Station }
 import ./survey { Survey }
 import ./units { Microamps }
 
-// Stands for no current at all, where the next one up is asked for.
-pub const beyond = Int.max_value()
-
-// They're the grid's currents in `range`, and the extras, which are the ends of the faults and the
-// corners of the models on the way to the top. `move_to` reuses the lists.
+// They're the grid's currents in `range`, and the extras, which are the `ends` of the faults and
+// the corners of the models on the way to the top. `move_to` reuses the lists.
 pub type Currents {
-  survey: read Survey,
+  pub readonly survey: read Survey,
+  pub readonly index: Size = 0,
   pub readonly faults: List<Fault> = [],
   pub readonly range: Range = Range { low: 1, high: 1 },
-  models: List<Size> = [],
+  ends: List<Int> = [],
 }
 
 pub fn Currents.new(survey: Survey) -> Currents { Currents { survey } }
 
 pub fn Currents.move_to(edit self, index: Size) {
-  site = @survey.site
+  @index = index
   @faults.clear()
-  for at, arrangement in site.arrangements {
-    if arrangement.faults[index] is some(range) { @faults.push(Fault { arrangement: at, range }) }
+  @ends.clear()
+  for at, arrangement in @survey.site.arrangements {
+    range = arrangement.faults[index] else continue
+    @faults.push(Fault { arrangement: at, range })
+    @ends.extend([Int(range.low), Int(range.high)])
   }
 
   @range = station.joined(@faults)
-  @models.clear()
-  var next: Size? = index
-  while next is some(at) {
-    @models.push_unique(site.breakers[at].model)
-    next = site.breakers[at].parent
-  }
 }
 
 // Returns how many of some rising currents are below this one. The currents that are asked about
@@ -51,20 +46,38 @@ inline fn count_below(rising: [Microamps], current: Int) -> Size {
   start + Int(rising[start] < current)
 }
 
-// Returns the first extra current from this one up. It may be past the zone's range.
-pub inline fn Currents.next_extra(self, current: Int) -> Int {
-  var next = beyond
-  for fault in @faults {
-    next = min(next, if fault.range.low >= current { fault.range.low } else { beyond })
-    next = min(next, if fault.range.high >= current { fault.range.high } else { beyond })
+// Passes `visit` the corners of each model on the way to the top.
+inline fn Currents.each_model(self, visit: fn([Microamps])) {
+  breakers = @survey.site.breakers[..]
+  var next: Size? = @index, previous: Size? = none
+  while next is some(at) {
+    if breakers[at].model != previous { visit(@survey.outline(breakers[at].model).corners) }
+    (next, previous) = (breakers[at].parent, breakers[at].model)
   }
+}
 
-  for model in @models {
-    corners = @survey.outline(model).corners[..]
+const beyond = Int.max_value()
+
+fn Currents.corner_at_least(self, current: Microamps) -> Int {
+  var next = beyond
+  @each_model(corners => {
     next = min(next, corners.get(count_below(corners, current)) else beyond)
-  }
+  })
 
   next
+}
+
+// Returns the first extra current from `low` to `high`, which have to be in the zone's range.
+pub inline fn Currents.first_extra(self, low: Int, high: Int) -> Microamps? {
+  if low > high { return none }
+
+  var next = beyond
+  for end in @ends {
+    next = min(next, if end >= low { end } else { beyond })
+  }
+
+  if @survey.corners.may_have(low, high) { next = min(next, @corner_at_least(low)) }
+  if next <= high { Microamps(next) } else { none }
 }
 
 // Returns the first tested current from this one up, which has to be in the zone's range.
@@ -72,8 +85,8 @@ pub simd fn Currents.at_least(self, current: Microamps) -> Microamps {
   require @range.low <= current <= @range.high
 
   fine = @survey.grid
-  step = fine.currents.get(fine.count_below(current, axis.log_of(current))) else beyond
-  min(step, @next_extra(current))
+  step = min(fine.currents.get(fine.count_below(current)) else beyond, @range.high)
+  @first_extra(current, step) else step
 }
 
 // Returns the last tested current up to this one, which has to be in the zone's range.
@@ -81,15 +94,15 @@ pub simd fn Currents.at_most(self, current: Microamps) -> Microamps {
   require @range.low <= current <= @range.high
 
   fine = @survey.grid
-  var last = fine.currents.get(fine.count_below(current + 1, axis.log_of(current)) - 1) else 0
-  for fault in @faults {
-    last = max(last, if fault.range.low <= current { fault.range.low } else { 0 })
-    last = max(last, if fault.range.high <= current { fault.range.high } else { 0 })
+  var last: Int = fine.currents.get(fine.count_below(current + 1) - 1) else 0
+  for end in @ends {
+    last = max(last, if end <= current { end } else { 0 })
   }
 
-  for model in @models {
-    corners = @survey.outline(model).corners[..]
-    last = max(last, corners.get(count_below(corners, current + 1) - 1) else 0)
+  if @survey.corners.may_have(last, current) {
+    @each_model(corners => {
+      last = max(last, corners.get(count_below(corners, current + 1) - 1) else 0)
+    })
   }
 
   last
@@ -114,15 +127,11 @@ simd fn Currents.count(self, corners: [Microamps]) -> Size {
   fine = @survey.grid
   (low, high) = (@range.low, @range.high)
   var count = count_below(corners, high + 1) - count_below(corners, low)
-  count += fine.count_below(high + 1, axis.log_of(high)) - fine.count_below(low, axis.log_of(low))
+  count += fine.count_below(high + 1) - fine.count_below(low)
 
-  var ends = List<Microamps>()
-  for fault in @faults { ends.extend([fault.range.low, fault.range.high]) }
-  for i, end in ends {
-    is_counted = fine.has(end, axis.log_of(end))
-      | (corners.get(count_below(corners, end)) == end)
-      | ends[..i].has(end)
-    count += Int(not is_counted)
+  for i, end in @ends {
+    is_corner = @survey.corners.may_have(end, end) and corners.get(count_below(corners, end)) == end
+    count += Int(not (fine.has(end) | is_corner | @ends[..i].has(end)))
   }
 
   count

@@ -64,9 +64,8 @@ inline fn clash_ratio(first: F32, second: F32, margin: F32) -> F32 {
   if is_apart(first, second, margin) { 0.0 } else { (first + margin) / second }
 }
 
-// Returns the first index at which the times clash with the greatest ratio, if that's above
-// `least`.
-pub simd fn find_worst(first: [F32], second: [F32], margin: F32, least: F32) -> Size? {
+// Returns the first index at which the times clash with the greatest ratio, if any clash.
+pub inline fn find_worst(first: [F32], second: [F32], margin: F32) -> Size? {
   require first.size == second.size
 
   // Positive floats are in the order of their bits, and the greatest integer is found in lanes.
@@ -76,7 +75,7 @@ pub simd fn find_worst(first: [F32], second: [F32], margin: F32, least: F32) -> 
   }
 
   ratio = F32.from_bits(greatest)
-  if ratio <= least { return none }
+  if ratio == 0.0 { return none }
   for i in 0..first.size {
     if clash_ratio(first[i], second[i], margin) == ratio { return i }
   }

@@ -32,6 +32,6 @@ test "the worst clash is the first of its ratio, in any lane" {
   at = each(0..70)
   first = List.filled_by(70, i => if i >= at { F32(3.0) } else { F32(2.0) })
   second = List.filled(70, F32(2.0))
-  expect find_worst(first, second, 0.0, 1.2) == at and find_worst(first, second, 0.0, 1.5) is none
-  expect find_worst(first, List.filled(70, F32(4.0)), 0.0, 0.0) is none
+  expect find_worst(first, second, 0.0) == at
+  expect find_worst(first, List.filled(70, F32(4.0)), 0.0) is none
 }

@@ -66,12 +66,31 @@ pub fn Grid.new(range: Range, steps: StepsPerDecade) -> Grid {
   Grid { currents, logs, range, steps, steps_per_octave: F64(steps) / 10.0.log2() }
 }
 
-// `log` should be near the current's logarithm. If it's not, this is only slower.
-pub inline fn Grid.count_below(self, current: Int, log: F64) -> Size {
+// Returns log2 of a current to within 1e-7, in a quarter of the steps that the exact one takes.
+inline fn rough_log(current: Int) -> F64 {
+  // This splits it into a power of two and a factor from √½ to √2.
+  bits = F64(current).bits()
+  power = (Int(bits) - 0x3FE6_A09E_667F_3BCD) >> 52
+  factor = F64.from_bits(u64(Int(bits) - (power << 52)))
+  odd = (factor - 1.0) / (factor + 1.0)
+  even = odd * odd
+  even
+    .mul_add(0.412_198_6, 0.577_078)
+    .mul_add(even, 0.961_796_7)
+    .mul_add(even, 2.885_390_08)
+    .mul_add(odd, F64(power))
+}
+
+pub inline fn Grid.count_below(self, current: Int) -> Size {
+  require current >= 1
+
   size = @currents.size
   if size == 0 { return 0 }
 
-  guess = (F64(size) - (@logs[size - 1] - log) * @steps_per_octave - 1e-6).to_int_clamped(0, size)
+  // A current on the grid is within half a microamp of its step, and isn't below itself.
+  steps_left =
+    (@logs[size - 1] - rough_log(current)).mul_add(@steps_per_octave, @steps_per_octave * 1e-7)
+  guess = (F64(size) - steps_left).to_int_clamped(0, size)
   is_enough = guess == size or @currents[guess] >= current
   if is_enough and (guess == 0 or @currents[guess - 1] < current) { return guess }
   @search(current, guess)
@@ -84,19 +103,17 @@ fn Grid.search(self, current: Int, guess: Size) -> Size {
   start + @currents[start..end].partition_point(other => other < current)
 }
 
-pub inline fn Grid.has(self, current: Microamps, log: F64) -> Bool {
-  @currents.get(@count_below(current, log)) == current
+pub inline fn Grid.has(self, current: Microamps) -> Bool {
+  @currents.get(@count_below(current)) == current
 }
 
 // Returns the indexes start..end of the currents from `low` to `high`. It's quickest if they're
 // few.
 pub inline fn Grid.window(self, low: Microamps, high: Int) -> (Size, Size) {
-  if high < low { return (0, 0) }
-
-  start = @count_below(low, axis.log_of(low))
+  start = @count_below(low)
   for end in start..start + 3 {
     if end == @currents.size or @currents[end] > high { return (start, end) }
   }
 
-  (start, @count_below(high + 1, F64(high).log2()))
+  (start, @count_below(high + 1))
 }

@@ -6,7 +6,7 @@ fn expect_plain_grid(range: Range, steps: StepsPerDecade) {
   expect fast.currents == plain.currents and fast.logs == plain.logs
 }
 
-test "any grid is the plain one, and a current is found in it from any hint" (seed: u64) {
+test "any grid is the plain one, and a current is found in it" (seed: u64) {
   var rng = random.new(seed)
   low = samples.any_amount(edit rng, [])
   steps = try rng.choice([1, 7, 1000, 100_000])
@@ -16,9 +16,8 @@ test "any grid is the plain one, and a current is found in it from any hint" (se
   grid = Grid(range, steps)
   for _ in 0..20 {
     current = samples.any_amount(edit rng, grid.currents.map(found => Int(found)))
-    hint = axis.log_of(current) + (try rng.choice([0.0, 0.0, 0.001, -0.001, 9.0, -9.0]))
-    expect grid.count_below(current, hint) == grid.currents.count(other => other < current)
-    expect grid.has(current, hint) == grid.currents.has(current)
+    expect grid.count_below(current) == grid.currents.count(other => other < current)
+    expect grid.has(current) == grid.currents.has(current)
   }
 }
 

@@ -60,11 +60,20 @@ pub simd fn add_edge(edit pieces: List<Piece>, shape: Curve, edge: Edge, range: 
 }
 
 // Returns the time by which a fault has to be cleared. With no cable any will do, but not never.
-pub simd fn deadline(cable: Cable?, range: Range) -> Piece {
+// `low_log` and `high_log` are those of the range's ends.
+pub inline fn deadline(cable: Cable?, range: Range, low_log: F64, high_log: F64) -> Piece {
   rule: Rule = match cable {
     some(wire) => Rule.inverse_square(wire.one_second_amps())
     none => :fixed(F32.max_value())
   }
 
-  Piece { low: end_at(range.low, rule, false), high: end_at(range.high, rule, false), rule }
+  low = End {
+    current: range.low,
+    log: low_log,
+    time: rule.time(range.low, low_log),
+    is_corner: false,
+  }
+
+  high = End { ..low, current: range.high, log: high_log, time: rule.time(range.high, high_log) }
+  Piece { low, high, rule }
 }

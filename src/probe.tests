@@ -44,3 +44,28 @@ test "so are those of extreme curves that cross, touch and run together" (seed: 
 test "so are the example's" {
   expect_plain_clashes(reader.read(samples.polar_base), each(1, 1000, 20_000))
 }
+
+// Both curves fall with the square of the current, as the cable's limit does, so it's rounding that
+// decides where each clash is worst.
+const parallel_lines = """
+  curve c
+    earliest 1x 100s, 100x 10ms
+    latest 1x 400s, 100x 40ms
+  model m
+    position low curve=c rating=10A
+    position high curve=c rating=15A
+  cable wire size=1mm2 k=115 rating=20A
+  breaker main model=m set=high
+  breaker heater under=main model=m set=low cable=wire
+  arrangement one
+    fault main 100A 101A
+    fault heater 100A 130A
+  arrangement two
+    fault main 100A 101A
+    fault heater 110A 150A
+  """
+
+test "so are those of parallel lines, over many blocks of the grid" {
+  study = parallel_lines.replace("40ms", each("40ms", "40.003ms", "39.99ms"))
+  expect_plain_clashes(reader.read(study), each(1000, 30_000))
+}

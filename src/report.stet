@@ -248,7 +248,7 @@ fn overload_text(site: Station, index: Size, setting: Size, reason: Overload) ->
 }
 
 // Adds a breaker's blackouts, or else its other overlaps.
-fn Report.add_overlaps(self, edit writer: Writer, index: Size, section: Section) {
+simd fn Report.add_overlaps(self, edit writer: Writer, index: Size, section: Section) {
   site = @survey.site
   var above = site.breakers[index].parent, left = @counts[index].of(section)
   while left > 0 and above is some(upstream) {
@@ -256,6 +256,7 @@ fn Report.add_overlaps(self, edit writer: Writer, index: Size, section: Section)
     writer.now.against_breaker(@settings[index], upstream, @settings[upstream])
     if writer.now.is_clear() { continue }
 
+    writer.now.find_runs()
     if @present is some(present) {
       writer.is_changed =
         present[index] != @settings[index] or present[upstream] != @settings[upstream]
@@ -280,6 +281,7 @@ fn Report.add_unprotected(self, edit writer: Writer, index: Size) {
   present = if @present is some(settings) { settings[index] } else { setting }
   deadline = writer.now.deadline()
   writer.now.against_deadline(setting, deadline)
+  writer.now.find_runs()
   writer.is_changed = present != setting
   if writer.is_changed { writer.before.against_deadline(present, deadline) }
 

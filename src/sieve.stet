@@ -34,7 +34,7 @@ pub inline fn Sieve.blackouts(self, upstream: Size, group: Size) -> u8 {
   bits
 }
 
-fn Sieve.probed(
+simd fn Sieve.probed(
   edit self,
   position: Size,
   upstream: Size,

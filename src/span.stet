@@ -5,6 +5,7 @@
 // Where it only rises or only falls, it's never below the lesser of them either.
 import ./axis { Range }
 import ./gap
+import ./grid { Grid }
 import ./piece { End, Piece }
 import ./sweep { Line, Rule }
 import ./units { Microamps }
@@ -14,23 +15,71 @@ import ./units { Microamps }
 pub const noise = F32(1e-5)
 
 // Between these, only a sweep can say whether two times are apart.
-const surely_apart = (1.0 - noise) / gap.clearance
-const surely_clashing = (1.0 + noise) / gap.clearance
+pub const surely_apart = (1.0 - noise) / gap.clearance
+pub const surely_clashing = (1.0 + noise) / gap.clearance
 
-// The ratio at one current. `is_tested` says that it's known to be a corner or a fault's end.
-pub data Point { current: Microamps, log: F64, ratio: F32, is_tested: Bool }
+// The two times and their ratio at one current. `is_tested` says that it's known to be tested.
+pub data Point {
+  current: Microamps,
+  log: F64,
+  first: F32,
+  second: F32,
+  ratio: F32,
+  is_tested: Bool,
+}
 
-// A current that's tested, with its logarithm.
-pub data Mark { current: Microamps, log: F64 }
+inline fn point_at(
+  current: Microamps,
+  log: F64,
+  is_tested: Bool,
+  lower: Rule,
+  upper: Rule,
+  margin: F32,
+) -> Point {
+  (first, second) = (lower.time(current, log), upper.time(current, log))
+  Point { current, log, first, second, ratio: (first + margin) / second, is_tested }
+}
 
-pub inline fn Mark.new(current: Microamps) -> Mark { Mark { current, log: axis.log_of(current) } }
+// A current and its logarithm.
+pub data Mark { current: Microamps, log: F64, is_tested: Bool }
+
+// Marks the end of a fault.
+pub inline fn Mark.new(current: Microamps) -> Mark {
+  Mark { current, log: axis.log_of(current), is_tested: true }
+}
+
+inline fn mark_of(end: End) -> Mark {
+  Mark { current: end.current, log: end.log, is_tested: end.is_corner }
+}
 
 // The currents from `low` to `high`, over which both curves keep to one rule.
 pub data Span { low: Point, high: Point, first: Rule, second: Rule, margin: F32 }
 
 pub inline fn Span.point(self, current: Microamps, log: F64, is_tested: Bool) -> Point {
-  ratio = (@first.time(current, log) + @margin) / @second.time(current, log)
-  Point { current, log, ratio, is_tested }
+  point_at(current, log, is_tested, @first, @second, @margin)
+}
+
+// The same, but it only works out the logarithm if the times depend on it.
+pub inline fn Span.measure(self, current: Microamps, is_tested: Bool) -> Point {
+  if @first is :fixed(_) and @second is :fixed(_) { return Point { ..@low, current, is_tested } }
+  @point(current, axis.log_of(current), is_tested)
+}
+
+// Returns the span's first point among a fault's currents, which it has to meet.
+pub inline fn Span.start_within(self, faults: Range) -> Point {
+  if faults.low >= @low.current { @measure(faults.low, true) } else { @low }
+}
+
+pub inline fn Span.end_within(self, faults: Range) -> Point {
+  if faults.high <= @high.current { @measure(faults.high, true) } else { @high }
+}
+
+// Works out both times at the grid's currents from `start` on.
+pub inline fn Span.fill(self, fine: Grid, start: Size, edit first: [F32], edit second: [F32]) {
+  (currents, logs) =
+    (fine.currents[start..start + first.size], fine.logs[start..start + first.size])
+  @first.fill(currents, logs, edit first)
+  @second.fill(currents, logs, edit second)
 }
 
 // Whether the ratio is exactly the same at every current.
@@ -65,27 +114,14 @@ pub inline fn find(
 
     // Times never rise, so this is the most that the ratio could be.
     if not ((lower.low.time + margin) <= upper.high.time * surely_apart) {
-      start = later(lower.low, upper.low)
-      end = sooner(lower.high, upper.high)
-      unmeasured = Point { current: 1, log: 0.0, ratio: 0.0, is_tested: false }
-      var span = Span {
-        low: unmeasured,
-        high: unmeasured,
+      from = later(later(mark_of(lower.low), mark_of(upper.low)), low)
+      to = sooner(high, sooner(mark_of(lower.high), mark_of(upper.high)))
+      span = Span {
+        low: point_at(from.current, from.log, from.is_tested, lower.rule, upper.rule, margin),
+        high: point_at(to.current, to.log, to.is_tested, lower.rule, upper.rule, margin),
         first: lower.rule,
         second: upper.rule,
         margin,
-      }
-
-      span.low = if start.current <= low.current {
-        span.point(low.current, low.log, true)
-      } else {
-        span.point(start.current, start.log, start.is_corner)
-      }
-
-      span.high = if end.current >= high.current {
-        span.point(high.current, high.log, true)
-      } else {
-        span.point(end.current, end.log, end.is_corner)
       }
 
       if max(span.low.ratio, span.high.ratio) > surely_apart { spans.push(span) }
@@ -96,11 +132,11 @@ pub inline fn find(
   }
 }
 
-inline fn later(one: End, other: End) -> End {
+inline fn later(one: Mark, other: Mark) -> Mark {
   if one.current > other.current { one } else { other }
 }
 
-inline fn sooner(one: End, other: End) -> End {
+inline fn sooner(one: Mark, other: Mark) -> Mark {
   if one.current <= other.current { one } else { other }
 }
 
@@ -137,6 +173,13 @@ inline fn Span.bottom(self) -> Microamps? {
 // method. The first is toward `weak`, which has the lesser ratio.
 inline fn Span.guess_doubt(self, weak: Point, strong: Point) -> (F64, F64) {
   var log = strong.log, slope = 0.0
+  if (@first, @second) is (:line(line), :fixed(limit)) and limit / gap.clearance > @margin {
+    // The margin bends this ratio most, but it can be solved outright.
+    seconds = limit / gap.clearance - @margin
+    (log, slope) = (line.x + (F64(seconds).log2() - line.y) / line.slope, @slope(seconds))
+    return around(log, slope)
+  }
+
   for _ in 0..12 {
     first = @first.time(strong.current, log)
     ratio = F64((first + @margin) / @second.time(strong.current, log) * gap.clearance)
@@ -147,6 +190,10 @@ inline fn Span.guess_doubt(self, weak: Point, strong: Point) -> (F64, F64) {
     if is_near { break }
   }
 
+  around(log, slope)
+}
+
+inline fn around(log: F64, slope: F64) -> (F64, F64) {
   width = 1.3 * F64(noise) * log2_e / slope
   (log - width, log + width)
 }
@@ -184,13 +231,13 @@ simd fn Span.divide_slope(self, low: Point, high: Point, edit stretches: List<St
     (before, after) = @guess_doubt(weak, strong)
     if weak.ratio <= surely_apart {
       near = current_at(before, low, high)
-      is_right = @point(near, axis.log_of(near), false).ratio <= surely_apart
+      is_right = @measure(near, false).ratio <= surely_apart
       apart = if is_right { near } else { weak.current }
     }
 
     if strong.ratio >= surely_clashing {
       near = current_at(after, low, high)
-      is_right = @point(near, axis.log_of(near), false).ratio >= surely_clashing
+      is_right = @measure(near, false).ratio >= surely_clashing
       clashing = if is_right { near } else { strong.current }
     }
   }
@@ -220,8 +267,8 @@ pub inline fn Span.divide(self, edit stretches: List<Stretch>) {
   if @is_steep() and not @is_level() {
     add(edit stretches, @whole(false))
   } else if @bottom() is some(bottom) {
-    @divide_slope(@low, @point(bottom, axis.log_of(bottom), false), edit stretches)
-    @divide_slope(@point(bottom + 1, axis.log_of(bottom + 1), false), @high, edit stretches)
+    @divide_slope(@low, @measure(bottom, false), edit stretches)
+    @divide_slope(@measure(bottom + 1, false), @high, edit stretches)
   } else if is_clashing {
     add(edit stretches, @whole(true))
   } else {
@@ -238,10 +285,17 @@ inline fn Span.whole(self, is_sure: Bool) -> Stretch {
   }
 }
 
-// Returns the part of the currents from `low` to `high` in which the ratio could reach `least`. One
-// end's ratio has to.
-pub inline fn Span.reaching(self, low: Point, high: Point, least: F32) -> Range {
+// Most times are within 16 octaves of a second. Then twice the rounding in a ratio is under this.
+const usual_noise = F32(3.5e-6)
+
+// Returns the part of the currents from `low` to `high` in which the ratio could come out as high
+// as `reached`.
+pub inline fn Span.reaching(self, low: Point, high: Point, reached: F32) -> Range? {
+  is_usual = max(low.first, low.second) < 65_000.0 and min(high.first, high.second) > 1.6e-5
+  least = reached * (1.0 - (if is_usual { usual_noise } else { noise }))
   (weak, strong) = (F64(min(low.ratio, high.ratio)), F64(max(low.ratio, high.ratio)))
+  if strong < F64(least) { return none }
+
   whole = Range { low: low.current, high: high.current }
   if weak >= F64(least) or @is_steep() { return whole }
 

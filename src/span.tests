@@ -35,13 +35,19 @@ test "two curves clash only within stretches, and all through a sure one" (seed:
   }
 }
 
+// Returns the most that a ratio could be off by, where the times are this many octaves from a
+// second.
+fn rounding(first: F64, second: F64) -> F64 {
+  times = [first, second].map(y => Rule.line(Line { x: 0.0, y, slope: 0.0 }).time(1, 0.0))
+  (F64(times[0]) / F64(times[1]) / (first - second).exp2() - 1.0).abs() + 3.0 * F64(F32.epsilon())
+}
+
 test "the rounding in a ratio of two lines' times is within half of the noise" (seed: u64) {
   var rng = random.new(seed)
-  for _ in 0..500 {
+  for _ in 0..300 {
     // A trip time is within 20 octaves of a second, and a cable's within 120.
-    (trip, cable) = ((rng.float() - 0.5) * 40.0, (rng.float() - 0.5) * 240.0)
-    times = [trip, cable].map(y => Rule.line(Line { x: 0.0, y, slope: 0.0 }).time(1, 0.0))
-    error = F64(times[0]) / F64(times[1]) / (trip - cable).exp2() - 1.0
-    expect error.abs() + 3.0 * F64(F32.epsilon()) < F64(noise) / 2.0
+    (one, other) = (rng.float() * 2.0 - 1.0, rng.float() * 2.0 - 1.0)
+    expect rounding(one * 20.0, other * 120.0) < F64(noise) / 2.0
+    expect rounding(one * 16.0, other * 16.0) < F64(usual_noise) / 2.0
   }
 }

@@ -1,6 +1,7 @@
 // What can be worked out about a station once, whatever its settings are.
 import parallel
 import ./axis { Range, StepsPerDecade }
+import ./corners { Corners }
 import ./curve { Edge }
 import ./equipment { Model }
 import ./grid { Grid }
@@ -17,7 +18,7 @@ pub type Outline {
   starts: List<Size> = [0],
 }
 
-fn Outline.new(model: Model, range: Range, fine: Grid) -> Outline {
+simd fn Outline.new(model: Model, range: Range, fine: Grid) -> Outline {
   var outline = Outline { range }
   for position in model.positions {
     for edge in Edge.all {
@@ -32,7 +33,7 @@ fn Outline.new(model: Model, range: Range, fine: Grid) -> Outline {
 
   outline.corners.sort()
   outline.corners.dedup()
-  outline.corners.retain(corner => not fine.has(corner, axis.log_of(corner)))
+  outline.corners.retain(corner => not fine.has(corner))
   outline.corners.shrink_to_fit()
   outline.pieces.shrink_to_fit()
   outline
@@ -47,6 +48,7 @@ pub inline fn Outline.edge(self, position: Size, edge: Edge) -> [Piece] {
 pub type Survey {
   pub readonly site: read Station,
   pub readonly grid: Grid,
+  pub readonly corners: Corners,
   pub readonly losses: Losses,
   outlines: List<Outline?>,
 }
@@ -79,7 +81,8 @@ pub fn Survey.new(site: Station, steps: StepsPerDecade) -> Survey {
     by_model[model].map(range => Outline(site.models[model], range, fine))
   })
 
-  Survey { site, grid: fine, losses: site.losses(), outlines }
+  all_corners = Corners(outlines.filter_map(outline => (try outline).corners[..]), fine.range)
+  Survey { site, grid: fine, corners: all_corners, losses: site.losses(), outlines }
 }
 
 pub inline fn Survey.outline(self, model: Size) -> read Outline {

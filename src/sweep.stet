@@ -1,4 +1,5 @@
 // The vector code that works out a curve's time at every current of an axis.
+import cpu/simd512
 import ./axis { Axis }
 import ./curve { Corner, Curve, Edge }
 import ./units { Microamps }
@@ -39,6 +40,7 @@ inline fn Line.time(self, log: F64) -> F32 { exp2(F32(@slope.mul_add(log - @x, @
 simd fn fill_line(line: Line, logs: [F64], edit times: [F32]) {
   require logs.size == times.size
 
+  simd512.enable()
   for i in 0..times.size { times[i] = line.time(logs[i]) }
 }
 

@@ -40,7 +40,8 @@ simd fn count(edit sieve: Sieve, charts: Charts, index: Size, settings: [Size]) 
 
   sieve.probe.against_deadline(settings[index], sieve.probe.deadline())
   overloads = Int(site.overload(index, settings[index]) is not none)
-  found.findings[Int(Section.unprotected)] = u32(sieve.probe.count_clashes() + overloads)
+  exposures = if sieve.probe.is_clear() { 0 } else { sieve.probe.count_clashes() }
+  found.findings[Int(Section.unprotected)] = u32(exposures + overloads)
   found
 }
 
