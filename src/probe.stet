@@ -171,9 +171,12 @@ pub simd fn Probe.find_runs(edit self) {
   }
 }
 
+pub fn Probe.run_count(self) -> Size { @runs.size }
+
 // Passes `visit` each range of a fault's currents that clashes, from one tested current to another.
-pub inline fn Probe.each_range(edit self, faults: Range, visit: fn(Range)) {
-  if not @has_runs { @find_runs() }
+pub inline fn Probe.each_range(self, faults: Range, visit: fn(Range)) {
+  if not @has_runs { panic("find_runs comes first") }
+
   for run in @runs {
     if meets(run, faults) {
       visit(Range { low: max(run.low, faults.low), high: min(run.high, faults.high) })

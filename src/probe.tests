@@ -8,6 +8,7 @@ fn clashes(edit probe: Probe) -> List<Clash> {
   var found = List<Clash>()
   for fault in copy probe.tested.faults {
     if not probe.clashes_in(fault.range) { continue }
+    probe.find_runs()
     var ranges = List<Range>()
     probe.each_range(fault.range, range => ranges.push(range))
     found.push(Clash { arrangement: fault.arrangement, ranges, worst: probe.worst(fault.range) })

@@ -4,13 +4,13 @@ import ./axis { Range }
 import ./chart { Charts }
 import ./currents
 import ./equipment { Overload }
+import ./page { Phrase, put, put_amps, put_count, put_phrase, put_time }
 import ./probe { Probe }
-import ./station { Fault, Loss, Station }
+import ./station { Loss, Station }
 import ./suggest { Suggestion }
 import ./survey { Survey }
 import ./tally { Count, Section }
-import ./units { add_amps, add_time, current_text }
-import ./zone { Sample }
+import ./units { current_text }
 
 // A part is some finished text, or one section's findings for the breakers start..end.
 pub type Part = text(Text) | findings(Section, start: Size, end: Size)
@@ -22,6 +22,7 @@ pub type Report {
   settings: List<Size>,
   present: List<Size>?,
   counts: List<Count>,
+  openings: List<Phrase> = [],
   pub readonly parts: List<Part> = [],
 }
 
@@ -29,6 +30,11 @@ pub type Report {
 pub const usual_part_size = 640
 
 fn Report.add_sections(edit self, part_size: Size) {
+  @openings = @survey.site.arrangements.map(arrangement => Phrase([
+    "  With ",
+    arrangement.name,
+    ", a fault below ",
+  ]))
   for section in Section.all {
     listed = @counts.sum(count => count.of(section))
     if listed == 0 { continue }
@@ -130,103 +136,82 @@ pub fn of_suggestion(
 
 pub fn Report.is_clear(self) -> Bool { tally.total(@counts) == 0 }
 
-// The text of one part so far. `now` compares the curves at the report's settings. `before` does at
-// the present ones, if `is_changed` says that those are different.
+// The text of one part so far is page[..end]. `now` compares the curves at the report's settings,
+// and `before` at the present ones, if `is_changed` says that those are different. The phrases are
+// those that all the findings of a comparison share.
 type Writer {
-  site: read Station,
   now: Probe,
   before: Probe,
   is_changed: Bool = false,
-  out: List<u8> = [],
-}
-
-// Adds all that two findings about a clash have in common, up to what the other side does.
-inline fn Writer.add_details(edit self, name: Str, faults: Range) -> Sample {
-  var is_first = true
-  @now.each_range(faults, range => {
-    if is_first { @out.extend(".\n    Faults of ") } else { @out.extend(" A, and ") }
-    is_first = false
-
-    low = @out.size
-    add_amps(edit @out, range.low)
-    low_end = @out.size
-    @out.extend(" A to ")
-    high = @out.size
-    add_amps(edit @out, range.high)
-
-    // A range whose ends look the same is shown as one current. Most are too wide for that.
-    if range.high - range.low <= range.high / 100 and @out[low..low_end] == @out[high..] {
-      @out.truncate(low_end)
-    }
-  })
-
-  worst = @now.worst(faults)
-  @out.extend(" A.\n    Worst at ")
-  add_amps(edit @out, worst.current)
-  @out.extend(" A: ")
-  @out.extend(name)
-  if worst.first.is_finite() {
-    @out.extend(" may take ")
-    add_time(edit @out, worst.first)
-  } else {
-    @out.extend(" may never trip")
-  }
-
-  worst
+  subject: Phrase = Phrase([]),
+  own_side: Phrase = Phrase([]),
+  other_side: Phrase = Phrase([]),
+  page: List<u8> = [],
+  end: Size = 0,
 }
 
 const added_note = "    The suggested settings add this one.\n"
 
-inline fn Writer.end_finding(edit self, faults: Range) {
-  @out.extend(".\n")
-  if @is_changed and not @before.clashes_in(faults) { @out.extend(added_note) }
+// Puts a range without its last unit. If its ends look the same, it's shown as one current.
+inline fn put_range(edit text: [u8], start: Size, range: Range) -> Size {
+  low_end = put_amps(edit text, start, range.low)
+  high = put(edit text, low_end, " A to ")
+  end = put_amps(edit text, high, range.high)
+  is_narrow = (range.high - range.low) * 100 <= range.high
+  if is_narrow and text[start..low_end] == text[high..end] { low_end } else { end }
 }
 
-inline fn Writer.add_opening(edit self, name: Str, fault: Fault) {
-  @out.extend("  With ")
-  @out.extend(@site.arrangements[fault.arrangement].name)
-  @out.extend(", a fault below ")
-  @out.extend(name)
-}
+// Adds a finding about a clash. `loss` is what it would cut off, if it's an overlap.
+simd fn Writer.add_clash(edit self, opening: Phrase, faults: Range, loss: Loss?) {
+  worst = @now.worst(faults)
+  is_added = @is_changed and not @before.clashes_in(faults)
+  phrases = opening.size + @subject.size + @own_side.size + @other_side.size
+  room = @end + phrases + (8 + 2 * @now.run_count()) * page.number_room
+  if room > @page.size { @page.grow_to(room + 16_384, 0) }
 
-simd fn Writer.add_overlap(edit self, name: Str, upper_name: Str, fault: Fault, loss: Loss) {
-  @add_opening(name, fault)
-  @out.extend(" may trip ")
-  @out.extend(upper_name)
-  if loss.is_blackout() {
-    @out.extend(" and cut off every circuit")
-  } else {
-    @out.extend(" and cut off ")
-    @out.extend_number(loss.dark, 10)
-    @out.extend(" of ")
-    @out.extend_number(loss.total, 10)
-    @out.extend(" circuits")
+  edit text = @page[..]
+  var at = put_phrase(edit text, @end, opening)
+  at = put_phrase(edit text, at, @subject)
+  if loss is some(circuits) {
+    if circuits.is_blackout() {
+      at = put(edit text, at, "every circuit")
+    } else {
+      at = put_count(edit text, at, circuits.dark)
+      at = put(edit text, at, " of ")
+      at = put_count(edit text, at, circuits.total)
+      at = put(edit text, at, " circuits")
+    }
   }
 
-  worst = @add_details(name, fault.range)
-  @out.extend(", and ")
-  @out.extend(upper_name)
-  @out.extend(" may trip in ")
-  add_time(edit @out, worst.second)
-  @end_finding(fault.range)
-}
+  ranges = put(edit text, at, ".\n    Faults of ")
+  at = ranges
+  @now.each_range(faults, range => {
+    if at > ranges { at = put(edit text, at, " A, and ") }
+    at = put_range(edit text, at, range)
+  })
 
-simd fn Writer.add_exposure(edit self, index: Size, fault: Fault) {
-  site = @site
-  name = site.breakers[index].name[..]
-  @add_opening(name, fault)
-  if site.cable(index) is some(cable) {
-    @out.extend(" may overheat its cable, ")
-    @out.extend(cable.name)
-    worst = @add_details(name, fault.range)
-    @out.extend(", and the cable lasts ")
-    add_time(edit @out, worst.second)
+  at = put(edit text, at, " A.\n    Worst at ")
+  at = put_amps(edit text, at, worst.current)
+  at = put_phrase(edit text, at, @own_side)
+  if worst.first.is_finite() {
+    at = put(edit text, at, "take ")
+    at = put_time(edit text, at, worst.first)
   } else {
-    @out.extend(" may not trip it")
-    _ = @add_details(name, fault.range)
+    at = put(edit text, at, "never trip")
   }
 
-  @end_finding(fault.range)
+  if @other_side.size > 0 {
+    at = put_phrase(edit text, at, @other_side)
+    at = put_time(edit text, at, worst.second)
+  }
+
+  at = put(edit text, at, ".\n")
+  @end = if is_added { put(edit text, at, added_note) } else { at }
+}
+
+fn Writer.add(edit self, text: Str) {
+  @page.grow_to(@end + text.size, 0)
+  @end = put(edit @page, @end, text)
 }
 
 fn overload_text(site: Station, index: Size, setting: Size, reason: Overload) -> Text {
@@ -257,6 +242,9 @@ simd fn Report.add_overlaps(self, edit writer: Writer, index: Size, section: Sec
     if writer.now.is_clear() { continue }
 
     writer.now.find_runs()
+    (name, upper_name) = (site.breakers[index].name[..], site.breakers[upstream].name[..])
+    writer.subject.set([name, " may trip ", upper_name, " and cut off "])
+    writer.other_side.set([", and ", upper_name, " may trip in "])
     if @present is some(present) {
       writer.is_changed =
         present[index] != @settings[index] or present[upstream] != @settings[upstream]
@@ -269,7 +257,7 @@ simd fn Report.add_overlaps(self, edit writer: Writer, index: Size, section: Sec
       fault = copy writer.now.tested.faults[at]
       loss = @survey.losses.of(fault.arrangement, upstream)
       if loss.is_blackout() == (section is :blackouts) and writer.now.clashes_in(fault.range) {
-        writer.add_overlap(site.breakers[index].name, site.breakers[upstream].name, fault, loss)
+        writer.add_clash(@openings[fault.arrangement], fault.range, loss)
         left -= 1
       }
     }
@@ -282,17 +270,27 @@ fn Report.add_unprotected(self, edit writer: Writer, index: Size) {
   deadline = writer.now.deadline()
   writer.now.against_deadline(setting, deadline)
   writer.now.find_runs()
+  if site.cable(index) is some(cable) {
+    writer.subject.set([site.breakers[index].name, " may overheat its cable, ", cable.name])
+    writer.other_side.set([", and the cable lasts "])
+  } else {
+    writer.subject.set([site.breakers[index].name, " may not trip it"])
+    writer.other_side.set([])
+  }
+
   writer.is_changed = present != setting
   if writer.is_changed { writer.before.against_deadline(present, deadline) }
 
   for at in 0..writer.now.tested.faults.size {
     fault = copy writer.now.tested.faults[at]
-    if writer.now.clashes_in(fault.range) { writer.add_exposure(index, fault) }
+    if writer.now.clashes_in(fault.range) {
+      writer.add_clash(@openings[fault.arrangement], fault.range, none)
+    }
   }
 
   reason = site.overload(index, setting) else return
-  writer.out.extend(overload_text(site, index, setting, reason))
-  if site.overload(index, present) is none { writer.out.extend(added_note) }
+  writer.add(overload_text(site, index, setting, reason))
+  if site.overload(index, present) is none { writer.add(added_note) }
 }
 
 pub fn Report.text(self, part: Part) -> List<u8> {
@@ -301,11 +299,12 @@ pub fn Report.text(self, part: Part) -> List<u8> {
     :findings(section, start, end) => (section, start, end)
   }
 
-  var writer = Writer { site: @survey.site, now: Probe(@survey), before: Probe(@survey) }
-  writer.out.reserve_exact(@counts[start..end].sum(count => count.of(section)) * 256)
+  var writer = Writer { now: Probe(@survey), before: Probe(@survey) }
+  writer.page.reserve_exact(@counts[start..end].sum(count => count.of(section)) * 240 + 20_000)
   for index in start..end {
     if @counts[index].of(section) == 0 { continue }
 
+    writer.own_side.set([" A: ", @survey.site.breakers[index].name, " may "])
     writer.now.move_to(index)
     if @present is not none { writer.before.move_to(index) }
     if section is :unprotected {
@@ -315,5 +314,6 @@ pub fn Report.text(self, part: Part) -> List<u8> {
     }
   }
 
-  take writer.out
+  writer.page.truncate(writer.end)
+  take writer.page
 }

@@ -4,6 +4,7 @@ import ./plain_report
 import ./reader
 import ./samples
 import ./suggest { Change }
+import ./zone
 
 fn whole_text(report: Report) -> Text {
   report.parts.flat_map(part => report.text(part)).utf8_lossy()

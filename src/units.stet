@@ -118,59 +118,3 @@ pub fn time_text(seconds: F64) -> Text {
   if seconds == 0.0 { return "0 s" }
   if seconds < 0.9995 { "{rounded(seconds * 1000.0, 3)} ms" } else { "{rounded(seconds, 3)} s" }
 }
-
-// Adds a number from 1 to 9,999,999 that has `places` of its digits after the point, and no zeros
-// at the end of those. There have to be digits before the point, and at most six in all if it has
-// one.
-inline fn add_decimal(edit out: List<u8>, digits: u64, places: Int) {
-  require 1 <= digits < 10_000_000, 0 <= places <= 3
-
-  // Spread the digits over eight bytes by halves, with the first digit in the lowest byte.
-  fours = (digits / 10_000) | ((digits % 10_000) << 32)
-  hundreds = ((fours * 10_486) >> 20) & 0x0000_007F_0000_007F
-  twos = hundreds | ((fours - hundreds * 100) << 16)
-  tens = ((twos * 103) >> 10) & 0x000F_000F_000F_000F
-  ones = tens | ((twos - tens * 10) << 8)
-
-  skipped = ones.trailing_zeros() / 8
-  whole_size = 8 - skipped - places
-  shown_places = max(places - ones.leading_zeros() / 8, 0)
-  characters = (ones | 0x3030_3030_3030_3030) >> (8 * skipped)
-  whole = characters & ((u64(1) << (8 * whole_size)) - 1)
-  fraction = ((characters >> (8 * whole_size)) << 8) | u64('.')
-  out.put_le64(whole | (fraction <<% (8 * whole_size)))
-  out.truncate(out.size - 8 + whole_size + shown_places + Int(shown_places > 0))
-}
-
-// Adds `current_text` without its unit, several times as fast.
-pub inline fn add_amps(edit out: List<u8>, current: Microamps) {
-  if current < million {
-    out.extend(rounded(to_float(current), 4))
-    return
-  }
-
-  places =
-    Int(current < 10 * million) + Int(current < 100 * million) + Int(current < 1000 * million)
-  unit = powers_of_ten[6 - places]
-  (digits, rest) = (current / unit, current % unit)
-
-  // A half goes the way that the nearest float to it lies.
-  is_up =
-    (2 * rest > unit) | (2 * rest == unit) & (to_float(current).mul_add(1e6, -F64(current)) >= 0.0)
-  add_decimal(edit out, u64(digits + Int(is_up)), places)
-}
-
-// Adds `time_text`, several times as fast. An F32 has few enough digits to be scaled exactly.
-pub inline fn add_time(edit out: List<u8>, seconds: F32) {
-  is_short = F64(seconds) < 0.9995
-  value = if is_short { F64(seconds) * 1000.0 } else { F64(seconds) }
-  if not (0.9995 <= value <= 1e6) or (is_short and value < 1.0) {
-    out.extend(time_text(F64(seconds)))
-    return
-  }
-
-  places = Int(value < 10.0) + Int(value < 100.0)
-  digits = (value * F64(powers_of_ten[places]) + 0.5).to_int() else panic("it's at most a million")
-  add_decimal(edit out, u64(digits), places)
-  if is_short { out.extend(" ms") } else { out.extend(" s") }
-}

@@ -1,5 +1,3 @@
-import random
-
 test parse {
   "160A", :current      => 160_000_000
   "1.2kA", :current     => 1_200_000_000
@@ -55,29 +53,3 @@ test "a current that's scanned is the one that's parsed" {
 }
 
 expect scan_current("x 1.25kA y", 2) == (1_250_000_000, 8)
-
-fn expect_plain_texts(current: Microamps, seconds: F32) {
-  var out = List<u8>()
-  add_amps(edit out, current)
-  out.extend(" A, ")
-  add_time(edit out, seconds)
-  expect out.utf8() == "{current_text(current)}, {time_text(F64(seconds))}"
-}
-
-test "the fast texts are the plain ones at any size, and at halves" (seed: u64) {
-  var rng = random.new(seed)
-  for _ in 0..20 {
-    digits = 1 + rng.below(10.pow(1 + rng.below(7)))
-    amount = min(digits * 10.pow(rng.below(9)) * (1 + 4 * rng.below(2)), million * million)
-    expect_plain_texts(amount, F32(to_float(amount)))
-  }
-}
-
-test "and where they gain a digit" {
-  edge = 10.pow(each(0..=12)) * each(99_949, 99_950, 99_995, 100_000) / 100_000
-  bits = F32(to_float(edge)).bits()
-  for offset in -1..=1 {
-    current = (edge + offset).clamp(1, million * million)
-    expect_plain_texts(current, F32.from_bits(u32(max(Int(bits) + offset, 0))))
-  }
-}
