@@ -109,6 +109,34 @@ pub inline fn Chart.overlay(self, position: Size, block: Size, group: Group) -> 
   found
 }
 
+// The same for one upper position, with the faults in the lanes.
+pub inline fn Chart.overlay_one(
+  self,
+  position: Size,
+  upper_position: Size,
+  group: Group,
+) -> (u8, u8) {
+  (row, k) = (position * @blocks + upper_position / lanes, upper_position % lanes)
+  var sure: u32 = 0, maybe: u32 = 0
+  for layer in @layers[@starts[row]..@starts[row + 1]] {
+    (low, high, sure_low, sure_high) =
+      (layer.low[k], layer.high[k], layer.sure_low[k], layer.sure_high[k])
+    for i in 0..group_size {
+      sure |= if (group.lows[i] < sure_high) & (group.highs[i] > sure_low) {
+        u32(1) << i
+      } else {
+        0
+      }
+    }
+
+    for i in 0..group_size {
+      maybe |= if (group.lows[i] <= high) & (group.highs[i] >= low) { u32(1) << i } else { 0 }
+    }
+  }
+
+  (u8.wrap(sure), u8.wrap(maybe))
+}
+
 // The charts that are worth making, by the lower model and the upper.
 pub type Charts { made: Map<(Size, Size), Chart> }
 

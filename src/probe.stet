@@ -5,18 +5,19 @@ import ./currents { Currents }
 import ./gap
 import ./piece { Piece }
 import ./span { Mark, Span, Stretch }
-import ./survey { Survey }
+import ./survey { Outline, Survey }
 import ./units { Microamps }
 import ./worst { Peaks }
 import ./zone { Sample }
 
-// It holds one comparison at a time, and reuses its lists for the next. `runs` are worked out when
-// they're first needed. Each goes from one tested current that clashes to another.
+// It holds one comparison at a time, and reuses its lists for the next. `ends`, `deadline` and
+// `runs` are worked out when they're first needed. A run goes from one tested current that clashes
+// to another.
 pub type Probe {
   pub readonly survey: read Survey,
   pub readonly tested: Currents,
-  low: Mark = Mark(1),
-  high: Mark = Mark(1),
+  ends: (Mark, Mark)? = none,
+  deadline: Piece? = none,
   spans: List<Span> = [],
   stretches: List<Stretch> = [],
   runs: List<Range> = [],
@@ -26,18 +27,30 @@ pub type Probe {
 
 pub fn Probe.new(survey: Survey) -> Probe { Probe { survey, tested: Currents(survey) } }
 
-pub simd fn Probe.move_to(edit self, index: Size) {
+pub fn Probe.move_to(edit self, index: Size) {
   @tested.move_to(index)
-  @low = Mark(@tested.range.low)
-  @high = Mark(@tested.range.high)
+  (@ends, @deadline) = (none, none)
+}
+
+inline fn Probe.marked_ends(edit self) -> (Mark, Mark) {
+  if @ends is some(ends) { return ends }
+  ends = (Mark(@tested.range.low), Mark(@tested.range.high))
+  @ends = ends
+  ends
+}
+
+inline fn Probe.outline(self) -> read Outline {
+  @survey.outline(@survey.site.breakers[@tested.index].model)
 }
 
 simd fn Probe.compare(edit self, position: Size, second: [Piece], margin: F32) {
   @spans.clear()
   @has_runs = false
   @peaks.forget()
-  first = @survey.outline(@survey.site.breakers[@tested.index].model).edge(position, :latest)
-  span.find(first, second, margin, @low, @high, edit @spans)
+  (low, high) = @marked_ends()
+  surveyed = @survey
+  first = surveyed.outline(surveyed.site.breakers[@tested.index].model).edge(position, :latest)
+  span.find(first, second, margin, low, high, edit @spans)
 }
 
 // Compares one of the breaker's positions with one of a breaker above it.
@@ -47,12 +60,12 @@ pub fn Probe.against_breaker(edit self, position: Size, upstream: Size, upper_po
   @compare(position, upper.edge(upper_position, :earliest), surveyed.site.margin_seconds())
 }
 
-// Returns the time by which this zone's faults have to be cleared.
-pub simd fn Probe.deadline(self) -> Piece {
-  piece.deadline(@survey.site.cable(@tested.index), @tested.range, @low.log, @high.log)
-}
-
-pub fn Probe.against_deadline(edit self, position: Size, deadline: Piece) {
+// Compares one of the breaker's positions with the time by which a fault has to be cleared.
+pub simd fn Probe.against_cable(edit self, position: Size) {
+  (low, high) = @marked_ends()
+  deadline = @deadline
+    else piece.deadline(@survey.site.cable(@tested.index), @tested.range, low.log, high.log)
+  @deadline = deadline
   @compare(position, [deadline], 0.0)
 }
 
@@ -86,7 +99,7 @@ pub inline fn Probe.clashes_in(edit self, faults: Range) -> Bool {
 pub fn Probe.is_clear(self) -> Bool { @spans.is_empty() }
 
 // Returns in how many of the zone's faults the curves clash, counting no further than `enough`.
-pub simd fn Probe.count_clashes(edit self, enough: Int = Int.max_value()) -> Size {
+simd fn Probe.count_clashes(edit self, enough: Int) -> Size {
   var count: Size = 0
   for at in 0..@tested.faults.size {
     faults = copy @tested.faults[at].range
@@ -97,15 +110,32 @@ pub simd fn Probe.count_clashes(edit self, enough: Int = Int.max_value()) -> Siz
   count
 }
 
+// Whether the cable would outlast this position at any fault that its model carries.
+inline fn Probe.has_ample_cable(self, position: Size) -> Bool {
+  cable = @survey.site.cable(@tested.index)
+  strength = if cable is some(wire) { wire.one_second_amps() } else { F64.max_value() }
+  strength >= @outline().ample_cables[position]
+}
+
+// Returns how many of the zone's faults one of the breaker's positions may not clear in time.
+pub inline fn Probe.count_exposures(edit self, position: Size) -> Size {
+  if @has_ample_cable(position) { return 0 }
+
+  @against_cable(position)
+  if @is_clear() { 0 } else { @count_clashes(Int.max_value()) }
+}
+
 // Whether one of the breaker's positions clears every fault in time.
-pub fn Probe.meets_deadline(edit self, position: Size, deadline: Piece) -> Bool {
-  @against_deadline(position, deadline)
+pub inline fn Probe.clears_in_time(edit self, position: Size) -> Bool {
+  if @has_ample_cable(position) { return true }
+
+  @against_cable(position)
   if @is_clear() { return true }
 
   // The zone's ends are those of faults, so a sure clash at either one settles it.
   (first, last) = (@spans[0].low, @spans[@spans.size - 1].high)
-  if first.current == @low.current and first.ratio >= span.surely_clashing { return false }
-  if last.current == @high.current and last.ratio >= span.surely_clashing { return false }
+  if first.current == @tested.range.low and first.ratio >= span.surely_clashing { return false }
+  if last.current == @tested.range.high and last.ratio >= span.surely_clashing { return false }
   @count_clashes(1) == 0
 }
 

@@ -24,7 +24,9 @@ fn expect_plain_clashes(site: Station, steps: axis.StepsPerDecade) {
   for index, breaker in site.breakers {
     verdict = check.judge(site, index, fine)
     probe.move_to(index)
-    probe.against_deadline(breaker.setting, probe.deadline())
+    expect probe.count_exposures(breaker.setting) == verdict.protection.exposures.size
+    expect probe.clears_in_time(breaker.setting) == verdict.protection.exposures.is_empty()
+    probe.against_cable(breaker.setting)
     expect clashes(edit probe) == verdict.protection.exposures
     for pair in verdict.pairs {
       probe.against_breaker(breaker.setting, pair.upstream, site.breakers[pair.upstream].setting)

@@ -267,8 +267,7 @@ simd fn Report.add_overlaps(self, edit writer: Writer, index: Size, section: Sec
 fn Report.add_unprotected(self, edit writer: Writer, index: Size) {
   (site, setting) = (@survey.site, @settings[index])
   present = if @present is some(settings) { settings[index] } else { setting }
-  deadline = writer.now.deadline()
-  writer.now.against_deadline(setting, deadline)
+  writer.now.against_cable(setting)
   writer.now.find_runs()
   if site.cable(index) is some(cable) {
     writer.subject.set([site.breakers[index].name, " may overheat its cable, ", cable.name])
@@ -279,7 +278,7 @@ fn Report.add_unprotected(self, edit writer: Writer, index: Size) {
   }
 
   writer.is_changed = present != setting
-  if writer.is_changed { writer.before.against_deadline(present, deadline) }
+  if writer.is_changed { writer.before.against_cable(present) }
 
   for at in 0..writer.now.tested.faults.size {
     fault = copy writer.now.tested.faults[at]

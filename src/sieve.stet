@@ -54,6 +54,24 @@ simd fn Sieve.probed(
 }
 
 // Returns a bit for each fault of a group that clashes, between one of the breaker's positions and
+// one of an upper breaker's.
+pub inline fn Sieve.pair_clashes(
+  edit self,
+  charted: read Chart?,
+  position: Size,
+  upstream: Size,
+  upper_position: Size,
+  group: Size,
+) -> u8 {
+  if charted is some(found) {
+    (sure, maybe) = found.overlay_one(position, upper_position, @groups[group])
+    if sure == maybe { return sure }
+  }
+
+  @probed(position, upstream, upper_position, group)
+}
+
+// Returns a bit for each fault of a group that clashes, between one of the breaker's positions and
 // each of a block of an upper breaker's. `wanted` is 255 in the lanes that matter, and 0 elsewhere.
 pub inline fn Sieve.clashes(
   edit self,

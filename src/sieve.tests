@@ -25,6 +25,7 @@ fn expect_plain_bits(site: Station, steps: axis.StepsPerDecade, is_charted: Bool
           clashes = below.clashes(below.latest(lower), earliest, site.margin_seconds())
           for i, fault in below.faults {
             bits = sieve.clashes(charted, at, upstream, block, wanted, i / group_size)[lane]
+            expect bits == sieve.pair_clashes(charted, at, upstream, upper_at, i / group_size)
             expect ((bits >> (i % group_size)) & 1 == 1)
               == clashes.any(clash => clash.arrangement == fault.arrangement)
           }

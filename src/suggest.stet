@@ -1,5 +1,6 @@
 // Suggests settings. The search is only ever offered positions that are safe to move to, so
 // whatever it picks, no cable loses its protection.
+import cpu/simd512
 import ./axis { StepsPerDecade }
 import ./chart { Charts, lanes }
 import ./check
@@ -29,8 +30,8 @@ fn is_rated_right(site: Station, index: Size, position: Size) -> Bool {
 // that's safe. A choice's column is its position.
 fn list_choices(edit probe: Probe, index: Size, edit choices: List<Choice>) {
   site = probe.survey.site
-  (setting, deadline) = (site.breakers[index].setting, probe.deadline())
-  is_protected = site.overload(index, setting) is none and probe.meets_deadline(setting, deadline)
+  setting = site.breakers[index].setting
+  is_protected = site.overload(index, setting) is none and probe.clears_in_time(setting)
   choices.clear()
   choices.push(Choice {
     column: u32(setting),
@@ -38,7 +39,7 @@ fn list_choices(edit probe: Probe, index: Size, edit choices: List<Choice>) {
   })
 
   for at, position in site.positions(index) {
-    if at != setting and is_rated_right(site, index, at) and probe.meets_deadline(at, deadline) {
+    if at != setting and is_rated_right(site, index, at) and probe.clears_in_time(at) {
       keeps_rating = position.rating == site.position(index).rating
       choices.push(Choice {
         column: u32(at),
@@ -86,6 +87,7 @@ type Builder {
 // Compares every choice of one breaker with every choice of each breaker above it. `feeders` has
 // the pickable positions of those that have others below them.
 simd fn Builder.build(edit self, charts: Charts, index: Size, feeders: [Feeder?]) -> Node {
+  simd512.enable()
   site = @sieve.probe.survey.site
   breaker = site.breakers[index]
   @sieve.move_to(index)

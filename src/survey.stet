@@ -11,11 +11,27 @@ import ./units { Microamps }
 
 // A model's curves, over the range of the faults that its breakers carry. `starts` says where each
 // edge's pieces begin. `corners` has those in the range that aren't on the grid, in rising order.
+// `ample_cables` has a one-second current for each position, that's sure to be enough for its
+// cable.
 pub type Outline {
   pub readonly range: Range,
   pub readonly corners: List<Microamps> = [],
+  pub readonly ample_cables: List<F64> = [],
   pieces: List<Piece> = [],
   starts: List<Size> = [0],
+}
+
+// Returns a one-second current for a cable that's enough, with 0.1% to spare, for all of these
+// pieces. I²t is a straight line on log-log paper too, so it's greatest at an end of one.
+inline fn ample_cable(pieces: [Piece]) -> F64 {
+  var heat = 0.0
+  for found in pieces {
+    for end in [found.low, found.high] {
+      heat = max(heat, F64(end.time) * units.to_float(end.current).powi(2))
+    }
+  }
+
+  (heat * 1.001).sqrt()
 }
 
 simd fn Outline.new(model: Model, range: Range, fine: Grid) -> Outline {
@@ -29,6 +45,9 @@ simd fn Outline.new(model: Model, range: Range, fine: Grid) -> Outline {
         if range.low <= corner.current <= range.high { outline.corners.push(corner.current) }
       }
     }
+
+    ample = ample_cable(outline.edge(outline.ample_cables.size, :latest))
+    outline.ample_cables.push(ample)
   }
 
   outline.corners.sort()

@@ -1,5 +1,5 @@
 // Counts what a check finds at some settings, without working out the details.
-import ./chart { Charts, lanes }
+import ./chart { Charts }
 import ./sieve { Sieve }
 import ./survey { Survey }
 
@@ -14,20 +14,14 @@ pub data Count { findings: [u32; 3] = [0; 3], pairs: u32 = 0, passed: u32 = 0 }
 
 pub fn Count.of(self, section: Section) -> Size { @findings[Int(section)] }
 
-simd fn count(edit sieve: Sieve, charts: Charts, index: Size, settings: [Size]) -> Count {
+inline fn count(edit sieve: Sieve, charts: Charts, index: Size, settings: [Size]) -> Count {
   site = sieve.probe.survey.site
   var found = Count {}, above = site.breakers[index].parent
-  sieve.move_to(index)
   while above is some(upstream) {
     charted = charts.find(site.breakers[index].model, site.breakers[upstream].model)
-    (block, lane) = (settings[upstream] / lanes, settings[upstream] % lanes)
-    var wanted = [u8(0); lanes], is_passed = true
-    for k in 0..lanes {
-      wanted[k] = if k == lane { 255 } else { 0 }
-    }
-
+    var is_passed = true
     for group in 0..sieve.group_count() {
-      clashes = sieve.clashes(charted, settings[index], upstream, block, wanted, group)[lane]
+      clashes = sieve.pair_clashes(charted, settings[index], upstream, settings[upstream], group)
       blackouts = sieve.blackouts(upstream, group)
       found.findings[Int(Section.blackouts)] += u32((clashes & blackouts).count_ones())
       found.findings[Int(Section.overlaps)] += u32((clashes & ~blackouts).count_ones())
@@ -38,21 +32,33 @@ simd fn count(edit sieve: Sieve, charts: Charts, index: Size, settings: [Size]) 
     above = site.breakers[upstream].parent
   }
 
-  sieve.probe.against_deadline(settings[index], sieve.probe.deadline())
   overloads = Int(site.overload(index, settings[index]) is not none)
-  exposures = if sieve.probe.is_clear() { 0 } else { sieve.probe.count_clashes() }
+  exposures = sieve.probe.count_exposures(settings[index])
   found.findings[Int(Section.unprotected)] = u32(exposures + overloads)
   found
+}
+
+simd fn count_batch(
+  survey: Survey,
+  charts: Charts,
+  start: Size,
+  settings: [Size],
+  edit counts: [Count],
+) {
+  var sieve = Sieve(survey)
+  for i, edit found in counts {
+    sieve.move_to(start + i)
+    found = count(edit sieve, charts, start + i, settings)
+  }
 }
 
 // Returns a count for each breaker, where `settings` has the position of each.
 pub fn count_all(survey: Survey, charts: Charts, settings: [Size]) -> List<Count> {
   var counts = List.filled(settings.size, Count {})
-  counts.parallel_chunks(128, (start, edit batch) => {
-    var sieve = Sieve(survey)
-    for i, edit found in batch { found = count(edit sieve, charts, start + i, settings) }
-  })
-
+  counts.parallel_chunks(
+    128,
+    (start, edit batch) => count_batch(survey, charts, start, settings, edit batch),
+  )
   counts
 }
 
