@@ -2,6 +2,7 @@
 //
 // A node is open if it may change. Whatever involves just one open node is first added to the keys
 // of that node's choices, so that the search itself only visits the open ones.
+import masks
 import parallel
 import ./tree { Choice, Row, Tree, lanes }
 
@@ -33,23 +34,31 @@ data Open {
   terms: Size,
   near_terms: Size,
   terms_end: Size,
+  fork: Size? = none,
 }
+
+// An open node that has more than leaves below it. `branches` are the open nodes just below it that
+// aren't leaves. Its choices are tried in `order`. Each has a bit in `gentler` for every other
+// choice that gives no node below it more findings.
+data Fork { branches: List<Size>, order: List<Size>, gentler: List<u64> }
 
 // A node on the way down to the one that's being added. `open` is the nearest one that's open,
 // which may be itself, and `combinations` is the number of ways to pick the free ones.
 data Step { column: Size, is_open: Bool, open: Size?, combinations: Int, pressure: Size }
 
-// The lists are kept from one branch to the next. `pressures` has the keys that each open node's
-// columns gain from the closed nodes below it, and `path` has a step for each depth.
+// The lists are kept from one branch to the next. `pressures` has the overlaps and the blackouts
+// that each open node's columns gain from the closed nodes below it, and `path` has a step for each
+// depth.
 pub type Branch {
   tree: read Tree,
   picks: [u32],
   opens: List<Open> = [],
   keys: List<Int> = [],
   terms: List<Term> = [],
-  pressures: List<[Int; lanes]> = [],
+  pressures: List<[u32; lanes]> = [],
   pressure_of: List<Size> = [],
   path: List<Step> = [],
+  forks: List<Fork> = [],
 }
 
 // `picks` has the choice at each place.
@@ -103,8 +112,8 @@ inline fn Branch.add_closed(edit self, place: Size) {
     if not step.is_open { continue }
 
     row = node.rows[at * node.choices.size + @picks[place]]
-    edit pressure = @pressures[step.pressure + link.block]
-    for k in 0..lanes { pressure[k] += Int(row[k]) << link.shift() }
+    edit pressure = @pressures[step.pressure + 2 * link.block + Int(link.is_blackout)]
+    for k in 0..lanes { pressure[k] += row[k] }
   }
 }
 
@@ -144,7 +153,7 @@ simd fn Branch.fill(edit self, top: Size, budget: Size) -> Bool {
       @add_open(place, step.open)
       (step.open, step.pressure) = (@opens.size - 1, @pressures.size)
       @pressure_of.push(step.pressure)
-      if has_below { @pressures.grow_by(blocks_in(node.choices), [0; lanes]) }
+      if has_below { @pressures.grow_by(2 * blocks_in(node.choices), [0; lanes]) }
     } else {
       @add_closed(place)
     }
@@ -160,12 +169,71 @@ simd fn Branch.fill(edit self, top: Size, budget: Size) -> Bool {
     if open.above is some(above) { @opens[above].end = max(@opens[above].end, open.end) }
     if searched.places[open.place].end == open.place + 1 { continue }
     for i, choice in open.choices {
-      column = Size(choice.column)
-      @keys[open.keys + i] += @pressures[@pressure_of[at] + column / lanes][column % lanes]
+      (row, lane) = (@pressure_of[at] + 2 * Size(choice.column / lanes), choice.column % lanes)
+      @keys[open.keys + i] += Int(@pressures[row][lane]) << tree.overlap_shift
+      @keys[open.keys + i] += Int(@pressures[row + 1][lane]) << tree.blackout_shift
     }
   }
 
   is_whole
+}
+
+// A branch with more open nodes than this is worth sharing among the cores.
+const large_branch = 400
+
+// Only the columns of the first block are compared, so the others are just tried in full.
+simd fn Branch.fork(self, at: Size) -> Fork {
+  open = @opens[at]
+  var excess = [[u8(0); lanes]; lanes]
+  for term in @terms[open.terms_end..@opens[open.end - 1].terms_end] {
+    if term.depth != open.depth or term.block != 0 { continue }
+    for row in term.rows {
+      for one in 0..lanes {
+        for k in 0..lanes { excess[one][k] |= row[one].saturating_sub(row[k]) }
+      }
+    }
+  }
+
+  var gentler = List.filled(open.choices.size, u64(0))
+  for i, choice in open.choices {
+    for j, other in open.choices.first_items(64) {
+      if i != j and max(choice.column, other.column) < lanes {
+        gentler[i] |= u64(excess[other.column][choice.column] == 0) << j
+      }
+    }
+  }
+
+  // The present pick is likely to be hard to beat, and a gentle one says much about the harsher
+  // ones.
+  var order = List.filled_by(open.choices.size, i => Size(i))
+  order.sort_by(i => if i == open.pick { -1 } else { Int(gentler[i].count_ones()) })
+
+  var branches = List<Size>(), next = at + 1
+  while next < open.end {
+    if @opens[next].end > next + 1 { branches.push(next) }
+    next = @opens[next].end
+  }
+
+  Fork { branches, order, gentler }
+}
+
+fn Branch.add_forks(edit self) {
+  var forked = List<Size>()
+  for at in 0..@opens.size {
+    above = @opens[at].above else continue
+    if @opens[at].end > at + 1 and @opens[above].fork is none {
+      @opens[above].fork = forked.size
+      forked.push(above)
+    }
+  }
+
+  forks = if @opens.size > large_branch {
+    parallel.map(forked, at => @fork(at))
+  } else {
+    forked.map(at => @fork(at))
+  }
+
+  @forks = forks
 }
 
 // Returns a choice's key with some of its terms, given the column that's picked at each depth.
@@ -217,62 +285,86 @@ simd fn Branch.add_leaves(self, at: Size, columns: [Size], edit costs: [Cost]) {
   }
 }
 
-// Where a search has got to: the column at each depth, and a stack of the costs of choices.
+// Where a search has got to: the column at each depth, and room for the costs of one node's
+// choices.
 type Trail { columns: List<Size>, costs: List<Cost> = [] }
 
-// A branch with more open nodes than this is worth sharing among the cores.
-const large_branch = 400
-
-// Returns `start` plus the least cost of the branches below a node, leaving out the leaves. It may
-// give up once that has reached `limit`.
-fn Branch.add_branches(self, at: Size, start: Cost, limit: Cost, edit trail: Trail) -> Cost {
-  var cost = start, next = at + 1, shared = List<Size>()
-  end = @opens[at].end
-  while next < end and cost < limit {
-    if @opens[next].end > next + 1 {
-      if end - at > large_branch { shared.push(next) } else { cost += @best(next, edit trail).1 }
-    }
-
-    next = @opens[next].end
+// Works out the least cost of each of some branches.
+fn Branch.solve_each(self, branches: [Size], edit costs: [Cost], edit trail: Trail) {
+  if branches.size == 1 {
+    costs[0] = @best(branches[0], edit trail).1
+    return
   }
 
-  if shared.is_empty() { return cost }
   columns = trail.columns[..]
-  cost
-    + parallel
-      .map(shared, below => {
-        var own = Trail { columns }
-        @best(below, edit own).1
-      })
-      .sum()
+  costs.parallel_each((i, edit cost) => {
+    var own = Trail { columns }
+    cost = @best(branches[i], edit own).1
+  })
+}
+
+// Returns the best of a fork's choices, and its cost with the branches. `own` has each one's
+// without.
+//
+// A branch costs no less under one choice than under a gentler one. So a choice starts from what's
+// known of the gentler ones, and is given up as soon as it can't be the best.
+fn Branch.best_at_fork(self, at: Size, fork: Fork, own: [Cost], edit trail: Trail) -> (Size, Cost) {
+  (open, count) = (@opens[at], fork.branches.size)
+  var floors = List<Cost>.filled(own.size * count, 0), best: (Size, Cost)? = none
+  for choice in fork.order {
+    var gentler = fork.gentler[choice], is_beaten = false
+    while gentler != 0 and not is_beaten {
+      other = masks.first_set_bit(gentler)
+      gentler = masks.clear_first_set_bit(gentler)
+      is_beaten = (own[other], other) < (own[choice], choice)
+      for i in 0..count {
+        floors[choice * count + i] = max(floors[choice * count + i], floors[other * count + i])
+      }
+    }
+
+    if is_beaten { continue }
+
+    limit = if best is some((earlier, least)) {
+      least + i128(choice < earlier)
+    } else {
+      Cost.max_value()
+    }
+
+    width = if open.end - at <= large_branch { 1 } else if best is none { count } else { 4 }
+    trail.columns[open.depth] = open.choices[choice].column
+    edit costs = floors.chunk(choice, count)
+    var cost = own[choice] + costs.sum(), done: Size = 0
+    while done < count and cost < limit {
+      end = min(done + width, count)
+      cost -= costs[done..end].sum()
+      @solve_each(fork.branches[done..end], edit costs[done..end], edit trail)
+      (cost, done) = (cost + costs[done..end].sum(), end)
+    }
+
+    if cost < limit { best = (choice, cost) }
+  }
+
+  best else panic("some choice is beaten by no other")
 }
 
 // Returns a node's best choice given the columns above it, and the least cost of it and those
 // below. Once those above are settled, the branches below a node don't affect each other.
-fn Branch.best(self, at: Size, edit trail: Trail) -> (Size, Cost) {
+simd fn Branch.best(self, at: Size, edit trail: Trail) -> (Size, Cost) {
   open = @opens[at]
-  start = trail.costs.size
+  edit costs = trail.costs
+  costs.clear()
   for choice in 0..open.choices.size {
-    trail.costs.push(widened(@key(open, choice, open.terms_end, trail.columns)))
+    costs.push(widened(@key(open, choice, open.terms_end, trail.columns)))
   }
 
-  if open.end > at + 1 { @add_leaves(at, trail.columns, edit trail.costs[start..]) }
-
-  // The present pick goes first, as it's likely to rule out many of the others.
-  var best = open.pick
-  trail.columns[open.depth] = open.choices[best].column
-  var least = @add_branches(at, trail.costs[start + best], Cost.max_value(), edit trail)
-  for choice in 0..open.choices.size {
-    limit = least + i128(choice < best)
-    if choice == open.pick or trail.costs[start + choice] >= limit { continue }
-
-    trail.columns[open.depth] = open.choices[choice].column
-    cost = @add_branches(at, trail.costs[start + choice], limit, edit trail)
-    if cost < limit { (best, least) = (choice, cost) }
+  if open.end > at + 1 { @add_leaves(at, trail.columns, edit costs) }
+  if open.fork is some(fork) {
+    own = copy costs
+    return @best_at_fork(at, @forks[fork], own, edit trail)
   }
 
-  trail.costs.truncate(start)
-  (best, least)
+  best = costs.find_min_by(cost => cost) else panic("a node has a choice")
+  (best, costs[best])
 }
 
 // A new pick at a place.
@@ -285,6 +377,7 @@ pub data Outcome { is_whole: Bool, is_better: Bool }
 // `moves`. Of choices that are equally good, each node takes its first, starting from the top.
 pub fn Branch.improve(edit self, top: Size, budget: Size, edit moves: List<Move>) -> Outcome {
   is_whole = @fill(top, budget)
+  @add_forks()
   var trail = Trail { columns: List.filled(@path.size + 1, Size(0)) }
 
   var present: Cost = 0, is_exposed = false

@@ -1,16 +1,26 @@
 import random
 import ./plain_search { Cost }
-import ./tree { Choice, Kind, Link, Row, lanes }
+import ./tree { Choice, Kind, Link, Row, Store, lanes }
 
-// Few findings, so that there are many ties.
-fn random_row(edit rng: random.Rng, most: Int) -> Row {
+// A node that owns its parts.
+data Draft { parent: Size?, choices: List<Choice>, links: List<Link>, rows: List<Row> }
+
+fn Draft.node(self) -> Node {
+  Node { parent: @parent, offered: @choices.size, choices: @choices, links: @links, rows: @rows }
+}
+
+// Few findings, so that there are many ties. With ordered rows, some columns are gentler than
+// others.
+fn random_row(edit rng: random.Rng, most: Int, is_ordered: Bool) -> Row {
   var row = [u8(0); lanes]
   for k in 0..lanes { row[k] = u8(rng.below(most + 1)) }
+  if is_ordered { row.sort() }
   row
 }
 
-fn random_tree(edit rng: random.Rng, size: Size, most_choices: Size) -> List<Node> {
-  var nodes = List<Node>()
+fn random_tree(edit rng: random.Rng, size: Size, most_choices: Size) -> List<Draft> {
+  var nodes = List<Draft>()
+  is_ordered = rng.chance(0.5)
   for index in 0..size {
     parent: Size? = if index == 0 or rng.chance(0.05) { none } else { Size(rng.below(index)) }
     var columns = List.filled_by(if rng.chance(0.2) { 20 } else { 6 }, column => u32(column))
@@ -33,29 +43,29 @@ fn random_tree(edit rng: random.Rng, size: Size, most_choices: Size) -> List<Nod
           if rng.chance(if is_blackout { 0.8 } else { 0.2 }) { continue }
           links.push(Link { depth: u32(above.size - 1 - steps), block, is_blackout })
           most = 1 + rng.below(2)
-          for _ in choices { rows.push(random_row(edit rng, most)) }
+          for _ in choices { rows.push(random_row(edit rng, most, is_ordered)) }
         }
       }
     }
 
-    nodes.push(Node { parent, offered: choices.size, choices, links, rows })
+    nodes.push(Draft { parent, choices, links, rows })
   }
 
   nodes
 }
 
 // Returns this node and those above it.
-fn chain(nodes: [Node], start: Size?) -> List<Size> {
+fn chain(nodes: [Draft], start: Size?) -> List<Size> {
   index = start else return []
   [index] + chain(nodes, nodes[index].parent)
 }
 
-fn plain_node(nodes: [Node], node: Node) -> plain_search.Node {
+fn plain_node(nodes: [Draft], node: Draft) -> plain_search.Node {
   above = chain(nodes, node.parent)
   var links = List<plain_search.Link>()
   for at, link in node.links {
     upstream = above[above.size - 1 - link.depth]
-    costs = nodes[upstream].choices.flat_map(upper => node.rows_of(at).map(row => {
+    costs = nodes[upstream].choices.flat_map(upper => node.node().rows_of(at).map(row => {
       count = if upper.column / lanes == link.block { u32(row[upper.column % lanes]) } else { 0 }
       if link.is_blackout { Cost { blackouts: count } } else { Cost { overlaps: count } }
     }))
@@ -73,12 +83,14 @@ fn plain_node(nodes: [Node], node: Node) -> plain_search.Node {
   plain_search.Node { parent: node.parent, costs, links }
 }
 
-fn expect_plain_picks(nodes: [Node], budget: Size) {
-  var kept = List<Size>()
-  pruned = List.filled_by(nodes.size, index => {
-    has_below = nodes.any(node => node.parent == index)
-    if has_below { copy nodes[index] } else { nodes[index].without_useless(edit kept) }
-  })
+fn expect_plain_picks(nodes: [Draft], budget: Size) {
+  var store = Store()
+  for index, draft in nodes {
+    store.add(draft.node(), not nodes.any(node => node.parent == index))
+  }
+
+  stores = [store]
+  pruned = tree.nodes_in(stores)
 
   plain = plain_search.cheapest(nodes.map(node => plain_node(nodes, node)), budget)
   answer = cheapest(pruned, budget)

@@ -1,5 +1,6 @@
 // Suggests settings. The search is only ever offered positions that are safe to move to, so
 // whatever it picks, no cable loses its protection.
+import parallel
 import cpu/simd512
 import ./axis { StepsPerDecade }
 import ./chart { Charts, lanes }
@@ -9,7 +10,7 @@ import ./search
 import ./sieve { Sieve }
 import ./station { Station }
 import ./survey { Survey }
-import ./tree { Choice, Link, Node, Row }
+import ./tree { Choice, Link, Node, Row, Store }
 import ./zone { Zone }
 
 // This is enough to try everything in four levels of 10 positions, or six levels of 5.
@@ -59,42 +60,44 @@ fn pickable(survey: Survey, index: Size) -> List<Row> {
   rows
 }
 
+// The parts of one breaker's node, in lists that are reused for the next.
+type Builder {
+  sieve: Sieve,
+  choices: List<Choice> = [],
+  links: List<Link> = [],
+  rows: List<Row> = [],
+  clashes: List<Row> = [],
+}
+
 // Adds a link that counts some of the faults that clash, unless there are none.
-inline fn add_link(edit node: Node, link: Link, clashes: [Row], counted: u8) {
+inline fn Builder.add_link(edit self, link: Link, counted: u8) {
   var any = [u8(0); lanes]
-  for bits in clashes {
+  for bits in @clashes {
     var row = [u8(0); lanes]
     for k in 0..lanes { row[k] = u8.wrap((bits[k] & counted).count_ones()) }
     for k in 0..lanes { any[k] |= row[k] }
-    node.rows.push(row)
+    @rows.push(row)
   }
 
-  if any == [0; lanes] {
-    node.rows.truncate(node.rows.size - clashes.size)
-  } else {
-    node.links.push(link)
-  }
-}
-
-// What's kept from one breaker to the next, so that only the finished node is allocated.
-type Builder {
-  sieve: Sieve,
-  node: Node = Node { parent: none, offered: 0, choices: [], links: [], rows: [] },
-  clashes: List<Row> = [],
-  kept: List<Size> = [],
+  if any == [0; lanes] { @rows.truncate(@rows.size - @clashes.size) } else { @links.push(link) }
 }
 
 // Compares every choice of one breaker with every choice of each breaker above it. `feeders` has
 // the pickable positions of those that have others below them.
-simd fn Builder.build(edit self, charts: Charts, index: Size, feeders: [Feeder?]) -> Node {
+simd fn Builder.build(
+  edit self,
+  charts: Charts,
+  index: Size,
+  feeders: [Feeder?],
+  edit store: Store,
+) {
   simd512.enable()
   site = @sieve.probe.survey.site
   breaker = site.breakers[index]
   @sieve.move_to(index)
-  list_choices(edit @sieve.probe, index, edit @node.choices)
-  (@node.parent, @node.offered) = (breaker.parent, @node.choices.size)
-  @node.links.clear()
-  @node.rows.clear()
+  list_choices(edit @sieve.probe, index, edit @choices)
+  @links.clear()
+  @rows.clear()
 
   var above = breaker.parent
   while above is some(upstream) {
@@ -103,23 +106,29 @@ simd fn Builder.build(edit self, charts: Charts, index: Size, feeders: [Feeder?]
     for block, wanted in feeder.pickable {
       for group in 0..@sieve.group_count() {
         @clashes.clear()
-        for choice in @node.choices {
+        for choice in @choices {
           @clashes.push(@sieve.clashes(charted, choice.column, upstream, block, wanted, group))
         }
 
         blackouts = @sieve.blackouts(upstream, group)
         link = Link { depth: feeder.depth, block: u32(block), is_blackout: false }
-        if blackouts != 255 { add_link(edit @node, link, @clashes, ~blackouts) }
-        if blackouts != 0 {
-          add_link(edit @node, Link { ..link, is_blackout: true }, @clashes, blackouts)
-        }
+        if blackouts != 255 { @add_link(link, ~blackouts) }
+        if blackouts != 0 { @add_link(Link { ..link, is_blackout: true }, blackouts) }
       }
     }
 
     above = site.breakers[upstream].parent
   }
 
-  if feeders[index] is none { @node.without_useless(edit @kept) } else { @node }
+  node = Node {
+    parent: breaker.parent,
+    offered: @choices.size,
+    choices: @choices,
+    links: @links,
+    rows: @rows,
+  }
+
+  store.add(node, feeders[index] is none)
 }
 
 data Feeder { depth: u32, pickable: List<Row> }
@@ -147,20 +156,24 @@ fn list_feeders(survey: Survey) -> List<Feeder?> {
   feeders
 }
 
-fn list_nodes(survey: Survey, charts: Charts) -> List<Node> {
-  feeders = list_feeders(survey)
-  var nodes =
-    List.filled(feeders.size, Node { parent: none, offered: 0, choices: [], links: [], rows: [] })
-  nodes.parallel_chunks(64, (start, edit batch) => {
-    var builder = Builder { sieve: Sieve(survey) }
-    for i, edit node in batch { node = builder.build(charts, start + i, feeders) }
-  })
+const batch_size = 128
 
-  nodes
+fn build_nodes(survey: Survey, charts: Charts) -> List<Store> {
+  feeders = list_feeders(survey)
+  parallel.filled_by(feeders.size.ceil_div(batch_size), batch => {
+    var builder = Builder { sieve: Sieve(survey) }, store = Store()
+    for index in batch * batch_size..min((batch + 1) * batch_size, feeders.size) {
+      builder.build(charts, index, feeders, edit store)
+    }
+
+    store.shrink()
+    store
+  })
 }
 
 pub fn suggest_from(survey: Survey, charts: Charts, budget: Size = search_budget) -> Suggestion {
-  nodes = list_nodes(survey, charts)
+  stores = build_nodes(survey, charts)
+  nodes = tree.nodes_in(stores)
   answer = search.cheapest(nodes, budget)
   var changes = List<Change>()
   for breaker, pick in answer.picks {

@@ -32,13 +32,7 @@ pub inline fn Link.shift(self) -> Int {
 
 // A node comes after its parent, and starts at its first choice. Each link has a row for each
 // choice. `offered` is how many choices there were before the useless ones were dropped.
-pub data Node {
-  parent: Size?,
-  offered: Size,
-  choices: List<Choice>,
-  links: List<Link>,
-  rows: List<Row>,
-}
+pub data Node { parent: Size?, offered: Size, choices: [Choice], links: [Link], rows: [Row] }
 
 pub inline fn Node.rows_of(self, link: Size) -> [Row] { @rows.chunk(link, @choices.size) }
 
@@ -56,25 +50,75 @@ inline fn Node.beats(self, one: Size, other: Size) -> Bool {
   excess == [0; lanes]
 }
 
-// Returns a copy without the choices that could never be picked. That's only right for a node with
-// none below it, whose choice affects no other.
-pub simd fn Node.without_useless(self, edit kept: List<Size>) -> Node {
-  kept.clear()
-  kept.push(0)
-  for choice in 1..@choices.size {
-    if kept.any(earlier => @beats(earlier, choice)) { continue }
-    kept.retain(earlier => earlier == 0 or not @beats(choice, earlier))
-    kept.push(choice)
+// A node's counts of choices and links.
+data Entry { parent: Size?, offered: u32, choices: u32, links: u32 }
+
+// Holds what some nodes borrow, one after another. `kept` is only scratch space.
+pub type Store {
+  entries: List<Entry> = [],
+  choices: List<Choice> = [],
+  links: List<Link> = [],
+  rows: List<Row> = [],
+  kept: List<Size> = [],
+}
+
+pub fn Store.new() -> Store { Store {} }
+
+// Adds a copy of a node. A leaf's choice affects no other node, so any that could never be picked
+// is left out.
+pub simd fn Store.add(edit self, node: Node, is_leaf: Bool) {
+  @kept.clear()
+  @kept.push(0)
+  for choice in 1..node.choices.size {
+    if is_leaf {
+      if @kept.any(earlier => node.beats(earlier, choice)) { continue }
+      @kept.retain(earlier => earlier == 0 or not node.beats(choice, earlier))
+    }
+
+    @kept.push(choice)
   }
 
-  var rows = List<Row>()
-  rows.reserve_exact(@links.size * kept.size)
-  for link in 0..@links.size {
-    for choice in kept { rows.push(@rows[link * @choices.size + choice]) }
+  @entries.push(Entry {
+    parent: node.parent,
+    offered: u32(node.offered),
+    choices: u32(@kept.size),
+    links: u32(node.links.size),
+  })
+
+  @links.extend(node.links)
+  for choice in @kept { @choices.push(node.choices[choice]) }
+  for link in 0..node.links.size {
+    for choice in @kept { @rows.push(node.rows[link * node.choices.size + choice]) }
+  }
+}
+
+pub fn Store.shrink(edit self) {
+  @choices.shrink_to_fit()
+  @links.shrink_to_fit()
+  @rows.shrink_to_fit()
+}
+
+// Returns the nodes of all the stores, in order.
+pub fn nodes_in(stores: [Store]) -> List<Node> {
+  var nodes = List<Node>()
+  nodes.reserve_exact(stores.sum(store => store.entries.size))
+  for store in stores {
+    var choices = store.choices[..], links = store.links[..], rows = store.rows[..]
+    for entry in store.entries {
+      row_count: Size = entry.choices * entry.links
+      nodes.push(Node {
+        parent: entry.parent,
+        offered: entry.offered,
+        choices: choices[..entry.choices],
+        links: links[..entry.links],
+        rows: rows[..row_count],
+      })
+
+      (choices, links, rows) = (choices[entry.choices..], links[entry.links..], rows[row_count..])
+    }
   }
 
-  choices = kept.map(choice => @choices[choice])
-  Node { parent: @parent, offered: @offered, choices, links: @links, rows }
+  nodes
 }
 
 // A node's place when each is followed by all of those below it, which go up to `end`.
