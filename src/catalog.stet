@@ -7,13 +7,7 @@ import ./units { Microamps, Microseconds, Millionths }
 
 // Models whose positions are written in just the same way are kept once. `model_of` has the index
 // in `models` for each block.
-pub data Catalog {
-  models: List<Model>,
-  model_of: List<Size>,
-  model_names: Names,
-  cables: List<Cable>,
-  cable_names: Names,
-}
+pub data Catalog { models: List<Model>, model_of: List<Size>, cables: List<Cable> }
 
 // A curve's point as it's written, before a position gives it a rating.
 data Point { line: Size, current: PointCurrent, time: Microseconds }
@@ -123,8 +117,7 @@ fn read_cable(line: Line) -> Cable {
   }
 }
 
-fn read_templates(blocks: [Block]) -> Map<Text, Template> {
-  names = Names(blocks)
+fn read_templates(blocks: [Block], names: Names) -> Map<Text, Template> {
   Map.of_pairs(parallel.filled_by(blocks.size, index => {
     name = blocks[index].head.only_name()
     template = read_template(blocks[index])
@@ -159,9 +152,9 @@ fn read_models(
 }
 
 pub fn read(blocks: Blocks) -> Catalog {
-  templates = read_templates(blocks.of(:curve))
+  templates = read_templates(blocks.of(:curve), blocks.names_of(:curve))
   (model_blocks, cable_blocks) = (blocks.of(:model), blocks.of(:cable))
-  (model_names, cable_names) = (Names(model_blocks), Names(cable_blocks))
+  (model_names, cable_names) = (blocks.names_of(:model), blocks.names_of(:cable))
   cables = parallel.filled_by(cable_blocks.size, index => {
     cable = read_cable(cable_blocks[index].head)
     cable_names.refuse_repeat(cable_blocks[index].head, cable.name, index)
@@ -174,5 +167,5 @@ pub fn read(blocks: Blocks) -> Catalog {
   }
 
   (models, model_of) = read_models(model_blocks, model_names, templates)
-  Catalog { models, model_of, model_names, cables, cable_names }
+  Catalog { models, model_of, cables }
 }

@@ -23,7 +23,7 @@ pub fn Currents.move_to(edit self, index: Size) {
   @faults.clear()
   @ends.clear()
   for at, arrangement in @survey.site.arrangements {
-    range = arrangement.faults[index] else continue
+    range = arrangement.faults.of(index) else continue
     @faults.push(Fault { arrangement: at, range })
     @ends.extend([Int(range.low), Int(range.high)])
   }

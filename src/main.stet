@@ -40,7 +40,7 @@ Drawing is cli.Cli { svg as "--svg FILE" }
 type Failure = bad_input(Text) | write_failed(Text)
 
 fn load(study: cli.File) -> Station {
-  bytes = io.reader(study.path()).read_all() catch e { fail Failure.bad_input("{e.unquoted()}") }
+  bytes = io.read(study.path()) catch e { fail Failure.bad_input("{e.unquoted()}") }
   reader.read(bytes) catch mistake {
     place = if mistake.line is some(line) { "{study.text()}:{line}" } else { Text(study.text()) }
     fail Failure.bad_input("{place}: {mistake.message}")

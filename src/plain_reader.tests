@@ -2,7 +2,7 @@
 import ./axis { Range }
 import ./curve { Corner, Curve }
 import ./equipment { Band, Cable, Model, Position }
-import ./station { Arrangement, Breaker, Station }
+import ./station { Arrangement, Breaker, Faults, Station }
 import ./syntax { Keyword, Mistake }
 import ./units { Kind, Microamps, Microseconds, Millionths }
 
@@ -273,7 +273,7 @@ fn read_supply(line: Line) -> (Text, Supply) {
 }
 
 // Every breaker has to be accounted for, so that a forgotten line can't pass for a safe circuit.
-fn Tree.read_faults(self, block: Block) -> List<Range?> {
+fn Tree.read_faults(self, block: Block) -> Faults {
   var supplies = Map<Size, Supply>()
   for line in block.body {
     (name, supply) = read_supply(line)
@@ -285,9 +285,9 @@ fn Tree.read_faults(self, block: Block) -> List<Range?> {
     supplies[index] = supply
   }
 
-  var faults = List<Range?>()
+  var faults = Faults(@breakers.size)
   for index, breaker in @breakers {
-    is_fed = if breaker.parent is some(parent) { faults[parent] is not none } else { true }
+    is_fed = if breaker.parent is some(parent) { faults.of(parent) is not none } else { true }
     if is_fed and not supplies.has(index) {
       fail block.head.mistake("this needs a fault or off line for {breaker.name}")
     }
@@ -297,9 +297,7 @@ fn Tree.read_faults(self, block: Block) -> List<Range?> {
         fail line.mistake("{breaker.name} is under a breaker that's off")
       }
 
-      faults.push(range)
-    } else {
-      faults.push(none)
+      faults.set(index, range)
     }
   }
 
@@ -350,7 +348,7 @@ pub fn read(file: [u8]) -> Station {
 
   for block in of_kind(blocks, :arrangement) {
     name = block.head.only_name()
-    add_named(edit arrangements, block.head, name, Arrangement { name, faults: [] })
+    add_named(edit arrangements, block.head, name, Arrangement { name, faults: Faults(0) })
     arrangements[name].faults = tree.read_faults(block)
   }
 

@@ -2,14 +2,15 @@
 import parallel
 import ./axis { Range }
 import ./catalog { Catalog }
-import ./station { Arrangement, Breaker, Station }
-import ./syntax { Block, Line, Mistake, Names, skip_blanks }
+import ./station { Arrangement, Breaker, Faults, Station }
+import ./syntax { Block, Blocks, Line, Mistake, Names, skip_blanks }
 import ./units
 
-fn read_breaker(line: Line, index: Size, names: Names, listed: Catalog) -> Breaker {
+fn read_breaker(line: Line, index: Size, blocks: Blocks, listed: Catalog) -> Breaker {
   fields = line.fields(["under", "model", "set", "load", "cable"])
   (kind, set) = (fields.required("model"), fields.required("set"))
-  block = listed.model_names.find(kind) else fail line.mistake("there's no model named {kind}")
+  names = blocks.names_of(:breaker)
+  block = blocks.names_of(:model).find(kind) else fail line.mistake("there's no model named {kind}")
   model = listed.model_of[block]
   setting = listed.models[model].positions.find_where(position => position.name == set)
     else fail line.mistake("model {kind} has no position named {set}")
@@ -25,7 +26,8 @@ fn read_breaker(line: Line, index: Size, names: Names, listed: Catalog) -> Break
   }
 
   if fields.optional("cable") is some(name) {
-    cable = listed.cable_names.find(name) else fail line.mistake("there's no cable named {name}")
+    cable =
+      blocks.names_of(:cable).find(name) else fail line.mistake("there's no cable named {name}")
     breaker.cable = cable
   }
 
@@ -67,8 +69,8 @@ inline fn scan_fault(body: [u8], start: Size) -> (Supply, Size)? {
 }
 
 // Every breaker has to be accounted for, so that a forgotten line can't pass for a safe circuit.
-fn read_faults(block: Block, breakers: [Breaker], names: Names) -> List<Range?> {
-  var faults = List<Range?>.filled(breakers.size, none)
+fn read_faults(block: Block, breakers: [Breaker], names: Names) -> Faults {
+  var faults = Faults(breakers.size)
   var lines = List.filled(breakers.size, Size(0))  // Each breaker's line, or 0 until it has one.
   var at: Size = 0, number = block.head.number, next: Size = 0
   body = block.body
@@ -101,17 +103,18 @@ fn read_faults(block: Block, breakers: [Breaker], names: Names) -> List<Range?> 
       }
     }
 
-    (faults[index], lines[index]) = (supply.faults, number)
+    if supply.faults is some(range) { faults.set(index, range) }
+    lines[index] = number
     (at, next) = (end + 1, index + 1)
   }
 
   for index, breaker in breakers {
-    is_fed = if breaker.parent is some(parent) { faults[parent] is not none } else { true }
+    is_fed = if breaker.parent is some(parent) { faults.of(parent) is not none } else { true }
     if is_fed and lines[index] == 0 {
       fail block.head.mistake("this needs a fault or off line for {breaker.name}")
     }
 
-    if not is_fed and faults[index] is not none {
+    if not is_fed and faults.of(index) is not none {
       fail Mistake { line: lines[index], message: "{breaker.name} is under a breaker that's off" }
     }
   }
@@ -123,8 +126,8 @@ fn read_faults(block: Block, breakers: [Breaker], names: Names) -> List<Range?> 
 fn check_coverage(site: Station, blocks: [Block]) {
   var highest = List.filled(site.breakers.size, 0)
   for arrangement in site.arrangements {
-    for index, faults in arrangement.faults {
-      highest[index] = max(highest[index], faults?.high else 0)
+    for index, edit current in highest {
+      current = max(current, arrangement.faults.of(index)?.high else 0)
     }
   }
 
@@ -156,16 +159,16 @@ fn read_margin(blocks: [Block]) -> Size {
   if units.is_zero(time, :time) { 0 } else { block.head.quantity(time, :time) }
 }
 
-fn read_arrangements(blocks: [Block], breakers: [Breaker], names: Names) -> List<Arrangement> {
+fn read_arrangements(all: Blocks, breakers: [Breaker]) -> List<Arrangement> {
+  blocks = all.of(:arrangement)
   if blocks.is_empty() {
     fail Mistake { line: none, message: "there are no arrangements" }
   }
 
-  own_names = Names(blocks)
   parallel.filled_by(blocks.size, index => {
     name = blocks[index].head.only_name()
-    own_names.refuse_repeat(blocks[index].head, name, index)
-    Arrangement { name, faults: read_faults(blocks[index], breakers, names) }
+    all.names_of(:arrangement).refuse_repeat(blocks[index].head, name, index)
+    Arrangement { name, faults: read_faults(blocks[index], breakers, all.names_of(:breaker)) }
   })
 }
 
@@ -176,14 +179,14 @@ pub fn read(file: [u8], part_size: Size = syntax.usual_part_size) -> Station {
   blocks = syntax.read_blocks(file, part_size)
   margin = read_margin(blocks.of(:margin))
   lines = blocks.of(:breaker)
-  (listed, names) = (catalog.read(blocks), Names(lines))
+  listed = catalog.read(blocks)
   if lines.is_empty() {
     fail Mistake { line: none, message: "there are no breakers" }
   }
 
   breakers =
-    parallel.filled_by(lines.size, index => read_breaker(lines[index].head, index, names, listed))
-  arrangements = read_arrangements(blocks.of(:arrangement), breakers, names)
+    parallel.filled_by(lines.size, index => read_breaker(lines[index].head, index, blocks, listed))
+  arrangements = read_arrangements(blocks, breakers)
   site = Station {
     margin,
     models: take listed.models,

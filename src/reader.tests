@@ -102,10 +102,10 @@ expect read(sample.cut_text("arrangement").0) fails Mistake {
 fn outcome(reading: fn() -> Station fails Mistake) -> Text {
   site = reading() catch mistake { return "{mistake.line else 0}: {mistake.message}" }
   breakers = List.filled_by(site.breakers.size, index => {
-    (Breaker { ..site.breakers[index], model: 0 }, copy site.positions(index))
+    (Breaker { ..site.breakers[index], model: 0 }, copy site.positions(index), site.faults(index))
   })
 
-  "{site.margin} {site.cables} {breakers} {site.arrangements}"
+  "{site.margin} {site.cables} {breakers} {site.arrangements.map(found => found.name)}"
 }
 
 const slips: List<Text> = [

@@ -2,7 +2,7 @@
 import random
 import ./axis { Axis, Range }
 import ./equipment { Band, Cable, Model, Position }
-import ./station { Arrangement, Breaker, Station }
+import ./station { Arrangement, Breaker, Faults, Station }
 import ./curve { Corner, Curve }
 import ./units { Microamps }
 
@@ -171,8 +171,8 @@ pub fn extreme_station(seed: u64) -> (Station, axis.StepsPerDecade) {
 
   var arrangements = List<Arrangement>()
   for index in 0..rng.between(1, 4) {
-    var faults = List<Range?>()
-    for _ in breakers {
+    var faults = Faults(breakers.size)
+    for breaker in 0..breakers.size {
       var ends = List<Int>()
       for _ in 0..2 {
         anywhere = F64(center) * 10.0.pow((rng.float() - 0.5) * spread)
@@ -180,7 +180,7 @@ pub fn extreme_station(seed: u64) -> (Station, axis.StepsPerDecade) {
         ends.push(end.to_int_clamped(1, top))
       }
 
-      faults.push(Range { low: min(ends[0], ends[1]), high: max(ends[0], ends[1]) })
+      faults.set(breaker, Range { low: min(ends[0], ends[1]), high: max(ends[0], ends[1]) })
     }
 
     arrangements.push(Arrangement { name: "a{index}", faults })

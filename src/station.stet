@@ -17,8 +17,28 @@ pub data Breaker {
   cable: Size?,
 }
 
-// `faults` has an item for each breaker, which is none if that one is off.
-pub data Arrangement { name: Text, faults: List<Range?> }
+// The two ends of a range, or two zeros. It takes two thirds of the room that a `Range?` does.
+data Ends { low: Int, high: Int }
+  where high == 0 or 1 <= low <= high <= units.million * units.million
+
+// Each breaker's range of faults in one arrangement, or none if it's off.
+pub type Faults { ends: List<Ends> }
+
+// They all start as off.
+pub fn Faults.new(breakers: Size) -> Faults {
+  Faults { ends: List.filled(breakers, Ends { low: 0, high: 0 }) }
+}
+
+pub inline fn Faults.set(edit self, index: Size, range: Range) {
+  @ends[index] = Ends { low: range.low, high: range.high }
+}
+
+pub inline fn Faults.of(self, index: Size) -> Range? {
+  ends = @ends[index]
+  if ends.high == 0 { none } else { Range { low: ends.low, high: ends.high } }
+}
+
+pub data Arrangement { name: Text, faults: Faults }
 
 // A breaker always comes after its parent. `margin` is the least number of microseconds that has to
 // be left between two bands.
@@ -55,7 +75,7 @@ pub fn Station.overload(self, index: Size, position: Size) -> Overload? {
 pub fn Station.faults(self, index: Size) -> List<Fault> {
   var faults = List<Fault>()
   for at, arrangement in @arrangements {
-    if arrangement.faults[index] is some(range) { faults.push(Fault { arrangement: at, range }) }
+    if arrangement.faults.of(index) is some(range) { faults.push(Fault { arrangement: at, range }) }
   }
 
   faults
@@ -116,7 +136,7 @@ pub fn Station.losses(self) -> Losses {
   arrangements = parallel.map(@arrangements, arrangement => {
     var below = List.filled(@breakers.size, u32(0)), total: Size = 0
     for index, breaker in reverse @breakers {
-      if arrangement.faults[index] is none { continue }
+      if arrangement.faults.of(index) is none { continue }
       if below[index] == 0 { (below[index], total) = (1, total + 1) }
       if breaker.parent is some(parent) { below[parent] += below[index] }
     }

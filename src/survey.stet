@@ -79,7 +79,7 @@ pub fn Survey.new(site: Station, steps: StepsPerDecade) -> Survey {
   carried.parallel_chunks(2048, (start, edit batch) => {
     for arrangement in site.arrangements {
       for i, edit range in batch {
-        if arrangement.faults[start + i] is some(faults) { range = widened(range, faults) }
+        if arrangement.faults.of(start + i) is some(faults) { range = widened(range, faults) }
       }
     }
   })

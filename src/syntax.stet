@@ -78,27 +78,26 @@ pub fn Fields.quantity(self, key: Str, kind: Kind) -> Millionths {
   @line.quantity(@required(key), kind)
 }
 
-// Which of some blocks is the first to have each name. With that known, they can be read in any
-// order.
-pub type Names { firsts: Map<[u8], Size> }
+// Which of some blocks is the first to have each name, and the first to repeat one. With that
+// known, they can be read in any order.
+pub type Names { firsts: Map<[u8], Size>, repeat: Size? }
 
-pub fn Names.new(blocks: [Block]) -> Names {
-  var firsts = Map<[u8], Size>()
+fn Names.new(blocks: [Block]) -> Names {
+  var firsts = Map<[u8], Size>(), repeat: Size? = none
   firsts.reserve(blocks.size)
   for index, block in blocks {
-    if block.head.rest.bytes.words().first() is some(name) {
-      _ = firsts.position_or_insert(name, index)
-    }
+    name = block.head.rest.bytes.words().first() else continue
+    if firsts.get_or_insert(name, index) != index and repeat is none { repeat = index }
   }
 
-  Names { firsts }
+  Names { firsts, repeat }
 }
 
 pub fn Names.find(self, name: [u8]) -> Size? { @firsts.get(name) }
 
-// Fails if a block before this one has its name.
+// Fails if this is the first block to repeat a name.
 pub fn Names.refuse_repeat(self, line: Line, name: Str, index: Size) {
-  if @find(name) != index {
+  if @repeat == index {
     fail line.mistake("{line.keyword.name} {name} is given twice")
   }
 }
@@ -190,9 +189,11 @@ fn read_part(file: [u8], start: Size, end: Size) -> Part {
 }
 
 // A study's blocks, by the keyword of their heads.
-pub type Blocks { lists: List<List<Block>> }
+pub type Blocks { lists: List<List<Block>>, names: List<Names> }
 
 pub fn Blocks.of(self, keyword: Keyword) -> [Block] { @lists[Int(keyword)] }
+
+pub fn Blocks.names_of(self, keyword: Keyword) -> read Names { @names[Int(keyword)] }
 
 const byte_order_mark: [u8] = [0xEF, 0xBB, 0xBF]
 
@@ -211,7 +212,13 @@ pub fn read_blocks(marked: [u8], part_size: Size = usual_part_size) -> Blocks {
   }
 
   parts = parallel.filled_by(cuts.size - 1, at => read_part(file, cuts[at], cuts[at + 1]))
-  var lists = List.filled(Keyword.all.size, List<Block>())
+  var lists = List.filled(Keyword.all.size, List<Block>()), counts = List.filled(lists.size, 0)
+  for part in parts {
+    for run in part.runs { counts[Int(run.first.keyword)] += 1 }
+  }
+
+  for at, edit list in lists { list.reserve_exact(counts[at]) }
+
   var lines_before: Size = 0, head: Keyword? = none, head_end: Size = 0
   for part in take parts {
     for run in part.runs {
@@ -234,5 +241,11 @@ pub fn read_blocks(marked: [u8], part_size: Size = usual_part_size) -> Blocks {
     lines_before += part.line_count
   }
 
-  Blocks { lists }
+  names = if file.size > part_size {
+    parallel.map(lists, list => Names(list))
+  } else {
+    lists.map(list => Names(list))
+  }
+
+  Blocks { lists, names }
 }
