@@ -139,6 +139,7 @@ simd fn Branch.fill(edit self, top: Size, budget: Size) -> Bool {
 
   var is_whole = true
   for place in top..searched.places[top].end {
+    searched.prefetch_after(place)
     (node, depth) = (searched.node_at(place), Size(searched.places[place].depth))
     var step = if depth == 0 { closed } else { @path[depth - 1] }
     with_this = step.combinations * node.offered

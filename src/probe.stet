@@ -3,9 +3,10 @@
 import ./axis { Range }
 import ./currents { Currents }
 import ./gap
+import ./heat
 import ./piece { Piece }
 import ./span { Mark, Span, Stretch }
-import ./survey { Outline, Survey }
+import ./survey { Survey }
 import ./units { Microamps }
 import ./worst { Peaks }
 import ./zone { Sample }
@@ -37,10 +38,6 @@ inline fn Probe.marked_ends(edit self) -> (Mark, Mark) {
   ends = (Mark(@tested.range.low), Mark(@tested.range.high))
   @ends = ends
   ends
-}
-
-inline fn Probe.outline(self) -> read Outline {
-  @survey.outline(@survey.site.breakers[@tested.index].model)
 }
 
 simd fn Probe.compare(edit self, position: Size, second: [Piece], margin: F32) {
@@ -98,45 +95,51 @@ pub inline fn Probe.clashes_in(edit self, faults: Range) -> Bool {
 // Whether the curves are surely apart all through the zone.
 pub fn Probe.is_clear(self) -> Bool { @spans.is_empty() }
 
-// Returns in how many of the zone's faults the curves clash, counting no further than `enough`.
-simd fn Probe.count_clashes(edit self, enough: Int) -> Size {
+// Returns in how many of the zone's faults the curves clash.
+simd fn Probe.count_clashes(edit self) -> Size {
   var count: Size = 0
   for at in 0..@tested.faults.size {
     faults = copy @tested.faults[at].range
     count += Int(@clashes_in(faults))
-    if count >= enough { break }
   }
 
   count
 }
 
-// Whether the cable would outlast this position at any fault that its model carries.
-inline fn Probe.has_ample_cable(self, position: Size) -> Bool {
-  cable = @survey.site.cable(@tested.index)
-  strength = if cable is some(wire) { wire.one_second_amps() } else { F64.max_value() }
-  strength >= @outline().ample_cables[position]
+// Whether one of the breaker's positions clears every fault in time, if its heat says so clearly.
+inline fn Probe.judge_by_heat(edit self, position: Size) -> Bool? {
+  surveyed = @survey
+  outline = surveyed.outline(surveyed.site.breakers[@tested.index].model)
+  limit = if surveyed.site.cable(@tested.index) is some(cable) {
+    cable.one_second_amps().powi(2)
+  } else {
+    F64.max_value()
+  }
+
+  if outline.most_heat[position] * heat.leeway <= limit { return true }
+
+  (low, high) = @marked_ends()
+  hottest = heat.hottest(outline.edge(position, :latest), low, high)
+  if hottest.heat * heat.leeway <= limit { return true }
+
+  is_a_fault = @tested.faults.any(fault => fault.range.low <= hottest.current <= fault.range.high)
+  if is_a_fault and hottest.heat / heat.leeway > limit { false } else { none }
 }
 
 // Returns how many of the zone's faults one of the breaker's positions may not clear in time.
 pub inline fn Probe.count_exposures(edit self, position: Size) -> Size {
-  if @has_ample_cable(position) { return 0 }
+  if @judge_by_heat(position) == true { return 0 }
 
   @against_cable(position)
-  if @is_clear() { 0 } else { @count_clashes(Int.max_value()) }
+  @count_clashes()
 }
 
 // Whether one of the breaker's positions clears every fault in time.
 pub inline fn Probe.clears_in_time(edit self, position: Size) -> Bool {
-  if @has_ample_cable(position) { return true }
-
-  @against_cable(position)
-  if @is_clear() { return true }
-
-  // The zone's ends are those of faults, so a sure clash at either one settles it.
-  (first, last) = (@spans[0].low, @spans[@spans.size - 1].high)
-  if first.current == @tested.range.low and first.ratio >= span.surely_clashing { return false }
-  if last.current == @tested.range.high and last.ratio >= span.surely_clashing { return false }
-  @count_clashes(1) == 0
+  @judge_by_heat(position) else {
+    @against_cable(position)
+    @count_clashes() == 0
+  }
 }
 
 // Adds a run, or lengthens the last one if no tested current lies between them.

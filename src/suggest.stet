@@ -29,7 +29,7 @@ fn is_rated_right(site: Station, index: Size, position: Size) -> Bool {
 
 // Lists what the search may pick for a breaker: its present setting, and then each other position
 // that's safe. A choice's column is its position.
-fn list_choices(edit probe: Probe, index: Size, edit choices: List<Choice>) {
+simd fn list_choices(edit probe: Probe, index: Size, edit choices: List<Choice>) {
   site = probe.survey.site
   setting = site.breakers[index].setting
   is_protected = site.overload(index, setting) is none and probe.clears_in_time(setting)

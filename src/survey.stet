@@ -5,38 +5,27 @@ import ./corners { Corners }
 import ./curve { Edge }
 import ./equipment { Model }
 import ./grid { Grid }
+import ./heat
 import ./piece { Piece }
+import ./span { Mark }
 import ./station { Losses, Station }
 import ./units { Microamps }
 
-// A model's curves, over the range of the faults that its breakers carry. `starts` says where each
-// edge's pieces begin. `corners` has those in the range that aren't on the grid, in rising order.
-// `ample_cables` has a one-second current for each position, that's sure to be enough for its
-// cable.
+// A model's curves, over the range of the faults that its breakers carry. `corners` has those in
+// the range that aren't on the grid, in rising order. `most_heat` is what each position could let
+// through there, and `starts` says where each edge's pieces begin.
 pub type Outline {
   pub readonly range: Range,
   pub readonly corners: List<Microamps> = [],
-  pub readonly ample_cables: List<F64> = [],
+  pub readonly most_heat: List<F64> = [],
   pieces: List<Piece> = [],
   starts: List<Size> = [0],
 }
 
-// Returns a one-second current for a cable that's enough, with 0.1% to spare, for all of these
-// pieces. I²t is a straight line on log-log paper too, so it's greatest at an end of one.
-inline fn ample_cable(pieces: [Piece]) -> F64 {
-  var heat = 0.0
-  for found in pieces {
-    for end in [found.low, found.high] {
-      heat = max(heat, F64(end.time) * units.to_float(end.current).powi(2))
-    }
-  }
-
-  (heat * 1.001).sqrt()
-}
-
 simd fn Outline.new(model: Model, range: Range, fine: Grid) -> Outline {
   var outline = Outline { range }
-  for position in model.positions {
+  (low, high) = (Mark(range.low), Mark(range.high))
+  for at, position in model.positions {
     for edge in Edge.all {
       shape = position.band.edge(edge)
       piece.add_edge(edit outline.pieces, shape, edge, range)
@@ -46,8 +35,8 @@ simd fn Outline.new(model: Model, range: Range, fine: Grid) -> Outline {
       }
     }
 
-    ample = ample_cable(outline.edge(outline.ample_cables.size, :latest))
-    outline.ample_cables.push(ample)
+    peak = heat.hottest(outline.edge(at, :latest), low, high)
+    outline.most_heat.push(peak.heat)
   }
 
   outline.corners.sort()

@@ -154,3 +154,14 @@ pub fn Tree.new(nodes: [Node]) -> Tree {
 pub inline fn Tree.node_at(self, place: Size) -> read Node { @nodes[@places[place].node] }
 
 pub inline fn Tree.place_above(self, place: Size) -> Size? { @place_of[try @node_at(place).parent] }
+
+// Asks for what the next few places will need, since their nodes may be anywhere in memory.
+pub inline fn Tree.prefetch_after(self, place: Size) {
+  if place + 12 >= @places.size { return }
+
+  @nodes.prefetch(@places[place + 12].node)
+  node = @node_at(place + 6)
+  node.choices.prefetch(0)
+  node.links.prefetch(0)
+  for row in 0..12 by 4 { node.rows.prefetch(row) }
+}
