@@ -85,7 +85,8 @@ pub simd fn Currents.at_least(self, current: Microamps) -> Microamps {
   require @range.low <= current <= @range.high
 
   fine = @survey.grid
-  step = min(fine.currents.get(fine.count_below(current)) else beyond, @range.high)
+  below = fine.count_below(current)
+  step = if below < fine.size() { min(fine.current(below), @range.high) } else { @range.high }
   @first_extra(current, step) else step
 }
 
@@ -94,7 +95,8 @@ pub simd fn Currents.at_most(self, current: Microamps) -> Microamps {
   require @range.low <= current <= @range.high
 
   fine = @survey.grid
-  var last: Int = fine.currents.get(fine.count_below(current + 1) - 1) else 0
+  count = fine.count_up_to(current)
+  var last: Int = if count > 0 { fine.current(count - 1) } else { 0 }
   for end in @ends {
     last = max(last, if end <= current { end } else { 0 })
   }
@@ -127,7 +129,7 @@ simd fn Currents.count(self, corners: [Microamps]) -> Size {
   fine = @survey.grid
   (low, high) = (@range.low, @range.high)
   var count = count_below(corners, high + 1) - count_below(corners, low)
-  count += fine.count_below(high + 1) - fine.count_below(low)
+  count += fine.count_up_to(high) - fine.count_below(low)
 
   for i, end in @ends {
     is_corner = @survey.corners.may_have(end, end) and corners.get(count_below(corners, end)) == end

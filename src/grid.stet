@@ -1,119 +1,138 @@
 // The fine grid of currents that all of a station's zones share.
+import hint
 import ./axis { Range, StepsPerDecade }
 import ./units { Microamps }
 
-// The same currents and logarithms as `axis.grid` gives. They're evenly spread, so a current's
-// logarithm says where to look for it.
+// It has the same currents and logarithms as `axis.grid` gives. Step n's current is the nearest to
+// 10^(n / steps), so the currents are worked out as they're needed, and a logarithm says where one
+// is.
+//
+// Where steps are under a microamp apart, two can round to one current. So those of up to `steps`
+// microamps are listed in `head`, and each index after those is the step that's `offset` more.
 pub type Grid {
-  pub readonly currents: List<Microamps>,
-  pub readonly logs: List<F64>,
+  pub readonly logs: List<F64> = [],
   pub readonly range: Range,
-  pub readonly steps: StepsPerDecade,
+  steps: StepsPerDecade,
+  head: List<Microamps>,
+  offset: Int,
+  bases: List<F64>,   // The power for every `batch_size` indexes.
+  ratios: List<F64>,  // What to multiply one of those by for the indexes that follow it.
   steps_per_octave: F64,
-} where currents.size == logs.size
+  blur: F64,  // How many steps a rough logarithm may be from that of a step's exact power.
+}
 
-const batch_size = 2048
+const batch_size = 512
 
 fn power(step: Int, steps: StepsPerDecade) -> F64 { 10.0.pow(F64(step) / F64(steps)) }
 
-fn nearest(current: F64) -> Int { current.round().to_int() else panic("it's near the range") }
+fn nearest(step: Int, steps: StepsPerDecade) -> Int {
+  hint.no_inline()
+  power(step, steps).round().to_int() else panic("it's near the range")
+}
 
 // Returns the first step whose current is above this one.
 fn step_above(current: Int, steps: StepsPerDecade) -> Int {
   var step = ((F64(current) + 0.5).log10() * F64(steps)).floor().to_int() else panic("it's small")
-  while nearest(power(step, steps)) > current { step -= 1 }
-  while nearest(power(step, steps)) <= current { step += 1 }
+  while nearest(step, steps) > current { step -= 1 }
+  while nearest(step, steps) <= current { step += 1 }
   step
 }
 
+pub fn Grid.new(range: Range, steps: StepsPerDecade) -> Grid {
+  tested claim result.logs == axis.grid(range, steps).logs
+  tested claim List.filled_by(result.size(), index => result.current(index))
+    == axis.grid(range, steps).currents
+
+  head = if range.low > steps {
+    List<Microamps>()
+  } else {
+    axis.grid(Range { low: range.low, high: min(range.high, steps) }, steps).currents
+  }
+
+  lowest = max(range.low, steps + 1)
+  offset = step_above(lowest - 1, steps) - head.size
+  size = max(step_above(range.high, steps) - offset, head.size)
+  steps_per_octave = F64(steps) / 10.0.log2()
+  var fine = Grid {
+    range,
+    steps,
+    head,
+    offset,
+    bases: List.filled_by(size.ceil_div(batch_size), at => power(offset + at * batch_size, steps)),
+    ratios: List.filled_by(min(size, batch_size), step => power(step, steps)),
+    steps_per_octave,
+    blur: (rough_log_error + 1.0 / F64(lowest)) * steps_per_octave,
+  }
+
+  var logs = List.filled(size, 0.0)
+  logs.parallel_chunks(8 * batch_size, (start, edit batch) => fine.fill_logs(start, edit batch))
+  fine.logs = logs
+  fine
+}
+
+simd fn Grid.fill_logs(self, start: Size, edit logs: [F64]) {
+  for i, edit log in logs { log = axis.log_of(@current(start + i)) }
+}
+
+pub fn Grid.size(self) -> Size { @logs.size }
+
 // A power costs far more than a product, which is within 1e-14 of it. So the power is only needed
 // when the product is too near a half to say which way it rounds.
-simd fn fill_steps(first: Int, steps: StepsPerDecade, ratios: [F64], edit currents: [Microamps]) {
-  require currents.size <= ratios.size
+pub inline fn Grid.current(self, index: Size) -> Microamps {
+  if index < @head.size { return @head[index] }
 
-  base = power(first, steps)
-  for i, edit current in currents {
-    near = base * ratios[i]
-    is_clear = (near - near.floor() - 0.5).abs() > near * 1e-13
-    current = if is_clear {
-      (near + 0.5).to_int() else panic("it's in the range")
-    } else {
-      nearest(power(first + i, steps))
-    }
-  }
+  near = @bases[index / batch_size] * @ratios[index % batch_size]
+  whole = near.floor()
+  if (near - whole - 0.5).abs() <= near * 1e-13 { return nearest(index + @offset, @steps) }
+  (near + 0.5).to_int() else panic("it's in the range")
 }
 
-pub fn Grid.new(range: Range, steps: StepsPerDecade) -> Grid {
-  tested claim result.currents == axis.grid(range, steps).currents
-  tested claim result.logs == axis.grid(range, steps).logs
+const rough_log_error = 1e-7
 
-  first = step_above(range.low - 1, steps)
-  count = step_above(range.high, steps) - first
-  ratios = List.filled_by(min(count, batch_size), step => power(step, steps))
-  var currents = List<Microamps>.filled(count, 1)
-  currents.parallel_chunks(batch_size, (start, edit batch) => {
-    fill_steps(first + start, steps, ratios, edit batch)
-  })
-
-  // Only where the steps are less than a microamp apart can two of them round to one current.
-  if range.low <= steps { currents.dedup() }
-
-  var logs = List.filled(currents.size, 0.0)
-  logs.parallel_chunks(batch_size, (start, edit batch) => {
-    for i, edit log in batch { log = axis.log_of(currents[start + i]) }
-  })
-
-  Grid { currents, logs, range, steps, steps_per_octave: F64(steps) / 10.0.log2() }
-}
-
-// Returns log2 of a current to within 1e-7, in a quarter of the steps that the exact one takes.
+// Returns log2 of a current, in a quarter of the steps that the exact one takes.
 inline fn rough_log(current: Int) -> F64 {
   // This splits it into a power of two and a factor from √½ to √2.
   bits = F64(current).bits()
-  power = (Int(bits) - 0x3FE6_A09E_667F_3BCD) >> 52
-  factor = F64.from_bits(u64(Int(bits) - (power << 52)))
+  exponent = (Int(bits) - 0x3FE6_A09E_667F_3BCD) >> 52
+  factor = F64.from_bits(u64(Int(bits) - (exponent << 52)))
   odd = (factor - 1.0) / (factor + 1.0)
   even = odd * odd
   even
     .mul_add(0.412_198_6, 0.577_078)
     .mul_add(even, 0.961_796_7)
     .mul_add(even, 2.885_390_08)
-    .mul_add(odd, F64(power))
+    .mul_add(odd, F64(exponent))
 }
 
-pub inline fn Grid.count_below(self, current: Int) -> Size {
-  require current >= 1
-
-  size = @currents.size
-  if size == 0 { return 0 }
-
-  // A current on the grid is within half a microamp of its step, and isn't below itself.
-  steps_left =
-    (@logs[size - 1] - rough_log(current)).mul_add(@steps_per_octave, @steps_per_octave * 1e-7)
-  guess = (F64(size) - steps_left).to_int_clamped(0, size)
-  is_enough = guess == size or @currents[guess] >= current
-  if is_enough and (guess == 0 or @currents[guess - 1] < current) { return guess }
-  @search(current, guess)
-}
-
-fn Grid.search(self, current: Int, guess: Size) -> Size {
-  var start = max(guess - 2, 0), end = min(guess + 2, @currents.size)
-  if start > 0 and @currents[start - 1] >= current { start = 0 }
-  if end < @currents.size and @currents[end] < current { end = @currents.size }
-  start + @currents[start..end].partition_point(other => other < current)
-}
-
-pub inline fn Grid.has(self, current: Microamps) -> Bool {
-  @currents.get(@count_below(current)) == current
-}
-
-// Returns the indexes start..end of the currents from `low` to `high`. It's quickest if they're
-// few.
-pub inline fn Grid.window(self, low: Microamps, high: Int) -> (Size, Size) {
-  start = @count_below(low)
-  for end in start..start + 3 {
-    if end == @currents.size or @currents[end] > high { return (start, end) }
+// Returns how many of the grid's currents are below one that's in its range, and whether the next
+// one is that current.
+inline fn Grid.locate(self, current: Microamps) -> (Size, Bool) {
+  if current <= @steps {
+    below = @head.partition_point(other => other < current)
+    return (below, @head.get(below) == current)
   }
 
-  (start, @count_below(high + 1))
+  // Only the nearest step can be in doubt, and only if it's very near.
+  place = rough_log(current).mul_add(@steps_per_octave, -F64(@offset))
+  closest = (place + 0.5).floor()
+  index = closest.to_int() else panic("a current's log is small")
+  if (place - closest).abs() > @blur { return (index + Int(place > closest), false) }
+  if index < @head.size or index >= @size() { return (index.clamp(@head.size, @size()), false) }
+
+  step_current = @current(index)
+  (index + Int(step_current < current), step_current == current)
+}
+
+pub inline fn Grid.count_below(self, current: Microamps) -> Size { @locate(current).0 }
+
+pub inline fn Grid.count_up_to(self, current: Microamps) -> Size {
+  (below, is_on) = @locate(current)
+  below + Int(is_on)
+}
+
+pub inline fn Grid.has(self, current: Microamps) -> Bool { @locate(current).1 }
+
+// Returns the indexes start..end of the currents from `low` to `high`.
+pub inline fn Grid.window(self, low: Microamps, high: Microamps) -> (Size, Size) {
+  (@count_below(low), @count_up_to(high))
 }

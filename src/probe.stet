@@ -162,7 +162,7 @@ inline fn sweep_grid(found: Span, low: Int, high: Int, tested: Currents, edit ru
   var first = List.filled(end - start, F32(0.0)), second = List.filled(end - start, F32(0.0))
   found.fill(fine, start, edit first, edit second)
   for run in gap.clashes(first, second, found.margin) {
-    add_run(edit runs, tested, fine.currents[start + run.start], fine.currents[start + run.end - 1])
+    add_run(edit runs, tested, fine.current(start + run.start), fine.current(start + run.end - 1))
   }
 }
 

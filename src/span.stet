@@ -76,10 +76,9 @@ pub inline fn Span.end_within(self, faults: Range) -> Point {
 
 // Works out both times at the grid's currents from `start` on.
 pub inline fn Span.fill(self, fine: Grid, start: Size, edit first: [F32], edit second: [F32]) {
-  (currents, logs) =
-    (fine.currents[start..start + first.size], fine.logs[start..start + first.size])
-  @first.fill(currents, logs, edit first)
-  @second.fill(currents, logs, edit second)
+  logs = fine.logs[start..start + first.size]
+  @first.fill(logs, i => fine.current(start + i), edit first)
+  @second.fill(logs, i => fine.current(start + i), edit second)
 }
 
 // Whether the ratio is exactly the same at every current.

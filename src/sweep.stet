@@ -85,15 +85,15 @@ pub inline fn Rule.time(self, current: Microamps, log: F64) -> F32 {
   }
 }
 
-// Works out a time for each of these currents, given their logarithms too.
-pub fn Rule.fill(self, currents: [Microamps], logs: [F64], edit times: [F32]) {
-  require currents.size == times.size, logs.size == times.size
+// Works out a time for each of these logarithms. A steep rule needs the currents themselves.
+pub inline fn Rule.fill(self, logs: [F64], current_at: fn(Size) -> Microamps, edit times: [F32]) {
+  require logs.size == times.size
 
   match self {
     :fixed(time) => times.fill(time)
     :line(line) => fill_line(line, logs, edit times)
     :steep(from, slope) => {
-      for i, edit time in times { time = steep_time(from, slope, currents[i]) }
+      for i, edit time in times { time = steep_time(from, slope, current_at(i)) }
     }
   }
 }
@@ -117,7 +117,7 @@ pub fn trip_times(shape: Curve, edge: Edge, tested: Axis) -> List<F32> {
     end = count_before(shape.corners[i], edge, tested)
     if start < end {
       Rule.between(shape.corners[i - 1], shape.corners[i])
-        .fill(tested.currents[start..end], tested.logs[start..end], edit times[start..end])
+        .fill(tested.logs[start..end], at => tested.currents[start + at], edit times[start..end])
     }
 
     start = end
@@ -139,6 +139,6 @@ pub fn inverse_square_times(one_second_amps: F64, tested: Axis) -> List<F32> {
   claim result.size == tested.size()
 
   var times = List.filled(tested.size(), F32(0.0))
-  Rule.inverse_square(one_second_amps).fill(tested.currents, tested.logs, edit times)
+  Rule.inverse_square(one_second_amps).fill(tested.logs, i => tested.currents[i], edit times)
   times
 }

@@ -92,7 +92,7 @@ inline fn Peaks.sweep(edit self, found: Span, low: Int, high: Int, tested: Curre
   }
 
   for at in start..end {
-    worst.offer(found.point(fine.currents[at], fine.logs[at], true), found.margin)
+    worst.offer(found.point(fine.current(at), fine.logs[at], true), found.margin)
   }
 
   var from = low
