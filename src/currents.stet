@@ -80,6 +80,25 @@ pub inline fn Currents.first_extra(self, low: Int, high: Int) -> Microamps? {
   if next <= high { Microamps(next) } else { none }
 }
 
+// Passes `visit` each extra current from `low` to `high`, in no order, and some more than once.
+pub inline fn Currents.each_extra(self, low: Microamps, high: Microamps, visit: fn(Microamps)) {
+  var count = 0
+  for end in @ends { count += Int((low <= end) & (end <= high)) }
+  if count > 0 {
+    for end in @ends {
+      if low <= end <= high { visit(end) }
+    }
+  }
+
+  if not @survey.corners.may_have(low, high) { return }
+  @each_model(corners => {
+    for corner in corners[count_below(corners, low)..] {
+      if corner > high { break }
+      visit(corner)
+    }
+  })
+}
+
 // Returns the first tested current from this one up, which has to be in the zone's range.
 pub simd fn Currents.at_least(self, current: Microamps) -> Microamps {
   require @range.low <= current <= @range.high

@@ -60,25 +60,7 @@ pub fn clashes(first: [F32], second: [F32], margin: F32) -> List<Run> {
   runs
 }
 
-inline fn clash_ratio(first: F32, second: F32, margin: F32) -> F32 {
+// Returns how far the first time and the margin overshoot the second, or 0 if they're apart.
+pub inline fn clash_ratio(first: F32, second: F32, margin: F32) -> F32 {
   if is_apart(first, second, margin) { 0.0 } else { (first + margin) / second }
-}
-
-// Returns the first index at which the times clash with the greatest ratio, if any clash.
-pub inline fn find_worst(first: [F32], second: [F32], margin: F32) -> Size? {
-  require first.size == second.size
-
-  // Positive floats are in the order of their bits, and the greatest integer is found in lanes.
-  var greatest: u32 = 0
-  for i in 0..first.size {
-    greatest = max(greatest, clash_ratio(first[i], second[i], margin).bits())
-  }
-
-  ratio = F32.from_bits(greatest)
-  if ratio == 0.0 { return none }
-  for i in 0..first.size {
-    if clash_ratio(first[i], second[i], margin) == ratio { return i }
-  }
-
-  panic("one of them has that ratio")
 }

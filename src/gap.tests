@@ -27,11 +27,3 @@ test "one clash is found in any lane" {
   first = List.filled_by(70, i => if i == at { F32(2.0) } else { F32(1.0) })
   expect clashes(first, List.filled(70, F32(2.0)), 0.0) == [Run { start: at, end: at + 1 }]
 }
-
-test "the worst clash is the first of its ratio, in any lane" {
-  at = each(0..70)
-  first = List.filled_by(70, i => if i >= at { F32(3.0) } else { F32(2.0) })
-  second = List.filled(70, F32(2.0))
-  expect find_worst(first, second, 0.0) == at
-  expect find_worst(first, List.filled(70, F32(4.0)), 0.0) is none
-}

@@ -85,6 +85,21 @@ pub inline fn Rule.time(self, current: Microamps, log: F64) -> F32 {
   }
 }
 
+// Returns the times at one vector of logarithms, for a rule that isn't steep.
+pub inline fn Rule.times<lanes>(self, logs: [F64]) -> [F32; lanes] {
+  require logs.size == lanes
+
+  match self {
+    :fixed(time) => [time; lanes]
+    :line(line) => {
+      var times = [F32(0.0); lanes]
+      for k in 0..lanes { times[k] = line.time(logs[k]) }
+      times
+    }
+    :steep(_, _) => panic("a steep rule needs the currents themselves")
+  }
+}
+
 // Works out a time for each of these logarithms. A steep rule needs the currents themselves.
 pub inline fn Rule.fill(self, logs: [F64], current_at: fn(Size) -> Microamps, edit times: [F32]) {
   require logs.size == times.size

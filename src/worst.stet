@@ -29,16 +29,57 @@ const block_size = 256
 // The grid's index of the worst current in a block, and its ratio, which is 0 if none clashes.
 data Peak { at: Size, ratio: F32 }
 
+const lanes = 16
+
+// Returns the ratios at `lanes` of the grid's currents, with 0 for any that are apart. It's for two
+// rules that aren't steep.
+inline fn ratios_at(found: Span, logs: [F64]) -> [F32; lanes] {
+  require logs.size == lanes
+
+  (first, second) = (found.first.times<lanes>(logs), found.second.times<lanes>(logs))
+  var ratios = [F32(0.0); lanes]
+  for k in 0..lanes {
+    ratios[k] = gap.clash_ratio(first[k], second[k], found.margin)
+  }
+
+  ratios
+}
+
+// Sweeps the grid's currents start..end. Each lane keeps its own peak, and the vector that it was
+// in.
 simd fn sweep_block(found: Span, fine: Grid, start: Size, end: Size) -> Peak {
   require start <= end <= start + block_size
 
   simd512.enable()
-  var first = [F32(0.0); block_size], second = [F32(0.0); block_size]
-  size = end - start
-  found.fill(fine, start, edit first[..size], edit second[..size])
-  i = gap.find_worst(first[..size], second[..size], found.margin)
-    else return Peak { at: start, ratio: 0.0 }
-  Peak { at: start + i, ratio: (first[i] + found.margin) / second[i] }
+  var peak = Peak { at: start, ratio: 0.0 }
+  if found.is_steep() or start + (end - start).round_up(lanes) > fine.size() {
+    for at in start..end {
+      point = found.point(fine.current(at), fine.logs[at], true)
+      ratio = gap.clash_ratio(point.first, point.second, found.margin)
+      if ratio > peak.ratio { peak = Peak { at, ratio } }
+    }
+
+    return peak
+  }
+
+  var greatest = [F32(0.0); lanes], offsets = [i32(0); lanes]
+  for at in start..end by lanes {
+    (ratios, offset, left) =
+      (ratios_at(found, fine.logs[at..at + lanes]), i32(at - start), i32(end - at))
+    for k in 0..lanes {
+      is_greater = (ratios[k] > greatest[k]) & (i32(k) < left)
+      offsets[k] = if is_greater { offset } else { offsets[k] }
+      greatest[k] = if is_greater { ratios[k] } else { greatest[k] }
+    }
+  }
+
+  // Positive floats are in the order of their bits, so one number ranks the lanes.
+  var best: u64 = 0
+  for k in 0..lanes {
+    best = max(best, (u64(greatest[k].bits()) << 32) | u64(block_size - offsets[k] - k))
+  }
+
+  Peak { at: start + block_size - Size(best & 0xFFFF), ratio: F32.from_bits(u32(best >> 32)) }
 }
 
 // What has been swept for one comparison, since its arrangements mostly need the same currents.
@@ -95,12 +136,7 @@ inline fn Peaks.sweep(edit self, found: Span, low: Int, high: Int, tested: Curre
     worst.offer(found.point(fine.current(at), fine.logs[at], true), found.margin)
   }
 
-  var from = low
-  while tested.first_extra(from, high) is some(extra) {
-    worst.offer(found.measure(extra, true), found.margin)
-    from = extra + 1
-  }
-
+  tested.each_extra(low, high, extra => worst.offer(found.measure(extra, true), found.margin))
   (@low, @high, @latest) = (low, high, worst)
   worst
 }
