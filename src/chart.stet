@@ -143,8 +143,9 @@ pub type Charts { made: Map<(Size, Size), Chart> }
 // Whether the breakers are compared at one setting each, or at all of them.
 pub type Use = one_setting | every_setting
 
-// A chart takes about as long as comparing each pair of positions in this many zones.
-const zones_per_chart = 6
+// A chart covers every position over a model's whole range, so it only pays after about this many
+// zones.
+const zones_per_chart = 12
 
 pub fn Charts.new(survey: Survey, use: Use, least_zones: Size = zones_per_chart) -> Charts {
   (breakers, models) = (survey.site.breakers[..], survey.site.models[..])

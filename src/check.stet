@@ -1,5 +1,5 @@
-// Judges each breaker's zone at the present settings.
-import parallel
+// Judges one breaker's zone by sweeping every tested current. That says what a finding is, and it's
+// what a drawing shows. A report on a whole station gets the same answers sooner from probe.stet.
 import ./axis { Axis }
 import ./equipment { Cable, Overload, Position }
 import ./station { Station }
@@ -17,10 +17,6 @@ pub data Protection { exposures: List<Clash>, overload: Overload? }
 pub fn Protection.is_complete(self) -> Bool { @exposures.is_empty() and @overload is none }
 
 pub data Verdict { pairs: List<Pair>, protection: Protection, currents_tested: Size }
-
-pub fn Verdict.is_clear(self) -> Bool {
-  @protection.is_complete() and @pairs.all(pair => pair.is_passed())
-}
 
 // Returns the time by which a fault has to be cleared. With no cable any will do, but not never.
 pub fn deadlines(cable: Cable?, tested: Axis) -> List<F32> {
@@ -85,9 +81,4 @@ pub fn judge(site: Station, index: Size, grid: Axis) -> Verdict {
     protection: protection(below, site.cable(index), site.position(index)),
     currents_tested: below.tested.size(),
   }
-}
-
-// Returns a verdict for each breaker.
-pub fn judge_all(site: Station, grid: Axis) -> List<Verdict> {
-  parallel.filled_by(site.breakers.size, index => judge(site, index, grid))
 }

@@ -2,6 +2,7 @@ import ./axis { Range }
 import ./plain
 import ./reader
 import ./samples
+import ./sweeps { judge_all }
 
 // Each curve drops from a slow time to a fast one. The small one has dropped by 100 A, and the
 // large one starts to at 500 A.
@@ -23,6 +24,7 @@ const sample = """
 // Uses the coarsest grid, so that only the corners and the ends can find anything.
 fn verdicts(study: Str) -> List<Verdict> {
   site = reader.read(study)
+  sweeps.expect_plain_clashes(site, 1)
   judge_all(site, zone.grid_for(site, 1))
 }
 
@@ -36,7 +38,7 @@ fn heater_exposures(study: Str) -> List<Range> {
   verdicts(study)[1].protection.exposures.flat_map(clash => clash.ranges)
 }
 
-expect verdicts(sample).all(verdict => verdict.is_clear())
+expect verdicts(sample).all(verdict => sweeps.is_clear(verdict))
 
 test "an overlap starts exactly at the upstream breaker's drop" {
   expect heater_overlaps(sample.replace("499A", "500A")) == [amps(500, 500)]
@@ -97,6 +99,7 @@ fn expect_fair(clashes: [Clash], fault: station.Fault, probes: [Int], share: fn(
 
 fn expect_plain_verdicts(seed: Int, steps: axis.StepsPerDecade) {
   site = reader.read(samples.study(seed))
+  sweeps.expect_plain_clashes(site, steps)
   losses = site.losses()
   for index, verdict in judge_all(site, zone.grid_for(site, steps)) {
     lower = site.position(index)

@@ -35,13 +35,6 @@ simd fn find(wanted: Bool, first: [F32], second: [F32], margin: F32, start: Size
   first.size
 }
 
-pub fn all_apart(first: [F32], second: [F32], margin: F32) -> Bool {
-  require first.size == second.size
-  claim result == stay_apart(first, second, margin)
-
-  find(false, first, second, margin, 0) == first.size
-}
-
 // The indexes start..end.
 pub data Run { start: Size, end: Size } where start < end
 

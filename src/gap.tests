@@ -19,7 +19,7 @@ test "the runs hold just the indexes that clash, and don't touch each other" (
   }
 
   for i in 1..runs.size { expect runs[i - 1].end < runs[i].start }
-  expect all_apart(first, second, 0.0) == not clashing.has(true)
+  expect runs.is_empty() == not clashing.has(true)
 }
 
 test "one clash is found in any lane" {

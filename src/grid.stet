@@ -1,5 +1,4 @@
 // The fine grid of currents that all of a station's zones share.
-import hint
 import ./axis { Range, StepsPerDecade }
 import ./units { Microamps }
 
@@ -26,7 +25,6 @@ const batch_size = 512
 fn power(step: Int, steps: StepsPerDecade) -> F64 { 10.0.pow(F64(step) / F64(steps)) }
 
 fn nearest(step: Int, steps: StepsPerDecade) -> Int {
-  hint.no_inline()
   power(step, steps).round().to_int() else panic("it's near the range")
 }
 

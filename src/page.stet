@@ -1,6 +1,5 @@
 // Writes a long report quickly. Each piece is stored in whole words or blocks, and the next one
 // overwrites whatever went past its end. The caller makes room first, and keeps the place itself.
-import hint
 import ./units { Microamps, million }
 
 // The most that a number can take, along with what's stored past its end.
@@ -68,10 +67,7 @@ pub inline fn put_count(edit page: [u8], at: Size, count: Size) -> Size {
   }
 }
 
-fn put_rare(edit page: [u8], at: Size, text: Str) -> Size {
-  hint.no_inline()
-  put(edit page, at, text)
-}
+fn put_rare(edit page: [u8], at: Size, text: Str) -> Size { put(edit page, at, text) }
 
 // For each number of places, the microamps in the last digit.
 const microamps_per_digit = [1_000_000, 100_000, 10_000, 1000]
@@ -80,7 +76,6 @@ const digits_per_microamp = [1e-6, 1e-5, 1e-4, 1e-3]
 // Puts `units.current_text` without its unit.
 pub inline fn put_amps(edit page: [u8], at: Size, current: Microamps) -> Size {
   if current < million {
-    hint.cold_path()
     return put_rare(edit page, at, units.current_text(current).trim_suffix(" A"))
   }
 
@@ -91,7 +86,6 @@ pub inline fn put_amps(edit page: [u8], at: Size, current: Microamps) -> Size {
 
   // That took every half upward. It should go the way that the nearest float to it lies.
   if (places > 0) & ((2 * digits - 1) * microamps_per_digit[places] == 2 * current) {
-    hint.cold_path()
     digits -= Int(units.to_float(current).mul_add(1e6, -F64(current)) < 0.0)
   }
 
@@ -103,7 +97,6 @@ const powers_of_ten = [1.0, 10.0, 100.0, 1000.0]
 // Puts `units.time_text`. An F32 has few enough digits to be scaled exactly.
 pub inline fn put_time(edit page: [u8], at: Size, seconds: F32) -> Size {
   if not (0.001 <= F64(seconds) <= 1e6) {
-    hint.cold_path()
     return put_rare(edit page, at, units.time_text(F64(seconds)))
   }
 

@@ -1,9 +1,9 @@
 import random
-import ./check
 import ./plain_report
 import ./reader
 import ./samples
 import ./suggest { Change }
+import ./sweeps
 import ./zone
 
 fn whole_text(report: Report) -> Text {
@@ -20,17 +20,17 @@ fn expect_plain_reports(site: Station, steps: axis.StepsPerDecade, seed: u64) {
 
   suggestion = Suggestion { changes, is_exact: rng.chance(0.5) }
   (surveyed, fine) = (Survey(site, steps), zone.grid_for(site, steps))
-  before = check.judge_all(site, fine)
-  after = check.judge_all(suggest.apply(site, changes), fine)
+  before = sweeps.judge_all(site, fine)
+  after = sweeps.judge_all(suggest.apply(site, changes), fine)
 
   checked = of_check(surveyed, 1 + rng.below(5))
   expect whole_text(checked) == plain_report.of_check(site, before)
-  expect checked.is_clear() == before.all(verdict => verdict.is_clear())
+  expect checked.is_clear() == before.all(verdict => sweeps.is_clear(verdict))
 
   suggested =
     of_suggestion(surveyed, Charts(surveyed, :every_setting, 1), suggestion, 1 + rng.below(5))
   expect whole_text(suggested) == plain_report.of_suggestion(site, suggestion, before, after)
-  expect suggested.is_clear() == after.all(verdict => verdict.is_clear())
+  expect suggested.is_clear() == after.all(verdict => sweeps.is_clear(verdict))
 }
 
 test "an ordinary station's reports are the plain ones, in parts of any size" (seed: u32) {

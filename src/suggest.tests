@@ -3,6 +3,7 @@ import ./plain
 import ./plain_search { Cost }
 import ./plain_suggest
 import ./reader
+import ./sweeps
 import ./samples { polar_base }
 
 fn suggested(study: Str) -> List<Text> {
@@ -56,7 +57,7 @@ test "a changed breaker protects its cable and carries its load, by the plain ve
 // Counts what a check finds once the changes are made, or returns none if one of them is unsafe.
 fn score(site: Station, changes: [Change], grid: Axis) -> Cost? {
   changed = apply(site, changes)
-  verdicts = check.judge_all(changed, grid)
+  verdicts = sweeps.judge_all(changed, grid)
   var cost = Cost { changes: u32(changes.size) }
   for change in changes {
     breaker = changed.breakers[change.breaker]

@@ -1,0 +1,47 @@
+// Judges stations by sweeping every tested current, and holds a probe to the same answers.
+import ./axis { Axis, Range }
+import ./check { Verdict }
+import ./probe { Probe }
+import ./station { Station }
+import ./survey { Survey }
+import ./zone { Clash }
+
+// Returns a verdict for each breaker.
+pub fn judge_all(site: Station, grid: Axis) -> List<Verdict> {
+  List.filled_by(site.breakers.size, index => check.judge(site, index, grid))
+}
+
+pub fn is_clear(verdict: Verdict) -> Bool {
+  verdict.protection.is_complete() and verdict.pairs.all(pair => pair.is_passed())
+}
+
+fn clashes(edit probe: Probe) -> List<Clash> {
+  var found = List<Clash>()
+  for fault in copy probe.tested.faults {
+    if not probe.clashes_in(fault.range) { continue }
+    probe.find_runs()
+    var ranges = List<Range>()
+    probe.each_range(fault.range, range => ranges.push(range))
+    found.push(Clash { arrangement: fault.arrangement, ranges, worst: probe.worst(fault.range) })
+  }
+
+  found
+}
+
+// Expects every clash to be the one that a sweep of all the tested currents finds, to the last bit.
+pub fn expect_plain_clashes(site: Station, steps: axis.StepsPerDecade) {
+  (surveyed, fine) = (Survey(site, steps), zone.grid_for(site, steps))
+  var probe = Probe(surveyed)
+  for index, breaker in site.breakers {
+    verdict = check.judge(site, index, fine)
+    probe.move_to(index)
+    expect probe.count_exposures(breaker.setting) == verdict.protection.exposures.size
+    expect probe.clears_in_time(breaker.setting) == verdict.protection.exposures.is_empty()
+    probe.against_cable(breaker.setting)
+    expect clashes(edit probe) == verdict.protection.exposures
+    for pair in verdict.pairs {
+      probe.against_breaker(breaker.setting, pair.upstream, site.breakers[pair.upstream].setting)
+      expect clashes(edit probe) == pair.overlaps
+    }
+  }
+}
