@@ -172,14 +172,38 @@ fn build_nodes(survey: Survey, charts: Charts) -> List<Store> {
 }
 
 pub fn suggest_from(survey: Survey, charts: Charts, budget: Size = search_budget) -> Suggestion {
+  spec site = survey.site
+
+  // A suggested setting is one of that breaker's listed positions.
+  claim every change in result.changes {
+    change.breaker < site.breakers.size and change.position < site.positions(change.breaker).size
+  }
+
+  // There it carries its load, and meets both of its cable's overload rules.
+  claim every change in result.changes {
+    position = site.positions(change.breaker)[change.position]
+    position.rating >= (site.breakers[change.breaker].load else 0)
+      and if site.cable(change.breaker) is some(wire) {
+        position.rating <= wire.rating
+          and position.band.latest.corners[0].current * 100 <= wire.rating * 145
+      } else {
+        true
+      }
+  }
+
   stores = build_nodes(survey, charts)
   nodes = tree.nodes_in(stores)
   answer = search.cheapest(nodes, budget)
   var changes = List<Change>()
   for breaker, pick in answer.picks {
-    if pick > 0 {
-      changes.push(Change { breaker, position: nodes[breaker].choices[pick].column })
+    if pick == 0 { continue }
+
+    position: Size = nodes[breaker].choices[pick].column
+    if not is_rated_right(survey.site, breaker, position) {
+      panic("only safe positions are offered")
     }
+
+    changes.push(Change { breaker, position })
   }
 
   Suggestion { changes, is_exact: answer.is_exact }
@@ -188,12 +212,7 @@ pub fn suggest_from(survey: Survey, charts: Charts, budget: Size = search_budget
 pub fn suggest(site: Station, steps: StepsPerDecade) -> Suggestion {
   spec grid = zone.grid_for(site, steps)
 
-  // A suggested setting is one of that breaker's listed positions.
-  tested claim every change in result.changes {
-    change.breaker < site.breakers.size and change.position < site.positions(change.breaker).size
-  }
-
-  // There it protects its cable, and carries its load.
+  // A breaker that's changed protects its cable at every tested current, and carries its load.
   tested claim every change in result.changes {
     breaker = site.breakers[change.breaker]
     position = site.positions(change.breaker)[change.position]
