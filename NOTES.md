@@ -2,8 +2,9 @@
 
 ## Open questions
 
-SPEC.md is a brief, so these were decided here. An electrician should confirm them.
+SPEC.md is a brief, so these were decided here. The owner should confirm the first, and an electrician the rest.
 
+- **Do the SIMD loops have to visit every current of the fine range?** Taken as no. `check` and `suggest` pass over the currents whose answer follows from the corners on either side, and sweep the rest. The answers are those of visiting them all.
 - **Do generators in parallel have breakers of their own in the tree?** The whole fault current is taken to pass through every breaker above the fault. So the tree should start where the generators' currents have joined. A breaker that carries only a share of the fault isn't modeled.
 - **What makes a cable protected?** Its own breaker has to clear every fault before the adiabatic limit, t = (kS/I)², be rated no higher than the cable, and be sure to trip at 1.45 times the cable's rating. That follows IEC 60364-4-43. No credit is given for a breaker further up, or for current limiting.
 - **Is a position one dial, or all of them?** It's the whole breaker's setting, with one tolerance band. For a breaker with several dials, list each combination that may be used.
@@ -17,6 +18,7 @@ SPEC.md is a brief, so these were decided here. An electrician should confirm th
 4. The tested currents include each curve's corners and both ends of each fault range, so a narrow overlap can't hide between two steps.
 5. The fast trip times match the plain version's to 1 part in 100,000, and that error never turns an overlap into a pass.
 6. A study with something missing or mistyped is refused, and never passed.
+7. Passing over currents never changes an answer: `check` and `suggest` print what a sweep of every tested current would.
 
 ## Other rules
 

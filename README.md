@@ -59,20 +59,42 @@ A cable counts as protected if its own breaker clears every fault within (kS/I)Â
 
 ## What's proved, and what's only tested
 
-These are proved for every station, about the times that the vector code works out:
+A finding is defined by a full sweep, in which the vector code works out both times at every tested current. `draw` runs that sweep. `check` and `suggest` only sweep where the answer is open (see Speed), so the proofs about the sweep reach them through tests.
+
+These are proved of the full sweep, for every station, about the times that the vector code works out:
 
 - Each breaker is paired with every breaker above it. A pair is passed exactly when the lower one's latest time, plus the margin, is apart from the upper one's earliest time at every tested current of every arrangement's faults.
 - The tested currents include both ends of each fault range, and every corner within it of every position of those breakers.
 - Two times that count as apart still are if each is off by 2 parts in 100,000. That covers times and margins of up to 10 million seconds, where the first time is at least 0.1 Âµs.
-- A suggested setting is one of that breaker's listed positions. It's rated for the breaker's load, and it passes the cable check at every tested current, as well as both overload rules.
+
+This is checked on every suggestion, and it's proved that none gets past the check:
+
+- A suggested setting is one of that breaker's listed positions. It's rated for the breaker's load, and it meets both of the cable's overload rules.
 
 These are only tested:
 
+- `check` and `suggest` give the answers of the full sweep, to the last byte of the report. That's tried on ordinary random stations, on extreme curves that cross, touch and run parallel, and on a station of 20,000 breakers.
+- A suggested setting passes the cable check at every tested current.
 - The vector code's trip times and cable limits match a plain version's to 1 part in 100,000, on random and extreme curves.
 - On random stations, the passes, findings and blackouts agree with that plain version, including at currents between the tested ones.
 - No other safe settings beat the suggestion, on random stations that are small enough to try them all.
 - Reading a study and refusing a bad one, converting its margin to seconds, the fine grid's spacing, the reports' words and totals, and the drawings.
 
+The slow, plain versions of the reader, the search, the suggestion and the reports are in `src/plain_*.tests`, and the fast ones are compared with them.
+
 ## Speed
 
-On a machine with four cores and AVX2, the vector loop takes about 0.7 ns for each trip time, where a plain loop takes about 55 ns. For 10,000 breakers in four levels, with 10 positions each and four arrangements, `check` takes 0.4 s and `suggest` 1.3 s, in 100 MB. Depth costs more than width: `suggest` takes 4 s on a chain of 30.
+`awk -v count=20000 -v kinds=3 -f test/station.awk` prints a study of 20,000 breakers in five levels, with 12 positions each and 8 arrangements, in which about half of the pairs overlap. On four cores with AVX-512:
+
+| | 1,000 steps | `--steps 100000` | Report |
+|-|-|-|-|
+| `check` | 27 ms, 18 MB | 32 ms, 20 MB | 53 MB |
+| `suggest` | 32 ms, 19 MB | 36 ms, 23 MB | 20 MB |
+
+Saving the report to a file adds up to 6 ms.
+
+Between two corners, the ratio of two times is convex on log-log paper. So its values at the corners and at a fault's ends show that most of the currents between are surely apart, or surely overlapping. The vector loops sweep the rest of the fine grid, which is where two curves cross or nearly touch, and where rounding could decide which current is worst. "Currents evaluated" counts all the tested currents, whichever way they were settled.
+
+Breakers whose models are written the same way share most of the work. If all 20,000 have different ratings (`kinds=0`), `check` takes 0.13 s and `suggest` 0.4 s, in about 100 MB. Curves that run parallel need more sweeping, which can double the time at the finest steps.
+
+`src/main.counts` is a profile that makes the build about 3% faster. After a large change, take it again with `stet build --profile`.

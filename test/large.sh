@@ -64,3 +64,10 @@ expect_sum() {
 awk -v count=20000 -v kinds=3 -f "$(dirname "$0")/station.awk" > station
 expect_sum '531923213 52810841' check station
 expect_sum '1991744031 19591608' suggest station
+expect_sum '1000660263 52813427' check station --steps 100000
+expect_sum '3467941030 19593380' suggest station --steps 100000
+
+# With a model for each breaker, there's nothing to share.
+awk -v count=2000 -v kinds=0 -f "$(dirname "$0")/station.awk" > unshared
+expect_sum '2851543234 4354733' check unshared
+expect_sum '3666282688 1055017' suggest unshared
