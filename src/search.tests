@@ -1,4 +1,6 @@
 import random
+import sim
+import tasks
 import ./plain_search { Cost }
 import ./tree { Choice, Kind, Link, Row, Store, lanes }
 
@@ -109,4 +111,10 @@ test "the picks are the plain search's, ties and all, on any budget" (seed: u64)
 test "and in a tree that's large enough to share among the cores" {
   var rng = random.new(1)
   expect_plain_picks(random_tree(edit rng, 900, 3), 60)
+}
+
+test "no node can be left without a choice" {
+  sim.allow_panics(1)
+  draft = Draft { parent: none, choices: [], links: [], rows: [] }
+  expect tasks.isolated(() => draft.node().offered) fails _
 }

@@ -40,8 +40,13 @@ pub inline fn Faults.of(self, index: Size) -> Range? {
 
 pub data Arrangement { name: Text, faults: Faults }
 
-// A breaker always comes after its parent. `margin` is the least number of microseconds that has to
-// be left between two bands.
+// Whether a breaker is set to one of its model's listed positions.
+fn Breaker.is_listed(self, models: [Model]) -> Bool {
+  @model < models.size and @setting < models[@model].positions.size
+}
+
+// A breaker always comes after its parent, and is at a listed position. `margin` is the least
+// number of microseconds that has to be left between two bands.
 pub data Station {
   margin: Size,
   models: List<Model>,
@@ -50,7 +55,7 @@ pub data Station {
   arrangements: List<Arrangement>,
 }
   where every i, breaker in breakers {
-    if breaker.parent is some(parent) { parent < i } else { true }
+    breaker.is_listed(models) and if breaker.parent is some(parent) { parent < i } else { true }
   }
 
 pub fn Station.positions(self, index: Size) -> [Position] {

@@ -227,6 +227,7 @@ pub fn suggest(site: Station, steps: StepsPerDecade) -> Suggestion {
 
 // Returns the station as it would be after these changes.
 pub fn apply(take site: Station, changes: [Change]) -> Station {
-  for change in changes { site.breakers[change.breaker].setting = change.position }
-  site
+  var breakers = take site.breakers
+  for change in changes { breakers[change.breaker].setting = change.position }
+  Station { ..site, breakers }
 }

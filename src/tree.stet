@@ -33,6 +33,7 @@ pub inline fn Link.shift(self) -> Int {
 // A node comes after its parent, and starts at its first choice. Each link has a row for each
 // choice. `offered` is how many choices there were before the useless ones were dropped.
 pub data Node { parent: Size?, offered: Size, choices: [Choice], links: [Link], rows: [Row] }
+  where choices.size > 0
 
 pub inline fn Node.rows_of(self, link: Size) -> [Row] { @rows.chunk(link, @choices.size) }
 
