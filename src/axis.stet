@@ -5,6 +5,8 @@ pub type StepsPerDecade = Int where 1 <= it <= 100_000
 
 pub data Range { low: Microamps, high: Microamps } where low <= high
 
+pub spec fn Range.covers(self, other: Range) -> Bool { @low <= other.low and other.high <= @high }
+
 pub fn Range.join(self, other: Range) -> Range {
   Range { low: min(@low, other.low), high: max(@high, other.high) }
 }
@@ -14,6 +16,7 @@ pub fn Range.join(self, other: Range) -> Range {
 pub type Axis { pub readonly currents: List<Microamps> = [], pub readonly logs: List<F64> = [] }
   where currents.size == logs.size
   claim @currents.is_sorted()
+  claim every i, current in @currents { identical(@logs[i], log_of(current)) }
 
 pub fn log_of(current: Microamps) -> F64 { F64(current).log2() }
 
@@ -94,6 +97,10 @@ pub fn Axis.with_corners(self, range: Range, corners: [Microamps]) -> Axis {
     if range.low <= corner <= range.high { result.currents.has(corner) }
   }
 
+  claim every current in @currents {
+    if range.low <= current <= range.high { result.currents.has(current) }
+  }
+
   var stops = corners.filter(corner => range.low <= corner <= range.high)
   stops.push(range.low)
   stops.push(range.high)
@@ -106,8 +113,13 @@ pub fn Axis.with_corners(self, range: Range, corners: [Microamps]) -> Axis {
       every later in stops[done..] { earlier <= later }
     }
 
+    invariant every i in 0..next {
+      if range.low <= @currents[i] { merged.currents.has(@currents[i]) }
+    }
+
+    invariant next <= @size()
     invariant every earlier in merged.currents {
-      every i in next..@size() { earlier <= @currents[i] }
+      every i in next..@size() { earlier < @currents[i] }
     }
 
     if merged.currents.last() == stop { continue }

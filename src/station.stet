@@ -78,6 +78,15 @@ pub fn Station.overload(self, index: Size, position: Size) -> Overload? {
 
 // Returns a fault for each arrangement in which a breaker is live, in their order.
 pub fn Station.faults(self, index: Size) -> List<Fault> {
+  claim every at, arrangement in @arrangements {
+    if arrangement.faults.of(index) is some(range) { result.has(Fault { arrangement: at, range }) }
+  }
+
+  claim every fault in result {
+    fault.arrangement < @arrangements.size
+      and @arrangements[fault.arrangement].faults.of(index) == fault.range
+  }
+
   var faults = List<Fault>()
   for at, arrangement in @arrangements {
     if arrangement.faults.of(index) is some(range) { faults.push(Fault { arrangement: at, range }) }

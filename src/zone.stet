@@ -6,11 +6,27 @@ import ./station { Fault, Station }
 import ./sweep
 import ./units { Microamps }
 
+// Returns the range that covers every fault of a station.
+fn whole_range(site: Station) -> Range {
+  claim every index in 0..site.breakers.size {
+    every fault in site.faults(index) { result.covers(fault.range) }
+  }
+
+  var range = station.joined(site.faults(0))
+  for index in 0..site.breakers.size {
+    invariant every earlier in 0..index {
+      every fault in site.faults(earlier) { range.covers(fault.range) }
+    }
+
+    range = range.join(station.joined(site.faults(index)))
+  }
+
+  range
+}
+
 // Returns the fine grid that all of a station's zones share.
 pub fn grid_for(site: Station, steps: StepsPerDecade) -> Axis {
-  var range = station.joined(site.faults(0))
-  for index in 0..site.breakers.size { range = range.join(station.joined(site.faults(index))) }
-  axis.grid(range, steps)
+  axis.grid(whole_range(site), steps)
 }
 
 // One axis covers the faults of all arrangements, so that each curve is evaluated only once.
@@ -46,6 +62,12 @@ pub fn Zone.new(site: Station, index: Size, grid: Axis) -> Zone {
   claim result.faults == site.faults(index)
   claim every fault in result.faults {
     result.tested.currents.has(fault.range.low) and result.tested.currents.has(fault.range.high)
+  }
+
+  claim every fault in result.faults {
+    every step in grid.currents {
+      if fault.range.low <= step <= fault.range.high { result.tested.currents.has(step) }
+    }
   }
 
   claim every position in site.positions(index) { result.tests_corners_of(position.band) }
