@@ -5,6 +5,8 @@ pub type StepsPerDecade = Int where 1 <= it <= 100_000
 
 pub data Range { low: Microamps, high: Microamps } where low <= high
 
+pub spec fn Range.holds(self, current: Int) -> Bool { @low <= current <= @high }
+
 pub spec fn Range.covers(self, other: Range) -> Bool { @low <= other.low and other.high <= @high }
 
 pub fn Range.join(self, other: Range) -> Range {

@@ -25,12 +25,15 @@ pub type Probe {
   has_runs: Bool = false,
   peaks: Peaks = Peaks(),
 }
+  claim if @ends is some((low, high)) {
+    low.current == @tested.range.low and high.current == @tested.range.high
+  }
 
 pub fn Probe.new(survey: Survey) -> Probe { Probe { survey, tested: Currents(survey) } }
 
 pub fn Probe.move_to(edit self, index: Size) {
-  @tested.move_to(index)
   (@ends, @deadline) = (none, none)
+  @tested.move_to(index)
 }
 
 inline fn Probe.marked_ends(edit self) -> (Mark, Mark) {

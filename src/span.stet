@@ -41,7 +41,8 @@ inline fn point_at(
 }
 
 // A current and its logarithm.
-pub data Mark { current: Microamps, log: F64, is_tested: Bool }
+pub type Mark { pub readonly current: Microamps, pub readonly log: F64, is_tested: Bool }
+  claim identical(@log, axis.log_of(@current))
 
 // Marks the end of a fault.
 pub inline fn Mark.new(current: Microamps) -> Mark {

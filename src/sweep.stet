@@ -39,6 +39,7 @@ inline fn Line.time(self, log: F64) -> F32 { exp2(F32(@slope.mul_add(log - @x, @
 
 simd fn fill_line(line: Line, logs: [F64], edit times: [F32]) {
   require logs.size == times.size
+  claim every i, log in logs { identical(times[i], line.time(log)) }
 
   simd512.enable()
   for i in 0..times.size { times[i] = line.time(logs[i]) }
@@ -113,9 +114,47 @@ pub inline fn Rule.fill(self, logs: [F64], current_at: fn(Size) -> Microamps, ed
   }
 }
 
-// Returns how many tested currents come before a corner. A current that's exactly on it comes after
-// it on the earliest edge, and before it on the latest, which gives each the right end of a drop.
+// The rule for the currents that come after just this many of a curve's corners.
+pub spec fn rule_after(passed: Int, shape: Curve, edge: Edge, current: Int) -> Rule {
+  if 0 < passed < shape.corners.size {
+    return Rule.between(shape.corners[passed - 1], shape.corners[passed])
+  }
+
+  end = if passed == 0 { shape.corners[0] } else { shape.corners[shape.corners.size - 1] }
+  if current == end.current { return :fixed(F32(units.to_float(end.time))) }
+  if passed > 0 and edge is :earliest { :fixed(0.0) } else { :fixed(F32.infinity()) }
+}
+
+// How many of a curve's corners a current comes after.
+pub spec fn corners_passed(shape: Curve, edge: Edge, current: Int) -> Int {
+  opaque
+
+  claim 0 <= result <= shape.corners.size
+  claim every i, corner in shape.corners {
+    (i < result) == curve.is_past(corner, edge, current)
+  } by {
+    shape.is_ordered()
+  }
+
+  shape.corners.find_where(corner => not curve.is_past(corner, edge, current))
+    else shape.corners.size
+}
+
+// The rule that gives a curve's time at a current.
+pub spec fn rule_at(shape: Curve, edge: Edge, current: Int) -> Rule {
+  rule_after(corners_passed(shape, edge, current), shape, edge, current)
+}
+
+// The time that a rule gives, as the vector code works it out.
+pub spec fn Rule.at(self, current: Microamps) -> F32 { @time(current, axis.log_of(current)) }
+
+// Returns how many tested currents come before a corner.
 fn count_before(corner: Corner, edge: Edge, tested: Axis) -> Size {
+  claim result <= tested.size()
+  claim every i, current in tested.currents {
+    (i >= result) == curve.is_past(corner, edge, current)
+  }
+
   match edge {
     :earliest => tested.count_below(corner.current)
     :latest => tested.count_up_to(corner.current)
@@ -125,11 +164,31 @@ fn count_before(corner: Corner, edge: Edge, tested: Axis) -> Size {
 // Returns the trip time in seconds at each tested current, which is infinite if there's no trip.
 pub fn trip_times(shape: Curve, edge: Edge, tested: Axis) -> List<F32> {
   claim result.size == tested.size()
+  claim every i, current in tested.currents {
+    identical(result[i], rule_at(shape, edge, current).at(current))
+  }
 
   var times = List.filled(tested.size(), F32.infinity())
   var start = count_before(shape.first(), edge, tested)
   for i in 1..shape.corners.size {
+    invariant times.size == tested.size() and start <= times.size
+    invariant every k, current in tested.currents {
+      (k >= start) == curve.is_past(shape.corners[i - 1], edge, current)
+    }
+
+    invariant every k, current in tested.currents {
+      if 0 < corners_passed(shape, edge, current) < i {
+        identical(times[k], rule_at(shape, edge, current).at(current))
+      } else {
+        identical(times[k], F32.infinity())
+      }
+    }
+
     end = count_before(shape.corners[i], edge, tested)
+    prove every k, current in tested.currents {
+      (start <= k < end) == (corners_passed(shape, edge, current) == i)
+    }
+
     if start < end {
       Rule.between(shape.corners[i - 1], shape.corners[i])
         .fill(tested.logs[start..end], at => tested.currents[start + at], edit times[start..end])
@@ -152,6 +211,9 @@ pub fn trip_times(shape: Curve, edge: Edge, tested: Axis) -> List<F32> {
 pub fn inverse_square_times(one_second_amps: F64, tested: Axis) -> List<F32> {
   require 0.99e-12 <= one_second_amps <= 1.01e12
   claim result.size == tested.size()
+  claim every i, current in tested.currents {
+    identical(result[i], Rule.inverse_square(one_second_amps).at(current))
+  }
 
   var times = List.filled(tested.size(), F32(0.0))
   Rule.inverse_square(one_second_amps).fill(tested.logs, i => tested.currents[i], edit times)
