@@ -2,6 +2,7 @@
 // what a drawing shows. A report on a whole station gets the same answers sooner from probe.stet.
 import ./axis { Axis }
 import ./equipment { Cable, Overload, Position }
+import ./piece
 import ./station { Station }
 import ./sweep
 import ./zone { Clash, Zone }
@@ -20,6 +21,11 @@ pub data Verdict { pairs: List<Pair>, protection: Protection, currents_tested: S
 
 // Returns the time by which a fault has to be cleared. With no cable any will do, but not never.
 pub fn deadlines(cable: Cable?, tested: Axis) -> List<F32> {
+  claim result.size == tested.size()
+  claim every i, current in tested.currents {
+    identical(result[i], piece.deadline_rule(cable).at(current))
+  }
+
   match cable {
     some(wire) => wire.withstand_times(tested)
     none => List.filled(tested.size(), F32.max_value())

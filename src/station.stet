@@ -87,12 +87,42 @@ pub fn Station.faults(self, index: Size) -> List<Fault> {
       and @arrangements[fault.arrangement].faults.of(index) == fault.range
   }
 
+  claim every current: Int {
+    if @can_fault(index, current) {
+      any fault in result { fault.range.holds(current) }
+    }
+  }
+
+  claim every current: Int {
+    if @ends_fault(index, current) {
+      any fault in result { current == fault.range.low or current == fault.range.high }
+    }
+  }
+
   var faults = List<Fault>()
   for at, arrangement in @arrangements {
     if arrangement.faults.of(index) is some(range) { faults.push(Fault { arrangement: at, range }) }
   }
 
   faults
+}
+
+// Whether a fault below a breaker can have this current, in some arrangement.
+pub spec fn Station.can_fault(self, index: Size, current: Int) -> Bool {
+  any arrangement in @arrangements {
+    arrangement.faults.ends.get(index) is some(ends)
+      and 0 < ends.high
+      and ends.low <= current <= ends.high
+  }
+}
+
+// Whether it's the least or the most current of such a fault.
+pub spec fn Station.ends_fault(self, index: Size, current: Int) -> Bool {
+  any arrangement in @arrangements {
+    arrangement.faults.ends.get(index) is some(ends)
+      and 0 < ends.high
+      and (current == ends.low or current == ends.high)
+  }
 }
 
 // Returns the range that covers all of these faults.

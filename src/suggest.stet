@@ -6,6 +6,7 @@ import ./axis { StepsPerDecade }
 import ./chart { Charts, lanes }
 import ./check
 import ./probe { Probe }
+import ./safety
 import ./search
 import ./sieve { Sieve }
 import ./station { Station }
@@ -21,12 +22,6 @@ pub data Change { breaker: Size, position: Size }
 // If `is_exact` is false, the tree was too deep to try every combination.
 pub data Suggestion { changes: List<Change>, is_exact: Bool }
 
-// Whether a position carries the breaker's load, and keeps any overload off its cable.
-fn is_rated_right(site: Station, index: Size, position: Size) -> Bool {
-  site.positions(index)[position].rating >= (site.breakers[index].load else 0)
-    and site.overload(index, position) is none
-}
-
 // Lists what the search may pick for a breaker: its present setting, and then each other position
 // that's safe. A choice's column is its position.
 simd fn list_choices(edit probe: Probe, index: Size, edit choices: List<Choice>) {
@@ -40,7 +35,7 @@ simd fn list_choices(edit probe: Probe, index: Size, edit choices: List<Choice>)
   })
 
   for at, position in site.positions(index) {
-    if at != setting and is_rated_right(site, index, at) and probe.clears_in_time(at) {
+    if at != setting and safety.is_rated_right(site, index, at) and probe.clears_in_time(at) {
       keeps_rating = position.rating == site.position(index).rating
       choices.push(Choice {
         column: u32(at),
@@ -171,48 +166,71 @@ fn build_nodes(survey: Survey, charts: Charts) -> List<Store> {
   })
 }
 
-pub fn suggest_from(survey: Survey, charts: Charts, budget: Size = search_budget) -> Suggestion {
-  spec site = survey.site
-
-  // A suggested setting is one of that breaker's listed positions.
-  claim every change in result.changes {
-    change.breaker < site.breakers.size and change.position < site.positions(change.breaker).size
-  }
-
-  // There it carries its load, and meets both of its cable's overload rules.
-  claim every change in result.changes {
-    position = site.positions(change.breaker)[change.position]
-    position.rating >= (site.breakers[change.breaker].load else 0)
-      and if site.cable(change.breaker) is some(wire) {
-        position.rating <= wire.rating
-          and position.band.latest.corners[0].current * 100 <= wire.rating * 145
-      } else {
-        true
-      }
-  }
-
+// Returns the changes that the search picks. Nothing is proved of these.
+fn propose(survey: Survey, charts: Charts, budget: Size) -> Suggestion {
   stores = build_nodes(survey, charts)
   nodes = tree.nodes_in(stores)
   answer = search.cheapest(nodes, budget)
   var changes = List<Change>()
   for breaker, pick in answer.picks {
-    if pick == 0 { continue }
-
-    position: Size = nodes[breaker].choices[pick].column
-    if not is_rated_right(survey.site, breaker, position) {
-      panic("only safe positions are offered")
+    if pick > 0 {
+      changes.push(Change { breaker, position: nodes[breaker].choices[pick].column })
     }
-
-    changes.push(Change { breaker, position })
   }
 
   Suggestion { changes, is_exact: answer.is_exact }
 }
 
+// Whether every change is safe. The grid is only listed if one of them has to be swept.
+fn are_safe(site: Station, steps: StepsPerDecade, changes: [Change]) -> Bool {
+  claim if result {
+    every change in changes {
+      safety.is_rated(site, change.breaker, change.position)
+        and safety.clears_faults(site, change.breaker, change.position, zone.grid_for(site, steps))
+    }
+  }
+
+  open = parallel.filter(changes, change => {
+    not safety.is_plainly_safe(site, change.breaker, change.position)
+  })
+
+  if open.is_empty() { return true }
+
+  grid = zone.grid_for(site, steps)
+  verdicts =
+    parallel.map(open, change => safety.is_safe(site, change.breaker, change.position, grid))
+  not verdicts.has(false)
+}
+
+pub fn suggest_from(survey: Survey, charts: Charts, budget: Size = search_budget) -> Suggestion {
+  spec site = survey.site
+
+  // A suggested setting is one of that breaker's listed positions. There it carries its load, and
+  // meets both of its cable's overload rules.
+  claim every change in result.changes { safety.is_rated(site, change.breaker, change.position) }
+
+  // It clears a fault in time at every tested current, in every arrangement.
+  claim every change in result.changes {
+    safety.clears_faults(site, change.breaker, change.position, zone.grid_for(site, survey.steps))
+  }
+
+  suggestion = propose(survey, charts, budget)
+  if not are_safe(survey.site, survey.steps, suggestion.changes) {
+    panic("only safe positions are offered")
+  }
+
+  suggestion
+}
+
 pub fn suggest(site: Station, steps: StepsPerDecade) -> Suggestion {
   spec grid = zone.grid_for(site, steps)
 
-  // A breaker that's changed protects its cable at every tested current, and carries its load.
+  claim every change in result.changes {
+    safety.is_rated(site, change.breaker, change.position)
+      and safety.clears_faults(site, change.breaker, change.position, grid)
+  }
+
+  // Where the corners settle that, a sweep agrees with them.
   tested claim every change in result.changes {
     breaker = site.breakers[change.breaker]
     position = site.positions(change.breaker)[change.position]

@@ -24,9 +24,11 @@ test "two settings that only help together are both found" {
   expect suggested(study) == ["main 125A/0.3s", "science 63A/0.1s"]
 }
 
+// 2.4 kA for 140 ms is within this cable's limit, but not for 320 ms.
+const short_cable = "cable short size=8mm2 k=143 rating=160A"
+
 test "a delay that would end a blackout isn't suggested if the cable can't take it" {
-  // 2.4 kA for 140 ms is within this cable's limit, but not for 320 ms.
-  study = polar_base.replace("load=110A", "cable=short") + "cable short size=8mm2 k=143 rating=160A"
+  study = polar_base.replace("load=110A", "cable=short") + short_cable
   expect not suggested(study).any(change => change.starts_with("main"))
 }
 
@@ -34,6 +36,14 @@ test "a position that's rated below the load isn't suggested" {
   study = polar_base.replace("rating=80A", "rating=50A")
   expect suggested(study).has("science 50A/0.1s")
   expect not suggested(study).any(change => change.starts_with("living"))
+}
+
+test "one unsafe change among safe ones is refused" {
+  site = reader.read(polar_base.replace("load=110A", "cable=short") + short_cable)
+  safe = suggest(site, 10).changes
+  delayed = try site.positions(0).find_where(position => position.name == "125A/0.3s")
+  expect not safe.is_empty() and are_safe(site, 10, safe)
+  expect not are_safe(site, 10, safe + [Change { breaker: 0, position: delayed }])
 }
 
 test "a changed breaker protects its cable and carries its load, by the plain version" (seed: Int) {

@@ -55,6 +55,7 @@ pub inline fn Outline.edge(self, position: Size, edge: Edge) -> [Piece] {
 // `outlines` has one for each model, which is none if no breaker has it.
 pub type Survey {
   pub readonly site: read Station,
+  pub readonly steps: StepsPerDecade,
   pub readonly grid: Grid,
   pub readonly corners: Corners,
   pub readonly losses: Losses,
@@ -64,6 +65,8 @@ pub type Survey {
 fn widened(range: Range?, more: Range) -> Range { range?.join(more) else more }
 
 pub fn Survey.new(site: Station, steps: StepsPerDecade) -> Survey {
+  claim identical(result.site, site) and result.steps == steps
+
   var carried = List<Range?>.filled(site.breakers.size, none)
   carried.parallel_chunks(2048, (start, edit batch) => {
     for arrangement in site.arrangements {
@@ -90,7 +93,7 @@ pub fn Survey.new(site: Station, steps: StepsPerDecade) -> Survey {
   })
 
   all_corners = Corners(outlines.filter_map(outline => (try outline).corners[..]), fine.range)
-  Survey { site, grid: fine, corners: all_corners, losses: site.losses(), outlines }
+  Survey { site, steps, grid: fine, corners: all_corners, losses: site.losses(), outlines }
 }
 
 pub inline fn Survey.outline(self, model: Size) -> read Outline {

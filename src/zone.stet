@@ -1,6 +1,6 @@
 // The currents that are tested for a fault just below one breaker.
 import ./axis { Axis, Range, StepsPerDecade }
-import ./equipment { Band, Position }
+import ./equipment { Band, Model, Position }
 import ./gap
 import ./station { Fault, Station }
 import ./sweep
@@ -27,6 +27,32 @@ fn whole_range(site: Station) -> Range {
 // Returns the fine grid that all of a station's zones share.
 pub fn grid_for(site: Station, steps: StepsPerDecade) -> Axis {
   axis.grid(whole_range(site), steps)
+}
+
+spec fn has_corner(model: Model, current: Int) -> Bool {
+  any position in model.positions {
+    any corner in position.band.earliest.corners + position.band.latest.corners {
+      corner.current == current
+    }
+  }
+}
+
+// Whether this breaker or one above it has a corner at a current, in any of its positions.
+pub spec fn is_corner(site: Station, index: Int, current: Int) -> Bool {
+  decreases max(index, 0)
+
+  breaker = site.breakers.get(index) else return false
+  has_corner(site.models[breaker.model], current)
+    or (breaker.parent is some(parent) and is_corner(site, parent, current))
+}
+
+// Whether a current has to be tested below a breaker: a fault can have it, and it's an end of a
+// fault, a corner or a step of the grid.
+pub spec fn is_tested(site: Station, index: Size, grid: Axis, current: Int) -> Bool {
+  site.can_fault(index, current)
+    and (site.ends_fault(index, current)
+      or is_corner(site, index, current)
+      or grid.currents.has(current))
 }
 
 // One axis covers the faults of all arrangements, so that each curve is evaluated only once.
@@ -76,6 +102,10 @@ pub fn Zone.new(site: Station, index: Size, grid: Axis) -> Zone {
     every position in site.positions(upstream) { result.tests_corners_of(position.band) }
   }
 
+  claim every current: Microamps {
+    if is_tested(site, index, grid, current) { result.tested.currents.has(current) }
+  }
+
   faults = site.faults(index)
   var corners = faults.flat_map(fault => [fault.range.low, fault.range.high])
   corners.append(corners_of(site.positions(index)))
@@ -87,6 +117,12 @@ pub fn Zone.new(site: Station, index: Size, grid: Axis) -> Zone {
 
     invariant has_corners_of(corners, site.positions(index))
     invariant every earlier in above[..done] { has_corners_of(corners, site.positions(earlier)) }
+
+    invariant every current: Microamps {
+      if is_corner(site, index, current) {
+        corners.has(current) or (above.get(done) is some(next) and is_corner(site, next, current))
+      }
+    }
 
     corners.append(corners_of(site.positions(upstream)))
   }

@@ -1,0 +1,151 @@
+// Decides whether a breaker may be moved to a position. It has the last word on every suggestion,
+// so it uses none of the shortcuts that the search relies on.
+import ./axis { Axis, Range }
+import ./check
+import ./curve { Corner, Curve }
+import ./equipment { Cable }
+import ./gap
+import ./piece
+import ./station { Station }
+import ./sweep
+import ./units { Microamps, Microseconds }
+import ./zone { Zone }
+
+// Whether a position is listed, carries the breaker's load, and meets both overload rules.
+pub spec fn is_rated(site: Station, index: Size, position: Size) -> Bool {
+  breaker = site.breakers.get(index) else return false
+  listed = site.models[breaker.model].positions.get(position) else return false
+  if breaker.load is some(load) and listed.rating < load { return false }
+  cable = breaker.cable else return true
+  wire = site.cables.get(cable) else return false
+  listed.rating <= wire.rating and listed.band.latest.corners[0].current * 100 <= wire.rating * 145
+}
+
+// Whether a cable can carry a current for a corner's time: I²t ≤ (kS)², exactly. All four are in
+// millionths. It leaves 1 part in 1,000 to spare, which is ten times `gap.clearance`.
+spec fn can_carry(cable: Cable?, current: Int, corner: Corner) -> Bool {
+  wire = cable else return true
+  current * current * corner.time * 1_001_000 <= (wire.k * wire.area) * (wire.k * wire.area)
+}
+
+// Times never rise, so a fault lasts no longer than it would at any corner of less current.
+spec fn is_cleared_by_a_corner(latest: Curve, cable: Cable?, current: Int) -> Bool {
+  current <= latest.corners[latest.corners.size - 1].current and any corner in latest.corners {
+    corner.current < current and can_carry(cable, current, corner)
+  }
+}
+
+// Whether the vector code's time for the breaker is apart from its time for the cable.
+spec fn is_cleared_when_swept(latest: Curve, cable: Cable?, current: Microamps) -> Bool {
+  gap.is_apart(
+    sweep.rule_at(latest, :latest, current).at(current),
+    piece.deadline_rule(cable).at(current),
+    0.0,
+  )
+}
+
+// Whether a position clears a fault in time at every tested current, in every arrangement.
+pub spec fn clears_faults(site: Station, index: Size, position: Size, grid: Axis) -> Bool {
+  if not is_rated(site, index, position) { return false }
+
+  breaker = site.breakers[index]
+  latest = site.models[breaker.model].positions[position].band.latest
+  cable: Cable? = if breaker.cable is some(at) { site.cables[at] } else { none }
+  every current: Microamps {
+    if zone.is_tested(site, index, grid, current) {
+      is_cleared_by_a_corner(latest, cable, current)
+        or is_cleared_when_swept(latest, cable, current)
+    }
+  }
+}
+
+// Whether a position carries the breaker's load, and keeps any overload off its cable.
+pub inline fn is_rated_right(site: Station, index: Size, position: Size) -> Bool {
+  claim result == is_rated(site, index, position)
+
+  site.positions(index)[position].rating >= (site.breakers[index].load else 0)
+    and site.overload(index, position) is none
+}
+
+// Returns a little under the (kS)² that a cable can take, in square microamps times microseconds.
+inline fn heat_limit(wire: Cable) -> i128 {
+  claim result >= 0 and result * 1_001_000 <= (wire.k * wire.area) * (wire.k * wire.area)
+
+  // No fault lets through more than 10^36.
+  root = min(i128(wire.k) * i128(wire.area) / 1001, 1_000_000_000_000_000_000)
+  root * root
+}
+
+// Returns a current of up to `top` that lets no more heat through than the limit in this time.
+inline fn most_carried(limit: i128, time: Microseconds, top: Microamps) -> Int {
+  proved require limit >= 0
+  claim 0 <= result <= top and result * result * time <= limit
+
+  if i128(top) * i128(top) * i128(time) <= limit { return top }
+
+  guess = ((F64(limit) / F64(time)).sqrt() - 1.0).to_int_clamped(0, top)
+  if i128(guess) * i128(guess) * i128(time) <= limit { guess } else { 0 }
+}
+
+// Returns the part of a range that the corners' times don't show to be cleared in time. Each of its
+// ends is a tested current or a cleared one, so sweeping it can't refuse a safe position.
+fn left_open(latest: Curve, cable: Cable?, range: Range) -> Range? {
+  claim every current in range.low..=range.high {
+    is_cleared_by_a_corner(latest, cable, current) or (result is some(open) and open.holds(current))
+  }
+
+  corners = latest.corners
+  if range.low <= latest.first().current or range.high > latest.last().current { return range }
+
+  limit = if cable is some(wire) { heat_limit(wire) } else { i128.max_value() }
+  var open: Range? = none
+  for i in 1..corners.size {
+    invariant every current in range.low..=min(corners[i - 1].current, range.high) {
+      is_cleared_by_a_corner(latest, cable, current) or (open is some(part) and part.holds(current))
+    }
+
+    (from, top) = (corners[i - 1], min(corners[i].current, range.high))
+    if top < range.low or top <= from.current { continue }
+
+    carried = most_carried(limit, from.time, top)
+    prove every current in from.current + 1..=carried { can_carry(cable, current, from) } by {
+      prove current * current <= carried * carried
+      prove current * current * from.time <= carried * carried * from.time
+    }
+
+    if carried < top {
+      part = Range { low: max(max(from.current, range.low), carried), high: top }
+      open = open?.join(part) else part
+    }
+  }
+
+  open
+}
+
+fn open_faults(site: Station, index: Size, position: Size) -> Range? {
+  latest = site.positions(index)[position].band.latest
+  left_open(latest, site.cable(index), station.joined(site.faults(index)))
+}
+
+// Whether a position is safe by its ratings and its corners alone, as most safe ones are.
+pub fn is_plainly_safe(site: Station, index: Size, position: Size) -> Bool {
+  claim if result {
+    is_rated(site, index, position)
+      and every grid: Axis { clears_faults(site, index, position, grid) }
+  }
+
+  is_rated_right(site, index, position) and open_faults(site, index, position) is none
+}
+
+// Whether a position is safe. It sweeps the grid where the corners leave that open.
+pub fn is_safe(site: Station, index: Size, position: Size, grid: Axis) -> Bool {
+  claim if result {
+    is_rated(site, index, position) and clears_faults(site, index, position, grid)
+  }
+
+  if not is_rated_right(site, index, position) { return false }
+
+  open = open_faults(site, index, position) else return true
+  below = Zone(site, index, grid.with_corners(open, []))
+  check.protection(below, site.cable(index), site.positions(index)[position]).is_complete()
+}
