@@ -58,7 +58,8 @@ spec fn first_current(piece: Int, shape: Curve, edge: Edge) -> Int {
 // Adds the pieces that cover a range. They give exactly the times that `sweep.trip_times` does.
 pub simd fn add_edge(edit pieces: List<Piece>, shape: Curve, edge: Edge, range: Range) {
   spec start = old pieces.size
-  claim (old pieces).is_prefix_of(pieces) and trace_curve(pieces[start..], shape, edge, range)
+  claim start <= pieces.size and identical(pieces[..start], old pieces)
+  claim trace_curve(pieces[start..], shape, edge, range)
 
   proof shape.is_ordered()
   corners = shape.corners
@@ -67,7 +68,8 @@ pub simd fn add_edge(edit pieces: List<Piece>, shape: Curve, edge: Edge, range: 
   // There's a piece before the first corner, one for each line, one for the corner that the lines
   // leave out, and one after the last corner.
   for i in 0..corners.size + 2 {
-    invariant (old pieces).is_prefix_of(pieces) and range.low <= low <= range.high
+    invariant start <= pieces.size and identical(pieces[..start], old pieces)
+    invariant range.low <= low <= range.high
     invariant if pieces.size == start {
       low == range.low
     } else {

@@ -44,7 +44,8 @@ inline fn Probe.marked_ends(edit self) -> (Mark, Mark) {
 }
 
 simd fn Probe.compare(edit self, position: Size, second: [Piece], margin: F32) {
-  @spans.clear()
+  proved require piece.are_joined(second)
+
   @has_runs = false
   @peaks.forget()
   (low, high) = @marked_ends()

@@ -18,6 +18,43 @@ pub const noise = F32(1e-5)
 pub const surely_apart = (1.0 - noise) / gap.clearance
 pub const surely_clashing = (1.0 + noise) / gap.clearance
 
+spec fn ratio_at(first: Rule, second: Rule, margin: F32, current: Microamps) -> F32 {
+  (first.at(current) + margin) / second.at(current)
+}
+
+// Whether two rules' times are apart at a current, or surely apart on each side of it, at currents
+// from `low` to `high`.
+spec fn is_measured_apart(
+  first: Rule,
+  second: Rule,
+  margin: F32,
+  low: Int,
+  high: Int,
+  current: Microamps,
+) -> Bool {
+  gap.is_apart(first.at(current), second.at(current), margin)
+    or ((any below: Microamps {
+      low <= below <= current and ratio_at(first, second, margin, below) <= surely_apart
+    })
+      and any above: Microamps {
+        current <= above <= high and ratio_at(first, second, margin, above) <= surely_apart
+      })
+}
+
+// Whether there are grounds to pass two curves at a current. Either it's measured apart within the
+// two pieces that hold it, or the slowest time of the one is surely apart from the other's fastest.
+pub spec fn shows_apart(first: [Piece], second: [Piece], margin: F32, current: Microamps) -> Bool {
+  any lower in first {
+    any upper in second {
+      low = max(lower.low.current, upper.low.current)
+      high = min(lower.high.current, upper.high.current)
+      low <= current <= high
+        and (is_measured_apart(lower.rule, upper.rule, margin, low, high, current)
+          or lower.low.time + margin <= upper.high.time * surely_apart)
+    }
+  }
+}
+
 // The two times and their ratio at one current. `is_tested` says that it's known to be tested.
 pub data Point {
   current: Microamps,
@@ -54,7 +91,52 @@ inline fn mark_of(end: End) -> Mark {
 }
 
 // The currents from `low` to `high`, over which both curves keep to one rule.
-pub data Span { low: Point, high: Point, first: Rule, second: Rule, margin: F32 }
+pub type Span {
+  pub readonly low: Point,
+  pub readonly high: Point,
+  pub readonly first: Rule,
+  pub readonly second: Rule,
+  pub readonly margin: F32,
+}
+  claim @low.current <= @high.current
+  claim identical(@low.log, axis.log_of(@low.current)),
+    identical(@high.log, axis.log_of(@high.current))
+  claim @low.is_of(@first, @second, @margin), @high.is_of(@first, @second, @margin)
+
+spec fn Point.is_of(self, first: Rule, second: Rule, margin: F32) -> Bool {
+  identical(@first, first.at(@current))
+    and identical(@second, second.at(@current))
+    and identical(@ratio, ratio_at(first, second, margin, @current))
+}
+
+pub inline fn Span.new(low: Mark, high: Mark, first: Rule, second: Rule, margin: F32) -> Span {
+  proved require low.current <= high.current
+
+  Span {
+    low: point_at(low.current, low.log, low.is_tested, first, second, margin),
+    high: point_at(high.current, high.log, high.is_tested, first, second, margin),
+    first,
+    second,
+    margin,
+  }
+}
+
+pub spec fn Span.holds(self, current: Int) -> Bool { @low.current <= current <= @high.current }
+
+// Whether a point was measured within the span.
+pub spec fn Span.has(self, point: Point) -> Bool {
+  @holds(point.current) and point.is_of(@first, @second, @margin)
+}
+
+// Whether a span has nothing against a current: it's outside the span, or measured apart in it.
+pub spec fn Span.passes(self, current: Microamps) -> Bool {
+  not @holds(current)
+    or is_measured_apart(@first, @second, @margin, @low.current, @high.current, current)
+}
+
+pub spec fn all_pass(spans: [Span], current: Microamps) -> Bool {
+  every found in spans { found.passes(current) }
+}
 
 pub inline fn Span.point(self, current: Microamps, log: F64, is_tested: Bool) -> Point {
   point_at(current, log, is_tested, @first, @second, @margin)
@@ -62,6 +144,8 @@ pub inline fn Span.point(self, current: Microamps, log: F64, is_tested: Bool) ->
 
 // The same, but it only works out the logarithm if the times depend on it.
 pub inline fn Span.measure(self, current: Microamps, is_tested: Bool) -> Point {
+  claim result.current == current and result.is_of(@first, @second, @margin)
+
   if @first is :fixed(_) and @second is :fixed(_) { return Point { ..@low, current, is_tested } }
   @point(current, axis.log_of(current), is_tested)
 }
@@ -95,7 +179,7 @@ pub inline fn Span.is_level(self) -> Bool {
 // A steep rule changes too much between two logarithms for them to say anything about it.
 pub inline fn Span.is_steep(self) -> Bool { @first is :steep(_, _) or @second is :steep(_, _) }
 
-// Adds the spans from `low` to `high` in which the first curve might not be apart from the second.
+// Lists the spans from `low` to `high` in which the first curve might not be apart from the second.
 // Both rows of pieces have to cover those currents.
 pub inline fn find(
   first: [Piece],
@@ -105,10 +189,41 @@ pub inline fn find(
   high: Mark,
   edit spans: List<Span>,
 ) {
+  require max(first[0].low.current, second[0].low.current) <= low.current <= high.current
+  proved require piece.are_joined(first), piece.are_joined(second)
+
+  // No current is passed over without grounds.
+  claim every current in low.current..=high.current {
+    if all_pass(spans, current) { shows_apart(first, second, margin, current) }
+  }
+
+  spans.clear()
   var i: Size = 0, j: Size = 0
-  while first[i].high.current < low.current { i += 1 }
-  while second[j].high.current < low.current { j += 1 }
+  while first[i].high.current < low.current {
+    invariant i < first.size and first[i].low.current <= low.current or i == first.size
+
+    i += 1
+  }
+
+  while second[j].high.current < low.current {
+    invariant j < second.size and second[j].low.current <= low.current or j == second.size
+
+    j += 1
+  }
+
+  spec var next: Int = low.current
   loop {
+    invariant low.current <= next <= high.current
+    invariant if i < first.size and j < second.size {
+      first[i].holds(next)
+        and second[j].holds(next)
+        and next == max(max(first[i].low.current, second[j].low.current), low.current)
+    }
+
+    invariant every current in low.current..next {
+      if all_pass(spans, current) { shows_apart(first, second, margin, current) }
+    }
+
     (lower, upper) = (first[i], second[j])
     last = min(lower.high.current, upper.high.current)
 
@@ -116,20 +231,23 @@ pub inline fn find(
     if not ((lower.low.time + margin) <= upper.high.time * surely_apart) {
       from = later(later(mark_of(lower.low), mark_of(upper.low)), low)
       to = sooner(high, sooner(mark_of(lower.high), mark_of(upper.high)))
-      span = Span {
-        low: point_at(from.current, from.log, from.is_tested, lower.rule, upper.rule, margin),
-        high: point_at(to.current, to.log, to.is_tested, lower.rule, upper.rule, margin),
-        first: lower.rule,
-        second: upper.rule,
-        margin,
-      }
+      span = Span(from, to, lower.rule, upper.rule, margin)
+      if not are_surely_apart(span.low, span.high) { spans.push(span) }
+    }
 
-      if max(span.low.ratio, span.high.ratio) > surely_apart { spans.push(span) }
+    prove every current in next..=min(last, high.current) {
+      if all_pass(spans, current) { shows_apart(first, second, margin, current) }
     }
 
     if last >= high.current { return }
+    spec next = last + 1
     (i, j) = (i + Int(lower.high.current == last), j + Int(upper.high.current == last))
   }
+}
+
+// It's false if either ratio isn't a number.
+pub inline fn are_surely_apart(one: Point, other: Point) -> Bool {
+  (one.ratio <= surely_apart) & (other.ratio <= surely_apart)
 }
 
 inline fn later(one: Mark, other: Mark) -> Mark {
@@ -157,6 +275,8 @@ inline fn current_at(log: F64, low: Point, high: Point) -> Microamps {
 // Returns the current at which the ratio stops falling and starts to rise, if it does. That takes a
 // first time that falls faster than the second, until the margin outweighs it.
 inline fn Span.bottom(self) -> Microamps? {
+  claim if result is some(current) { @low.current <= current < @high.current }
+
   (:line(first), :line(second)) = (@first, @second) else return none
   if @margin == 0.0 or first.slope >= second.slope { return none }
 
@@ -203,8 +323,18 @@ const log2_e = 1.4426950408889634
 // Some currents at which two curves clash, or might. Each end says if it's known to be tested.
 pub data Stretch { range: Range, is_sure: Bool, is_low_tested: Bool, is_high_tested: Bool }
 
+pub spec fn is_within(stretches: [Stretch], current: Int) -> Bool {
+  any stretch in stretches { stretch.range.holds(current) }
+}
+
 // Adds a stretch, or lengthens the last one if it's of the same kind.
 inline fn add(edit stretches: List<Stretch>, next: Stretch) {
+  claim every current: Microamps {
+    if is_within(old stretches, current) or next.range.holds(current) {
+      is_within(stretches, current)
+    }
+  }
+
   if edit stretches.last() is some(last)
       and last.is_sure == next.is_sure
       and last.range.high + 1 == next.range.low {
@@ -217,9 +347,18 @@ inline fn add(edit stretches: List<Stretch>, next: Stretch) {
 
 // Adds the stretches between two points, where the ratio only rises or only falls.
 simd fn Span.divide_slope(self, low: Point, high: Point, edit stretches: List<Stretch>) {
+  proved require @has(low), @has(high), low.current <= high.current
+  claim every current: Microamps {
+    if is_within(old stretches, current)
+        or (low.current <= current <= high.current and not @passes(current)) {
+      is_within(stretches, current)
+    }
+  }
+
+  if are_surely_apart(low, high) { return }
+
   is_rising = low.ratio < high.ratio
   (weak, strong) = if is_rising { (low, high) } else { (high, low) }
-  if strong.ratio <= surely_apart { return }
 
   // The ratio is surely apart up to `apart`, and surely clashing from `clashing` on, counting from
   // the weak end. The guess only saves time, since each of those is measured before it's believed.
@@ -240,6 +379,10 @@ simd fn Span.divide_slope(self, low: Point, high: Point, edit stretches: List<St
       is_right = @measure(near, false).ratio >= surely_clashing
       clashing = if is_right { near } else { strong.current }
     }
+  }
+
+  prove every current in low.current..=high.current {
+    if (if is_rising { current <= apart } else { current >= apart }) { @passes(current) }
   }
 
   for is_sure in [not is_rising, is_rising] {
@@ -263,6 +406,10 @@ simd fn Span.divide_slope(self, low: Point, high: Point, edit stretches: List<St
 // Adds the span's stretches in order. Every current that clashes is in one of them, and every
 // current of a sure one clashes.
 pub inline fn Span.divide(self, edit stretches: List<Stretch>) {
+  claim every current: Microamps {
+    if is_within(old stretches, current) or not @passes(current) { is_within(stretches, current) }
+  }
+
   is_clashing = min(@low.ratio, @high.ratio) >= surely_clashing
   if @is_steep() and not @is_level() {
     add(edit stretches, @whole(false))

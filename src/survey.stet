@@ -2,7 +2,7 @@
 import parallel
 import ./axis { Range, StepsPerDecade }
 import ./corners { Corners }
-import ./curve { Edge }
+import ./curve { Curve, Edge }
 import ./equipment { Model }
 import ./grid { Grid }
 import ./heat
@@ -22,19 +22,56 @@ pub type Outline {
   starts: List<Size> = [0],
 }
 
+// The pieces of the edges in the order that they're kept, or none if there's no such edge.
+spec fn Outline.row(self, at: Int) -> [Piece] {
+  start = @starts.get(at) else return []
+  end = @starts.get(at + 1) else return []
+  if start <= end <= @pieces.size { @pieces[start..end] } else { [] }
+}
+
+pub spec fn Outline.pieces_of(self, position: Int, edge: Edge) -> [Piece] {
+  @row(2 * position + if edge is :latest { 1 } else { 0 })
+}
+
+// Whether the first few edges are those of a model, over the outline's range.
+spec fn Outline.traces(self, model: Model, edges: Int) -> Bool {
+  @starts.size == edges + 1
+    and @starts[edges] == @pieces.size
+    and (every start in @starts { start <= @pieces.size })
+    and every at, position in model.positions {
+      (2 * at >= edges
+          or piece.trace_curve(@row(2 * at), position.band.earliest, :earliest, @range))
+        and (2 * at + 1 >= edges
+          or piece.trace_curve(@row(2 * at + 1), position.band.latest, :latest, @range))
+    }
+}
+
+pub spec fn Outline.is_of(self, model: Model) -> Bool { @traces(model, 2 * model.positions.size) }
+
+inline fn Outline.add_edge(edit self, shape: Curve, edge: Edge) {
+  proved require @starts.last() == @pieces.size, every start in @starts { start <= @pieces.size }
+  claim @range == old @range and @starts == old @starts + [@pieces.size]
+  claim every start in @starts { start <= @pieces.size }
+  claim every at in 0..@starts.size - 2 { identical(@row(at), (old self).row(at)) }
+  claim piece.trace_curve(@row(@starts.size - 2), shape, edge, @range)
+
+  piece.add_edge(edit @pieces, shape, edge, @range)
+  @starts.push(@pieces.size)
+  for corner in shape.corners {
+    if @range.low <= corner.current <= @range.high { @corners.push(corner.current) }
+  }
+}
+
 simd fn Outline.new(model: Model, range: Range, fine: Grid) -> Outline {
+  claim result.range == range and result.is_of(model)
+
   var outline = Outline { range }
   (low, high) = (Mark(range.low), Mark(range.high))
   for at, position in model.positions {
-    for edge in Edge.all {
-      shape = position.band.edge(edge)
-      piece.add_edge(edit outline.pieces, shape, edge, range)
-      outline.starts.push(outline.pieces.size)
-      for corner in shape.corners {
-        if range.low <= corner.current <= range.high { outline.corners.push(corner.current) }
-      }
-    }
+    invariant outline.range == range and outline.traces(model, 2 * at)
 
+    outline.add_edge(position.band.earliest, :earliest)
+    outline.add_edge(position.band.latest, :latest)
     peak = heat.hottest(outline.edge(at, :latest), low, high)
     outline.most_heat.push(peak.heat)
   }
@@ -48,6 +85,8 @@ simd fn Outline.new(model: Model, range: Range, fine: Grid) -> Outline {
 }
 
 pub inline fn Outline.edge(self, position: Size, edge: Edge) -> [Piece] {
+  claim identical(result, @pieces_of(position, edge))
+
   at = 2 * position + Int(edge is :latest)
   @pieces[@starts[at]..@starts[at + 1]]
 }
@@ -61,6 +100,11 @@ pub type Survey {
   pub readonly losses: Losses,
   outlines: List<Outline?>,
 }
+  // An outline's pieces are its model's curves.
+  claim @outlines.size == @site.models.size
+  claim every model, found in @outlines {
+    if found is some(outline) { outline.is_of(@site.models[model]) }
+  }
 
 fn widened(range: Range?, more: Range) -> Range { range?.join(more) else more }
 
@@ -97,5 +141,9 @@ pub fn Survey.new(site: Station, steps: StepsPerDecade) -> Survey {
 }
 
 pub inline fn Survey.outline(self, model: Size) -> read Outline {
+  claim every position: Size {
+    every edge: Edge { piece.are_joined(result.pieces_of(position, edge)) }
+  }
+
   @outlines[model] else panic("a breaker's model has an outline")
 }
