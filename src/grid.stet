@@ -1,5 +1,5 @@
 // The fine grid of currents that all of a station's zones share.
-import ./axis { Range, StepsPerDecade }
+import ./axis { Axis, Range, StepsPerDecade }
 import ./units { Microamps }
 
 // It has the same currents and logarithms as `axis.grid` gives. Step n's current is the nearest to
@@ -20,6 +20,24 @@ pub type Grid {
   blur: F64,  // How many steps a rough logarithm may be from that of a step's exact power.
 }
 
+// Whether it has the currents and logarithms of a plain list, and finds any current of its range in
+// that list. It does for `axis.grid`, but that rests on the accuracy of powers and logarithms, so
+// it's only tested. Each claim that needs it has it as a condition.
+pub spec fn Grid.matches(self, plain: Axis) -> Bool {
+  identical(@logs, plain.logs)
+    and (every index, listed in plain.currents {
+      if @current(index) returns current { current == listed }
+    })
+    and every current: Microamps {
+      if @range.holds(current) and @locate(current) returns (below, is_on) {
+        below <= @logs.size
+          and (every index, listed in plain.currents { (index < below) == (listed < current) })
+          and is_on == (plain.currents.get(below) == current)
+          and (plain.currents.get(below + 1) != current)
+      }
+    }
+}
+
 const batch_size = 512
 
 fn power(step: Int, steps: StepsPerDecade) -> F64 { 10.0.pow(F64(step) / F64(steps)) }
@@ -37,6 +55,7 @@ fn step_above(current: Int, steps: StepsPerDecade) -> Int {
 }
 
 pub fn Grid.new(range: Range, steps: StepsPerDecade) -> Grid {
+  claim result.range == range
   tested claim result.logs == axis.grid(range, steps).logs
   tested claim List.filled_by(result.size(), index => result.current(index))
     == axis.grid(range, steps).currents
@@ -121,14 +140,36 @@ inline fn Grid.locate(self, current: Microamps) -> (Size, Bool) {
   (index + Int(step_current < current), step_current == current)
 }
 
-pub inline fn Grid.count_below(self, current: Microamps) -> Size { @locate(current).0 }
+pub inline fn Grid.count_below(self, current: Microamps) -> Size {
+  claim every plain: Axis {
+    if @matches(plain) and @range.holds(current) {
+      result <= @size()
+        and every index, listed in plain.currents { (index < result) == (listed < current) }
+    }
+  }
+
+  @locate(current).0
+}
 
 pub inline fn Grid.count_up_to(self, current: Microamps) -> Size {
+  claim every plain: Axis {
+    if @matches(plain) and @range.holds(current) {
+      result <= @size()
+        and every index, listed in plain.currents { (index < result) == (listed <= current) }
+    }
+  }
+
   (below, is_on) = @locate(current)
   below + Int(is_on)
 }
 
-pub inline fn Grid.has(self, current: Microamps) -> Bool { @locate(current).1 }
+pub inline fn Grid.has(self, current: Microamps) -> Bool {
+  claim every plain: Axis {
+    if @matches(plain) and @range.holds(current) and result { plain.currents.has(current) }
+  }
+
+  @locate(current).1
+}
 
 // Returns the indexes start..end of the currents from `low` to `high`.
 pub inline fn Grid.window(self, low: Microamps, high: Microamps) -> (Size, Size) {

@@ -38,6 +38,12 @@ pub inline fn Faults.of(self, index: Size) -> Range? {
   if ends.high == 0 { none } else { Range { low: ends.low, high: ends.high } }
 }
 
+// Whether a breaker is off, or its faults are within a range.
+pub spec fn Faults.is_within(self, index: Int, range: Range?) -> Bool {
+  ends = @ends.get(index) else return true
+  ends.high == 0 or (range is some(whole) and whole.low <= ends.low and ends.high <= whole.high)
+}
+
 pub data Arrangement { name: Text, faults: Faults }
 
 // Whether a breaker is set to one of its model's listed positions.
@@ -123,6 +129,10 @@ pub spec fn Station.ends_fault(self, index: Size, current: Int) -> Bool {
       and 0 < ends.high
       and (current == ends.low or current == ends.high)
   }
+}
+
+pub spec fn Station.has_faults_within(self, index: Int, range: Range?) -> Bool {
+  every arrangement in @arrangements { arrangement.faults.is_within(index, range) }
 }
 
 // Returns the range that covers all of these faults.

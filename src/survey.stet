@@ -1,6 +1,6 @@
 // What can be worked out about a station once, whatever its settings are.
 import parallel
-import ./axis { Range, StepsPerDecade }
+import ./axis { Axis, Range, StepsPerDecade }
 import ./corners { Corners }
 import ./curve { Curve, Edge }
 import ./equipment { Model }
@@ -9,6 +9,7 @@ import ./heat
 import ./piece { Piece }
 import ./span { Mark }
 import ./station { Losses, Station }
+import ./zone
 import ./units { Microamps }
 
 // A model's curves, over the range of the faults that its breakers carry. `corners` has those in
@@ -48,12 +49,27 @@ spec fn Outline.traces(self, model: Model, edges: Int) -> Bool {
 
 pub spec fn Outline.is_of(self, model: Model) -> Bool { @traces(model, 2 * model.positions.size) }
 
+// Whether each of a model's corners in the outline's range is either listed or on the grid.
+pub spec fn Outline.has_corners_of(self, model: Model, fine: Grid) -> Bool {
+  every current: Microamps {
+    if @range.holds(current) and zone.has_corner(model, current) and not @corners.has(current) {
+      every plain: Axis {
+        if fine.matches(plain) { plain.currents.has(current) }
+      }
+    }
+  }
+}
+
 inline fn Outline.add_edge(edit self, shape: Curve, edge: Edge) {
   proved require @starts.last() == @pieces.size, every start in @starts { start <= @pieces.size }
   claim @range == old @range and @starts == old @starts + [@pieces.size]
   claim every start in @starts { start <= @pieces.size }
   claim every at in 0..@starts.size - 2 { identical(@row(at), (old self).row(at)) }
   claim piece.trace_curve(@row(@starts.size - 2), shape, edge, @range)
+  claim every corner in old @corners { @corners.has(corner) }
+  claim every corner in shape.corners {
+    if @range.holds(corner.current) { @corners.has(corner.current) }
+  }
 
   piece.add_edge(edit @pieces, shape, edge, @range)
   @starts.push(@pieces.size)
@@ -63,12 +79,18 @@ inline fn Outline.add_edge(edit self, shape: Curve, edge: Edge) {
 }
 
 simd fn Outline.new(model: Model, range: Range, fine: Grid) -> Outline {
-  claim result.range == range and result.is_of(model)
+  claim result.range == range and result.is_of(model) and result.corners.is_sorted()
+  claim if fine.range.covers(range) { result.has_corners_of(model, fine) }
 
   var outline = Outline { range }
   (low, high) = (Mark(range.low), Mark(range.high))
   for at, position in model.positions {
     invariant outline.range == range and outline.traces(model, 2 * at)
+    invariant every earlier in model.positions[..at] {
+      every corner in earlier.band.earliest.corners + earlier.band.latest.corners {
+        if range.holds(corner.current) { outline.corners.has(corner.current) }
+      }
+    }
 
     outline.add_edge(position.band.earliest, :earliest)
     outline.add_edge(position.band.latest, :latest)
@@ -78,7 +100,20 @@ simd fn Outline.new(model: Model, range: Range, fine: Grid) -> Outline {
 
   outline.corners.sort()
   outline.corners.dedup()
+  spec all_corners = outline.corners
+  prove every current: Microamps {
+    if range.holds(current) and zone.has_corner(model, current) { all_corners.has(current) }
+  }
+
   outline.corners.retain(corner => not fine.has(corner))
+  prove every corner in all_corners {
+    if fine.range.holds(corner) and not outline.corners.has(corner) {
+      every plain: Axis {
+        if fine.matches(plain) { plain.currents.has(corner) }
+      }
+    }
+  }
+
   outline.corners.shrink_to_fit()
   outline.pieces.shrink_to_fit()
   outline
@@ -98,37 +133,109 @@ pub type Survey {
   pub readonly grid: Grid,
   pub readonly corners: Corners,
   pub readonly losses: Losses,
-  outlines: List<Outline?>,
+  pub readonly outlines: List<Outline?>,
+  pub readonly carried: ProofOnly<List<Range?>>,
 }
   // An outline's pieces are its model's curves.
   claim @outlines.size == @site.models.size
   claim every model, found in @outlines {
-    if found is some(outline) { outline.is_of(@site.models[model]) }
+    if found is some(outline) {
+      outline.is_of(@site.models[model]) and outline.corners.is_sorted()
+    }
   }
 
+  // None of its corners is left out, either here or in the index.
+  claim every model, found in @outlines {
+    if found is some(outline) {
+      @grid.range.covers(outline.range)
+        and outline.has_corners_of(@site.models[model], @grid)
+        and every corner in outline.corners { @corners.has(corner) }
+    }
+  }
+
+  // A breaker's outline covers its own faults, and those of all the breakers below it.
+  claim are_carried(@site, @carried)
+  claim every index, breaker in @site.breakers {
+    @outlines[breaker.model] is some(outline) and includes(outline.range, @carried[index])
+  }
+
+// Whether the first range covers the second, if there is one.
+pub spec fn includes(outer: Range?, inner: Range?) -> Bool {
+  part = inner else return true
+  outer is some(whole) and whole.covers(part)
+}
+
+// Whether each breaker's range covers its own faults, and is covered by its parent's.
+pub spec fn are_carried(site: Station, carried: [Range?]) -> Bool {
+  carried.size == site.breakers.size and every index, breaker in site.breakers {
+    site.has_faults_within(index, carried[index])
+      and if breaker.parent is some(parent) {
+        includes(carried[parent], carried[index])
+      } else {
+        true
+      }
+  }
+}
+
 fn widened(range: Range?, more: Range) -> Range { range?.join(more) else more }
+
+// Works out the range of the faults of each breaker from `start` on.
+fn fill_own_ranges(site: Station, start: Size, edit ranges: [Range?]) {
+  claim every i, range in ranges { site.has_faults_within(start + i, range) }
+
+  for done, arrangement in site.arrangements {
+    invariant every i, range in ranges {
+      every earlier in site.arrangements[..done] { earlier.faults.is_within(start + i, range) }
+    }
+
+    for i, edit range in ranges {
+      if arrangement.faults.of(start + i) is some(faults) { range = widened(range, faults) }
+    }
+  }
+}
+
+// Returns the range of the faults that each breaker carries.
+fn carried_ranges(site: Station) -> List<Range?> {
+  claim are_carried(site, result)
+
+  var carried = List<Range?>.filled(site.breakers.size, none)
+  carried.parallel_chunks(2048, (start, edit batch) => {
+    invariant every index in 0..min(start, carried.size) {
+      site.has_faults_within(index, carried[index])
+    }
+
+    fill_own_ranges(site, start, edit batch)
+  })
+
+  for index, breaker in reverse site.breakers {
+    invariant carried.size == site.breakers.size
+    invariant every at, range in carried { site.has_faults_within(at, range) }
+    invariant every at in index..carried.size {
+      if site.breakers[at].parent is some(parent) { includes(carried[parent], carried[at]) }
+    }
+
+    range = carried[index] else panic("the reader refuses a breaker that's never live")
+    if breaker.parent is some(parent) { carried[parent] = widened(carried[parent], range) }
+  }
+
+  carried
+}
 
 pub fn Survey.new(site: Station, steps: StepsPerDecade) -> Survey {
   claim identical(result.site, site) and result.steps == steps
 
-  var carried = List<Range?>.filled(site.breakers.size, none)
-  carried.parallel_chunks(2048, (start, edit batch) => {
-    for arrangement in site.arrangements {
-      for i, edit range in batch {
-        if arrangement.faults.of(start + i) is some(faults) { range = widened(range, faults) }
-      }
-    }
-  })
-
+  carried = carried_ranges(site)
   var by_model = List<Range?>.filled(site.models.size, none), all: Range? = none
-  for index, breaker in reverse site.breakers {
-    range = carried[index] else panic("the reader refuses a breaker that's never live")
-    by_model[breaker.model] = widened(by_model[breaker.model], range)
-    if breaker.parent is some(parent) {
-      carried[parent] = widened(carried[parent], range)
-    } else {
-      all = widened(all, range)
+  for index, breaker in site.breakers {
+    invariant by_model.size == site.models.size and every range in by_model { includes(all, range) }
+    invariant every at in 0..index {
+      by_model[site.breakers[at].model] is not none
+        and includes(by_model[site.breakers[at].model], carried[at])
     }
+
+    range = carried[index] else panic("every breaker carries a fault")
+    by_model[breaker.model] = widened(by_model[breaker.model], range)
+    all = widened(all, range)
   }
 
   fine = Grid(all else panic("the reader refuses a study with no breakers"), steps)
@@ -137,7 +244,15 @@ pub fn Survey.new(site: Station, steps: StepsPerDecade) -> Survey {
   })
 
   all_corners = Corners(outlines.filter_map(outline => (try outline).corners[..]), fine.range)
-  Survey { site, steps, grid: fine, corners: all_corners, losses: site.losses(), outlines }
+  Survey {
+    site,
+    steps,
+    grid: fine,
+    corners: all_corners,
+    losses: site.losses(),
+    outlines,
+    carried: proof_only(carried),
+  }
 }
 
 pub inline fn Survey.outline(self, model: Size) -> read Outline {

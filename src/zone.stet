@@ -29,7 +29,7 @@ pub fn grid_for(site: Station, steps: StepsPerDecade) -> Axis {
   axis.grid(whole_range(site), steps)
 }
 
-spec fn has_corner(model: Model, current: Int) -> Bool {
+pub spec fn has_corner(model: Model, current: Int) -> Bool {
   any position in model.positions {
     any corner in position.band.earliest.corners + position.band.latest.corners {
       corner.current == current
