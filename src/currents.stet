@@ -1,10 +1,11 @@
 // The currents that are tested in one breaker's zone. They're those of `Zone.new`, but they're
 // looked up as they're needed and never listed.
 import parallel
-import ./axis { Range }
+import ./axis { Axis, Range }
 import ./station { Fault, Station }
 import ./survey { Survey }
 import ./units { Microamps }
+import ./zone
 
 // They're the grid's currents in `range`, and the extras, which are the `ends` of the faults and
 // the corners of the models on the way to the top. `move_to` reuses the lists.
@@ -16,28 +17,100 @@ pub type Currents {
   ends: List<Int> = [],
 }
 
+pub spec fn Currents.is_extra(self, current: Microamps) -> Bool {
+  @ends.has(current) or @survey.lists_corner(@index, current)
+}
+
+// Whether a current is in a plain list that the grid matches.
+pub spec fn Currents.is_step(self, current: Microamps) -> Bool {
+  @survey.grid.range.covers(@range)
+    and any plain: Axis { @survey.grid.matches(plain) and plain.currents.has(current) }
+}
+
+pub spec fn Currents.has(self, current: Microamps) -> Bool {
+  @range.holds(current) and (@is_extra(current) or @is_step(current))
+}
+
+// Whether it has every current that a full sweep would test, each within one of its faults.
+pub spec fn Currents.is_complete(self) -> Bool {
+  every plain: Axis {
+    every current: Microamps {
+      if @survey.grid.matches(plain) and zone.is_tested(@survey.site, @index, plain, current) {
+        @has(current) and any fault in @faults { fault.range.holds(current) }
+      }
+    }
+  }
+}
+
 pub fn Currents.new(survey: Survey) -> Currents { Currents { survey } }
 
 pub fn Currents.move_to(edit self, index: Size) {
+  require index < @survey.site.breakers.size
+  claim identical(@survey, old @survey) and @index == index and @is_complete()
+
   @index = index
   @faults.clear()
   @ends.clear()
   for at, arrangement in @survey.site.arrangements {
+    invariant every fault in @faults {
+      @ends.has(fault.range.low)
+        and @ends.has(fault.range.high)
+        and survey.includes(@survey.carried[index], fault.range)
+    }
+
+    invariant every done, earlier in @survey.site.arrangements[..at] {
+      if earlier.faults.of(index) is some(range) { @faults.has(Fault { arrangement: done, range }) }
+    }
+
     range = arrangement.faults.of(index) else continue
     @faults.push(Fault { arrangement: at, range })
     @ends.extend([Int(range.low), Int(range.high)])
   }
 
   @range = station.joined(@faults)
+  prove survey.includes(@survey.carried[index], @range)
+  prove @survey.grid.range.covers(@range)
+  prove every current: Microamps {
+    if @survey.site.can_fault(index, current) {
+      any fault in @faults { fault.range.holds(current) }
+    }
+  }
+
+  prove every current: Microamps {
+    if @survey.site.ends_fault(index, current) { @ends.has(current) }
+  }
+
+  prove every plain: Axis {
+    every current: Microamps {
+      if @survey.grid.matches(plain)
+          and @range.holds(current)
+          and zone.is_corner(@survey.site, index, current) {
+        @has(current)
+      }
+    }
+  } by {
+    @survey.has_every_corner(index, current, plain)
+  }
 }
 
 // Returns how many of some rising currents are below this one. The currents that are asked about
 // follow no pattern, so this takes the same steps for any of them.
 inline fn count_below(rising: [Microamps], current: Int) -> Size {
+  claim result <= rising.size
+  claim if rising.is_sorted() {
+    every i, other in rising { (i < result) == (other < current) }
+  }
+
   if rising.is_empty() { return 0 }
 
   var start: Size = 0, size = rising.size
   while size > 1 {
+    invariant size >= 1 and start + size <= rising.size
+    invariant if rising.is_sorted() {
+      (every i in 0..start { rising[i] < current })
+        and every i in start + size..rising.size { rising[i] >= current }
+    }
+
     half = size / 2
     start += half * Int(rising[start + half - 1] < current)
     size -= half
@@ -46,29 +119,88 @@ inline fn count_below(rising: [Microamps], current: Int) -> Size {
   start + Int(rising[start] < current)
 }
 
-// Passes `visit` the corners of each model on the way to the top.
-inline fn Currents.each_model(self, visit: fn([Microamps])) {
-  breakers = @survey.site.breakers[..]
-  var next: Size? = @index, previous: Size? = none
-  while next is some(at) {
-    if breakers[at].model != previous { visit(@survey.outline(breakers[at].model).corners) }
-    (next, previous) = (breakers[at].parent, breakers[at].model)
+inline fn Currents.corners_at(self, index: Size) -> [Microamps] {
+  @survey.outline(@survey.site.breakers[index].model).corners
+}
+
+// Returns the nearest breaker above one that has another model, and so may have other corners.
+inline fn Currents.next_model(self, index: Size) -> Size? {
+  claim every current: Microamps {
+    if @survey.lists_corner(index, current) {
+      @corners_at(index).has(current)
+        or (result is some(next) and @survey.lists_corner(next, current))
+    }
   }
+
+  breakers = @survey.site.breakers[..]
+  var next = breakers[index].parent
+  while next is some(at) and breakers[at].model == breakers[index].model {
+    invariant every current: Microamps {
+      if @survey.lists_corner(index, current) {
+        @corners_at(index).has(current)
+          or (next is some(upper) and @survey.lists_corner(upper, current))
+      }
+    }
+
+    next = breakers[at].parent
+  }
+
+  next
 }
 
 const beyond = Int.max_value()
 
 fn Currents.corner_at_least(self, current: Microamps) -> Int {
-  var next = beyond
-  @each_model(corners => {
-    next = min(next, corners.get(count_below(corners, current)) else beyond)
-  })
+  claim result >= current
+  claim every corner: Microamps {
+    if corner >= current and @survey.lists_corner(@index, corner) { corner >= result }
+  }
 
-  next
+  var least = beyond, next: Size? = @index
+  while next is some(at) {
+    invariant least >= current
+    invariant every corner: Microamps {
+      if current <= corner < least and @survey.lists_corner(@index, corner) {
+        next is some(upper) and @survey.lists_corner(upper, corner)
+      }
+    }
+
+    corners = @corners_at(at)
+    least = min(least, corners.get(count_below(corners, current)) else beyond)
+    next = @next_model(at)
+  }
+
+  least
+}
+
+inline fn Currents.corner_at_most(self, current: Microamps) -> Int {
+  claim every corner: Microamps {
+    if corner <= current and @survey.lists_corner(@index, corner) { corner <= result }
+  }
+
+  var most = 0, next: Size? = @index
+  while next is some(at) {
+    invariant every corner: Microamps {
+      if most < corner <= current and @survey.lists_corner(@index, corner) {
+        next is some(upper) and @survey.lists_corner(upper, corner)
+      }
+    }
+
+    corners = @corners_at(at)
+    most = max(most, corners.get(count_below(corners, current + 1) - 1) else 0)
+    next = @next_model(at)
+  }
+
+  most
 }
 
 // Returns the first extra current from `low` to `high`, which have to be in the zone's range.
 pub inline fn Currents.first_extra(self, low: Int, high: Int) -> Microamps? {
+  claim if result is some(found) { low <= found <= high }
+  claim every current: Microamps {
+    if low <= current <= high and @is_extra(current) { result is some(found) and found <= current }
+  }
+
   if low > high { return none }
 
   var next = beyond
@@ -91,17 +223,25 @@ pub inline fn Currents.each_extra(self, low: Microamps, high: Microamps, visit: 
   }
 
   if not @survey.corners.may_have(low, high) { return }
-  @each_model(corners => {
+
+  var next: Size? = @index
+  while next is some(at) {
+    corners = @corners_at(at)
     for corner in corners[count_below(corners, low)..] {
       if corner > high { break }
       visit(corner)
     }
-  })
+
+    next = @next_model(at)
+  }
 }
 
 // Returns the first tested current from this one up, which has to be in the zone's range.
 pub simd fn Currents.at_least(self, current: Microamps) -> Microamps {
   require @range.low <= current <= @range.high
+  claim every other: Microamps {
+    if @has(other) and other >= current { other >= result }
+  }
 
   fine = @survey.grid
   below = fine.count_below(current)
@@ -112,6 +252,9 @@ pub simd fn Currents.at_least(self, current: Microamps) -> Microamps {
 // Returns the last tested current up to this one, which has to be in the zone's range.
 pub simd fn Currents.at_most(self, current: Microamps) -> Microamps {
   require @range.low <= current <= @range.high
+  claim every other: Microamps {
+    if @has(other) and other <= current { other <= result }
+  }
 
   fine = @survey.grid
   count = fine.count_up_to(current)
@@ -120,12 +263,7 @@ pub simd fn Currents.at_most(self, current: Microamps) -> Microamps {
     last = max(last, if end <= current { end } else { 0 })
   }
 
-  if @survey.corners.may_have(last, current) {
-    @each_model(corners => {
-      last = max(last, corners.get(count_below(corners, current + 1) - 1) else 0)
-    })
-  }
-
+  if @survey.corners.may_have(last, current) { last = max(last, @corner_at_most(current)) }
   last
 }
 

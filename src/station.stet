@@ -141,6 +141,9 @@ pub fn joined(faults: [Fault]) -> Range {
     result.low <= fault.range.low and fault.range.high <= result.high
   }
 
+  claim any fault in faults { fault.range.low == result.low }
+  claim any fault in faults { fault.range.high == result.high }
+
   first = faults.first() else panic("the reader refuses a breaker that's never live")
   var range = first.range
   for fault in faults { range = range.join(fault.range) }

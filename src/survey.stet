@@ -262,3 +262,25 @@ pub inline fn Survey.outline(self, model: Size) -> read Outline {
 
   @outlines[model] else panic("a breaker's model has an outline")
 }
+
+// Whether the outline of this breaker, or of one above it, lists a corner at a current.
+pub spec fn Survey.lists_corner(self, index: Int, current: Microamps) -> Bool {
+  decreases max(index, 0)
+  claim if result { @corners.has(current) }
+
+  breaker = @site.breakers.get(index) else return false
+  (@outlines[breaker.model] is some(outline) and outline.corners.has(current))
+    or (breaker.parent is some(parent) and @lists_corner(parent, current))
+}
+
+// A corner that a breaker's faults can reach is listed, unless it's on the grid.
+pub proof fn Survey.has_every_corner(self, index: Size, current: Microamps, plain: Axis) {
+  require index < @site.breakers.size, @carried[index] is some(range) and range.holds(current)
+  require zone.is_corner(@site, index, current), @grid.matches(plain)
+  decreases index
+  claim @lists_corner(index, current) or plain.currents.has(current)
+
+  if @site.breakers[index].parent is some(parent) and zone.is_corner(@site, parent, current) {
+    @has_every_corner(parent, current, plain)
+  }
+}
