@@ -69,9 +69,8 @@ simd fn Chart.new(survey: Survey, lower_model: Size, upper_model: Size) -> Chart
     latest = lower.edge(position, :latest)
     for first in 0..upper_count by lanes {
       for lane in 0..min(lanes, upper_count - first) {
-        stretches.clear()
         span.find(latest, upper.edge(first + lane, :earliest), margin, low, high, edit spans)
-        for found in spans { found.divide(edit stretches) }
+        span.divide_all(spans, edit stretches)
         chart.add_lane(lane, stretches)
       }
 

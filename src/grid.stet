@@ -26,7 +26,7 @@ pub type Grid {
 pub spec fn Grid.matches(self, plain: Axis) -> Bool {
   identical(@logs, plain.logs)
     and (every index, listed in plain.currents {
-      if @current(index) returns current { current == listed }
+      @current(index) returns _ and @current(index) == listed
     })
     and every current: Microamps {
       if @range.holds(current) and @locate(current) returns (below, is_on) {

@@ -1,6 +1,6 @@
 // Compares two curves over one breaker's zone. It finds just what `Zone.clashes` would, but only
 // sweeps the tested currents where the spans' ends leave the answer open.
-import ./axis { Range }
+import ./axis { Axis, Range }
 import ./currents { Currents }
 import ./gap
 import ./heat
@@ -29,10 +29,32 @@ pub type Probe {
     low.current == @tested.range.low and high.current == @tested.range.high
   }
 
-pub fn Probe.new(survey: Survey) -> Probe { Probe { survey, tested: Currents(survey) } }
+  claim identical(@survey, @tested.survey)
+
+  // The runs hold every tested current that a span doesn't pass.
+  claim if @has_runs {
+    every current: Microamps {
+      if @tested.has(current) { span.all_pass(@spans, current) or is_in_run(@runs, current) }
+    }
+  }
+
+spec fn is_in_run(runs: [Range], current: Int) -> Bool {
+  any run in runs { run.holds(current) }
+}
+
+// Whether the comparison that it holds has nothing against a current.
+pub spec fn Probe.passes(self, current: Microamps) -> Bool { span.all_pass(@spans, current) }
+
+pub fn Probe.new(survey: Survey) -> Probe {
+  claim identical(result.survey, survey)
+
+  Probe { survey, tested: Currents(survey) }
+}
 
 pub fn Probe.move_to(edit self, index: Size) {
-  (@ends, @deadline) = (none, none)
+  claim identical(@survey, old @survey) and @tested.index == index and @tested.is_complete()
+
+  (@ends, @deadline, @has_runs) = (none, none, false)
   @tested.move_to(index)
 }
 
@@ -45,6 +67,13 @@ inline fn Probe.marked_ends(edit self) -> (Mark, Mark) {
 
 simd fn Probe.compare(edit self, position: Size, second: [Piece], margin: F32) {
   proved require piece.are_joined(second)
+  claim identical(@tested, old @tested)
+  claim every current: Microamps {
+    if @tested.has(current) and @passes(current) {
+      model = @survey.site.breakers[@tested.index].model
+      span.shows_apart(@survey.pieces(model, position, :latest), second, margin, current)
+    }
+  }
 
   @has_runs = false
   @peaks.forget()
@@ -56,6 +85,13 @@ simd fn Probe.compare(edit self, position: Size, second: [Piece], margin: F32) {
 
 // Compares one of the breaker's positions with one of a breaker above it.
 pub fn Probe.against_breaker(edit self, position: Size, upstream: Size, upper_position: Size) {
+  claim identical(@tested, old @tested)
+  claim every current: Microamps {
+    if @tested.has(current) and @passes(current) {
+      @survey.shows_apart(@tested.index, position, upstream, upper_position, current)
+    }
+  }
+
   surveyed = @survey
   upper = surveyed.outline(surveyed.site.breakers[upstream].model)
   @compare(position, upper.edge(upper_position, :earliest), surveyed.site.margin_seconds())
@@ -79,17 +115,29 @@ inline fn meets(one: Range, other: Range) -> Bool {
 // Within a span the ratio is greatest at an end, and that's a fault's end, a corner, or beside a
 // corner at which it's no less. So if it surely clashes anywhere, it does at a tested current.
 pub inline fn Probe.clashes_in(edit self, faults: Range) -> Bool {
+  claim identical(@tested, old @tested) and identical(@spans, old @spans)
+  claim every current: Microamps {
+    if not result and faults.holds(current) and @tested.has(current) { @passes(current) }
+  }
+
   if not @has_runs {
-    var peak = F32(0.0)
-    for found in @spans {
+    var is_apart = true
+    for done, found in @spans {
+      invariant every current: Microamps {
+        if is_apart and faults.holds(current) { span.all_pass(@spans[..done], current) }
+      }
+
       if found.high.current < faults.low or found.low.current > faults.high { continue }
 
-      peak = max(peak, found.start_within(faults).ratio)
-      if peak < span.surely_clashing { peak = max(peak, found.end_within(faults).ratio) }
-      if peak >= span.surely_clashing { return true }
+      start = found.start_within(faults)
+      if start.ratio >= span.surely_clashing { return true }
+
+      end = found.end_within(faults)
+      if end.ratio >= span.surely_clashing { return true }
+      is_apart &= span.are_surely_apart(start, end)
     }
 
-    if peak <= span.surely_apart { return false }
+    if is_apart { return false }
     @find_runs()
   }
 
@@ -148,15 +196,35 @@ pub inline fn Probe.clears_in_time(edit self, position: Size) -> Bool {
 
 // Adds a run, or lengthens the last one if no tested current lies between them.
 fn add_run(edit runs: List<Range>, tested: Currents, low: Microamps, high: Microamps) {
-  if edit runs.last() is some(last) and tested.at_least(last.high + 1) == low {
-    last = Range { low: last.low, high }
-  } else {
-    runs.push(Range { low, high })
+  claim every current: Microamps {
+    if is_in_run(old runs, current) or low <= current <= high { is_in_run(runs, current) }
   }
+
+  run = Range { low, high }
+  if edit runs.last() is some(last) and tested.at_least(last.high + 1) == low {
+    last = last.join(run)
+  } else {
+    runs.push(run)
+  }
+}
+
+spec fn is_apart_at(found: Span, current: Microamps) -> Bool {
+  gap.is_apart(found.first.at(current), found.second.at(current), found.margin)
 }
 
 // Sweeps the grid's currents from `low` to `high`, between which there's no extra one.
 inline fn sweep_grid(found: Span, low: Int, high: Int, tested: Currents, edit runs: List<Range>) {
+  proved require low > high or (tested.range.holds(low) and tested.range.holds(high))
+  claim every current: Microamps {
+    if is_in_run(old runs, current) { is_in_run(runs, current) }
+  }
+
+  claim every current: Microamps {
+    if low <= current <= high and tested.is_step(current) {
+      is_apart_at(found, current) or is_in_run(runs, current)
+    }
+  }
+
   if low > high { return }
 
   fine = tested.survey.grid
@@ -165,15 +233,67 @@ inline fn sweep_grid(found: Span, low: Int, high: Int, tested: Currents, edit ru
 
   var first = List.filled(end - start, F32(0.0)), second = List.filled(end - start, F32(0.0))
   found.fill(fine, start, edit first, edit second)
-  for run in gap.clashes(first, second, found.margin) {
+  clashing = gap.clashes(first, second, found.margin)
+  for done, run in clashing {
+    invariant every current: Microamps {
+      if is_in_run(old runs, current) { is_in_run(runs, current) }
+    }
+
+    invariant every plain: Axis {
+      if fine.matches(plain) {
+        every earlier in clashing[..done] {
+          every at, current in plain.currents {
+            if start + earlier.start <= at < start + earlier.end { is_in_run(runs, current) }
+          }
+        }
+      }
+    }
+
     add_run(edit runs, tested, fine.current(start + run.start), fine.current(start + run.end - 1))
+  }
+
+  prove every plain: Axis {
+    if fine.matches(plain) {
+      every at, current in plain.currents {
+        if start <= at < end { is_apart_at(found, current) or is_in_run(runs, current) }
+      }
+    }
+  } by {
+    prove if fine.matches(plain) {
+      every i in 0..first.size {
+        gap.is_apart(first[i], second[i], found.margin)
+          == is_apart_at(found, plain.currents[start + i])
+      }
+    }
   }
 }
 
 // Sweeps a span from `low` to `high`, and adds the runs that clash.
 inline fn sweep(found: Span, low: Int, high: Int, tested: Currents, edit runs: List<Range>) {
+  require low > high or (tested.range.low <= low and high <= tested.range.high)
+  claim every current: Microamps {
+    if is_in_run(old runs, current) { is_in_run(runs, current) }
+  }
+
+  claim every current: Microamps {
+    if low <= current <= high and tested.has(current) {
+      is_apart_at(found, current) or is_in_run(runs, current)
+    }
+  }
+
   var from = low
   while from <= high {
+    invariant from >= low
+    invariant every current: Microamps {
+      if is_in_run(old runs, current) { is_in_run(runs, current) }
+    }
+
+    invariant every current: Microamps {
+      if low <= current < from and tested.has(current) {
+        is_apart_at(found, current) or is_in_run(runs, current)
+      }
+    }
+
     extra = tested.first_extra(from, high)
     sweep_grid(found, from, (extra else high + 1) - 1, tested, edit runs)
     current = extra else return
@@ -186,26 +306,58 @@ inline fn sweep(found: Span, low: Int, high: Int, tested: Currents, edit runs: L
   }
 }
 
-// Works out the runs. That pays if the ranges are wanted, as it makes `clashes_in` quicker too.
-pub simd fn Probe.find_runs(edit self) {
-  @has_runs = true
-  @runs.clear()
-  @stretches.clear()
-  for found in @spans { found.divide(edit @stretches) }
+// Adds the runs in a stretch.
+inline fn settle(stretch: Stretch, spans: [Span], tested: Currents, edit runs: List<Range>) {
+  claim every current: Microamps {
+    if is_in_run(old runs, current) { is_in_run(runs, current) }
+  }
 
-  for stretch in @stretches {
-    (low, high) = (stretch.range.low, stretch.range.high)
-    if stretch.is_sure {
-      first = if stretch.is_low_tested { low } else { @tested.at_least(low) }
-      last = if stretch.is_high_tested { high } else { @tested.at_most(high) }
-      if first <= last { add_run(edit @runs, @tested, first, last) }
-      continue
-    }
-
-    for found in @spans {
-      sweep(found, max(low, found.low.current), min(high, found.high.current), @tested, edit @runs)
+  claim every current: Microamps {
+    if stretch.range.holds(current) and tested.has(current) {
+      span.all_pass(spans, current) or is_in_run(runs, current)
     }
   }
+
+  (low, high) = (stretch.range.low, stretch.range.high)
+  if stretch.is_sure {
+    first = if stretch.is_low_tested { low } else { tested.at_least(low) }
+    last = if stretch.is_high_tested { high } else { tested.at_most(high) }
+    if first <= last { add_run(edit runs, tested, first, last) }
+    return
+  }
+
+  for done, found in spans {
+    invariant every current: Microamps {
+      if is_in_run(old runs, current) { is_in_run(runs, current) }
+    }
+
+    invariant every current: Microamps {
+      if stretch.range.holds(current) and tested.has(current) {
+        span.all_pass(spans[..done], current) or is_in_run(runs, current)
+      }
+    }
+
+    sweep(found, max(low, found.low.current), min(high, found.high.current), tested, edit runs)
+  }
+}
+
+// Works out the runs. That pays if the ranges are wanted, as it makes `clashes_in` quicker too.
+pub simd fn Probe.find_runs(edit self) {
+  claim @has_runs and identical(@tested, old @tested) and identical(@spans, old @spans)
+
+  span.divide_all(@spans, edit @stretches)
+  @runs.clear()
+  for done, stretch in @stretches {
+    invariant every current: Microamps {
+      if span.is_within(@stretches[..done], current) and @tested.has(current) {
+        span.all_pass(@spans, current) or is_in_run(@runs, current)
+      }
+    }
+
+    settle(stretch, @spans, @tested, edit @runs)
+  }
+
+  @has_runs = true
 }
 
 pub fn Probe.run_count(self) -> Size { @runs.size }

@@ -3,7 +3,7 @@
 // Where each curve follows one rule, the ratio (first + margin) / second is convex on log-log
 // paper. So between two currents it's never above the straight line that joins its values there.
 // Where it only rises or only falls, it's never below the lesser of them either.
-import ./axis { Range }
+import ./axis { Axis, Range }
 import ./gap
 import ./grid { Grid }
 import ./piece { End, Piece }
@@ -161,6 +161,17 @@ pub inline fn Span.end_within(self, faults: Range) -> Point {
 
 // Works out both times at the grid's currents from `start` on.
 pub inline fn Span.fill(self, fine: Grid, start: Size, edit first: [F32], edit second: [F32]) {
+  claim every plain: Axis {
+    if fine.matches(plain) {
+      every i in 0..first.size {
+        plain.currents.get(start + i) is some(current)
+          and i < second.size
+          and identical(first[i], @first.at(current))
+          and identical(second[i], @second.at(current))
+      }
+    }
+  }
+
   logs = fine.logs[start..start + first.size]
   @first.fill(logs, i => fine.current(start + i), edit first)
   @second.fill(logs, i => fine.current(start + i), edit second)
@@ -403,9 +414,8 @@ simd fn Span.divide_slope(self, low: Point, high: Point, edit stretches: List<St
   }
 }
 
-// Adds the span's stretches in order. Every current that clashes is in one of them, and every
-// current of a sure one clashes.
-pub inline fn Span.divide(self, edit stretches: List<Stretch>) {
+// Adds the span's stretches in order.
+inline fn Span.divide(self, edit stretches: List<Stretch>) {
   claim every current: Microamps {
     if is_within(old stretches, current) or not @passes(current) { is_within(stretches, current) }
   }
@@ -420,6 +430,21 @@ pub inline fn Span.divide(self, edit stretches: List<Stretch>) {
     add(edit stretches, @whole(true))
   } else {
     @divide_slope(@low, @high, edit stretches)
+  }
+}
+
+// Lists the stretches of some spans. Every current that clashes is in one of them, and every
+// current of a sure one clashes.
+pub inline fn divide_all(spans: [Span], edit stretches: List<Stretch>) {
+  claim every current: Microamps { all_pass(spans, current) or is_within(stretches, current) }
+
+  stretches.clear()
+  for done, found in spans {
+    invariant every current: Microamps {
+      all_pass(spans[..done], current) or is_within(stretches, current)
+    }
+
+    found.divide(edit stretches)
   }
 }
 

@@ -11,7 +11,7 @@ test "two curves clash only within stretches, and all through a sure one" (seed:
 
   var spans = List<Span>(), stretches = List<Stretch>()
   find(first, second, margin, Mark(range.low), Mark(range.high), edit spans)
-  for span in spans { span.divide(edit stretches) }
+  divide_all(spans, edit stretches)
   for i in 1..stretches.size { expect stretches[i - 1].range.high < stretches[i].range.low }
 
   // The currents most likely to be misjudged are those at and beside a stretch's ends.

@@ -284,3 +284,39 @@ pub proof fn Survey.has_every_corner(self, index: Size, current: Microamps, plai
     @has_every_corner(parent, current, plain)
   }
 }
+
+// The pieces of one edge of a model's position.
+pub spec fn Survey.pieces(self, model: Int, position: Int, edge: Edge) -> [Piece] {
+  if @outlines.get(model) is some(some(outline)) { outline.pieces_of(position, edge) } else { [] }
+}
+
+// Whether there are grounds to pass one model's position under another's, at a current.
+pub spec fn Survey.shows_models_apart(
+  self,
+  model: Int,
+  position: Int,
+  upper_model: Int,
+  upper_position: Int,
+  current: Microamps,
+) -> Bool {
+  span.shows_apart(
+    @pieces(model, position, :latest),
+    @pieces(upper_model, upper_position, :earliest),
+    @site.margin_seconds(),
+    current,
+  )
+}
+
+// The same for two breakers.
+pub spec fn Survey.shows_apart(
+  self,
+  index: Int,
+  position: Int,
+  upstream: Int,
+  upper_position: Int,
+  current: Microamps,
+) -> Bool {
+  lower = @site.breakers.get(index) else return false
+  upper = @site.breakers.get(upstream) else return false
+  @shows_models_apart(lower.model, position, upper.model, upper_position, current)
+}
