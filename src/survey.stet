@@ -320,3 +320,12 @@ pub spec fn Survey.shows_apart(
   upper = @site.breakers.get(upstream) else return false
   @shows_models_apart(lower.model, position, upper.model, upper_position, current)
 }
+
+pub spec fn Survey.position_count(self, model: Int) -> Int {
+  if @site.models.get(model) is some(found) { found.positions.size } else { 0 }
+}
+
+// Whether a model's outline goes as far as a current.
+pub spec fn Survey.reaches(self, model: Int, current: Int) -> Bool {
+  @outlines.get(model) is some(some(outline)) and outline.range.holds(current)
+}
