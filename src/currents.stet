@@ -33,11 +33,9 @@ pub spec fn Currents.has(self, current: Microamps) -> Bool {
 
 // Whether it has every current that a full sweep would test, each within one of its faults.
 pub spec fn Currents.is_complete(self) -> Bool {
-  every plain: Axis {
-    every current: Microamps {
-      if @survey.grid.matches(plain) and zone.is_tested(@survey.site, @index, plain, current) {
-        @has(current) and any fault in @faults { fault.range.holds(current) }
-      }
+  @survey.carries(@index, @range) and every current: Microamps {
+    if @survey.must_test(@index, current) {
+      @has(current) and any fault in @faults { fault.range.holds(current) }
     }
   }
 }

@@ -6,6 +6,7 @@ import ./currents
 import ./equipment { Overload }
 import ./page { Phrase, put, put_amps, put_count, put_phrase, put_time }
 import ./probe { Probe }
+import ./safety
 import ./station { Loss, Station }
 import ./suggest { Suggestion }
 import ./survey { Survey }
@@ -115,6 +116,10 @@ pub fn of_suggestion(
   part_size: Size = usual_part_size,
 ) -> Report {
   from survey
+  proved require charts.are_of(survey)
+  proved require every change in suggestion.changes {
+    safety.is_rated(survey.site, change.breaker, change.position)
+  }
 
   present = survey.site.settings()
   var settings = copy present

@@ -4,15 +4,61 @@ import ./chart { Chart, Group, group_size, lanes }
 import ./probe { Probe }
 import ./station { Fault }
 import ./survey { Survey }
+import ./units { Microamps }
 
 pub type Sieve { pub probe: Probe, groups: List<Group> = [] }
 
-pub fn Sieve.new(survey: Survey) -> Sieve { Sieve { probe: Probe(survey) } }
+// Whether each of the zone's faults is in its group.
+pub spec fn Sieve.is_grouped(self) -> Bool {
+  every at, fault in @probe.tested.faults {
+    @groups.get(at / group_size) is some(group)
+      and every current in fault.range.low..=fault.range.high { group.holds(current) }
+  }
+}
+
+// Whether there are grounds to pass a pair at every tested current of a group's faults.
+pub spec fn Sieve.shows_apart(
+  self,
+  position: Size,
+  upstream: Size,
+  upper_position: Size,
+  group: Int,
+) -> Bool {
+  tested = @probe.tested
+  every at, fault in tested.faults {
+    every current: Microamps {
+      if at / group_size == group and fault.range.holds(current) and tested.has(current) {
+        tested.survey.shows_apart(tested.index, position, upstream, upper_position, current)
+      }
+    }
+  }
+}
+
+pub fn Sieve.new(survey: Survey) -> Sieve {
+  claim identical(result.probe.survey, survey)
+
+  Sieve { probe: Probe(survey) }
+}
 
 pub fn Sieve.move_to(edit self, index: Size) {
+  claim identical(@probe.survey, old @probe.survey) and @probe.tested.index == index
+  claim @probe.tested.is_complete() and @is_grouped()
+
   @probe.move_to(index)
   @groups.clear()
-  for faults in @probe.tested.faults.chunks(group_size) { @groups.push(Group(faults)) }
+  faults = @probe.tested.faults[..]
+  for group in 0..faults.size.ceil_div(group_size) {
+    invariant @groups.size == group
+    invariant every at, fault in faults {
+      if at / group_size < group {
+        every current in fault.range.low..=fault.range.high {
+          @groups[at / group_size].holds(current)
+        }
+      }
+    }
+
+    @groups.push(Group(faults.chunk_up_to(group, group_size)))
+  }
 }
 
 pub fn Sieve.group_count(self) -> Size { @groups.size }
@@ -41,11 +87,28 @@ simd fn Sieve.probed(
   upper_position: Size,
   group: Size,
 ) -> u8 {
+  claim identical(@probe.tested, old @probe.tested) and identical(@groups, old @groups)
+  claim if result == 0 { @shows_apart(position, upstream, upper_position, group) }
+
   @probe.against_breaker(position, upstream, upper_position)
   if @probe.is_clear() { return 0 }
 
+  spec compared = @probe
   var bits: u8 = 0
   for i in 0..@faults(group).size {
+    invariant identical(@probe.tested, compared.tested) and identical(@groups, old @groups)
+    invariant every current: Microamps { @probe.passes(current) == compared.passes(current) }
+    invariant every at, fault in compared.tested.faults {
+      every current: Microamps {
+        if bits == 0
+            and 0 <= at - group * group_size < i
+            and fault.range.holds(current)
+            and compared.tested.has(current) {
+          compared.passes(current)
+        }
+      }
+    }
+
     faults = copy @faults(group)[i].range
     bits |= u8(@probe.clashes_in(faults)) << i
   }
@@ -63,6 +126,18 @@ pub inline fn Sieve.pair_clashes(
   upper_position: Size,
   group: Size,
 ) -> u8 {
+  spec surveyed = old @probe.survey
+  spec breakers = surveyed.site.breakers
+  spec models = (breakers[old @probe.tested.index].model, breakers[upstream].model)
+  proved require @is_grouped(),
+    @probe.tested.is_complete(),
+    surveyed.carries(upstream, @probe.tested.range)
+  proved require position < surveyed.position_count(models.0),
+    upper_position < surveyed.position_count(models.1)
+  proved require if charted is some(found) { found.is_of(surveyed, models) }
+  claim identical(@probe.tested, old @probe.tested) and identical(@groups, old @groups)
+  claim if result == 0 { @shows_apart(position, upstream, upper_position, group) }
+
   if charted is some(found) {
     (sure, maybe) = found.overlay_one(position, upper_position, @groups[group])
     if sure == maybe { return sure }

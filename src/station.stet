@@ -73,7 +73,18 @@ pub fn Station.position(self, index: Size) -> read Position {
   @positions(index)[@breakers[index].setting]
 }
 
-pub fn Station.settings(self) -> List<Size> { @breakers.map(breaker => breaker.setting) }
+// Whether there's a listed position for each breaker.
+pub spec fn Station.lists(self, settings: [Size]) -> Bool {
+  settings.size == @breakers.size and every index, breaker in @breakers {
+    settings[index] < @models[breaker.model].positions.size
+  }
+}
+
+pub fn Station.settings(self) -> List<Size> {
+  claim @lists(result) and every index, breaker in @breakers { result[index] == breaker.setting }
+
+  @breakers.map(breaker => breaker.setting)
+}
 
 pub fn Station.cable(self, index: Size) -> read Cable? { @cables[try @breakers[index].cable] }
 
@@ -158,16 +169,26 @@ pub fn Station.above(self, index: Size) -> List<Size> {
   claim every upstream in result { upstream < @breakers.size }
   claim result.first() == @breakers[index].parent
   claim every i, upstream in result { result.get(i + 1) == @breakers[upstream].parent }
+  claim result == @upstreams(index)
 
   var chain = List<Size>(), at = index
   while @breakers[at].parent is some(parent) {
-    invariant at == (chain.last() else index)
+    invariant at == (chain.last() else index) and chain + @upstreams(at) == @upstreams(index)
 
     chain.push(parent)
     at = parent
   }
 
   chain
+}
+
+// The same as `above`, for claims to use.
+pub spec fn Station.upstreams(self, index: Int) -> [Size] {
+  decreases max(index, 0)
+
+  breaker = @breakers.get(index) else return []
+  parent = breaker.parent else return []
+  [parent] + @upstreams(parent)
 }
 
 // How many live circuits go dark when a breaker trips, and how many there are in the station. A

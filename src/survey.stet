@@ -316,6 +316,7 @@ pub spec fn Survey.shows_apart(
   upper_position: Int,
   current: Microamps,
 ) -> Bool {
+  opaque
   lower = @site.breakers.get(index) else return false
   upper = @site.breakers.get(upstream) else return false
   @shows_models_apart(lower.model, position, upper.model, upper_position, current)
@@ -328,4 +329,16 @@ pub spec fn Survey.position_count(self, model: Int) -> Int {
 // Whether a model's outline goes as far as a current.
 pub spec fn Survey.reaches(self, model: Int, current: Int) -> Bool {
   @outlines.get(model) is some(some(outline)) and outline.range.holds(current)
+}
+
+// Whether a range is within the faults that a breaker carries.
+pub spec fn Survey.carries(self, index: Int, range: Range) -> Bool {
+  @carried.get(index) is some(found) and includes(found, range)
+}
+
+// Whether a full sweep would test a current below a breaker, on a plain list that the grid matches.
+pub spec fn Survey.must_test(self, index: Size, current: Microamps) -> Bool {
+  any plain: Axis {
+    @grid.matches(plain) and zone.is_tested(@site, index, plain, current)
+  }
 }

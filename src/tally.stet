@@ -2,6 +2,7 @@
 import ./chart { Charts }
 import ./sieve { Sieve }
 import ./survey { Survey }
+import ./units { Microamps }
 
 pub table Section | title: Str {
   blackouts       | "Blackouts"
@@ -14,22 +15,101 @@ pub data Count { findings: [u32; 3] = [0; 3], pairs: u32 = 0, passed: u32 = 0 }
 
 pub fn Count.of(self, section: Section) -> Size { @findings[Int(section)] }
 
-inline fn count(edit sieve: Sieve, charts: Charts, index: Size, settings: [Size]) -> Count {
-  site = sieve.probe.survey.site
-  var found = Count {}, above = site.breakers[index].parent
-  while above is some(upstream) {
-    charted = charts.find(site.breakers[index].model, site.breakers[upstream].model)
-    var is_passed = true
-    for group in 0..sieve.group_count() {
-      clashes = sieve.pair_clashes(charted, settings[index], upstream, settings[upstream], group)
-      blackouts = sieve.blackouts(upstream, group)
-      found.findings[Int(Section.blackouts)] += u32((clashes & blackouts).count_ones())
-      found.findings[Int(Section.overlaps)] += u32((clashes & ~blackouts).count_ones())
-      is_passed &= clashes == 0
+// Whether there are grounds to pass a pair at every tested current of every arrangement's faults.
+pub spec fn stays_apart(survey: Survey, settings: [Size], index: Size, upstream: Size) -> Bool {
+  opaque
+  position = settings.get(index) else return false
+  upper_position = settings.get(upstream) else return false
+  every current: Microamps {
+    if survey.must_test(index, current) {
+      survey.shows_apart(index, position, upstream, upper_position, current)
+    }
+  }
+}
+
+// Whether a count has a pair for each breaker above this one, and passes none without grounds. A
+// pair that isn't passed is a finding.
+pub spec fn Count.judges_pairs(self, survey: Survey, settings: [Size], index: Size) -> Bool {
+  above = survey.site.upstreams(index)
+  @pairs == above.size
+    and @passed <= above.count(upstream => stays_apart(survey, settings, index, upstream))
+    and (@passed == @pairs) == (@of(:blackouts) + @of(:overlaps) == 0)
+}
+
+// Returns in how many arrangements a pair's overlap is a blackout, and in how many it's less.
+inline fn count_pair(
+  edit sieve: Sieve,
+  charts: Charts,
+  upstream: Size,
+  settings: [Size],
+) -> (u32, u32) {
+  spec tested = old sieve.probe.tested
+  proved require sieve.is_grouped(),
+    tested.is_complete(),
+    tested.survey.carries(upstream, tested.range)
+  proved require tested.survey.site.lists(settings), charts.are_of(tested.survey)
+  claim identical(sieve.probe.tested, tested) and sieve.is_grouped()
+  claim if result == (0, 0) { stays_apart(tested.survey, settings, tested.index, upstream) }
+
+  (site, index) = (sieve.probe.survey.site, sieve.probe.tested.index)
+  charted = charts.find(site.breakers[index].model, site.breakers[upstream].model)
+  var blackouts: u32 = 0, overlaps: u32 = 0
+  for group in 0..sieve.group_count() {
+    invariant identical(sieve.probe.tested, tested) and sieve.is_grouped()
+    invariant every done in 0..group {
+      if blackouts == 0 and overlaps == 0 {
+        sieve.shows_apart(settings[index], upstream, settings[upstream], done)
+      }
     }
 
-    (found.pairs, found.passed) = (found.pairs + 1, found.passed + u32(is_passed))
-    above = site.breakers[upstream].parent
+    clashes = sieve.pair_clashes(charted, settings[index], upstream, settings[upstream], group)
+    dark = sieve.blackouts(upstream, group)
+    blackouts += u32((clashes & dark).count_ones())
+    overlaps += u32((clashes & ~dark).count_ones())
+  }
+
+  prove every at, fault in tested.faults {
+    every current: Microamps {
+      if blackouts == 0 and overlaps == 0 and fault.range.holds(current) and tested.has(current) {
+        tested.survey.shows_apart(index, settings[index], upstream, settings[upstream], current)
+      }
+    }
+  } by {
+    prove if blackouts == 0 and overlaps == 0 {
+      sieve.shows_apart(settings[index], upstream, settings[upstream], at / chart.group_size)
+    }
+  }
+
+  proof unfold stays_apart(tested.survey, settings, tested.index, upstream)
+  (blackouts, overlaps)
+}
+
+inline fn count(edit sieve: Sieve, charts: Charts, index: Size, settings: [Size]) -> Count {
+  spec survey = old sieve.probe.survey
+  proved require survey.site.lists(settings), charts.are_of(survey)
+  claim identical(sieve.probe.survey, survey)
+  claim result.judges_pairs(survey, settings, index)
+
+  sieve.move_to(index)
+  site = sieve.probe.survey.site
+  spec tested = sieve.probe.tested
+  spec var done: List<Size> = []
+  var found = Count {}, at = index
+  while site.breakers[at].parent is some(upstream) {
+    invariant identical(sieve.probe.tested, tested)
+      and sieve.is_grouped()
+      and survey.carries(at, tested.range)
+    invariant done + site.upstreams(at) == site.upstreams(index) and found.pairs == done.size
+    invariant found.passed <= done.count(upper => stays_apart(survey, settings, index, upper))
+    invariant (found.passed == found.pairs) == (found.of(:blackouts) + found.of(:overlaps) == 0)
+
+    (blackouts, overlaps) = count_pair(edit sieve, charts, upstream, settings)
+    found.findings[Int(Section.blackouts)] += blackouts
+    found.findings[Int(Section.overlaps)] += overlaps
+    found.pairs += 1
+    found.passed += u32(blackouts == 0 and overlaps == 0)
+    at = upstream
+    spec done = done + [upstream]
   }
 
   overloads = Int(site.overload(index, settings[index]) is not none)
@@ -45,20 +125,39 @@ simd fn count_batch(
   settings: [Size],
   edit counts: [Count],
 ) {
+  proved require survey.site.lists(settings),
+    charts.are_of(survey),
+    start + counts.size <= settings.size
+  claim are_judged(counts, survey, settings, start)
+
   var sieve = Sieve(survey)
-  for i, edit found in counts {
-    sieve.move_to(start + i)
-    found = count(edit sieve, charts, start + i, settings)
+  for i in 0..counts.size {
+    invariant identical(sieve.probe.survey, survey)
+      and are_judged(counts[..i], survey, settings, start)
+
+    counts[i] = count(edit sieve, charts, start + i, settings)
+  }
+}
+
+// Whether these are the counts of the breakers from `start` on.
+pub spec fn are_judged(counts: [Count], survey: Survey, settings: [Size], start: Size) -> Bool {
+  every i, found in counts {
+    Size.of(start + i) is some(index) and found.judges_pairs(survey, settings, index)
   }
 }
 
 // Returns a count for each breaker, where `settings` has the position of each.
 pub fn count_all(survey: Survey, charts: Charts, settings: [Size]) -> List<Count> {
+  proved require survey.site.lists(settings), charts.are_of(survey)
+  claim result.size == survey.site.breakers.size and are_judged(result, survey, settings, 0)
+
   var counts = List.filled(settings.size, Count {})
-  counts.parallel_chunks(
-    128,
-    (start, edit batch) => count_batch(survey, charts, start, settings, edit batch),
-  )
+  counts.parallel_chunks(128, (start, edit batch) => {
+    invariant are_judged(counts[..min(start, counts.size)], survey, settings, 0)
+
+    count_batch(survey, charts, start, settings, edit batch)
+  })
+
   counts
 }
 
