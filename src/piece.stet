@@ -138,6 +138,7 @@ pub inline fn deadline_rule(cable: Cable?) -> Rule {
 pub inline fn deadline(cable: Cable?, range: Range, low_log: F64, high_log: F64) -> Piece {
   proved require identical(low_log, axis.log_of(range.low))
   proved require identical(high_log, axis.log_of(range.high))
+  claim identical(result.rule, deadline_rule(cable))
 
   rule = deadline_rule(cable)
   low = End {

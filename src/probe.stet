@@ -30,6 +30,7 @@ pub type Probe {
   }
 
   claim identical(@survey, @tested.survey)
+  claim if @deadline is some(limit) { identical(limit.rule, @survey.deadline_rule(@tested.index)) }
 
   // The runs hold every tested current that a span doesn't pass.
   claim if @has_runs {
@@ -99,6 +100,13 @@ pub fn Probe.against_breaker(edit self, position: Size, upstream: Size, upper_po
 
 // Compares one of the breaker's positions with the time by which a fault has to be cleared.
 pub simd fn Probe.against_cable(edit self, position: Size) {
+  claim identical(@tested, old @tested)
+  claim every current: Microamps {
+    if @tested.has(current) and @passes(current) {
+      @survey.shows_cleared(@tested.index, position, current)
+    }
+  }
+
   (low, high) = @marked_ends()
   deadline = @deadline
     else piece.deadline(@survey.site.cable(@tested.index), @tested.range, low.log, high.log)
@@ -149,8 +157,22 @@ pub fn Probe.is_clear(self) -> Bool { @spans.is_empty() }
 
 // Returns in how many of the zone's faults the curves clash.
 simd fn Probe.count_clashes(edit self) -> Size {
+  claim identical(@tested, old @tested) and identical(@spans, old @spans)
+  claim every fault in @tested.faults {
+    every current: Microamps {
+      if result == 0 and fault.range.holds(current) and @tested.has(current) { @passes(current) }
+    }
+  }
+
   var count: Size = 0
   for at in 0..@tested.faults.size {
+    invariant identical(@tested, old @tested) and identical(@spans, old @spans)
+    invariant every fault in @tested.faults[..at] {
+      every current: Microamps {
+        if count == 0 and fault.range.holds(current) and @tested.has(current) { @passes(current) }
+      }
+    }
+
     faults = copy @tested.faults[at].range
     count += Int(@clashes_in(faults))
   }
@@ -160,19 +182,21 @@ simd fn Probe.count_clashes(edit self) -> Size {
 
 // Whether one of the breaker's positions clears every fault in time, if its heat says so clearly.
 inline fn Probe.judge_by_heat(edit self, position: Size) -> Bool? {
-  surveyed = @survey
-  outline = surveyed.outline(surveyed.site.breakers[@tested.index].model)
-  limit = if surveyed.site.cable(@tested.index) is some(cable) {
-    cable.one_second_amps().powi(2)
-  } else {
-    F64.max_value()
+  claim identical(@tested, old @tested)
+  claim every current: Microamps {
+    if result == true and @survey.carries(@tested.index, @tested.range) and @tested.has(current) {
+      @survey.shows_cleared(@tested.index, position, current)
+    }
   }
 
-  if outline.most_heat[position] * heat.leeway <= limit { return true }
+  surveyed = @survey
+  outline = surveyed.outline(surveyed.site.breakers[@tested.index].model)
+  limit = heat.limit_of(surveyed.site.cable(@tested.index))
+  if heat.is_tolerated(outline.most_heat[position], limit) { return true }
 
   (low, high) = @marked_ends()
   hottest = heat.hottest(outline.edge(position, :latest), low, high)
-  if hottest.heat * heat.leeway <= limit { return true }
+  if heat.is_tolerated(hottest.heat, limit) { return true }
 
   is_a_fault = @tested.faults.any(fault => fault.range.low <= hottest.current <= fault.range.high)
   if is_a_fault and hottest.heat / heat.leeway > limit { false } else { none }
@@ -180,6 +204,13 @@ inline fn Probe.judge_by_heat(edit self, position: Size) -> Bool? {
 
 // Returns how many of the zone's faults one of the breaker's positions may not clear in time.
 pub inline fn Probe.count_exposures(edit self, position: Size) -> Size {
+  claim identical(@tested, old @tested)
+  claim every current: Microamps {
+    if result == 0 and @tested.is_complete() and @survey.must_test(@tested.index, current) {
+      @survey.shows_cleared(@tested.index, position, current)
+    }
+  }
+
   if @judge_by_heat(position) == true { return 0 }
 
   @against_cable(position)

@@ -11,14 +11,22 @@ import ./sweep
 import ./units { Microamps, Microseconds }
 import ./zone { Zone }
 
-// Whether a position is listed, carries the breaker's load, and meets both overload rules.
-pub spec fn is_rated(site: Station, index: Size, position: Size) -> Bool {
+// Whether a position is listed, and meets both of its cable's overload rules.
+pub spec fn stops_overloads(site: Station, index: Size, position: Size) -> Bool {
   breaker = site.breakers.get(index) else return false
   listed = site.models[breaker.model].positions.get(position) else return false
-  if breaker.load is some(load) and listed.rating < load { return false }
   cable = breaker.cable else return true
   wire = site.cables.get(cable) else return false
   listed.rating <= wire.rating and listed.band.latest.corners[0].current * 100 <= wire.rating * 145
+}
+
+// Whether it carries the breaker's load as well.
+pub spec fn is_rated(site: Station, index: Size, position: Size) -> Bool {
+  if not stops_overloads(site, index, position) { return false }
+
+  breaker = site.breakers[index]
+  load = breaker.load else return true
+  site.models[breaker.model].positions[position].rating >= load
 }
 
 // Whether a cable can carry a current for a corner's time: I²t ≤ (kS)², exactly. All four are in
@@ -50,7 +58,7 @@ pub spec fn clears_faults(site: Station, index: Size, position: Size, grid: Axis
 
   breaker = site.breakers[index]
   latest = site.models[breaker.model].positions[position].band.latest
-  cable: Cable? = if breaker.cable is some(at) { site.cables[at] } else { none }
+  cable = site.cable_of(index)
   every current: Microamps {
     if zone.is_tested(site, index, grid, current) {
       is_cleared_by_a_corner(latest, cable, current)

@@ -88,6 +88,13 @@ pub fn Station.settings(self) -> List<Size> {
 
 pub fn Station.cable(self, index: Size) -> read Cable? { @cables[try @breakers[index].cable] }
 
+// The same, for claims to use.
+pub spec fn Station.cable_of(self, index: Int) -> Cable? {
+  breaker = @breakers.get(index) else return none
+  cable = breaker.cable else return none
+  @cables.get(cable)
+}
+
 // Returns how an overload could overheat a breaker's cable, if it's at this position.
 pub fn Station.overload(self, index: Size, position: Size) -> Overload? {
   (try @cable(index)).overload(@positions(index)[position])

@@ -10,6 +10,7 @@ import ./piece { Piece }
 import ./span { Mark }
 import ./station { Losses, Station }
 import ./zone
+import ./sweep { Rule }
 import ./units { Microamps }
 
 // A model's curves, over the range of the faults that its breakers carry. `corners` has those in
@@ -47,7 +48,18 @@ spec fn Outline.traces(self, model: Model, edges: Int) -> Bool {
     }
 }
 
-pub spec fn Outline.is_of(self, model: Model) -> Bool { @traces(model, 2 * model.positions.size) }
+// Whether each position's `most_heat` bounds its heat all through the range.
+spec fn Outline.bounds_heat(self) -> Bool {
+  every position, most in @most_heat {
+    every current in @range.low..=@range.high {
+      heat.is_bounded(@pieces_of(position, :latest), current, most)
+    }
+  }
+}
+
+pub spec fn Outline.is_of(self, model: Model) -> Bool {
+  @traces(model, 2 * model.positions.size) and @bounds_heat()
+}
 
 // Whether each of a model's corners in the outline's range is either listed or on the grid.
 pub spec fn Outline.has_corners_of(self, model: Model, fine: Grid) -> Bool {
@@ -62,6 +74,7 @@ pub spec fn Outline.has_corners_of(self, model: Model, fine: Grid) -> Bool {
 
 inline fn Outline.add_edge(edit self, shape: Curve, edge: Edge) {
   proved require @starts.last() == @pieces.size, every start in @starts { start <= @pieces.size }
+  claim identical(@most_heat, old @most_heat)
   claim @range == old @range and @starts == old @starts + [@pieces.size]
   claim every start in @starts { start <= @pieces.size }
   claim every at in 0..@starts.size - 2 { identical(@row(at), (old self).row(at)) }
@@ -86,6 +99,7 @@ simd fn Outline.new(model: Model, range: Range, fine: Grid) -> Outline {
   (low, high) = (Mark(range.low), Mark(range.high))
   for at, position in model.positions {
     invariant outline.range == range and outline.traces(model, 2 * at)
+    invariant outline.most_heat.size == at and outline.bounds_heat()
     invariant every earlier in model.positions[..at] {
       every corner in earlier.band.earliest.corners + earlier.band.latest.corners {
         if range.holds(corner.current) { outline.corners.has(corner.current) }
@@ -341,4 +355,24 @@ pub spec fn Survey.must_test(self, index: Size, current: Microamps) -> Bool {
   any plain: Axis {
     @grid.matches(plain) and zone.is_tested(@site, index, plain, current)
   }
+}
+
+pub spec fn Survey.deadline_rule(self, index: Int) -> Rule {
+  piece.deadline_rule(@site.cable_of(index))
+}
+
+// Whether there are grounds to say that a breaker's position clears a current in time. Either its
+// heat is surely within the cable's limit, or its curve is apart from the cable's.
+pub spec fn Survey.shows_cleared(self, index: Int, position: Int, current: Microamps) -> Bool {
+  opaque
+  breaker = @site.breakers.get(index) else return false
+  latest = @pieces(breaker.model, position, :latest)
+  (any most: F64 {
+    heat.is_bounded(latest, current, most)
+      and heat.is_tolerated(most, heat.limit_of(@site.cable_of(index)))
+  })
+    or any limit: Piece {
+      identical(limit.rule, @deadline_rule(index))
+        and span.shows_apart(latest, [limit], 0.0, current)
+    }
 }

@@ -1,5 +1,6 @@
 // Counts what a check finds at some settings, without working out the details.
 import ./chart { Charts }
+import ./safety
 import ./sieve { Sieve }
 import ./survey { Survey }
 import ./units { Microamps }
@@ -34,6 +35,16 @@ pub spec fn Count.judges_pairs(self, survey: Survey, settings: [Size], index: Si
   @pairs == above.size
     and @passed <= above.count(upstream => stays_apart(survey, settings, index, upstream))
     and (@passed == @pairs) == (@of(:blackouts) + @of(:overlaps) == 0)
+}
+
+// Whether a count only calls a breaker's cable protected if it meets both overload rules, and there
+// are grounds to say that it clears a fault in time at every tested current.
+pub spec fn Count.judges_cable(self, survey: Survey, settings: [Size], index: Size) -> Bool {
+  position = settings.get(index) else return false
+  @of(:unprotected) > 0
+    or (safety.stops_overloads(survey.site, index, position) and every current: Microamps {
+      if survey.must_test(index, current) { survey.shows_cleared(index, position, current) }
+    })
 }
 
 // Returns in how many arrangements a pair's overlap is a blackout, and in how many it's less.
@@ -88,7 +99,7 @@ inline fn count(edit sieve: Sieve, charts: Charts, index: Size, settings: [Size]
   spec survey = old sieve.probe.survey
   proved require survey.site.lists(settings), charts.are_of(survey)
   claim identical(sieve.probe.survey, survey)
-  claim result.judges_pairs(survey, settings, index)
+  claim result.judges_pairs(survey, settings, index), result.judges_cable(survey, settings, index)
 
   sieve.move_to(index)
   site = sieve.probe.survey.site
@@ -142,7 +153,9 @@ simd fn count_batch(
 // Whether these are the counts of the breakers from `start` on.
 pub spec fn are_judged(counts: [Count], survey: Survey, settings: [Size], start: Size) -> Bool {
   every i, found in counts {
-    Size.of(start + i) is some(index) and found.judges_pairs(survey, settings, index)
+    Size.of(start + i) is some(index)
+      and found.judges_pairs(survey, settings, index)
+      and found.judges_cable(survey, settings, index)
   }
 }
 
