@@ -1,4 +1,5 @@
 import ./axis { Range }
+import ./losses { Losses }
 import ./plain
 import ./reader
 import ./samples
@@ -100,7 +101,7 @@ fn expect_fair(clashes: [Clash], fault: station.Fault, probes: [Int], share: fn(
 fn expect_plain_verdicts(seed: Int, steps: axis.StepsPerDecade) {
   site = reader.read(samples.study(seed))
   sweeps.expect_plain_clashes(site, steps)
-  losses = site.losses()
+  losses = Losses(site)
   for index, verdict in judge_all(site, zone.grid_for(site, steps)) {
     lower = site.position(index)
     expect verdict.pairs.map(pair => Int(pair.upstream)) == plain.path(site, index)[1..]

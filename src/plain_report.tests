@@ -3,7 +3,8 @@
 import ./axis { Range }
 import ./check { Verdict }
 import ./equipment { Cable, Overload, Position }
-import ./station { Breaker, Loss, Station }
+import ./losses { Loss, Losses }
+import ./station { Breaker, Station }
 import ./suggest { Suggestion }
 import ./units { current_text }
 import ./zone { Clash }
@@ -97,7 +98,7 @@ fn overload(breaker: Breaker, position: Position, cable: Cable, reason: Overload
 
 fn findings(site: Station, verdicts: [Verdict]) -> List<Finding> {
   var found = List<Finding>()
-  losses = site.losses()
+  losses = Losses(site)
   for index, verdict in verdicts {
     breaker = site.breakers[index]
     for pair in verdict.pairs {

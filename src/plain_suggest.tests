@@ -3,7 +3,8 @@ import ./axis { Axis }
 import ./check
 import ./equipment { Position }
 import ./plain_search { Cost, Link, Node }
-import ./station { Losses, Station }
+import ./losses { Losses }
+import ./station { Station }
 import ./suggest { Change, Suggestion }
 import ./zone { Zone }
 import ./gap
@@ -75,7 +76,7 @@ fn node(site: Station, index: Size, grid: Axis, others: [List<Size>], losses: Lo
 
 pub fn suggest(site: Station, grid: Axis, budget: Size) -> Suggestion {
   others = List.filled_by(site.breakers.size, index => alternatives(site, index, grid))
-  losses = site.losses()
+  losses = Losses(site)
   nodes = List.filled_by(site.breakers.size, index => node(site, index, grid, others, losses))
   answer = plain_search.cheapest(nodes, budget)
 

@@ -1,7 +1,8 @@
 import random
 import ./plain_reader
 import ./samples
-import ./station { Fault, Loss }
+import ./losses { Loss, Losses }
+import ./station { Fault }
 
 const sample = """
   curve C
@@ -44,7 +45,7 @@ test "a study's tree and faults are read" {
 }
 
 test "only live circuits count toward a blackout" {
-  losses = read(sample).losses()
+  losses = Losses(read(sample))
   winter = List.filled_by(4, index => losses.of(0, index))
   expect winter.map(loss => loss.dark) == [2, 1, 1, 1]
   expect winter.map(loss => loss.is_blackout()) == [true, false, false, false]

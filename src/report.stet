@@ -4,10 +4,11 @@ import ./axis { Range }
 import ./chart { Charts }
 import ./currents
 import ./equipment { Overload }
+import ./losses { Loss }
 import ./page { Phrase, put, put_amps, put_count, put_phrase, put_time }
 import ./probe { Probe }
 import ./safety
-import ./station { Loss, Station }
+import ./station { Station }
 import ./suggest { Suggestion }
 import ./survey { Survey }
 import ./tally { Count, Section }

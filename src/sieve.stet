@@ -69,6 +69,12 @@ inline fn Sieve.faults(self, group: Size) -> [Fault] {
 
 // Returns a bit for each fault of a group in which a breaker's trip would black the station out.
 pub inline fn Sieve.blackouts(self, upstream: Size, group: Size) -> u8 {
+  claim every i in 0..group_size {
+    if @probe.tested.faults.get(group * group_size + i) is some(fault) {
+      ((result >> i) & 1 == 1) == @probe.survey.losses.is_blackout(fault.arrangement, upstream)
+    }
+  }
+
   losses = @probe.survey.losses
   if not losses.may_black_out(upstream) { return 0 }
 

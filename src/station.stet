@@ -1,5 +1,4 @@
 // The breaker tree, and the faults that each generator arrangement can deliver.
-import parallel
 import ./axis { Range }
 import ./equipment { Cable, Model, Overload, Position }
 import ./units { Microamps }
@@ -36,6 +35,10 @@ pub inline fn Faults.set(edit self, index: Size, range: Range) {
 pub inline fn Faults.of(self, index: Size) -> Range? {
   ends = @ends[index]
   if ends.high == 0 { none } else { Range { low: ends.low, high: ends.high } }
+}
+
+pub spec fn Faults.is_live(self, index: Int) -> Bool {
+  @ends.get(index) is some(ends) and ends.high > 0
 }
 
 // Whether a breaker is off, or its faults are within a range.
@@ -196,43 +199,4 @@ pub spec fn Station.upstreams(self, index: Int) -> [Size] {
   breaker = @breakers.get(index) else return []
   parent = breaker.parent else return []
   [parent] + @upstreams(parent)
-}
-
-// How many live circuits go dark when a breaker trips, and how many there are in the station. A
-// circuit is a live breaker with no live breaker below it.
-pub data Loss { dark: Size, total: Size }
-
-pub fn Loss.is_blackout(self) -> Bool { @dark == @total }
-
-// One arrangement's circuits below each breaker, and in all.
-data Circuits { below: List<u32>, total: Size }
-
-// What each breaker's trip would cost in each arrangement.
-pub type Losses { arrangements: List<Circuits>, blacks_out: List<Bool> }
-
-// Whether a breaker's trip is a blackout in any arrangement.
-pub inline fn Losses.may_black_out(self, index: Size) -> Bool { @blacks_out[index] }
-
-pub inline fn Losses.of(self, arrangement: Size, index: Size) -> Loss {
-  Loss { dark: @arrangements[arrangement].below[index], total: @arrangements[arrangement].total }
-}
-
-pub fn Station.losses(self) -> Losses {
-  arrangements = parallel.map(@arrangements, arrangement => {
-    var below = List.filled(@breakers.size, u32(0)), total: Size = 0
-    for index, breaker in reverse @breakers {
-      if arrangement.faults.of(index) is none { continue }
-      if below[index] == 0 { (below[index], total) = (1, total + 1) }
-      if breaker.parent is some(parent) { below[parent] += below[index] }
-    }
-
-    Circuits { below, total }
-  })
-
-  var blacks_out = List.filled(@breakers.size, false)
-  for circuits in arrangements {
-    for index, dark in circuits.below { blacks_out[index] |= Size(dark) == circuits.total }
-  }
-
-  Losses { arrangements, blacks_out }
 }

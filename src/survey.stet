@@ -6,9 +6,10 @@ import ./curve { Curve, Edge }
 import ./equipment { Model }
 import ./grid { Grid }
 import ./heat
+import ./losses { Losses }
 import ./piece { Piece }
 import ./span { Mark }
-import ./station { Losses, Station }
+import ./station { Station }
 import ./zone
 import ./sweep { Rule }
 import ./units { Microamps }
@@ -263,7 +264,7 @@ pub fn Survey.new(site: Station, steps: StepsPerDecade) -> Survey {
     steps,
     grid: fine,
     corners: all_corners,
-    losses: site.losses(),
+    losses: Losses(site),
     outlines,
     carried: proof_only(carried),
   }
