@@ -14,6 +14,7 @@ import ./station { Station }
 import ./suggest
 import ./survey { Survey }
 import ./svg
+import ./tally
 import ./zone
 
 // Compares circuit breakers' trip curves across a station's fault currents. Exits with 1 if it
@@ -55,6 +56,15 @@ fn print(text: [u8]) {
 
 // Prints each part while the next ones are being written, and returns the exit code.
 fn print_report(found: Report) -> u8 {
+  claim if succeeds {
+    result == if found.is_clear() { 0 } else { 1 }
+  }
+
+  claim if succeeds { print.calls.size == found.parts.size and print never failed }
+  claim if succeeds {
+    every part in found.parts { print(found.text(part)) called }
+  }
+
   _ = cores.fold(
     found.parts,
     :in_order,
@@ -66,10 +76,22 @@ fn print_report(found: Report) -> u8 {
 }
 
 fn run_check(site: Station, steps: StepsPerDecade) -> u8 {
+  // The exit code is 1 unless every pair and every cable passes, at the present settings.
+  claim if succeeds {
+    result == 1 or tally.is_sound(Survey(site, steps), site.settings())
+  }
+
   print_report(report.of_check(Survey(site, steps)))
 }
 
 fn run_suggest(site: Station, steps: StepsPerDecade) -> u8 {
+  // The same, at the suggested settings.
+  claim if succeeds {
+    any suggest.suggest_from returned suggestion {
+      result == 1 or tally.is_sound(Survey(site, steps), suggestion.settings(site))
+    }
+  }
+
   surveyed = Survey(site, steps)
   charts = Charts(surveyed, :every_setting)
   print_report(report.of_suggestion(surveyed, charts, suggest.suggest_from(surveyed, charts)))
@@ -105,6 +127,9 @@ fn run_draw(study: cli.File, name: Str, drawing: Drawing, steps: StepsPerDecade)
 }
 
 fn run(options: Options) -> u8 {
+  claim if succeeds and options.command is :check(_) { run_check returned _ }
+  claim if succeeds and options.command is :suggest(_) { run_suggest returned _ }
+
   match options.command {
     :check(study) => run_check(load(study), options.steps)
     :suggest(study) => run_suggest(load(study), options.steps)
@@ -118,6 +143,11 @@ fn report_error(code: u8, message: Str) -> u8 {
 }
 
 fn main() -> u8 {
+  // Neither command's exit code is lost on the way out.
+  claim every run_check returned code { result == code }
+  claim every run_suggest returned code { result == code }
+  claim if run failed _ { result >= 2 }
+
   options = cli.read<Options>("breakers") catch e { return cli.report(e) }
   run(options) catch failure {
     match failure {

@@ -20,41 +20,81 @@ pub type Part = text(Text) | findings(Section, start: Size, end: Size)
 // It's about the station at `settings`. If those are suggested ones, `present` has what they'd
 // replace.
 pub type Report {
-  survey: read Survey,
-  settings: List<Size>,
+  pub readonly survey: read Survey,
+  pub readonly settings: List<Size>,
   present: List<Size>?,
   counts: List<Count>,
-  openings: List<Phrase> = [],
-  pub readonly parts: List<Part> = [],
+  openings: List<Phrase>,
+  pub readonly parts: List<Part>,
+}
+  // Every breaker is judged at those settings, and each of its findings is in a part.
+  claim @counts.size == @survey.site.breakers.size
+  claim tally.are_judged(@counts, @survey, @settings, 0)
+  claim every section: Section { lists_findings(@parts, section, @counts) }
+
+spec fn has_part_for(parts: [Part], section: Section, index: Int) -> Bool {
+  any part in parts {
+    part is :findings(listed, start, end) and listed == section and start <= index < end
+  }
+}
+
+spec fn lists_findings(parts: [Part], section: Section, counts: [Count]) -> Bool {
+  every index, count in counts {
+    count.of(section) == 0 or has_part_for(parts, section, index)
+  }
 }
 
 // A part holds about this many findings, which is about 128 KB.
 pub const usual_part_size = 640
 
-fn Report.add_sections(edit self, part_size: Size) {
-  @openings = @survey.site.arrangements.map(arrangement => Phrase([
-    "  With ",
-    arrangement.name,
-    ", a fault below ",
-  ]))
-  for section in Section.all {
-    listed = @counts.sum(count => count.of(section))
-    if listed == 0 { continue }
+fn section_parts(section: Section, counts: [Count], part_size: Size) -> List<Part> {
+  claim lists_findings(result, section, counts)
 
-    @parts.push(:text("{section.title}: {listed}\n"))
-    var start: Size = 0, held: Size = 0
-    for index, count in @counts {
-      held += count.of(section)
-      if held >= part_size or index == @counts.size - 1 {
-        @parts.push(:findings(section, start, index + 1))
-        (start, held) = (index + 1, 0)
-      }
+  listed = counts.sum(count => count.of(section))
+  if listed == 0 { return [] }
+
+  var parts: List<Part> = [:text("{section.title}: {listed}\n")], start: Size = 0, held: Size = 0
+  for index, count in counts {
+    invariant start <= index and (index < counts.size or start == index)
+    invariant every earlier in 0..start { has_part_for(parts, section, earlier) }
+
+    held += count.of(section)
+    if held >= part_size or index == counts.size - 1 {
+      parts.push(:findings(section, start, index + 1))
+      (start, held) = (index + 1, 0)
     }
-
-    @parts.push(:text("\n"))
   }
 
-  @parts.push(:text(totals_text(@survey, @counts)))
+  parts.push(:text("\n"))
+  parts
+}
+
+// `heading` comes before the findings.
+fn Report.new(
+  survey: Survey,
+  take settings: List<Size>,
+  take present: List<Size>?,
+  take counts: List<Count>,
+  take heading: List<Part>,
+  part_size: Size,
+) -> Report {
+  from survey
+  proved require counts.size == survey.site.breakers.size,
+    tally.are_judged(counts, survey, settings, 0)
+  claim identical(result.survey, survey)
+    and result.settings == settings
+    and heading.is_prefix_of(result.parts)
+
+  var parts = heading
+  parts.append(section_parts(:blackouts, counts, part_size))
+  parts.append(section_parts(:overlaps, counts, part_size))
+  parts.append(section_parts(:unprotected, counts, part_size))
+  parts.push(:text(totals_text(survey, counts)))
+  openings = survey.site.arrangements.map(arrangement => {
+    Phrase(["  With ", arrangement.name, ", a fault below "])
+  })
+
+  Report { survey, settings, present, counts, openings, parts }
 }
 
 fn totals_text(survey: Survey, counts: [Count]) -> Text {
@@ -84,11 +124,11 @@ fn totals_text(survey: Survey, counts: [Count]) -> Text {
 }
 
 pub fn of_check(survey: Survey, part_size: Size = usual_part_size) -> Report {
+  claim identical(result.survey, survey) and result.settings == survey.site.settings()
+
   settings = survey.site.settings()
   counts = tally.count_all(survey, Charts(survey, :one_setting), settings)
-  var report = Report { survey, settings, present: none, counts }
-  report.add_sections(part_size)
-  report
+  Report(survey, settings, none, counts, [], part_size)
 }
 
 fn changes_text(site: Station, suggestion: Suggestion) -> Text {
@@ -122,25 +162,29 @@ pub fn of_suggestion(
     safety.is_rated(survey.site, change.breaker, change.position)
   }
 
-  present = survey.site.settings()
-  var settings = copy present
-  for change in suggestion.changes { settings[change.breaker] = change.position }
+  // What would remain is judged at exactly the settings that the report opens with.
+  claim identical(result.survey, survey) and suggestion.leads_to(survey.site, result.settings)
+  claim result.parts.first() is some(:text(text)) and text == changes_text(survey.site, suggestion)
 
+  (present, settings) = (survey.site.settings(), suggestion.settings(survey.site))
   known = tally.total(tally.count_all(survey, charts, present))
   counts = tally.count_all(survey, charts, settings)
-  var report = Report { survey, settings, present, counts }
-  outcome = if report.is_clear() {
-    Text("Findings: {known} now, and none with these settings.")
-  } else {
-    "Findings: {known} now, and {tally.total(report.counts)} with these settings, as follows."
+  outcome = match tally.total(counts) {
+    0 => Text("Findings: {known} now, and none with these settings.")
+    left => "Findings: {known} now, and {left} with these settings, as follows."
   }
 
-  report.parts = [:text(changes_text(survey.site, suggestion)), :text("\n{outcome}\n\n")]
-  report.add_sections(part_size)
-  report
+  heading: List<Part> = [:text(changes_text(survey.site, suggestion)), :text("\n{outcome}\n\n")]
+  Report(survey, settings, present, counts, heading, part_size)
 }
 
-pub fn Report.is_clear(self) -> Bool { tally.total(@counts) == 0 }
+pub fn Report.is_clear(self) -> Bool {
+  claim if result { tally.is_sound(@survey, @settings) }
+
+  is_clear = @counts.all(count => count.is_clear())
+  proof if is_clear { tally.no_findings_is_sound(@counts, @survey, @settings) }
+  is_clear
+}
 
 // The text of one part so far is page[..end]. `now` compares the curves at the report's settings,
 // and `before` at the present ones, if `is_changed` says that those are different. The phrases are
@@ -238,11 +282,17 @@ fn overload_text(site: Station, index: Size, setting: Size, reason: Overload) ->
     """
 }
 
+spec fn findings_written() -> Int { Writer.add_clash.calls.size + overload_text.calls.size }
+
 // Adds a breaker's blackouts, or else its other overlaps.
 simd fn Report.add_overlaps(self, edit writer: Writer, index: Size, section: Section) {
+  claim if succeeds { findings_written() == @counts[index].of(section) }
+
   site = @survey.site
   var above = site.breakers[index].parent, left = @counts[index].of(section)
   while left > 0 and above is some(upstream) {
+    invariant findings_written() + left == @counts[index].of(section)
+
     above = site.breakers[upstream].parent
     writer.now.against_breaker(@settings[index], upstream, @settings[upstream])
     if writer.now.is_clear() { continue }
@@ -260,6 +310,8 @@ simd fn Report.add_overlaps(self, edit writer: Writer, index: Size, section: Sec
     }
 
     for at in 0..writer.now.tested.faults.size {
+      invariant findings_written() + left == @counts[index].of(section)
+
       fault = copy writer.now.tested.faults[at]
       loss = @survey.losses.of(fault.arrangement, upstream)
       if loss.is_blackout() == (section is :blackouts) and writer.now.clashes_in(fault.range) {
@@ -268,9 +320,13 @@ simd fn Report.add_overlaps(self, edit writer: Writer, index: Size, section: Sec
       }
     }
   }
+
+  if left > 0 { panic("each overlap that was counted is found again") }
 }
 
 fn Report.add_unprotected(self, edit writer: Writer, index: Size) {
+  claim if succeeds { findings_written() == @counts[index].of(:unprotected) }
+
   (site, setting) = (@survey.site, @settings[index])
   present = if @present is some(settings) { settings[index] } else { setting }
   writer.now.against_cable(setting)
@@ -286,19 +342,34 @@ fn Report.add_unprotected(self, edit writer: Writer, index: Size) {
   writer.is_changed = present != setting
   if writer.is_changed { writer.before.against_cable(present) }
 
+  var written = 0
   for at in 0..writer.now.tested.faults.size {
+    invariant findings_written() == written
+
     fault = copy writer.now.tested.faults[at]
     if writer.now.clashes_in(fault.range) {
       writer.add_clash(@openings[fault.arrangement], fault.range, none)
+      written += 1
     }
   }
 
-  reason = site.overload(index, setting) else return
-  writer.add(overload_text(site, index, setting, reason))
-  if site.overload(index, present) is none { writer.add(added_note) }
+  if site.overload(index, setting) is some(reason) {
+    writer.add(overload_text(site, index, setting, reason))
+    if site.overload(index, present) is none { writer.add(added_note) }
+    written += 1
+  }
+
+  if written != @counts[index].of(:unprotected) {
+    panic("each finding that was counted is found again")
+  }
 }
 
 pub fn Report.text(self, part: Part) -> List<u8> {
+  // It writes as many findings as were counted.
+  claim if succeeds and part is :findings(section, start, end) {
+    findings_written() == @counts[start..end].sum(count => count.of(section))
+  }
+
   (section, start, end) = match part {
     :text(text) => return copy text.bytes
     :findings(section, start, end) => (section, start, end)
@@ -307,6 +378,8 @@ pub fn Report.text(self, part: Part) -> List<u8> {
   var writer = Writer { now: Probe(@survey), before: Probe(@survey) }
   writer.page.reserve_exact(@counts[start..end].sum(count => count.of(section)) * 240 + 20_000)
   for index in start..end {
+    invariant findings_written() == @counts[start..index].sum(count => count.of(section))
+
     if @counts[index].of(section) == 0 { continue }
 
     writer.own_side.set([" A: ", @survey.site.breakers[index].name, " may "])

@@ -1,4 +1,6 @@
 import random
+import sim
+import tasks
 import ./plain_report
 import ./reader
 import ./samples
@@ -45,4 +47,20 @@ test "so are an extreme station's" (seed: u64) {
 test "so are those of a station with many positions and arrangements" {
   seed = each(0..4)
   expect_plain_reports(reader.read(samples.crowded_study(seed, 8)), 3, u64(seed))
+}
+
+// Writes one section of the example's report, with extra findings in the first breaker's count.
+fn write_miscounted(section: Section, extra: u32) -> Size {
+  site = reader.read(samples.polar_base)
+  surveyed = Survey(site, 10)
+  var report = of_check(surveyed)
+  report.counts[0].findings[Int(section)] += extra
+  report.text(:findings(section, 0, site.breakers.size)).size
+}
+
+test "a finding that was counted is never left out in silence" {
+  sim.allow_panics(1)
+  section = each(Section.all)
+  expect tasks.isolated(() => write_miscounted(section, 0)) > 0
+  expect tasks.isolated(() => write_miscounted(section, 1)) fails _
 }

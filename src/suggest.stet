@@ -19,8 +19,32 @@ const search_budget = 20_000
 
 pub data Change { breaker: Size, position: Size }
 
-// If `is_exact` is false, the tree was too deep to try every combination.
+// No breaker is changed twice. If `is_exact` is false, the tree was too deep to try every
+// combination.
 pub data Suggestion { changes: List<Change>, is_exact: Bool }
+  where every i in 1..changes.size { changes[i - 1].breaker < changes[i].breaker }
+
+// Whether these are the suggested settings, and the present ones for every other breaker.
+pub spec fn Suggestion.leads_to(self, site: Station, settings: [Size]) -> Bool {
+  settings.size == site.breakers.size
+    and (every change in @changes { settings.get(change.breaker) == change.position })
+    and every index, breaker in site.breakers {
+      settings[index] == breaker.setting or any change in @changes { change.breaker == index }
+    }
+}
+
+// Returns each breaker's setting once the changes are made.
+pub fn Suggestion.settings(self, site: Station) -> List<Size> {
+  claim @leads_to(site, result)
+
+  prove every j in 0..@changes.size {
+    every i in 0..j { @changes[i].breaker < @changes[j].breaker }
+  }
+
+  var settings = site.settings()
+  for change in @changes { settings[change.breaker] = change.position }
+  settings
+}
 
 // Lists what the search may pick for a breaker: its present setting, and then each other position
 // that's safe. A choice's column is its position.
@@ -245,6 +269,12 @@ pub fn suggest(site: Station, steps: StepsPerDecade) -> Suggestion {
 
 // Returns the station as it would be after these changes.
 pub fn apply(take site: Station, changes: [Change]) -> Station {
+  claim result.breakers.size == site.breakers.size
+  claim every index, breaker in result.breakers {
+    breaker.setting == site.breakers[index].setting
+      or changes.has(Change { breaker: index, position: breaker.setting })
+  }
+
   var breakers = take site.breakers
   for change in changes { breakers[change.breaker].setting = change.position }
   Station { ..site, breakers }

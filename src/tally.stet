@@ -16,6 +16,12 @@ pub data Count { findings: [u32; 3] = [0; 3], pairs: u32 = 0, passed: u32 = 0 }
 
 pub fn Count.of(self, section: Section) -> Size { @findings[Int(section)] }
 
+pub fn Count.is_clear(self) -> Bool {
+  claim result == every section: Section { @of(section) == 0 }
+
+  @findings == [0; 3]
+}
+
 // Whether there are grounds to pass a pair at every tested current of every arrangement's faults.
 pub spec fn stays_apart(survey: Survey, settings: [Size], index: Size, upstream: Size) -> Bool {
   opaque
@@ -37,14 +43,17 @@ pub spec fn Count.judges_pairs(self, survey: Survey, settings: [Size], index: Si
     and (@passed == @pairs) == (@of(:blackouts) + @of(:overlaps) == 0)
 }
 
-// Whether a count only calls a breaker's cable protected if it meets both overload rules, and there
-// are grounds to say that it clears a fault in time at every tested current.
-pub spec fn Count.judges_cable(self, survey: Survey, settings: [Size], index: Size) -> Bool {
+// Whether a breaker meets both overload rules, and there are grounds to say that it clears a fault
+// in time at every tested current.
+pub spec fn protects_cable(survey: Survey, settings: [Size], index: Size) -> Bool {
   position = settings.get(index) else return false
-  @of(:unprotected) > 0
-    or (safety.stops_overloads(survey.site, index, position) and every current: Microamps {
-      if survey.must_test(index, current) { survey.shows_cleared(index, position, current) }
-    })
+  safety.stops_overloads(survey.site, index, position) and every current: Microamps {
+    if survey.must_test(index, current) { survey.shows_cleared(index, position, current) }
+  }
+}
+
+pub spec fn Count.judges_cable(self, survey: Survey, settings: [Size], index: Size) -> Bool {
+  @of(:unprotected) > 0 or protects_cable(survey, settings, index)
 }
 
 // Returns in how many arrangements a pair's overlap is a blackout, and in how many it's less.
@@ -172,6 +181,22 @@ pub fn count_all(survey: Survey, charts: Charts, settings: [Size]) -> List<Count
   })
 
   counts
+}
+
+// Whether there are grounds to pass a whole station at some settings: every breaker stays apart
+// from every one above it, and protects its cable.
+pub spec fn is_sound(survey: Survey, settings: [Size]) -> Bool {
+  every index, _ in survey.site.breakers {
+    protects_cable(survey, settings, index) and every upstream in survey.site.upstreams(index) {
+      stays_apart(survey, settings, index, upstream)
+    }
+  }
+}
+
+pub proof fn no_findings_is_sound(counts: [Count], survey: Survey, settings: [Size]) {
+  require counts.size == survey.site.breakers.size, are_judged(counts, survey, settings, 0)
+  require every found in counts { found.is_clear() }
+  claim is_sound(survey, settings)
 }
 
 pub fn total(counts: [Count]) -> Size {

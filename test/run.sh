@@ -32,6 +32,13 @@ diff "$here/expected/draw.txt" out
 expect_exit 0 "$PROGRAM" draw "$study" ice-drill --svg drill.svg
 expect_text drill.svg '<polygon'
 
+# A report that can't be written is never taken for a clear one.
+to_full_disk() { "$@" > /dev/full; }
+if [ -w /dev/full ]; then
+  expect_exit 3 to_full_disk "$PROGRAM" suggest "$study"
+  expect_text err 'the output is incomplete'
+fi
+
 expect_exit 2 "$PROGRAM" check missing
 expect_text err 'no such file or folder'
 
