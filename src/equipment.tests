@@ -28,7 +28,7 @@ test "a cable's times match the plain version's" (area: Millionths, k: Millionth
   cable = Cable { name: "any", area, k, rating: 1 }
   tested = axis.grid(axis.Range { low: 1, high: 1_000_000_000_000 }, 7)
   for i, time in cable.withstand_times(tested) {
-    expect plain.agrees(time, plain.withstand_time(cable, tested.currents[i]))
+    expect plain.agrees(time, plain.withstand_time(cable, tested.currents[i]), sweep.cable_rounding)
   }
 }
 
@@ -37,7 +37,7 @@ test "the thinnest and thickest cables' times fit" {
   cable = Cable { name: "any", area: size, k: size, rating: 1 }
   tested = axis.of([1, 1_000_000_000_000])
   for i, time in cable.withstand_times(tested) {
-    expect plain.agrees(time, plain.withstand_time(cable, tested.currents[i]))
+    expect plain.agrees(time, plain.withstand_time(cable, tested.currents[i]), sweep.cable_rounding)
   }
 }
 

@@ -28,8 +28,8 @@ pub spec fn Grid.matches(self, plain: Axis) -> Bool {
     and (every index, listed in plain.currents {
       @current(index) returns _ and @current(index) == listed
     })
-    and every current: Microamps {
-      if @range.holds(current) and @locate(current) returns (below, is_on) {
+    and every current in @range.low..=@range.high {
+      if @locate(current) returns (below, is_on) {
         below <= @logs.size
           and (every index, listed in plain.currents { (index < below) == (listed < current) })
           and is_on == (plain.currents.get(below) == current)

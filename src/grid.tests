@@ -41,3 +41,11 @@ test "a rough logarithm is as near as it's said to be" {
     expect (rough_log(current) - axis.log_of(current)).abs() < 0.6 * rough_log_error
   }
 }
+
+// If this were false, the claims that have it as a condition would say nothing.
+test "a grid matches its plain list at every current of a narrow range" {
+  (low, high, steps) = each((1, 150, 40), (900, 1100, 1000), (999_900, 1_000_100, 100_000))
+  range = Range { low, high }
+  claim Grid(range, steps).matches(axis.grid(range, steps))
+  claim not Grid(range, steps).matches(axis.grid(range, steps / 2))
+}

@@ -33,9 +33,9 @@ pub fn withstand_time(cable: Cable, current: Int) -> F64 {
   (F64(cable.k) / 1e6 * F64(cable.area) / 1e6 / (F64(current) / 1e6)).powi(2)
 }
 
-// Whether a fast time is within 1 part in 100,000 of the plain one.
-pub fn agrees(fast: F32, plain: F64) -> Bool {
-  if plain.is_finite() { (F64(fast) - plain).abs() <= plain * 1e-5 } else { F64(fast) == plain }
+// Whether a fast time is within a share of the plain one, which is usually 1 part in 100,000.
+pub fn agrees(fast: F32, plain: F64, share: F64 = 1e-5) -> Bool {
+  if plain.is_finite() { (F64(fast) - plain).abs() <= plain * share } else { F64(fast) == plain }
 }
 
 // Returns the breakers that a fault below this one passes through, starting with itself.

@@ -458,7 +458,7 @@ inline fn Span.whole(self, is_sure: Bool) -> Stretch {
 }
 
 // Most times are within 16 octaves of a second. Then twice the rounding in a ratio is under this.
-const usual_noise = F32(3.5e-6)
+pub const usual_noise = F32(3.5e-6)
 
 // Returns the part of the currents from `low` to `high` in which the ratio could come out as high
 // as `reached`.

@@ -7,6 +7,12 @@ import ./units { Microamps }
 // The most by which a time may differ from the exact one, as a fraction of it.
 pub const tolerance = 1e-5
 
+// The error is really within these, for a breaker's time, a cable's, and any that's within 16
+// octaves of a second. Most of it comes from rounding the time's logarithm to an F32.
+pub const trip_rounding = 1e-6
+pub const cable_rounding = 3e-6
+pub const usual_rounding = 7e-7
+
 // A line multiplies the rounding in a current's logarithm, about 1e-14, by its slope. Up to this
 // slope that's far inside the tolerance.
 const max_vector_slope = 1e6

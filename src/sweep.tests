@@ -11,7 +11,13 @@ fn curve_of(corners: [(Int, Int)]) -> Curve {
 fn expect_plain_times(shape: Curve, tested: Axis) {
   for edge in Edge.all {
     for i, time in trip_times(shape, edge, tested) {
-      expect plain.agrees(time, plain.trip_time(shape, edge, tested.currents[i]))
+      exact = plain.trip_time(shape, edge, tested.currents[i])
+      expect plain.agrees(time, exact)
+      expect plain.agrees(
+        time,
+        exact,
+        if exact.log2().abs() <= 16.0 { usual_rounding } else { trip_rounding },
+      )
     }
   }
 }
