@@ -171,7 +171,11 @@ pub fn joined(faults: [Fault]) -> Range {
   range
 }
 
-pub fn Station.margin_seconds(self) -> F32 { F32(units.to_float(@margin)) }
+pub fn Station.margin_seconds(self) -> F32 {
+  claim (F64(result) * 1e6 - F64(@margin)).abs() <= F64(@margin) * 1e-7
+
+  F32(units.to_float(@margin))
+}
 
 // Returns the breakers above this one, nearest first. Each carries its fault current too.
 pub fn Station.above(self, index: Size) -> List<Size> {

@@ -275,6 +275,10 @@ pub fn apply(take site: Station, changes: [Change]) -> Station {
       or changes.has(Change { breaker: index, position: breaker.setting })
   }
 
+  claim every change in changes {
+    changes.has(Change { ..change, position: result.breakers[change.breaker].setting })
+  }
+
   var breakers = take site.breakers
   for change in changes { breakers[change.breaker].setting = change.position }
   Station { ..site, breakers }
