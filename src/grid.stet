@@ -38,6 +38,13 @@ pub spec fn Grid.matches(self, plain: Axis) -> Bool {
     }
 }
 
+// Whether a current is in any plain list that the grid matches.
+pub spec fn Grid.has_step(self, current: Microamps) -> Bool {
+  every plain: Axis {
+    if @matches(plain) { plain.currents.has(current) }
+  }
+}
+
 const batch_size = 512
 
 fn power(step: Int, steps: StepsPerDecade) -> F64 { 10.0.pow(F64(step) / F64(steps)) }
@@ -164,9 +171,7 @@ pub inline fn Grid.count_up_to(self, current: Microamps) -> Size {
 }
 
 pub inline fn Grid.has(self, current: Microamps) -> Bool {
-  claim every plain: Axis {
-    if @matches(plain) and @range.holds(current) and result { plain.currents.has(current) }
-  }
+  claim if result and @range.holds(current) { @has_step(current) }
 
   @locate(current).1
 }

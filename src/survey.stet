@@ -66,9 +66,7 @@ pub spec fn Outline.is_of(self, model: Model) -> Bool {
 pub spec fn Outline.has_corners_of(self, model: Model, fine: Grid) -> Bool {
   every current: Microamps {
     if @range.holds(current) and zone.has_corner(model, current) and not @corners.has(current) {
-      every plain: Axis {
-        if fine.matches(plain) { plain.currents.has(current) }
-      }
+      fine.has_step(current)
     }
   }
 }
@@ -92,6 +90,32 @@ inline fn Outline.add_edge(edit self, shape: Curve, edge: Edge) {
   }
 }
 
+// Returns the corners that aren't on the grid, once each and in order.
+inline fn off_grid(take corners: List<Microamps>, fine: Grid) -> List<Microamps> {
+  claim result.is_sorted()
+  claim every corner in corners {
+    if fine.range.holds(corner) and not result.has(corner) { fine.has_step(corner) }
+  }
+
+  var rising = corners, kept = List<Microamps>()
+  rising.sort()
+  rising.dedup()
+  kept.reserve_exact(rising.size)
+  for done, corner in rising {
+    invariant kept.is_sorted() and every earlier in kept {
+      every later in rising[done..] { earlier <= later }
+    }
+
+    invariant every earlier in rising[..done] {
+      if fine.range.holds(earlier) and not kept.has(earlier) { fine.has_step(earlier) }
+    }
+
+    if not fine.has(corner) { kept.push(corner) }
+  }
+
+  kept
+}
+
 simd fn Outline.new(model: Model, range: Range, fine: Grid) -> Outline {
   claim result.range == range and result.is_of(model) and result.corners.is_sorted()
   claim if fine.range.covers(range) { result.has_corners_of(model, fine) }
@@ -113,23 +137,11 @@ simd fn Outline.new(model: Model, range: Range, fine: Grid) -> Outline {
     outline.most_heat.push(peak.heat)
   }
 
-  outline.corners.sort()
-  outline.corners.dedup()
-  spec all_corners = outline.corners
   prove every current: Microamps {
-    if range.holds(current) and zone.has_corner(model, current) { all_corners.has(current) }
+    if range.holds(current) and zone.has_corner(model, current) { outline.corners.has(current) }
   }
 
-  outline.corners.retain(corner => not fine.has(corner))
-  prove every corner in all_corners {
-    if fine.range.holds(corner) and not outline.corners.has(corner) {
-      every plain: Axis {
-        if fine.matches(plain) { plain.currents.has(corner) }
-      }
-    }
-  }
-
-  outline.corners.shrink_to_fit()
+  outline.corners = off_grid(take outline.corners, fine)
   outline.pieces.shrink_to_fit()
   outline
 }
