@@ -119,7 +119,6 @@ pub fn Axis.with_corners(self, range: Range, corners: [Microamps]) -> Axis {
       if range.low <= @currents[i] { merged.currents.has(@currents[i]) }
     }
 
-    invariant next <= @size()
     invariant every earlier in merged.currents {
       every i in next..@size() { earlier < @currents[i] }
     }

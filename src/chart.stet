@@ -28,11 +28,6 @@ pub fn Group.new(faults: [Fault]) -> Group {
 
   var group = Group { lows: [F32.infinity(); group_size], highs: [0.0; group_size] }
   for i, fault in faults {
-    invariant i <= group_size and every done, earlier in faults[..i] {
-      identical(group.lows[done], F32(earlier.range.low))
-        and identical(group.highs[done], F32(earlier.range.high))
-    }
-
     (group.lows[i], group.highs[i]) = (F32(fault.range.low), F32(fault.range.high))
   }
 
@@ -201,8 +196,6 @@ simd fn Chart.new(survey: Survey, models: (Size, Size)) -> Chart {
   var chart = Chart { blocks }, layers = List<Layer>()
   for row in 0..survey.site.models[models.0].positions.size * blocks {
     invariant chart.blocks == blocks and chart.starts.size == row + 1
-    invariant chart.starts[row] == chart.layers.size
-      and every start in chart.starts { start <= chart.layers.size }
     invariant every done in 0..row {
       every upper in 0..survey.position_count(models.1) {
         if upper / lanes == done % blocks {

@@ -68,11 +68,6 @@ pub fn Currents.move_to(edit self, index: Size) {
   @range = station.joined(@faults)
   prove survey.includes(@survey.carried[index], @range)
   prove @survey.grid.range.covers(@range)
-  prove every current: Microamps {
-    if @survey.site.can_fault(index, current) {
-      any fault in @faults { fault.range.holds(current) }
-    }
-  }
 
   prove every current: Microamps {
     if @survey.site.ends_fault(index, current) { @ends.has(current) }
@@ -133,13 +128,6 @@ inline fn Currents.next_model(self, index: Size) -> Size? {
   breakers = @survey.site.breakers[..]
   var next = breakers[index].parent
   while next is some(at) and breakers[at].model == breakers[index].model {
-    invariant every current: Microamps {
-      if @survey.lists_corner(index, current) {
-        @corners_at(index).has(current)
-          or (next is some(upper) and @survey.lists_corner(upper, current))
-      }
-    }
-
     next = breakers[at].parent
   }
 
@@ -156,7 +144,6 @@ fn Currents.corner_at_least(self, current: Microamps) -> Int {
 
   var least = beyond, next: Size? = @index
   while next is some(at) {
-    invariant least >= current
     invariant every corner: Microamps {
       if current <= corner < least and @survey.lists_corner(@index, corner) {
         next is some(upper) and @survey.lists_corner(upper, corner)

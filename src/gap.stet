@@ -51,10 +51,6 @@ pub fn clashes(first: [F32], second: [F32], margin: F32) -> List<Run> {
 
   var runs = List<Run>(), start = find(false, first, second, margin, 0)
   while start < first.size {
-    invariant every i in 0..min(start, first.size) {
-      is_apart(first[i], second[i], margin) or any run in runs { run.start <= i < run.end }
-    }
-
     end = find(true, first, second, margin, start + 1)
     runs.push(Run { start, end })
     start = find(false, first, second, margin, end)

@@ -138,14 +138,7 @@ pub fn Losses.new(site: Station) -> Losses {
 
   arrangements = parallel.map(site.arrangements, arrangement => Circuits(site, arrangement.faults))
   var blacks_out = List.filled(site.breakers.size, false)
-  for done, circuits in arrangements {
-    invariant blacks_out.size == site.breakers.size
-    invariant every earlier in arrangements[..done] {
-      every index, dark in earlier.below {
-        if dark == earlier.total { blacks_out[index] }
-      }
-    }
-
+  for circuits in arrangements {
     for index, dark in circuits.below { blacks_out[index] |= Size(dark) == circuits.total }
   }
 

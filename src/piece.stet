@@ -61,14 +61,12 @@ pub simd fn add_edge(edit pieces: List<Piece>, shape: Curve, edge: Edge, range: 
   claim start <= pieces.size and identical(pieces[..start], old pieces)
   claim trace_curve(pieces[start..], shape, edge, range)
 
-  proof shape.is_ordered()
   corners = shape.corners
   var low: Int = range.low, is_on_corner = false
 
   // There's a piece before the first corner, one for each line, one for the corner that the lines
   // leave out, and one after the last corner.
   for i in 0..corners.size + 2 {
-    invariant start <= pieces.size and identical(pieces[..start], old pieces)
     invariant range.low <= low <= range.high
     invariant if pieces.size == start {
       low == range.low
@@ -104,10 +102,11 @@ pub simd fn add_edge(edit pieces: List<Piece>, shape: Curve, edge: Edge, range: 
       }
 
       high = min(last, range.high)
+
+      // All of the piece's currents come after the same corners, so they have the same rule.
       prove every current in low..=high {
         identical(rule, sweep.rule_at(shape, edge, current))
       } by {
-        cases edge
         passed = sweep.corners_passed(shape, edge, current)
         prove passed == if edge is :earliest { min(i, corners.size) } else { max(i - 1, 0) }
       }

@@ -166,13 +166,6 @@ simd fn Probe.count_clashes(edit self) -> Size {
 
   var count: Size = 0
   for at in 0..@tested.faults.size {
-    invariant identical(@tested, old @tested) and identical(@spans, old @spans)
-    invariant every fault in @tested.faults[..at] {
-      every current: Microamps {
-        if count == 0 and fault.range.holds(current) and @tested.has(current) { @passes(current) }
-      }
-    }
-
     faults = copy @tested.faults[at].range
     count += Int(@clashes_in(faults))
   }
@@ -192,6 +185,17 @@ inline fn Probe.judge_by_heat(edit self, position: Size) -> Bool? {
   surveyed = @survey
   outline = surveyed.outline(surveyed.site.breakers[@tested.index].model)
   limit = heat.limit_of(surveyed.site.cable(@tested.index))
+  spec latest = outline.pieces_of(position, :latest)
+
+  // The outline's range covers the zone's, so its bound holds here too.
+  prove every current: Microamps {
+    if surveyed.carries(@tested.index, @tested.range)
+        and @tested.range.holds(current)
+        and outline.most_heat.get(position) is some(most) {
+      heat.is_bounded(latest, current, most)
+    }
+  }
+
   if heat.is_tolerated(outline.most_heat[position], limit) { return true }
 
   (low, high) = @marked_ends()
@@ -315,9 +319,6 @@ inline fn sweep(found: Span, low: Int, high: Int, tested: Currents, edit runs: L
   var from = low
   while from <= high {
     invariant from >= low
-    invariant every current: Microamps {
-      if is_in_run(old runs, current) { is_in_run(runs, current) }
-    }
 
     invariant every current: Microamps {
       if low <= current < from and tested.has(current) {
@@ -357,17 +358,7 @@ inline fn settle(stretch: Stretch, spans: [Span], tested: Currents, edit runs: L
     return
   }
 
-  for done, found in spans {
-    invariant every current: Microamps {
-      if is_in_run(old runs, current) { is_in_run(runs, current) }
-    }
-
-    invariant every current: Microamps {
-      if stretch.range.holds(current) and tested.has(current) {
-        span.all_pass(spans[..done], current) or is_in_run(runs, current)
-      }
-    }
-
+  for found in spans {
     sweep(found, max(low, found.low.current), min(high, found.high.current), tested, edit runs)
   }
 }

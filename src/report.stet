@@ -181,9 +181,7 @@ pub fn of_suggestion(
 pub fn Report.is_clear(self) -> Bool {
   claim if result { tally.is_sound(@survey, @settings) }
 
-  is_clear = @counts.all(count => count.is_clear())
-  proof if is_clear { tally.no_findings_is_sound(@counts, @survey, @settings) }
-  is_clear
+  @counts.all(count => count.is_clear())
 }
 
 // The text of one part so far is page[..end]. `now` compares the curves at the report's settings,

@@ -116,10 +116,7 @@ fn left_open(latest: Curve, cable: Cable?, range: Range) -> Range? {
     if top < range.low or top <= from.current { continue }
 
     carried = most_carried(limit, from.time, top)
-    prove every current in from.current + 1..=carried { can_carry(cable, current, from) } by {
-      prove current * current <= carried * carried
-      prove current * current * from.time <= carried * carried * from.time
-    }
+    prove every current in from.current + 1..=carried { can_carry(cable, current, from) }
 
     if carried < top {
       part = Range { low: max(max(from.current, range.low), carried), high: top }

@@ -49,13 +49,6 @@ pub fn Sieve.move_to(edit self, index: Size) {
   faults = @probe.tested.faults[..]
   for group in 0..faults.size.ceil_div(group_size) {
     invariant @groups.size == group
-    invariant every at, fault in faults {
-      if at / group_size < group {
-        every current in fault.range.low..=fault.range.high {
-          @groups[at / group_size].holds(current)
-        }
-      }
-    }
 
     @groups.push(Group(faults.chunk_up_to(group, group_size)))
   }
@@ -102,8 +95,6 @@ simd fn Sieve.probed(
   spec compared = @probe
   var bits: u8 = 0
   for i in 0..@faults(group).size {
-    invariant identical(@probe.tested, compared.tested) and identical(@groups, old @groups)
-    invariant every current: Microamps { @probe.passes(current) == compared.passes(current) }
     invariant every at, fault in compared.tested.faults {
       every current: Microamps {
         if bits == 0

@@ -439,13 +439,7 @@ pub inline fn divide_all(spans: [Span], edit stretches: List<Stretch>) {
   claim every current: Microamps { all_pass(spans, current) or is_within(stretches, current) }
 
   stretches.clear()
-  for done, found in spans {
-    invariant every current: Microamps {
-      all_pass(spans[..done], current) or is_within(stretches, current)
-    }
-
-    found.divide(edit stretches)
-  }
+  for found in spans { found.divide(edit stretches) }
 }
 
 inline fn Span.whole(self, is_sure: Bool) -> Stretch {

@@ -37,10 +37,6 @@ pub spec fn Suggestion.leads_to(self, site: Station, settings: [Size]) -> Bool {
 pub fn Suggestion.settings(self, site: Station) -> List<Size> {
   claim @leads_to(site, result)
 
-  prove every j in 0..@changes.size {
-    every i in 0..j { @changes[i].breaker < @changes[j].breaker }
-  }
-
   var settings = site.settings()
   for change in @changes { settings[change.breaker] = change.position }
   settings

@@ -102,10 +102,6 @@ inline fn off_grid(take corners: List<Microamps>, fine: Grid) -> List<Microamps>
   rising.dedup()
   kept.reserve_exact(rising.size)
   for done, corner in rising {
-    invariant kept.is_sorted() and every earlier in kept {
-      every later in rising[done..] { earlier <= later }
-    }
-
     invariant every earlier in rising[..done] {
       if fine.range.holds(earlier) and not kept.has(earlier) { fine.has_step(earlier) }
     }
@@ -210,11 +206,7 @@ fn widened(range: Range?, more: Range) -> Range { range?.join(more) else more }
 fn fill_own_ranges(site: Station, start: Size, edit ranges: [Range?]) {
   claim every i, range in ranges { site.has_faults_within(start + i, range) }
 
-  for done, arrangement in site.arrangements {
-    invariant every i, range in ranges {
-      every earlier in site.arrangements[..done] { earlier.faults.is_within(start + i, range) }
-    }
-
+  for arrangement in site.arrangements {
     for i, edit range in ranges {
       if arrangement.faults.of(start + i) is some(faults) { range = widened(range, faults) }
     }
@@ -235,11 +227,7 @@ fn carried_ranges(site: Station) -> List<Range?> {
   })
 
   for index, breaker in reverse site.breakers {
-    invariant carried.size == site.breakers.size
     invariant every at, range in carried { site.has_faults_within(at, range) }
-    invariant every at in index..carried.size {
-      if site.breakers[at].parent is some(parent) { includes(carried[parent], carried[at]) }
-    }
 
     range = carried[index] else panic("the reader refuses a breaker that's never live")
     if breaker.parent is some(parent) { carried[parent] = widened(carried[parent], range) }

@@ -177,7 +177,6 @@ pub fn trip_times(shape: Curve, edge: Edge, tested: Axis) -> List<F32> {
   var times = List.filled(tested.size(), F32.infinity())
   var start = count_before(shape.first(), edge, tested)
   for i in 1..shape.corners.size {
-    invariant times.size == tested.size() and start <= times.size
     invariant every k, current in tested.currents {
       (k >= start) == curve.is_past(shape.corners[i - 1], edge, current)
     }
@@ -191,9 +190,6 @@ pub fn trip_times(shape: Curve, edge: Edge, tested: Axis) -> List<F32> {
     }
 
     end = count_before(shape.corners[i], edge, tested)
-    prove every k, current in tested.currents {
-      (start <= k < end) == (corners_passed(shape, edge, current) == i)
-    }
 
     if start < end {
       Rule.between(shape.corners[i - 1], shape.corners[i])

@@ -75,7 +75,6 @@ inline fn count_pair(
   charted = charts.find(site.breakers[index].model, site.breakers[upstream].model)
   var blackouts: u32 = 0, overlaps: u32 = 0
   for group in 0..sieve.group_count() {
-    invariant identical(sieve.probe.tested, tested) and sieve.is_grouped()
     invariant every done in 0..group {
       if blackouts == 0 and overlaps == 0 {
         sieve.shows_apart(settings[index], upstream, settings[upstream], done)
@@ -100,7 +99,6 @@ inline fn count_pair(
     }
   }
 
-  proof unfold stays_apart(tested.survey, settings, tested.index, upstream)
   (blackouts, overlaps)
 }
 
@@ -191,12 +189,6 @@ pub spec fn is_sound(survey: Survey, settings: [Size]) -> Bool {
       stays_apart(survey, settings, index, upstream)
     }
   }
-}
-
-pub proof fn no_findings_is_sound(counts: [Count], survey: Survey, settings: [Size]) {
-  require counts.size == survey.site.breakers.size, are_judged(counts, survey, settings, 0)
-  require every found in counts { found.is_clear() }
-  claim is_sound(survey, settings)
 }
 
 pub fn total(counts: [Count]) -> Size {

@@ -13,13 +13,7 @@ fn whole_range(site: Station) -> Range {
   }
 
   var range = station.joined(site.faults(0))
-  for index in 0..site.breakers.size {
-    invariant every earlier in 0..index {
-      every fault in site.faults(earlier) { range.covers(fault.range) }
-    }
-
-    range = range.join(station.joined(site.faults(index)))
-  }
+  for index in 0..site.breakers.size { range = range.join(station.joined(site.faults(index))) }
 
   range
 }
