@@ -67,6 +67,11 @@ expect_sum '1991744031 19591608' suggest station
 expect_sum '1000660263 52813427' check station --steps 100000
 expect_sum '3467941030 19593380' suggest station --steps 100000
 
+# With weaker cables, the check on the suggested settings has to sweep some currents. This sum is
+# from the tuned program, before it had that check.
+sed 's/k=143/k=100/' station > weaker
+expect_sum '1742613728 19789889' suggest weaker
+
 # With a model for each breaker, there's nothing to share.
 awk -v count=2000 -v kinds=0 -f "$(dirname "$0")/station.awk" > unshared
 expect_sum '2851543234 4354733' check unshared
