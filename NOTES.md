@@ -15,10 +15,12 @@ SPEC.md is a brief, so these were decided here. The owner should confirm the fir
 1. A suggested setting is always one of the breaker's listed positions.
 2. A suggestion never sacrifices cable protection: any breaker that I'm told to change protects its cable afterwards, in every generator arrangement.
 3. A pair is passed only when its tolerance bands stay apart at every tested current.
-4. The tested currents include each curve's corners and both ends of each fault range, so a narrow overlap can't hide between two steps.
+4. The tested currents include the fine grid's steps, each curve's corners and both ends of each fault range, so a narrow overlap can't hide between two steps.
 5. The fast trip times match the plain version's to 1 part in 100,000, and that error never turns an overlap into a pass.
 6. A study with something missing or mistyped is refused, and never passed.
 7. Passing over currents never changes an answer: `check` and `suggest` print what a sweep of every tested current would.
+8. Every breaker is judged. Each finding is printed, and makes the exit code 1.
+9. What "would remain" is judged with exactly the suggested settings, and the present ones for every other breaker.
 
 ## Other rules
 

@@ -22,7 +22,7 @@ A finding from `check` looks like this:
 
 The tested currents are 1,000 in each decade (or `--steps N`), every curve's corners, and both ends of each fault range.
 
-The exit code is 1 if `check` finds something, or if something would remain after `suggest`. It's 2 for a study or a command line that can't be used, 3 if output can't be written, and otherwise 0.
+The exit code is 1 if `check` finds something, or if something would remain after `suggest`. It's 2 for a study or a command line that can't be used, 3 if output can't be written, 101 if the program catches a mistake of its own, and otherwise 0.
 
 ## Writing a study
 
@@ -59,26 +59,52 @@ A cable counts as protected if its own breaker clears every fault within (kS/I)�
 
 ## What's proved, and what's only tested
 
-A finding is defined by a full sweep, in which the vector code works out both times at every tested current. `draw` runs that sweep. `check` and `suggest` only sweep where the answer is open (see Speed), so the proofs about the sweep reach them through tests.
+The proofs start from a study that has been read, and cover every station. They say nothing about a run that stops with an error. Those about `check` and `suggest` show that nothing is passed or suggested without grounds. That they raise no false alarms is only tested.
 
-These are proved of the full sweep, for every station, about the times that the vector code works out:
+### Suggestions
 
-- Each breaker is paired with every breaker above it. A pair is passed exactly when the lower one's latest time, plus the margin, is apart from the upper one's earliest time at every tested current of every arrangement's faults.
-- The tested currents include both ends of each fault range, and every corner within it of every position of those breakers.
-- Two times that count as apart still are if each is off by 2 parts in 100,000. That covers times and margins of up to 10 million seconds, where the first time is at least 0.1 µs.
-
-This is checked on every suggestion, and it's proved that none gets past the check:
+These are checked on every suggestion, by `src/safety.stet`, and it's proved that none gets past the check. That the search only picks settings that pass is tested. If it didn't, the program would stop before it printed any.
 
 - A suggested setting is one of that breaker's listed positions. It's rated for the breaker's load, and it meets both of the cable's overload rules.
+- It clears a fault in time at every tested current, in every arrangement. At each one, either the time of a corner at a lower current is within (kS/I)², in exact whole numbers, or the vector code's two times are apart.
 
-These are only tested:
+The types hold every breaker to a listed position, and each node of the search to at least one choice. That's checked whenever one is made or changed.
 
-- `check` and `suggest` give the answers of the full sweep, to the last byte of the report. That's tried on ordinary random stations, on extreme curves that cross, touch and run parallel, and on a station of 20,000 breakers.
-- A suggested setting passes the cable check at every tested current.
-- The vector code's trip times and cable limits match a plain version's to 1 part in 100,000, on random and extreme curves.
-- On random stations, the passes, findings and blackouts agree with that plain version, including at currents between the tested ones.
+### Verdicts
+
+These are proved of what `check` and `suggest` run:
+
+- Every breaker is judged against its cable and against every breaker above it. `check` does that at the present settings, and `suggest` at exactly the suggested ones.
+- A pair that isn't passed is a finding, and any finding makes the exit code 1, or 3 if the report can't be written. Each finding is in a part of the report, and every part is printed. That a part has as many findings as were counted is checked as it's written.
+- A pair is passed only if there are grounds at every tested current of every arrangement's faults: both ends, every corner of every position of the breaker and of those above it, and every step of the fine grid. The grounds at a current are one of these:
+  - The vector code's two times are apart there.
+  - They're apart with room for rounding at a current on each side of it, and neither curve changes from one line to another in between.
+  - The slowest time of the lower curve's line is apart, with that room, from the fastest of the upper's.
+- A cable is called protected only if it meets both overload rules, and at every tested current there are the same grounds against its limit, or the breaker's I²t is within (kS)² with room for rounding at a current on each side, on the same line.
+- A live breaker's trip counts as a blackout exactly when that breaker feeds every live circuit. The counts behind "3 of 7 circuits" are the true ones.
+- The room that's left is enough. If each time is within its bound in `src/sweep.stet`, then what's measured to be surely apart, or surely touching, is so exactly, and a sweep agrees wherever the exact ratio is that far from touching. That covers finite times: a breaker's from 1 µs to a million seconds, and a cable's from 10⁻³⁰ to 10³⁰ seconds.
+
+Three things that those rest on aren't proved:
+
+- **The times' accuracy.** It's tested that they match a plain version's to 1 part in 100,000, and are within the tighter bounds too, on random and extreme curves. `test/accuracy.stet` also tries the power function at every F32 from 1/256 to 120, of either sign.
+- **That the fast grid is the plain one.** The two claims about tested currents have that as a condition. It's tested on random ranges, and on whole grids of every size up to 1,000 steps and of six sizes up to 100,000.
+- **That the exact ratio of two lines' times is convex** on log-log paper, so that it's never higher between two currents than at both, and likewise I²t. That's algebra, and the comparisons with a full sweep test it.
+
+### Drawings
+
+`draw` runs a full sweep, in which the vector code works out both times at every tested current. These are proved of it:
+
+- Each breaker is paired with every breaker above it. A pair is passed exactly when the lower one's latest time, plus the margin, is apart from the upper one's earliest time at every tested current of every arrangement's faults.
+- The tested currents include both ends of each fault range, and every step of the grid and every corner within it.
+- At each current, it uses the same line of a curve as `check` and `suggest` do.
+- Two times that count as apart still are if each is off by 2 parts in 100,000. That covers times and margins of up to 10 million seconds, where the first time is at least 0.1 µs.
+
+### Only tested
+
+- `check` and `suggest` give the answers of the full sweep, to the last byte of the report. That includes each finding's section, ranges and worst current, and the words that name the suggested settings. It's tried on ordinary random stations, on extreme curves that cross, touch and run parallel, and on a station of 20,000 breakers.
+- On random stations, the passes, findings and blackouts agree with the plain version, including at currents between the tested ones.
 - No other safe settings beat the suggestion, on random stations that are small enough to try them all.
-- Reading a study and refusing a bad one, converting its margin to seconds, the fine grid's spacing, the reports' words and totals, and the drawings.
+- Reading a study and refusing a bad one, the fine grid's spacing, the reports' totals, and the drawings.
 
 The slow, plain versions of the reader, the search, the suggestion and the reports are in `src/plain_*.tests`, and the fast ones are compared with them.
 
@@ -96,5 +122,7 @@ Saving the report to a file adds up to 6 ms.
 Between two corners, the ratio of two times is convex on log-log paper. So its values at the corners and at a fault's ends show that most of the currents between are surely apart, or surely overlapping. The vector loops sweep the rest of the fine grid, which is where two curves cross or nearly touch, and where rounding could decide which current is worst. "Currents evaluated" counts all the tested currents, whichever way they were settled.
 
 Breakers whose models are written the same way share most of the work. If all 20,000 have different ratings (`kinds=0`), `check` takes 0.13 s and `suggest` 0.4 s, in about 100 MB. Curves that run parallel need more sweeping, which can double the time at the finest steps.
+
+Checking the suggested settings adds little, unless cables are near their limits or faults are too weak to trip a breaker quickly. Then some currents are swept, which on such versions of this station added up to 3 ms, or 12 ms at the finest steps.
 
 `src/main.counts` is a profile that makes the build about 3% faster. After a large change, take it again with `stet build --profile`.
