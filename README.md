@@ -75,7 +75,7 @@ The types hold every breaker to a listed position, and each node of the search t
 These are proved of what `check` and `suggest` run:
 
 - Every breaker is judged against its cable and against every breaker above it. `check` does that at the present settings, and `suggest` at exactly the suggested ones.
-- A pair that isn't passed is a finding, and any finding makes the exit code 1, or 3 if the report can't be written. Each finding is in a part of the report, and every part is printed. That a part has as many findings as were counted is checked as it's written.
+- A pair that isn't passed is a finding, and any finding makes the exit code 1. If the report can't be written, it's higher. Each finding is in a part of the report, and every part is printed. That a part has as many findings as were counted is checked as it's written.
 - A pair is passed only if there are grounds at every tested current of every arrangement's faults: both ends, every corner of every position of the breaker and of those above it, and every step of the fine grid. The grounds at a current are one of these:
   - The vector code's two times are apart there.
   - They're apart with room for rounding at a current on each side of it, and neither curve changes from one line to another in between.
@@ -87,7 +87,7 @@ These are proved of what `check` and `suggest` run:
 Three things that those rest on aren't proved:
 
 - **The times' accuracy.** It's tested that they match a plain version's to 1 part in 100,000, and are within the tighter bounds too, on random and extreme curves. `test/accuracy.stet` also tries the power function at every F32 from 1/256 to 120, of either sign.
-- **That the fast grid is the plain one.** The two claims about tested currents have that as a condition. It's tested on random ranges, and on whole grids of every size up to 1,000 steps and of six sizes up to 100,000.
+- **That the fast grid is the plain one.** What's said above of a pair and of a cable has that as a condition. It's tested on random ranges, and on whole grids of every size up to 1,000 steps and of six sizes up to 100,000.
 - **That the exact ratio of two lines' times is convex** on log-log paper, so that it's never higher between two currents than at both, and likewise I²t. That's algebra, and the comparisons with a full sweep test it.
 
 ### Drawings

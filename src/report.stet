@@ -13,6 +13,7 @@ import ./suggest { Suggestion }
 import ./survey { Survey }
 import ./tally { Count, Section }
 import ./units { current_text }
+import ./zone
 
 // A part is some finished text, or one section's findings for the breakers start..end.
 pub type Part = text(Text) | findings(Section, start: Size, end: Size)
@@ -158,8 +159,16 @@ pub fn of_suggestion(
 ) -> Report {
   from survey
   proved require charts.are_of(survey)
+
+  // No setting is put in a report unless it's safe, wherever it came from.
   proved require every change in suggestion.changes {
     safety.is_rated(survey.site, change.breaker, change.position)
+      and safety.clears_faults(
+        survey.site,
+        change.breaker,
+        change.position,
+        zone.grid_for(survey.site, survey.steps),
+      )
   }
 
   // What would remain is judged at exactly the settings that the report opens with.
@@ -179,6 +188,7 @@ pub fn of_suggestion(
 }
 
 pub fn Report.is_clear(self) -> Bool {
+  claim result == every count in @counts { count.is_clear() }
   claim if result { tally.is_sound(@survey, @settings) }
 
   @counts.all(count => count.is_clear())

@@ -6,7 +6,6 @@ import ./reader
 import ./samples
 import ./suggest { Change }
 import ./sweeps
-import ./zone
 
 fn whole_text(report: Report) -> Text {
   report.parts.flat_map(part => report.text(part)).utf8_lossy()

@@ -238,6 +238,7 @@ fn carried_ranges(site: Station) -> List<Range?> {
 
 pub fn Survey.new(site: Station, steps: StepsPerDecade) -> Survey {
   claim identical(result.site, site) and result.steps == steps
+  claim identical(result.losses, Losses(site))
 
   carried = carried_ranges(site)
   var by_model = List<Range?>.filled(site.models.size, none), all: Range? = none
