@@ -1,5 +1,6 @@
 // These tests run the real main on a simulated machine.
 import server/scenarios { CommandResult, read_file, run_command, write_file }
+import ./samples { thin_link }
 
 const polar_base: Str = embed "../examples/polar-base.txt"
 const polar_base_check: Str = embed "../test/expected/check.txt"
@@ -61,6 +62,16 @@ test "overloads and faults that never trip are explained" with scenarios {
     result = run_changed("check", from, to)
     expect result.exit_code == 1 and result.stdout.starts_with("Unprotected: 1\n")
     expect result.stdout.contains(explanation)
+  })
+}
+
+test "a cable that a fault further down would overheat isn't called protected" with scenarios {
+  with_tool(() => {
+    write_file("link", thin_link)
+    result = run_command("check link")
+    expect result.exit_code == 1
+    expect result.stdout.contains("Pairs passed: 1 of 1")
+    expect result.stdout.contains("Cables protected: 1 of 2")
   })
 }
 

@@ -134,6 +134,32 @@ pub fn any_margin(edit rng: random.Rng, shape: Curve) -> Int {
 
 pub const polar_base: Str = embed "../examples/polar-base.txt"
 
+// A thin link feeds a long run that's thick enough for its voltage drop. At 280 A the link lasts
+// 1.05 s, and the pump's breaker may take 1.42 s.
+pub const thin_link = """
+  curve quick
+    earliest 1.05x 2h, 1.2x 200s, 2.7x 30s, 2.7x 10ms, 25kA 10ms
+    latest 1.3x 2h, 1.5x 200s, 3.3x 35s, 3.3x 50ms, 25kA 50ms
+  curve patient
+    earliest 1.05x 2h, 1.2x 200s, 12x 3s, 12x 30ms, 25kA 30ms
+    latest 1.3x 2h, 1.5x 300s, 14x 4s, 14x 50ms, 25kA 50ms
+  curve D
+    earliest 1.13x 1h, 3x 3.5s, 10x 0.4s, 10x 4ms, 6kA 2ms
+    latest 1.45x 1h, 5x 7s, 20x 1.2s, 20x 20ms, 6kA 8ms
+  model feeder
+    position quick curve=quick rating=24A
+    position patient curve=patient rating=24A
+  model motor
+    position slow curve=D rating=16A
+  cable link size=2.5mm2 k=115 rating=24A
+  cable long-run size=10mm2 k=115 rating=57A
+  breaker hut model=feeder set=patient cable=link
+  breaker pump under=hut model=motor set=slow cable=long-run
+  arrangement only
+    fault hut 500A 900A
+    fault pump 150A 280A
+  """
+
 // Returns a chain of breakers whose curves are close to each other, at any scale. Its faults begin
 // and end near the corners, and the steps are as fine as a full sweep can afford.
 pub fn extreme_station(seed: u64) -> (Station, axis.StepsPerDecade) {
