@@ -88,6 +88,30 @@ pub fn allows_overload(position: Position, cable: Cable?) -> Bool {
     or not trip_time(position.band.latest, :latest, wire.rating * 145 / 100).is_finite()
 }
 
+// Whether some fault, wherever it is, overheats a breaker's cable before any breaker on its way is
+// sure to trip.
+pub fn overheats(site: Station, owner: Int) -> Bool {
+  cable = site.cable(owner) else return false
+  for index in 0..site.breakers.size {
+    if not path(site, index).has(owner) { continue }
+
+    positions = path(site, index).map(at => copy site.position(at))
+    for fault in site.faults(index) {
+      for current in probes(fault.range, positions) {
+        limit = withstand_time(cable, current)
+        if current > cable.rating
+            and positions.all(
+              position => trip_time(position.band.latest, :latest, current) > limit
+            ) {
+          return true
+        }
+      }
+    }
+  }
+
+  false
+}
+
 // Whether tripping this breaker leaves no load running.
 pub fn blacks_out(site: Station, tripped: Int, arrangement: Int) -> Bool {
   for index in 0..site.breakers.size {

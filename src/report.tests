@@ -1,6 +1,7 @@
 import random
 import sim
 import tasks
+import ./plain
 import ./plain_report
 import ./reader
 import ./samples
@@ -46,6 +47,22 @@ test "so are an extreme station's" (seed: u64) {
 test "so are those of a station with many positions and arrangements" {
   seed = each(0..4)
   expect_plain_reports(reader.read(samples.crowded_study(seed, 8)), 3, u64(seed))
+}
+
+test "every cable that a fault would overheat is named, and isn't counted as protected" (
+  seed: Int,
+) {
+  site = reader.read(samples.study(seed))
+  text = whole_text(of_check(Survey(site, 100)))
+  var cables = 0, unnamed = 0
+  for index in 0..site.breakers.size {
+    cable = site.cable(index) else continue
+    is_named = text.contains(", {cable.name}.\n")
+    expect is_named or not plain.overheats(site, index)
+    (cables, unnamed) = (cables + 1, unnamed + Int(not is_named))
+  }
+
+  expect text.contains("Cables protected: {unnamed} of {cables}")
 }
 
 // Writes one section of the example's report, with extra findings in the first breaker's count.
