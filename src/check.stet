@@ -7,8 +7,8 @@ import ./station { Station }
 import ./sweep
 import ./zone { Clash, Zone }
 
-// How a breaker's band lies against that of one above it.
-pub data Pair { upstream: Size, overlaps: List<Clash> }
+// How a breaker's band lies against that of one above it, and against that one's cable.
+pub data Pair { upstream: Size, overlaps: List<Clash>, exposures: List<Clash> }
 
 pub fn Pair.is_passed(self) -> Bool { @overlaps.is_empty() }
 
@@ -30,6 +30,14 @@ pub fn deadlines(cable: Cable?, tested: Axis) -> List<F32> {
     some(wire) => wire.withstand_times(tested)
     none => List.filled(tested.size(), F32.max_value())
   }
+}
+
+// Returns the faults that may outlast the cable of a breaker further up.
+fn exposures_above(site: Station, index: Size, upstream: Size, below: Zone) -> List<Clash> {
+  cable = site.cable(upstream) else return []
+  var limits = cable.withstand_times(below.tested)
+  limits[..below.tested.count_up_to(cable.rating)].fill(F32.infinity())
+  below.clashes(below.latest(site.position(index)), limits, 0.0)
 }
 
 pub fn protection(below: Zone, cable: Cable?, position: Position) -> Protection {
@@ -79,7 +87,11 @@ pub fn judge(site: Station, index: Size, grid: Axis) -> Verdict {
   latest = below.latest(site.position(index))
   pairs = site.above(index).map(upstream => {
     earliest = below.earliest(site.position(upstream))
-    Pair { upstream, overlaps: below.clashes(latest, earliest, site.margin_seconds()) }
+    Pair {
+      upstream,
+      overlaps: below.clashes(latest, earliest, site.margin_seconds()),
+      exposures: exposures_above(site, index, upstream, below),
+    }
   })
 
   Verdict {

@@ -82,6 +82,20 @@ test "a fault that may never trip its breaker is found, even with no cable" {
   expect clash.ranges == [amps(139, 139)] and clash.worst.first == F32.infinity()
 }
 
+// With the cable above the heater's breaker, in place of below it.
+fn main_exposures(faults: Str) -> List<Range> {
+  study = sample.replace(" cable=wire", "").replace("set=large", "set=large cable=wire")
+  verdicts(study.replace("150A 499A", faults))[1].pairs[0].exposures.flat_map(clash => clash.ranges)
+}
+
+test "so is a cable further up, but only above its rating" {
+  expect main_exposures("20A 64A").is_empty()
+  expect main_exposures("65A 499A") == [amps(65, 100)]
+  expect main_exposures("150A 2034A") == [amps(2034, 2034)]
+  expect main_exposures("1A 20A").is_empty()  // Though the heater's breaker may never trip.
+  expect main_exposures("1A 499A") == [amps(100, 100)]
+}
+
 expect verdicts(sample.replace("rating=20A", "rating=9A"))[1].protection.overload == :rated_too_high
 
 // A pass has to hold at every probe, even those that the program didn't test. A clash has to be
@@ -117,6 +131,15 @@ fn expect_plain_verdicts(seed: Int, steps: axis.StepsPerDecade) {
         currents => { plain.cable_share(lower, site.cable(index), currents) },
       )
       for pair in verdict.pairs {
+        if site.cable(pair.upstream) is some(cable) and fault.range.low > cable.rating {
+          expect_fair(
+            pair.exposures,
+            fault,
+            plain.probes(fault.range, [lower]),
+            currents => plain.cable_share(lower, cable, currents),
+          )
+        }
+
         upper = site.position(pair.upstream)
         expect_fair(pair.overlaps, fault, plain.probes(fault.range, [lower, upper]), currents => {
           plain.pair_share(lower, upper, site.margin, currents)

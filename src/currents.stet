@@ -252,6 +252,19 @@ pub simd fn Currents.at_most(self, current: Microamps) -> Microamps {
   last
 }
 
+// Returns the part of one of the zone's faults that's above a current. Its ends are tested too.
+pub inline fn Currents.part_above(self, faults: Range, floor: Int) -> Range? {
+  claim every current: Microamps {
+    if @has(current) and faults.holds(current) and current > floor {
+      result is some(part) and part.holds(current)
+    }
+  }
+
+  if faults.low > floor { return faults }
+  if faults.high <= floor { return none }
+  Range { low: @at_least(floor + 1), high: faults.high }
+}
+
 // Makes `both` the currents of two rising lists, once each and in order.
 fn merge(one: [Microamps], other: [Microamps], edit both: List<Microamps>) {
   both.clear()

@@ -58,11 +58,12 @@ pub fn Figure.new(site: Station, index: Size, verdict: Verdict) -> Figure {
   })
 
   overlaps = verdict.pairs.flat_map(pair => pair.overlaps)
+  exposures = verdict.protection.exposures + verdict.pairs.flat_map(pair => pair.exposures)
   strips = site.faults(index).map(fault => Strip {
     name: site.arrangements[fault.arrangement].name,
     faults: fault.range,
     overlaps: ranges_in(overlaps, fault.arrangement),
-    exposures: ranges_in(verdict.protection.exposures, fault.arrangement),
+    exposures: ranges_in(exposures, fault.arrangement),
   })
 
   // The currents run from where the curves begin to the highest fault.

@@ -70,8 +70,16 @@ test "a cable that a fault further down would overheat isn't called protected" w
     write_file("link", thin_link)
     result = run_command("check link")
     expect result.exit_code == 1
-    expect result.stdout.contains("Pairs passed: 1 of 1")
-    expect result.stdout.contains("Cables protected: 1 of 2")
+    expect result.stdout.starts_with("""
+      Unprotected further up: 1
+        With only, a fault below pump may overheat the cable of hut, link.
+          Faults of 185.8 A to 280 A.
+          Worst at 280 A: pump may take 1.42 s, and the cable lasts 1.05 s.
+
+      Pairs passed: 1 of 1, with a margin of 0 s
+      Cables protected: 1 of 2
+      """)
+    expect run_command("draw link pump").stdout.contains("==!!!!!!! only")
   })
 }
 

@@ -13,6 +13,7 @@ table Section | title: Str {
   blackouts   | "Blackouts"
   overlaps    | "Other overlaps"
   unprotected | "Unprotected"
+  further_up  | "Unprotected further up"
 }
 
 // The headline has no numbers that a setting could change, so it identifies the finding.
@@ -80,6 +81,15 @@ fn exposure(site: Station, index: Size, clash: Clash) -> Finding {
   }
 }
 
+fn exposure_above(site: Station, breaker: Breaker, upstream: Size, clash: Clash) -> Finding {
+  cable = site.cable(upstream) else panic("only a cable can be exposed")
+  Finding {
+    section: :further_up,
+    headline: "With {site.arrangements[clash.arrangement].name}, a fault below {breaker.name} may overheat the cable of {site.breakers[upstream].name}, {cable.name}.",
+    details: clash_details(breaker, clash, ", and the cable lasts {time_text(clash.worst.second)}"),
+  }
+}
+
 fn overload(breaker: Breaker, position: Position, cable: Cable, reason: Overload) -> Finding {
   detail = match reason {
     :rated_too_high => "{breaker.name} is rated {current_text(position.rating)}, which is above"
@@ -105,6 +115,10 @@ fn findings(site: Station, verdicts: [Verdict]) -> List<Finding> {
       for clash in pair.overlaps {
         loss = losses.of(clash.arrangement, pair.upstream)
         found.push(overlap(site, breaker, site.breakers[pair.upstream], clash, loss))
+      }
+
+      for clash in pair.exposures {
+        found.push(exposure_above(site, breaker, pair.upstream, clash))
       }
     }
 
@@ -142,7 +156,11 @@ fn totals_text(site: Station, verdicts: [Verdict]) -> Text {
   for index, breaker in site.breakers {
     if breaker.cable is none { continue }
     cables += 1
-    if verdicts[index].protection.is_complete() { protected += 1 }
+    is_exposed = verdicts.any(verdict => {
+      verdict.pairs.any(pair => pair.upstream == index and not pair.exposures.is_empty())
+    })
+
+    if verdicts[index].protection.is_complete() and not is_exposed { protected += 1 }
   }
 
   no_cable = site.breakers.size - cables

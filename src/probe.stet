@@ -11,14 +11,12 @@ import ./units { Microamps }
 import ./worst { Peaks }
 import ./zone { Sample }
 
-// It holds one comparison at a time, and reuses its lists for the next. `ends`, `deadline` and
-// `runs` are worked out when they're first needed. A run goes from one tested current that clashes
-// to another.
+// It holds one comparison at a time, and reuses its lists for the next. `ends` and `runs` are
+// worked out when they're first needed. A run goes from one tested current that clashes to another.
 pub type Probe {
   pub readonly survey: read Survey,
   pub readonly tested: Currents,
   ends: (Mark, Mark)? = none,
-  deadline: Piece? = none,
   spans: List<Span> = [],
   stretches: List<Stretch> = [],
   runs: List<Range> = [],
@@ -30,7 +28,6 @@ pub type Probe {
   }
 
   claim identical(@survey, @tested.survey)
-  claim if @deadline is some(limit) { identical(limit.rule, @survey.deadline_rule(@tested.index)) }
 
   // The runs hold every tested current that a span doesn't pass.
   claim if @has_runs {
@@ -55,7 +52,7 @@ pub fn Probe.new(survey: Survey) -> Probe {
 pub fn Probe.move_to(edit self, index: Size) {
   claim identical(@survey, old @survey) and @tested.index == index and @tested.is_complete()
 
-  (@ends, @deadline, @has_runs) = (none, none, false)
+  (@ends, @has_runs) = (none, false)
   @tested.move_to(index)
 }
 
@@ -98,19 +95,18 @@ pub fn Probe.against_breaker(edit self, position: Size, upstream: Size, upper_po
   @compare(position, upper.edge(upper_position, :earliest), surveyed.site.margin_seconds())
 }
 
-// Compares one of the breaker's positions with the time by which a fault has to be cleared.
-pub simd fn Probe.against_cable(edit self, position: Size) {
+// Compares one of the breaker's positions with the time by which a fault has to be cleared for
+// `owner`'s cable. That's the breaker itself, or one above it.
+pub simd fn Probe.against_cable(edit self, position: Size, owner: Size) {
   claim identical(@tested, old @tested)
   claim every current: Microamps {
     if @tested.has(current) and @passes(current) {
-      @survey.shows_cleared(@tested.index, position, current)
+      @survey.shows_cleared(@tested.index, position, owner, current)
     }
   }
 
   (low, high) = @marked_ends()
-  deadline = @deadline
-    else piece.deadline(@survey.site.cable(@tested.index), @tested.range, low.log, high.log)
-  @deadline = deadline
+  deadline = piece.deadline(@survey.site.cable(owner), @tested.range, low.log, high.log)
   @compare(position, [deadline], 0.0)
 }
 
@@ -155,36 +151,39 @@ pub inline fn Probe.clashes_in(edit self, faults: Range) -> Bool {
 // Whether the curves are surely apart all through the zone.
 pub fn Probe.is_clear(self) -> Bool { @spans.is_empty() }
 
-// Returns in how many of the zone's faults the curves clash.
-simd fn Probe.count_clashes(edit self) -> Size {
+// Returns in how many of the zone's faults the curves clash at a current above `floor`.
+simd fn Probe.count_clashes(edit self, floor: Int) -> Size {
   claim identical(@tested, old @tested) and identical(@spans, old @spans)
   claim every fault in @tested.faults {
     every current: Microamps {
-      if result == 0 and fault.range.holds(current) and @tested.has(current) { @passes(current) }
+      if result == 0 and current > floor and fault.range.holds(current) and @tested.has(current) {
+        @passes(current)
+      }
     }
   }
 
   var count: Size = 0
   for at in 0..@tested.faults.size {
-    faults = copy @tested.faults[at].range
+    faults = @tested.part_above(@tested.faults[at].range, floor) else continue
     count += Int(@clashes_in(faults))
   }
 
   count
 }
 
-// Whether one of the breaker's positions clears every fault in time, if its heat says so clearly.
-inline fn Probe.judge_by_heat(edit self, position: Size) -> Bool? {
+// Whether one of the breaker's positions clears every fault in time for `owner`'s cable, if its
+// heat says so clearly.
+inline fn Probe.judge_by_heat(edit self, position: Size, owner: Size) -> Bool? {
   claim identical(@tested, old @tested)
   claim every current: Microamps {
     if result == true and @survey.carries(@tested.index, @tested.range) and @tested.has(current) {
-      @survey.shows_cleared(@tested.index, position, current)
+      @survey.shows_cleared(@tested.index, position, owner, current)
     }
   }
 
   surveyed = @survey
   outline = surveyed.outline(surveyed.site.breakers[@tested.index].model)
-  limit = heat.limit_of(surveyed.site.cable(@tested.index))
+  limit = heat.limit_of(surveyed.site.cable(owner))
   spec latest = outline.pieces_of(position, :latest)
 
   // The outline's range covers the zone's, so its bound holds here too.
@@ -206,27 +205,39 @@ inline fn Probe.judge_by_heat(edit self, position: Size) -> Bool? {
   if is_a_fault and hottest.heat / heat.leeway > limit { false } else { none }
 }
 
-// Returns how many of the zone's faults one of the breaker's positions may not clear in time.
-pub inline fn Probe.count_exposures(edit self, position: Size) -> Size {
+// Returns how many of the zone's faults one of the breaker's positions may not clear in time for
+// `owner`'s cable.
+pub inline fn Probe.count_exposures(edit self, position: Size, owner: Size) -> Size {
   claim identical(@tested, old @tested)
-  claim every current: Microamps {
-    if result == 0 and @tested.is_complete() and @survey.must_test(@tested.index, current) {
-      @survey.shows_cleared(@tested.index, position, current)
-    }
+  claim if result == 0 and @tested.is_complete() {
+    @survey.spares_cable(@tested.index, position, owner)
   }
 
-  if @judge_by_heat(position) == true { return 0 }
+  floor = @survey.site.harmless_current(@tested.index, owner)
+  if @tested.range.high <= floor or @judge_by_heat(position, owner) == true { return 0 }
 
-  @against_cable(position)
-  @count_clashes()
+  @against_cable(position, owner)
+  @count_clashes(floor)
 }
 
-// Whether one of the breaker's positions clears every fault in time.
+// Whether one of the breaker's positions clears every fault in time for its own cable.
 pub inline fn Probe.clears_in_time(edit self, position: Size) -> Bool {
-  @judge_by_heat(position) else {
-    @against_cable(position)
-    @count_clashes() == 0
+  index = @tested.index
+  @judge_by_heat(position, index) else {
+    @against_cable(position, index)
+    @count_clashes(0) == 0
   }
+}
+
+// Returns the breakers above this one whose cables a fault may outlast, at one of its positions.
+pub fn Probe.exposed_above(edit self, position: Size) -> List<Size> {
+  var owners = List<Size>(), at = @tested.index
+  while @survey.site.breakers[at].parent is some(upstream) {
+    if @count_exposures(position, upstream) > 0 { owners.push(upstream) }
+    at = upstream
+  }
+
+  owners
 }
 
 // Adds a run, or lengthens the last one if no tested current lies between them.

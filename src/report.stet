@@ -90,7 +90,8 @@ fn Report.new(
   parts.append(section_parts(:blackouts, counts, part_size))
   parts.append(section_parts(:overlaps, counts, part_size))
   parts.append(section_parts(:unprotected, counts, part_size))
-  parts.push(:text(totals_text(survey, counts)))
+  parts.append(section_parts(:further_up, counts, part_size))
+  parts.push(:text(totals_text(survey, settings, counts)))
   openings = survey.site.arrangements.map(arrangement => {
     Phrase(["  With ", arrangement.name, ", a fault below "])
   })
@@ -98,15 +99,28 @@ fn Report.new(
   Report { survey, settings, present, counts, openings, parts }
 }
 
-fn totals_text(survey: Survey, counts: [Count]) -> Text {
+// Returns whether there's a finding about each breaker's cable, from its own zone or one below.
+fn find_unprotected(survey: Survey, settings: [Size], counts: [Count]) -> List<Bool> {
+  var is_unprotected = counts.map(count => count.of(:unprotected) > 0), probe = Probe(survey)
+  for index, count in counts {
+    if count.of(:further_up) == 0 { continue }
+    probe.move_to(index)
+    for owner in probe.exposed_above(settings[index]) { is_unprotected[owner] = true }
+  }
+
+  is_unprotected
+}
+
+fn totals_text(survey: Survey, settings: [Size], counts: [Count]) -> Text {
   site = survey.site
   pairs = counts.sum(count => Int(count.pairs))
   passed = counts.sum(count => Int(count.passed))
+  is_unprotected = find_unprotected(survey, settings, counts)
   var cables = 0, protected = 0
   for index, breaker in site.breakers {
     if breaker.cable is none { continue }
     cables += 1
-    if counts[index].of(:unprotected) == 0 { protected += 1 }
+    if not is_unprotected[index] { protected += 1 }
   }
 
   no_cable = site.breakers.size - cables
@@ -332,38 +346,73 @@ simd fn Report.add_overlaps(self, edit writer: Writer, index: Size, section: Sec
   if left > 0 { panic("each overlap that was counted is found again") }
 }
 
-fn Report.add_unprotected(self, edit writer: Writer, index: Size) {
-  claim if succeeds { findings_written() == @counts[index].of(:unprotected) }
+fn Report.present_setting(self, index: Size) -> Size {
+  if @present is some(settings) { settings[index] } else { @settings[index] }
+}
 
-  (site, setting) = (@survey.site, @settings[index])
-  present = if @present is some(settings) { settings[index] } else { setting }
-  writer.now.against_cable(setting)
-  writer.now.find_runs()
-  if site.cable(index) is some(cable) {
-    writer.subject.set([site.breakers[index].name, " may overheat its cable, ", cable.name])
+// Adds the faults below a breaker that may outlast `owner`'s cable, and returns how many there are.
+fn Report.add_exposures(self, edit writer: Writer, index: Size, owner: Size) -> Size {
+  claim if succeeds { findings_written() == result }
+
+  (site, setting, present) = (@survey.site, @settings[index], @present_setting(index))
+  (name, owner_name) = (site.breakers[index].name[..], site.breakers[owner].name[..])
+  if site.cable(owner) is some(cable) {
+    if owner == index {
+      writer.subject.set([name, " may overheat its cable, ", cable.name])
+    } else {
+      writer.subject.set([name, " may overheat the cable of ", owner_name, ", ", cable.name])
+    }
+
     writer.other_side.set([", and the cable lasts "])
   } else {
-    writer.subject.set([site.breakers[index].name, " may not trip it"])
+    writer.subject.set([name, " may not trip it"])
     writer.other_side.set([])
   }
 
+  writer.now.against_cable(setting, owner)
+  writer.now.find_runs()
   writer.is_changed = present != setting
-  if writer.is_changed { writer.before.against_cable(present) }
+  if writer.is_changed { writer.before.against_cable(present, owner) }
 
-  var written = 0
+  floor = site.harmless_current(index, owner)
+  var written: Size = 0
   for at in 0..writer.now.tested.faults.size {
     invariant findings_written() == written
 
     fault = copy writer.now.tested.faults[at]
-    if writer.now.clashes_in(fault.range) {
-      writer.add_clash(@openings[fault.arrangement], fault.range, none)
+    range = writer.now.tested.part_above(fault.range, floor) else continue
+    if writer.now.clashes_in(range) {
+      writer.add_clash(@openings[fault.arrangement], range, none)
       written += 1
     }
   }
 
+  written
+}
+
+fn Report.add_further_up(self, edit writer: Writer, index: Size) {
+  claim if succeeds { findings_written() == @counts[index].of(:further_up) }
+
+  var written = 0
+  for owner in writer.now.exposed_above(@settings[index]) {
+    invariant findings_written() == written
+
+    written += @add_exposures(edit writer, index, owner)
+  }
+
+  if written != @counts[index].of(:further_up) {
+    panic("each finding that was counted is found again")
+  }
+}
+
+fn Report.add_unprotected(self, edit writer: Writer, index: Size) {
+  claim if succeeds { findings_written() == @counts[index].of(:unprotected) }
+
+  (site, setting) = (@survey.site, @settings[index])
+  var written = @add_exposures(edit writer, index, index)
   if site.overload(index, setting) is some(reason) {
     writer.add(overload_text(site, index, setting, reason))
-    if site.overload(index, present) is none { writer.add(added_note) }
+    if site.overload(index, @present_setting(index)) is none { writer.add(added_note) }
     written += 1
   }
 
@@ -393,10 +442,10 @@ pub fn Report.text(self, part: Part) -> List<u8> {
     writer.own_side.set([" A: ", @survey.site.breakers[index].name, " may "])
     writer.now.move_to(index)
     if @present is not none { writer.before.move_to(index) }
-    if section is :unprotected {
-      @add_unprotected(edit writer, index)
-    } else {
-      @add_overlaps(edit writer, index, section)
+    match section {
+      :blackouts | :overlaps => @add_overlaps(edit writer, index, section)
+      :unprotected => @add_unprotected(edit writer, index)
+      :further_up => @add_further_up(edit writer, index)
     }
   }
 

@@ -65,9 +65,10 @@ test "every cable that a fault would overheat is named, and isn't counted as pro
   expect text.contains("Cables protected: {unnamed} of {cables}")
 }
 
-// Writes one section of the example's report, with extra findings in the first breaker's count.
+// Writes one section of a report that has them all, with extra findings in the first breaker's
+// count.
 fn write_miscounted(section: Section, extra: u32) -> Size {
-  site = reader.read(samples.polar_base)
+  site = reader.read(samples.polar_base.replace("size=16mm2", "size=2mm2"))
   surveyed = Survey(site, 10)
   var report = of_check(surveyed)
   report.counts[0].findings[Int(section)] += extra

@@ -183,6 +183,9 @@ pub fn extreme_station(seed: u64) -> (Station, axis.StepsPerDecade) {
     Cable { name: "any", area: any_amount(edit rng, []), k: any_amount(edit rng, []), rating: top },
   ]
 
+  // These have ratings that a fault further down may be above, or on either side of.
+  rated = cables.map(cable => Cable { ..cable, rating: any_amount(edit rng, [1, center]) })
+
   var breakers = List<Breaker>()
   for index in 0..rng.between(2, 4) {
     breakers.push(Breaker {
@@ -191,7 +194,7 @@ pub fn extreme_station(seed: u64) -> (Station, axis.StepsPerDecade) {
       model: rng.below(2),
       setting: rng.below(bands.size),
       load: none,
-      cable: Size.of(rng.below(3) - 1),
+      cable: Size.of(rng.below(5) - 1),
     })
   }
 
@@ -213,7 +216,16 @@ pub fn extreme_station(seed: u64) -> (Station, axis.StepsPerDecade) {
   }
 
   margin = any_margin(edit rng, bands[0].earliest)
-  (Station { margin, models: copy models, cables: copy cables, breakers, arrangements }, steps)
+  (
+    Station {
+      margin,
+      models: copy models,
+      cables: (copy cables[..]) + rated,
+      breakers,
+      arrangements,
+    },
+    steps,
+  )
 }
 
 // Returns a study of `count` breakers that share two models, one of which has 19 positions, in 11

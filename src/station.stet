@@ -98,6 +98,14 @@ pub spec fn Station.cable_of(self, index: Int) -> Cable? {
   @cables.get(cable)
 }
 
+// A fault below a breaker flows through its own cable and every one above it. This returns the
+// current up to which it's harmless to `owner`'s. A cable further up can carry its rating for ever,
+// but for the breaker's own sake even the weakest fault has to be cleared.
+pub inline fn Station.harmless_current(self, index: Size, owner: Size) -> Int {
+  if owner == index { return 0 }
+  @cable(owner)?.rating else units.million * units.million
+}
+
 // Returns how an overload could overheat a breaker's cable, if it's at this position.
 pub fn Station.overload(self, index: Size, position: Size) -> Overload? {
   (try @cable(index)).overload(@positions(index)[position])

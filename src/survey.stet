@@ -363,18 +363,37 @@ pub spec fn Survey.deadline_rule(self, index: Int) -> Rule {
   piece.deadline_rule(@site.cable_of(index))
 }
 
-// Whether there are grounds to say that a breaker's position clears a current in time. Either its
-// heat is surely within the cable's limit, or its curve is apart from the cable's.
-pub spec fn Survey.shows_cleared(self, index: Int, position: Int, current: Microamps) -> Bool {
+// Whether there are grounds to say that a breaker's position clears a current in time for `owner`'s
+// cable. Either its heat is surely within the cable's limit, or its curve is apart from the
+// cable's.
+pub spec fn Survey.shows_cleared(
+  self,
+  index: Int,
+  position: Int,
+  owner: Int,
+  current: Microamps,
+) -> Bool {
   opaque
   breaker = @site.breakers.get(index) else return false
   latest = @pieces(breaker.model, position, :latest)
   (any most: F64 {
     heat.is_bounded(latest, current, most)
-      and heat.is_tolerated(most, heat.limit_of(@site.cable_of(index)))
+      and heat.is_tolerated(most, heat.limit_of(@site.cable_of(owner)))
   })
     or any limit: Piece {
-      identical(limit.rule, @deadline_rule(index))
+      identical(limit.rule, @deadline_rule(owner))
         and span.shows_apart(latest, [limit], 0.0, current)
     }
+}
+
+// Whether there are such grounds at every tested current. For a cable further up, that leaves out
+// those within its rating, and there's nothing to show if there's no such cable.
+pub spec fn Survey.spares_cable(self, index: Size, position: Size, owner: Size) -> Bool {
+  opaque
+  every current: Microamps {
+    if @must_test(index, current)
+        and (owner == index or (@site.cable_of(owner) is some(cable) and current > cable.rating)) {
+      @shows_cleared(index, position, owner, current)
+    }
+  }
 }

@@ -12,17 +12,19 @@ pub fn judge_all(site: Station, grid: Axis) -> List<Verdict> {
 }
 
 pub fn is_clear(verdict: Verdict) -> Bool {
-  verdict.protection.is_complete() and verdict.pairs.all(pair => pair.is_passed())
+  verdict.protection.is_complete()
+    and verdict.pairs.all(pair => pair.is_passed() and pair.exposures.is_empty())
 }
 
-fn clashes(edit probe: Probe) -> List<Clash> {
+fn clashes(edit probe: Probe, floor: Int = 0) -> List<Clash> {
   var found = List<Clash>()
   for fault in copy probe.tested.faults {
-    if not probe.clashes_in(fault.range) { continue }
+    part = probe.tested.part_above(fault.range, floor) else continue
+    if not probe.clashes_in(part) { continue }
     probe.find_runs()
     var ranges = List<Range>()
-    probe.each_range(fault.range, range => ranges.push(range))
-    found.push(Clash { arrangement: fault.arrangement, ranges, worst: probe.worst(fault.range) })
+    probe.each_range(part, range => ranges.push(range))
+    found.push(Clash { arrangement: fault.arrangement, ranges, worst: probe.worst(part) })
   }
 
   found
@@ -35,13 +37,16 @@ pub fn expect_plain_clashes(site: Station, steps: axis.StepsPerDecade) {
   for index, breaker in site.breakers {
     verdict = check.judge(site, index, fine)
     probe.move_to(index)
-    expect probe.count_exposures(breaker.setting) == verdict.protection.exposures.size
+    expect probe.count_exposures(breaker.setting, index) == verdict.protection.exposures.size
     expect probe.clears_in_time(breaker.setting) == verdict.protection.exposures.is_empty()
-    probe.against_cable(breaker.setting)
+    probe.against_cable(breaker.setting, index)
     expect clashes(edit probe) == verdict.protection.exposures
     for pair in verdict.pairs {
       probe.against_breaker(breaker.setting, pair.upstream, site.breakers[pair.upstream].setting)
       expect clashes(edit probe) == pair.overlaps
+      expect probe.count_exposures(breaker.setting, pair.upstream) == pair.exposures.size
+      probe.against_cable(breaker.setting, pair.upstream)
+      expect clashes(edit probe, site.harmless_current(index, pair.upstream)) == pair.exposures
     }
   }
 }

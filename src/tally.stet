@@ -9,17 +9,18 @@ pub table Section | title: Str {
   blackouts       | "Blackouts"
   overlaps        | "Other overlaps"
   unprotected     | "Unprotected"
+  further_up      | "Unprotected further up"
 }
 
 // One breaker's findings in each section, its pairs, and how many of those are passed.
-pub data Count { findings: [u32; 3] = [0; 3], pairs: u32 = 0, passed: u32 = 0 }
+pub data Count { findings: [u32; 4] = [0; 4], pairs: u32 = 0, passed: u32 = 0 }
 
 pub fn Count.of(self, section: Section) -> Size { @findings[Int(section)] }
 
 pub fn Count.is_clear(self) -> Bool {
   claim result == every section: Section { @of(section) == 0 }
 
-  @findings == [0; 3]
+  @findings == [0; 4]
 }
 
 // Whether there are grounds to pass a pair at every tested current of every arrangement's faults.
@@ -47,9 +48,8 @@ pub spec fn Count.judges_pairs(self, survey: Survey, settings: [Size], index: Si
 // in time at every tested current.
 pub spec fn protects_cable(survey: Survey, settings: [Size], index: Size) -> Bool {
   position = settings.get(index) else return false
-  safety.stops_overloads(survey.site, index, position) and every current: Microamps {
-    if survey.must_test(index, current) { survey.shows_cleared(index, position, current) }
-  }
+  safety.stops_overloads(survey.site, index, position)
+    and survey.spares_cable(index, position, index)
 }
 
 pub spec fn Count.judges_cable(self, survey: Survey, settings: [Size], index: Size) -> Bool {
@@ -124,6 +124,9 @@ inline fn count(edit sieve: Sieve, charts: Charts, index: Size, settings: [Size]
     (blackouts, overlaps) = count_pair(edit sieve, charts, upstream, settings)
     found.findings[Int(Section.blackouts)] += blackouts
     found.findings[Int(Section.overlaps)] += overlaps
+    found.findings[Int(Section.further_up)] += u32(
+      sieve.probe.count_exposures(settings[index], upstream)
+    )
     found.pairs += 1
     found.passed += u32(blackouts == 0 and overlaps == 0)
     at = upstream
@@ -131,7 +134,7 @@ inline fn count(edit sieve: Sieve, charts: Charts, index: Size, settings: [Size]
   }
 
   overloads = Int(site.overload(index, settings[index]) is not none)
-  exposures = sieve.probe.count_exposures(settings[index])
+  exposures = sieve.probe.count_exposures(settings[index], index)
   found.findings[Int(Section.unprotected)] = u32(exposures + overloads)
   found
 }
