@@ -4,7 +4,7 @@ import ./plain_search { Cost }
 import ./plain_suggest
 import ./reader
 import ./sweeps
-import ./samples { polar_base }
+import ./samples { polar_base, thin_link }
 
 fn suggested(study: Str) -> List<Text> {
   site = reader.read(study)
@@ -30,6 +30,11 @@ const short_cable = "cable short size=8mm2 k=143 rating=160A"
 test "a delay that would end a blackout isn't suggested if the cable can't take it" {
   study = polar_base.replace("load=110A", "cable=short") + short_cable
   expect not suggested(study).any(change => change.starts_with("main"))
+}
+
+test "nor is one whose cable a fault further down would then overheat" {
+  // The hut trips with the pump, and that's all that saves the link.
+  expect suggested(thin_link.replace("set=patient", "set=quick")).is_empty()
 }
 
 test "a position that's rated below the load isn't suggested" {
