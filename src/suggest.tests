@@ -69,6 +69,28 @@ test "a changed breaker protects its cable and carries its load, by the plain ve
   }
 }
 
+// Whether a check reports a breaker's cable.
+fn is_reported(verdicts: [check.Verdict], owner: Size) -> Bool {
+  not verdicts[owner].protection.is_complete() or verdicts.any(verdict => {
+    verdict.pairs.any(pair => pair.upstream == owner and not pair.exposures.is_empty())
+  })
+}
+
+test "no fault anywhere overheats a changed breaker's cable, or one that was protected" (
+  seed: Int,
+  budget: u8,
+) {
+  site = reader.read(samples.study(seed))
+  surveyed = Survey(site, 100)
+  changes = suggest_from(surveyed, Charts(surveyed, :every_setting), budget).changes
+  (before, changed) = (sweeps.judge_all(site, zone.grid_for(site, 100)), apply(site, changes))
+  for owner in 0..site.breakers.size {
+    if changes.any(change => change.breaker == owner) or not is_reported(before, owner) {
+      expect not plain.overheats(changed, owner)
+    }
+  }
+}
+
 // Counts what a check finds once the changes are made, or returns none if one of them is unsafe.
 fn score(site: Station, changes: [Change], grid: Axis) -> Cost? {
   changed = apply(site, changes)
