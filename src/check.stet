@@ -33,11 +33,11 @@ pub fn deadlines(cable: Cable?, tested: Axis) -> List<F32> {
 }
 
 // Returns the faults that may outlast the cable of a breaker further up.
-fn exposures_above(site: Station, index: Size, upstream: Size, below: Zone) -> List<Clash> {
-  cable = site.cable(upstream) else return []
-  var limits = cable.withstand_times(below.tested)
-  limits[..below.tested.count_up_to(cable.rating)].fill(F32.infinity())
-  below.clashes(below.latest(site.position(index)), limits, 0.0)
+pub fn exposures_above(below: Zone, cable: Cable?, position: Position) -> List<Clash> {
+  wire = cable else return []
+  var limits = wire.withstand_times(below.tested)
+  limits[..below.tested.count_up_to(wire.rating)].fill(F32.infinity())
+  below.clashes(below.latest(position), limits, 0.0)
 }
 
 pub fn protection(below: Zone, cable: Cable?, position: Position) -> Protection {
@@ -90,7 +90,7 @@ pub fn judge(site: Station, index: Size, grid: Axis) -> Verdict {
     Pair {
       upstream,
       overlaps: below.clashes(latest, earliest, site.margin_seconds()),
-      exposures: exposures_above(site, index, upstream, below),
+      exposures: exposures_above(below, site.cable(upstream), site.position(index)),
     }
   })
 

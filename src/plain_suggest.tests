@@ -1,4 +1,4 @@
-// The suggestion as it was before it was tuned: every choice is swept against every other.
+// The suggestion without its tuning: every choice is swept against every other.
 import ./axis { Axis }
 import ./check
 import ./equipment { Position }
@@ -9,9 +9,18 @@ import ./suggest { Change, Suggestion }
 import ./zone { Zone }
 import ./gap
 
+fn exposed_above(below: Zone, site: Station, index: Size, position: Position) -> List<Size> {
+  site.above(index)
+    .filter(owner => not check.exposures_above(below, site.cable(owner), position).is_empty())
+}
+
+fn protects(below: Zone, site: Station, index: Size, position: Position) -> Bool {
+  check.protection(below, site.cable(index), position).is_complete()
+    and exposed_above(below, site, index, position).is_empty()
+}
+
 fn is_safe(below: Zone, site: Station, index: Size, position: Position) -> Bool {
-  carries_load = position.rating >= (site.breakers[index].load else 0)
-  carries_load and check.protection(below, site.cable(index), position).is_complete()
+  position.rating >= (site.breakers[index].load else 0) and protects(below, site, index, position)
 }
 
 // Returns the other positions that a breaker may be moved to.
@@ -64,7 +73,7 @@ fn node(site: Station, index: Size, grid: Axis, others: [List<Size>], losses: Lo
     Link { upstream, costs }
   })
 
-  is_protected = check.protection(below, site.cable(index), site.position(index)).is_complete()
+  is_protected = protects(below, site, index, site.position(index))
   var costs: List<Cost> = [Cost { unprotected: if is_protected { 0 } else { 1 } }]
   for at in others[index] {
     keeps_rating = site.positions(index)[at].rating == site.position(index).rating
@@ -75,7 +84,14 @@ fn node(site: Station, index: Size, grid: Axis, others: [List<Size>], losses: Lo
 }
 
 pub fn suggest(site: Station, grid: Axis, budget: Size) -> Suggestion {
-  others = List.filled_by(site.breakers.size, index => alternatives(site, index, grid))
+  var others = List.filled_by(site.breakers.size, index => alternatives(site, index, grid))
+  for index in reverse 0..others.size {
+    if not others[index].is_empty() { continue }
+    for owner in exposed_above(Zone(site, index, grid), site, index, site.position(index)) {
+      others[owner].clear()
+    }
+  }
+
   losses = Losses(site)
   nodes = List.filled_by(site.breakers.size, index => node(site, index, grid, others, losses))
   answer = plain_search.cheapest(nodes, budget)

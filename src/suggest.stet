@@ -11,6 +11,7 @@ import ./search
 import ./sieve { Sieve }
 import ./station { Station }
 import ./survey { Survey }
+import ./tally
 import ./tree { Choice, Link, Node, Row, Store }
 import ./zone { Zone }
 
@@ -42,20 +43,29 @@ pub fn Suggestion.settings(self, site: Station) -> List<Size> {
   settings
 }
 
-// Lists what the search may pick for a breaker: its present setting, and then each other position
-// that's safe. A choice's column is its position.
-simd fn list_choices(edit probe: Probe, index: Size, edit choices: List<Choice>) {
+// Whether a position clears every fault in time for all the cables that it flows through.
+inline fn spares_every_cable(edit probe: Probe, position: Size) -> Bool {
+  probe.clears_in_time(position) and probe.exposed_above(position).is_empty()
+}
+
+// Lists what the search may pick for a breaker: its present setting, and then, unless it's held,
+// each other position that's safe. A choice's column is its position.
+simd fn list_choices(edit probe: Probe, index: Size, is_held: Bool, edit choices: List<Choice>) {
   site = probe.survey.site
   setting = site.breakers[index].setting
-  is_protected = site.overload(index, setting) is none and probe.clears_in_time(setting)
+  is_protected = site.overload(index, setting) is none and spares_every_cable(edit probe, setting)
   choices.clear()
   choices.push(Choice {
     column: u32(setting),
     kind: if is_protected { :stays } else { :stays_unprotected },
   })
 
+  if is_held { return }
+
   for at, position in site.positions(index) {
-    if at != setting and safety.is_rated_right(site, index, at) and probe.clears_in_time(at) {
+    if at != setting
+        and safety.is_rated_right(site, index, at)
+        and spares_every_cable(edit probe, at) {
       keeps_rating = position.rating == site.position(index).rating
       choices.push(Choice {
         column: u32(at),
@@ -65,11 +75,29 @@ simd fn list_choices(edit probe: Probe, index: Size, edit choices: List<Choice>)
   }
 }
 
+// Returns whether each breaker is held at its present setting, because a fault further down may
+// overheat its cable and the breaker there has no safe position. Its own trip may be all that saves
+// the cable. Any other breaker that exposes a cable is sure to be moved by the search.
+fn find_held(survey: Survey) -> List<Bool> {
+  exposed = tally.exposed_above(survey, survey.site.settings())
+  var is_held = List.filled(exposed.size, false), probe = Probe(survey), choices = List<Choice>()
+  for index, owners in reverse exposed {
+    if owners.is_empty() { continue }
+
+    probe.move_to(index)
+    list_choices(edit probe, index, is_held[index], edit choices)
+    if choices.size > 1 { continue }
+    for owner in owners { is_held[owner] = true }
+  }
+
+  is_held
+}
+
 // Returns a row for each block of a breaker's positions, with 255 for those that may be picked.
-fn pickable(survey: Survey, index: Size) -> List<Row> {
+fn pickable(survey: Survey, index: Size, is_held: Bool) -> List<Row> {
   var probe = Probe(survey), choices = List<Choice>()
   probe.move_to(index)
-  list_choices(edit probe, index, edit choices)
+  list_choices(edit probe, index, is_held, edit choices)
   var rows = List.filled(survey.site.positions(index).size.ceil_div(lanes), [u8(0); lanes])
   for choice in choices { rows[choice.column / lanes][choice.column % lanes] = 255 }
   rows
@@ -103,6 +131,7 @@ simd fn Builder.build(
   edit self,
   charts: Charts,
   index: Size,
+  is_held: Bool,
   feeders: [Feeder?],
   edit store: Store,
 ) {
@@ -110,7 +139,7 @@ simd fn Builder.build(
   site = @sieve.probe.survey.site
   breaker = site.breakers[index]
   @sieve.move_to(index)
-  list_choices(edit @sieve.probe, index, edit @choices)
+  list_choices(edit @sieve.probe, index, is_held, edit @choices)
   @links.clear()
   @rows.clear()
 
@@ -148,7 +177,7 @@ simd fn Builder.build(
 
 data Feeder { depth: u32, pickable: List<Row> }
 
-fn list_feeders(survey: Survey) -> List<Feeder?> {
+fn list_feeders(survey: Survey, is_held: [Bool]) -> List<Feeder?> {
   breakers = survey.site.breakers[..]
   var feeders = List<Feeder?>.filled(breakers.size, none)
   for breaker in breakers {
@@ -165,7 +194,7 @@ fn list_feeders(survey: Survey) -> List<Feeder?> {
   }
 
   feeders.parallel_each((index, edit item) => {
-    if edit item is some(feeder) { feeder.pickable = pickable(survey, index) }
+    if edit item is some(feeder) { feeder.pickable = pickable(survey, index, is_held[index]) }
   })
 
   feeders
@@ -174,11 +203,12 @@ fn list_feeders(survey: Survey) -> List<Feeder?> {
 const batch_size = 128
 
 fn build_nodes(survey: Survey, charts: Charts) -> List<Store> {
-  feeders = list_feeders(survey)
+  is_held = find_held(survey)
+  feeders = list_feeders(survey, is_held)
   parallel.filled_by(feeders.size.ceil_div(batch_size), batch => {
     var builder = Builder { sieve: Sieve(survey) }, store = Store()
     for index in batch * batch_size..min((batch + 1) * batch_size, feeders.size) {
-      builder.build(charts, index, feeders, edit store)
+      builder.build(charts, index, is_held[index], feeders, edit store)
     }
 
     store.shrink()

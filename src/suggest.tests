@@ -37,6 +37,21 @@ test "nor is one whose cable a fault further down would then overheat" {
   expect suggested(thin_link.replace("set=patient", "set=quick")).is_empty()
 }
 
+test "a breaker is made quicker for the sake of a cable further up" {
+  study = thin_link.replace("model motor\n", "model motor\nposition fast curve=quick rating=16A\n")
+  expect suggested(study) == ["pump fast"]
+  expect suggested(study.replace("set=patient", "set=quick")) == ["hut patient", "pump fast"]
+}
+
+test "a breaker that's held and exposes a cable holds the one above it in turn" {
+  // The riser outlasts the pump's trip, but not the hut's.
+  main = "cable riser size=4mm2 k=115 rating=32A\nbreaker main model=feeder set=quick cable=riser"
+  study =
+    thin_link.replace("breaker hut", "{main}\nbreaker hut under=main") + "\nfault main 1kA 1kA"
+  expect suggested(study) == ["main patient"]
+  expect suggested(study.replace("hut 500A", "hut 300A")).is_empty()
+}
+
 test "a position that's rated below the load isn't suggested" {
   study = polar_base.replace("rating=80A", "rating=50A")
   expect suggested(study).has("science 50A/0.1s")
@@ -91,6 +106,10 @@ test "no fault anywhere overheats a changed breaker's cable, or one that was pro
   }
 }
 
+fn exposes_above(verdict: check.Verdict) -> Bool {
+  verdict.pairs.any(pair => not pair.exposures.is_empty())
+}
+
 // Counts what a check finds once the changes are made, or returns none if one of them is unsafe.
 fn score(site: Station, changes: [Change], grid: Axis) -> Cost? {
   changed = apply(site, changes)
@@ -100,12 +119,15 @@ fn score(site: Station, changes: [Change], grid: Axis) -> Cost? {
     breaker = changed.breakers[change.breaker]
     rating = changed.position(change.breaker).rating
     if rating < (breaker.load else 0) { return none }
-    if not verdicts[change.breaker].protection.is_complete() { return none }
+    if is_reported(verdicts, change.breaker) or exposes_above(verdicts[change.breaker]) {
+      return none
+    }
+
     if rating != site.position(change.breaker).rating { cost.changed_ratings += 1 }
   }
 
   for verdict in verdicts {
-    if not verdict.protection.is_complete() { cost.unprotected += 1 }
+    if not verdict.protection.is_complete() or exposes_above(verdict) { cost.unprotected += 1 }
     for pair in verdict.pairs {
       for clash in pair.overlaps {
         is_blackout = plain.blacks_out(site, pair.upstream, clash.arrangement)

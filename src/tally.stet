@@ -1,5 +1,6 @@
 // Counts what a check finds at some settings, without working out the details.
 import ./chart { Charts }
+import ./probe { Probe }
 import ./safety
 import ./sieve { Sieve }
 import ./survey { Survey }
@@ -182,6 +183,20 @@ pub fn count_all(survey: Survey, charts: Charts, settings: [Size]) -> List<Count
   })
 
   counts
+}
+
+// Returns, for each breaker, those above it whose cables its faults may outlast.
+pub fn exposed_above(survey: Survey, settings: [Size]) -> List<List<Size>> {
+  var exposed = List.filled(settings.size, List<Size>())
+  exposed.parallel_chunks(128, (start, edit batch) => {
+    var probe = Probe(survey)
+    for i, edit owners in batch {
+      probe.move_to(start + i)
+      owners = probe.exposed_above(settings[start + i])
+    }
+  })
+
+  exposed
 }
 
 // Whether there are grounds to pass a whole station at some settings: every breaker stays apart
