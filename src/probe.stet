@@ -185,6 +185,7 @@ inline fn Probe.judge_by_heat(edit self, position: Size, owner: Size) -> Bool? {
   outline = surveyed.outline(surveyed.site.breakers[@tested.index].model)
   limit = heat.limit_of(surveyed.site.cable(owner))
   spec latest = outline.pieces_of(position, :latest)
+  prove identical(limit, heat.limit_of(surveyed.site.cable_of(owner)))
 
   // The outline's range covers the zone's, so its bound holds here too.
   prove every current: Microamps {

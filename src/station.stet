@@ -102,8 +102,15 @@ pub spec fn Station.cable_of(self, index: Int) -> Cable? {
 // current up to which it's harmless to `owner`'s. A cable further up can carry its rating for ever,
 // but for the breaker's own sake even the weakest fault has to be cleared.
 pub inline fn Station.harmless_current(self, index: Size, owner: Size) -> Int {
+  claim every current: Microamps { (current > result) == @threatens(index, owner, current) }
+
   if owner == index { return 0 }
   @cable(owner)?.rating else units.million * units.million
+}
+
+// Whether a fault of this current has to be cleared in time for `owner`'s cable.
+pub spec fn Station.threatens(self, index: Size, owner: Size, current: Int) -> Bool {
+  owner == index or (@cable_of(owner) is some(cable) and current > cable.rating)
 }
 
 // Returns how an overload could overheat a breaker's cable, if it's at this position.

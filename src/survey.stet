@@ -386,13 +386,11 @@ pub spec fn Survey.shows_cleared(
     }
 }
 
-// Whether there are such grounds at every tested current. For a cable further up, that leaves out
-// those within its rating, and there's nothing to show if there's no such cable.
+// Whether there are such grounds at every tested current that threatens the cable.
 pub spec fn Survey.spares_cable(self, index: Size, position: Size, owner: Size) -> Bool {
   opaque
   every current: Microamps {
-    if @must_test(index, current)
-        and (owner == index or (@site.cable_of(owner) is some(cable) and current > cable.rating)) {
+    if @must_test(index, current) and @site.threatens(index, owner, current) {
       @shows_cleared(index, position, owner, current)
     }
   }

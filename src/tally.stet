@@ -53,8 +53,15 @@ pub spec fn protects_cable(survey: Survey, settings: [Size], index: Size) -> Boo
     and survey.spares_cable(index, position, index)
 }
 
-pub spec fn Count.judges_cable(self, survey: Survey, settings: [Size], index: Size) -> Bool {
-  @of(:unprotected) > 0 or protects_cable(survey, settings, index)
+// Whether there are grounds to say that it does so for every cable further up as well.
+pub spec fn spares_cables_above(survey: Survey, settings: [Size], index: Size) -> Bool {
+  position = settings.get(index) else return false
+  every upstream in survey.site.upstreams(index) { survey.spares_cable(index, position, upstream) }
+}
+
+pub spec fn Count.judges_cables(self, survey: Survey, settings: [Size], index: Size) -> Bool {
+  (@of(:unprotected) > 0 or protects_cable(survey, settings, index))
+    and (@of(:further_up) > 0 or spares_cables_above(survey, settings, index))
 }
 
 // Returns in how many arrangements a pair's overlap is a blackout, and in how many it's less.
@@ -107,7 +114,7 @@ inline fn count(edit sieve: Sieve, charts: Charts, index: Size, settings: [Size]
   spec survey = old sieve.probe.survey
   proved require survey.site.lists(settings), charts.are_of(survey)
   claim identical(sieve.probe.survey, survey)
-  claim result.judges_pairs(survey, settings, index), result.judges_cable(survey, settings, index)
+  claim result.judges_pairs(survey, settings, index), result.judges_cables(survey, settings, index)
 
   sieve.move_to(index)
   site = sieve.probe.survey.site
@@ -121,6 +128,9 @@ inline fn count(edit sieve: Sieve, charts: Charts, index: Size, settings: [Size]
     invariant done + site.upstreams(at) == site.upstreams(index) and found.pairs == done.size
     invariant found.passed <= done.count(upper => stays_apart(survey, settings, index, upper))
     invariant (found.passed == found.pairs) == (found.of(:blackouts) + found.of(:overlaps) == 0)
+    invariant if found.of(:further_up) == 0 {
+      every upper in done { survey.spares_cable(index, settings[index], upper) }
+    }
 
     (blackouts, overlaps) = count_pair(edit sieve, charts, upstream, settings)
     found.findings[Int(Section.blackouts)] += blackouts
@@ -166,7 +176,7 @@ pub spec fn are_judged(counts: [Count], survey: Survey, settings: [Size], start:
   every i, found in counts {
     Size.of(start + i) is some(index)
       and found.judges_pairs(survey, settings, index)
-      and found.judges_cable(survey, settings, index)
+      and found.judges_cables(survey, settings, index)
   }
 }
 
@@ -200,12 +210,14 @@ pub fn exposed_above(survey: Survey, settings: [Size]) -> List<List<Size>> {
 }
 
 // Whether there are grounds to pass a whole station at some settings: every breaker stays apart
-// from every one above it, and protects its cable.
+// from every one above it, and protects its own cable and theirs.
 pub spec fn is_sound(survey: Survey, settings: [Size]) -> Bool {
   every index, _ in survey.site.breakers {
-    protects_cable(survey, settings, index) and every upstream in survey.site.upstreams(index) {
-      stays_apart(survey, settings, index, upstream)
-    }
+    protects_cable(survey, settings, index)
+      and spares_cables_above(survey, settings, index)
+      and every upstream in survey.site.upstreams(index) {
+        stays_apart(survey, settings, index, upstream)
+      }
   }
 }
 
