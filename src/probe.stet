@@ -232,10 +232,25 @@ pub inline fn Probe.clears_in_time(edit self, position: Size) -> Bool {
 
 // Returns the breakers above this one whose cables a fault may outlast, at one of its positions.
 pub fn Probe.exposed_above(edit self, position: Size) -> List<Size> {
+  spec tested = old @tested
+  claim identical(@tested, tested)
+  claim if tested.is_complete() { tested.survey.spares_all_but(tested.index, position, result) }
+
+  spec site = tested.survey.site
+  spec var done: List<Size> = []
   var owners = List<Size>(), at = @tested.index
   while @survey.site.breakers[at].parent is some(upstream) {
+    invariant identical(@tested, tested)
+      and done + site.upstreams(at) == site.upstreams(tested.index)
+    invariant if tested.is_complete() {
+      every upper in done {
+        owners.has(upper) or tested.survey.spares_cable(tested.index, position, upper)
+      }
+    }
+
     if @count_exposures(position, upstream) > 0 { owners.push(upstream) }
     at = upstream
+    spec done = done + [upstream]
   }
 
   owners

@@ -185,6 +185,8 @@ pub fn of_suggestion(
       )
   }
 
+  proved require suggest.spares_feeders(survey, suggestion.settings(survey.site))
+
   // What would remain is judged at exactly the settings that the report opens with.
   claim identical(result.survey, survey) and suggestion.leads_to(survey.site, result.settings)
   claim result.parts.first() is some(:text(text)) and text == changes_text(survey.site, suggestion)

@@ -252,6 +252,33 @@ fn are_safe(site: Station, steps: StepsPerDecade, changes: [Change]) -> Bool {
   not verdicts.has(false)
 }
 
+// Whether there are grounds to say that a breaker's faults spare the cable of one above it,
+// wherever either of the two is changed.
+pub spec fn spares_feeders(survey: Survey, settings: [Size]) -> Bool {
+  site = survey.site
+  settings.size == site.breakers.size and every index, breaker in site.breakers {
+    every upstream in site.upstreams(index) {
+      (settings[index] == breaker.setting
+          and settings.get(upstream) == site.breakers.get(upstream)?.setting)
+        or survey.spares_cable(index, settings[index], upstream)
+    }
+  }
+}
+
+fn are_feeders_safe(survey: Survey, settings: [Size]) -> Bool {
+  require settings.size == survey.site.breakers.size
+  claim if result { spares_feeders(survey, settings) }
+
+  present = survey.site.settings()
+  for index, owners in tally.exposed_above(survey, settings) {
+    if owners.any(owner => settings[index] != present[index] or settings[owner] != present[owner]) {
+      return false
+    }
+  }
+
+  true
+}
+
 pub fn suggest_from(survey: Survey, charts: Charts, budget: Size = search_budget) -> Suggestion {
   spec site = survey.site
 
@@ -264,8 +291,12 @@ pub fn suggest_from(survey: Survey, charts: Charts, budget: Size = search_budget
     safety.clears_faults(site, change.breaker, change.position, zone.grid_for(site, survey.steps))
   }
 
+  // It does so for the cables above it too, and no fault from further down outlasts its own.
+  claim spares_feeders(survey, result.settings(site))
+
   suggestion = propose(survey, charts, budget)
-  if not are_safe(survey.site, survey.steps, suggestion.changes) {
+  if not are_safe(survey.site, survey.steps, suggestion.changes)
+      or not are_feeders_safe(survey, suggestion.settings(survey.site)) {
     panic("only safe positions are offered")
   }
 

@@ -66,6 +66,20 @@ test "one unsafe change among safe ones is refused" {
   expect not are_safe(site, 10, safe + [Change { breaker: 0, position: delayed }])
 }
 
+test "so is a change at either end of a fault that may outlast a cable further up" {
+  site = reader.read(
+    thin_link.replace(
+      "model motor\n",
+      "model motor\nposition twin curve=D rating=16A\nposition fast curve=quick rating=16A\n",
+    )
+  )
+  (quick, patient, twin, fast, slow) = (0, 1, 0, 1, 2)
+  surveyed = Survey(site, 10)
+  expect are_feeders_safe(surveyed, [patient, slow]) and are_feeders_safe(surveyed, [quick, fast])
+  expect not are_feeders_safe(surveyed, [quick, slow])
+  expect not are_feeders_safe(surveyed, [patient, twin])
+}
+
 test "a changed breaker protects its cable and carries its load, by the plain version" (seed: Int) {
   site = reader.read(samples.study(seed))
   changes = suggest(site, 1).changes

@@ -395,3 +395,10 @@ pub spec fn Survey.spares_cable(self, index: Size, position: Size, owner: Size) 
     }
   }
 }
+
+// Whether that's so for the cable of every breaker above this one, apart from those listed.
+pub spec fn Survey.spares_all_but(self, index: Size, position: Size, owners: [Size]) -> Bool {
+  every upstream in @site.upstreams(index) {
+    owners.has(upstream) or @spares_cable(index, position, upstream)
+  }
+}

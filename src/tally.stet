@@ -195,15 +195,36 @@ pub fn count_all(survey: Survey, charts: Charts, settings: [Size]) -> List<Count
   counts
 }
 
+fn fill_exposed(survey: Survey, start: Size, settings: [Size], edit exposed: [List<Size>]) {
+  proved require start + exposed.size <= settings.size
+  claim every i, owners in exposed {
+    survey.spares_all_but(start + i, settings[start + i], owners)
+  }
+
+  var probe = Probe(survey)
+  for i in 0..exposed.size {
+    invariant identical(probe.survey, survey)
+    invariant every done in 0..i {
+      survey.spares_all_but(start + done, settings[start + done], exposed[done])
+    }
+
+    probe.move_to(start + i)
+    exposed[i] = probe.exposed_above(settings[start + i])
+  }
+}
+
 // Returns, for each breaker, those above it whose cables its faults may outlast.
 pub fn exposed_above(survey: Survey, settings: [Size]) -> List<List<Size>> {
+  claim result.size == settings.size
+  claim every index, owners in result { survey.spares_all_but(index, settings[index], owners) }
+
   var exposed = List.filled(settings.size, List<Size>())
   exposed.parallel_chunks(128, (start, edit batch) => {
-    var probe = Probe(survey)
-    for i, edit owners in batch {
-      probe.move_to(start + i)
-      owners = probe.exposed_above(settings[start + i])
+    invariant every index in 0..min(start, exposed.size) {
+      survey.spares_all_but(index, settings[index], exposed[index])
     }
+
+    fill_exposed(survey, start, settings, edit batch)
   })
 
   exposed
