@@ -83,6 +83,17 @@ test complaint {
   "900A", "11kA"                          => "11: stove carries faults of 11000 A, but position low's curve ends at 10000 A"
 }
 
+test "a # in a model's name doesn't take a breaker off the tree" {
+  study = sample
+    .replace("model m", "model m#1")
+    .replace("under=main model=m set=low", "set=low model=m#1 under=main")
+  expect read(study) fails Mistake { line: 4, .. }
+}
+
+test "a stray line ending doesn't hide the margin in a comment" {
+  expect read(sample.replace("\nmargin", " # PVC\rmargin")) fails Mistake { line: 7, .. }
+}
+
 test "a curve has to reach the faults further down the tree too" {
   short = "curve S\nearliest 1x 1h, 2kA 5ms\nlatest 2x 1h, 2kA 9ms\nmodel s\nposition high curve=S rating=9A"
   study = sample.replace("breaker main model=m", "breaker main model=s").replace("900A", "3kA")
