@@ -185,3 +185,47 @@ test "models that are written the same way are kept once" {
   site = read("{sample.replace("radio under=main model=m", "radio under=main model=n")}\n{twin}")
   expect site.models.size == 1 and site.position(3).name == "low"
 }
+
+// What a study says about its breakers, apart from any names, or none if it's refused.
+fn meaning(study: Str) -> Text? {
+  site = read(study) catch _ { return none }
+  breakers =
+    site.breakers.map(breaker => (breaker.parent, breaker.setting, breaker.load, breaker.cable))
+  "{site.margin} {breakers} {List.filled_by(breakers.size, index => site.faults(index))}"
+}
+
+fn sample_with_keys_shuffled(seed: u64) -> Text {
+  var rng = random.new(seed), study = ""
+  var keys: List<Str> = ["under", "model", "set", "load", "cable", "curve", "rating", "size", "k"]
+  rng.shuffle(edit keys)
+  for line in sample.lines() {
+    var words = line.words().list()
+    if line.contains("=") {
+      words[2..].sort_by(word => keys.find(word.cut('=').0) else panic("it's a key"))
+    }
+
+    study.add("{words.join(" ")} \n")
+  }
+
+  study
+}
+
+test "whatever punctuation is in a name, a study is refused or means the same" (seed: u64) {
+  (shuffled, expected) = (sample_with_keys_shuffled(seed), meaning(sample))
+  expect meaning(shuffled) == expected
+  for name in ["C", "m", "low", "thin", "hut", "storm"] {
+    for mark in "#=,;:/!.-".chars {
+      odd = "{name}{mark}2"
+      study = shuffled.replace(" {name} ", " {odd} ").replace("={name} ", "={odd} ")
+      expect meaning(study) is none or meaning(study) == expected
+    }
+  }
+}
+
+test "and so it is whatever ends a line that has a comment" {
+  ending = each("\r\n", "\r", "\u{b}", "\u{c}", "\u{85}", "\u{2028}", "\u{2029}")
+  lines = sample.lines()
+  at = each(1..lines.size)
+  study = "{lines[..at].join("\n")} # A note.{ending}{lines[at..].join("\n")}"
+  expect meaning(study) is none or meaning(study) == meaning(sample)
+}
