@@ -1,4 +1,4 @@
-// The reader as it was before it was tuned: a line at a time, with a copy of every word.
+// The reader without its tuning: a line at a time, with a copy of every word.
 import ./axis { Range }
 import ./curve { Corner, Curve }
 import ./equipment { Band, Cable, Model, Position }
@@ -61,6 +61,24 @@ fn Fields.quantity(self, key: Str, kind: Kind) -> Millionths {
 
 // Returns none for a line that's blank or only a comment.
 fn read_line(number: Size, bytes: [u8]) -> Line? {
+  if bytes.find('#') is some(start) {
+    if start > 0 and not bytes[start - 1].is_space() {
+      fail Mistake {
+        line: number,
+        message: "a # can't be in a word, and a comment needs a space before it",
+      }
+    }
+
+    for char in bytes[start..].trim_end().utf8_lossy().chars {
+      if Int(char) is 0x0B..=0x0D | 0x85 | 0x2028 | 0x2029 {
+        fail Mistake {
+          line: number,
+          message: "this comment has a line break that isn't LF or CR LF",
+        }
+      }
+    }
+  }
+
   text = bytes.cut('#').0.utf8() else fail Mistake { line: number, message: "this isn't UTF-8" }
   words = text.words().map(word => Text(word))
   first = try words.first()

@@ -130,6 +130,8 @@ const slips: List<Text> = [
   "\u{b}",
   "\u{202e}",
   "#",
+  " #",
+  " #\r",
   "!",
   "é",
   "=",

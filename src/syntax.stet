@@ -102,19 +102,41 @@ pub fn Names.refuse_repeat(self, line: Line, name: Str, index: Size) {
   }
 }
 
-// Whether every byte is printable ASCII, a tab or part of a line's ending.
+// Whether there's no comment, and every byte is printable ASCII, a tab or part of a line's ending.
 simd fn is_plain(bytes: [u8]) -> Bool {
   var odd: u8 = 0
   for byte in bytes {
+    odd |= u8(byte == '#')
     odd |= u8(((byte < ' ') | (byte > '~')) & (byte != '\n') & (byte != '\r') & (byte != '\t'))
   }
 
   odd == 0
 }
 
+// An editor may show any of these as the end of a line.
+const stray_line_breaks: List<Text> = ["\r", "\u{b}", "\u{c}", "\u{85}", "\u{2028}", "\u{2029}"]
+
+// Cuts off a line's comment, and refuses one that may have been meant as part of the study.
+fn without_comment(number: Size, bytes: [u8]) -> [u8] {
+  (kept, some(comment)) = bytes.cut('#') else return bytes
+  if kept.last() is some(byte) and not byte.is_space() {
+    fail Mistake {
+      line: number,
+      message: "a # can't be in a word, and a comment needs a space before it",
+    }
+  }
+
+  if stray_line_breaks.any(stray => comment.trim_end().contains(stray)) {
+    fail Mistake { line: number, message: "this comment has a line break that isn't LF or CR LF" }
+  }
+
+  kept
+}
+
 // Returns none for a line that's blank or only a comment.
 pub fn read_line(number: Size, bytes: [u8]) -> Line? {
-  text = bytes.cut('#').0.utf8() else fail Mistake { line: number, message: "this isn't UTF-8" }
+  text = without_comment(number, bytes).utf8()
+    else fail Mistake { line: number, message: "this isn't UTF-8" }
   words = text.trim_start()
   first = try words.words().first()
   if not is_plain(words)
