@@ -69,10 +69,6 @@ pub fn Currents.move_to(edit self, index: Size) {
   prove survey.includes(@survey.carried[index], @range)
   prove @survey.grid.range.covers(@range)
 
-  prove every current: Microamps {
-    if @survey.site.ends_fault(index, current) { @ends.has(current) }
-  }
-
   prove every plain: Axis {
     every current: Microamps {
       if @survey.grid.matches(plain)

@@ -107,6 +107,7 @@ pub simd fn add_edge(edit pieces: List<Piece>, shape: Curve, edge: Edge, range: 
       prove every current in low..=high {
         identical(rule, sweep.rule_at(shape, edge, current))
       } by {
+        // This is how many corners that is.
         passed = sweep.corners_passed(shape, edge, current)
         prove passed == if edge is :earliest { min(i, corners.size) } else { max(i - 1, 0) }
       }

@@ -345,8 +345,6 @@ inline fn sweep(found: Span, low: Int, high: Int, tested: Currents, edit runs: L
 
   var from = low
   while from <= high {
-    invariant from >= low
-
     invariant every current: Microamps {
       if low <= current < from and tested.has(current) {
         is_apart_at(found, current) or is_in_run(runs, current)

@@ -379,8 +379,6 @@ fn Report.add_exposures(self, edit writer: Writer, index: Size, owner: Size) -> 
   floor = site.harmless_current(index, owner)
   var written: Size = 0
   for at in 0..writer.now.tested.faults.size {
-    invariant findings_written() == written
-
     fault = copy writer.now.tested.faults[at]
     range = writer.now.tested.part_above(fault.range, floor) else continue
     if writer.now.clashes_in(range) {

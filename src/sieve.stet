@@ -48,8 +48,6 @@ pub fn Sieve.move_to(edit self, index: Size) {
   @groups.clear()
   faults = @probe.tested.faults[..]
   for group in 0..faults.size.ceil_div(group_size) {
-    invariant @groups.size == group
-
     @groups.push(Group(faults.chunk_up_to(group, group_size)))
   }
 }

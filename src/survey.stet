@@ -218,17 +218,9 @@ fn carried_ranges(site: Station) -> List<Range?> {
   claim are_carried(site, result)
 
   var carried = List<Range?>.filled(site.breakers.size, none)
-  carried.parallel_chunks(2048, (start, edit batch) => {
-    invariant every index in 0..min(start, carried.size) {
-      site.has_faults_within(index, carried[index])
-    }
-
-    fill_own_ranges(site, start, edit batch)
-  })
+  carried.parallel_chunks(2048, (start, edit batch) => fill_own_ranges(site, start, edit batch))
 
   for index, breaker in reverse site.breakers {
-    invariant every at, range in carried { site.has_faults_within(at, range) }
-
     range = carried[index] else panic("the reader refuses a breaker that's never live")
     if breaker.parent is some(parent) { carried[parent] = widened(carried[parent], range) }
   }

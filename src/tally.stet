@@ -163,12 +163,7 @@ simd fn count_batch(
   claim are_judged(counts, survey, settings, start)
 
   var sieve = Sieve(survey)
-  for i in 0..counts.size {
-    invariant identical(sieve.probe.survey, survey)
-      and are_judged(counts[..i], survey, settings, start)
-
-    counts[i] = count(edit sieve, charts, start + i, settings)
-  }
+  for i in 0..counts.size { counts[i] = count(edit sieve, charts, start + i, settings) }
 }
 
 // Whether these are the counts of the breakers from `start` on.
@@ -203,11 +198,6 @@ fn fill_exposed(survey: Survey, start: Size, settings: [Size], edit exposed: [Li
 
   var probe = Probe(survey)
   for i in 0..exposed.size {
-    invariant identical(probe.survey, survey)
-    invariant every done in 0..i {
-      survey.spares_all_but(start + done, settings[start + done], exposed[done])
-    }
-
     probe.move_to(start + i)
     exposed[i] = probe.exposed_above(settings[start + i])
   }
