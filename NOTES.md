@@ -2,18 +2,21 @@
 
 ## Open questions
 
-SPEC.md is a brief, so these were decided here. The owner should confirm the first, and an electrician the rest.
+SPEC.md is a brief, so these were decided here. The owner should confirm the first two, and an electrician the rest.
 
 - **Do the SIMD loops have to visit every current of the fine range?** Taken as no. `check` and `suggest` pass over the currents whose answer follows from the corners on either side, and sweep the rest. The answers are those of visiting them all.
+- **Is the search good enough for breakers with several dials?** With over 141 safe positions each, it moves one breaker at a time, and says that better settings may exist. One such station kept 108 findings with 405 positions a breaker, and none with 18 of them.
+- **Should a breaker with no cable be offered a higher rating or a longer delay?** It is, so `suggest` may take one from 16 A to 200 A, and only the totals say that no cable is given. It could warn, as it does for a lower rating with no load, or refuse.
+- **May a breaker be slowed when it's all that saves a cable below it?** It may, if that cable's own breaker has no safe position. The cable is reported both before and after, but nothing says that the change makes it worse. Holding every breaker above such a cable would leave blackouts unmended.
 - **Do generators in parallel have breakers of their own in the tree?** The whole fault current is taken to pass through every breaker above the fault. So the tree should start where the generators' currents have joined. A breaker that carries only a share of the fault isn't modeled.
-- **What makes a cable protected?** Its own breaker has to clear every fault before the adiabatic limit, t = (kS/I)², be rated no higher than the cable, and be sure to trip at 1.45 times the cable's rating. That follows IEC 60364-4-43. No credit is given for a breaker further up, or for current limiting.
+- **What makes a cable protected?** Its own breaker has to clear every fault before the adiabatic limit, t = (kS/I)², be rated no higher than the cable, and be sure to trip at 1.45 times the cable's rating. That follows IEC 60364-4-43. A fault further down has to be cleared within that limit too, by the breaker nearest to it. No credit is given for a breaker further up, even the cable's own, or for current limiting. The limit is used at any time, though the standard stops at 5 s, so a weak fault can raise a false alarm: a 24 A cable is said to last 144 s at 24 A.
 - **Is a position one dial, or all of them?** It's the whole breaker's setting, with one tolerance band. For a breaker with several dials, list each combination that may be used.
 - **Which comes first when a cable and a blackout pull opposite ways?** The cable. The suggestion then names the overlap that it adds.
 
 ## Rules that must always hold
 
 1. A suggested setting is always one of the breaker's listed positions.
-2. A suggestion never sacrifices cable protection: any breaker that I'm told to change protects its cable afterwards, in every generator arrangement.
+2. A suggestion never sacrifices cable protection: any breaker that I'm told to change protects its cable and those above it afterwards, and no fault further down overheats its cable, in every generator arrangement.
 3. A pair is passed only when its tolerance bands stay apart at every tested current.
 4. The tested currents include the fine grid's steps, each curve's corners and both ends of each fault range, so a narrow overlap can't hide between two steps.
 5. The fast trip times match the plain version's to 1 part in 100,000, and that error never turns an overlap into a pass.
@@ -32,8 +35,11 @@ SPEC.md is a brief, so these were decided here. The owner should confirm the fir
 - A pair that overlaps in two arrangements is two findings. The suggestion counts it twice too.
 - A reported range runs between failing tested currents, so the true one may be up to one step wider at each end.
 - A suggestion may add an overlap if that removes more, or worse ones. It says which it added.
-- A breaker with no safe position is left as it is, and still reported.
+- A breaker with no safe position is left as it is, and still reported. A safe one protects the cables above it as well as its own.
+- If such a breaker's faults may overheat a cable further up, that cable's breaker is left as it is too, even if it has findings of its own.
+- A fault that may overheat several cables is a finding for each. For a cable further up, its range leaves out the currents within that cable's rating.
 - Between suggestions that are equally good, the one that changes fewer ratings wins, and then the position that's listed first.
 - A present setting that's rated below its `load` isn't a finding. The load only limits suggestions.
 - A breaker that's off in every arrangement is refused, since it would never be tested.
+- Lines end with LF or CR LF. A comment that holds any other line break is refused, since it could hide a line.
 - Quantities have at most six decimal places, and run from a millionth to a million amps, seconds or mm². Only the margin may be 0.

@@ -16,13 +16,13 @@ A finding from `check` looks like this:
       Faults of 337.5 A to 400 A.
       Worst at 337.5 A: ice-drill may take 1.49 s, and main may trip in 80 ms.
 
-`suggest` looks for the fewest unprotected cables, then the fewest blackouts, then the fewest other overlaps, and then the fewest changes. It checks the station again with those settings, and reports what would remain. It never edits the study. If a path down the tree has more than 20,000 combinations of positions, it searches a few levels at a time, and says that better settings may exist.
+`suggest` looks for the fewest breakers that leave a cable unprotected, then the fewest blackouts, then the fewest other overlaps, and then the fewest changes. It checks the station again with those settings, and reports what would remain. It never edits the study. If a path down the tree has more than 20,000 combinations of positions, it searches a few levels at a time, or only one if each has hundreds of positions, and says that better settings may exist. Listing fewer positions can then give a better answer.
 
-`draw` shows a breaker's band, those above it and its cable's limit, in the terminal or as an SVG. A strip for each arrangement marks the fault currents and the findings. The cable's line only counts within those currents.
+`draw` shows a breaker's band, those above it and its cable's limit, in the terminal or as an SVG. A strip for each arrangement marks the fault currents and the findings. The cable's line only counts within those currents. Cables further up aren't drawn, but their findings are marked.
 
 The tested currents are 1,000 in each decade (or `--steps N`), every curve's corners, and both ends of each fault range.
 
-The exit code is 1 if `check` finds something, or if something would remain after `suggest`. It's 2 for a study or a command line that can't be used, 3 if output can't be written, 101 if the program catches a mistake of its own, and otherwise 0.
+The exit code is 1 if `check` finds something, or if something would remain after `suggest`. It's 2 for a study or a command line that can't be used, 3 if output can't be written, 101 if the program catches a mistake of its own, 141 if a pipe is closed early, and otherwise 0.
 
 ## Writing a study
 
@@ -46,16 +46,17 @@ The exit code is 1 if `check` finds something, or if something would remain afte
     breaker main model=incomer set=high load=50A
     breaker heater under=main model=C16 set=fixed cable=2.5-pvc
 
-    arrangement one-generator   # the least and the most current of a fault below each breaker
+    arrangement one-generator   # the least and most current of a fault from a breaker to the next
       fault main   550A 1.2kA
       fault heater 210A 850A
 
+- A comment begins with a `#`, at the start of a line or after a space. A name can't have one.
 - A curve's points are joined by straight lines on log-log paper. Currents can't fall, and times can't rise. Below its first point a breaker doesn't trip, and every position's last point has to reach the highest fault that the breaker carries. Repeat `earliest` or `latest` to go on to another line.
 - The units are A, kA, ms, s, min, h and mm2. A cable's `k` is its material's factor, such as 115 for copper in PVC, and its `rating` is the current that it can carry as installed.
 - A breaker comes after the one that it's `under`. Its `cable` is the one that leaves it. No position that's rated below its `load` is suggested. All three are optional.
 - Each arrangement needs a `fault` line for every breaker, or `off NAME`, which covers those below it too.
 
-A cable counts as protected if its own breaker clears every fault within (kS/I)², is rated no higher than the cable, and is sure to trip at 1.45 times the cable's rating. NOTES.md has the assumptions behind that, and the smaller rules.
+A cable counts as protected if its own breaker clears every fault within (kS/I)², is rated no higher than the cable, and is sure to trip at 1.45 times the cable's rating. A fault further down flows through it too. If that's more than the cable's rating, the fault's own breaker has to clear it within the same limit, or the cable is listed under "Unprotected further up". NOTES.md has the assumptions behind that, and the smaller rules.
 
 ## What's proved, and what's only tested
 
@@ -63,10 +64,11 @@ The proofs start from a study that has been read, and cover every station. They 
 
 ### Suggestions
 
-These are checked on every suggestion, by `src/safety.stet`, and it's proved that none gets past the check. That the search only picks settings that pass is tested. If it didn't, the program would stop before it printed any.
+These are checked on every suggestion, and it's proved that none gets past the check. That the search only picks settings that pass is tested. If it didn't, the program would stop before it printed any.
 
 - A suggested setting is one of that breaker's listed positions. It's rated for the breaker's load, and it meets both of the cable's overload rules.
 - It clears a fault in time at every tested current, in every arrangement. At each one, either the time of a corner at a lower current is within (kS/I)², in exact whole numbers, or the vector code's two times are apart.
+- It does so for the cables above it too, and every fault further down is cleared in time for its own cable. This rests on the same grounds as the verdicts below.
 
 The types hold every breaker to a listed position, and each node of the search to at least one choice. That's checked whenever one is made or changed.
 
@@ -74,13 +76,13 @@ The types hold every breaker to a listed position, and each node of the search t
 
 These are proved of what `check` and `suggest` run:
 
-- Every breaker is judged against its cable and against every breaker above it. `check` does that at the present settings, and `suggest` at exactly the suggested ones.
+- Every breaker is judged against its cable, and against every breaker and cable above it. `check` does that at the present settings, and `suggest` at exactly the suggested ones.
 - A pair that isn't passed is a finding, and any finding makes the exit code 1. If the report can't be written, it's higher. Each finding is in a part of the report, and every part is printed. That a part has as many findings as were counted is checked as it's written.
 - A pair is passed only if there are grounds at every tested current of every arrangement's faults: both ends, every corner of every position of the breaker and of those above it, and every step of the fine grid. The grounds at a current are one of these:
   - The vector code's two times are apart there.
   - They're apart with room for rounding at a current on each side of it, and neither curve changes from one line to another in between.
   - The slowest time of the lower curve's line is apart, with that room, from the fastest of the upper's.
-- A cable is called protected only if it meets both overload rules, and at every tested current there are the same grounds against its limit, or the breaker's I²t is within (kS)² with room for rounding at a current on each side, on the same line.
+- A cable has a finding unless it meets both overload rules, and every fault that flows through it is cleared in time. That covers each tested current of its own breaker's faults, and each one above its rating of the faults further down. The grounds are the same as a pair's, against the cable's limit, or that the breaker's I²t is within (kS)² with room for rounding at a current on each side, on the same line.
 - A live breaker's trip counts as a blackout exactly when that breaker feeds every live circuit. The counts behind "3 of 7 circuits" are the true ones.
 - The room that's left is enough. If each time is within its bound in `src/sweep.stet`, then what's measured to be surely apart, or surely touching, is so exactly, and a sweep agrees wherever the exact ratio is that far from touching. That covers finite times: a breaker's from 1 µs to a million seconds, and a cable's from 10⁻³⁰ to 10³⁰ seconds.
 
@@ -103,6 +105,7 @@ Three things that those rest on aren't proved:
 
 - `check` and `suggest` give the answers of the full sweep, to the last byte of the report. That includes each finding's section, ranges and worst current, and the words that name the suggested settings. It's tried on ordinary random stations, on extreme curves that cross, touch and run parallel, and on a station of 20,000 breakers.
 - On random stations, the passes, findings and blackouts agree with the plain version, including at currents between the tested ones.
+- On random stations, every cable that a fault would overheat is named, and no fault overheats the cable of a breaker that's changed.
 - No other safe settings beat the suggestion, on random stations that are small enough to try them all.
 - Reading a study and refusing a bad one, the fine grid's spacing, the reports' totals, and the drawings.
 
@@ -123,6 +126,6 @@ Between two corners, the ratio of two times is convex on log-log paper. So its v
 
 Breakers whose models are written the same way share most of the work. If all 20,000 have different ratings (`kinds=0`), `check` takes 0.13 s and `suggest` 0.4 s, in about 100 MB. Curves that run parallel need more sweeping, which can double the time at the finest steps.
 
-Checking the suggested settings adds little, unless cables are near their limits or faults are too weak to trip a breaker quickly. Then some currents are swept, which on such versions of this station added up to 3 ms, or 12 ms at the finest steps.
+Checking the suggested settings adds little, unless cables are near their limits or faults are too weak to trip a breaker quickly. Then some currents are swept, which on such versions of this station added up to 3 ms, or 12 ms at the finest steps. The table leaves out the cables further up, which add about 5% to `suggest`.
 
 `src/main.counts` is a profile that makes the build about 3% faster. After a large change, take it again with `stet build --profile`.
