@@ -68,7 +68,7 @@ These are checked on every suggestion, and it's proved that none gets past the c
 
 - A suggested setting is one of that breaker's listed positions. It's rated for the breaker's load, and it meets both of the cable's overload rules.
 - It clears a fault in time at every tested current, in every arrangement. At each one, either the time of a corner at a lower current is within (kS/I)², in exact whole numbers, or the vector code's two times are apart.
-- It does so for the cables above it too, and every fault further down is cleared in time for its own cable. This rests on the same grounds as the verdicts below.
+- Its faults don't overheat a cable above it, and no fault further down overheats its cable. Both have the same grounds, and the same gaps, as the verdicts below.
 
 The types hold every breaker to a listed position, and each node of the search to at least one choice. That's checked whenever one is made or changed.
 
