@@ -138,6 +138,215 @@ test "a suggestion owns up to a lower rating, and to an overlap that it adds" wi
   })
 }
 
+const hut_curves = """
+  curve quick
+    earliest 1.05x 2h, 2.7x 30s, 2.7x 10ms, 25kA 10ms
+    latest 1.3x 2h, 3.3x 35s, 3.3x 50ms, 25kA 50ms
+  curve patient
+    earliest 1.05x 2h, 12x 3s, 12x 30ms, 25kA 30ms
+    latest 1.3x 2h, 14x 4s, 14x 50ms, 25kA 50ms
+  curve D
+    earliest 1.13x 1h, 3x 3.5s, 10x 0.4s, 10x 4ms, 6kA 2ms
+    latest 1.45x 1h, 5x 7s, 20x 1.2s, 20x 20ms, 6kA 8ms
+  curve delayed
+    earliest 1.05x 2h, 2.7x 30s, 2.7x 80ms, 25kA 80ms
+    latest 1.3x 2h, 3.3x 35s, 3.3x 140ms, 25kA 140ms
+  curve B
+    earliest 1.13x 1h, 3x 3.5s, 3x 4ms, 6kA 2ms
+    latest 1.45x 1h, 5x 7s, 5x 20ms, 6kA 8ms
+
+  """
+
+// Expects all that `suggest` prints for a study that uses those curves.
+fn expect_suggestion(study: Str, exit_code: u8, stdout: Str) {
+  with_tool(() => {
+    write_file("hut", "{hut_curves}{study}")
+    expect run_command("suggest hut") == CommandResult { exit_code, stdout }
+  })
+}
+
+test "a breaker that saves a cable below it isn't slowed" with scenarios {
+  study = """
+    model feeder
+      position quick curve=quick rating=50A
+      position patient curve=patient rating=50A
+    model motor
+      position slow curve=D rating=16A
+    cable thick size=16mm2 k=115 rating=63A
+    cable thin size=1.5mm2 k=115 rating=17A
+    breaker hut model=feeder set=quick cable=thick
+    breaker pump under=hut model=motor set=slow cable=thin
+    arrangement winter
+      fault hut 800A 900A
+      fault pump 200A 280A
+    """
+  expect_suggestion(study, 1, """
+    Suggested settings, for review: 0
+
+    Findings: 2 now, and 2 with these settings, as follows.
+
+    Blackouts: 1
+      With winter, a fault below pump may trip hut and cut off every circuit.
+        Faults of 200 A to 280 A.
+        Worst at 200 A: pump may take 2.18 s, and hut may trip in 10 ms.
+
+    Unprotected: 1
+      With winter, a fault below pump may overheat its cable, thin.
+        Faults of 200 A to 280 A.
+        Worst at 280 A: pump may take 1.42 s, and the cable lasts 380 ms.
+
+    Pairs passed: 0 of 1, with a margin of 0 s
+    Cables protected: 1 of 2
+    Currents evaluated: 201
+
+    """)
+}
+
+test "it may be slowed as far as still saves the cable" with scenarios {
+  study = """
+    model feeder
+      position quick curve=quick rating=50A
+      position patient curve=patient rating=50A
+      position delayed curve=delayed rating=50A
+    model motor
+      position slow curve=D rating=16A
+    model B10
+      position fixed curve=B rating=10A
+    cable thick size=16mm2 k=115 rating=63A
+    cable thin size=1.5mm2 k=115 rating=17A
+    breaker hut model=feeder set=quick cable=thick
+    breaker pump under=hut model=motor set=slow cable=thin
+    breaker lights under=hut model=B10 set=fixed cable=thin
+    arrangement winter
+      fault hut 800A 900A
+      fault pump 200A 280A
+      fault lights 200A 400A
+    """
+  expect_suggestion(study, 1, """
+    Suggested settings, for review: 1
+      Set hut to delayed (now quick).
+
+    Findings: 3 now, and 2 with these settings, as follows.
+
+    Blackouts: 1
+      With winter, a fault below pump may trip hut and cut off every circuit.
+        Faults of 200 A to 280 A.
+        Worst at 200 A: pump may take 2.18 s, and hut may trip in 80 ms.
+
+    Unprotected: 1
+      With winter, a fault below pump may overheat its cable, thin.
+        Faults of 200 A to 280 A.
+        Worst at 280 A: pump may take 1.42 s, and the cable lasts 380 ms.
+
+    Pairs passed: 1 of 2, with a margin of 0 s
+    Cables protected: 2 of 3
+    Currents evaluated: 504
+
+    """)
+}
+
+test "or further, if the lower breaker is made safe" with scenarios {
+  study = """
+    model feeder
+      position quick curve=quick rating=50A
+      position patient curve=patient rating=50A
+    model motor
+      position slow curve=D rating=16A
+      position fast curve=B rating=16A
+    cable thick size=16mm2 k=115 rating=63A
+    cable thin size=1.5mm2 k=115 rating=17A
+    breaker hut model=feeder set=quick cable=thick
+    breaker pump under=hut model=motor set=slow cable=thin
+    arrangement winter
+      fault hut 800A 900A
+      fault pump 200A 280A
+    """
+  expect_suggestion(study, 0, """
+    Suggested settings, for review: 2
+      Set hut to patient (now quick).
+      Set pump to fast (now slow).
+
+    Findings: 2 now, and none with these settings.
+
+    Pairs passed: 1 of 1, with a margin of 0 s
+    Cables protected: 2 of 2
+    Currents evaluated: 201
+
+    """)
+}
+
+test "one that keeps an overload off a cable below it isn't raised" with scenarios {
+  study = """
+    model feeder
+      position 16A curve=quick rating=16A
+      position 63A curve=delayed rating=63A
+    model B20
+      position fixed curve=B rating=20A
+    cable thick size=16mm2 k=115 rating=63A
+    cable thin size=1.5mm2 k=115 rating=17A
+    breaker hut model=feeder set=16A cable=thick
+    breaker heater under=hut model=B20 set=fixed cable=thin
+    arrangement winter
+      fault hut 800A 900A
+      fault heater 200A 280A
+    """
+  expect_suggestion(study, 1, """
+    Suggested settings, for review: 0
+
+    Findings: 2 now, and 2 with these settings, as follows.
+
+    Blackouts: 1
+      With winter, a fault below heater may trip hut and cut off every circuit.
+        Faults of 200 A to 280 A.
+        Worst at 200 A: heater may take 17.1 ms, and hut may trip in 10 ms.
+
+    Unprotected: 1
+      An overload below heater may overheat its cable, thin.
+        heater is rated 20 A, which is above the cable's 17 A.
+
+    Pairs passed: 0 of 1, with a margin of 0 s
+    Cables protected: 1 of 2
+    Currents evaluated: 202
+
+    """)
+}
+
+test "nor is one that's all that would trip for a fault with no cable" with scenarios {
+  study = """
+    model feeder
+      position 50A curve=quick rating=50A
+      position 100A curve=quick rating=100A
+    model D63
+      position fixed curve=D rating=63A
+    cable wide size=35mm2 k=115 rating=110A
+    breaker hut model=feeder set=50A cable=wide
+    breaker winch under=hut model=D63 set=fixed
+    arrangement winter
+      fault hut 800A 900A
+      fault winch 75A 85A
+    """
+  expect_suggestion(study, 1, """
+    Suggested settings, for review: 0
+
+    Findings: 2 now, and 2 with these settings, as follows.
+
+    Blackouts: 1
+      With winter, a fault below winch may trip hut and cut off every circuit.
+        Faults of 75 A to 85 A.
+        Worst at 75 A: winch may never trip, and hut may trip in 909 s.
+
+    Unprotected: 1
+      With winter, a fault below winch may not trip it.
+        Faults of 75 A to 85 A.
+        Worst at 75 A: winch may never trip.
+
+    Pairs passed: 0 of 1, with a margin of 0 s
+    Cables protected: 1 of 1 (none is given for 1 breaker)
+    Currents evaluated: 109
+
+    """)
+}
+
 test "draw shows a breaker at its present or its suggested setting" with scenarios {
   with_tool(() => {
     expect run_command("draw base ice-drill") == CommandResult { stdout: polar_base_draw }
