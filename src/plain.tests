@@ -112,6 +112,22 @@ pub fn overheats(site: Station, owner: Int) -> Bool {
   false
 }
 
+// Returns the least share of `owner`'s cable's time that's used by any breaker on a fault's way. The
+// cable is saved if it's under 1.
+pub fn saving_share(site: Station, index: Int, owner: Int, current: Int) -> F64 {
+  var share = F64.infinity()
+  for at in path(site, index) {
+    share = min(share, cable_share(site.position(at), site.cable(owner), [current]))
+  }
+
+  share
+}
+
+// Whether a cable's own breaker, or any above it, keeps an overload off it.
+pub fn is_saved_from_overload(site: Station, owner: Int) -> Bool {
+  path(site, owner).any(at => not allows_overload(site.position(at), site.cable(owner)))
+}
+
 // Whether tripping this breaker leaves no load running.
 pub fn blacks_out(site: Station, tripped: Int, arrangement: Int) -> Bool {
   for index in 0..site.breakers.size {

@@ -66,6 +66,40 @@ pub fn study(seed: Int) -> Text {
   text
 }
 
+// Returns the study of a deep tree in which some breakers have one position and a thin cable, or
+// weak faults. So a cable is often saved by a breaker further up than its own.
+pub fn backed_up_study(seed: Int) -> Text {
+  var rng = random.new(seed), text = "", faults = ["arrangement a0\n", "arrangement a1\n"].map(Text)
+  for name in 0..4 { text.add(curve_text(edit rng, name)) }
+
+  for index in 0..rng.between(2, 6) {
+    is_weak = index > 0 and rng.chance(0.5)
+    text.add("model m{index}\n")
+    for position in 0..if is_weak { 1 + rng.below(2) } else { 3 } {
+      rating = pick(edit rng, if is_weak { [30, 40, 60] } else { [20, 20, 40, 80] })
+      text.add("  position p{position} curve=c{rng.below(4)} rating={rating}A\n")
+    }
+
+    size = pick(edit rng, if is_weak { [1, 2, 4, 25] } else { [6, 70, 70] })
+    rating = if is_weak { pick(edit rng, [20, 40, 40]) } else { 200 }
+    text.add("cable w{index} size={size}mm2 k=115 rating={rating}A\n")
+    text.add("breaker b{index} model=m{index} set=p0")
+    if index > 0 { text.add(" under=b{max(index - pick(edit rng, [1, 1, 2]), 0)}") }
+    text.add(if rng.chance(if is_weak { 0.7 } else { 0.85 }) { " cable=w{index}\n" } else { "\n" })
+    for edit lines in faults {
+      low = pick(edit rng, if is_weak { [40, 40, 150, 300, 600] } else { [300, 600] })
+      lines.add("  fault b{index} {low}A {low * pick(edit rng, [1, 2, 3])}A\n")
+    }
+  }
+
+  text + faults.join("")
+}
+
+// Returns a study of either kind.
+pub fn any_study(seed: Int) -> Text {
+  if seed % 2 == 0 { study(seed / 2) } else { backed_up_study(seed / 2) }
+}
+
 const top = 1_000_000_000_000
 
 // Returns a number of any magnitude. It's often the same as an earlier one, or very near it.

@@ -4,6 +4,7 @@ import ./plain_search { Cost }
 import ./plain_suggest
 import ./reader
 import ./sweeps
+import ./units { Microamps }
 import ./samples { polar_base, thin_link }
 
 fn suggested(study: Str) -> List<Text> {
@@ -116,6 +117,35 @@ test "no fault anywhere overheats a changed breaker's cable, or one that was pro
   for owner in 0..site.breakers.size {
     if changes.any(change => change.breaker == owner) or not is_reported(before, owner) {
       expect not plain.overheats(changed, owner)
+    }
+  }
+}
+
+// Returns the tested currents of a breaker's faults that could overheat `owner`'s cable.
+fn threats(site: Station, index: Size, owner: Size, grid: Axis) -> List<Microamps> {
+  below = Zone(site, index, grid)
+  below.tested.currents.filter(current => {
+    below.faults.any(fault => fault.range.low <= current <= fault.range.high)
+      and (owner == index or (site.cable(owner) is some(cable) and current > cable.rating))
+  })
+}
+
+test "a cable that some breaker saves now is still saved by some breaker" (seed: Int, budget: u8) {
+  site = reader.read(samples.any_study(seed))
+  (surveyed, grid) = (Survey(site, 10), zone.grid_for(site, 10))
+  changed = apply(site, suggest_from(surveyed, Charts(surveyed, :every_setting), budget).changes)
+  for index in 0..site.breakers.size {
+    if plain.is_saved_from_overload(site, index) {
+      expect plain.is_saved_from_overload(changed, index)
+    }
+
+    for owner in plain.path(site, index) {
+      for current in threats(site, index, owner, grid) {
+        // Two times that nearly touch don't count as apart.
+        if plain.saving_share(site, index, owner, current) < 0.9998 {
+          expect plain.saving_share(changed, index, owner, current) < 1.0
+        }
+      }
     }
   }
 }
