@@ -112,8 +112,8 @@ pub fn overheats(site: Station, owner: Int) -> Bool {
   false
 }
 
-// Returns the least share of `owner`'s cable's time that's used by any breaker on a fault's way. The
-// cable is saved if it's under 1.
+// Returns the least share of `owner`'s cable's time that's used by any breaker on a fault's way.
+// The cable is saved if it's under 1.
 pub fn saving_share(site: Station, index: Int, owner: Int, current: Int) -> F64 {
   var share = F64.infinity()
   for at in path(site, index) {

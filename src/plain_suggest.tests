@@ -1,7 +1,7 @@
 // The suggestion without its tuning: every choice is swept against every other.
 import ./axis { Axis }
 import ./check
-import ./equipment { Position }
+import ./equipment { Cable, Position }
 import ./plain_search { Cost, Link, Node }
 import ./losses { Losses }
 import ./station { Station }
@@ -83,12 +83,50 @@ fn node(site: Station, index: Size, grid: Axis, others: [List<Size>], losses: Lo
   Node { parent: breaker.parent, costs, links }
 }
 
+// Returns whether a position clears each of a zone's currents in time for a cable.
+fn in_time(below: Zone, position: Position, cable: Cable?) -> List<Bool> {
+  (times, limits) = (below.latest(position), check.deadlines(cable, below.tested))
+  List.filled_by(times.size, i => gap.is_apart(times[i], limits[i], 0.0))
+}
+
+// Whether `upstream`, at another position, still gives all the protection that it now gives where
+// the breaker `index` doesn't.
+pub fn still_backs_up(site: Station, index: Size, upstream: Size, at: Size, grid: Axis) -> Bool {
+  (own, now, moved) = (site.position(index), site.position(upstream), site.positions(upstream)[at])
+  if site.cable(index) is some(cable)
+      and cable.overload(own) is not none
+      and cable.overload(now) is none
+      and cable.overload(moved) is not none {
+    return false
+  }
+
+  below = Zone(site, index, grid)
+  for owner in [index] + site.above(index) {
+    cable = site.cable(owner)
+    (by_own, by_now) = (in_time(below, own, cable), in_time(below, now, cable))
+    for i, by_moved in in_time(below, moved, cable) {
+      current = below.tested.currents[i]
+      if by_own[i] or not by_now[i] or by_moved { continue }
+      if below.faults.any(fault => fault.range.low <= current <= fault.range.high)
+          and (owner == index or (cable is some(wire) and current > wire.rating)) {
+        return false
+      }
+    }
+  }
+
+  true
+}
+
 pub fn suggest(site: Station, grid: Axis, budget: Size) -> Suggestion {
   var others = List.filled_by(site.breakers.size, index => alternatives(site, index, grid))
   for index in reverse 0..others.size {
     if not others[index].is_empty() { continue }
     for owner in exposed_above(Zone(site, index, grid), site, index, site.position(index)) {
       others[owner].clear()
+    }
+
+    for upstream in site.above(index) {
+      others[upstream].retain(at => still_backs_up(site, index, upstream, at, grid))
     }
   }
 

@@ -63,12 +63,13 @@ inline fn Probe.marked_ends(edit self) -> (Mark, Mark) {
   ends
 }
 
-simd fn Probe.compare(edit self, position: Size, second: [Piece], margin: F32) {
+// `carrier` is the zone's breaker, or one above it.
+simd fn Probe.compare(edit self, carrier: Size, position: Size, second: [Piece], margin: F32) {
   proved require piece.are_joined(second)
   claim identical(@tested, old @tested)
   claim every current: Microamps {
     if @tested.has(current) and @passes(current) {
-      model = @survey.site.breakers[@tested.index].model
+      model = @survey.site.breakers[carrier].model
       span.shows_apart(@survey.pieces(model, position, :latest), second, margin, current)
     }
   }
@@ -77,7 +78,7 @@ simd fn Probe.compare(edit self, position: Size, second: [Piece], margin: F32) {
   @peaks.forget()
   (low, high) = @marked_ends()
   surveyed = @survey
-  first = surveyed.outline(surveyed.site.breakers[@tested.index].model).edge(position, :latest)
+  first = surveyed.outline(surveyed.site.breakers[carrier].model).edge(position, :latest)
   span.find(first, second, margin, low, high, edit @spans)
 }
 
@@ -92,12 +93,13 @@ pub fn Probe.against_breaker(edit self, position: Size, upstream: Size, upper_po
 
   surveyed = @survey
   upper = surveyed.outline(surveyed.site.breakers[upstream].model)
-  @compare(position, upper.edge(upper_position, :earliest), surveyed.site.margin_seconds())
+  earliest = upper.edge(upper_position, :earliest)
+  @compare(@tested.index, position, earliest, surveyed.site.margin_seconds())
 }
 
 // Compares one of the breaker's positions with the time by which a fault has to be cleared for
 // `owner`'s cable. That's the breaker itself, or one above it.
-pub simd fn Probe.against_cable(edit self, position: Size, owner: Size) {
+pub inline fn Probe.against_cable(edit self, position: Size, owner: Size) {
   claim identical(@tested, old @tested)
   claim every current: Microamps {
     if @tested.has(current) and @passes(current) {
@@ -105,9 +107,21 @@ pub simd fn Probe.against_cable(edit self, position: Size, owner: Size) {
     }
   }
 
+  @carrier_against_cable(@tested.index, position, owner)
+}
+
+// The same for a position of any breaker that carries the zone's faults.
+pub simd fn Probe.carrier_against_cable(edit self, carrier: Size, position: Size, owner: Size) {
+  claim identical(@tested, old @tested)
+  claim every current: Microamps {
+    if @tested.has(current) and @passes(current) {
+      @survey.shows_cleared(carrier, position, owner, current)
+    }
+  }
+
   (low, high) = @marked_ends()
   deadline = piece.deadline(@survey.site.cable(owner), @tested.range, low.log, high.log)
-  @compare(position, [deadline], 0.0)
+  @compare(carrier, position, [deadline], 0.0)
 }
 
 inline fn meets(one: Range, other: Range) -> Bool {
@@ -418,6 +432,21 @@ pub inline fn Probe.each_range(self, faults: Range, visit: fn(Range)) {
       visit(Range { low: max(run.low, faults.low), high: min(run.high, faults.high) })
     }
   }
+}
+
+// Passes `visit` each range that's left between those, which goes from one tested current to
+// another too.
+pub inline fn Probe.each_gap(self, faults: Range, visit: fn(Range)) {
+  var next: Int = faults.low
+  @each_range(faults, run => {
+    if next < run.low {
+      visit(Range { low: next, high: @tested.at_most(run.low - 1) })
+    }
+
+    next = if run.high < faults.high { @tested.at_least(run.high + 1) } else { faults.high + 1 }
+  })
+
+  if next <= faults.high { visit(Range { low: next, high: faults.high }) }
 }
 
 // Returns the first tested current of a fault at which the ratio is greatest. There has to be one

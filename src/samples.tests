@@ -84,7 +84,10 @@ pub fn backed_up_study(seed: Int) -> Text {
     rating = if is_weak { pick(edit rng, [20, 40, 40]) } else { 200 }
     text.add("cable w{index} size={size}mm2 k=115 rating={rating}A\n")
     text.add("breaker b{index} model=m{index} set=p0")
-    if index > 0 { text.add(" under=b{max(index - pick(edit rng, [1, 1, 2]), 0)}") }
+    if index > 0 {
+      text.add(" under=b{max(index - pick(edit rng, [1, 1, 2]), 0)}")
+    }
+
     text.add(if rng.chance(if is_weak { 0.7 } else { 0.85 }) { " cable=w{index}\n" } else { "\n" })
     for edit lines in faults {
       low = pick(edit rng, if is_weak { [40, 40, 150, 300, 600] } else { [300, 600] })

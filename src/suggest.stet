@@ -3,6 +3,7 @@
 import parallel
 import cpu/simd512
 import ./axis { StepsPerDecade }
+import ./backup { Bars }
 import ./chart { Charts, lanes }
 import ./check
 import ./probe { Probe }
@@ -48,9 +49,9 @@ inline fn spares_every_cable(edit probe: Probe, position: Size) -> Bool {
   probe.clears_in_time(position) and probe.exposed_above(position).is_empty()
 }
 
-// Lists what the search may pick for a breaker: its present setting, and then, unless it's held,
-// each other position that's safe. A choice's column is its position.
-simd fn list_choices(edit probe: Probe, index: Size, is_held: Bool, edit choices: List<Choice>) {
+// Lists what the search may pick for a breaker: its present setting, and then each other position
+// that's safe and isn't barred. A choice's column is its position.
+simd fn list_choices(edit probe: Probe, index: Size, bars: Bars, edit choices: List<Choice>) {
   site = probe.survey.site
   setting = site.breakers[index].setting
   is_protected = site.overload(index, setting) is none and spares_every_cable(edit probe, setting)
@@ -60,10 +61,9 @@ simd fn list_choices(edit probe: Probe, index: Size, is_held: Bool, edit choices
     kind: if is_protected { :stays } else { :stays_unprotected },
   })
 
-  if is_held { return }
-
   for at, position in site.positions(index) {
     if at != setting
+        and not bars.has(index, at)
         and safety.is_rated_right(site, index, at)
         and spares_every_cable(edit probe, at) {
       keeps_rating = position.rating == site.position(index).rating
@@ -75,29 +75,28 @@ simd fn list_choices(edit probe: Probe, index: Size, is_held: Bool, edit choices
   }
 }
 
-// Returns whether each breaker is held at its present setting, because a fault further down may
-// overheat its cable and the breaker there has no safe position. Its own trip may be all that saves
-// the cable. Any other breaker that exposes a cable is sure to be moved by the search.
-fn find_held(survey: Survey) -> List<Bool> {
-  exposed = tally.exposed_above(survey, survey.site.settings())
-  var is_held = List.filled(exposed.size, false), probe = Probe(survey), choices = List<Choice>()
-  for index, owners in reverse exposed {
-    if owners.is_empty() { continue }
+// Returns the positions that are barred for the sake of a breaker below that leaves a cable
+// unprotected and can't be moved. One that can is sure to be moved by the search. The bars may
+// leave a breaker with no choice in its turn, so this works upward.
+fn find_bars(survey: Survey) -> Bars {
+  (site, settings) = (survey.site, survey.site.settings())
+  var bars = Bars(settings.size), probe = Probe(survey), choices = List<Choice>()
+  for index, owners in reverse tally.exposed_cables(survey, settings) {
+    if owners.is_empty() and site.overload(index, settings[index]) is none { continue }
 
     probe.move_to(index)
-    list_choices(edit probe, index, is_held[index], edit choices)
-    if choices.size > 1 { continue }
-    for owner in owners { is_held[owner] = true }
+    list_choices(edit probe, index, bars, edit choices)
+    if choices.size == 1 { bars.add_for(edit probe, owners) }
   }
 
-  is_held
+  bars
 }
 
 // Returns a row for each block of a breaker's positions, with 255 for those that may be picked.
-fn pickable(survey: Survey, index: Size, is_held: Bool) -> List<Row> {
+fn pickable(survey: Survey, index: Size, bars: Bars) -> List<Row> {
   var probe = Probe(survey), choices = List<Choice>()
   probe.move_to(index)
-  list_choices(edit probe, index, is_held, edit choices)
+  list_choices(edit probe, index, bars, edit choices)
   var rows = List.filled(survey.site.positions(index).size.ceil_div(lanes), [u8(0); lanes])
   for choice in choices { rows[choice.column / lanes][choice.column % lanes] = 255 }
   rows
@@ -131,7 +130,7 @@ simd fn Builder.build(
   edit self,
   charts: Charts,
   index: Size,
-  is_held: Bool,
+  bars: Bars,
   feeders: [Feeder?],
   edit store: Store,
 ) {
@@ -139,7 +138,7 @@ simd fn Builder.build(
   site = @sieve.probe.survey.site
   breaker = site.breakers[index]
   @sieve.move_to(index)
-  list_choices(edit @sieve.probe, index, is_held, edit @choices)
+  list_choices(edit @sieve.probe, index, bars, edit @choices)
   @links.clear()
   @rows.clear()
 
@@ -177,7 +176,7 @@ simd fn Builder.build(
 
 data Feeder { depth: u32, pickable: List<Row> }
 
-fn list_feeders(survey: Survey, is_held: [Bool]) -> List<Feeder?> {
+fn list_feeders(survey: Survey, bars: Bars) -> List<Feeder?> {
   breakers = survey.site.breakers[..]
   var feeders = List<Feeder?>.filled(breakers.size, none)
   for breaker in breakers {
@@ -194,7 +193,7 @@ fn list_feeders(survey: Survey, is_held: [Bool]) -> List<Feeder?> {
   }
 
   feeders.parallel_each((index, edit item) => {
-    if edit item is some(feeder) { feeder.pickable = pickable(survey, index, is_held[index]) }
+    if edit item is some(feeder) { feeder.pickable = pickable(survey, index, bars) }
   })
 
   feeders
@@ -203,12 +202,12 @@ fn list_feeders(survey: Survey, is_held: [Bool]) -> List<Feeder?> {
 const batch_size = 128
 
 fn build_nodes(survey: Survey, charts: Charts) -> List<Store> {
-  is_held = find_held(survey)
-  feeders = list_feeders(survey, is_held)
+  bars = find_bars(survey)
+  feeders = list_feeders(survey, bars)
   parallel.filled_by(feeders.size.ceil_div(batch_size), batch => {
     var builder = Builder { sieve: Sieve(survey) }, store = Store()
     for index in batch * batch_size..min((batch + 1) * batch_size, feeders.size) {
-      builder.build(charts, index, is_held[index], feeders, edit store)
+      builder.build(charts, index, bars, feeders, edit store)
     }
 
     store.shrink()
@@ -270,7 +269,7 @@ fn are_feeders_safe(survey: Survey, settings: [Size]) -> Bool {
   claim if result { spares_feeders(survey, settings) }
 
   present = survey.site.settings()
-  for index, owners in tally.exposed_above(survey, settings) {
+  for index, owners in tally.exposed_cables(survey, settings) {
     if owners.any(owner => settings[index] != present[index] or settings[owner] != present[owner]) {
       return false
     }

@@ -45,12 +45,32 @@ test "a breaker is made quicker for the sake of a cable further up" {
 }
 
 test "a breaker that's held and exposes a cable holds the one above it in turn" {
-  // The riser outlasts the pump's trip, but not the hut's.
+  // The riser outlasts the pump's trip, but not the hut's. A short delay would save every cable
+  // that main saves now, and end its overlap with the radio.
+  above = """
+    curve delayed
+      earliest 1.05x 2h, 1.2x 200s, 2.7x 30s, 2.7x 80ms, 25kA 80ms
+      latest 1.3x 2h, 1.5x 200s, 3.3x 35s, 3.3x 140ms, 25kA 140ms
+    model incomer
+      position quick curve=quick rating=24A
+      position delayed curve=delayed rating=24A
+    cable riser size=4mm2 k=115 rating=32A
+    breaker main model=incomer set=quick cable=riser
+    breaker radio under=main model=motor set=slow
+    breaker hut under=main
+    """
+  study = thin_link.replace("breaker hut", above) + "\nfault main 1kA 1kA\nfault radio 400A 500A"
+  expect suggested(study) == ["main delayed"]
+  expect suggested(study.replace("hut 500A", "hut 300A")).is_empty()
+}
+
+test "a breaker that's further up than an exposed cable has to go on saving it" {
+  // The hut is too patient for the link, so main is all that saves it from the pump's faults.
   main = "cable riser size=4mm2 k=115 rating=32A\nbreaker main model=feeder set=quick cable=riser"
   study =
     thin_link.replace("breaker hut", "{main}\nbreaker hut under=main") + "\nfault main 1kA 1kA"
-  expect suggested(study) == ["main patient"]
-  expect suggested(study.replace("hut 500A", "hut 300A")).is_empty()
+  expect suggested(study).is_empty()
+  expect suggested(study.replace("pump 150A 280A", "pump 150A 180A")) == ["main patient"]
 }
 
 test "a position that's rated below the load isn't suggested" {
@@ -167,6 +187,14 @@ fn score(site: Station, changes: [Change], grid: Axis) -> Cost? {
       return none
     }
 
+    for index in 0..site.breakers.size {
+      if site.above(index).has(change.breaker)
+          and not changes.any(other => other.breaker == index)
+          and not plain_suggest.still_backs_up(site, index, change.breaker, change.position, grid) {
+        return none
+      }
+    }
+
     if rating != site.position(change.breaker).rating { cost.changed_ratings += 1 }
   }
 
@@ -199,7 +227,7 @@ fn every_set_of_changes(site: Station) -> List<List<Change>> {
 }
 
 test "no other safe settings would give a better check" (seed: Int) {
-  site = reader.read(samples.study(seed))
+  site = reader.read(samples.any_study(seed))
   grid = zone.grid_for(site, 1)
   best = every_set_of_changes(site).filter_map(changes => score(site, changes, grid)).min()
   expect score(site, suggest(site, 1).changes, grid) == best
@@ -213,6 +241,10 @@ fn expect_plain_suggestion(site: Station, steps: StepsPerDecade, budget: Size) {
 
 test "an ordinary station's suggestion is the plain one, on any budget" (seed: Int, budget: u8) {
   expect_plain_suggestion(reader.read(samples.study(seed)), 10, budget)
+}
+
+test "so is that of one whose cables lean on the breakers further up" (seed: Int, budget: u8) {
+  expect_plain_suggestion(reader.read(samples.backed_up_study(seed)), 10, budget)
 }
 
 test "so is an extreme station's" (seed: u64) {

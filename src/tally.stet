@@ -190,28 +190,38 @@ pub fn count_all(survey: Survey, charts: Charts, settings: [Size]) -> List<Count
   counts
 }
 
+// Whether there are grounds to say that a breaker's faults spare every cable that they flow
+// through, apart from those of the owners.
+pub spec fn lists_exposed(survey: Survey, index: Size, position: Size, owners: [Size]) -> Bool {
+  survey.spares_all_but(index, position, owners)
+    and (owners.has(index) or survey.spares_cable(index, position, index))
+}
+
 fn fill_exposed(survey: Survey, start: Size, settings: [Size], edit exposed: [List<Size>]) {
   proved require start + exposed.size <= settings.size
   claim every i, owners in exposed {
-    survey.spares_all_but(start + i, settings[start + i], owners)
+    lists_exposed(survey, start + i, settings[start + i], owners)
   }
 
   var probe = Probe(survey)
   for i in 0..exposed.size {
-    probe.move_to(start + i)
-    exposed[i] = probe.exposed_above(settings[start + i])
+    index = start + i
+    probe.move_to(index)
+    var owners = probe.exposed_above(settings[index])
+    if probe.count_exposures(settings[index], index) > 0 { owners.push(index) }
+    exposed[i] = owners
   }
 }
 
-// Returns, for each breaker, those above it whose cables its faults may outlast.
-pub fn exposed_above(survey: Survey, settings: [Size]) -> List<List<Size>> {
+// Returns, for each breaker, those whose cables its faults may outlast, which may include itself.
+pub fn exposed_cables(survey: Survey, settings: [Size]) -> List<List<Size>> {
   claim result.size == settings.size
-  claim every index, owners in result { survey.spares_all_but(index, settings[index], owners) }
+  claim every index, owners in result { lists_exposed(survey, index, settings[index], owners) }
 
   var exposed = List.filled(settings.size, List<Size>())
   exposed.parallel_chunks(128, (start, edit batch) => {
     invariant every index in 0..min(start, exposed.size) {
-      survey.spares_all_but(index, settings[index], exposed[index])
+      lists_exposed(survey, index, settings[index], exposed[index])
     }
 
     fill_exposed(survey, start, settings, edit batch)
