@@ -69,6 +69,7 @@ These are checked on every suggestion, and it's proved that none gets past the c
 - A suggested setting is one of that breaker's listed positions. It's rated for the breaker's load, and it meets both of the cable's overload rules.
 - It clears a fault in time at every tested current, in every arrangement. At each one, either the time of a corner at a lower current is within (kS/I)², in exact whole numbers, or the vector code's two times are apart.
 - Its faults don't overheat a cable above it, and no fault further down overheats its cable. Both have the same grounds, and the same gaps, as the verdicts below.
+- If some breaker would save a cable at the present settings, some breaker still saves it at the suggested ones. For an overload, the cable's own breaker or one above it meets both rules. For a fault, a breaker on its way has a time that's apart from the cable's at that tested current, or the fault's own breaker has the grounds of a verdict at all of them.
 
 The types hold every breaker to a listed position, and each node of the search to at least one choice. That's checked whenever one is made or changed.
 
@@ -106,6 +107,7 @@ Three things that those rest on aren't proved:
 - `check` and `suggest` give the answers of the full sweep, to the last byte of the report. That includes each finding's section, ranges and worst current, and the words that name the suggested settings. It's tried on ordinary random stations, on extreme curves that cross, touch and run parallel, and on a station of 20,000 breakers.
 - On random stations, the passes, findings and blackouts agree with the plain version, including at currents between the tested ones.
 - On random stations, every cable that a fault would overheat is named, and no fault overheats the cable of a breaker that's changed.
+- On random stations, every breaker above one that can't be moved keeps the protection that it gives, and no more positions are barred than that takes.
 - No other safe settings beat the suggestion, on random stations that are small enough to try them all.
 - Reading a study and refusing a bad one, the fine grid's spacing, the reports' totals, and the drawings.
 

@@ -186,6 +186,11 @@ pub fn of_suggestion(
   }
 
   proved require suggest.spares_feeders(survey, suggestion.settings(survey.site))
+  proved require suggest.keeps_cables_saved(
+    survey,
+    suggestion.settings(survey.site),
+    zone.grid_for(survey.site, survey.steps),
+  )
 
   // What would remain is judged at exactly the settings that the report opens with.
   claim identical(result.survey, survey) and suggestion.leads_to(survey.site, result.settings)

@@ -44,7 +44,7 @@ spec fn is_cleared_by_a_corner(latest: Curve, cable: Cable?, current: Int) -> Bo
 }
 
 // Whether the vector code's time for the breaker is apart from its time for the cable.
-spec fn is_cleared_when_swept(latest: Curve, cable: Cable?, current: Microamps) -> Bool {
+pub spec fn is_cleared_when_swept(latest: Curve, cable: Cable?, current: Microamps) -> Bool {
   gap.is_apart(
     sweep.rule_at(latest, :latest, current).at(current),
     piece.deadline_rule(cable).at(current),

@@ -2,12 +2,13 @@
 // whatever it picks, no cable loses its protection.
 import parallel
 import cpu/simd512
-import ./axis { StepsPerDecade }
+import ./axis { Axis, StepsPerDecade }
 import ./backup { Bars }
 import ./chart { Charts, lanes }
 import ./check
 import ./probe { Probe }
 import ./safety
+import ./saving
 import ./search
 import ./sieve { Sieve }
 import ./station { Station }
@@ -264,18 +265,46 @@ pub spec fn spares_feeders(survey: Survey, settings: [Size]) -> Bool {
   }
 }
 
-fn are_feeders_safe(survey: Survey, settings: [Size]) -> Bool {
-  require settings.size == survey.site.breakers.size
-  claim if result { spares_feeders(survey, settings) }
+// Whether each cable that some breaker saves now, from an overload or a tested fault, is still
+// saved at these settings. There's no need to ask where the fault's own breaker surely clears it in
+// time.
+pub spec fn keeps_cables_saved(survey: Survey, settings: [Size], grid: Axis) -> Bool {
+  site = survey.site
+  settings.size == site.breakers.size and every index, setting in settings {
+    saving.stays_saved_from_overload(site, settings, index)
+      and every owner in [index] + site.upstreams(index) {
+        survey.spares_cable(index, setting, owner)
+          or saving.stays_saved(site, settings, index, owner, grid)
+      }
+  }
+}
 
-  present = survey.site.settings()
-  for index, owners in tally.exposed_cables(survey, settings) {
-    if owners.any(owner => settings[index] != present[index] or settings[owner] != present[owner]) {
+// Whether the changes are safe for the cables that other breakers' faults flow through. The grid is
+// only listed if some cable is left unprotected.
+fn are_cables_safe(survey: Survey, settings: [Size]) -> Bool {
+  proved require survey.site.lists(settings)
+  claim if result { spares_feeders(survey, settings) }
+  claim if result {
+    keeps_cables_saved(survey, settings, zone.grid_for(survey.site, survey.steps))
+  }
+
+  (site, present) = (survey.site, survey.site.settings())
+  exposed = tally.exposed_cables(survey, settings)
+  for index, owners in exposed {
+    if owners.any(owner => settings[index] != present[index] or settings[owner] != present[owner])
+        or not saving.is_still_saved_from_overload(site, settings, index) {
       return false
     }
   }
 
-  true
+  if exposed.all(owners => owners.is_empty()) { return true }
+
+  grid = zone.grid_for(site, survey.steps)
+  verdicts = parallel.filled_by(exposed.size, index => {
+    exposed[index].all(owner => saving.is_still_saved(site, settings, index, owner, grid))
+  })
+
+  not verdicts.has(false)
 }
 
 pub fn suggest_from(survey: Survey, charts: Charts, budget: Size = search_budget) -> Suggestion {
@@ -293,9 +322,12 @@ pub fn suggest_from(survey: Survey, charts: Charts, budget: Size = search_budget
   // It does so for the cables above it too, and no fault from further down outlasts its own.
   claim spares_feeders(survey, result.settings(site))
 
+  // If some breaker would save a cable at the present settings, some breaker still does.
+  claim keeps_cables_saved(survey, result.settings(site), zone.grid_for(site, survey.steps))
+
   suggestion = propose(survey, charts, budget)
   if not are_safe(survey.site, survey.steps, suggestion.changes)
-      or not are_feeders_safe(survey, suggestion.settings(survey.site)) {
+      or not are_cables_safe(survey, suggestion.settings(survey.site)) {
     panic("only safe positions are offered")
   }
 

@@ -1,4 +1,3 @@
-import ./axis { Axis }
 import ./plain
 import ./plain_search { Cost }
 import ./plain_suggest
@@ -96,9 +95,34 @@ test "so is a change at either end of a fault that may outlast a cable further u
   )
   (quick, patient, twin, fast, slow) = (0, 1, 0, 1, 2)
   surveyed = Survey(site, 10)
-  expect are_feeders_safe(surveyed, [patient, slow]) and are_feeders_safe(surveyed, [quick, fast])
-  expect not are_feeders_safe(surveyed, [quick, slow])
-  expect not are_feeders_safe(surveyed, [patient, twin])
+  expect are_cables_safe(surveyed, [patient, slow]) and are_cables_safe(surveyed, [quick, fast])
+  expect not are_cables_safe(surveyed, [quick, slow])
+  expect not are_cables_safe(surveyed, [patient, twin])
+}
+
+test "so is a change that takes away a cable's last protection" {
+  study = """
+    curve c
+      earliest 1.1x 10s, 5x 10s, 5x 10ms, 10kA 10ms
+      latest 1.4x 20s, 10x 20s, 10x 20ms, 10kA 20ms
+    model feeder
+      position 10A curve=c rating=10A
+      position 16A curve=c rating=16A
+      position 40A curve=c rating=40A
+    cable thin size=1.5mm2 k=115 rating=17A
+    breaker hut model=feeder set=10A
+    breaker pump under=hut model=feeder set=40A cable=thin
+    arrangement only
+      fault hut 900A 900A
+      fault pump 200A 300A
+    """
+
+  // The cable needs the hut against both faults and overloads, or just one of them.
+  site = reader.read(
+    each(study, study.replace("rating=17A", "rating=40A"), study.replace("1.5mm2", "50mm2"))
+  )
+  surveyed = Survey(site, 10)
+  expect are_cables_safe(surveyed, [1, 2]) and not are_cables_safe(surveyed, [2, 2])
 }
 
 test "a changed breaker protects its cable and carries its load, by the plain version" (seed: Int) {
