@@ -347,6 +347,65 @@ test "nor is one that's all that would trip for a fault with no cable" with scen
     """)
 }
 
+test "a breaker with no cable isn't given a higher rating" with scenarios {
+  study = """
+    model feeder
+      position 16A curve=B rating=16A
+      position 200A curve=B rating=200A
+    model B10
+      position fixed curve=B rating=10A
+    breaker hut model=feeder set=16A
+    breaker lights under=hut model=B10 set=fixed
+    arrangement winter
+      fault hut 800A 900A
+      fault lights 200A 400A
+    """
+  expect_suggestion(study, 1, """
+    Suggested settings, for review: 0
+
+    Findings: 1 now, and 1 with these settings, as follows.
+
+    Blackouts: 1
+      With winter, a fault below lights may trip hut and cut off every circuit.
+        Faults of 200 A to 400 A.
+        Worst at 200 A: lights may take 15.3 ms, and hut may trip in 3.26 ms.
+
+    Pairs passed: 0 of 1, with a margin of 0 s
+    Cables protected: 0 of 0 (none is given for 2 breakers)
+    Currents evaluated: 358
+
+    """)
+}
+
+test "any other change to it comes with a warning" with scenarios {
+  study = """
+    model feeder
+      position 63A/quick curve=quick rating=63A
+      position 100A/delayed curve=delayed rating=100A
+      position 50A/delayed curve=delayed rating=50A
+    model B10
+      position fixed curve=B rating=10A
+    breaker hut model=feeder set=63A/quick
+    breaker lights under=hut model=B10 set=fixed
+    arrangement winter
+      fault hut 800A 900A
+      fault lights 200A 400A
+    """
+  expect_suggestion(study, 0, """
+    Suggested settings, for review: 1
+      Set hut to 50A/delayed (now 63A/quick).
+        No load is given for it. Check that 50 A is enough.
+        No cable is given for it. Check that what it feeds is still protected.
+
+    Findings: 1 now, and none with these settings.
+
+    Pairs passed: 1 of 1, with a margin of 0 s
+    Cables protected: 0 of 0 (none is given for 2 breakers)
+    Currents evaluated: 359
+
+    """)
+}
+
 test "draw shows a breaker at its present or its suggested setting" with scenarios {
   with_tool(() => {
     expect run_command("draw base ice-drill") == CommandResult { stdout: polar_base_draw }
