@@ -314,6 +314,13 @@ pub fn suggest_from(survey: Survey, charts: Charts, budget: Size = search_budget
   // meets both of its cable's overload rules.
   claim every change in result.changes { safety.is_rated(site, change.breaker, change.position) }
 
+  // Its rating is never raised unless its cable is given.
+  claim every change in result.changes {
+    site.breakers[change.breaker].cable is not none
+      or site.positions(change.breaker)[change.position].rating
+        <= site.position(change.breaker).rating
+  }
+
   // It clears a fault in time at every tested current, in every arrangement.
   claim every change in result.changes {
     safety.clears_faults(site, change.breaker, change.position, zone.grid_for(site, survey.steps))

@@ -135,6 +135,7 @@ test "a changed breaker protects its cable and carries its load, by the plain ve
 
     position = site.positions(index)[breaker.setting]
     expect position.rating >= (breaker.load else 0)
+    expect breaker.cable is not none or position.rating <= site.position(index).rating
     expect not plain.allows_overload(position, site.cable(index))
     for fault in site.faults(index) {
       expect plain.cable_share(position, site.cable(index), plain.probes(fault.range, [position]))
