@@ -6,7 +6,6 @@ SPEC.md is a brief, so these were decided here. The owner should confirm the fir
 
 - **Do the SIMD loops have to visit every current of the fine range?** Taken as no. `check` and `suggest` pass over the currents whose answer follows from the corners on either side, and sweep the rest. The answers are those of visiting them all.
 - **Is the search good enough for breakers with several dials?** With over 141 safe positions each, it moves one breaker at a time, and says that better settings may exist. One such station kept 108 findings with 405 positions a breaker, and none with 18 of them.
-- **Should a breaker with no cable be offered a higher rating or a longer delay?** It is, so `suggest` may take one from 16 A to 200 A, and only the totals say that no cable is given. It could warn, as it does for a lower rating with no load, or refuse.
 - **Do generators in parallel have breakers of their own in the tree?** The whole fault current is taken to pass through every breaker above the fault. So the tree should start where the generators' currents have joined. A breaker that carries only a share of the fault isn't modeled.
 - **What makes a cable protected?** Its own breaker has to clear every fault before the adiabatic limit, t = (kS/I)², be rated no higher than the cable, and be sure to trip at 1.45 times the cable's rating. That follows IEC 60364-4-43. A fault further down has to be cleared within that limit too, by the breaker nearest to it. No credit is given for a breaker further up, even the cable's own, or for current limiting. The limit is used at any time, though the standard stops at 5 s, so a weak fault can raise a false alarm: a 24 A cable is said to last 144 s at 24 A.
 - **Is a position one dial, or all of them?** It's the whole breaker's setting, with one tolerance band. For a breaker with several dials, list each combination that may be used.
@@ -24,6 +23,7 @@ SPEC.md is a brief, so these were decided here. The owner should confirm the fir
 8. Every breaker is judged. Each finding is printed, and makes the exit code 1.
 9. What "would remain" is judged with exactly the suggested settings, and the present ones for every other breaker.
 10. If some breaker would save a cable from a tested fault or an overload at the present settings, some breaker still saves it at the suggested ones.
+11. I'm never told to raise the rating of a breaker whose cable isn't given.
 
 ## Other rules
 
@@ -39,6 +39,7 @@ SPEC.md is a brief, so these were decided here. The owner should confirm the fir
 - If such a breaker's faults may overheat a cable further up, that cable's breaker is left as it is too, even if it has findings of its own.
 - If such a breaker doesn't clear a tested current in time for a cable, its own or one further up, every breaker above it that now does may only be moved to a position that does too. That's so even if another would still save the cable. With no cable of its own, "in time" means sure to trip.
 - If such a breaker fails an overload rule, every breaker above it that now meets both rules for its cable may only be moved to a position that does too.
+- Every change to a breaker with no cable comes with a warning, after any about its load. It may still be given a longer delay or a higher pickup.
 - A blackout that only a barred position would mend remains, and is reported like any other.
 - A fault that may overheat several cables is a finding for each. For a cable further up, its range leaves out the currents within that cable's rating.
 - Between suggestions that are equally good, the one that changes fewer ratings wins, and then the position that's listed first.

@@ -53,7 +53,7 @@ The exit code is 1 if `check` finds something, or if something would remain afte
 - A comment begins with a `#`, at the start of a line or after a space. A name can't have one.
 - A curve's points are joined by straight lines on log-log paper. Currents can't fall, and times can't rise. Below its first point a breaker doesn't trip, and every position's last point has to reach the highest fault that the breaker carries. Repeat `earliest` or `latest` to go on to another line.
 - The units are A, kA, ms, s, min, h and mm2. A cable's `k` is its material's factor, such as 115 for copper in PVC, and its `rating` is the current that it can carry as installed.
-- A breaker comes after the one that it's `under`. Its `cable` is the one that leaves it. No position that's rated below its `load` is suggested. All three are optional.
+- A breaker comes after the one that it's `under`. Its `cable` is the one that leaves it. No position that's rated below its `load` is suggested, nor, if it has no `cable`, one that's rated above its present one. All three are optional.
 - Each arrangement needs a `fault` line for every breaker, or `off NAME`, which covers those below it too.
 
 A cable counts as protected if its own breaker clears every fault within (kS/I)², is rated no higher than the cable, and is sure to trip at 1.45 times the cable's rating. A fault further down flows through it too. If that's more than the cable's rating, the fault's own breaker has to clear it within the same limit, or the cable is listed under "Unprotected further up". NOTES.md has the assumptions behind that, and the smaller rules.
@@ -66,7 +66,7 @@ The proofs start from a study that has been read, and cover every station. They 
 
 These are checked on every suggestion, and it's proved that none gets past the check. That the search only picks settings that pass is tested. If it didn't, the program would stop before it printed any.
 
-- A suggested setting is one of that breaker's listed positions. It's rated for the breaker's load, and it meets both of the cable's overload rules.
+- A suggested setting is one of that breaker's listed positions. It's rated for the breaker's load, and it meets both of the cable's overload rules. If no cable is given, its rating isn't above the present one.
 - It clears a fault in time at every tested current, in every arrangement. At each one, either the time of a corner at a lower current is within (kS/I)², in exact whole numbers, or the vector code's two times are apart.
 - Its faults don't overheat a cable above it, and no fault further down overheats its cable. Both have the same grounds, and the same gaps, as the verdicts below.
 - If some breaker would save a cable at the present settings, some breaker still saves it at the suggested ones. For an overload, the cable's own breaker or one above it meets both rules. For a fault, a breaker on its way has a time that's apart from the cable's at that tested current, or the fault's own breaker has the grounds of a verdict at all of them.

@@ -20,6 +20,7 @@ fn protects(below: Zone, site: Station, index: Size, position: Position) -> Bool
 }
 
 fn is_safe(below: Zone, site: Station, index: Size, position: Position) -> Bool {
+  if site.cable(index) is none and position.rating > site.position(index).rating { return false }
   position.rating >= (site.breakers[index].load else 0) and protects(below, site, index, position)
 }
 

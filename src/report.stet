@@ -156,6 +156,10 @@ fn changes_text(site: Station, suggestion: Suggestion) -> Text {
       text.add("    No load is given for it. Check that ")
       text.add("{current_text(to.rating)} is enough.\n")
     }
+
+    if breaker.cable is none {
+      text.add("    No cable is given for it. Check that what it feeds is still protected.\n")
+    }
   }
 
   if not suggestion.is_exact {

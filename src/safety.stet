@@ -20,13 +20,16 @@ pub spec fn stops_overloads(site: Station, index: Size, position: Size) -> Bool 
   listed.rating <= wire.rating and listed.band.latest.corners[0].current * 100 <= wire.rating * 145
 }
 
-// Whether it carries the breaker's load as well.
+// Whether it carries the breaker's load as well. With no cable to go by, the present rating is the
+// most that it may have.
 pub spec fn is_rated(site: Station, index: Size, position: Size) -> Bool {
   if not stops_overloads(site, index, position) { return false }
 
   breaker = site.breakers[index]
-  load = breaker.load else return true
-  site.models[breaker.model].positions[position].rating >= load
+  positions = site.models[breaker.model].positions
+  positions[position].rating >= (breaker.load else 0)
+    and (breaker.cable is not none
+      or positions[position].rating <= positions[breaker.setting].rating)
 }
 
 // Whether a cable can carry a current for a corner's time: I²t ≤ (kS)², exactly. All four are in
@@ -67,11 +70,14 @@ pub spec fn clears_faults(site: Station, index: Size, position: Size, grid: Axis
   }
 }
 
-// Whether a position carries the breaker's load, and keeps any overload off its cable.
+// Whether a position carries the breaker's load, and keeps any overload off its cable. If there's
+// none, its rating mustn't be above the present one.
 pub inline fn is_rated_right(site: Station, index: Size, position: Size) -> Bool {
   claim result == is_rated(site, index, position)
 
-  site.positions(index)[position].rating >= (site.breakers[index].load else 0)
+  (breaker, rating) = (site.breakers[index], site.positions(index)[position].rating)
+  rating >= (breaker.load else 0)
+    and (breaker.cable is not none or rating <= site.position(index).rating)
     and site.overload(index, position) is none
 }
 

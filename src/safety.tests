@@ -9,6 +9,7 @@ fn expect_plain_answers(site: Station, steps: StepsPerDecade) {
     below = Zone(site, index, grid)
     for at, position in site.positions(index) {
       is_right = position.rating >= (breaker.load else 0)
+        and (breaker.cable is not none or position.rating <= site.position(index).rating)
         and check.protection(below, site.cable(index), position).is_complete()
       expect is_safe(site, index, at, grid) == is_right
       expect is_right or not is_plainly_safe(site, index, at)

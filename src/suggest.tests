@@ -78,6 +78,31 @@ test "a position that's rated below the load isn't suggested" {
   expect not suggested(study).any(change => change.starts_with("living"))
 }
 
+test "a breaker whose only safe position is a higher rating with no cable can't be moved" {
+  // At 20 A the winch isn't sure to trip, and only the hut would. A delay would end their overlap.
+  study = """
+    curve keen
+      earliest 1.05x 1h, 1.1x 5ms, 10kA 5ms
+      latest 1.2x 1h, 1.3x 10ms, 10kA 10ms
+    curve numb
+      earliest 4x 1h, 5x 50ms, 10kA 50ms
+      latest 5x 1h, 6x 90ms, 10kA 90ms
+    model feeder
+      position keen curve=keen rating=12A
+      position numb curve=numb rating=12A
+    model motor
+      position numb curve=numb rating=10A
+      position keen curve=keen rating=11A
+    breaker hut model=feeder set=keen
+    breaker winch under=hut model=motor set=numb
+    arrangement only
+      fault hut 900A 900A
+      fault winch 20A 20A
+    """
+  expect suggested(study).is_empty()
+  expect suggested(study.replace("rating=11A", "rating=10A")) == ["hut numb", "winch keen"]
+}
+
 test "one unsafe change among safe ones is refused" {
   site = reader.read(polar_base.replace("load=110A", "cable=short") + short_cable)
   safe = suggest(site, 10).changes
@@ -208,6 +233,7 @@ fn score(site: Station, changes: [Change], grid: Axis) -> Cost? {
     breaker = changed.breakers[change.breaker]
     rating = changed.position(change.breaker).rating
     if rating < (breaker.load else 0) { return none }
+    if breaker.cable is none and rating > site.position(change.breaker).rating { return none }
     if is_reported(verdicts, change.breaker) or exposes_above(verdicts[change.breaker]) {
       return none
     }
