@@ -265,6 +265,75 @@ pub fn extreme_station(seed: u64) -> (Station, axis.StepsPerDecade) {
   )
 }
 
+const delays = [10, 80, 160, 240, 320]
+
+// Returns a curve for each pickup and delay of a trip unit.
+fn dial_curves(pickups: [Int]) -> Text {
+  var text = ""
+  for pickup in pickups {
+    (low, high) = ((0.9 * F64(pickup)).to_fixed(3), (1.1 * F64(pickup)).to_fixed(3))
+    (soon, late) = ((200.0 / F64(pickup.pow(2))).to_fixed(3), (300.0 / F64(pickup.pow(2))).to_fixed(3))
+    for ms in delays {
+      text.add("""
+        curve c{pickup}-{ms}
+          earliest 1.05x 2h, {low}x {soon}s, {low}x {ms}ms, 65kA {ms}ms
+          latest 1.2x 2h, {high}x {late}s, {high}x {ms + 50}ms, 65kA {ms + 50}ms
+
+        """)
+    }
+  }
+
+  text
+}
+
+// Returns a position for each way to set a trip unit's three dials.
+fn dial_positions(ratings: [Int], pickups: [Int]) -> List<Text> {
+  ratings.flat_map(amps => pickups.flat_map(pickup => delays.map(ms => {
+    "  position {amps}A/{pickup}x/{ms}ms curve=c{pickup}-{ms} rating={amps}A\n"
+  })))
+}
+
+// Returns a study of 40 breakers in four levels. Those of the first three have 150 positions each.
+pub fn three_dials() -> Text {
+  pickups = [10, 8, 6, 5, 4, 3]
+  var text = "margin 10ms\n" + dial_curves(pickups)
+  for level, ratings in [[630, 617, 598, 567, 504], [250, 245, 238, 225, 200], [100, 98, 95, 90, 80]] {
+    text.add("model m{level}\n{dial_positions(ratings, pickups).join("")}")
+    text.add("cable w{level} size={ratings[0] / 2}mm2 k=143 rating={ratings[0] * 11 / 10}A\n")
+  }
+
+  text.add("""
+    curve C
+      earliest 1.13x 1h, 2x 12s, 5x 1.2s, 5x 4ms, 10kA 2ms
+      latest 1.45x 1h, 5x 7s, 10x 2s, 10x 20ms, 10kA 8ms
+    model m3
+      position fixed curve=C rating=16A
+    cable w3 size=4mm2 k=115 rating=32A
+
+    """)
+
+  // A name has a digit for each step down from the top.
+  var names: List<Text> = ["b"]
+  for at in 0..13 { names.append(["{names[at]}0", "{names[at]}1", "{names[at]}2"]) }
+  names.sort()
+  for name in names {
+    level = name.size - 1
+    setting = ["630A/10x/10ms", "250A/10x/10ms", "100A/10x/10ms", "fixed"][level]
+    text.add("breaker {name} model=m{level} set={setting} cable=w{level}")
+    text.add(if level > 0 { " under={name.first_bytes(level)}\n" } else { "\n" })
+  }
+
+  for (arrangement, percent) in [("two", 100), ("one", 70)] {
+    text.add("arrangement {arrangement}\n")
+    for name in names {
+      (low, high) = [(70, 90), (40, 80), (20, 70), (4, 30)][name.size - 1]
+      text.add("  fault {name} {low * percent}A {high * percent}A\n")
+    }
+  }
+
+  text
+}
+
 // Returns a study of `count` breakers that share two models, one of which has 19 positions, in 11
 // arrangements.
 pub fn crowded_study(seed: Int, count: Size) -> Text {
