@@ -334,6 +334,38 @@ pub fn three_dials() -> Text {
   text
 }
 
+// Returns a study of `count` breakers in which no path has more than three with a choice. Those list
+// `size` of a trip unit's 405 positions, in any order.
+pub fn dialed_study(seed: Int, count: Size, size: Size) -> Text {
+  pickups = [10, 9, 8, 7, 6, 5, 4, 3, 2]
+  var rng = random.new(seed), text = "margin 10ms\n" + dial_curves(pickups), choosers = List<Int>()
+  text.add("cable w size=300mm2 k=143 rating=500A\n")
+  for index in 0..count {
+    parent: Int? = if index == 0 { none } else { max(index - pick(edit rng, [1, 1, 1, 2, 3]), 0) }
+    above = if parent is some(at) { choosers[at] } else { 0 }
+    has_choice = above < 3 and rng.chance(0.8)
+    choosers.push(above + Int(has_choice))
+
+    var positions = dial_positions(List.filled_by(9, i => (400 - 30 * i) / (above + 1)), pickups)
+    rng.shuffle(edit positions)
+    positions.truncate(if has_choice { size } else { 1 })
+    setting = positions[rng.below(positions.size)].words().list()[1]
+    text.add("model m{index}\n{positions.join("")}")
+    text.add("breaker b{index} model=m{index} set={setting} cable=w")
+    text.add(if parent is some(at) { " under=b{at}\n" } else { "\n" })
+  }
+
+  for arrangement in 0..pick(edit rng, [1, 2, 9]) {
+    text.add("arrangement a{arrangement}\n")
+    for index in 0..count {
+      low = rng.between(600, 3000)
+      text.add("  fault b{index} {low}A {low * pick(edit rng, [1, 2, 4])}A\n")
+    }
+  }
+
+  text
+}
+
 // Returns a study of `count` breakers that share two models, one of which has 19 positions, in 11
 // arrangements.
 pub fn crowded_study(seed: Int, count: Size) -> Text {

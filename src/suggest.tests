@@ -306,3 +306,20 @@ test "so is an extreme station's" (seed: u64) {
 test "so is that of a station with many positions and arrangements" {
   expect_plain_suggestion(reader.read(samples.crowded_study(each(0..3), 7)), 1, each(20, 400))
 }
+
+// With no budget, the plain search tries every combination.
+fn expect_the_best(study: Str) {
+  site = reader.read(study)
+  best = plain_suggest.suggest(site, zone.grid_for(site, 1), 1 << 50)
+  expect best.is_exact and suggest(site, 1) == best
+}
+
+test "three levels with a choice get the best settings, wherever they are in the tree" {
+  seed = each(0..24)
+  expect_the_best(samples.dialed_study(seed, 4 + seed % 5, 28 + seed))
+}
+
+test "they do with all 405 positions too" {
+  set_time_limit(120s)
+  expect_the_best(samples.dialed_study(1, 4, 405))
+}
