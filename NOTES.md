@@ -5,7 +5,6 @@
 SPEC.md is a brief, so these were decided here. The owner should confirm the first two, and an electrician the rest.
 
 - **Do the SIMD loops have to visit every current of the fine range?** Taken as no. `check` and `suggest` pass over the currents whose answer follows from the corners on either side, and sweep the rest. The answers are those of visiting them all.
-- **Is the search good enough for breakers with several dials?** With over 141 safe positions each, it moves one breaker at a time, and says that better settings may exist. One such station kept 108 findings with 405 positions a breaker, and none with 18 of them.
 - **Do generators in parallel have breakers of their own in the tree?** The whole fault current is taken to pass through every breaker above the fault. So the tree should start where the generators' currents have joined. A breaker that carries only a share of the fault isn't modeled.
 - **What makes a cable protected?** Its own breaker has to clear every fault before the adiabatic limit, t = (kS/I)², be rated no higher than the cable, and be sure to trip at 1.45 times the cable's rating. That follows IEC 60364-4-43. A fault further down has to be cleared within that limit too, by the breaker nearest to it. No credit is given for a breaker further up, even the cable's own, or for current limiting. The limit is used at any time, though the standard stops at 5 s, so a weak fault can raise a false alarm: a 24 A cable is said to last 144 s at 24 A.
 - **Is a position one dial, or all of them?** It's the whole breaker's setting, with one tolerance band. For a breaker with several dials, list each combination that may be used.
@@ -24,6 +23,7 @@ SPEC.md is a brief, so these were decided here. The owner should confirm the fir
 9. What "would remain" is judged with exactly the suggested settings, and the present ones for every other breaker.
 10. If some breaker would save a cable from a tested fault or an overload at the present settings, some breaker still saves it at the suggested ones.
 11. I'm never told to raise the rating of a breaker whose cable isn't given.
+12. Unless `suggest` says that better settings may exist, no allowed settings are better. It never says so within the limits that README.md gives.
 
 ## Other rules
 

@@ -16,7 +16,14 @@ A finding from `check` looks like this:
       Faults of 337.5 A to 400 A.
       Worst at 337.5 A: ice-drill may take 1.49 s, and main may trip in 80 ms.
 
-`suggest` looks for the fewest breakers that leave a cable unprotected, then the fewest blackouts, then the fewest other overlaps, and then the fewest changes. It checks the station again with those settings, and reports what would remain. It never edits the study. If a path down the tree has more than 20,000 combinations of positions, it searches a few levels at a time, or only one if each has hundreds of positions, and says that better settings may exist. Listing fewer positions can then give a better answer.
+`suggest` looks for the fewest breakers that leave a cable unprotected, then the fewest blackouts, then the fewest other overlaps, and then the fewest changes. It checks the station again with those settings, and reports what would remain. It never edits the study.
+
+A breaker has a choice if it may be moved to another position. `suggest` finds the best settings in either of these cases:
+
+- Up to 50 breakers have a choice, no path down the tree has more than three of them, and each has up to 405 positions.
+- No path down the tree has more than 20,000 combinations of the positions that may be used.
+
+Otherwise it may search a few levels at a time, or only one if each has hundreds of positions, and then it says that better settings may exist. Listing fewer positions can then give a better answer.
 
 `draw` shows a breaker's band, those above it and its cable's limit, in the terminal or as an SVG. A strip for each arrangement marks the fault currents and the findings. The cable's line only counts within those currents. Cables further up aren't drawn, but their findings are marked.
 

@@ -272,7 +272,8 @@ fn dial_curves(pickups: [Int]) -> Text {
   var text = ""
   for pickup in pickups {
     (low, high) = ((0.9 * F64(pickup)).to_fixed(3), (1.1 * F64(pickup)).to_fixed(3))
-    (soon, late) = ((200.0 / F64(pickup.pow(2))).to_fixed(3), (300.0 / F64(pickup.pow(2))).to_fixed(3))
+    (soon, late) =
+      ((200.0 / F64(pickup.pow(2))).to_fixed(3), (300.0 / F64(pickup.pow(2))).to_fixed(3))
     for ms in delays {
       text.add("""
         curve c{pickup}-{ms}
@@ -297,7 +298,11 @@ fn dial_positions(ratings: [Int], pickups: [Int]) -> List<Text> {
 pub fn three_dials() -> Text {
   pickups = [10, 8, 6, 5, 4, 3]
   var text = "margin 10ms\n" + dial_curves(pickups)
-  for level, ratings in [[630, 617, 598, 567, 504], [250, 245, 238, 225, 200], [100, 98, 95, 90, 80]] {
+  for level, ratings in [
+    [630, 617, 598, 567, 504],
+    [250, 245, 238, 225, 200],
+    [100, 98, 95, 90, 80],
+  ] {
     text.add("model m{level}\n{dial_positions(ratings, pickups).join("")}")
     text.add("cable w{level} size={ratings[0] / 2}mm2 k=143 rating={ratings[0] * 11 / 10}A\n")
   }
@@ -314,7 +319,10 @@ pub fn three_dials() -> Text {
 
   // A name has a digit for each step down from the top.
   var names: List<Text> = ["b"]
-  for at in 0..13 { names.append(["{names[at]}0", "{names[at]}1", "{names[at]}2"]) }
+  for at in 0..13 {
+    names.append(["{names[at]}0", "{names[at]}1", "{names[at]}2"])
+  }
+
   names.sort()
   for name in names {
     level = name.size - 1
@@ -334,8 +342,8 @@ pub fn three_dials() -> Text {
   text
 }
 
-// Returns a study of `count` breakers in which no path has more than three with a choice. Those list
-// `size` of a trip unit's 405 positions, in any order.
+// Returns a study of `count` breakers in which no path has more than three with a choice. Those
+// list `size` of a trip unit's 405 positions, in any order.
 pub fn dialed_study(seed: Int, count: Size, size: Size) -> Text {
   pickups = [10, 9, 8, 7, 6, 5, 4, 3, 2]
   var rng = random.new(seed), text = "margin 10ms\n" + dial_curves(pickups), choosers = List<Int>()

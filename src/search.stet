@@ -7,6 +7,28 @@ import ./tree { Node, Tree }
 // answer that the search didn't reach.
 pub data Answer { picks: List<Size>, is_exact: Bool }
 
+// This is enough to try everything in four levels of 10 positions, or six levels of 5.
+pub const usual_budget = 20_000
+
+// Three ordinary dials give 405 positions. Three levels of those can be tried in a second or so, as
+// long as there aren't many such nodes.
+const dials_budget = 405 * 405 * 405
+const most_dial_levels = 3
+const most_dial_nodes = 50
+
+// Returns how many combinations of choices to try along a path of this tree.
+pub fn budget_for(nodes: [Node]) -> Size {
+  if nodes.count(node => node.offered > 1) > most_dial_nodes { return usual_budget }
+
+  var levels = List<Int>()
+  for node in nodes {
+    above = if node.parent is some(parent) { levels[parent] } else { 0 }
+    levels.push(above + Int(node.offered > 1))
+  }
+
+  if levels.all(count => count <= most_dial_levels) { dials_budget } else { usual_budget }
+}
+
 // A place is settled if searching from it would change nothing. That's known once it has been
 // tried, until a pick changes above it or in its branch.
 type Progress { picks: List<u32>, is_settled: List<Bool> }

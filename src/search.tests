@@ -113,6 +113,22 @@ test "and in a tree that's large enough to share among the cores" {
   expect_plain_picks(random_tree(edit rng, 900, 3), 60)
 }
 
+// Returns the budget for a chain of nodes with these numbers of choices, and more beside its last.
+fn budget_of(chained: [Size], beside: Size = 0) -> Size {
+  choices = [Choice { column: 0, kind: :stays }]
+  budget_for(List.filled_by(chained.size + beside, index => {
+    level = min(index, chained.size - 1)
+    Node { parent: Size.of(level - 1), offered: chained[level], choices, links: [], rows: [] }
+  }))
+}
+
+test "only a tree with three levels and 50 nodes that have a choice gets the larger budget" {
+  expect budget_of([405, 405, 405], 47) >= 405.pow(3)
+  expect budget_of([1, 405, 1, 405, 405, 1], 100) >= 405.pow(3)
+  expect budget_of([405, 405, 405], 48) == 20_000
+  expect budget_of([405, 405, 405, 2]) == 20_000
+}
+
 test "no node can be left without a choice" {
   sim.allow_panics(1)
   draft = Draft { parent: none, choices: [], links: [], rows: [] }

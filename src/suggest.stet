@@ -17,9 +17,6 @@ import ./tally
 import ./tree { Choice, Link, Node, Row, Store }
 import ./zone { Zone }
 
-// This is enough to try everything in four levels of 10 positions, or six levels of 5.
-const search_budget = 20_000
-
 pub data Change { breaker: Size, position: Size }
 
 // No breaker is changed twice. If `is_exact` is false, the tree was too deep to try every
@@ -217,10 +214,10 @@ fn build_nodes(survey: Survey, charts: Charts) -> List<Store> {
 }
 
 // Returns the changes that the search picks. Nothing is proved of these.
-fn propose(survey: Survey, charts: Charts, budget: Size) -> Suggestion {
+fn propose(survey: Survey, charts: Charts, budget: Size?) -> Suggestion {
   stores = build_nodes(survey, charts)
   nodes = tree.nodes_in(stores)
-  answer = search.cheapest(nodes, budget)
+  answer = search.cheapest(nodes, budget else search.budget_for(nodes))
   var changes = List<Change>()
   for breaker, pick in answer.picks {
     if pick > 0 {
@@ -307,7 +304,8 @@ fn are_cables_safe(survey: Survey, settings: [Size]) -> Bool {
   not verdicts.has(false)
 }
 
-pub fn suggest_from(survey: Survey, charts: Charts, budget: Size = search_budget) -> Suggestion {
+// `budget` takes the place of the search's own.
+pub fn suggest_from(survey: Survey, charts: Charts, budget: Size? = none) -> Suggestion {
   spec site = survey.site
 
   // A suggested setting is one of that breaker's listed positions. There it carries its load, and

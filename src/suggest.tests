@@ -300,7 +300,7 @@ test "so is that of one whose cables lean on the breakers further up" (seed: Int
 
 test "so is an extreme station's" (seed: u64) {
   (site, steps) = samples.extreme_station(seed)
-  expect_plain_suggestion(site, steps, search_budget)
+  expect_plain_suggestion(site, steps, search.usual_budget)
 }
 
 test "so is that of a station with many positions and arrangements" {
