@@ -22,7 +22,8 @@ inline fn widened(key: Int) -> Cost { cost_of(findings_in(key), edits_in(key)) }
 data Term { depth: Size, block: Size, shift: Int where 0 <= it < 40, rows: [Row] }
 
 // An open node. Those below it follow it, up to `end`. Its keys start at `keys`. Its terms are
-// `terms..terms_end`, and those from `near_terms` on are with the nearest open node above.
+// `terms..terms_end`, and those from `near_terms` on are with the nearest open node above, from its
+// last block to its first.
 data Open {
   place: Size,
   depth: Size,
@@ -237,58 +238,85 @@ fn Branch.add_forks(edit self) {
   @forks = forks
 }
 
-// Returns a choice's key with some of its terms, given the column that's picked at each depth.
-inline fn Branch.key(self, open: Open, choice: Size, terms_end: Size, columns: [Size]) -> Int {
-  var key = @keys[open.keys + choice]
+// Works out each of a node's keys with some of its terms, given the column that's picked at each
+// depth.
+inline fn Branch.fill_keys(
+  self,
+  open: Open,
+  terms_end: Size,
+  columns: [Size],
+  edit keys: List<Int>,
+) {
+  keys.clear()
+  keys.extend(@keys[open.keys..open.keys + open.choices.size])
   for term in @terms[open.terms..terms_end] {
     column = columns[term.depth]
-    count = if column / lanes == term.block { term.rows[choice][column % lanes] } else { 0 }
-    key += Int(count) << term.shift
-  }
-
-  key
-}
-
-// Adds to each of a node's choices the least cost of the open nodes just below it that have none
-// below them. Its columns are tried side by side, one in each lane.
-simd fn Branch.add_leaves(self, at: Size, columns: [Size], edit costs: [Cost]) {
-  open = @opens[at]
-  for block in 0..blocks_in(open.choices) {
-    var findings = [0; lanes], edits = [0; lanes], next = at + 1
-    while next < open.end {
-      leaf = @opens[next]
-      is_leaf = leaf.end == next + 1
-      next = leaf.end
-      if not is_leaf { continue }
-
-      var least = [Int.max_value(); lanes]
-      for choice in 0..leaf.choices.size {
-        var keys = [@key(leaf, choice, leaf.near_terms, columns); lanes]
-        for term in @terms[leaf.near_terms..leaf.terms_end] {
-          if term.block != block { continue }
-          row = term.rows[choice]
-          for k in 0..lanes { keys[k] += Int(row[k]) << term.shift }
-        }
-
-        for k in 0..lanes { least[k] = min(least[k], keys[k]) }
-      }
-
-      for k in 0..lanes {
-        findings[k] += findings_in(least[k])
-        edits[k] += edits_in(least[k])
-      }
-    }
-
-    for i, choice in open.choices {
-      lane = Size(choice.column) % lanes
-      if choice.column / lanes == block { costs[i] += cost_of(findings[lane], edits[lane]) }
-    }
+    if column / lanes != term.block { continue }
+    for choice, edit key in keys { key += Int(term.rows[choice][column % lanes]) << term.shift }
   }
 }
 
-// Where a search has got to: the column at each depth, and room for the costs of one node's
+// The two halves of a cost, for each of a block of columns.
+data Sums { findings: [Int; lanes] = [0; lanes], edits: [Int; lanes] = [0; lanes] }
+
+// Adds a leaf's least key under each column. `terms` are its terms with this block.
+inline fn Sums.add_least(edit self, keys: [Int], terms: [Term]) {
+  var least = [Int.max_value(); lanes]
+  for choice, key in keys {
+    var under = [key; lanes]
+    for term in terms {
+      row = term.rows[choice]
+      for k in 0..lanes { under[k] += Int(row[k]) << term.shift }
+    }
+
+    for k in 0..lanes { least[k] = min(least[k], under[k]) }
+  }
+
+  for k in 0..lanes {
+    @findings[k] += findings_in(least[k])
+    @edits[k] += edits_in(least[k])
+  }
+}
+
+// Where a search has got to: the column at each depth, and room to work out the costs of one node's
 // choices.
-type Trail { columns: List<Size>, costs: List<Cost> = [] }
+type Trail {
+  columns: List<Size>,
+  costs: List<Cost> = [],
+  keys: List<Int> = [],
+  sums: List<Sums> = [],
+}
+
+// Adds to each of a node's costs the least cost of the open nodes just below it that have none
+// below them. Its columns are tried side by side, one in each lane.
+simd fn Branch.add_leaves(self, at: Size, edit trail: Trail) {
+  open = @opens[at]
+  trail.sums.clear()
+  trail.sums.grow_to(blocks_in(open.choices), Sums {})
+
+  var next = at + 1
+  while next < open.end {
+    leaf = @opens[next]
+    is_leaf = leaf.end == next + 1
+    next = leaf.end
+    if not is_leaf { continue }
+
+    @fill_keys(leaf, leaf.near_terms, trail.columns, edit trail.keys)
+    var terms = @terms[leaf.near_terms..leaf.terms_end]
+    for block in reverse 0..trail.sums.size {
+      count = terms.find_where(term => term.block != block) else terms.size
+      trail.sums[block].add_least(trail.keys, terms[..count])
+      terms = terms[count..]
+    }
+
+    if not terms.is_empty() { panic("a node's links go through the blocks in order") }
+  }
+
+  for i, choice in open.choices {
+    (sums, lane) = (trail.sums[choice.column / lanes], choice.column % lanes)
+    trail.costs[i] += cost_of(sums.findings[lane], sums.edits[lane])
+  }
+}
 
 // Works out the least cost of each of some branches.
 fn Branch.solve_each(self, branches: [Size], edit costs: [Cost], edit trail: Trail) {
@@ -352,20 +380,18 @@ fn Branch.best_at_fork(self, at: Size, fork: Fork, own: [Cost], edit trail: Trai
 // below. Once those above are settled, the branches below a node don't affect each other.
 simd fn Branch.best(self, at: Size, edit trail: Trail) -> (Size, Cost) {
   open = @opens[at]
-  edit costs = trail.costs
-  costs.clear()
-  for choice in 0..open.choices.size {
-    costs.push(widened(@key(open, choice, open.terms_end, trail.columns)))
-  }
+  @fill_keys(open, open.terms_end, trail.columns, edit trail.keys)
+  trail.costs.clear()
+  for key in trail.keys { trail.costs.push(widened(key)) }
 
-  if open.end > at + 1 { @add_leaves(at, trail.columns, edit costs) }
+  if open.end > at + 1 { @add_leaves(at, edit trail) }
   if open.fork is some(fork) {
-    own = copy costs
+    own = copy trail.costs
     return @best_at_fork(at, @forks[fork], own, edit trail)
   }
 
-  best = costs.find_min_by(cost => cost) else panic("a node has a choice")
-  (best, costs[best])
+  best = trail.costs.find_min_by(cost => cost) else panic("a node has a choice")
+  (best, trail.costs[best])
 }
 
 // A new pick at a place.
@@ -387,7 +413,8 @@ pub fn Branch.improve(edit self, top: Size, budget: Size, edit moves: List<Move>
     if open.choices[open.pick].kind is :stays_unprotected {
       is_exposed = true
     } else {
-      present += widened(@key(open, open.pick, open.terms_end, trail.columns))
+      @fill_keys(open, open.terms_end, trail.columns, edit trail.keys)
+      present += widened(trail.keys[open.pick])
     }
   }
 

@@ -25,7 +25,8 @@ fn random_tree(edit rng: random.Rng, size: Size, most_choices: Size) -> List<Dra
   is_ordered = rng.chance(0.5)
   for index in 0..size {
     parent: Size? = if index == 0 or rng.chance(0.05) { none } else { Size(rng.below(index)) }
-    var columns = List.filled_by(if rng.chance(0.2) { 20 } else { 6 }, column => u32(column))
+    width = if rng.chance(0.1) { 70 } else if rng.chance(0.2) { 20 } else { 6 }
+    var columns = List.filled_by(width, column => u32(column))
     rng.shuffle(edit columns)
     choices = List.filled_by(1 + rng.below(most_choices), at => {
       kinds: [Kind; 2] = if at == 0 {

@@ -31,7 +31,8 @@ pub inline fn Link.shift(self) -> Int {
 }
 
 // A node comes after its parent, and starts at its first choice. Each link has a row for each
-// choice. `offered` is how many choices there were before the useless ones were dropped.
+// choice. The links run upward, and through each node's blocks in order. `offered` is how many
+// choices there were before the useless ones were dropped.
 pub data Node { parent: Size?, offered: Size, choices: [Choice], links: [Link], rows: [Row] }
   where choices.size > 0
 
