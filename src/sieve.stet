@@ -77,17 +77,20 @@ pub inline fn Sieve.blackouts(self, upstream: Size, group: Size) -> u8 {
   bits
 }
 
-simd fn Sieve.probed(
-  edit self,
-  position: Size,
-  upstream: Size,
-  upper_position: Size,
-  group: Size,
-) -> u8 {
+// Returns a bit for each fault of a group that clashes, in the comparison that the probe holds.
+simd fn Sieve.probed(edit self, group: Size) -> u8 {
   claim identical(@probe.tested, old @probe.tested) and identical(@groups, old @groups)
-  claim if result == 0 { @shows_apart(position, upstream, upper_position, group) }
+  claim every at, fault in @probe.tested.faults {
+    every current: Microamps {
+      if result == 0
+          and at / group_size == group
+          and fault.range.holds(current)
+          and @probe.tested.has(current) {
+        (old @probe).passes(current)
+      }
+    }
+  }
 
-  @probe.against_breaker(position, upstream, upper_position)
   if @probe.is_clear() { return 0 }
 
   spec compared = @probe
@@ -138,35 +141,40 @@ pub inline fn Sieve.pair_clashes(
     if sure == maybe { return sure }
   }
 
-  @probed(position, upstream, upper_position, group)
+  @probe.against_breaker(position, upstream, upper_position)
+  @probed(group)
 }
 
-// Returns a bit for each fault of a group that clashes, between one of the breaker's positions and
-// each of a block of an upper breaker's. `wanted` is 255 in the lanes that matter, and 0 elsewhere.
-pub inline fn Sieve.clashes(
+// Works out a row for each group, with a bit for each fault that clashes between one of the
+// breaker's positions and each of a block of an upper breaker's. `wanted` is 255 in the lanes that
+// matter, and 0 elsewhere.
+pub inline fn Sieve.fill_clashes(
   edit self,
   charted: read Chart?,
   position: Size,
   upstream: Size,
   block: Size,
   wanted: [u8; lanes],
-  group: Size,
-) -> [u8; lanes] {
-  var bits = [u8(0); lanes], doubts = wanted
+  edit rows: [[u8; lanes]],
+) {
+  rows.fill([0; lanes])
+  var doubts = wanted
   if charted is some(found) {
-    overlay = found.overlay(position, block, @groups[group])
-    for k in 0..lanes {
-      bits[k] = overlay.sure[k] & wanted[k]
-      doubts[k] &= overlay.sure[k] ^ overlay.maybe[k]
+    doubts = [0; lanes]
+    for group, edit row in rows {
+      overlay = found.overlay(position, block, @groups[group])
+      for k in 0..lanes {
+        row[k] = overlay.sure[k] & wanted[k]
+        doubts[k] |= (overlay.sure[k] ^ overlay.maybe[k]) & wanted[k]
+      }
     }
   }
 
   var left = u64(masks.bitmask_x16(k => doubts[k] != 0))
   while left != 0 {
     lane = masks.first_set_bit(left)
-    bits[lane] = @probed(position, upstream, block * lanes + lane, group)
     left = masks.clear_first_set_bit(left)
+    @probe.against_breaker(position, upstream, block * lanes + lane)
+    for group, edit row in rows { row[lane] = @probed(group) }
   }
-
-  bits
 }

@@ -23,8 +23,10 @@ fn expect_plain_bits(site: Station, steps: axis.StepsPerDecade, is_charted: Bool
         earliest = below.earliest(upper)
         for at, lower in site.positions(index) {
           clashes = below.clashes(below.latest(lower), earliest, site.margin_seconds())
+          var rows = List.filled(sieve.group_count(), [u8(0); lanes])
+          sieve.fill_clashes(charted, at, upstream, block, wanted, edit rows)
           for i, fault in below.faults {
-            bits = sieve.clashes(charted, at, upstream, block, wanted, i / group_size)[lane]
+            bits = rows[i / group_size][lane]
             expect bits == sieve.pair_clashes(charted, at, upstream, upper_at, i / group_size)
             expect ((bits >> (i % group_size)) & 1 == 1)
               == clashes.any(clash => clash.arrangement == fault.arrangement)

@@ -100,26 +100,38 @@ fn pickable(survey: Survey, index: Size, bars: Bars) -> List<Row> {
   rows
 }
 
-// The parts of one breaker's node, in lists that are reused for the next.
+// The parts of one breaker's node, in lists that are reused for the next. `clashes` has a row for
+// each choice and group of faults, and `blackouts` has each group's faults that would cause one.
 type Builder {
   sieve: Sieve,
   choices: List<Choice> = [],
   links: List<Link> = [],
   rows: List<Row> = [],
   clashes: List<Row> = [],
+  blackouts: List<u8> = [],
 }
 
-// Adds a link that counts some of the faults that clash, unless there are none.
-inline fn Builder.add_link(edit self, link: Link, counted: u8) {
+// A link counts in bytes, so it has room for this many groups.
+const groups_per_link = 255 / chart.group_size
+
+// Adds a link that counts the clashes of its kind in the groups start..end, unless there are none.
+inline fn Builder.add_link(edit self, link: Link, start: Size, end: Size) {
+  (groups, flip) = (@blackouts.size, if link.is_blackout { u8(0) } else { 255 })
+  if @blackouts[start..end].all(bits => bits == flip) { return }
+
   var any = [u8(0); lanes]
-  for bits in @clashes {
+  for choice in 0..@choices.size {
     var row = [u8(0); lanes]
-    for k in 0..lanes { row[k] = u8.wrap((bits[k] & counted).count_ones()) }
+    for group in start..end {
+      (bits, counted) = (@clashes[choice * groups + group], @blackouts[group] ^ flip)
+      for k in 0..lanes { row[k] += u8.wrap((bits[k] & counted).count_ones()) }
+    }
+
     for k in 0..lanes { any[k] |= row[k] }
     @rows.push(row)
   }
 
-  if any == [0; lanes] { @rows.truncate(@rows.size - @clashes.size) } else { @links.push(link) }
+  if any == [0; lanes] { @rows.truncate(@rows.size - @choices.size) } else { @links.push(link) }
 }
 
 // Compares every choice of one breaker with every choice of each breaker above it. `feeders` has
@@ -139,22 +151,27 @@ simd fn Builder.build(
   list_choices(edit @sieve.probe, index, bars, edit @choices)
   @links.clear()
   @rows.clear()
+  groups = @sieve.group_count()
+  @clashes.grow_to(@choices.size * groups, [0; lanes])
 
   var above = breaker.parent
   while above is some(upstream) {
     feeder = feeders[upstream] else panic("it has this one below it")
     charted = charts.find(breaker.model, site.breakers[upstream].model)
-    for block, wanted in feeder.pickable {
-      for group in 0..@sieve.group_count() {
-        @clashes.clear()
-        for choice in @choices {
-          @clashes.push(@sieve.clashes(charted, choice.column, upstream, block, wanted, group))
-        }
+    @blackouts.clear()
+    for group in 0..groups { @blackouts.push(@sieve.blackouts(upstream, group)) }
 
-        blackouts = @sieve.blackouts(upstream, group)
-        link = Link { depth: feeder.depth, block: u32(block), is_blackout: false }
-        if blackouts != 255 { @add_link(link, ~blackouts) }
-        if blackouts != 0 { @add_link(Link { ..link, is_blackout: true }, blackouts) }
+    for block, wanted in feeder.pickable {
+      for at, choice in @choices {
+        edit rows = @clashes.chunk(at, groups)
+        @sieve.fill_clashes(charted, choice.column, upstream, block, wanted, edit rows)
+      }
+
+      link = Link { depth: feeder.depth, block: u32(block), is_blackout: false }
+      for start in 0..groups by groups_per_link {
+        end = min(start + groups_per_link, groups)
+        @add_link(link, start, end)
+        @add_link(Link { ..link, is_blackout: true }, start, end)
       }
     }
 
@@ -197,11 +214,12 @@ fn list_feeders(survey: Survey, bars: Bars) -> List<Feeder?> {
   feeders
 }
 
-const batch_size = 128
-
 fn build_nodes(survey: Survey, charts: Charts) -> List<Store> {
   bars = find_bars(survey)
   feeders = list_feeders(survey, bars)
+
+  // A small station is shared among the cores too, since its breakers may have many positions.
+  batch_size = (feeders.size / 64).clamp(1, 128)
   parallel.filled_by(feeders.size.ceil_div(batch_size), batch => {
     var builder = Builder { sieve: Sieve(survey) }, store = Store()
     for index in batch * batch_size..min((batch + 1) * batch_size, feeders.size) {

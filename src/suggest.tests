@@ -307,6 +307,14 @@ test "so is that of a station with many positions and arrangements" {
   expect_plain_suggestion(reader.read(samples.crowded_study(each(0..3), 7)), 1, each(20, 400))
 }
 
+test "so is that of one with more arrangements than a link can count" {
+  study = samples.dialed_study(each(0..4), 4, 5)
+  (equipment, faults) = study.cut_text("arrangement a0\n")
+  first = (try faults).cut_text("arrangement").0
+  more = List.filled_by(300, at => "arrangement same{at}\n{first}").join("")
+  expect_plain_suggestion(reader.read("{equipment}{more}arrangement a0\n{try faults}"), 1, 1000)
+}
+
 // With no budget, the plain search tries every combination.
 fn expect_the_best(study: Str) {
   site = reader.read(study)
