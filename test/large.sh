@@ -76,3 +76,12 @@ expect_sum '1742613728 19789889' suggest weaker
 awk -v count=2000 -v kinds=0 -f "$(dirname "$0")/station.awk" > unshared
 expect_sum '2851543234 4354733' check unshared
 expect_sum '3666282688 1055017' suggest unshared
+
+# The most that has to be searched in full, in three shapes. These sums are of settings that the
+# plain search found too, when it tried every combination.
+for feeders in 1 7 24; do
+  awk -v feeders="$feeders" -f "$(dirname "$0")/dials.awk" > "dials-$feeders"
+done
+expect_sum '156671551 684' suggest dials-1
+expect_sum '3740474413 797' suggest dials-7
+expect_sum '2654670767 1121' suggest dials-24
