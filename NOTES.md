@@ -2,13 +2,7 @@
 
 ## Open questions
 
-SPEC.md is a brief, so these were decided here. The owner should confirm the first two, and an electrician the rest.
-
-- **Do the SIMD loops have to visit every current of the fine range?** Taken as no. `check` and `suggest` pass over the currents whose answer follows from the corners on either side, and sweep the rest. The answers are those of visiting them all.
-- **Do generators in parallel have breakers of their own in the tree?** The whole fault current is taken to pass through every breaker above the fault. So the tree should start where the generators' currents have joined. A breaker that carries only a share of the fault isn't modeled.
-- **What makes a cable protected?** Its own breaker has to clear every fault before the adiabatic limit, t = (kS/I)², be rated no higher than the cable, and be sure to trip at 1.45 times the cable's rating. That follows IEC 60364-4-43. A fault further down has to be cleared within that limit too, by the breaker nearest to it. No credit is given for a breaker further up, even the cable's own, or for current limiting. The limit is used at any time, though the standard stops at 5 s, so a weak fault can raise a false alarm: a 24 A cable is said to last 144 s at 24 A.
-- **Is a position one dial, or all of them?** It's the whole breaker's setting, with one tolerance band. For a breaker with several dials, list each combination that may be used.
-- **Which comes first when a cable and a blackout pull opposite ways?** The cable. The suggestion then names the overlap that it adds.
+- **Can a breaker below a cable save it from an overload?** Taken as no, since the overload may be between the two. So if a feeder is rated above its cable and can't be moved, the only breaker below it may still be raised within its own cable's rating.
 
 ## Rules that must always hold
 
@@ -27,6 +21,17 @@ SPEC.md is a brief, so these were decided here. The owner should confirm the fir
 
 ## Other rules
 
+The owner has decided these:
+
+- The SIMD loops needn't visit every current of the fine range. `check` and `suggest` pass over the currents whose answer follows from the corners on either side, and sweep the rest.
+- The whole fault current passes through every breaker above the fault. So with generators in parallel, the tree should start where their currents have joined. A breaker that carries only a share of the fault isn't modeled.
+- A cable is protected if its own breaker clears every fault before the adiabatic limit, t = (kS/I)², is rated no higher than the cable, and is sure to trip at 1.45 times the cable's rating. That follows IEC 60364-4-43. A fault further down has to be cleared within that limit too, by the breaker nearest to it. A verdict gives no credit for a breaker further up, even the cable's own, or for current limiting.
+- The cable's limit is used at any time, though the standard stops at 5 s. So a weak fault can raise a false alarm: a 24 A cable is said to last 144 s at 24 A.
+- A position is the whole breaker's setting, with one tolerance band. For a breaker with several dials, list each combination that may be used.
+- When a cable and a blackout pull opposite ways, the cable comes first. The suggestion then names the overlap that it adds.
+
+And these are the smaller ones:
+
 - Times within 1 part in 10,000 of each other count as touching, so the pair or the cable fails.
 - At a current that's exactly on a vertical drop, the band covers the whole drop. Two drops that meet at one current are an overlap there.
 - A pair passes at a current that's too low to trip the upstream breaker. If it may not trip the downstream one either, that's reported as unprotected, even with no cable.
@@ -37,7 +42,7 @@ SPEC.md is a brief, so these were decided here. The owner should confirm the fir
 - A suggestion may add an overlap if that removes more, or worse ones. It says which it added.
 - A breaker can't be moved if the rules leave it no other position. It's left as it is, and still reported. A safe position protects the cables above it as well as its own.
 - If such a breaker's faults may overheat a cable further up, that cable's breaker is left as it is too, even if it has findings of its own.
-- If such a breaker doesn't clear a tested current in time for a cable, its own or one further up, every breaker above it that now does may only be moved to a position that does too. That's so even if another would still save the cable. With no cable of its own, "in time" means sure to trip.
+- If such a breaker doesn't clear a tested current in time for a cable, its own or one further up, every breaker above it that now does may only be moved to a position that does too. That's so even if another would still save the cable. With no cable of its own, "in time" means sure to trip. A current within the rating of a cable further up doesn't count for that cable.
 - If such a breaker fails an overload rule, every breaker above it that now meets both rules for its cable may only be moved to a position that does too.
 - Every change to a breaker with no cable comes with a warning, after any about its load. It may still be given a longer delay or a higher pickup.
 - A blackout that only a barred position would mend remains, and is reported like any other.

@@ -18,6 +18,8 @@ A finding from `check` looks like this:
 
 `suggest` looks for the fewest breakers that leave a cable unprotected, then the fewest blackouts, then the fewest other overlaps, and then the fewest changes. It checks the station again with those settings, and reports what would remain. It never edits the study.
 
+If a breaker leaves a cable unprotected and can't be moved, those above it may be all that save the cable. They're only moved to positions that keep the protection they give now, so a blackout may remain. Any change to a breaker with no `cable` comes with a warning to check what it feeds.
+
 A breaker has a choice if it may be moved to another position. `suggest` finds the best settings in either of these cases:
 
 - Up to 50 breakers have a choice, no path down the tree has more than three of them, and each has up to 405 positions.
@@ -115,7 +117,7 @@ Three things that those rest on aren't proved:
 - On random stations, the passes, findings and blackouts agree with the plain version, including at currents between the tested ones.
 - On random stations, every cable that a fault would overheat is named, and no fault overheats the cable of a breaker that's changed.
 - On random stations, every breaker above one that can't be moved keeps the protection that it gives, and no more positions are barred than that takes.
-- No other safe settings beat the suggestion, on random stations that are small enough to try them all.
+- No other safe settings beat the suggestion, on random stations that are small enough to try them all. With three levels of up to 405 positions, it's what a plain search of every combination finds.
 - Reading a study and refusing a bad one, the fine grid's spacing, the reports' totals, and the drawings.
 
 The slow, plain versions of the reader, the search, the suggestion and the reports are in `src/plain_*.tests`, and the fast ones are compared with them.
@@ -136,5 +138,9 @@ Between two corners, the ratio of two times is convex on log-log paper. So its v
 Breakers whose models are written the same way share most of the work. If all 20,000 have different ratings (`kinds=0`), `check` takes 0.13 s and `suggest` 0.4 s, in about 100 MB. Curves that run parallel need more sweeping, which can double the time at the finest steps.
 
 Checking the suggested settings adds little, unless cables are near their limits or faults are too weak to trip a breaker quickly. Then some currents are swept, which on such versions of this station added up to 3 ms, or 12 ms at the finest steps. The table leaves out the cables further up, which add about 5% to `suggest`.
+
+A cable that's left unprotected under a changed breaker is swept in full, to check that it's still saved. With 18,000 of those, `suggest` takes four times as long, and about 5 s at the finest steps.
+
+`awk -v feeders=1 -f test/dials.awk` prints a study of 50 breakers in three levels, each with its own 405 positions, in 8 arrangements. `suggest` searches it in full in about a second and 20 MB. One with 64 arrangements and more corners took 6 s.
 
 `src/main.counts` is a profile that makes the build about 3% faster. After a large change, take it again with `stet build --profile`.
