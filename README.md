@@ -78,7 +78,7 @@ These are checked on every suggestion, and it's proved that none gets past the c
 - A suggested setting is one of that breaker's listed positions. It's rated for the breaker's load, and it meets both of the cable's overload rules. If no cable is given, its rating isn't above the present one.
 - It clears a fault in time at every tested current, in every arrangement. At each one, either the time of a corner at a lower current is within (kS/I)², in exact whole numbers, or the vector code's two times are apart.
 - Its faults don't overheat a cable above it, and no fault further down overheats its cable. Both have the same grounds, and the same gaps, as the verdicts below.
-- If some breaker would save a cable at the present settings, some breaker still saves it at the suggested ones. For an overload, the cable's own breaker or one above it meets both rules. For a fault, a breaker on its way has a time that's apart from the cable's at that tested current, or the fault's own breaker has the grounds of a verdict at all of them.
+- If some breaker would save a cable at the present settings, some breaker still saves it at the suggested ones. For an overload, the cable's own breaker or one above it meets both rules. For a fault, a breaker on its way has a time that's apart from the cable's at that tested current, or the fault's own breaker has the grounds of a verdict at all of them. A fault within the rating of a cable further up doesn't count for that cable.
 
 The types hold every breaker to a listed position, and each node of the search to at least one choice. That's checked whenever one is made or changed.
 
