@@ -2,7 +2,7 @@
 
 ## Open questions
 
-- **Can a breaker below a cable save it from an overload?** Taken as no, since the overload may be between the two. So if a feeder is rated above its cable and can't be moved, the only breaker below it may still be raised within its own cable's rating.
+- **Does a breaker with no `cable` get a "Left" line?** Taken as yes, if a fault may not trip it. That's reported as unprotected, and `suggest` already treats it as leaving a cable unprotected.
 
 ## Rules that must always hold
 
@@ -18,6 +18,8 @@
 10. If some breaker would save a cable from a tested fault or an overload at the present settings, some breaker still saves it at the suggested ones.
 11. I'm never told to raise the rating of a breaker whose cable isn't given.
 12. Unless `suggest` says that better settings may exist, no allowed settings are better. It never says so within the limits that README.md gives.
+13. A suggestion never adds an unwanted trip.
+14. A start is passed only if its own breaker and every one above it ride through it.
 
 ## Other rules
 
@@ -29,17 +31,20 @@ The owner has decided these:
 - The cable's limit is used at any time, though the standard stops at 5 s. So a weak fault can raise a false alarm: a 24 A cable is said to last 144 s at 24 A.
 - A position is the whole breaker's setting, with one tolerance band. For a breaker with several dials, list each combination that may be used.
 - When a cable and a blackout pull opposite ways, the cable comes first. The suggestion then names the overlap that it adds.
+- A breaker below a cable doesn't save it from an overload. So if a feeder is rated above its cable and can't be moved, the only breaker below it may still be raised within its own cable's rating.
+- An unwanted trip comes after a cable and before a blackout. So a suggestion may add a blackout to end one.
+- Starts aren't faults. No pair or cable is judged at them, and they aren't among the "Currents evaluated".
 
 And these are the smaller ones:
 
-- Times within 1 part in 10,000 of each other count as touching, so the pair or the cable fails.
+- Times within 1 part in 10,000 of each other count as touching, so the pair, the cable or the start fails.
 - At a current that's exactly on a vertical drop, the band covers the whole drop. Two drops that meet at one current are an overlap there.
 - A pair passes at a current that's too low to trip the upstream breaker. If it may not trip the downstream one either, that's reported as unprotected, even with no cable.
 - A circuit is a live breaker with no live breaker below it. A blackout is an overlap with a breaker that feeds every circuit of that arrangement.
 - A fault on the top breaker's own bus isn't reported as a blackout, since no setting could prevent it.
 - A pair that overlaps in two arrangements is two findings. The suggestion counts it twice too.
 - A reported range runs between failing tested currents, so the true one may be up to one step wider at each end.
-- A suggestion may add an overlap if that removes more, or worse ones. It says which it added.
+- A suggestion may add an overlap if that removes more, or worse findings. It says which it added.
 - A breaker can't be moved if the rules leave it no other position. It's left as it is, and still reported. A safe position protects the cables above it as well as its own.
 - If such a breaker's faults may overheat a cable further up, that cable's breaker is left as it is too, even if it has findings of its own.
 - If such a breaker doesn't clear a tested current in time for a cable, its own or one further up, every breaker above it that now does may only be moved to a position that does too. That's so even if another would still save the cable. With no cable of its own, "in time" means sure to trip. A current within the rating of a cable further up doesn't count for that cable.
@@ -48,7 +53,11 @@ And these are the smaller ones:
 - A blackout that only a barred position would mend remains, and is reported like any other.
 - A fault that may overheat several cables is a finding for each. For a cable further up, its range leaves out the currents within that cable's rating.
 - Between suggestions that are equally good, the one that changes fewer ratings wins, and then the position that's listed first.
-- A present setting that's rated below its `load` isn't a finding. The load only limits suggestions.
+- An unwanted trip is one finding however many arrangements there are. They're listed by the breaker that may trip, in the study's order: its load first, then the starts in the study's order.
+- A breaker with no cable that's rated below its `load` stays so, since its rating is never raised.
+- A "Left" line only names a position that every other rule allows, including those that keep the protection of a cable below.
+- A start that's beyond a breaker's curves is refused at that breaker's line. If it's beyond several, the nearest is named.
+- A start's mark covers any band or cable in its cell. A drawing with no starts has no legend for them.
 - A breaker that's off in every arrangement is refused, since it would never be tested.
 - Lines end with LF or CR LF. A comment that holds any other line break is refused, since it could hide a line.
 - Quantities have at most six decimal places, and run from a millionth to a million amps, seconds or mm². Only the margin may be 0.
