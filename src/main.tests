@@ -437,6 +437,47 @@ test "three levels of 150 positions each get the best settings" with scenarios {
   })
 }
 
+// With those curves, this is what the studies of starts have in common.
+const motors = """
+  curve C
+    earliest 1.13x 1h, 3x 3.5s, 5x 1.2s, 5x 4ms, 6kA 2ms
+    latest 1.45x 1h, 5x 7s, 10x 2s, 10x 20ms, 6kA 8ms
+  curve late
+    earliest 1.05x 2h, 2.7x 30s, 2.7x 240ms, 25kA 240ms
+    latest 1.3x 2h, 3.3x 35s, 3.3x 320ms, 25kA 320ms
+  model motor
+    position 5x curve=B rating=16A
+    position 10x curve=C rating=16A
+    position 20x curve=D rating=16A
+
+  """
+
+fn run_with_motors(command: Str, study: Str) -> CommandResult {
+  write_file("motors", "{hut_curves}{motors}{study}")
+  run_command("{command} motors")
+}
+
+test "a start that's beyond the curves of a breaker above it is refused" with scenarios {
+  study = """
+    model feeder
+      position fixed curve=C rating=63A
+    model big
+      position fixed curve=quick rating=16A
+    breaker hut model=feeder set=fixed load=60A
+    breaker winch under=hut model=big set=fixed load=10A
+      start 5.99kA 1ms
+    arrangement winter
+      fault hut 800A 900A
+      fault winch 200A 280A
+    """
+  with_tool(() => {
+    expect run_with_motors("check", study) == CommandResult {
+      exit_code: 2,
+      stderr: "breakers: motors:30: hut carries 6040 A when winch starts, but position fixed's curve ends at 6000 A\n",
+    }
+  })
+}
+
 test "draw shows a breaker at its present or its suggested setting" with scenarios {
   with_tool(() => {
     expect run_command("draw base ice-drill") == CommandResult { stdout: polar_base_draw }

@@ -2,7 +2,7 @@
 import ./axis { Range }
 import ./curve { Curve, Edge }
 import ./equipment { Cable, Position }
-import ./station { Station }
+import ./station { Start, Station }
 
 // Returns ln(to / from), without losing the digits of two currents that are nearly equal.
 fn distance(from: Int, to: Int) -> F64 { (F64(to - from) / F64(from)).log1p() }
@@ -42,6 +42,13 @@ pub fn agrees(fast: F32, plain: F64, share: F64 = 1e-5) -> Bool {
 pub fn path(site: Station, index: Int) -> List<Int> {
   parent = site.breakers[index].parent else return [index]
   [index] + path(site, parent)
+}
+
+// Returns the current through a breaker during a start, or none if it isn't on the start's way.
+pub fn carried(site: Station, start: Start, carrier: Int) -> Int? {
+  way = path(site, start.breaker)
+  loads = way[..(try way.find(carrier)) + 1].map(index => Int(site.breakers[index].load else 0))
+  start.current + (try loads.max()) - loads[0]
 }
 
 // Returns a range's ends, the positions' corners inside it with a current on either side of each,

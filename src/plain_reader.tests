@@ -2,7 +2,8 @@
 import ./axis { Range }
 import ./curve { Corner, Curve }
 import ./equipment { Band, Cable, Model, Position }
-import ./station { Arrangement, Breaker, Faults, Station }
+import ./plain
+import ./station { Arrangement, Breaker, Faults, Start, Station }
 import ./syntax { Keyword, Mistake }
 import ./units { Kind, Microamps, Microseconds, Millionths }
 
@@ -277,6 +278,12 @@ fn Tree.add(edit self, line: Line, listed: Catalog) {
   @lines.push(line)
 }
 
+fn read_start(line: Line, breaker: Size) -> Start {
+  [current, time] =
+    line.words else fail line.mistake("expected a current and a time, as in 'start 90A 1s'")
+  Start { breaker, current: line.quantity(current, :current), time: line.quantity(time, :time) }
+}
+
 // What an arrangement says about one breaker.
 type Supply = off | fault(Line, Range)
 
@@ -342,6 +349,19 @@ fn check_coverage(site: Station, lines: [Line]) {
   }
 }
 
+fn check_starts(site: Station, lines: [Line]) {
+  for start in site.starts {
+    for index, breaker in reverse site.breakers {
+      current = plain.carried(site, start, index) else continue
+      short =
+        site.positions(index).first_where(position => position.band.reach() < current) else continue
+      fail lines[index].mistake(
+        "{breaker.name} carries {units.current_text(current)} when {site.breakers[start.breaker].name} starts, but position {short.name}'s curve ends at {units.current_text(short.band.reach())}"
+      )
+    }
+  }
+}
+
 fn read_margin(blocks: [Block]) -> Size {
   if blocks.get(1) is some(second) { fail second.head.mistake("the margin is given twice") }
   block = blocks.first() else return 0
@@ -364,6 +384,11 @@ pub fn read(file: [u8]) -> Station {
     fail Mistake { line: none, message: "there are no breakers" }
   }
 
+  var starts = List<Start>()
+  for breaker, block in of_kind(blocks, :breaker) {
+    for line in block.body { starts.push(read_start(line, breaker)) }
+  }
+
   for block in of_kind(blocks, :arrangement) {
     name = block.head.only_name()
     add_named(edit arrangements, block.head, name, Arrangement { name, faults: Faults(0) })
@@ -380,8 +405,10 @@ pub fn read(file: [u8]) -> Station {
     cables: listed.cables.values(),
     breakers: tree.breakers,
     arrangements: arrangements.values(),
+    starts,
   }
 
   check_coverage(site, tree.lines)
+  check_starts(site, tree.lines)
   site
 }

@@ -2,9 +2,9 @@
 import parallel
 import ./axis { Range }
 import ./catalog { Catalog }
-import ./station { Arrangement, Breaker, Faults, Station }
+import ./station { Arrangement, Breaker, Faults, Start, Station }
 import ./syntax { Block, Blocks, Line, Mistake, Names, skip_blanks }
-import ./units
+import ./units { Microamps }
 
 fn read_breaker(line: Line, index: Size, blocks: Blocks, listed: Catalog) -> Breaker {
   fields = line.fields(["under", "model", "set", "load", "cable"])
@@ -34,6 +34,24 @@ fn read_breaker(line: Line, index: Size, blocks: Blocks, listed: Catalog) -> Bre
   if fields.optional("load") is some(load) { breaker.load = line.quantity(load, :current) }
   names.refuse_repeat(line, fields.name, index)
   breaker
+}
+
+fn read_starts(blocks: [Block]) -> List<Start> {
+  var starts = List<Start>()
+  for breaker, block in blocks {
+    if block.body.is_empty() { continue }
+    for line in block.lines() {
+      [current, time] = line.rest.words().list()
+        else fail line.mistake("expected a current and a time, as in 'start 90A 1s'")
+      starts.push(Start {
+        breaker,
+        current: line.quantity(current, :current),
+        time: line.quantity(time, :time),
+      })
+    }
+  }
+
+  starts
 }
 
 // What an arrangement says about one breaker. `faults` is none if it's off.
@@ -122,7 +140,17 @@ fn read_faults(block: Block, breakers: [Breaker], names: Names) -> Faults {
   faults
 }
 
-// Refuses a breaker that's never tested, or whose curves stop short of a fault that it would carry.
+// Says which of a breaker's positions stops short of a current, if any does. `reaches` has how far
+// all of each model's go.
+inline fn shortfall(site: Station, reaches: [Microamps?], index: Size, current: Int) -> Text? {
+  if current <= (reaches[site.breakers[index].model] else 0) { return none }
+
+  short = try site.positions(index).first_where(position => position.band.reach() < current)
+  "position {short.name}'s curve ends at {units.current_text(short.band.reach())}"
+}
+
+// Refuses a breaker that's never tested, or whose curves stop short of a fault or a start that it
+// would carry.
 fn check_coverage(site: Station, blocks: [Block]) {
   var highest = List.filled(site.breakers.size, 0)
   for arrangement in site.arrangements {
@@ -141,11 +169,20 @@ fn check_coverage(site: Station, blocks: [Block]) {
     }
 
     if breaker.parent is some(parent) { highest[parent] = max(highest[parent], current) }
-    if current > (reaches[breaker.model] else 0)
-        and site.positions(index).first_where(position => position.band.reach() < current)
-          is some(short) {
+    if shortfall(site, reaches, index, current) is some(reason) {
       fail line.mistake(
-        "{breaker.name} carries faults of {units.current_text(current)}, but position {short.name}'s curve ends at {units.current_text(short.band.reach())}"
+        "{breaker.name} carries faults of {units.current_text(current)}, but {reason}"
+      )
+    }
+  }
+
+  for start in site.starts {
+    for passage in site.passages(start) {
+      reason = shortfall(site, reaches, passage.carrier, passage.current) else continue
+      (name, starter) =
+        (site.breakers[passage.carrier].name[..], site.breakers[start.breaker].name[..])
+      fail blocks[passage.carrier].head.mistake(
+        "{name} carries {units.current_text(passage.current)} when {starter} starts, but {reason}"
       )
     }
   }
@@ -186,6 +223,7 @@ pub fn read(file: [u8], part_size: Size = syntax.usual_part_size) -> Station {
 
   breakers =
     parallel.filled_by(lines.size, index => read_breaker(lines[index].head, index, blocks, listed))
+  starts = read_starts(lines)
   arrangements = read_arrangements(blocks, breakers)
   site = Station {
     margin,
@@ -193,6 +231,7 @@ pub fn read(file: [u8], part_size: Size = syntax.usual_part_size) -> Station {
     cables: take listed.cables,
     breakers,
     arrangements,
+    starts,
   }
 
   check_coverage(site, lines)

@@ -1,8 +1,9 @@
 import random
+import ./plain
 import ./plain_reader
 import ./samples
 import ./losses { Loss, Losses }
-import ./station { Fault }
+import ./station { Fault, Start }
 
 const sample = """
   curve C
@@ -83,6 +84,45 @@ test complaint {
   "900A", "11kA"                          => "11: stove carries faults of 11000 A, but position low's curve ends at 10000 A"
 }
 
+test "starts are read in the study's order, whatever comes between their lines" {
+  study = sample
+    .replace("cable=thin", "cable=thin\n  start 90A 1s  # Cold.\r\n\n# Warm.\nstart 0.1kA 20ms")
+    .replace("\nbreaker hut", "\nstart 1A 1h\nbreaker hut")
+  expect read(study, each(1, 30, 1000)).starts == [
+    Start { breaker: 0, current: 1_000_000, time: 3_600_000_000 },
+    Start { breaker: 2, current: 90_000_000, time: 1_000_000 },
+    Start { breaker: 2, current: 100_000_000, time: 20_000 },
+  ]
+}
+
+test "a breaker carries a start with the largest load on the way, less the starter's" (seed: Int) {
+  site = read(samples.with_starts(samples.study(seed), seed))
+  for start in site.starts {
+    passages = site.passages(start)
+    expect passages.map(passage => Int(passage.carrier)) == plain.path(site, start.breaker)
+    expect passages.all(passage => plain.carried(site, start, passage.carrier) == passage.current)
+  }
+}
+
+// The same for a line after the stove's, when the hut has a load.
+fn start_complaint(line: Str, load: Str) -> Text {
+  stove = "breaker stove under=hut model=m set=low load=9A cable=thin"
+  complaint("\n{stove}", " load={load}\n{stove}\n{line}")
+}
+
+test start_complaint {
+  "start", "9A"                 => "12: expected a current and a time, as in 'start 90A 1s'"
+  "start 90A", "9A"             => "12: expected a current and a time, as in 'start 90A 1s'"
+  "start 90A 1s 2s", "9A"       => "12: expected a current and a time, as in 'start 90A 1s'"
+  "start 5x 1s", "9A"           => "12: expected a current, such as 160A or 1.2kA, but found '5x'"
+  "start 90A 0s", "9A"          => "12: 0s is outside the range 0.001ms to 1000000s"
+  "curve D\nstart 90A 1s", "9A" => "13: start belongs under a line that begins with breaker"
+  "start 10kA 1s", "9A"         => "accepted"
+  "start 11kA 1s", "9A"         => "11: stove carries 11000 A when stove starts, but position low's curve ends at 10000 A"
+  "start 10kA 1s", "10A"        => "10: hut carries 10001 A when stove starts, but position low's curve ends at 10000 A"
+  "start 10kA 1s", "1000kA"     => "10: hut carries 1009991 A when stove starts, but position low's curve ends at 10000 A"
+}
+
 test "a # in a model's name doesn't take a breaker off the tree" {
   study = sample
     .replace("model m", "model m#1")
@@ -117,7 +157,7 @@ fn outcome(reading: fn() -> Station fails Mistake) -> Text {
     (Breaker { ..site.breakers[index], model: 0 }, copy site.positions(index), site.faults(index))
   })
 
-  "{site.margin} {site.cables} {breakers} {site.arrangements.map(found => found.name)}"
+  "{site.margin} {site.cables} {breakers} {site.starts} {site.arrangements.map(found => found.name)}"
 }
 
 const slips: List<Text> = [
@@ -147,6 +187,7 @@ const slips: List<Text> = [
   " b1",
   "\nfault ",
   "\noff b1\n",
+  "\nstart ",
 ]
 
 // Makes a typing mistake, or one that does no harm.
@@ -169,7 +210,7 @@ fn slip(edit rng: random.Rng, text: [u8]) -> List<u8> {
 }
 
 test "a study is read or refused just as the plain reader would, however it's cut up" (seed: Int) {
-  var rng = random.new(seed), file = copy samples.study(seed).bytes
+  var rng = random.new(seed), file = samples.with_starts(samples.study(seed), seed).into_bytes()
   for _ in 0..rng.below(4) { file = slip(edit rng, file) }
   part_size = 1 + rng.below(400)
   expect outcome(() => read(file, part_size)) == outcome(() => plain_reader.read(file))

@@ -103,6 +103,21 @@ pub fn any_study(seed: Int) -> Text {
   if seed % 2 == 0 { study(seed / 2) } else { backed_up_study(seed / 2) }
 }
 
+// Adds some starts to a study. They're often on a drop, or as long as a curve's delay.
+pub fn with_starts(text: Str, seed: Int) -> Text {
+  var rng = random.new(seed), started = ""
+  for line in text.lines() {
+    started.add("{line}\n")
+    if not line.starts_with("breaker") { continue }
+    for _ in 0..pick(edit rng, [0, 1, 1, 2]) {
+      amps = pick(edit rng, [30, 60, 100, 120, 200, 240, 400, 800, 2000])
+      started.add("  start {amps}A {pick(edit rng, [4, 20, 50, 100, 500, 2000, 30_000])}ms\n")
+    }
+  }
+
+  started
+}
+
 const top = 1_000_000_000_000
 
 // Returns a number of any magnitude. It's often the same as an earlier one, or very near it.

@@ -1,7 +1,7 @@
 // The breaker tree, and the faults that each generator arrangement can deliver.
 import ./axis { Range }
 import ./equipment { Cable, Model, Overload, Position }
-import ./units { Microamps }
+import ./units { Microamps, Microseconds }
 
 // The currents of a fault anywhere between a breaker and the next ones down, or its load.
 pub data Fault { arrangement: Size, range: Range }
@@ -15,6 +15,13 @@ pub data Breaker {
   load: Microamps?,
   cable: Size?,
 }
+
+// A current that flows through a breaker for a time, as when a motor starts.
+pub data Start { breaker: Size, current: Microamps, time: Microseconds }
+
+// A breaker on a start's way, and the current through it. With a load added that may be more than
+// any study can write, and then the reader refuses it.
+pub data Passage { carrier: Size, current: Int }
 
 // The two ends of a range, or two zeros. It takes two thirds of the room that a `Range?` does.
 data Ends { low: Int, high: Int }
@@ -55,13 +62,15 @@ fn Breaker.is_listed(self, models: [Model]) -> Bool {
 }
 
 // A breaker always comes after its parent, and is at a listed position. `margin` is the least
-// number of microseconds that has to be left between two bands.
+// number of microseconds that has to be left between two bands. The starts are in the study's
+// order.
 pub data Station {
   margin: Size,
   models: List<Model>,
   cables: List<Cable>,
   breakers: List<Breaker>,
   arrangements: List<Arrangement>,
+  starts: List<Start> = [],
 }
   where every i, breaker in breakers {
     breaker.is_listed(models) and if breaker.parent is some(parent) { parent < i } else { true }
@@ -218,4 +227,50 @@ pub spec fn Station.upstreams(self, index: Int) -> [Size] {
   breaker = @breakers.get(index) else return []
   parent = breaker.parent else return []
   [parent] + @upstreams(parent)
+}
+
+// Whether a start is a breaker's own, or that of one below it.
+pub spec fn Station.carries(self, carrier: Size, start: Start) -> Bool {
+  carrier == start.breaker or @upstreams(start.breaker).has(carrier)
+}
+
+spec fn Station.load_of(self, index: Int) -> Int {
+  breaker = @breakers.get(index) else return 0
+  breaker.load else 0
+}
+
+// The largest load from one breaker up to another.
+spec fn Station.largest_load(self, index: Int, carrier: Int) -> Int {
+  decreases max(index, 0)
+
+  breaker = @breakers.get(index) else return 0
+  parent = breaker.parent else return @load_of(index)
+  if index == carrier { return @load_of(index) }
+  max(@load_of(index), @largest_load(parent, carrier))
+}
+
+pub spec fn Station.current_through(self, carrier: Size, start: Start) -> Int {
+  start.current + @largest_load(start.breaker, carrier) - @load_of(start.breaker)
+}
+
+// Returns each breaker that carries a start, beginning with its own. The rest of a breaker's load
+// goes on running during the start, and that's taken to be no less than the load of one below it.
+pub fn Station.passages(self, start: Start) -> List<Passage> {
+  claim every carrier: Size {
+    if @carries(carrier, start) {
+      any passage in result { passage.carrier == carrier }
+    }
+  }
+
+  claim every passage in result { passage.current == @current_through(passage.carrier, start) }
+
+  own = @breakers[start.breaker].load else 0
+  var passages = List<Passage>(), largest = 0, next: Size? = start.breaker
+  while next is some(carrier) {
+    largest = max(largest, @breakers[carrier].load else 0)
+    passages.push(Passage { carrier, current: start.current + largest - own })
+    next = @breakers[carrier].parent
+  }
+
+  passages
 }

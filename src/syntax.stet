@@ -15,6 +15,7 @@ pub table Keyword | belongs_to: Str? {
   position        | "model"
   cable           | none
   breaker         | none
+  start           | "breaker"
   arrangement     | none
   fault           | "arrangement"
   off             | "arrangement"

@@ -112,7 +112,7 @@ fn rounded(value: F64, digits: Int) -> Text {
   text[..end].trim_suffix(".")
 }
 
-pub fn current_text(current: Microamps) -> Text { "{rounded(to_float(current), 4)} A" }
+pub fn current_text(current: Int) -> Text { "{rounded(to_float(current), 4)} A" }
 
 pub fn time_text(seconds: F64) -> Text {
   if seconds == 0.0 { return "0 s" }
