@@ -18,14 +18,15 @@ import ./tally
 import ./zone
 
 // Compares circuit breakers' trip curves across a station's fault currents. Exits with 1 if it
-// reports an overlap or an unprotected cable, and with 2 if the study can't be used.
+// reports an overlap, an unprotected cable or an unwanted trip, and with 2 if the study can't be
+// used.
 data Options {
   steps: StepsPerDecade = 1000,  // test this many currents in each decade, besides the corners
   command: Command,
 }
 
 type Command =
-  | check(study: cli.File)  // report blackouts, overlaps and unprotected cables
+  | check(study: cli.File)  // report blackouts, overlaps, unprotected cables and unwanted trips
   | suggest(study: cli.File)  // suggest settings, and report what would remain with them
   | draw(study: cli.File, breaker: Text, Drawing)  // draw a breaker's curves and those above it
 
@@ -76,7 +77,7 @@ fn print_report(found: Report) -> u8 {
 }
 
 fn run_check(site: Station, steps: StepsPerDecade) -> u8 {
-  // The exit code is 1 unless every pair and every cable passes, at the present settings.
+  // The exit code is 1 unless every pair, cable, load and start passes, at the present settings.
   claim if succeeds {
     result == 1 or tally.is_sound(Survey(site, steps), site.settings())
   }

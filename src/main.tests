@@ -457,6 +457,116 @@ fn run_with_motors(command: Str, study: Str) -> CommandResult {
   run_command("{command} motors")
 }
 
+// Expects all that a command prints for such a study.
+fn expect_with_motors(command: Str, study: Str, exit_code: u8, stdout: Str) {
+  with_tool(() => {
+    expect run_with_motors(command, study) == CommandResult { exit_code, stdout }
+  })
+}
+
+test "unwanted trips are listed once each, by the breaker that may trip" with scenarios {
+  study = """
+    model feeder
+      position fixed curve=delayed rating=50A
+    cable thick size=16mm2 k=115 rating=63A
+    cable thin size=2.5mm2 k=115 rating=24A
+    breaker hut model=feeder set=fixed load=55A cable=thick
+    breaker drill under=hut model=motor set=5x load=14A cable=thin
+      start 180A 10ms
+      start 100A 0.5s
+    breaker pump under=hut model=motor set=20x load=12A cable=thin
+      start 70A 1s
+    arrangement summer
+      fault hut 900A 2kA
+      fault drill 400A 900A
+      fault pump 400A 900A
+    arrangement winter
+      fault hut 800A 900A
+      fault drill 350A 600A
+      off pump
+    """
+  expect_with_motors("check", study, 1, """
+    Unwanted trips: 4
+      The load of hut may trip it.
+        hut is rated 50 A, which is below its load of 55 A.
+      Starting drill may trip hut.
+        hut carries 141 A for 500 ms, and may trip in 80 ms.
+      Starting drill may trip drill.
+        drill carries 180 A for 10 ms, and may trip in 3.31 ms.
+      Starting drill may trip drill.
+        drill carries 100 A for 500 ms, and may trip in 3.6 ms.
+
+    Pairs passed: 2 of 2, with a margin of 0 s
+    Cables protected: 3 of 3
+    Starts passed: 1 of 3
+    Currents evaluated: 1,169
+
+    """)
+}
+
+test "the margin doesn't apply to a start" with scenarios {
+  study = """
+    margin 50ms
+    model feeder
+      position fixed curve=delayed rating=50A
+    cable thick size=16mm2 k=115 rating=63A
+    cable thin size=2.5mm2 k=115 rating=24A
+    breaker hut model=feeder set=fixed load=50A cable=thick
+      start 400A 75ms
+    breaker pump under=hut model=motor set=10x load=12A cable=thin
+      start 79A 1.2s   # just short of the drop
+      start 18A 1h
+    arrangement winter
+      fault hut 800A 900A
+      fault pump 350A 600A
+    """
+  expect_with_motors("check", study, 0, """
+    Pairs passed: 1 of 1, with a margin of 50 ms
+    Cables protected: 2 of 2
+    Starts passed: 3 of 3
+    Currents evaluated: 289
+
+    """)
+}
+
+test "a breaker above carries a start with the largest load on its way" with scenarios {
+  study = """
+    model incomer
+      position fixed curve=late rating=50A
+    model feeder
+      position fixed curve=delayed rating=50A
+    breaker main model=incomer set=fixed
+    breaker hut under=main model=feeder set=fixed load=45A
+      start 200A 80ms
+    breaker drill under=hut model=motor set=20x load=10A
+      start 100A 0.5s
+    breaker pump under=hut model=motor set=10x
+      start 80A 0.5s
+    arrangement winter
+      fault main 900A 1kA
+      fault hut 800A 900A
+      fault drill 350A 600A
+      fault pump 350A 600A
+    """
+  expect_with_motors("check", study, 1, """
+    Unwanted trips: 4
+      Starting drill may trip main.
+        main carries 135 A for 500 ms, and may trip in 240 ms.
+      Starting hut may trip hut.
+        hut carries 200 A for 80 ms, and may trip in 80 ms.
+      Starting drill may trip hut.
+        hut carries 135 A for 500 ms, and may trip in 80 ms.
+      Starting pump may trip pump.
+        pump carries 80 A for 500 ms, and may trip in 4 ms.
+
+    Pairs passed: 5 of 5, with a margin of 0 s
+    Cables protected: 0 of 0 (none is given for 4 breakers)
+    Starts passed: 0 of 3
+    Currents evaluated: 572
+
+    """)
+}
+
 test "a start that's beyond the curves of a breaker above it is refused" with scenarios {
   study = """
     model feeder

@@ -51,6 +51,13 @@ pub fn carried(site: Station, start: Start, carrier: Int) -> Int? {
   start.current + (try loads.max()) - loads[0]
 }
 
+// Returns the share of a breaker's earliest time that a start uses up. It may trip if that's 1 or
+// more.
+pub fn start_share(site: Station, start: Start, carrier: Int) -> F64 {
+  current = carried(site, start, carrier) else return 0.0
+  F64(start.time) / 1e6 / trip_time(site.position(carrier).band.earliest, :earliest, current)
+}
+
 // Returns a range's ends, the positions' corners inside it with a current on either side of each,
 // and a spread of currents that aren't on the program's grid.
 pub fn probes(range: Range, positions: [Position]) -> List<Int> {

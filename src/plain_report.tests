@@ -6,6 +6,7 @@ import ./equipment { Cable, Overload, Position }
 import ./losses { Loss, Losses }
 import ./station { Breaker, Station }
 import ./suggest { Suggestion }
+import ./sweeps
 import ./units { current_text }
 import ./zone { Clash }
 
@@ -14,9 +15,11 @@ table Section | title: Str {
   overlaps    | "Other overlaps"
   unprotected | "Unprotected"
   further_up  | "Unprotected further up"
+  unwanted    | "Unwanted trips"
 }
 
-// The headline has no numbers that a setting could change, so it identifies the finding.
+// The headline has no numbers that a setting could change, so it identifies the finding. Only
+// two starts of one breaker share one.
 data Finding { section: Section, headline: Text, details: List<Text> }
 
 fn range_text(range: Range) -> Text {
@@ -106,6 +109,34 @@ fn overload(breaker: Breaker, position: Position, cable: Cable, reason: Overload
   }
 }
 
+fn unwanted_trips(site: Station, index: Size) -> List<Finding> {
+  (breaker, position) = (site.breakers[index], site.position(index))
+  var found = List<Finding>()
+  if breaker.load is some(load) and position.rating < load {
+    found.push(Finding {
+      section: :unwanted,
+      headline: "The load of {breaker.name} may trip it.",
+      details: [
+        "{breaker.name} is rated {current_text(position.rating)}, which is below its load of {current_text(load)}.",
+      ],
+    })
+  }
+
+  for start in site.starts {
+    (current, earliest) = sweeps.trip_on(site, start, index, position) else continue
+    length = units.time_text(F64(start.time) / 1e6)
+    found.push(Finding {
+      section: :unwanted,
+      headline: "Starting {site.breakers[start.breaker].name} may trip {breaker.name}.",
+      details: [
+        "{breaker.name} carries {current_text(current)} for {length}, and may trip in {time_text(earliest)}.",
+      ],
+    })
+  }
+
+  found
+}
+
 fn findings(site: Station, verdicts: [Verdict]) -> List<Finding> {
   var found = List<Finding>()
   losses = Losses(site)
@@ -126,6 +157,8 @@ fn findings(site: Station, verdicts: [Verdict]) -> List<Finding> {
     if verdict.protection.overload is some(reason) and site.cable(index) is some(cable) {
       found.push(overload(breaker, site.position(index), cable, reason))
     }
+
+    found.append(unwanted_trips(site, index))
   }
 
   found
@@ -170,12 +203,22 @@ fn totals_text(site: Station, verdicts: [Verdict]) -> Text {
     " (none is given for {no_cable.with_noun("breaker", "breakers")})"
   }
 
-  """
+  var text = """
     Pairs passed: {passed} of {pairs}, with a margin of {units.time_text(units.to_float(site.margin))}
     Cables protected: {protected} of {cables}{note}
-    Currents evaluated: {verdicts.sum(verdict => verdict.currents_tested).with_commas()}
 
     """
+  if site.starts.size > 0 {
+    ridden = site.starts.count(start => {
+      ([start.breaker] + site.above(start.breaker)).all(
+        at => sweeps.trip_on(site, start, at, site.position(at)) is none
+      )
+    })
+
+    text.add("Starts passed: {ridden} of {site.starts.size}\n")
+  }
+
+  text + "Currents evaluated: {verdicts.sum(verdict => verdict.currents_tested).with_commas()}\n"
 }
 
 pub fn of_check(site: Station, verdicts: [Verdict]) -> Text {
@@ -212,10 +255,10 @@ pub fn of_suggestion(
   after: [Verdict],
 ) -> Text {
   changed = suggest.apply(site, suggestion.changes)
-  known = Set.of(findings(site, before).map(finding => finding.headline))
+  known = findings(site, before).map(finding => finding.headline)
   var remaining = findings(changed, after)
   for edit finding in remaining {
-    if not known.has(finding.headline) {
+    if finding.section is not :unwanted and not known.has(finding.headline) {
       finding.details.push("The suggested settings add this one.")
     }
   }

@@ -12,7 +12,8 @@ import ./station { Station }
 import ./suggest { Suggestion }
 import ./survey { Survey }
 import ./tally { Count, Section }
-import ./units { current_text }
+import ./units { Microamps, current_text }
+import ./unwanted { Trip, Trips }
 import ./zone
 
 // A part is some finished text, or one section's findings for the breakers start..end.
@@ -25,6 +26,7 @@ pub type Report {
   pub readonly settings: List<Size>,
   present: List<Size>?,
   counts: List<Count>,
+  trips: Trips,
   openings: List<Phrase>,
   pub readonly parts: List<Part>,
 }
@@ -76,12 +78,14 @@ fn Report.new(
   take settings: List<Size>,
   take present: List<Size>?,
   take counts: List<Count>,
+  take trips: Trips,
   take heading: List<Part>,
   part_size: Size,
 ) -> Report {
   from survey
   proved require counts.size == survey.site.breakers.size,
-    tally.are_judged(counts, survey, settings, 0)
+    tally.are_judged(counts, survey, settings, 0),
+    trips.are_of(survey.site, settings)
   claim identical(result.survey, survey)
     and result.settings == settings
     and heading.is_prefix_of(result.parts)
@@ -91,12 +95,13 @@ fn Report.new(
   parts.append(section_parts(:overlaps, counts, part_size))
   parts.append(section_parts(:unprotected, counts, part_size))
   parts.append(section_parts(:further_up, counts, part_size))
-  parts.push(:text(totals_text(survey, settings, counts)))
+  parts.append(section_parts(:unwanted, counts, part_size))
+  parts.push(:text(totals_text(survey, settings, counts, trips)))
   openings = survey.site.arrangements.map(arrangement => {
     Phrase(["  With ", arrangement.name, ", a fault below "])
   })
 
-  Report { survey, settings, present, counts, openings, parts }
+  Report { survey, settings, present, counts, trips, openings, parts }
 }
 
 // Returns whether there's a finding about each breaker's cable, from its own zone or one below.
@@ -111,7 +116,10 @@ fn find_unprotected(survey: Survey, settings: [Size], counts: [Count]) -> List<B
   is_unprotected
 }
 
-fn totals_text(survey: Survey, settings: [Size], counts: [Count]) -> Text {
+fn totals_text(survey: Survey, settings: [Size], counts: [Count], trips: Trips) -> Text {
+  // A start is only counted as passed if its own breaker and every one above it ride through it.
+  proved require trips.are_of(survey.site, settings)
+
   site = survey.site
   pairs = counts.sum(count => Int(count.pairs))
   passed = counts.sum(count => Int(count.passed))
@@ -130,10 +138,16 @@ fn totals_text(survey: Survey, settings: [Size], counts: [Count]) -> Text {
     " (none is given for {no_cable.with_noun("breaker", "breakers")})"
   }
 
+  starts = if site.starts.is_empty() {
+    Text("")
+  } else {
+    "Starts passed: {trips.passed} of {site.starts.size}\n"
+  }
+
   """
     Pairs passed: {passed} of {pairs}, with a margin of {units.time_text(units.to_float(site.margin))}
     Cables protected: {protected} of {cables}{note}
-    Currents evaluated: {currents.count_all(survey).with_commas()}
+    {starts}Currents evaluated: {currents.count_all(survey).with_commas()}
 
     """
 }
@@ -142,8 +156,9 @@ pub fn of_check(survey: Survey, part_size: Size = usual_part_size) -> Report {
   claim identical(result.survey, survey) and result.settings == survey.site.settings()
 
   settings = survey.site.settings()
-  counts = tally.count_all(survey, Charts(survey, :one_setting), settings)
-  Report(survey, settings, none, counts, [], part_size)
+  trips = Trips(survey.site, settings)
+  counts = tally.count_all(survey, Charts(survey, :one_setting), trips, settings)
+  Report(survey, settings, none, counts, trips, [], part_size)
 }
 
 fn changes_text(site: Station, suggestion: Suggestion) -> Text {
@@ -201,15 +216,16 @@ pub fn of_suggestion(
   claim result.parts.first() is some(:text(text)) and text == changes_text(survey.site, suggestion)
 
   (present, settings) = (survey.site.settings(), suggestion.settings(survey.site))
-  known = tally.total(tally.count_all(survey, charts, present))
-  counts = tally.count_all(survey, charts, settings)
+  known = tally.total(tally.count_all(survey, charts, Trips(survey.site, present), present))
+  trips = Trips(survey.site, settings)
+  counts = tally.count_all(survey, charts, trips, settings)
   outcome = match tally.total(counts) {
     0 => Text("Findings: {known} now, and none with these settings.")
     left => "Findings: {known} now, and {left} with these settings, as follows."
   }
 
   heading: List<Part> = [:text(changes_text(survey.site, suggestion)), :text("\n{outcome}\n\n")]
-  Report(survey, settings, present, counts, heading, part_size)
+  Report(survey, settings, present, counts, trips, heading, part_size)
 }
 
 pub fn Report.is_clear(self) -> Bool {
@@ -315,7 +331,32 @@ fn overload_text(site: Station, index: Size, setting: Size, reason: Overload) ->
     """
 }
 
-spec fn findings_written() -> Int { Writer.add_clash.calls.size + overload_text.calls.size }
+fn load_text(site: Station, index: Size, setting: Size, load: Microamps) -> Text {
+  (name, rating) = (site.breakers[index].name[..], site.positions(index)[setting].rating)
+  """
+      The load of {name} may trip it.
+        {name} is rated {current_text(rating)}, which is below its load of {current_text(load)}.
+
+    """
+}
+
+fn trip_text(site: Station, trip: Trip) -> Text {
+  (name, start) = (site.breakers[trip.carrier].name[..], site.starts[trip.start])
+  (length, earliest) =
+    (units.time_text(units.to_float(start.time)), units.time_text(F64(trip.earliest)))
+  """
+      Starting {site.breakers[start.breaker].name} may trip {name}.
+        {name} carries {current_text(trip.current)} for {length}, and may trip in {earliest}.
+
+    """
+}
+
+spec fn findings_written() -> Int {
+  Writer.add_clash.calls.size
+    + overload_text.calls.size
+    + load_text.calls.size
+    + trip_text.calls.size
+}
 
 // Adds a breaker's blackouts, or else its other overlaps.
 simd fn Report.add_overlaps(self, edit writer: Writer, index: Size, section: Section) {
@@ -430,6 +471,29 @@ fn Report.add_unprotected(self, edit writer: Writer, index: Size) {
   }
 }
 
+// A suggestion never adds one of these, so none has the note that it does.
+fn Report.add_unwanted(self, edit writer: Writer, index: Size) {
+  claim if succeeds { findings_written() == @counts[index].of(:unwanted) }
+
+  (site, setting) = (@survey.site, @settings[index])
+  var written = 0
+  if unwanted.excess_load(site, index, setting) is some(load) {
+    writer.add(load_text(site, index, setting, load))
+    written += 1
+  }
+
+  for trip in @trips.of(index) {
+    invariant findings_written() == written
+
+    writer.add(trip_text(site, trip))
+    written += 1
+  }
+
+  if written != @counts[index].of(:unwanted) {
+    panic("each finding that was counted is found again")
+  }
+}
+
 pub fn Report.text(self, part: Part) -> List<u8> {
   // It writes as many findings as were counted.
   claim if succeeds and part is :findings(section, start, end) {
@@ -455,6 +519,7 @@ pub fn Report.text(self, part: Part) -> List<u8> {
       :blackouts | :overlaps => @add_overlaps(edit writer, index, section)
       :unprotected => @add_unprotected(edit writer, index)
       :further_up => @add_further_up(edit writer, index)
+      :unwanted => @add_unwanted(edit writer, index)
     }
   }
 

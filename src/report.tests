@@ -1,6 +1,7 @@
 import random
 import sim
 import tasks
+import ./check { Verdict }
 import ./plain
 import ./plain_report
 import ./reader
@@ -10,6 +11,17 @@ import ./sweeps
 
 fn whole_text(report: Report) -> Text {
   report.parts.flat_map(part => report.text(part)).utf8_lossy()
+}
+
+fn has_no_findings(site: Station, verdicts: [Verdict]) -> Bool {
+  for index, verdict in verdicts {
+    if not sweeps.is_clear(verdict)
+        or sweeps.count_unwanted(site, index, site.position(index)) > 0 {
+      return false
+    }
+  }
+
+  true
 }
 
 // The changes are random, so that they add findings of every kind.
@@ -27,12 +39,12 @@ fn expect_plain_reports(site: Station, steps: axis.StepsPerDecade, seed: u64) {
 
   checked = of_check(surveyed, 1 + rng.below(5))
   expect whole_text(checked) == plain_report.of_check(site, before)
-  expect checked.is_clear() == before.all(verdict => sweeps.is_clear(verdict))
+  expect checked.is_clear() == has_no_findings(site, before)
 
   suggested =
     of_suggestion(surveyed, Charts(surveyed, :every_setting, 1), suggestion, 1 + rng.below(5))
   expect whole_text(suggested) == plain_report.of_suggestion(site, suggestion, before, after)
-  expect suggested.is_clear() == after.all(verdict => sweeps.is_clear(verdict))
+  expect suggested.is_clear() == has_no_findings(suggest.apply(site, changes), after)
 }
 
 test "an ordinary station's reports are the plain ones, in parts of any size" (seed: u32) {
@@ -42,6 +54,14 @@ test "an ordinary station's reports are the plain ones, in parts of any size" (s
 test "so are an extreme station's" (seed: u64) {
   (site, steps) = samples.extreme_station(seed)
   expect_plain_reports(site, steps, seed)
+}
+
+test "so are those of a station with starts" (seed: u32) {
+  expect_plain_reports(reader.read(samples.with_starts(samples.study(seed), seed)), 3, seed)
+}
+
+test "and with extreme ones" (seed: u64) {
+  expect_plain_reports(samples.extreme_starts(seed).0, 3, seed)
 }
 
 test "so are those of a station with many positions and arrangements" {
@@ -68,7 +88,9 @@ test "every cable that a fault would overheat is named, and isn't counted as pro
 // Writes one section of a report that has them all, with extra findings in the first breaker's
 // count.
 fn write_miscounted(section: Section, extra: u32) -> Size {
-  site = reader.read(samples.polar_base.replace("size=16mm2", "size=2mm2"))
+  site = reader.read(
+    samples.polar_base.replace("size=16mm2", "size=2mm2").replace("load=110A", "load=130A")
+  )
   surveyed = Survey(site, 10)
   var report = of_check(surveyed)
   report.counts[0].findings[Int(section)] += extra

@@ -2,7 +2,7 @@
 import random
 import ./axis { Axis, Range }
 import ./equipment { Band, Cable, Model, Position }
-import ./station { Arrangement, Breaker, Faults, Station }
+import ./station { Arrangement, Breaker, Faults, Start, Station }
 import ./curve { Corner, Curve }
 import ./units { Microamps }
 
@@ -278,6 +278,26 @@ pub fn extreme_station(seed: u64) -> (Station, axis.StepsPerDecade) {
     },
     steps,
   )
+}
+
+// Returns such a station with starts on and near its corners, whose times often nearly touch them.
+pub fn extreme_starts(seed: u64) -> (Station, axis.StepsPerDecade) {
+  (site, steps) = extreme_station(seed)
+  var rng = random.new(seed), starts = List<Start>()
+  corners = site.positions(0).flat_map(position => copy position.band.earliest.corners)
+  for breaker in 0..site.breakers.size {
+    for _ in 0..rng.below(3) {
+      corner = corners[rng.below(corners.size)]
+      share = [0.5, 0.9997, 0.9999, 1.0, 2.0][rng.below(5)]
+      starts.push(Start {
+        breaker,
+        current: (corner.current + pick(edit rng, [-1, 0, 0, 1, corner.current])).clamp(1, top),
+        time: (F64(corner.time) * share).to_int_clamped(1, top),
+      })
+    }
+  }
+
+  (Station { ..site, starts }, steps)
 }
 
 const delays = [10, 80, 160, 240, 320]

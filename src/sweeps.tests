@@ -1,9 +1,14 @@
 // Judges stations by sweeping every tested current, and holds a probe to the same answers.
 import ./axis { Axis, Range }
 import ./check { Verdict }
+import ./equipment { Position }
+import ./gap
+import ./plain
 import ./probe { Probe }
-import ./station { Station }
+import ./station { Start, Station }
 import ./survey { Survey }
+import ./sweep
+import ./units { Microamps }
 import ./zone { Clash }
 
 // Returns a verdict for each breaker.
@@ -14,6 +19,24 @@ pub fn judge_all(site: Station, grid: Axis) -> List<Verdict> {
 pub fn is_clear(verdict: Verdict) -> Bool {
   verdict.protection.is_complete()
     and verdict.pairs.all(pair => pair.is_passed() and pair.exposures.is_empty())
+}
+
+// Returns the current through a breaker and a position's earliest time, if it may trip on a start.
+pub fn trip_on(
+  site: Station,
+  start: Start,
+  carrier: Size,
+  position: Position,
+) -> (Microamps, F32)? {
+  current = Microamps(try plain.carried(site, start, carrier))
+  earliest = sweep.trip_times(position.band.earliest, :earliest, axis.of([current]))[0]
+  if gap.is_apart(F32(F64(start.time) / 1e6), earliest, 0.0) { none } else { (current, earliest) }
+}
+
+// Returns how many unwanted trips a breaker would have at a position.
+pub fn count_unwanted(site: Station, index: Size, position: Position) -> Int {
+  Int(position.rating < (site.breakers[index].load else 0))
+    + site.starts.count(start => trip_on(site, start, index, position) is not none)
 }
 
 fn clashes(edit probe: Probe, floor: Int = 0) -> List<Clash> {

@@ -5,23 +5,25 @@ import ./safety
 import ./sieve { Sieve }
 import ./survey { Survey }
 import ./units { Microamps }
+import ./unwanted { Trips }
 
 pub table Section | title: Str {
   blackouts       | "Blackouts"
   overlaps        | "Other overlaps"
   unprotected     | "Unprotected"
   further_up      | "Unprotected further up"
+  unwanted        | "Unwanted trips"
 }
 
 // One breaker's findings in each section, its pairs, and how many of those are passed.
-pub data Count { findings: [u32; 4] = [0; 4], pairs: u32 = 0, passed: u32 = 0 }
+pub data Count { findings: [u32; 5] = [0; 5], pairs: u32 = 0, passed: u32 = 0 }
 
 pub fn Count.of(self, section: Section) -> Size { @findings[Int(section)] }
 
 pub fn Count.is_clear(self) -> Bool {
   claim result == every section: Section { @of(section) == 0 }
 
-  @findings == [0; 4]
+  @findings == [0; 5]
 }
 
 // Whether there are grounds to pass a pair at every tested current of every arrangement's faults.
@@ -62,6 +64,14 @@ pub spec fn spares_cables_above(survey: Survey, settings: [Size], index: Size) -
 pub spec fn Count.judges_cables(self, survey: Survey, settings: [Size], index: Size) -> Bool {
   (@of(:unprotected) > 0 or protects_cable(survey, settings, index))
     and (@of(:further_up) > 0 or spares_cables_above(survey, settings, index))
+}
+
+// Whether a breaker is rated for its load, and rides through every start that it carries.
+pub spec fn stays_closed(survey: Survey, settings: [Size], index: Size) -> Bool {
+  opaque
+  position = settings.get(index) else return false
+  unwanted.carries_load(survey.site, index, position)
+    and unwanted.rides_through_all(survey.site, index, position)
 }
 
 // Returns in how many arrangements a pair's overlap is a blackout, and in how many it's less.
@@ -110,11 +120,20 @@ inline fn count_pair(
   (blackouts, overlaps)
 }
 
-inline fn count(edit sieve: Sieve, charts: Charts, index: Size, settings: [Size]) -> Count {
+inline fn count(
+  edit sieve: Sieve,
+  charts: Charts,
+  trips: Trips,
+  index: Size,
+  settings: [Size],
+) -> Count {
   spec survey = old sieve.probe.survey
-  proved require survey.site.lists(settings), charts.are_of(survey)
+  proved require survey.site.lists(settings),
+    charts.are_of(survey),
+    trips.are_of(survey.site, settings)
   claim identical(sieve.probe.survey, survey)
   claim result.judges_pairs(survey, settings, index), result.judges_cables(survey, settings, index)
+  claim result.of(:unwanted) > 0 or stays_closed(survey, settings, index)
 
   sieve.move_to(index)
   site = sieve.probe.survey.site
@@ -147,23 +166,29 @@ inline fn count(edit sieve: Sieve, charts: Charts, index: Size, settings: [Size]
   overloads = Int(site.overload(index, settings[index]) is not none)
   exposures = sieve.probe.count_exposures(settings[index], index)
   found.findings[Int(Section.unprotected)] = u32(exposures + overloads)
+  loads = Int(unwanted.excess_load(site, index, settings[index]) is not none)
+  found.findings[Int(Section.unwanted)] = u32(loads + trips.of(index).size)
   found
 }
 
 simd fn count_batch(
   survey: Survey,
   charts: Charts,
+  trips: Trips,
   start: Size,
   settings: [Size],
   edit counts: [Count],
 ) {
   proved require survey.site.lists(settings),
     charts.are_of(survey),
+    trips.are_of(survey.site, settings),
     start + counts.size <= settings.size
   claim are_judged(counts, survey, settings, start)
 
   var sieve = Sieve(survey)
-  for i in 0..counts.size { counts[i] = count(edit sieve, charts, start + i, settings) }
+  for i in 0..counts.size {
+    counts[i] = count(edit sieve, charts, trips, start + i, settings)
+  }
 }
 
 // Whether these are the counts of the breakers from `start` on.
@@ -172,19 +197,22 @@ pub spec fn are_judged(counts: [Count], survey: Survey, settings: [Size], start:
     Size.of(start + i) is some(index)
       and found.judges_pairs(survey, settings, index)
       and found.judges_cables(survey, settings, index)
+      and (found.of(:unwanted) > 0 or stays_closed(survey, settings, index))
   }
 }
 
 // Returns a count for each breaker, where `settings` has the position of each.
-pub fn count_all(survey: Survey, charts: Charts, settings: [Size]) -> List<Count> {
-  proved require survey.site.lists(settings), charts.are_of(survey)
+pub fn count_all(survey: Survey, charts: Charts, trips: Trips, settings: [Size]) -> List<Count> {
+  proved require survey.site.lists(settings),
+    charts.are_of(survey),
+    trips.are_of(survey.site, settings)
   claim result.size == survey.site.breakers.size and are_judged(result, survey, settings, 0)
 
   var counts = List.filled(settings.size, Count {})
   counts.parallel_chunks(128, (start, edit batch) => {
     invariant are_judged(counts[..min(start, counts.size)], survey, settings, 0)
 
-    count_batch(survey, charts, start, settings, edit batch)
+    count_batch(survey, charts, trips, start, settings, edit batch)
   })
 
   counts
@@ -231,11 +259,12 @@ pub fn exposed_cables(survey: Survey, settings: [Size]) -> List<List<Size>> {
 }
 
 // Whether there are grounds to pass a whole station at some settings: every breaker stays apart
-// from every one above it, and protects its own cable and theirs.
+// from every one above it, protects its own cable and theirs, and has no unwanted trip.
 pub spec fn is_sound(survey: Survey, settings: [Size]) -> Bool {
   every index, _ in survey.site.breakers {
     protects_cable(survey, settings, index)
       and spares_cables_above(survey, settings, index)
+      and stays_closed(survey, settings, index)
       and every upstream in survey.site.upstreams(index) {
         stays_apart(survey, settings, index, upstream)
       }
