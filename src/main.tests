@@ -588,6 +588,60 @@ test "a start that's beyond the curves of a breaker above it is refused" with sc
   })
 }
 
+test "a breaker isn't moved to a position that may trip on a start" with scenarios {
+  study = """
+    model feeder
+      position fixed curve=delayed rating=63A
+    cable thick size=16mm2 k=115 rating=63A
+    cable thin size=2.5mm2 k=115 rating=24A
+    breaker hut model=feeder set=fixed load=40A cable=thick
+    breaker drill under=hut model=motor set=20x load=14A cable=thin
+      start 72A 1s
+    arrangement winter
+      fault hut 800A 900A
+      fault drill 200A 600A
+    """
+  expect_with_motors("suggest", study, 0, """
+    Suggested settings, for review: 1
+      Set drill to 10x (now 20x).
+
+    Findings: 2 now, and none with these settings.
+
+    Pairs passed: 1 of 1, with a margin of 0 s
+    Cables protected: 2 of 2
+    Starts passed: 1 of 1
+    Currents evaluated: 534
+
+    """)
+}
+
+test "a start that may already trip it bars nothing" with scenarios {
+  study = """
+    cable thin size=1.5mm2 k=115 rating=17A
+    breaker winch model=motor set=20x load=14A cable=thin
+      start 200A 20ms
+      start 72A 1s
+    arrangement winter
+      fault winch 200A 280A
+    """
+  expect_with_motors("suggest", study, 1, """
+    Suggested settings, for review: 1
+      Set winch to 10x (now 20x).
+
+    Findings: 2 now, and 1 with these settings, as follows.
+
+    Unwanted trips: 1
+      Starting winch may trip winch.
+        winch carries 200 A for 20 ms, and may trip in 3.45 ms.
+
+    Pairs passed: 0 of 0, with a margin of 0 s
+    Cables protected: 1 of 1
+    Starts passed: 1 of 2
+    Currents evaluated: 148
+
+    """)
+}
+
 test "draw shows a breaker at its present or its suggested setting" with scenarios {
   with_tool(() => {
     expect run_command("draw base ice-drill") == CommandResult { stdout: polar_base_draw }

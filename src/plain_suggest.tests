@@ -6,6 +6,7 @@ import ./plain_search { Cost, Link, Node }
 import ./losses { Losses }
 import ./station { Station }
 import ./suggest { Change, Suggestion }
+import ./sweeps
 import ./zone { Zone }
 import ./gap
 
@@ -24,6 +25,14 @@ fn is_safe(below: Zone, site: Station, index: Size, position: Position) -> Bool 
   position.rating >= (site.breakers[index].load else 0) and protects(below, site, index, position)
 }
 
+// Whether a position may trip on a start that the breaker now rides through.
+pub fn adds_trip(site: Station, index: Size, position: Position) -> Bool {
+  site.starts.any(start => {
+    sweeps.trip_on(site, start, index, position) is not none
+      and sweeps.trip_on(site, start, index, site.position(index)) is none
+  })
+}
+
 // Returns the other positions that a breaker may be moved to.
 fn alternatives(site: Station, index: Size, grid: Axis) -> List<Size> {
   breaker = site.breakers[index]
@@ -32,7 +41,11 @@ fn alternatives(site: Station, index: Size, grid: Axis) -> List<Size> {
 
   below = Zone(site, index, grid)
   for at, position in site.positions(index) {
-    if at != breaker.setting and is_safe(below, site, index, position) { safe.push(at) }
+    if at != breaker.setting
+        and is_safe(below, site, index, position)
+        and not adds_trip(site, index, position) {
+      safe.push(at)
+    }
   }
 
   safe

@@ -211,6 +211,8 @@ pub fn of_suggestion(
     zone.grid_for(survey.site, survey.steps),
   )
 
+  proved require unwanted.adds_none(survey.site, suggestion.settings(survey.site))
+
   // What would remain is judged at exactly the settings that the report opens with.
   claim identical(result.survey, survey) and suggestion.leads_to(survey.site, result.settings)
   claim result.parts.first() is some(:text(text)) and text == changes_text(survey.site, suggestion)

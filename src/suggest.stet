@@ -1,5 +1,5 @@
 // Suggests settings. The search is only ever offered positions that are safe to move to, so
-// whatever it picks, no cable loses its protection.
+// whatever it picks, no cable loses its protection and no unwanted trip is added.
 import parallel
 import cpu/simd512
 import ./axis { Axis, StepsPerDecade }
@@ -7,6 +7,7 @@ import ./backup { Bars }
 import ./chart { Charts, lanes }
 import ./check
 import ./probe { Probe }
+import ./riding { Rides }
 import ./safety
 import ./saving
 import ./search
@@ -15,6 +16,7 @@ import ./station { Station }
 import ./survey { Survey }
 import ./tally
 import ./tree { Choice, Link, Node, Row, Store }
+import ./unwanted
 import ./zone { Zone }
 
 pub data Change { breaker: Size, position: Size }
@@ -48,8 +50,14 @@ inline fn spares_every_cable(edit probe: Probe, position: Size) -> Bool {
 }
 
 // Lists what the search may pick for a breaker: its present setting, and then each other position
-// that's safe and isn't barred. A choice's column is its position.
-simd fn list_choices(edit probe: Probe, index: Size, bars: Bars, edit choices: List<Choice>) {
+// that's safe, isn't barred and adds no trip on a start. A choice's column is its position.
+simd fn list_choices(
+  edit probe: Probe,
+  index: Size,
+  bars: Bars,
+  rides: Rides,
+  edit choices: List<Choice>,
+) {
   site = probe.survey.site
   setting = site.breakers[index].setting
   is_protected = site.overload(index, setting) is none and spares_every_cable(edit probe, setting)
@@ -62,6 +70,7 @@ simd fn list_choices(edit probe: Probe, index: Size, bars: Bars, edit choices: L
   for at, position in site.positions(index) {
     if at != setting
         and not bars.has(index, at)
+        and not rides.of(index, at).adds_trip
         and safety.is_rated_right(site, index, at)
         and spares_every_cable(edit probe, at) {
       keeps_rating = position.rating == site.position(index).rating
@@ -76,14 +85,14 @@ simd fn list_choices(edit probe: Probe, index: Size, bars: Bars, edit choices: L
 // Returns the positions that are barred for the sake of a breaker below that leaves a cable
 // unprotected and can't be moved. One that can is sure to be moved by the search. The bars may
 // leave a breaker with no choice in its turn, so this works upward.
-fn find_bars(survey: Survey) -> Bars {
+fn find_bars(survey: Survey, rides: Rides) -> Bars {
   (site, settings) = (survey.site, survey.site.settings())
   var bars = Bars(settings.size), probe = Probe(survey), choices = List<Choice>()
   for index, owners in reverse tally.exposed_cables(survey, settings) {
     if owners.is_empty() and site.overload(index, settings[index]) is none { continue }
 
     probe.move_to(index)
-    list_choices(edit probe, index, bars, edit choices)
+    list_choices(edit probe, index, bars, rides, edit choices)
     if choices.size == 1 { bars.add_for(edit probe, owners) }
   }
 
@@ -91,10 +100,10 @@ fn find_bars(survey: Survey) -> Bars {
 }
 
 // Returns a row for each block of a breaker's positions, with 255 for those that may be picked.
-fn pickable(survey: Survey, index: Size, bars: Bars) -> List<Row> {
+fn pickable(survey: Survey, index: Size, bars: Bars, rides: Rides) -> List<Row> {
   var probe = Probe(survey), choices = List<Choice>()
   probe.move_to(index)
-  list_choices(edit probe, index, bars, edit choices)
+  list_choices(edit probe, index, bars, rides, edit choices)
   var rows = List.filled(survey.site.positions(index).size.ceil_div(lanes), [u8(0); lanes])
   for choice in choices { rows[choice.column / lanes][choice.column % lanes] = 255 }
   rows
@@ -141,6 +150,7 @@ simd fn Builder.build(
   charts: Charts,
   index: Size,
   bars: Bars,
+  rides: Rides,
   feeders: [Feeder?],
   edit store: Store,
 ) {
@@ -148,7 +158,7 @@ simd fn Builder.build(
   site = @sieve.probe.survey.site
   breaker = site.breakers[index]
   @sieve.move_to(index)
-  list_choices(edit @sieve.probe, index, bars, edit @choices)
+  list_choices(edit @sieve.probe, index, bars, rides, edit @choices)
   @links.clear()
   @rows.clear()
   groups = @sieve.group_count()
@@ -191,7 +201,7 @@ simd fn Builder.build(
 
 data Feeder { depth: u32, pickable: List<Row> }
 
-fn list_feeders(survey: Survey, bars: Bars) -> List<Feeder?> {
+fn list_feeders(survey: Survey, bars: Bars, rides: Rides) -> List<Feeder?> {
   breakers = survey.site.breakers[..]
   var feeders = List<Feeder?>.filled(breakers.size, none)
   for breaker in breakers {
@@ -208,22 +218,23 @@ fn list_feeders(survey: Survey, bars: Bars) -> List<Feeder?> {
   }
 
   feeders.parallel_each((index, edit item) => {
-    if edit item is some(feeder) { feeder.pickable = pickable(survey, index, bars) }
+    if edit item is some(feeder) { feeder.pickable = pickable(survey, index, bars, rides) }
   })
 
   feeders
 }
 
 fn build_nodes(survey: Survey, charts: Charts) -> List<Store> {
-  bars = find_bars(survey)
-  feeders = list_feeders(survey, bars)
+  rides = Rides(survey.site)
+  bars = find_bars(survey, rides)
+  feeders = list_feeders(survey, bars, rides)
 
   // A small station is shared among the cores too, since its breakers may have many positions.
   batch_size = (feeders.size / 64).clamp(1, 128)
   parallel.filled_by(feeders.size.ceil_div(batch_size), batch => {
     var builder = Builder { sieve: Sieve(survey) }, store = Store()
     for index in batch * batch_size..min((batch + 1) * batch_size, feeders.size) {
-      builder.build(charts, index, bars, feeders, edit store)
+      builder.build(charts, index, bars, rides, feeders, edit store)
     }
 
     store.shrink()
@@ -348,9 +359,14 @@ pub fn suggest_from(survey: Survey, charts: Charts, budget: Size? = none) -> Sug
   // If some breaker would save a cable at the present settings, some breaker still does.
   claim keeps_cables_saved(survey, result.settings(site), zone.grid_for(site, survey.steps))
 
+  // It adds no unwanted trip.
+  claim unwanted.adds_none(site, result.settings(site))
+
   suggestion = propose(survey, charts, budget)
+  settings = suggestion.settings(survey.site)
   if not are_safe(survey.site, survey.steps, suggestion.changes)
-      or not are_cables_safe(survey, suggestion.settings(survey.site)) {
+      or not are_cables_safe(survey, settings)
+      or not unwanted.is_none_added(survey.site, settings) {
     panic("only safe positions are offered")
   }
 

@@ -24,6 +24,15 @@ test "two settings that only help together are both found" {
   expect suggested(study) == ["main 125A/0.3s", "science 63A/0.1s"]
 }
 
+fn with_drill_start(start: Str) -> Text {
+  polar_base.replace("load=18A cable=2.5-pvc", "load=18A cable=2.5-pvc\n  start {start}")
+}
+
+test "the ice drill isn't set to trip on its start" {
+  expect suggested(with_drill_start("50A 1s")).has("ice-drill 5x")
+  expect not suggested(with_drill_start("90A 1s")).has("ice-drill 5x")
+}
+
 // 2.4 kA for 140 ms is within this cable's limit, but not for 320 ms.
 const short_cable = "cable short size=8mm2 k=143 rating=160A"
 
@@ -150,6 +159,16 @@ test "so is a change that takes away a cable's last protection" {
   expect are_cables_safe(surveyed, [1, 2]) and not are_cables_safe(surveyed, [2, 2])
 }
 
+test "so is a change that adds an unwanted trip" {
+  site = reader.read(with_drill_start("90A 1s"))
+  (living, drill) = (1, 6)
+  (breaker, position, is_allowed) =
+    each((drill, 1, true), (drill, 0, false), (living, 2, true), (living, 0, false))
+  var settings = site.settings()
+  settings[breaker] = position
+  expect unwanted.is_none_added(site, settings) == is_allowed
+}
+
 test "a changed breaker protects its cable and carries its load, by the plain version" (seed: Int) {
   site = reader.read(samples.study(seed))
   changes = suggest(site, 1).changes
@@ -200,8 +219,7 @@ fn threats(site: Station, index: Size, owner: Size, grid: Axis) -> List<Microamp
   })
 }
 
-test "a cable that some breaker saves now is still saved by some breaker" (seed: Int, budget: u8) {
-  site = reader.read(samples.any_study(seed))
+fn expect_cables_saved(site: Station, budget: Size) {
   (surveyed, grid) = (Survey(site, 10), zone.grid_for(site, 10))
   changed = apply(site, suggest_from(surveyed, Charts(surveyed, :every_setting), budget).changes)
   for index in 0..site.breakers.size {
@@ -215,6 +233,34 @@ test "a cable that some breaker saves now is still saved by some breaker" (seed:
         if plain.saving_share(site, index, owner, current) < 0.9998 {
           expect plain.saving_share(changed, index, owner, current) < 1.0
         }
+      }
+    }
+  }
+}
+
+test "a cable that some breaker saves now is still saved by some breaker" (seed: Int, budget: u8) {
+  expect_cables_saved(reader.read(samples.any_study(seed)), budget)
+}
+
+fn started_station(seed: Int) -> Station {
+  reader.read(samples.with_starts(samples.any_study(seed), seed))
+}
+
+test "it is when starts hold some breakers where they are" (seed: Int, budget: u8) {
+  expect_cables_saved(started_station(seed), budget)
+}
+
+test "a breaker that rides through a start now still does, by the plain version" (
+  seed: Int,
+  budget: u8,
+) {
+  site = started_station(seed)
+  surveyed = Survey(site, 10)
+  changed = apply(site, suggest_from(surveyed, Charts(surveyed, :every_setting), budget).changes)
+  for start in site.starts {
+    for carrier in plain.path(site, start.breaker) {
+      if plain.start_share(site, start, carrier) < 0.9998 {
+        expect plain.start_share(changed, start, carrier) < 1.0
       }
     }
   }
@@ -296,6 +342,14 @@ test "an ordinary station's suggestion is the plain one, on any budget" (seed: I
 
 test "so is that of one whose cables lean on the breakers further up" (seed: Int, budget: u8) {
   expect_plain_suggestion(reader.read(samples.backed_up_study(seed)), 10, budget)
+}
+
+test "so is that of one with starts" (seed: Int, budget: u8) {
+  expect_plain_suggestion(started_station(seed), 10, budget)
+}
+
+test "or with extreme ones" (seed: u64) {
+  expect_plain_suggestion(samples.extreme_starts(seed).0, 3, search.usual_budget)
 }
 
 test "so is an extreme station's" (seed: u64) {

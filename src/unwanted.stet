@@ -1,14 +1,13 @@
 // Finds unwanted trips: a setting that's rated below its load, or that may trip on a start.
 import parallel
 import ./axis { Range }
-import ./equipment { Position }
 import ./gap
 import ./piece { Piece }
-import ./station { Start, Station }
+import ./station { Passage, Start, Station }
 import ./sweep
 import ./units { Microamps }
 
-inline fn seconds_of(start: Start) -> F32 {
+pub inline fn seconds_of(start: Start) -> F32 {
   claim (F64(result) * 1e6 - F64(start.time)).abs() <= F64(start.time) * 1e-7
 
   F32(units.to_float(start.time))
@@ -46,16 +45,19 @@ pub inline fn excess_load(site: Station, index: Size, position: Size) -> Microam
   if site.positions(index)[position].rating < load { load } else { none }
 }
 
-inline fn earliest_time(position: Position, current: Microamps) -> F32 {
-  claim identical(result, sweep.rule_at(position.band.earliest, :earliest, current).at(current))
+// Returns how soon a position of a breaker on a start's way may trip, or none if it rides through.
+fn trips_in(site: Station, passage: Passage, position: Size, start: Start) -> F32? {
+  proved require passage.current == site.current_through(passage.carrier, start)
+  claim (result is none) == rides_through(site, passage.carrier, position, start)
 
+  shape = site.positions(passage.carrier)[position].band.earliest
   var pieces = List<Piece>()
-  piece.add_edge(edit pieces, position.band.earliest, :earliest, Range {
-    low: current,
-    high: current,
+  piece.add_edge(edit pieces, shape, :earliest, Range {
+    low: passage.current,
+    high: passage.current,
   })
 
-  pieces[0].low.time
+  if gap.is_apart(seconds_of(start), pieces[0].low.time, 0.0) { none } else { pieces[0].low.time }
 }
 
 // A breaker that may trip on one of the station's starts, in as few as `earliest` seconds.
@@ -75,11 +77,8 @@ fn trips_on(site: Station, settings: [Size], at: Size) -> List<Trip> {
   start = site.starts[at]
   var trips = List<Trip>()
   for passage in site.passages(start) {
-    (carrier, current) = (passage.carrier, Microamps(passage.current))
-    earliest = earliest_time(site.positions(carrier)[settings[carrier]], current)
-    if not gap.is_apart(seconds_of(start), earliest, 0.0) {
-      trips.push(Trip { carrier, start: at, current, earliest })
-    }
+    earliest = trips_in(site, passage, settings[passage.carrier], start) else continue
+    trips.push(Trip { carrier: passage.carrier, start: at, current: passage.current, earliest })
   }
 
   trips
@@ -118,4 +117,50 @@ pub fn Trips.new(site: Station, settings: [Size]) -> Trips {
   }
 
   Trips { by_carrier, passed }
+}
+
+// Whether each breaker that carries its load now, or rides through a start, still does at other
+// settings.
+pub spec fn adds_none(site: Station, settings: [Size]) -> Bool {
+  settings.size == site.breakers.size and every index, breaker in site.breakers {
+    (carries_load(site, index, settings[index]) or not carries_load(site, index, breaker.setting))
+      and every start in site.starts { still_rides_through(site, index, settings[index], start) }
+  }
+}
+
+spec fn still_rides_through(site: Station, carrier: Size, position: Size, start: Start) -> Bool {
+  breaker = site.breakers.get(carrier) else return false
+  if site.carries(carrier, start) and rides_through(site, carrier, breaker.setting, start) {
+    rides_through(site, carrier, position, start)
+  }
+}
+
+fn is_still_ridden(site: Station, settings: [Size], start: Start) -> Bool {
+  proved require site.lists(settings)
+  claim every carrier, position in settings {
+    if result { still_rides_through(site, carrier, position, start) }
+  }
+
+  site.passages(start).all(passage => {
+    (position, present) = (settings[passage.carrier], site.breakers[passage.carrier].setting)
+    position == present
+      or trips_in(site, passage, position, start) is none
+      or trips_in(site, passage, present, start) is not none
+  })
+}
+
+// Whether some settings add no unwanted trip. It has the last word on every suggestion, so it knows
+// nothing of what the search worked out.
+pub fn is_none_added(site: Station, settings: [Size]) -> Bool {
+  proved require site.lists(settings)
+  claim if result { adds_none(site, settings) }
+
+  for index, breaker in site.breakers {
+    if excess_load(site, index, settings[index]) is not none
+        and excess_load(site, index, breaker.setting) is none {
+      return false
+    }
+  }
+
+  not parallel.map(site.starts, start => is_still_ridden(site, settings, start)).has(false)
 }
