@@ -407,11 +407,11 @@ pub fn Branch.improve(edit self, top: Size, budget: Size, edit moves: List<Move>
   @add_forks()
   var trail = Trail { columns: List.filled(@path.size + 1, Size(0)) }
 
-  var present: Cost = 0, is_exposed = false
+  var present: Cost = 0, is_unfit = false
   for open in @opens {
     trail.columns[open.depth] = open.choices[open.pick].column
-    if open.choices[open.pick].kind is :stays_unprotected {
-      is_exposed = true
+    if open.choices[open.pick].kind is :stays_unfit {
+      is_unfit = true
     } else {
       @fill_keys(open, open.terms_end, trail.columns, edit trail.keys)
       present += widened(trail.keys[open.pick])
@@ -426,5 +426,5 @@ pub fn Branch.improve(edit self, top: Size, budget: Size, edit moves: List<Move>
     if pick != open.pick { moves.push(Move { place: u32(open.place), pick: u32(pick) }) }
   }
 
-  Outcome { is_whole, is_better: is_exposed or least < present }
+  Outcome { is_whole, is_better: is_unfit or least < present }
 }

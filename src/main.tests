@@ -642,6 +642,41 @@ test "a start that may already trip it bars nothing" with scenarios {
     """)
 }
 
+test "unwanted trips are ended even if that adds a blackout" with scenarios {
+  study = """
+    model feeder
+      position 40A curve=delayed rating=40A
+      position 50A curve=delayed rating=50A
+    cable thick size=16mm2 k=115 rating=63A
+    cable thin size=4mm2 k=115 rating=32A
+    breaker hut model=feeder set=40A load=42A cable=thick
+    breaker drill under=hut model=motor set=5x load=14A cable=thin
+      start 96A 0.5s
+    arrangement winter
+      fault hut 800A 900A
+      fault drill 200A 600A
+    """
+  expect_with_motors("suggest", study, 1, """
+    Suggested settings, for review: 2
+      Set hut to 50A (now 40A).
+      Set drill to 20x (now 5x).
+
+    Findings: 3 now, and 1 with these settings, as follows.
+
+    Blackouts: 1
+      With winter, a fault below drill may trip hut and cut off every circuit.
+        Faults of 200 A to 320 A.
+        Worst at 200 A: drill may take 2.18 s, and hut may trip in 80 ms.
+        The suggested settings add this one.
+
+    Pairs passed: 0 of 1, with a margin of 0 s
+    Cables protected: 2 of 2
+    Starts passed: 1 of 1
+    Currents evaluated: 533
+
+    """)
+}
+
 test "draw shows a breaker at its present or its suggested setting" with scenarios {
   with_tool(() => {
     expect run_command("draw base ice-drill") == CommandResult { stdout: polar_base_draw }

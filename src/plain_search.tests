@@ -4,6 +4,7 @@ import random
 // Each field matters more than all of those after it.
 pub data Cost {
   unprotected: u32 = 0,
+  unwanted: u32 = 0,
   blackouts: u32 = 0,
   overlaps: u32 = 0,
   changes: u32 = 0,
@@ -15,6 +16,7 @@ Cost is Ordered
 fn Cost.plus(self, other: Cost) -> Cost {
   Cost {
     unprotected: @unprotected + other.unprotected,
+    unwanted: @unwanted + other.unwanted,
     blackouts: @blackouts + other.blackouts,
     overlaps: @overlaps + other.overlaps,
     changes: @changes + other.changes,
@@ -181,8 +183,10 @@ test "past its budget, it's never worse than the start, and no one change would 
   }
 }
 
-test "a cable outweighs any number of blackouts, and a blackout any number of overlaps" {
+test "each kind of finding outweighs any number of the later kinds" {
   expect Cost { unprotected: 1 } > Cost { blackouts: 999 }
+  expect Cost { unprotected: 1 } > Cost { unwanted: 999 }
+  expect Cost { unwanted: 1 } > Cost { blackouts: 999 }
   expect Cost { blackouts: 1 } > Cost { overlaps: 999 }
   expect Cost { overlaps: 1 } > Cost { changes: 999 }
 }

@@ -94,6 +94,10 @@ fn node(site: Station, index: Size, grid: Axis, others: [List<Size>], losses: Lo
     costs.push(Cost { changes: 1, changed_ratings: if keeps_rating { 0 } else { 1 } })
   }
 
+  for choice, at in [breaker.setting] + others[index] {
+    costs[choice].unwanted = u32(sweeps.count_unwanted(site, index, site.positions(index)[at]))
+  }
+
   Node { parent: breaker.parent, costs, links }
 }
 

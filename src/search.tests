@@ -29,11 +29,7 @@ fn random_tree(edit rng: random.Rng, size: Size, most_choices: Size) -> List<Dra
     var columns = List.filled_by(width, column => u32(column))
     rng.shuffle(edit columns)
     choices = List.filled_by(1 + rng.below(most_choices), at => {
-      kinds: [Kind; 2] = if at == 0 {
-        [:stays, :stays_unprotected]
-      } else {
-        [:changes, :changes_rating]
-      }
+      kinds: [Kind; 2] = if at == 0 { [:stays, :stays_unfit] } else { [:changes, :changes_rating] }
 
       Choice { column: columns[at], kind: kinds[Int(rng.chance(0.3))] }
     })
@@ -80,7 +76,7 @@ fn plain_node(nodes: [Draft], node: Draft) -> plain_search.Node {
     :stays => Cost {}
     :changes => Cost { changes: 1 }
     :changes_rating => Cost { changes: 1, changed_ratings: 1 }
-    :stays_unprotected => Cost { unprotected: 1 }
+    :stays_unfit => Cost { unprotected: 1 }
   })
 
   plain_search.Node { parent: node.parent, costs, links }

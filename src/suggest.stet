@@ -49,22 +49,48 @@ inline fn spares_every_cable(edit probe: Probe, position: Size) -> Bool {
   probe.clears_in_time(position) and probe.exposed_above(position).is_empty()
 }
 
+inline fn count_unwanted(site: Station, index: Size, rides: Rides, choice: Choice) -> Size {
+  rides.of(index, choice.column).trips
+    + Int(unwanted.excess_load(site, index, choice.column) is not none)
+}
+
+// An unwanted trip outweighs any number of blackouts, and depends on no other breaker's setting. So
+// only the choices with the fewest can be best, and the search needn't count them.
+fn keep_fewest_unwanted(site: Station, index: Size, rides: Rides, edit choices: List<Choice>) {
+  present = copy choices[0]
+  now = count_unwanted(site, index, rides, present)
+
+  // No choice adds one.
+  if now == 0 { return }
+
+  fewest = choices
+      .filter(choice => choice.kind is not :stays_unfit)
+      .map(choice => count_unwanted(site, index, rides, choice))
+      .min()
+    else return
+  choices.retain(
+    choice => choice == present or count_unwanted(site, index, rides, choice) == fewest
+  )
+  if now > fewest { choices[0].kind = :stays_unfit }
+}
+
 // Lists what the search may pick for a breaker: its present setting, and then each other position
 // that's safe, isn't barred and adds no trip on a start. A choice's column is its position.
+// Returns how many there were before those with needless unwanted trips were dropped.
 simd fn list_choices(
   edit probe: Probe,
   index: Size,
   bars: Bars,
   rides: Rides,
   edit choices: List<Choice>,
-) {
+) -> Size {
   site = probe.survey.site
   setting = site.breakers[index].setting
   is_protected = site.overload(index, setting) is none and spares_every_cable(edit probe, setting)
   choices.clear()
   choices.push(Choice {
     column: u32(setting),
-    kind: if is_protected { :stays } else { :stays_unprotected },
+    kind: if is_protected { :stays } else { :stays_unfit },
   })
 
   for at, position in site.positions(index) {
@@ -80,6 +106,10 @@ simd fn list_choices(
       })
     }
   }
+
+  offered = choices.size
+  keep_fewest_unwanted(site, index, rides, edit choices)
+  offered
 }
 
 // Returns the positions that are barred for the sake of a breaker below that leaves a cable
@@ -92,8 +122,8 @@ fn find_bars(survey: Survey, rides: Rides) -> Bars {
     if owners.is_empty() and site.overload(index, settings[index]) is none { continue }
 
     probe.move_to(index)
-    list_choices(edit probe, index, bars, rides, edit choices)
-    if choices.size == 1 { bars.add_for(edit probe, owners) }
+    offered = list_choices(edit probe, index, bars, rides, edit choices)
+    if offered == 1 { bars.add_for(edit probe, owners) }
   }
 
   bars
@@ -103,7 +133,7 @@ fn find_bars(survey: Survey, rides: Rides) -> Bars {
 fn pickable(survey: Survey, index: Size, bars: Bars, rides: Rides) -> List<Row> {
   var probe = Probe(survey), choices = List<Choice>()
   probe.move_to(index)
-  list_choices(edit probe, index, bars, rides, edit choices)
+  _ = list_choices(edit probe, index, bars, rides, edit choices)
   var rows = List.filled(survey.site.positions(index).size.ceil_div(lanes), [u8(0); lanes])
   for choice in choices { rows[choice.column / lanes][choice.column % lanes] = 255 }
   rows
@@ -158,7 +188,7 @@ simd fn Builder.build(
   site = @sieve.probe.survey.site
   breaker = site.breakers[index]
   @sieve.move_to(index)
-  list_choices(edit @sieve.probe, index, bars, rides, edit @choices)
+  offered = list_choices(edit @sieve.probe, index, bars, rides, edit @choices)
   @links.clear()
   @rows.clear()
   groups = @sieve.group_count()
@@ -188,13 +218,7 @@ simd fn Builder.build(
     above = site.breakers[upstream].parent
   }
 
-  node = Node {
-    parent: breaker.parent,
-    offered: @choices.size,
-    choices: @choices,
-    links: @links,
-    rows: @rows,
-  }
+  node = Node { parent: breaker.parent, offered, choices: @choices, links: @links, rows: @rows }
 
   store.add(node, feeders[index] is none)
 }

@@ -280,6 +280,10 @@ fn score(site: Station, changes: [Change], grid: Axis) -> Cost? {
     rating = changed.position(change.breaker).rating
     if rating < (breaker.load else 0) { return none }
     if breaker.cable is none and rating > site.position(change.breaker).rating { return none }
+    if plain_suggest.adds_trip(site, change.breaker, changed.position(change.breaker)) {
+      return none
+    }
+
     if is_reported(verdicts, change.breaker) or exposes_above(verdicts[change.breaker]) {
       return none
     }
@@ -295,7 +299,8 @@ fn score(site: Station, changes: [Change], grid: Axis) -> Cost? {
     if rating != site.position(change.breaker).rating { cost.changed_ratings += 1 }
   }
 
-  for verdict in verdicts {
+  for index, verdict in verdicts {
+    cost.unwanted += u32(sweeps.count_unwanted(site, index, changed.position(index)))
     if not verdict.protection.is_complete() or exposes_above(verdict) { cost.unprotected += 1 }
     for pair in verdict.pairs {
       for clash in pair.overlaps {
@@ -323,12 +328,17 @@ fn every_set_of_changes(site: Station) -> List<List<Change>> {
   sets
 }
 
-test "no other safe settings would give a better check" (seed: Int) {
-  site = reader.read(samples.any_study(seed))
+fn expect_no_better_settings(site: Station) {
   grid = zone.grid_for(site, 1)
   best = every_set_of_changes(site).filter_map(changes => score(site, changes, grid)).min()
   expect score(site, suggest(site, 1).changes, grid) == best
 }
+
+test "no other safe settings would give a better check" (seed: Int) {
+  expect_no_better_settings(reader.read(samples.any_study(seed)))
+}
+
+test "nor would they with starts" (seed: Int) { expect_no_better_settings(started_station(seed)) }
 
 fn expect_plain_suggestion(site: Station, steps: StepsPerDecade, budget: Size) {
   surveyed = Survey(site, steps)
@@ -361,6 +371,12 @@ test "so is that of a station with many positions and arrangements" {
   expect_plain_suggestion(reader.read(samples.crowded_study(each(0..3), 7)), 1, each(20, 400))
 }
 
+test "and with starts too" {
+  seed = each(0..4)
+  study = samples.with_starts(samples.crowded_study(seed, 7), seed)
+  expect_plain_suggestion(reader.read(study), 1, each(20, 400))
+}
+
 test "so is that of one with more arrangements than a link can count" {
   study = samples.dialed_study(each(0..4), 4, 5)
   (equipment, faults) = study.cut_text("arrangement a0\n")
@@ -379,6 +395,11 @@ fn expect_the_best(study: Str) {
 test "three levels with a choice get the best settings, wherever they are in the tree" {
   seed = each(0..24)
   expect_the_best(samples.dialed_study(seed, 4 + seed % 5, 28 + seed))
+}
+
+test "they do with starts" {
+  seed = each(0..12)
+  expect_the_best(samples.with_starts(samples.dialed_study(seed, 4 + seed % 5, 28 + seed), seed))
 }
 
 test "they do with all 405 positions too" {

@@ -4,16 +4,17 @@
 // A row is this many columns, so that it fits in a vector.
 pub const lanes = 16
 
-// What a choice costs by itself. Any of the later kinds is worse than the ones before it.
-pub table Kind      | key: Int {
-  stays             | 0
-  changes           | 0b10
-  changes_rating    | 0b11
-  stays_unprotected | 1 << 62
+// What a choice costs by itself. Any of the later kinds is worse than the ones before it. A setting
+// is unfit if it leaves a cable unprotected, or has more unwanted trips than another choice.
+pub table Kind   | key: Int {
+  stays          | 0
+  changes        | 0b10
+  changes_rating | 0b11
+  stays_unfit    | 1 << 62
 }
 
 // A key is a cost of one node's choice, as one number. The fields, from the one that matters most,
-// are an unprotected cable, blackouts, other overlaps, a change, and a change of rating.
+// are an unfit setting, blackouts, other overlaps, a change, and a change of rating.
 pub const blackout_shift = 34
 pub const overlap_shift = 2
 
