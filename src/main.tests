@@ -677,6 +677,74 @@ test "unwanted trips are ended even if that adds a blackout" with scenarios {
     """)
 }
 
+test "a breaker that a start holds is named, and the one above goes on saving its cable"
+    with scenarios {
+  study = """
+    model feeder
+      position quick curve=quick rating=50A
+      position patient curve=patient rating=50A
+    cable thick size=16mm2 k=115 rating=63A
+    cable thin size=1.5mm2 k=115 rating=17A
+    breaker hut model=feeder set=quick cable=thick
+    breaker pump under=hut model=motor set=20x cable=thin
+      start 96A 0.5s
+    arrangement winter
+      fault hut 800A 900A
+      fault pump 200A 280A
+    """
+  expect_with_motors("suggest", study, 1, """
+    Suggested settings, for review: 0
+      Left pump at 20x. Position 5x would protect the cables, but may trip on a start.
+
+    Findings: 2 now, and 2 with these settings, as follows.
+
+    Blackouts: 1
+      With winter, a fault below pump may trip hut and cut off every circuit.
+        Faults of 200 A to 280 A.
+        Worst at 200 A: pump may take 2.18 s, and hut may trip in 10 ms.
+
+    Unprotected: 1
+      With winter, a fault below pump may overheat its cable, thin.
+        Faults of 200 A to 280 A.
+        Worst at 280 A: pump may take 1.42 s, and the cable lasts 380 ms.
+
+    Pairs passed: 0 of 1, with a margin of 0 s
+    Cables protected: 1 of 2
+    Starts passed: 1 of 1
+    Currents evaluated: 201
+
+    """)
+}
+
+test "such breakers follow the changes in the study's order, each with its first position"
+    with scenarios {
+  study = """
+    cable thin size=1.5mm2 k=115 rating=17A
+    breaker winch model=motor set=20x cable=thin
+      start 100A 0.5s
+    breaker fan model=motor set=20x cable=thin
+    breaker hoist model=motor set=20x
+      start 100A 0.5s
+    breaker pump model=motor set=20x cable=thin
+      start 100A 0.5s
+    arrangement winter
+      fault winch 200A 280A
+      fault fan 200A 280A
+      fault hoist 200A 280A
+      fault pump 200A 280A
+    """
+  with_tool(() => {
+    expect run_with_motors("suggest", study).stdout.starts_with("""
+      Suggested settings, for review: 1
+        Set fan to 5x (now 20x).
+        Left winch at 20x. Position 5x would protect the cables, but may trip on a start.
+        Left pump at 20x. Position 5x would protect the cables, but may trip on a start.
+
+      Findings: 3 now, and 2 with these settings, as follows.
+      """)
+  })
+}
+
 test "draw shows a breaker at its present or its suggested setting" with scenarios {
   with_tool(() => {
     expect run_command("draw base ice-drill") == CommandResult { stdout: polar_base_draw }

@@ -240,6 +240,13 @@ fn changes_text(site: Station, suggestion: Suggestion) -> Text {
     }
   }
 
+  for change in suggestion.withheld {
+    (name, positions) = (site.breakers[change.breaker].name, site.positions(change.breaker))
+    text.add(
+      "  Left {name} at {site.position(change.breaker).name}. Position {positions[change.position].name} would protect the cables, but may trip on a start.\n"
+    )
+  }
+
   if not suggestion.is_exact {
     text.add("  There were too many combinations to try them all, so better settings may exist.\n")
   }

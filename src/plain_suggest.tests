@@ -33,7 +33,7 @@ pub fn adds_trip(site: Station, index: Size, position: Position) -> Bool {
   })
 }
 
-// Returns the other positions that a breaker may be moved to.
+// Returns the other positions that a breaker could be moved to if there were no starts.
 fn alternatives(site: Station, index: Size, grid: Axis) -> List<Size> {
   breaker = site.breakers[index]
   var safe = List<Size>()
@@ -41,11 +41,7 @@ fn alternatives(site: Station, index: Size, grid: Axis) -> List<Size> {
 
   below = Zone(site, index, grid)
   for at, position in site.positions(index) {
-    if at != breaker.setting
-        and is_safe(below, site, index, position)
-        and not adds_trip(site, index, position) {
-      safe.push(at)
-    }
+    if at != breaker.setting and is_safe(below, site, index, position) { safe.push(at) }
   }
 
   safe
@@ -137,8 +133,16 @@ pub fn still_backs_up(site: Station, index: Size, upstream: Size, at: Size, grid
 
 pub fn suggest(site: Station, grid: Axis, budget: Size) -> Suggestion {
   var others = List.filled_by(site.breakers.size, index => alternatives(site, index, grid))
+  var withheld = List<Change>()
   for index in reverse 0..others.size {
+    first = copy others[index].first()
+    others[index].retain(at => not adds_trip(site, index, site.positions(index)[at]))
     if not others[index].is_empty() { continue }
+    if first is some(position)
+        and not protects(Zone(site, index, grid), site, index, site.position(index)) {
+      withheld.insert(0, Change { breaker: index, position })
+    }
+
     for owner in exposed_above(Zone(site, index, grid), site, index, site.position(index)) {
       others[owner].clear()
     }
@@ -159,5 +163,5 @@ pub fn suggest(site: Station, grid: Axis, budget: Size) -> Suggestion {
     }
   }
 
-  Suggestion { changes, is_exact: answer.is_exact }
+  Suggestion { changes, withheld, is_exact: answer.is_exact }
 }

@@ -177,6 +177,12 @@ fn changes_text(site: Station, suggestion: Suggestion) -> Text {
     }
   }
 
+  for change in suggestion.withheld {
+    (from, to) = (site.position(change.breaker), site.positions(change.breaker)[change.position])
+    text.add("  Left {site.breakers[change.breaker].name} at {from.name}. ")
+    text.add("Position {to.name} would protect the cables, but may trip on a start.\n")
+  }
+
   if not suggestion.is_exact {
     text.add("  There were too many combinations to try them all, so better settings may exist.\n")
   }

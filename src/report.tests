@@ -32,7 +32,8 @@ fn expect_plain_reports(site: Station, steps: axis.StepsPerDecade, seed: u64) {
     if position != site.breakers[breaker].setting { changes.push(Change { breaker, position }) }
   }
 
-  suggestion = Suggestion { changes, is_exact: rng.chance(0.5) }
+  withheld = changes.first_items(rng.below(3))
+  suggestion = Suggestion { changes, withheld, is_exact: rng.chance(0.5) }
   (surveyed, fine) = (Survey(site, steps), zone.grid_for(site, steps))
   before = sweeps.judge_all(site, fine)
   after = sweeps.judge_all(suggest.apply(site, changes), fine)

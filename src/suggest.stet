@@ -22,8 +22,9 @@ import ./zone { Zone }
 pub data Change { breaker: Size, position: Size }
 
 // No breaker is changed twice. If `is_exact` is false, the tree was too deep to try every
-// combination.
-pub data Suggestion { changes: List<Change>, is_exact: Bool }
+// combination. `withheld` has the changes that would protect cables which are left unprotected, but
+// that a start bars.
+pub data Suggestion { changes: List<Change>, withheld: List<Change>, is_exact: Bool }
   where every i in 1..changes.size { changes[i - 1].breaker < changes[i].breaker }
 
 // Whether these are the suggested settings, and the present ones for every other breaker.
@@ -47,6 +48,15 @@ pub fn Suggestion.settings(self, site: Station) -> List<Size> {
 // Whether a position clears every fault in time for all the cables that it flows through.
 inline fn spares_every_cable(edit probe: Probe, position: Size) -> Bool {
   probe.clears_in_time(position) and probe.exposed_above(position).is_empty()
+}
+
+// Whether a breaker may be moved to a position, as far as everything but the starts goes.
+inline fn may_move(edit probe: Probe, index: Size, bars: Bars, position: Size) -> Bool {
+  site = probe.survey.site
+  position != site.breakers[index].setting
+    and not bars.has(index, position)
+    and safety.is_rated_right(site, index, position)
+    and spares_every_cable(edit probe, position)
 }
 
 inline fn count_unwanted(site: Station, index: Size, rides: Rides, choice: Choice) -> Size {
@@ -94,11 +104,7 @@ simd fn list_choices(
   })
 
   for at, position in site.positions(index) {
-    if at != setting
-        and not bars.has(index, at)
-        and not rides.of(index, at).adds_trip
-        and safety.is_rated_right(site, index, at)
-        and spares_every_cable(edit probe, at) {
+    if not rides.of(index, at).adds_trip and may_move(edit probe, index, bars, at) {
       keeps_rating = position.rating == site.position(index).rating
       choices.push(Choice {
         column: u32(at),
@@ -112,21 +118,39 @@ simd fn list_choices(
   offered
 }
 
+// Returns the first position that only a start bars.
+fn find_withheld(edit probe: Probe, index: Size, bars: Bars, rides: Rides) -> Change? {
+  for position in 0..probe.survey.site.positions(index).size {
+    if rides.of(index, position).adds_trip and may_move(edit probe, index, bars, position) {
+      return Change { breaker: index, position }
+    }
+  }
+
+  none
+}
+
 // Returns the positions that are barred for the sake of a breaker below that leaves a cable
 // unprotected and can't be moved. One that can is sure to be moved by the search. The bars may
-// leave a breaker with no choice in its turn, so this works upward.
-fn find_bars(survey: Survey, rides: Rides) -> Bars {
+// leave a breaker with no choice in its turn, so this works upward. It also returns the changes
+// that are withheld from such breakers, in the study's order.
+fn find_bars(survey: Survey, rides: Rides) -> (Bars, List<Change>) {
   (site, settings) = (survey.site, survey.site.settings())
   var bars = Bars(settings.size), probe = Probe(survey), choices = List<Choice>()
+  var withheld = List<Change>()
   for index, owners in reverse tally.exposed_cables(survey, settings) {
     if owners.is_empty() and site.overload(index, settings[index]) is none { continue }
 
     probe.move_to(index)
     offered = list_choices(edit probe, index, bars, rides, edit choices)
-    if offered == 1 { bars.add_for(edit probe, owners) }
+    if offered > 1 { continue }
+
+    // This has to come first, since the new bars may hold the breaker itself.
+    if find_withheld(edit probe, index, bars, rides) is some(change) { withheld.push(change) }
+    bars.add_for(edit probe, owners)
   }
 
-  bars
+  withheld.reverse()
+  (bars, withheld)
 }
 
 // Returns a row for each block of a breaker's positions, with 255 for those that may be picked.
@@ -248,9 +272,7 @@ fn list_feeders(survey: Survey, bars: Bars, rides: Rides) -> List<Feeder?> {
   feeders
 }
 
-fn build_nodes(survey: Survey, charts: Charts) -> List<Store> {
-  rides = Rides(survey.site)
-  bars = find_bars(survey, rides)
+fn build_nodes(survey: Survey, charts: Charts, bars: Bars, rides: Rides) -> List<Store> {
   feeders = list_feeders(survey, bars, rides)
 
   // A small station is shared among the cores too, since its breakers may have many positions.
@@ -268,7 +290,9 @@ fn build_nodes(survey: Survey, charts: Charts) -> List<Store> {
 
 // Returns the changes that the search picks. Nothing is proved of these.
 fn propose(survey: Survey, charts: Charts, budget: Size?) -> Suggestion {
-  stores = build_nodes(survey, charts)
+  rides = Rides(survey.site)
+  (bars, withheld) = find_bars(survey, rides)
+  stores = build_nodes(survey, charts, bars, rides)
   nodes = tree.nodes_in(stores)
   answer = search.cheapest(nodes, budget else search.budget_for(nodes))
   var changes = List<Change>()
@@ -278,7 +302,7 @@ fn propose(survey: Survey, charts: Charts, budget: Size?) -> Suggestion {
     }
   }
 
-  Suggestion { changes, is_exact: answer.is_exact }
+  Suggestion { changes, withheld, is_exact: answer.is_exact }
 }
 
 // Whether every change is safe. The grid is only listed if one of them has to be swept.

@@ -33,6 +33,21 @@ test "the ice drill isn't set to trip on its start" {
   expect not suggested(with_drill_start("90A 1s")).has("ice-drill 5x")
 }
 
+test "a position is only named if nothing but a start bars it" {
+  // The pump's fast position would save the link, and the hut's quick one would save it from the
+  // hut's faults.
+  study = thin_link
+    .replace("model motor\n", "model motor\nposition fast curve=quick rating=16A\n")
+    .replace("hut 500A", "hut 200A")
+    .replace("cable=long-run", "cable=long-run\nstart 70A 1s")
+  (hut, pump) = (0, 1)
+  expect suggest(reader.read(study), 10).withheld == [Change { breaker: pump, position: 0 }]
+
+  // Once the pump's faults spare the link, it no longer holds the hut.
+  expect suggest(reader.read(study.replace("pump 150A 280A", "pump 150A 180A")), 10).withheld
+    == [Change { breaker: hut, position: 0 }]
+}
+
 // 2.4 kA for 140 ms is within this cable's limit, but not for 320 ms.
 const short_cable = "cable short size=8mm2 k=143 rating=160A"
 
@@ -358,7 +373,12 @@ test "so is that of one with starts" (seed: Int, budget: u8) {
   expect_plain_suggestion(started_station(seed), 10, budget)
 }
 
-test "or with extreme ones" (seed: u64) {
+test "those stations often have a change that's withheld" {
+  counts = List.filled_by(200, seed => suggest(started_station(seed), 1).withheld.size)
+  expect counts.count(count => count > 0) >= 10
+}
+
+test "one with extreme starts gets the plain suggestion too" (seed: u64) {
   expect_plain_suggestion(samples.extreme_starts(seed).0, 3, search.usual_budget)
 }
 
