@@ -3,7 +3,7 @@ import ./axis { Range }
 import ./check { Verdict }
 import ./equipment { Band, Cable }
 import ./station { Station }
-import ./units
+import ./units { Microamps, Microseconds }
 import ./zone { Clash }
 
 // A log scale from 10^low to 10^high amps or seconds.
@@ -36,12 +36,16 @@ pub data Layer { label: Text, band: Band }
 // One arrangement's fault currents, and the parts of them where the check found something.
 pub data Strip { name: Text, faults: Range, overlaps: List<Range>, exposures: List<Range> }
 
+// A start that the breaker carries, at the current through it.
+pub data Dot { current: Microamps, time: Microseconds }
+
 // The first layer is the breaker itself, and the rest are those above it.
 pub data Figure {
   title: Text,
   layers: List<Layer>,
   cable: Cable?,
   strips: List<Strip>,
+  starts: List<Dot>,
   currents: Scale,
   times: Scale,
 }
@@ -66,7 +70,12 @@ pub fn Figure.new(site: Station, index: Size, verdict: Verdict) -> Figure {
     exposures: ranges_in(exposures, fault.arrangement),
   })
 
-  // The currents run from where the curves begin to the highest fault.
+  starts = site.starts.filter_map(start => {
+    passage = try site.passages(start).first_where(passage => passage.carrier == index)
+    Dot { current: passage.current, time: start.time }
+  })
+
+  // The currents run from where the curves begin to the highest fault, and on to any start.
   range = station.joined(site.faults(index))
   var currents: List<Int> = [range.low, range.high]
   var times = List<Int>()
@@ -77,11 +86,17 @@ pub fn Figure.new(site: Station, index: Size, verdict: Verdict) -> Figure {
     }
   }
 
+  for start in starts {
+    currents.push(start.current)
+    times.push(start.time)
+  }
+
   Figure {
     title: "Faults below {breaker.name}",
     layers,
     cable: site.cable(index),
     strips,
+    starts,
     currents: scale_around(currents),
     times: scale_around(times),
   }

@@ -107,7 +107,12 @@ pub fn draw(shown: Figure) -> Text {
   }
 
   var text = "{shown.title}\n\n"
-  columns = List.filled_by(width, column => column_cells(shown, column))
+  var columns = List.filled_by(width, column => column_cells(shown, column))
+  for start in shown.starts {
+    row = cell(shown.times, units.to_float(start.time), height)
+    columns[column_of(shown, start.current)][row] = '*'
+  }
+
   for row in reverse 0..height {
     cells = columns.map(column => column[row])
     text.add("{labels[row].pad_start(gutter - 1)} |{cells.trim_end().utf8_lossy()}\n")
@@ -119,5 +124,6 @@ pub fn draw(shown: Figure) -> Text {
   text.add("\n")
   for index, layer in shown.layers { text.add("  {Char(band_mark(index))} {layer.label}\n") }
   if shown.cable is some(cable) { text.add("  \\ the limit of cable {cable.name}\n") }
+  if not shown.starts.is_empty() { text.add("  * a start that it carries\n") }
   text + "  + bands that share a cell\n  = fault currents   X overlap   ! unprotected   # both\n"
 }

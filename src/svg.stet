@@ -3,7 +3,7 @@ import markup
 import ./axis { Range }
 import ./curve { Corner }
 import ./equipment { Band, Cable }
-import ./figure { Figure, Strip }
+import ./figure { Dot, Figure, Strip }
 import ./units { Microamps }
 
 const left = 80.0
@@ -19,6 +19,7 @@ const band_colors: List<Text> = ["#0072b2", "#e69f00", "#009e73", "#cc79a7", "#5
 const fault_color = "#c8c8c8"
 const overlap_color = "#d7191c"
 const exposure_color = "#222222"
+const start_color = "#000000"
 
 fn px(value: F64) -> Text { value.to_fixed(1) }
 
@@ -90,6 +91,12 @@ fn cable_line(shown: Figure, cable: Cable) -> Html {
   "<polyline points='{ends.join(" ")}' fill='none' stroke='{exposure_color}' stroke-width='2' stroke-dasharray='8 5'></polyline>\n"
 }
 
+// It's drawn outside the plot's own frame, which would cut off one that's on an edge.
+fn dot(shown: Figure, start: Dot) -> Html {
+  (x, y) = (left + x_of(shown, start.current), top + y_of(shown, units.to_float(start.time)))
+  "<circle cx='{px(x)}' cy='{px(y)}' r='4' fill='{start_color}' stroke='#ffffff'></circle>\n"
+}
+
 // A range of one current is widened so that it can be seen.
 fn bar(shown: Figure, range: Range, y: F64, high: F64, color: Str) -> Html {
   (from, to) = (x_of(shown, range.low), x_of(shown, range.high))
@@ -132,13 +139,20 @@ pub fn draw(shown: Figure) -> Text {
 
   cable_note = if shown.cable is some(cable) { "dashes: limit of {cable.name}" } else { Text("") }
   notes.push(label(legend_left, y + 12.0, "start", cable_note))
+  start_note = if shown.starts.is_empty() { Text("") } else { "dots: starts that it carries" }
+  if not shown.starts.is_empty() {
+    if shown.cable is not none { y += row_height }
+    notes.push(label(legend_left, y + 12.0, "start", start_note))
+    for start in shown.starts { notes.push(dot(shown, start)) }
+  }
+
   y = max(y + row_height, top + height + 32.0)
   for strip in shown.strips {
     notes.append(strip_parts(shown, strip, y))
     y += row_height
   }
 
-  texts = keys.map(key => key.1) + shown.strips.map(strip => strip.name) + [cable_note]
+  texts = keys.map(key => key.1) + shown.strips.map(strip => strip.name) + [cable_note, start_note]
   longest = texts.map(text => text.char_count()).max() else panic("there's always a key")
   (wide, high) = (legend_left + 30.0 + F64(longest) * legend_char_width, y + 10.0)
   picture: Html = """

@@ -17,9 +17,9 @@ const study = """
     fault <a&b> 100A 1kA
   """
 
-fn picture() -> Text {
-  site = reader.read(study)
-  draw(Figure(site, 1, check.judge(site, 1, zone.grid_for(site, 1))))
+fn picture(text: Str = study, index: Size = 1) -> Text {
+  site = reader.read(text)
+  draw(Figure(site, index, check.judge(site, index, zone.grid_for(site, 1))))
 }
 
 test "bands, the cable's limit and findings are where the scales say" {
@@ -36,3 +36,14 @@ test "bands, the cable's limit and findings are where the scales say" {
 }
 
 expect picture().contains("Faults below &lt;a&amp;b&gt;") and not picture().contains("<a&b>")
+
+test "a dot marks each start that the breaker carries, at the current through it" {
+  started = study
+    .replace("set=p\n", "set=p load=90A\nstart 1kA 10ms\n")
+    .replace("cable=wire", "cable=wire\nstart 10A 1s")
+  (upper, lower) = (picture(started, 0), picture(started, 1))
+  expect lower.count("<circle") == 1 and lower.contains("<circle cx='80.0' cy='310.0'")
+  expect upper.count("<circle") == 2 and upper.contains("<circle cx='400.0' cy='310.0'")
+  expect upper.contains("<circle cx='720.0' cy='570.0'")
+  expect lower.contains("dots: starts") and not picture().contains("dots")
+}
