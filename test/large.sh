@@ -47,6 +47,13 @@ expect 0 'b9999 (p0)' draw wide b9999 --suggested
 study 16 1 > deep
 expect 1 'better settings may exist' suggest deep
 
+# With a start on each of 20,000 breakers. Every other one trips the shortest delay, so those
+# can only be passed once every breaker that carries one has been slowed.
+study 20000 28 | awk '{ print } /^breaker/ { n++; print "  start " 100 + n % 900 "A " (n % 2 ? 5 : 50) "ms" }' > started
+expect 1 'Starts passed: 10000 of 20000' check started
+expect 0 'Starts passed: 20000 of 20000' suggest started
+expect 0 '* a start that it carries' draw started b0
+
 expect 1 'Pairs passed: 7 of 11,' check --steps 100000 "$(dirname "$0")/../examples/polar-base.txt"
 
 # Checks every byte that a command prints. The sums are of what the plain program printed, when it
