@@ -267,6 +267,23 @@ pub fn Station.passages(self, start: Start) -> List<Passage> {
   own = @breakers[start.breaker].load else 0
   var passages = List<Passage>(), largest = 0, next: Size? = start.breaker
   while next is some(carrier) {
+    invariant every passage in passages {
+      passage.current == @current_through(passage.carrier, start)
+    }
+
+    invariant every upper: Size {
+      if @carries(upper, start) {
+        (any passage in passages { passage.carrier == upper })
+          or (next is some(at) and (upper == at or @upstreams(at).has(upper)))
+      }
+    }
+
+    invariant if next is some(at) {
+      largest >= 0 and every upper in 0..=at {
+        @largest_load(start.breaker, upper) == max(largest, @largest_load(at, upper))
+      }
+    }
+
     largest = max(largest, @breakers[carrier].load else 0)
     passages.push(Passage { carrier, current: start.current + largest - own })
     next = @breakers[carrier].parent

@@ -76,7 +76,14 @@ fn trips_on(site: Station, settings: [Size], at: Size) -> List<Trip> {
 
   start = site.starts[at]
   var trips = List<Trip>()
-  for passage in site.passages(start) {
+  passages = site.passages(start)
+  for done, passage in passages {
+    invariant every earlier in passages[..done] {
+      (any trip in trips { trip.carrier == earlier.carrier })
+        or (settings.get(earlier.carrier) is some(position)
+          and rides_through(site, earlier.carrier, position, start))
+    }
+
     earliest = trips_in(site, passage, settings[passage.carrier], start) else continue
     trips.push(Trip { carrier: passage.carrier, start: at, current: passage.current, earliest })
   }
@@ -107,16 +114,34 @@ pub spec fn Trips.are_of(self, site: Station, settings: [Size]) -> Bool {
     }
 }
 
+// Adds the trips on the next start.
+fn Trips.add(edit self, trips: [Trip]) {
+  claim @passed == old @passed + Int(trips.is_empty())
+  claim every carrier: Size {
+    if (old self).of(carrier).size > 0 or any trip in trips { trip.carrier == carrier } {
+      @of(carrier).size > 0
+    }
+  }
+
+  if trips.is_empty() { @passed += 1 }
+  for trip in trips { @by_carrier.get_or_insert(trip.carrier, []).push(trip) }
+}
+
 pub fn Trips.new(site: Station, settings: [Size]) -> Trips {
   claim result.are_of(site, settings)
 
-  var by_carrier = Map<Size, List<Trip>>(), passed: Size = 0
-  for trips in parallel.filled_by(site.starts.size, at => trips_on(site, settings, at)) {
-    if trips.is_empty() { passed += 1 }
-    for trip in trips { by_carrier.get_or_insert(trip.carrier, []).push(trip) }
+  found = parallel.filled_by(site.starts.size, at => trips_on(site, settings, at))
+  var trips = Trips { by_carrier: Map(), passed: 0 }
+  for done, more in found {
+    invariant trips.passed <= site.starts[..done].count(start => is_passed(site, settings, start))
+    invariant every earlier in found[..done] {
+      every trip in earlier { trips.of(trip.carrier).size > 0 }
+    }
+
+    trips.add(more)
   }
 
-  Trips { by_carrier, passed }
+  trips
 }
 
 // Whether each breaker that carries its load now, or rides through a start, still does at other
