@@ -1,6 +1,6 @@
 # Which Breaker Trips First
 
-At a polar base, a shorted heater should trip its own breaker and leave the rest running. `breakers` compares each breaker's trip curve with those of all the breakers above it, across the fault currents that each generator arrangement can deliver. It reports where one fault could black out the station, other overlaps, and cables left unprotected. It also draws the curves, and suggests settings for an electrician to review.
+At a polar base, a shorted heater should trip its own breaker and leave the rest running. `breakers` compares each breaker's trip curve with those of all the breakers above it, across the fault currents that each generator arrangement can deliver. It reports where one fault could black out the station, other overlaps, cables left unprotected, and breakers that a load or a motor's start may trip. It also draws the curves, and suggests settings for an electrician to review.
 
 ## Running it
 
@@ -16,7 +16,9 @@ A finding from `check` looks like this:
       Faults of 337.5 A to 400 A.
       Worst at 337.5 A: ice-drill may take 1.49 s, and main may trip in 80 ms.
 
-`suggest` looks for the fewest breakers that leave a cable unprotected, then the fewest blackouts, then the fewest other overlaps, and then the fewest changes. It checks the station again with those settings, and reports what would remain. It never edits the study.
+`suggest` looks for the fewest breakers that leave a cable unprotected, then the fewest unwanted trips, then the fewest blackouts, then the fewest other overlaps, and then the fewest changes. It checks the station again with those settings, and reports what would remain. It never edits the study.
+
+An unwanted trip is a setting that's rated below its `load`, or a start that a breaker may not ride through. No breaker is moved to a position that may trip on a start which it now rides through. If that's all that keeps a breaker from protecting the cables, a line such as "Left pump at 20x" names the position.
 
 If a breaker leaves a cable unprotected and can't be moved, those above it may be all that save the cable. They're only moved to positions that keep the protection they give now, so a blackout may remain. Any change to a breaker with no `cable` comes with a warning to check what it feeds.
 
@@ -27,7 +29,7 @@ A breaker has a choice if it may be moved to another position. `suggest` finds t
 
 Otherwise it may search a few levels at a time, or only one if each has hundreds of positions, and then it says that better settings may exist. Listing fewer positions can then give a better answer.
 
-`draw` shows a breaker's band, those above it and its cable's limit, in the terminal or as an SVG. A strip for each arrangement marks the fault currents and the findings. The cable's line only counts within those currents. Cables further up aren't drawn, but their findings are marked.
+`draw` shows a breaker's band, those above it and its cable's limit, in the terminal or as an SVG. A strip for each arrangement marks the fault currents and the findings. The cable's line only counts within those currents. Cables further up aren't drawn, but their findings are marked. Each start that the breaker carries is a `*` or a dot, at the current through it.
 
 The tested currents are 1,000 in each decade (or `--steps N`), every curve's corners, and both ends of each fault range.
 
@@ -54,15 +56,17 @@ The exit code is 1 if `check` finds something, or if something would remain afte
 
     breaker main model=incomer set=high load=50A
     breaker heater under=main model=C16 set=fixed cable=2.5-pvc
+      start 60A 0.5s            # a current that flows through it for a time, as its fan starts
 
     arrangement one-generator   # the least and most current of a fault from a breaker to the next
       fault main   550A 1.2kA
       fault heater 210A 850A
 
 - A comment begins with a `#`, at the start of a line or after a space. A name can't have one.
-- A curve's points are joined by straight lines on log-log paper. Currents can't fall, and times can't rise. Below its first point a breaker doesn't trip, and every position's last point has to reach the highest fault that the breaker carries. Repeat `earliest` or `latest` to go on to another line.
+- A curve's points are joined by straight lines on log-log paper. Currents can't fall, and times can't rise. Below its first point a breaker doesn't trip, and every position's last point has to reach the highest fault or start that the breaker carries. Repeat `earliest` or `latest` to go on to another line.
 - The units are A, kA, ms, s, min, h and mm2. A cable's `k` is its material's factor, such as 115 for copper in PVC, and its `rating` is the current that it can carry as installed.
 - A breaker comes after the one that it's `under`. Its `cable` is the one that leaves it. No position that's rated below its `load` is suggested, nor, if it has no `cable`, one that's rated above its present one. All three are optional.
+- A breaker may have any number of `start` lines. Starts happen one at a time. A breaker above carries the start's current, plus the largest `load` from the starting breaker up to itself, less the starting breaker's own. A missing load counts as 0. A breaker rides through a start if the start's time is apart from its earliest time at that current, with no margin.
 - Each arrangement needs a `fault` line for every breaker, or `off NAME`, which covers those below it too.
 
 A cable counts as protected if its own breaker clears every fault within (kS/I)², is rated no higher than the cable, and is sure to trip at 1.45 times the cable's rating. A fault further down flows through it too. If that's more than the cable's rating, the fault's own breaker has to clear it within the same limit, or the cable is listed under "Unprotected further up". NOTES.md has the assumptions behind that, and the smaller rules.
@@ -79,6 +83,7 @@ These are checked on every suggestion, and it's proved that none gets past the c
 - It clears a fault in time at every tested current, in every arrangement. At each one, either the time of a corner at a lower current is within (kS/I)², in exact whole numbers, or the vector code's two times are apart.
 - Its faults don't overheat a cable above it, and no fault further down overheats its cable. Both have the same grounds, and the same gaps, as the verdicts below.
 - If some breaker would save a cable at the present settings, some breaker still saves it at the suggested ones. For an overload, the cable's own breaker or one above it meets both rules. For a fault, a breaker on its way has a time that's apart from the cable's at that tested current, or the fault's own breaker has the grounds of a verdict at all of them. A fault within the rating of a cable further up doesn't count for that cable.
+- It adds no unwanted trip. A breaker that's rated for its load now still is, and one that rides through a start now still does.
 
 The types hold every breaker to a listed position, and each node of the search to at least one choice. That's checked whenever one is made or changed.
 
@@ -93,6 +98,8 @@ These are proved of what `check` and `suggest` run:
   - They're apart with room for rounding at a current on each side of it, and neither curve changes from one line to another in between.
   - The slowest time of the lower curve's line is apart, with that room, from the fastest of the upper's.
 - A cable has a finding unless it meets both overload rules, and every fault that flows through it is cleared in time. That covers each tested current of its own breaker's faults, and each one above its rating of the faults further down. The grounds are the same as a pair's, against the cable's limit, or that the breaker's I²t is within (kS)² with room for rounding at a current on each side, on the same line.
+- A breaker has an unwanted trip unless it's rated for its load, and rides through each start of its own and of the breakers below it. That means that the start's time is apart from the vector code's earliest time, at the current that the breaker carries.
+- "Starts passed" is never more than the number that their own breaker and every one above it ride through.
 - A live breaker's trip counts as a blackout exactly when that breaker feeds every live circuit. The counts behind "3 of 7 circuits" are the true ones.
 - The room that's left is enough. If each time is within its bound in `src/sweep.stet`, then what's measured to be surely apart, or surely touching, is so exactly, and a sweep agrees wherever the exact ratio is that far from touching. That covers finite times: a breaker's from 1 µs to a million seconds, and a cable's from 10⁻³⁰ to 10³⁰ seconds.
 
@@ -116,6 +123,7 @@ Three things that those rest on aren't proved:
 - `check` and `suggest` give the answers of the full sweep, to the last byte of the report. That includes each finding's section, ranges and worst current, and the words that name the suggested settings. It's tried on ordinary random stations, on extreme curves that cross, touch and run parallel, and on a station of 20,000 breakers.
 - On random stations, the passes, findings and blackouts agree with the plain version, including at currents between the tested ones.
 - On random stations, every cable that a fault would overheat is named, and no fault overheats the cable of a breaker that's changed.
+- On random stations, the unwanted trips are those that the plain version finds, one for each breaker and start, and the "Left" lines name the positions that it does.
 - On random stations, every breaker above one that can't be moved keeps the protection that it gives, and no more positions are barred than that takes.
 - No other safe settings beat the suggestion, on random stations that are small enough to try them all. With three levels of up to 405 positions, it's what a plain search of every combination finds.
 - Reading a study and refusing a bad one, the fine grid's spacing, the reports' totals, and the drawings.
@@ -140,6 +148,8 @@ Breakers whose models are written the same way share most of the work. If all 20
 Checking the suggested settings adds little, unless cables are near their limits or faults are too weak to trip a breaker quickly. Then some currents are swept, which on such versions of this station added up to 3 ms, or 12 ms at the finest steps. The table leaves out the cables further up, which add about 5% to `suggest`.
 
 A cable that's left unprotected under a changed breaker is swept in full, to check that it's still saved. With 18,000 of those, `suggest` takes four times as long, and about 5 s at the finest steps.
+
+With a start on each of the 20,000 breakers, `check` takes about a third longer and `suggest` about twice as long, even if most of the starts may trip something.
 
 `awk -v feeders=1 -f test/dials.awk` prints a study of 50 breakers in three levels, each with its own 405 positions, in 8 arrangements. `suggest` searches it in full in about a second and 20 MB. One with 64 arrangements and more corners took 6 s.
 
