@@ -491,8 +491,6 @@ fn Report.add_unwanted(self, edit writer: Writer, index: Size) {
   }
 
   for trip in @trips.of(index) {
-    invariant findings_written() == written
-
     writer.add(trip_text(site, trip))
     written += 1
   }

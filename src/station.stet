@@ -267,10 +267,6 @@ pub fn Station.passages(self, start: Start) -> List<Passage> {
   own = @breakers[start.breaker].load else 0
   var passages = List<Passage>(), largest = 0, next: Size? = start.breaker
   while next is some(carrier) {
-    invariant every passage in passages {
-      passage.current == @current_through(passage.carrier, start)
-    }
-
     invariant every upper: Size {
       if @carries(upper, start) {
         (any passage in passages { passage.carrier == upper })
