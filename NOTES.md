@@ -2,24 +2,25 @@
 
 ## Open questions
 
-- **Does a breaker with no `cable` get a "Left" line?** Taken as yes, if a fault may not trip it. That's reported as unprotected, and `suggest` already treats it as leaving a cable unprotected.
+- **Should `suggest` mend a cable that's only unprotected in a rare arrangement?** Taken as no, since findings in a rare one don't count. So the breaker may be left as it is even if it has a safe position, and the cable is still reported. Rules 2 and 10 still cover rare arrangements, so one can bar a position, or call for a second change further down.
 
 ## Rules that must always hold
 
 1. A suggested setting is always one of the breaker's listed positions.
-2. A suggestion never sacrifices cable protection: any breaker that I'm told to change protects its cable and those above it afterwards, and no fault further down overheats its cable, in every generator arrangement.
+2. A suggestion never sacrifices cable protection: any breaker that I'm told to change protects its cable and those above it afterwards, and no fault further down overheats its cable, in every generator arrangement, rare or not.
 3. A pair is passed only when its tolerance bands stay apart at every tested current.
 4. The tested currents include the fine grid's steps, each curve's corners and both ends of each fault range, so a narrow overlap can't hide between two steps.
 5. The fast trip times match the plain version's to 1 part in 100,000, and that error never turns an overlap into a pass.
 6. A study with something missing or mistyped is refused, and never passed.
 7. Passing over currents never changes an answer: `check` and `suggest` print what a sweep of every tested current would.
-8. Every breaker is judged. Each finding is printed, and makes the exit code 1.
+8. Every breaker is judged. Each finding is printed, and makes the exit code 1, even in a rare arrangement.
 9. What "would remain" is judged with exactly the suggested settings, and the present ones for every other breaker.
-10. If some breaker would save a cable from a tested fault or an overload at the present settings, some breaker still saves it at the suggested ones.
+10. If some breaker would save a cable from a tested fault or an overload at the present settings, some breaker still saves it at the suggested ones. That includes a rare arrangement's faults.
 11. I'm never told to raise the rating of a breaker whose cable isn't given.
-12. Unless `suggest` says that better settings may exist, no allowed settings are better. It never says so within the limits that README.md gives.
+12. Unless `suggest` says that better settings may exist, no allowed settings are better for the everyday arrangements. It never says so within the limits that README.md gives.
 13. A suggestion never adds an unwanted trip.
 14. A start is passed only if its own breaker and every one above it ride through it.
+15. A study with no rare arrangement gets the answers that it did before there were any, as fast.
 
 ## Other rules
 
@@ -34,6 +35,8 @@ The owner has decided these:
 - A breaker below a cable doesn't save it from an overload. So if a feeder is rated above its cable and can't be moved, the only breaker below it may still be raised within its own cable's rating.
 - An unwanted trip comes after a cable and before a blackout. So a suggestion may add a blackout to end one.
 - Starts aren't faults. No pair or cable is judged at them, and they aren't among the "Currents evaluated".
+- A breaker with no `cable`, which a fault may not trip, gets a "Left" line like any other.
+- When `suggest` compares settings, findings in a rare arrangement don't count, not even to break a tie. Overloads and unwanted trips belong to no arrangement, so they count even for a breaker that's only live in a rare one.
 
 And these are the smaller ones:
 
@@ -42,20 +45,21 @@ And these are the smaller ones:
 - A pair passes at a current that's too low to trip the upstream breaker. If it may not trip the downstream one either, that's reported as unprotected, even with no cable.
 - A circuit is a live breaker with no live breaker below it. A blackout is an overlap with a breaker that feeds every circuit of that arrangement.
 - A fault on the top breaker's own bus isn't reported as a blackout, since no setting could prevent it.
-- A pair that overlaps in two arrangements is two findings. The suggestion counts it twice too.
+- A pair that overlaps in two arrangements is two findings. The suggestion counts it twice too, if both are everyday ones.
 - A reported range runs between failing tested currents, so the true one may be up to one step wider at each end.
 - A suggestion may add an overlap if that removes more, or worse findings. It says which it added.
 - A breaker can't be moved if the rules leave it no other position. It's left as it is, and still reported. A safe position protects the cables above it as well as its own.
 - If such a breaker's faults may overheat a cable further up, that cable's breaker is left as it is too, even if it has findings of its own.
 - If such a breaker doesn't clear a tested current in time for a cable, its own or one further up, every breaker above it that now does may only be moved to a position that does too. That's so even if another would still save the cable. With no cable of its own, "in time" means sure to trip. A current within the rating of a cable further up doesn't count for that cable.
 - If such a breaker fails an overload rule, every breaker above it that now meets both rules for its cable may only be moved to a position that does too.
+- A breaker whose faults only outlast a cable in a rare arrangement limits those above it in the same ways, for as long as it's left as it is. If it can be moved, `suggest` moves it when that frees them to do better for the everyday arrangements.
 - Every change to a breaker with no cable comes with a warning, after any about its load. It may still be given a longer delay or a higher pickup.
 - A blackout that only a barred position would mend remains, and is reported like any other.
 - A fault that may overheat several cables is a finding for each. For a cable further up, its range leaves out the currents within that cable's rating.
 - Between suggestions that are equally good, the one that changes fewer ratings wins, and then the position that's listed first.
 - An unwanted trip is one finding however many arrangements there are. They're listed by the breaker that may trip, in the study's order: its load first, then the starts in the study's order.
 - A breaker with no cable that's rated below its `load` stays so, since its rating is never raised.
-- A "Left" line only names a position that every other rule allows, including those that keep the protection of a cable below.
+- A "Left" line only names a position that every other rule allows, including those that keep the protection of a cable below. The word `rare` makes no difference to those lines.
 - A start that's beyond a breaker's curves is refused at that breaker's line. If it's beyond several, the nearest is named.
 - A start's mark covers any band or cable in its cell. A drawing with no starts has no legend for them.
 - A breaker that's off in every arrangement is refused, since it would never be tested.
