@@ -745,6 +745,86 @@ test "such breakers follow the changes in the study's order, each with its first
   })
 }
 
+// With the hut's curves, this is what the studies of rare arrangements have in common.
+const two_pickups = """
+  curve high
+    earliest 1.05x 2h, 9x 4s, 9x 80ms, 25kA 80ms
+    latest 1.3x 2h, 11x 5s, 11x 140ms, 25kA 140ms
+  model incomer
+    position fixed curve=late rating=125A
+  model feeder
+    position low curve=delayed rating=50A
+    position high curve=high rating=50A
+  model D16
+    position fixed curve=D rating=16A
+  model B10
+    position fixed curve=B rating=10A
+  cable bus size=70mm2 k=143 rating=200A
+  cable thick size=35mm2 k=143 rating=120A
+  cable thin size=6mm2 k=115 rating=40A
+
+  """
+
+// The hut's high pickup is too slow for main on the emergency generator.
+const emergency = two_pickups + """
+  breaker main model=incomer set=fixed cable=bus
+  breaker hut under=main model=feeder set=high cable=thick
+  breaker drill under=hut model=D16 set=fixed cable=thin
+  breaker lights under=main model=B10 set=fixed cable=thin
+  arrangement summer
+    fault main 1.5kA 2kA
+    fault hut 800A 900A
+    fault drill 400A 600A
+    fault lights 300A 600A
+  arrangement emergency rare
+    fault main 500A 600A
+    fault hut 400A 450A
+    off drill
+    fault lights 200A 300A
+  """
+
+test "check reports a finding in a rare arrangement" with scenarios {
+  expect_with_motors("check", emergency, 1, """
+    Blackouts: 1
+      With emergency, a fault below hut may trip main and cut off every circuit.
+        Faults of 400 A to 450 A.
+        Worst at 400 A: hut may take 14.8 s, and main may trip in 240 ms.
+
+    Pairs passed: 3 of 4, with a margin of 0 s
+    Cables protected: 4 of 4
+    Currents evaluated: 1,628
+
+    """)
+}
+
+test "an arrangement that's named rare is an everyday one" with scenarios {
+  expect_with_motors("suggest", emergency.replace("emergency rare", "rare"), 0, """
+    Suggested settings, for review: 1
+      Set hut to low (now high).
+
+    Findings: 1 now, and none with these settings.
+
+    Pairs passed: 4 of 4, with a margin of 0 s
+    Cables protected: 4 of 4
+    Currents evaluated: 1,628
+
+    """)
+}
+
+test "a study with no everyday arrangement is refused, and so is any other word" with scenarios {
+  with_tool(() => {
+    expect run_with_motors("check", emergency.replace("summer", "summer rare")) == CommandResult {
+      exit_code: 2,
+      stderr: "breakers: motors: every arrangement is rare, but one has to be everyday\n",
+    }
+
+    expect run_with_motors("suggest", emergency.replace("rare", "seldom")) == CommandResult {
+      exit_code: 2,
+      stderr: "breakers: motors:50: unexpected 'seldom' after the name\n",
+    }
+  })
+}
+
 test "draw shows a breaker at its present or its suggested setting" with scenarios {
   with_tool(() => {
     expect run_command("draw base ice-drill") == CommandResult { stdout: polar_base_draw }

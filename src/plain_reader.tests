@@ -390,13 +390,22 @@ pub fn read(file: [u8]) -> Station {
   }
 
   for block in of_kind(blocks, :arrangement) {
-    name = block.head.only_name()
-    add_named(edit arrangements, block.head, name, Arrangement { name, faults: Faults(0) })
+    (words, is_rare) = match block.head.words {
+      [_, "rare", ..] => (block.head.words[..1] + block.head.words[2..], true)
+      else => (copy block.head.words, false)
+    }
+
+    name = Line { ..block.head, words }.only_name()
+    add_named(edit arrangements, block.head, name, Arrangement { name, faults: Faults(0), is_rare })
     arrangements[name].faults = tree.read_faults(block)
   }
 
   if arrangements.is_empty() {
     fail Mistake { line: none, message: "there are no arrangements" }
+  }
+
+  if not arrangements.values().any(arrangement => not arrangement.is_rare) {
+    fail Mistake { line: none, message: "every arrangement is rare, but one has to be everyday" }
   }
 
   site = Station {

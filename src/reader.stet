@@ -196,17 +196,33 @@ fn read_margin(blocks: [Block]) -> Size {
   if units.is_zero(time, :time) { 0 } else { block.head.quantity(time, :time) }
 }
 
+// Returns an arrangement's name, and whether the word after it is `rare`.
+fn read_heading(line: Line) -> (Text, Bool) {
+  var words = line.rest.words().list()
+  is_rare = words.get(1) == "rare"
+  if is_rare { _ = words.remove(1) }
+  rest = words.join(" ")
+  (Text(Line { ..line, rest }.only_name()), is_rare)
+}
+
 fn read_arrangements(all: Blocks, breakers: [Breaker]) -> List<Arrangement> {
   blocks = all.of(:arrangement)
   if blocks.is_empty() {
     fail Mistake { line: none, message: "there are no arrangements" }
   }
 
-  parallel.filled_by(blocks.size, index => {
-    name = blocks[index].head.only_name()
+  arrangements = parallel.filled_by(blocks.size, index => {
+    (name, is_rare) = read_heading(blocks[index].head)
     all.names_of(:arrangement).refuse_repeat(blocks[index].head, name, index)
-    Arrangement { name, faults: read_faults(blocks[index], breakers, all.names_of(:breaker)) }
+    faults = read_faults(blocks[index], breakers, all.names_of(:breaker))
+    Arrangement { name, faults, is_rare }
   })
+
+  if arrangements.all(arrangement => arrangement.is_rare) {
+    fail Mistake { line: none, message: "every arrangement is rare, but one has to be everyday" }
+  }
+
+  arrangements
 }
 
 // If there are several mistakes, it fails with the same one however the work is shared out.

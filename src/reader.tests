@@ -75,6 +75,13 @@ test complaint {
   "300A 900A", "900A 300A"                => "16: the lower current has to come first"
   "300A 900A", "300A"                     => "16: expected a breaker and two currents, as in 'fault heater 300A 900A'"
   "storm", "winter"                       => "18: arrangement winter is given twice"
+  "storm", "winter rare"                  => "18: arrangement winter is given twice"
+  "storm", "storm seldom"                 => "18: unexpected 'seldom' after the name"
+  "storm", "storm Rare"                   => "18: unexpected 'Rare' after the name"
+  "storm", "storm rare rare"              => "18: unexpected 'rare' after the name"
+  "storm", "storm rare wind"              => "18: unexpected 'wind' after the name"
+  "storm", "storm wind rare"              => "18: unexpected 'wind' after the name"
+  "off hut", "off hut rare"               => "20: unexpected 'rare' after the name"
   "off hut", "off shed"                   => "20: there's no breaker named shed"
   "off hut", "off radio"                  => "20: this arrangement already has a line for radio"
   "off hut", "off hut\nfault stove 1A 2A" => "21: stove is under a breaker that's off"
@@ -82,6 +89,22 @@ test complaint {
   "fault stove 300A 900A", "off stove"    => "11: stove is off in every arrangement"
   "900A", "10kA"                          => "accepted"
   "900A", "11kA"                          => "11: stove carries faults of 11000 A, but position low's curve ends at 10000 A"
+}
+
+// Returns the second arrangement's name and whether it's rare, when its line ends this way.
+fn heading(ending: Str) -> (Text, Bool) {
+  found = copy read(sample.replace("storm", ending)).arrangements[1]
+  (found.name, found.is_rare)
+}
+
+test heading {
+  "storm"                => ("storm", false)
+  "storm rare"           => ("storm", true)
+  "storm\trare\r"        => ("storm", true)
+  "storm rare # At sea." => ("storm", true)
+  "storm # rare"         => ("storm", false)
+  "rare"                 => ("rare", false)
+  "rare rare"            => ("rare", true)
 }
 
 test "starts are read in the study's order, whatever comes between their lines" {
@@ -157,7 +180,8 @@ fn outcome(reading: fn() -> Station fails Mistake) -> Text {
     (Breaker { ..site.breakers[index], model: 0 }, copy site.positions(index), site.faults(index))
   })
 
-  "{site.margin} {site.cables} {breakers} {site.starts} {site.arrangements.map(found => found.name)}"
+  headings = site.arrangements.map(found => (found.name, found.is_rare))
+  "{site.margin} {site.cables} {breakers} {site.starts} {headings}"
 }
 
 const slips: List<Text> = [
@@ -188,6 +212,7 @@ const slips: List<Text> = [
   "\nfault ",
   "\noff b1\n",
   "\nstart ",
+  " rare",
 ]
 
 // Makes a typing mistake, or one that does no harm.
@@ -210,7 +235,8 @@ fn slip(edit rng: random.Rng, text: [u8]) -> List<u8> {
 }
 
 test "a study is read or refused just as the plain reader would, however it's cut up" (seed: Int) {
-  var rng = random.new(seed), file = samples.with_starts(samples.study(seed), seed).into_bytes()
+  study = samples.with_starts(samples.study(seed), seed)
+  var rng = random.new(seed), file = each(study, samples.with_rare(study, seed)).into_bytes()
   for _ in 0..rng.below(4) { file = slip(edit rng, file) }
   part_size = 1 + rng.below(400)
   expect outcome(() => read(file, part_size)) == outcome(() => plain_reader.read(file))

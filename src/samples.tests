@@ -118,6 +118,23 @@ pub fn with_starts(text: Str, seed: Int) -> Text {
   started
 }
 
+// Makes one of a study's arrangements an everyday one, and most of the others rare.
+pub fn with_rare(text: Str, seed: Int) -> Text {
+  var rng = random.new(seed), marked = "", at = 0
+  everyday = rng.below(text.count("arrangement "))
+  for line in text.lines() {
+    marked.add(line)
+    if line.starts_with("arrangement ") {
+      if at != everyday and rng.chance(0.8) { marked.add(" rare") }
+      at += 1
+    }
+
+    marked.add("\n")
+  }
+
+  marked
+}
+
 const top = 1_000_000_000_000
 
 // Returns a number of any magnitude. It's often the same as an earlier one, or very near it.

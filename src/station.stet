@@ -54,7 +54,9 @@ pub spec fn Faults.is_within(self, index: Int, range: Range?) -> Bool {
   ends.high == 0 or (range is some(whole) and whole.low <= ends.low and ends.high <= whole.high)
 }
 
-pub data Arrangement { name: Text, faults: Faults }
+// A rare arrangement is judged like any other, but its findings don't count when settings are
+// compared. The others are everyday ones.
+pub data Arrangement { name: Text, faults: Faults, is_rare: Bool = false }
 
 // Whether a breaker is set to one of its model's listed positions.
 fn Breaker.is_listed(self, models: [Model]) -> Bool {
