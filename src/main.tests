@@ -797,6 +797,93 @@ test "check reports a finding in a rare arrangement" with scenarios {
     """)
 }
 
+test "no setting is changed for the sake of a blackout in a rare arrangement" with scenarios {
+  expect_with_motors("suggest", emergency, 1, """
+    Suggested settings, for review: 0
+      Treated as rare: emergency.
+
+    Findings: 1 now, and 1 with these settings, as follows.
+
+    Blackouts: 1
+      With emergency, a fault below hut may trip main and cut off every circuit.
+        Faults of 400 A to 450 A.
+        Worst at 400 A: hut may take 14.8 s, and main may trip in 240 ms.
+
+    Pairs passed: 3 of 4, with a margin of 0 s
+    Cables protected: 4 of 4
+    Currents evaluated: 1,628
+
+    """)
+}
+
+// With its low pickup, the hut overlaps with the drill all summer.
+const daily_overlap = emergency.replace("set=high", "set=low").replace("400A 600A", "200A 300A")
+
+test "an everyday overlap is ended even if that adds a rare blackout" with scenarios {
+  expect_with_motors("suggest", daily_overlap, 1, """
+    Suggested settings, for review: 1
+      Set hut to high (now low).
+      Treated as rare: emergency.
+
+    Findings: 1 now, and 1 with these settings, as follows.
+
+    Blackouts: 1
+      With emergency, a fault below hut may trip main and cut off every circuit.
+        Faults of 400 A to 450 A.
+        Worst at 400 A: hut may take 14.8 s, and main may trip in 240 ms.
+        The suggested settings add this one.
+
+    Pairs passed: 3 of 4, with a margin of 0 s
+    Cables protected: 4 of 4
+    Currents evaluated: 1,625
+
+    """)
+}
+
+test "the word only changes a drawing of the suggested settings" with scenarios {
+  with_tool(() => {
+    write_file("rare", "{hut_curves}{motors}{daily_overlap}")
+    write_file("plain", "{hut_curves}{motors}{daily_overlap.replace(" rare", "")}")
+    expect run_command("draw rare hut") == run_command("draw plain hut")
+    expect run_command("draw rare hut --suggested").stdout.contains("hut (high)")
+    expect run_command("draw plain hut --suggested").stdout.contains("hut (low)")
+  })
+}
+
+test "an unwanted trip counts for a breaker that's only live in a rare one" with scenarios {
+  study = two_pickups + """
+    breaker hut model=feeder set=low cable=thick
+    breaker lights under=hut model=B10 set=fixed cable=thin
+    breaker pump under=hut model=motor set=5x cable=thin
+      start 96A 0.5s
+    arrangement storm rare   # the pump is only live here
+      fault hut 600A 700A
+      fault lights 200A 300A
+      fault pump 350A 400A
+    arrangement summer
+      fault hut 800A 900A
+      fault lights 300A 600A
+      off pump
+    arrangement emergency rare
+      fault hut 400A 450A
+      fault lights 200A 300A
+      off pump
+    """
+  expect_with_motors("suggest", study, 0, """
+    Suggested settings, for review: 1
+      Set pump to 20x (now 5x).
+      Treated as rare: storm, emergency.
+
+    Findings: 1 now, and none with these settings.
+
+    Pairs passed: 2 of 2, with a margin of 0 s
+    Cables protected: 3 of 3
+    Starts passed: 1 of 1
+    Currents evaluated: 901
+
+    """)
+}
+
 test "an arrangement that's named rare is an everyday one" with scenarios {
   expect_with_motors("suggest", emergency.replace("emergency rare", "rare"), 0, """
     Suggested settings, for review: 1

@@ -247,6 +247,13 @@ fn changes_text(site: Station, suggestion: Suggestion) -> Text {
     )
   }
 
+  var rare = ""
+  for arrangement in site.arrangements {
+    if arrangement.is_rare { rare.add(", {arrangement.name}") }
+  }
+
+  if rare != "" { text.add("  Treated as rare: {rare[2..]}.\n") }
+
   if not suggestion.is_exact {
     text.add("  There were too many combinations to try them all, so better settings may exist.\n")
   }

@@ -71,6 +71,7 @@ fn node(site: Station, index: Size, grid: Axis, others: [List<Size>], losses: Lo
       for latest in latest_rows {
         var cost = Cost {}
         for at, (start, end) in windows {
+          if site.arrangements[below.faults[at].arrangement].is_rare { continue }
           if gap.clashes(latest[start..end], earliest[start..end], margin).is_empty() { continue }
           loss = losses.of(below.faults[at].arrangement, upstream)
           if loss.is_blackout() { cost.blackouts += 1 } else { cost.overlaps += 1 }

@@ -183,6 +183,9 @@ fn changes_text(site: Station, suggestion: Suggestion) -> Text {
     text.add("Position {to.name} would protect the cables, but may trip on a start.\n")
   }
 
+  rare = site.arrangements.filter_map(found => if found.is_rare { found.name[..] } else { none })
+  if not rare.is_empty() { text.add("  Treated as rare: {rare.join(", ")}.\n") }
+
   if not suggestion.is_exact {
     text.add("  There were too many combinations to try them all, so better settings may exist.\n")
   }

@@ -65,6 +65,10 @@ test "and with extreme ones" (seed: u64) {
   expect_plain_reports(samples.extreme_starts(seed).0, 3, seed)
 }
 
+test "so are those of a station with rare arrangements" (seed: u32) {
+  expect_plain_reports(reader.read(samples.with_rare(samples.study(seed), seed)), 3, seed)
+}
+
 test "so are those of a station with many positions and arrangements" {
   seed = each(0..4)
   expect_plain_reports(reader.read(samples.crowded_study(seed, 8)), 3, u64(seed))

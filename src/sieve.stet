@@ -77,6 +77,13 @@ pub inline fn Sieve.blackouts(self, upstream: Size, group: Size) -> u8 {
   bits
 }
 
+// Returns a bit for each fault of a group that's in an everyday arrangement.
+pub inline fn Sieve.everyday(self, group: Size) -> u8 {
+  var bits: u8 = 0
+  for i, fault in @faults(group) { bits |= u8(@probe.survey.site.is_everyday(fault)) << i }
+  bits
+}
+
 // Returns a bit for each fault of a group that clashes, in the comparison that the probe holds.
 simd fn Sieve.probed(edit self, group: Size) -> u8 {
   claim identical(@probe.tested, old @probe.tested) and identical(@groups, old @groups)

@@ -129,6 +129,10 @@ pub fn Station.overload(self, index: Size, position: Size) -> Overload? {
   (try @cable(index)).overload(@positions(index)[position])
 }
 
+pub inline fn Station.is_everyday(self, fault: Fault) -> Bool {
+  not @arrangements[fault.arrangement].is_rare
+}
+
 // Returns a fault for each arrangement in which a breaker is live, in their order.
 pub fn Station.faults(self, index: Size) -> List<Fault> {
   claim every at, arrangement in @arrangements {

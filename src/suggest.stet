@@ -164,13 +164,15 @@ fn pickable(survey: Survey, index: Size, bars: Bars, rides: Rides) -> List<Row> 
 }
 
 // The parts of one breaker's node, in lists that are reused for the next. `clashes` has a row for
-// each choice and group of faults, and `blackouts` has each group's faults that would cause one.
+// each choice and group of faults. `everyday` has each group's faults that count, and `blackouts`
+// has those that would cause one.
 type Builder {
   sieve: Sieve,
   choices: List<Choice> = [],
   links: List<Link> = [],
   rows: List<Row> = [],
   clashes: List<Row> = [],
+  everyday: List<u8> = [],
   blackouts: List<u8> = [],
 }
 
@@ -186,7 +188,8 @@ inline fn Builder.add_link(edit self, link: Link, start: Size, end: Size) {
   for choice in 0..@choices.size {
     var row = [u8(0); lanes]
     for group in start..end {
-      (bits, counted) = (@clashes[choice * groups + group], @blackouts[group] ^ flip)
+      bits = @clashes[choice * groups + group]
+      counted = (@blackouts[group] ^ flip) & @everyday[group]
       for k in 0..lanes { row[k] += u8.wrap((bits[k] & counted).count_ones()) }
     }
 
@@ -217,6 +220,8 @@ simd fn Builder.build(
   @rows.clear()
   groups = @sieve.group_count()
   @clashes.grow_to(@choices.size * groups, [0; lanes])
+  @everyday.clear()
+  for group in 0..groups { @everyday.push(@sieve.everyday(group)) }
 
   var above = breaker.parent
   while above is some(upstream) {

@@ -397,6 +397,12 @@ test "and with starts too" {
   expect_plain_suggestion(reader.read(study), 1, each(20, 400))
 }
 
+test "and with rare arrangements among them" {
+  seed = each(0..4)
+  study = samples.with_rare(samples.crowded_study(seed, 7), seed)
+  expect_plain_suggestion(reader.read(study), 1, each(20, 400))
+}
+
 test "so is that of one with more arrangements than a link can count" {
   study = samples.dialed_study(each(0..4), 4, 5)
   (equipment, faults) = study.cut_text("arrangement a0\n")
