@@ -247,7 +247,14 @@ simd fn Builder.build(
     above = site.breakers[upstream].parent
   }
 
-  node = Node { parent: breaker.parent, offered, choices: @choices, links: @links, rows: @rows }
+  node = Node {
+    parent: breaker.parent,
+    offered,
+    choices: @choices,
+    links: @links,
+    rows: @rows,
+    holds: [],
+  }
 
   store.add(node, feeders[index] is none)
 }
