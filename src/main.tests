@@ -884,6 +884,50 @@ test "an unwanted trip counts for a breaker that's only live in a rare one" with
     """)
 }
 
+test "a cable that's unprotected in a rare one is reported, and is still saved from above"
+    with scenarios {
+  // Only a fault in a storm is too weak for the pump's 20x. The hut's patient position would end
+  // the summer's blackout too, but the pump would have to be moved with it.
+  study = """
+    model feeder
+      position quick curve=quick rating=50A
+      position patient curve=patient rating=50A
+      position delayed curve=delayed rating=50A
+    cable thick size=16mm2 k=115 rating=63A
+    cable thin size=1.5mm2 k=115 rating=17A
+    breaker hut model=feeder set=quick cable=thick
+    breaker pump under=hut model=motor set=20x cable=thin
+    arrangement summer
+      fault hut 800A 900A
+      fault pump 400A 400A
+    arrangement storm rare
+      fault hut 800A 900A
+      fault pump 200A 280A
+    """
+  expect_with_motors("suggest", study, 1, """
+    Suggested settings, for review: 1
+      Set hut to delayed (now quick).
+      Treated as rare: storm.
+
+    Findings: 3 now, and 2 with these settings, as follows.
+
+    Blackouts: 1
+      With storm, a fault below pump may trip hut and cut off every circuit.
+        Faults of 200 A to 280 A.
+        Worst at 200 A: pump may take 2.18 s, and hut may trip in 80 ms.
+
+    Unprotected: 1
+      With storm, a fault below pump may overheat its cable, thin.
+        Faults of 200 A to 280 A.
+        Worst at 280 A: pump may take 1.42 s, and the cable lasts 380 ms.
+
+    Pairs passed: 0 of 1, with a margin of 0 s
+    Cables protected: 1 of 2
+    Currents evaluated: 358
+
+    """)
+}
+
 test "an arrangement that's named rare is an everyday one" with scenarios {
   expect_with_motors("suggest", emergency.replace("emergency rare", "rare"), 0, """
     Suggested settings, for review: 1

@@ -135,6 +135,34 @@ pub fn with_rare(text: Str, seed: Int) -> Text {
   marked
 }
 
+// Returns the study of a deep tree in which every breaker has a choice. The faults in a storm are
+// often too weak for some positions to clear in time, and the everyday ones seldom are.
+pub fn storm_study(seed: Int) -> Text {
+  var rng = random.new(seed)
+  var text = ""
+  var calm = "arrangement calm\n"
+  var storm = "arrangement storm rare\n"
+  for name in 0..4 { text.add(curve_text(edit rng, name)) }
+
+  for index in 0..rng.between(2, 6) {
+    text.add("model m{index}\n")
+    for position in 0..3 {
+      text.add(
+        "  position p{position} curve=c{rng.below(4)} rating={pick(edit rng, [10, 20, 40])}A\n"
+      )
+    }
+
+    text.add("cable w{index} size={pick(edit rng, [4, 6, 10, 70])}mm2 k=115 rating=40A\n")
+    text.add("breaker b{index} model=m{index} set=p0 cable=w{index}")
+    text.add(if index > 0 { " under=b{max(index - pick(edit rng, [1, 1, 2]), 0)}\n" } else { "\n" })
+    (strong, weak) = (pick(edit rng, [100, 500, 900, 900]), pick(edit rng, [150, 250, 350]))
+    calm.add("  fault b{index} {strong}A {strong + 100}A\n")
+    storm.add("  fault b{index} {weak}A {weak + 50}A\n")
+  }
+
+  text + calm + storm
+}
+
 const top = 1_000_000_000_000
 
 // Returns a number of any magnitude. It's often the same as an earlier one, or very near it.

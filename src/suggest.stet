@@ -50,6 +50,26 @@ inline fn spares_every_cable(edit probe: Probe, position: Size) -> Bool {
   probe.clears_in_time(position) and probe.exposed_above(position).is_empty()
 }
 
+// The same, for the faults of the everyday arrangements alone.
+inline fn spares_them_every_day(edit probe: Probe, position: Size) -> Bool {
+  if spares_every_cable(edit probe, position) { return true }
+
+  (site, index) = (probe.survey.site, probe.tested.index)
+  if probe.tested.faults.all(fault => site.is_everyday(fault)) { return false }
+
+  everyday = probe.tested.faults.filter(fault => site.is_everyday(fault))
+  for owner in [index] + probe.exposed_above(position) {
+    probe.against_cable(position, owner)
+    for fault in everyday {
+      range =
+        probe.tested.part_above(fault.range, site.harmless_current(index, owner)) else continue
+      if probe.clashes_in(range) { return false }
+    }
+  }
+
+  true
+}
+
 // Whether a breaker may be moved to a position, as far as everything but the starts goes.
 inline fn may_move(edit probe: Probe, index: Size, bars: Bars, position: Size) -> Bool {
   site = probe.survey.site
@@ -85,8 +105,8 @@ fn keep_fewest_unwanted(site: Station, index: Size, rides: Rides, edit choices: 
 }
 
 // Lists what the search may pick for a breaker: its present setting, and then each other position
-// that's safe, isn't barred and adds no trip on a start. A choice's column is its position.
-// Returns how many there were before those with needless unwanted trips were dropped.
+// that's safe in every arrangement, isn't barred and adds no trip on a start. A choice's column is
+// its position. Returns how many there were before those with needless unwanted trips were dropped.
 simd fn list_choices(
   edit probe: Probe,
   index: Size,
@@ -96,7 +116,8 @@ simd fn list_choices(
 ) -> Size {
   site = probe.survey.site
   setting = site.breakers[index].setting
-  is_protected = site.overload(index, setting) is none and spares_every_cable(edit probe, setting)
+  is_protected =
+    site.overload(index, setting) is none and spares_them_every_day(edit probe, setting)
   choices.clear()
   choices.push(Choice {
     column: u32(setting),
@@ -130,9 +151,13 @@ fn find_withheld(edit probe: Probe, index: Size, bars: Bars, rides: Rides) -> Ch
 }
 
 // Returns the positions that are barred for the sake of a breaker below that leaves a cable
-// unprotected and can't be moved. One that can is sure to be moved by the search. The bars may
-// leave a breaker with no choice in its turn, so this works upward. It also returns the changes
-// that are withheld from such breakers, in the study's order.
+// unprotected and can't be moved. The bars may leave a breaker with no choice in its turn, so this
+// works upward. It also returns the changes that are withheld from such breakers, in the study's
+// order.
+//
+// One that can be moved is sure to be, unless it's only in rare arrangements that it leaves a cable
+// unprotected. Then it has holds in place of bars, and the search weighs moving it against keeping
+// to them.
 fn find_bars(survey: Survey, rides: Rides) -> (Bars, List<Change>) {
   (site, settings) = (survey.site, survey.site.settings())
   var bars = Bars(settings.size), probe = Probe(survey), choices = List<Choice>()
@@ -142,7 +167,10 @@ fn find_bars(survey: Survey, rides: Rides) -> (Bars, List<Change>) {
 
     probe.move_to(index)
     offered = list_choices(edit probe, index, bars, rides, edit choices)
-    if offered > 1 { continue }
+    if offered > 1 {
+      if choices[0].kind is :stays { bars.hold_for(edit probe, owners) }
+      continue
+    }
 
     // This has to come first, since the new bars may hold the breaker itself.
     if find_withheld(edit probe, index, bars, rides) is some(change) { withheld.push(change) }
@@ -253,7 +281,7 @@ simd fn Builder.build(
     choices: @choices,
     links: @links,
     rows: @rows,
-    holds: [],
+    holds: bars.holds_of(index),
   }
 
   store.add(node, feeders[index] is none)

@@ -67,6 +67,50 @@ test "a breaker is made quicker for the sake of a cable further up" {
   expect suggested(study.replace("set=patient", "set=quick")) == ["hut patient", "pump fast"]
 }
 
+// The pump's faults only outlast the link in a storm, and its fast position would save it.
+const stormy_link = thin_link
+  .replace("model motor\n", "model motor\nposition fast curve=quick rating=16A\n")
+  .replace(
+    "arrangement only",
+    "arrangement calm\nfault hut 500A 900A\nfault pump 150A 180A\narrangement storm rare",
+  )
+
+test "no breaker is moved for a cable that's only unprotected in a rare arrangement" {
+  expect suggested(stormy_link).is_empty()
+  expect suggested(stormy_link.replace(" rare", "")) == ["pump fast"]
+}
+
+test "unless that lets the cable's own breaker end an everyday blackout" {
+  study = stormy_link.replace("set=patient", "set=quick")
+  expect suggested(study) == ["hut patient", "pump fast"]
+
+  // That's so even if the pump is off every day, and the blackout is the radio's.
+  radio = study
+      .replace("arrangement calm", "breaker radio under=hut model=motor set=fast\narrangement calm")
+      .replace("fault pump 150A 180A", "off pump\nfault radio 150A 180A")
+    + "\noff radio"
+  expect suggested(radio) == ["hut patient", "pump fast"]
+  expect suggested(radio.replace("pump 150A 280A", "pump 150A 180A")) == ["hut patient"]
+}
+
+test "an everyday cable is protected even if the search is too short to see what must make way" {
+  // The hut's own faults outlast the link unless it's quick, and it can't be changed unless the
+  // pump is.
+  site = reader.read(stormy_link.replace("hut 500A", "hut 300A"))
+  surveyed = Survey(site, 10)
+  expect suggest_from(surveyed, Charts(surveyed, :every_setting), each(1, 100)).changes
+    == [Change { breaker: 0, position: 0 }, Change { breaker: 1, position: 0 }]
+}
+
+test "a position that's only unsafe in a rare arrangement still isn't suggested" {
+  // The delay would end main's blackouts, and only two generators' faults are too much for its
+  // cable.
+  study = polar_base.replace("load=110A", "cable=short") + short_cable
+  marked = study.replace("arrangement two-generators", "arrangement two-generators rare")
+  expect marked != study and not suggested(marked).any(change => change.starts_with("main"))
+  expect suggested(marked.replace("size=8mm2", "size=16mm2")).has("main 125A/0.3s")
+}
+
 test "a breaker that's held and exposes a cable holds the one above it in turn" {
   // The riser outlasts the pump's trip, but not the hut's. A short delay would save every cable
   // that main saves now, and end its overlap with the radio.
@@ -210,11 +254,7 @@ fn is_reported(verdicts: [check.Verdict], owner: Size) -> Bool {
   })
 }
 
-test "no fault anywhere overheats a changed breaker's cable, or one that was protected" (
-  seed: Int,
-  budget: u8,
-) {
-  site = reader.read(samples.study(seed))
+fn expect_no_overheating(site: Station, budget: Size) {
   surveyed = Survey(site, 100)
   changes = suggest_from(surveyed, Charts(surveyed, :every_setting), budget).changes
   (before, changed) = (sweeps.judge_all(site, zone.grid_for(site, 100)), apply(site, changes))
@@ -223,6 +263,17 @@ test "no fault anywhere overheats a changed breaker's cable, or one that was pro
       expect not plain.overheats(changed, owner)
     }
   }
+}
+
+test "no fault anywhere overheats a changed breaker's cable, or one that was protected" (
+  seed: Int,
+  budget: u8,
+) {
+  expect_no_overheating(reader.read(samples.study(seed)), budget)
+}
+
+test "nor does one in a rare arrangement" (seed: Int, budget: u8) {
+  expect_no_overheating(rare_station(seed), budget)
 }
 
 // Returns the tested currents of a breaker's faults that could overheat `owner`'s cable.
@@ -265,6 +316,21 @@ test "it is when starts hold some breakers where they are" (seed: Int, budget: u
   expect_cables_saved(started_station(seed), budget)
 }
 
+// Returns a station with rare arrangements, which often has a cable that's only at risk in those.
+fn rare_station(seed: Int) -> Station {
+  study = if seed % 4 == 0 {
+    samples.with_rare(samples.any_study(seed / 4), seed)
+  } else {
+    samples.storm_study(seed)
+  }
+
+  reader.read(if seed % 3 == 0 { samples.with_starts(study, seed) } else { study })
+}
+
+test "and when the fault is in a rare arrangement" (seed: Int, budget: u8) {
+  expect_cables_saved(rare_station(seed), budget)
+}
+
 test "a breaker that rides through a start now still does, by the plain version" (
   seed: Int,
   budget: u8,
@@ -285,7 +351,8 @@ fn exposes_above(verdict: check.Verdict) -> Bool {
   verdict.pairs.any(pair => not pair.exposures.is_empty())
 }
 
-// Counts what a check finds once the changes are made, or returns none if one of them is unsafe.
+// Counts what a check finds outside the rare arrangements once the changes are made, or returns
+// none if one of them is unsafe in any arrangement.
 fn score(site: Station, changes: [Change], grid: Axis) -> Cost? {
   changed = apply(site, changes)
   verdicts = sweeps.judge_all(changed, grid)
@@ -316,9 +383,14 @@ fn score(site: Station, changes: [Change], grid: Axis) -> Cost? {
 
   for index, verdict in verdicts {
     cost.unwanted += u32(sweeps.count_unwanted(site, index, changed.position(index)))
-    if not verdict.protection.is_complete() or exposes_above(verdict) { cost.unprotected += 1 }
+    exposures = verdict.protection.exposures + verdict.pairs.flat_map(pair => copy pair.exposures)
+    if verdict.protection.overload is not none or plain_suggest.has_everyday(site, exposures) {
+      cost.unprotected += 1
+    }
+
     for pair in verdict.pairs {
       for clash in pair.overlaps {
+        if site.arrangements[clash.arrangement].is_rare { continue }
         is_blackout = plain.blacks_out(site, pair.upstream, clash.arrangement)
         if is_blackout { cost.blackouts += 1 } else { cost.overlaps += 1 }
       }
@@ -355,6 +427,10 @@ test "no other safe settings would give a better check" (seed: Int) {
 
 test "nor would they with starts" (seed: Int) { expect_no_better_settings(started_station(seed)) }
 
+test "or for the everyday arrangements, where some are rare" (seed: Int) {
+  expect_no_better_settings(rare_station(seed))
+}
+
 fn expect_plain_suggestion(site: Station, steps: StepsPerDecade, budget: Size) {
   surveyed = Survey(site, steps)
   expect suggest_from(surveyed, Charts(surveyed, :every_setting, 2), budget)
@@ -376,6 +452,25 @@ test "so is that of one with starts" (seed: Int, budget: u8) {
 test "those stations often have a change that's withheld" {
   counts = List.filled_by(200, seed => suggest(started_station(seed), 1).withheld.size)
   expect counts.count(count => count > 0) >= 10
+}
+
+test "one with rare arrangements gets the plain suggestion, on any budget" (seed: Int, budget: u8) {
+  expect_plain_suggestion(rare_station(seed), 10, each(budget, budget % 8))
+}
+
+test "those often have a breaker that holds others, which is sometimes moved and sometimes not" {
+  var moved = 0, left = 0
+  for seed in 0..200 {
+    site = rare_station(seed)
+    (bars, _) = find_bars(Survey(site, 1), Rides(site))
+    changes = suggest(site, 1).changes
+    for index in 0..site.breakers.size {
+      if bars.holds_of(index).is_empty() { continue }
+      if changes.any(change => change.breaker == index) { moved += 1 } else { left += 1 }
+    }
+  }
+
+  expect min(moved, left) >= 15
 }
 
 test "one with extreme starts gets the plain suggestion too" (seed: u64) {
