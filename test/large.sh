@@ -54,6 +54,35 @@ expect 1 'Starts passed: 10000 of 20000' check started
 expect 0 'Starts passed: 20000 of 20000' suggest started
 expect 0 '* a start that it carries' draw started b0
 
+# The last 19,000 or so of 20,000 breakers have none below them. They're too slow for their cables in
+# a storm, so each holds all of those above it. With no everyday overlap they're left as they are.
+# Otherwise they all have to be moved, to let those above be slowed.
+stormy() {
+  study 20000 28 | awk -v step="$1" '
+    /^cable/ { print "cable thin size=35mm2 k=143 rating=100A" }
+    /^breaker/ {
+      b = n++
+      if (b >= 715) { $4 = "set=p2"; $5 = "cable=thin" }
+      else $4 = "set=p" step * (b == 0 ? 5 : b <= 28 ? 4 : 3)
+    }
+    { print }
+    END {
+      print "arrangement storm rare"
+      for (b = 0; b < n; b++) print "  fault b" b " 10kA 12kA"
+    }'
+}
+
+stormy 1 > graded
+expect 1 'Findings: 19285 now, and 19285 with' suggest graded
+stormy 0 > ungraded
+expect 0 'Suggested settings, for review: 20000' suggest ungraded
+expect 0 'b19999 (p0)' draw ungraded b19999 --suggested
+
+# The rare arrangements are named just before the line about too many combinations.
+sed 's/^arrangement a[24]/& rare/' deep > deep-rare
+expect 1 'Treated as rare: a2, a4.' suggest deep-rare
+grep -A 1 'Treated as rare' out | grep -q 'better settings may exist'
+
 expect 1 'Pairs passed: 7 of 11,' check --steps 100000 "$(dirname "$0")/../examples/polar-base.txt"
 
 # Checks every byte that a command prints. The sums are of what the plain program printed, when it
