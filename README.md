@@ -18,9 +18,11 @@ A finding from `check` looks like this:
 
 `suggest` looks for the fewest breakers that leave a cable unprotected, then the fewest unwanted trips, then the fewest blackouts, then the fewest other overlaps, and then the fewest changes. It checks the station again with those settings, and reports what would remain. It never edits the study.
 
+Findings in an arrangement that's marked `rare` don't count in that comparison, and a line such as "Treated as rare: emergency." names those arrangements. Their findings are still reported, and still make the exit code 1. So a cable that's only unprotected in a rare arrangement may stay so. But a breaker that's changed has to protect the cables in every arrangement, and a cable that some breaker saves now stays saved in all of them. That may bar a position, or call for a second change further down. Overloads and unwanted trips belong to no arrangement, so they always count.
+
 An unwanted trip is a setting that's rated below its `load`, or a start that a breaker may not ride through. No breaker is moved to a position that may trip on a start which it now rides through. If that's all that keeps a breaker from protecting the cables, a line such as "Left pump at 20x" names the position.
 
-If a breaker leaves a cable unprotected and can't be moved, those above it may be all that save the cable. They're only moved to positions that keep the protection they give now, so a blackout may remain. Any change to a breaker with no `cable` comes with a warning to check what it feeds.
+If a breaker leaves a cable unprotected and isn't moved, those above it may be all that save the cable. They're only moved to positions that keep the protection they give now, so a blackout may remain. Any change to a breaker with no `cable` comes with a warning to check what it feeds.
 
 A breaker has a choice if it may be moved to another position. `suggest` finds the best settings in either of these cases:
 
@@ -61,19 +63,22 @@ The exit code is 1 if `check` finds something, or if something would remain afte
     arrangement one-generator   # the least and most current of a fault from a breaker to the next
       fault main   550A 1.2kA
       fault heater 210A 850A
+    arrangement emergency rare  # it's checked like any other, but the settings aren't chosen for it
+      fault main   300A 500A
+      off heater
 
 - A comment begins with a `#`, at the start of a line or after a space. A name can't have one.
 - A curve's points are joined by straight lines on log-log paper. Currents can't fall, and times can't rise. Below its first point a breaker doesn't trip, and every position's last point has to reach the highest fault or start that the breaker carries. Repeat `earliest` or `latest` to go on to another line.
 - The units are A, kA, ms, s, min, h and mm2. A cable's `k` is its material's factor, such as 115 for copper in PVC, and its `rating` is the current that it can carry as installed.
 - A breaker comes after the one that it's `under`. Its `cable` is the one that leaves it. No position that's rated below its `load` is suggested, nor, if it has no `cable`, one that's rated above its present one. All three are optional.
 - A breaker may have any number of `start` lines. Starts happen one at a time. A breaker above carries the start's current, plus the largest `load` from the starting breaker up to itself, less the starting breaker's own. A missing load counts as 0. A breaker rides through a start if the start's time is apart from its earliest time at that current, with no margin.
-- Each arrangement needs a `fault` line for every breaker, or `off NAME`, which covers those below it too.
+- Each arrangement needs a `fault` line for every breaker, or `off NAME`, which covers those below it too. The word `rare` may follow its name. The others are everyday ones, and there has to be at least one.
 
 A cable counts as protected if its own breaker clears every fault within (kS/I)², is rated no higher than the cable, and is sure to trip at 1.45 times the cable's rating. A fault further down flows through it too. If that's more than the cable's rating, the fault's own breaker has to clear it within the same limit, or the cable is listed under "Unprotected further up". NOTES.md has the assumptions behind that, and the smaller rules.
 
 ## What's proved, and what's only tested
 
-The proofs start from a study that has been read, and cover every station. They say nothing about a run that stops with an error. Those about `check` and `suggest` show that nothing is passed or suggested without grounds. That they raise no false alarms is only tested.
+The proofs start from a study that has been read, and cover every station and every arrangement, rare or not. They say nothing about a run that stops with an error. Those about `check` and `suggest` show that nothing is passed or suggested without grounds. That they raise no false alarms is only tested.
 
 ### Suggestions
 
@@ -124,8 +129,8 @@ Three things that those rest on aren't proved:
 - On random stations, the passes, findings and blackouts agree with the plain version, including at currents between the tested ones.
 - On random stations, every cable that a fault would overheat is named, and no fault overheats the cable of a breaker that's changed.
 - On random stations, the unwanted trips are those that the plain version finds, one for each breaker and start, and the "Left" lines name the positions that it does.
-- On random stations, every breaker above one that can't be moved keeps the protection that it gives, and no more positions are barred than that takes.
-- No other safe settings beat the suggestion, on random stations that are small enough to try them all. With three levels of up to 405 positions, it's what a plain search of every combination finds.
+- On random stations, every breaker above one that isn't moved keeps the protection that it gives, and no more positions are barred than that takes.
+- No other safe settings beat the suggestion, on random stations that are small enough to try them all. That includes leaving a rare arrangement's findings out of the comparison. With three levels of up to 405 positions, it's what a plain search of every combination finds.
 - Reading a study and refusing a bad one, the fine grid's spacing, the reports' totals, and the drawings.
 
 The slow, plain versions of the reader, the search, the suggestion and the reports are in `src/plain_*.tests`, and the fast ones are compared with them.
@@ -150,6 +155,8 @@ Checking the suggested settings adds little, unless cables are near their limits
 A cable that's left unprotected under a changed breaker is swept in full, to check that it's still saved. With 18,000 of those, `suggest` takes four times as long, and about 5 s at the finest steps.
 
 With a start on each of the 20,000 breakers, `check` takes about a third longer and `suggest` about twice as long, even if most of the starts may trip something.
+
+Rare arrangements add little. If 19,000 breakers leave a cable unprotected in a rare one alone, `suggest` takes about 0.2 s.
 
 `awk -v feeders=1 -f test/dials.awk` prints a study of 50 breakers in three levels, each with its own 405 positions, in 8 arrangements. `suggest` searches it in full in about a second and 20 MB. One with 64 arrangements and more corners took 6 s.
 
