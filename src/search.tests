@@ -173,6 +173,25 @@ test "and with holds in a large tree" {
   expect_plain_picks(with_holds(edit rng, nodes), 60)
 }
 
+// Returns a node of two choices that bars its parent's second.
+fn holder(parent: Size?) -> Draft {
+  var row = [u8(0); lanes]
+  row[1] = 1
+  Draft {
+    parent,
+    choices: [Choice { column: 0, kind: :stays }, Choice { column: 1, kind: :changes }],
+    links: [],
+    rows: [],
+    holds: if parent is some(upstream) { [Hold { upstream, rows: [row] }] } else { [] },
+  }
+}
+
+test "many nodes may hold the top while they're held by nodes beyond the budget" {
+  var nodes: List<Draft> = [holder(none)]
+  for _ in 0..20 { nodes.append([holder(0), holder(nodes.size)]) }
+  expect_plain_picks(nodes, 4)
+}
+
 // Returns the budget for a chain of nodes with these numbers of choices, and more beside its last.
 fn budget_of(chained: [Size], beside: Size = 0) -> Size {
   choices = [Choice { column: 0, kind: :stays }]
