@@ -78,50 +78,53 @@ A cable counts as protected if its own breaker clears every fault within (kS/I)�
 
 ## What's proved, and what's only tested
 
-The proofs start from a study that has been read, and cover every station and every arrangement, rare or not. They say nothing about a run that stops with an error. Those about `check` and `suggest` show that nothing is passed or suggested without grounds. That they raise no false alarms is only tested.
+The proofs start from a study that has been read, and cover every station and every arrangement, rare or not. They say nothing about a run that stops with an error. They show that nothing unsafe is passed or suggested, given the three things under "What the proofs rest on". That there are no false alarms, and that a suggestion helps, is only tested.
+
+Below, one time is *apart* from another if it comes first by at least 1 part in 10,000. A fault is *cleared in time* if the breaker's latest time is apart from the cable's limit, (kS/I)². If no cable is given, it only means that the breaker is sure to trip.
 
 ### Suggestions
 
 These are checked on every suggestion, and it's proved that none gets past the check. That the search only picks settings that pass is tested. If it didn't, the program would stop before it printed any.
 
-- A suggested setting is one of that breaker's listed positions. It's rated for the breaker's load, and it meets both of the cable's overload rules. If no cable is given, its rating isn't above the present one.
-- It clears a fault in time at every tested current, in every arrangement. At each one, either the time of a corner at a lower current is within (kS/I)², in exact whole numbers, or the vector code's two times are apart.
-- Its faults don't overheat a cable above it, and no fault further down overheats its cable. Both have the same grounds, and the same gaps, as the verdicts below.
-- If some breaker would save a cable at the present settings, some breaker still saves it at the suggested ones. For an overload, the cable's own breaker or one above it meets both rules. For a fault, a breaker on its way has a time that's apart from the cable's at that tested current, or the fault's own breaker has the grounds of a verdict at all of them. A fault within the rating of a cable further up doesn't count for that cable.
+- A suggested setting is one of that breaker's listed positions. It's rated for the breaker's own load, and it meets both of the cable's overload rules. If no cable is given, its rating isn't above the present one.
+- It clears its own faults in time at every tested current, in every arrangement.
+- Its faults are cleared in time for the cables above it too, and so are the faults further down for its cable. A fault within the rating of a cable further up doesn't count for that cable.
+- If some breaker would save a cable at the present settings, some breaker still saves it at the suggested ones. For an overload, the cable's own breaker or one above it meets both rules. For a tested fault, a breaker on its way clears it in time.
 - It adds no unwanted trip. A breaker that's rated for its load now still is, and one that rides through a start now still does.
 
-The types hold every breaker to a listed position, and each node of the search to at least one choice. That's checked whenever one is made or changed.
+That holds when all of the changes are made together. The position in a "Left" line isn't checked, and with a rare arrangement it can take away a cable's last protection (see REVIEWS.md).
 
 ### Verdicts
 
-These are proved of what `check` and `suggest` run:
+These are proved of `check` at the present settings, and of `suggest` at exactly the suggested ones. The exit code is only 0 if every breaker meets all three of these rules:
 
-- Every breaker is judged against its cable, and against every breaker and cable above it. `check` does that at the present settings, and `suggest` at exactly the suggested ones.
-- A pair that isn't passed is a finding, and any finding makes the exit code 1. If the report can't be written, it's higher. Each finding is in a part of the report, and every part is printed. That a part has as many findings as were counted is checked as it's written.
-- A pair is passed only if there are grounds at every tested current of every arrangement's faults: both ends, every corner of every position of the breaker and of those above it, and every step of the fine grid. The grounds at a current are one of these:
-  - The vector code's two times are apart there.
-  - They're apart with room for rounding at a current on each side of it, and neither curve changes from one line to another in between.
-  - The slowest time of the lower curve's line is apart, with that room, from the fastest of the upper's.
-- A cable has a finding unless it meets both overload rules, and every fault that flows through it is cleared in time. That covers each tested current of its own breaker's faults, and each one above its rating of the faults further down. The grounds are the same as a pair's, against the cable's limit, or that the breaker's I²t is within (kS)² with room for rounding at a current on each side, on the same line.
-- A breaker has an unwanted trip unless it's rated for its load, and rides through each start of its own and of the breakers below it. That means that the start's time is apart from the vector code's earliest time, at the current that the breaker carries.
+- **Pairs.** Its latest time, plus the margin, is apart from the earliest time of every breaker above it. That's so at every tested current of every arrangement's faults: both ends, every corner of every position of the breaker and of those above it, and every step of the fine grid.
+- **Cables.** It meets both of its cable's overload rules, and clears a fault at each of those currents in time. It does so for every cable further up too, if the fault is above that cable's rating.
+- **Loads and starts.** It's rated for its own load, and rides through each start of its own and of the breakers below it.
+
+A breaker gets at least one finding for each of those rules that it breaks, and the exit code is then 1, or higher if the report can't be written. Every finding that's counted is printed, which is checked as the report is written. That the list is complete, with a finding for each pair, cable, start and arrangement that fails, is only tested. So is what each finding says.
+
+Two of the counts are proved too, up to where they're put into words:
+
 - "Starts passed" is never more than the number that their own breaker and every one above it ride through.
-- A live breaker's trip counts as a blackout exactly when that breaker feeds every live circuit. The counts behind "3 of 7 circuits" are the true ones.
-- The room that's left is enough. If each time is within its bound in `src/sweep.stet`, then what's measured to be surely apart, or surely touching, is so exactly, and a sweep agrees wherever the exact ratio is that far from touching. That covers finite times: a breaker's from 1 µs to a million seconds, and a cable's from 10⁻³⁰ to 10³⁰ seconds.
-
-Three things that those rest on aren't proved:
-
-- **The times' accuracy.** It's tested that they match a plain version's to 1 part in 100,000, and are within the tighter bounds too, on random and extreme curves. `test/accuracy.stet` also tries the power function at every F32 from 1/256 to 120, of either sign.
-- **That the fast grid is the plain one.** What's said above of a pair and of a cable has that as a condition. It's tested on random ranges, and on whole grids of every size up to 1,000 steps and of six sizes up to 100,000.
-- **That the exact ratio of two lines' times is convex** on log-log paper, so that it's never higher between two currents than at both, and likewise I²t. That's algebra, and the comparisons with a full sweep test it.
+- The counts behind "3 of 7 circuits" are the true ones, and a live breaker's trip counts as a blackout exactly when that breaker feeds every live circuit.
 
 ### Drawings
 
-`draw` runs a full sweep, in which the vector code works out both times at every tested current. These are proved of it:
+`draw` runs a full sweep, which works out both times at every tested current. It's proved that the sweep compares the breaker with every one above it, and passes a pair exactly when it meets the rule for pairs. It tests both ends of each fault range, and every step of the grid and every corner within it. At each current, it uses the same line of a curve as `check` and `suggest` do. Turning the results into a picture is only tested.
 
-- Each breaker is paired with every breaker above it. A pair is passed exactly when the lower one's latest time, plus the margin, is apart from the upper one's earliest time at every tested current of every arrangement's faults.
-- The tested currents include both ends of each fault range, and every step of the grid and every corner within it.
-- At each current, it uses the same line of a curve as `check` and `suggest` do.
+### What the proofs rest on
+
+These three things aren't proved:
+
+- **That the times are right,** both a breaker's from its curve and a cable's limit from its size and `k`. It's tested that they match a plain version's to 1 part in 100,000, and are within the tighter bounds in `src/sweep.stet` too, on random and extreme curves. `test/accuracy.stet` also tries the power function at every F32 from 1/256 to 120, of either sign.
+- **That `check` and `suggest` find the fine grid's steps correctly.** They use a fast version of the grid, and what's said above of their pairs and cables depends on its matching the plain one. That's tested on random ranges, and on whole grids of every size up to 1,000 steps and of six sizes up to 100,000.
+- **That two curves which are apart at two currents are apart between them,** as long as neither has a corner there. `check` and `suggest` rely on that to pass over most currents, for cables as well as pairs. It follows by algebra, since the ratio of two lines' times is convex on log-log paper, and the comparisons with a full sweep test it.
+
+If the times are within their bounds, it's proved that there's enough room for rounding:
+
 - Two times that count as apart still are if each is off by 2 parts in 100,000. That covers times and margins of up to 10 million seconds, where the first time is at least 0.1 µs.
+- Where `check` and `suggest` take two times to be surely apart or surely touching, the exact ones are too, and by enough for a full sweep to agree. That covers a breaker's times from 1 µs to a million seconds, and a cable's from 10⁻³⁰ to 10³⁰ seconds.
 
 ### Only tested
 
