@@ -956,6 +956,39 @@ test "a study with no everyday arrangement is refused, and so is any other word"
   })
 }
 
+test "a position whose curve begins below its rating is refused, with or without a load"
+    with scenarios {
+  study = """
+    curve dial-1.0
+      earliest 1.05x 2h, 5x 6s, 5x 10ms, 10kA 10ms
+      latest   1.3x 2h, 6x 8s, 6x 40ms, 10kA 40ms
+    curve dial-0.5
+      earliest 0.525x 2h, 2.5x 6s, 2.5x 10ms, 10kA 10ms
+      latest   0.65x 2h, 3x 8s, 3x 40ms, 10kA 40ms
+    curve delayed
+      earliest 1.05x 2h, 2.7x 30s, 2.7x 240ms, 25kA 240ms
+      latest   1.3x 2h, 3.3x 35s, 3.3x 320ms, 25kA 320ms
+    model incomer
+      position fixed curve=delayed rating=160A
+    model frame-100
+      position full curve=dial-1.0 rating=100A
+      position half curve=dial-0.5 rating=100A
+    cable wire size=50mm2 k=143 rating=150A
+    breaker main model=incomer set=fixed
+    breaker heater under=main model=frame-100 set=full load=90A cable=wire
+    arrangement normal
+      fault main   1kA  4kA
+      fault heater 500A 2kA
+    """
+  with_tool(() => {
+    write_file("dial", each(study, study.replace(" load=90A", "")))
+    expect run_command("{each("suggest", "check")} dial") == CommandResult {
+      exit_code: 2,
+      stderr: "breakers: dial:14: position half is rated 100 A, but curve dial-0.5 begins at 52.5 A. Its rating has to be the current that it carries as set\n",
+    }
+  })
+}
+
 test "draw shows a breaker at its present or its suggested setting" with scenarios {
   with_tool(() => {
     expect run_command("draw base ice-drill") == CommandResult { stdout: polar_base_draw }
