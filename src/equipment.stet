@@ -37,8 +37,9 @@ pub fn Band.find_crossing(self) -> Microamps? {
   none
 }
 
-// One way that a breaker can be set.
+// One way that a breaker can be set. Loads are judged by its rating, so it never trips below that.
 pub data Position { name: Text, rating: Microamps, band: Band }
+  where rating <= band.earliest.corners[0].current
 
 // A kind of breaker.
 pub data Model { positions: List<Position> }

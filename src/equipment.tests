@@ -48,7 +48,7 @@ test "2.5 mm2 of copper in PVC takes 287.5 A for one second" {
 
 // What a cable that's rated at 100 makes of a breaker.
 fn overload_of(rating: Microamps, sure_to_trip: Microamps) -> Overload? {
-  band = Band { earliest: step_curve(10, 500), latest: step_curve(sure_to_trip, 500) }
+  band = Band { earliest: step_curve(rating, 500), latest: step_curve(sure_to_trip, 500) }
   Cable { name: "any", area: 1, k: 1, rating: 100 }.overload(Position { name: "any", rating, band })
 }
 
