@@ -21,6 +21,7 @@
 13. A suggestion never adds an unwanted trip.
 14. A start is passed only if its own breaker and every one above it ride through it.
 15. A study with no rare arrangement gets the answers that it did before there were any, as fast.
+16. No breaker is passed at, or moved to, a position whose curve begins below its rating.
 
 ## Other rules
 

@@ -69,6 +69,7 @@ The exit code is 1 if `check` finds something, or if something would remain afte
 
 - A comment begins with a `#`, at the start of a line or after a space. A name can't have one.
 - A curve's points are joined by straight lines on log-log paper. Currents can't fall, and times can't rise. Below its first point a breaker doesn't trip, and every position's last point has to reach the highest fault or start that the breaker carries. Repeat `earliest` or `latest` to go on to another line.
+- A position's `rating` is the current that it carries as set. If any position's earliest curve begins below its rating, the study is refused, whether or not that position is used. So a dial that lowers the trip currents goes in the `rating`, and not in the curve.
 - The units are A, kA, ms, s, min, h and mm2. A cable's `k` is its material's factor, such as 115 for copper in PVC, and its `rating` is the current that it can carry as installed.
 - A breaker comes after the one that it's `under`. Its `cable` is the one that leaves it. No position that's rated below its `load` is suggested, nor, if it has no `cable`, one that's rated above its present one. All three are optional.
 - A breaker may have any number of `start` lines. Starts happen one at a time. A breaker above carries the start's current, plus the largest `load` from the starting breaker up to itself, less the starting breaker's own. A missing load counts as 0. A breaker rides through a start if the start's time is apart from its earliest time at that current, with no margin.

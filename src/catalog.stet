@@ -88,6 +88,13 @@ fn read_position(line: Line, templates: Map<Text, Template>) -> Position {
     )
   }
 
+  pickup = band.earliest.first().current
+  if pickup < rating {
+    fail line.mistake(
+      "position {fields.name} is rated {units.current_text(rating)}, but curve {name} begins at {units.current_text(pickup)}. Its rating has to be the current that it carries as set"
+    )
+  }
+
   Position { name: fields.name, rating, band }
 }
 

@@ -42,6 +42,10 @@ test complaint {
   "32A", "2kA"                  => "4: at a rating of 2000 A, the point at 10000 A has less current or more time than the one before"
   "32A", "1000kA"               => "2: at a rating of 1000000 A, a current is outside the range 0.000001A to 1000kA"
   "20ms", "2ms"                 => "6: curve C's earliest time is later than its latest at 160 A"
+  "1.1x", "1x"                  => "accepted"
+  "1.1x", "0.999x"              => "6: position low is rated 16 A, but curve C begins at 15.98 A. Its rating has to be the current that it carries as set"
+  "1.1x", "32A"                 => "6: curve C's earliest time is later than its latest at 23.2 A"
+  "1.1x", "20A"                 => "7: position high is rated 32 A, but curve C begins at 20 A. Its rating has to be the current that it carries as set"
   "curve=C", "curve=D"          => "6: there's no curve named D"
   "high", "low"                 => "7: position low is given twice"
   "model m", "model n\nmodel m" => "5: a model needs at least one position"

@@ -192,6 +192,12 @@ fn read_position(line: Line, templates: Map<Text, Template>) -> Position {
     )
   }
 
+  if plain.trip_time(band.earliest, :earliest, rating - 1).is_finite() {
+    fail line.mistake(
+      "position {fields.name} is rated {units.current_text(rating)}, but curve {name} begins at {units.current_text(band.earliest.corners[0].current)}. Its rating has to be the current that it carries as set"
+    )
+  }
+
   Position { name: fields.name, rating, band }
 }
 

@@ -27,7 +27,7 @@ test "the smallest and largest quantities can be drawn" {
       earliest {low} {slow}, {high} {fast}
       latest {low} {slow}, {high} {fast}
     model m
-      position p curve=c rating=1A
+      position p curve=c rating={low}
     breaker b model=m set=p
     arrangement a
       fault b {low} {high}

@@ -146,6 +146,12 @@ test start_complaint {
   "start 10kA 1s", "1000kA"     => "10: hut carries 1009991 A when stove starts, but position low's curve ends at 10000 A"
 }
 
+test "a curve that begins below a rating is refused even in a model that no breaker has" {
+  spare = "curve S\nearliest 15.999999A 1h, 2kA 5ms\nlatest 2x 1h, 2kA 9ms\nmodel s\nposition p curve=S rating=16A"
+  expect read("{sample}\n{spare}") fails Mistake { line: 26, .. }
+  expect read("{sample}\n{spare.replace("15.999999A", "16A")}").models.size == 2
+}
+
 test "a # in a model's name doesn't take a breaker off the tree" {
   study = sample
     .replace("model m", "model m#1")
