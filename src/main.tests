@@ -956,6 +956,14 @@ test "a study with no everyday arrangement is refused, and so is any other word"
   })
 }
 
+// Expects all that a command prints for a whole study.
+fn expect_output(command: Str, study: Str, exit_code: u8, stdout: Str) {
+  with_tool(() => {
+    write_file("study", study)
+    expect run_command("{command} study") == CommandResult { exit_code, stdout }
+  })
+}
+
 test "a position whose curve begins below its rating is refused, with or without a load"
     with scenarios {
   study = """
@@ -987,6 +995,59 @@ test "a position whose curve begins below its rating is refused, with or without
       stderr: "breakers: dial:14: position half is rated 100 A, but curve dial-0.5 begins at 52.5 A. Its rating has to be the current that it carries as set\n",
     }
   })
+}
+
+test "a Left line comes with the change that keeps a cable below it protected" with scenarios {
+  study = """
+    curve B
+      earliest 1.13x 1h, 3x 3.5s, 3x 4ms, 6kA 2ms
+      latest   1.45x 1h, 5x 7s, 5x 20ms, 6kA 8ms
+    curve D
+      earliest 1.13x 1h, 10x 0.4s, 10x 4ms, 6kA 2ms
+      latest   1.45x 1h, 20x 1.2s, 20x 20ms, 6kA 8ms
+    curve delayed
+      earliest 1.05x 2h, 2.7x 30s, 2.7x 240ms, 25kA 240ms
+      latest   1.3x 2h, 3.3x 35s, 3.3x 320ms, 25kA 320ms
+    curve quick
+      earliest 1.05x 2h, 9x 4s, 9x 40ms, 25kA 40ms
+      latest   1.3x 2h, 11x 5s, 11x 80ms, 25kA 80ms
+    model feeder
+      position delayed curve=delayed rating=50A
+      position quick   curve=quick   rating=50A
+    model motor
+      position 5x  curve=B rating=16A
+      position 20x curve=D rating=16A
+    cable thick size=16mm2  k=115 rating=68A
+    cable thin  size=1.5mm2 k=115 rating=17A
+    breaker hut model=feeder set=delayed cable=thick
+      start 500A 100ms
+    breaker pump under=hut model=motor set=20x cable=thin
+    arrangement normal
+      fault hut  1kA  4kA
+      fault pump 400A 900A
+    arrangement emergency rare
+      fault hut  600A 900A
+      fault pump 200A 300A
+    """
+  expect_output("suggest", study, 1, """
+    Suggested settings, for review: 1
+      Set pump to 5x (now 20x).
+      Left hut at delayed. Position quick would protect the cables, but may trip on a start.
+      Treated as rare: emergency.
+
+    Findings: 3 now, and 1 with these settings, as follows.
+
+    Unprotected: 1
+      With normal, a fault below hut may overheat its cable, thick.
+        Faults of 3258 A to 4000 A.
+        Worst at 4000 A: hut may take 320 ms, and the cable lasts 212 ms.
+
+    Pairs passed: 1 of 1, with a margin of 0 s
+    Cables protected: 1 of 2
+    Starts passed: 1 of 1
+    Currents evaluated: 1,487
+
+    """)
 }
 
 test "draw shows a breaker at its present or its suggested setting" with scenarios {
