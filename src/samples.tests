@@ -163,6 +163,35 @@ pub fn storm_study(seed: Int) -> Text {
   text + calm + storm
 }
 
+// Returns the study of a deep tree whose cables often need a shorter delay or a lower pickup, which
+// a start may bar. So it often has "Left" lines, some of them above cables that are at risk.
+pub fn held_study(seed: Int) -> Text {
+  var rng = random.new(seed), text = dial_curves([3, 5, 10])
+  var calm = "arrangement calm\n", storm = "arrangement storm rare\n"
+  for index in 0..rng.between(2, 5) {
+    is_feeder = index == 0 or rng.chance(0.4)
+    text.add("model m{index}\n")
+    for position in 0..rng.between(2, 3) {
+      is_delayed = if position == 0 { is_feeder } else { rng.chance(0.2) }
+      pickup = if is_feeder == (position == 0) { pick(edit rng, [3, 5]) } else { 10 }
+      curve = "c{if rng.chance(0.2) { 5 } else { pickup }}-{if is_delayed { 320 } else { 10 }}"
+      text.add("  position p{position} curve={curve} rating={pick(edit rng, [20, 20, 30])}A\n")
+    }
+
+    (size, rating) = (if is_feeder { 6 } else { 2 }, pick(edit rng, [25, 40, 40]))
+    text.add("cable w{index} size={size}mm2 k=115 rating={rating}A\n")
+    text.add("breaker b{index} model=m{index} set=p0 cable=w{index}")
+    text.add(if index > 0 { " under=b{max(index - pick(edit rng, [1, 1, 2]), 0)}\n" } else { "\n" })
+    if rng.chance(0.6) { text.add("  start {if is_feeder { 400 } else { 150 }}A 200ms\n") }
+
+    (strong, weak) = (size * pick(edit rng, [180, 250]), pick(edit rng, [200, 200, 350]))
+    calm.add("  fault b{index} 350A {strong}A\n")
+    storm.add("  fault b{index} {weak}A {weak + 10}A\n")
+  }
+
+  text + calm + storm
+}
+
 const top = 1_000_000_000_000
 
 // Returns a number of any magnitude. It's often the same as an earlier one, or very near it.

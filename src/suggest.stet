@@ -393,6 +393,23 @@ pub spec fn keeps_cables_saved(survey: Survey, settings: [Size], grid: Axis) -> 
   }
 }
 
+// Whether that's so whichever of the withheld changes are made on top of these settings.
+pub spec fn keeps_them_saved_with(
+  survey: Survey,
+  settings: [Size],
+  withheld: [Change],
+  grid: Axis,
+) -> Bool {
+  every followed: [Size] {
+    if followed.size == settings.size and every index, position in followed {
+      position == settings[index]
+        or any change in withheld { change.breaker == index and change.position == position }
+    } {
+      keeps_cables_saved(survey, followed, grid)
+    }
+  }
+}
+
 // Whether the changes are safe for the cables that other breakers' faults flow through. The grid is
 // only listed if some cable is left unprotected.
 fn are_cables_safe(survey: Survey, settings: [Size]) -> Bool {
@@ -446,6 +463,14 @@ pub fn suggest_from(survey: Survey, charts: Charts, budget: Size? = none) -> Sug
 
   // If some breaker would save a cable at the present settings, some breaker still does.
   claim keeps_cables_saved(survey, result.settings(site), zone.grid_for(site, survey.steps))
+
+  // That's so if any of the "Left" lines are followed as well.
+  claim keeps_them_saved_with(
+    survey,
+    result.settings(site),
+    result.withheld,
+    zone.grid_for(site, survey.steps),
+  )
 
   // It adds no unwanted trip.
   claim unwanted.adds_none(site, result.settings(site))

@@ -285,9 +285,8 @@ fn threats(site: Station, index: Size, owner: Size, grid: Axis) -> List<Microamp
   })
 }
 
-fn expect_cables_saved(site: Station, budget: Size) {
-  (surveyed, grid) = (Survey(site, 10), zone.grid_for(site, 10))
-  changed = apply(site, suggest_from(surveyed, Charts(surveyed, :every_setting), budget).changes)
+fn expect_still_saved(site: Station, changed: Station) {
+  grid = zone.grid_for(site, 10)
   for index in 0..site.breakers.size {
     if plain.is_saved_from_overload(site, index) {
       expect plain.is_saved_from_overload(changed, index)
@@ -302,6 +301,15 @@ fn expect_cables_saved(site: Station, budget: Size) {
       }
     }
   }
+}
+
+// Makes the suggested changes, along with none, some or all of those that "Left" lines name.
+fn expect_cables_saved(site: Station, budget: Size) {
+  surveyed = Survey(site, 10)
+  suggestion = suggest_from(surveyed, Charts(surveyed, :every_setting), budget)
+  var sets: List<List<Change>> = [suggestion.changes]
+  for change in suggestion.withheld { sets.append(sets.map(earlier => earlier + [change])) }
+  for changes in sets { expect_still_saved(site, apply(site, changes)) }
 }
 
 test "a cable that some breaker saves now is still saved by some breaker" (seed: Int, budget: u8) {
@@ -329,6 +337,10 @@ fn rare_station(seed: Int) -> Station {
 
 test "and when the fault is in a rare arrangement" (seed: Int, budget: u8) {
   expect_cables_saved(rare_station(seed), budget)
+}
+
+test "and when a Left line is followed above a cable that's at risk" (seed: Int, budget: u8) {
+  expect_cables_saved(reader.read(samples.held_study(seed)), budget)
 }
 
 test "a breaker that rides through a start now still does, by the plain version" (
