@@ -1050,6 +1050,38 @@ test "a Left line comes with the change that keeps a cable below it protected" w
     """)
 }
 
+test "a cable that's only unprotected in a rare arrangement is protected" with scenarios {
+  study = """
+    curve B
+      earliest 1.13x 1h, 3x 3.5s, 3x 4ms, 6kA 2ms
+      latest 1.45x 1h, 5x 7s, 5x 20ms, 6kA 8ms
+    curve C
+      earliest 1.13x 1h, 3x 3.5s, 5x 1.2s, 5x 4ms, 6kA 2ms
+      latest 1.45x 1h, 5x 7s, 10x 2s, 10x 20ms, 6kA 8ms
+    model mcb
+      position C curve=C rating=16A
+      position B curve=B rating=16A
+    cable 1.5-pvc size=1.5mm2 k=115 rating=17.5A
+    breaker heater model=mcb set=C load=10A cable=1.5-pvc
+    arrangement everyday
+      fault heater 260A 1.4kA
+    arrangement emergency rare
+      fault heater 90A 300A
+    """
+  expect_output("suggest", study, 0, """
+    Suggested settings, for review: 1
+      Set heater to B (now C).
+      Treated as rare: emergency.
+
+    Findings: 1 now, and none with these settings.
+
+    Pairs passed: 0 of 0, with a margin of 0 s
+    Cables protected: 1 of 1
+    Currents evaluated: 1,197
+
+    """)
+}
+
 test "draw shows a breaker at its present or its suggested setting" with scenarios {
   with_tool(() => {
     expect run_command("draw base ice-drill") == CommandResult { stdout: polar_base_draw }

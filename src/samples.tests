@@ -182,7 +182,9 @@ pub fn held_study(seed: Int) -> Text {
     text.add("cable w{index} size={size}mm2 k=115 rating={rating}A\n")
     text.add("breaker b{index} model=m{index} set=p0 cable=w{index}")
     text.add(if index > 0 { " under=b{max(index - pick(edit rng, [1, 1, 2]), 0)}\n" } else { "\n" })
-    if rng.chance(0.6) { text.add("  start {if is_feeder { 400 } else { 150 }}A 200ms\n") }
+    if rng.chance(0.6) {
+      text.add("  start {if is_feeder { 400 } else { 150 }}A 200ms\n")
+    }
 
     (strong, weak) = (size * pick(edit rng, [180, 250]), pick(edit rng, [200, 200, 350]))
     calm.add("  fault b{index} 350A {strong}A\n")
