@@ -7,7 +7,7 @@ import ./losses { Losses }
 import ./station { Station }
 import ./suggest { Change, Suggestion }
 import ./sweeps
-import ./zone { Clash, Zone }
+import ./zone { Zone }
 import ./gap
 
 fn exposed_above(below: Zone, site: Station, index: Size, position: Position) -> List<Size> {
@@ -18,19 +18,6 @@ fn exposed_above(below: Zone, site: Station, index: Size, position: Position) ->
 fn protects(below: Zone, site: Station, index: Size, position: Position) -> Bool {
   check.protection(below, site.cable(index), position).is_complete()
     and exposed_above(below, site, index, position).is_empty()
-}
-
-pub fn has_everyday(site: Station, clashes: [Clash]) -> Bool {
-  clashes.any(clash => not site.arrangements[clash.arrangement].is_rare)
-}
-
-// Whether a breaker now leaves a cable unprotected from an overload, or in an everyday arrangement.
-fn fails_every_day(below: Zone, site: Station, index: Size) -> Bool {
-  position = site.position(index)
-  own = check.protection(below, site.cable(index), position)
-  own.overload is not none or has_everyday(site, own.exposures) or site.above(index).any(owner => {
-    has_everyday(site, check.exposures_above(below, site.cable(owner), position))
-  })
 }
 
 fn is_safe(below: Zone, site: Station, index: Size, position: Position) -> Bool {
@@ -78,7 +65,7 @@ fn node(site: Station, index: Size, grid: Axis, others: [List<Size>], losses: Lo
   windows = below.faults.map(fault => below.tested.window(fault.range))
   margin = site.margin_seconds()
 
-  var links = site.above(index).map(upstream => {
+  links = site.above(index).map(upstream => {
     var costs = List<Cost>()
     for earliest in rows(site, upstream, others[upstream], position => below.earliest(position)) {
       for latest in latest_rows {
@@ -97,7 +84,7 @@ fn node(site: Station, index: Size, grid: Axis, others: [List<Size>], losses: Lo
     Link { upstream, costs }
   })
 
-  var costs: List<Cost> = [Cost { unprotected: u32(fails_every_day(below, site, index)) }]
+  var costs: List<Cost> = [Cost { unprotected: u32(not protects(below, site, index, site.position(index))) }]
   for at in others[index] {
     keeps_rating = site.positions(index)[at].rating == site.position(index).rating
     costs.push(Cost { changes: 1, changed_ratings: if keeps_rating { 0 } else { 1 } })
@@ -105,18 +92,6 @@ fn node(site: Station, index: Size, grid: Axis, others: [List<Size>], losses: Lo
 
   for choice, at in [breaker.setting] + others[index] {
     costs[choice].unwanted = u32(sweeps.count_unwanted(site, index, site.positions(index)[at]))
-  }
-
-  // If it may be left as it is, those above have to keep the protection that it leans on.
-  if plain_search.first_fit(costs) == 0 and not protects(below, site, index, site.position(index)) {
-    owners = exposed_above(below, site, index, site.position(index))
-    for edit link in links {
-      for row, at in others[link.upstream] {
-        if owners.has(link.upstream) or not still_backs_up(site, index, link.upstream, at, grid) {
-          link.costs[(row + 1) * costs.size].barred = 1
-        }
-      }
-    }
   }
 
   Node { parent: breaker.parent, costs, links }

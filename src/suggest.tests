@@ -363,8 +363,8 @@ fn exposes_above(verdict: check.Verdict) -> Bool {
   verdict.pairs.any(pair => not pair.exposures.is_empty())
 }
 
-// Counts what a check finds outside the rare arrangements once the changes are made, or returns
-// none if one of them is unsafe in any arrangement.
+// Counts what a check finds once the changes are made, apart from the rare arrangements' overlaps.
+// It returns none if one of the changes is unsafe in any arrangement.
 fn score(site: Station, changes: [Change], grid: Axis) -> Cost? {
   changed = apply(site, changes)
   verdicts = sweeps.judge_all(changed, grid)
@@ -395,10 +395,7 @@ fn score(site: Station, changes: [Change], grid: Axis) -> Cost? {
 
   for index, verdict in verdicts {
     cost.unwanted += u32(sweeps.count_unwanted(site, index, changed.position(index)))
-    exposures = verdict.protection.exposures + verdict.pairs.flat_map(pair => copy pair.exposures)
-    if verdict.protection.overload is not none or plain_suggest.has_everyday(site, exposures) {
-      cost.unprotected += 1
-    }
+    if not verdict.protection.is_complete() or exposes_above(verdict) { cost.unprotected += 1 }
 
     for pair in verdict.pairs {
       for clash in pair.overlaps {
@@ -439,8 +436,23 @@ test "no other safe settings would give a better check" (seed: Int) {
 
 test "nor would they with starts" (seed: Int) { expect_no_better_settings(started_station(seed)) }
 
-test "or for the everyday arrangements, where some are rare" (seed: Int) {
+test "or where some arrangements are rare" (seed: Int) {
   expect_no_better_settings(rare_station(seed))
+}
+
+// Returns whether each breaker leaves a cable unprotected once the suggested changes are made.
+fn left_unprotected(site: Station, suggestion: Suggestion) -> List<Bool> {
+  sweeps.judge_all(apply(site, suggestion.changes), zone.grid_for(site, 1))
+    .map(verdict => not verdict.protection.is_complete() or exposes_above(verdict))
+}
+
+test "the word rare never costs a cable its protection, or changes a Left line" (seed: Int) {
+  site = each(rare_station(seed), reader.read(samples.held_study(seed)))
+  var everyday = copy site
+  for edit arrangement in everyday.arrangements { arrangement.is_rare = false }
+  (marked, unmarked) = (suggest(site, 1), suggest(everyday, 1))
+  expect left_unprotected(site, marked) == left_unprotected(site, unmarked)
+  expect marked.withheld == unmarked.withheld
 }
 
 fn expect_plain_suggestion(site: Station, steps: StepsPerDecade, budget: Size) {
