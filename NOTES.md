@@ -2,7 +2,7 @@
 
 ## Open questions
 
-- **Should `suggest` mend a cable that's only unprotected in a rare arrangement?** Taken as no, since findings in a rare one don't count. So the breaker may be left as it is even if it has a safe position, and the cable is still reported. Rules 2 and 10 still cover rare arrangements, so one can bar a position, or call for a second change further down.
+None.
 
 ## Rules that must always hold
 
@@ -15,9 +15,9 @@
 7. Passing over currents never changes an answer: `check` and `suggest` print what a sweep of every tested current would.
 8. Every breaker is judged. Each finding is printed, and makes the exit code 1, even in a rare arrangement.
 9. What "would remain" is judged with exactly the suggested settings, and the present ones for every other breaker.
-10. If some breaker would save a cable from a tested fault or an overload at the present settings, some breaker still saves it at the suggested ones. That includes a rare arrangement's faults.
+10. If some breaker would save a cable from a tested fault or an overload at the present settings, some breaker still saves it at the suggested ones. That includes a rare arrangement's faults. Following a "Left" line, along with the suggested changes, never takes away a cable's last protection either.
 11. I'm never told to raise the rating of a breaker whose cable isn't given.
-12. Unless `suggest` says that better settings may exist, no allowed settings are better for the everyday arrangements. It never says so within the limits that README.md gives.
+12. Unless `suggest` says that better settings may exist, no allowed settings are better, leaving out a rare arrangement's blackouts and other overlaps. It never says so within the limits that README.md gives.
 13. A suggestion never adds an unwanted trip.
 14. A start is passed only if its own breaker and every one above it ride through it.
 15. A study with no rare arrangement gets the answers that it did before there were any, as fast.
@@ -37,7 +37,7 @@ The owner has decided these:
 - An unwanted trip comes after a cable and before a blackout. So a suggestion may add a blackout to end one.
 - Starts aren't faults. No pair or cable is judged at them, and they aren't among the "Currents evaluated".
 - A breaker with no `cable`, which a fault may not trip, gets a "Left" line like any other.
-- When `suggest` compares settings, findings in a rare arrangement don't count, not even to break a tie. Overloads and unwanted trips belong to no arrangement, so they count even for a breaker that's only live in a rare one.
+- When `suggest` compares settings, a rare arrangement's blackouts and other overlaps don't count, not even to break a tie. An unprotected cable, further up or not, counts there just as in an everyday one, even if protecting it adds an everyday blackout. Overloads and unwanted trips belong to no arrangement, so they count even for a breaker that's only live in a rare one.
 
 And these are the smaller ones:
 
@@ -53,7 +53,6 @@ And these are the smaller ones:
 - If such a breaker's faults may overheat a cable further up, that cable's breaker is left as it is too, even if it has findings of its own.
 - If such a breaker doesn't clear a tested current in time for a cable, its own or one further up, every breaker above it that now does may only be moved to a position that does too. That's so even if another would still save the cable. With no cable of its own, "in time" means sure to trip. A current within the rating of a cable further up doesn't count for that cable.
 - If such a breaker fails an overload rule, every breaker above it that now meets both rules for its cable may only be moved to a position that does too.
-- A breaker whose faults only outlast a cable in a rare arrangement limits those above it in the same ways, for as long as it's left as it is. If it can be moved, `suggest` moves it when that frees them to do better for the everyday arrangements.
 - Every change to a breaker with no cable comes with a warning, after any about its load. It may still be given a longer delay or a higher pickup.
 - A blackout that only a barred position would mend remains, and is reported like any other.
 - A fault that may overheat several cables is a finding for each. For a cable further up, its range leaves out the currents within that cable's rating.

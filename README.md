@@ -18,7 +18,7 @@ A finding from `check` looks like this:
 
 `suggest` looks for the fewest breakers that leave a cable unprotected, then the fewest unwanted trips, then the fewest blackouts, then the fewest other overlaps, and then the fewest changes. It checks the station again with those settings, and reports what would remain. It never edits the study.
 
-Findings in an arrangement that's marked `rare` don't count in that comparison, and a line such as "Treated as rare: emergency." names those arrangements. Their findings are still reported, and still make the exit code 1. So a cable that's only unprotected in a rare arrangement may stay so. But a breaker that's changed has to protect the cables in every arrangement, and a cable that some breaker saves now stays saved in all of them. That may bar a position, or call for a second change further down. Overloads and unwanted trips belong to no arrangement, so they always count.
+Blackouts and other overlaps in an arrangement that's marked `rare` don't count in that comparison, and a line such as "Treated as rare: emergency." names those arrangements. They're still reported, and still make the exit code 1. An unprotected cable, further up or not, counts in a rare arrangement just as in an everyday one, even if protecting it adds an everyday blackout. Overloads and unwanted trips belong to no arrangement, so they always count.
 
 An unwanted trip is a setting that's rated below its `load`, or a start that a breaker may not ride through. No breaker is moved to a position that may trip on a start which it now rides through. If that's all that keeps a breaker from protecting the cables, a line such as "Left pump at 20x" names the position.
 
@@ -63,7 +63,7 @@ The exit code is 1 if `check` finds something, or if something would remain afte
     arrangement one-generator   # the least and most current of a fault from a breaker to the next
       fault main   550A 1.2kA
       fault heater 210A 850A
-    arrangement emergency rare  # it's checked like any other, but the settings aren't chosen for it
+    arrangement emergency rare  # it's checked like any other, but its overlaps don't choose settings
       fault main   300A 500A
       off heater
 
@@ -134,7 +134,7 @@ If the times are within their bounds, it's proved that there's enough room for r
 - On random stations, every cable that a fault would overheat is named, and no fault overheats the cable of a breaker that's changed.
 - On random stations, the unwanted trips are those that the plain version finds, one for each breaker and start, and the "Left" lines name the positions that it does.
 - On random stations, every breaker above one that isn't moved keeps the protection that it gives, and no more positions are barred than that takes.
-- No other safe settings beat the suggestion, on random stations that are small enough to try them all. That includes leaving a rare arrangement's findings out of the comparison. With three levels of up to 405 positions, it's what a plain search of every combination finds.
+- No other safe settings beat the suggestion, on random stations that are small enough to try them all. That includes leaving a rare arrangement's overlaps out of the comparison. The word `rare` changes neither which breakers leave a cable unprotected, nor the "Left" lines. With three levels of up to 405 positions, it's what a plain search of every combination finds.
 - Reading a study and refusing a bad one, the fine grid's spacing, the reports' totals, and the drawings.
 
 The slow, plain versions of the reader, the search, the suggestion and the reports are in `src/plain_*.tests`, and the fast ones are compared with them.

@@ -3,20 +3,14 @@
 import ./axis { Range }
 import ./probe { Probe }
 import ./station { Station }
-import ./tree { Hold, lanes }
 
 // The positions that each breaker mustn't be moved to. Its list is empty until one is barred.
-// `holds` has those that are only barred while some breaker stays, by that breaker.
-pub type Bars { barred: List<List<Bool>>, holds: Map<Size, List<Hold>> = Map() }
+pub type Bars { barred: List<List<Bool>> }
 
 pub fn Bars.new(breakers: Size) -> Bars { Bars { barred: List.filled(breakers, List<Bool>()) } }
 
 pub inline fn Bars.has(self, index: Size, position: Size) -> Bool {
   @barred[index].get(position) == true
-}
-
-pub inline fn Bars.holds_of(self, index: Size) -> [Hold] {
-  if @holds.get(index) is some(holds) { holds } else { [] }
 }
 
 // Whether a breaker has a position that isn't barred, besides its present one.
@@ -96,26 +90,4 @@ pub fn Bars.add_for(edit self, edit probe: Probe, owners: [Size]) {
   if site.overload(index, site.breakers[index].setting) is not none {
     @keep_overloads_off(site, index)
   }
-}
-
-// Returns a hold on the positions that are barred for a breaker, or none if there aren't any.
-fn Bars.as_hold(self, site: Station, upstream: Size) -> Hold? {
-  var rows = List.filled(site.positions(upstream).size.ceil_div(lanes), [u8(0); lanes])
-  for position, is_barred in @barred[upstream] {
-    rows[position / lanes][position % lanes] =
-      u8(is_barred and position != site.breakers[upstream].setting)
-  }
-
-  if rows.all(row => row == [0; lanes]) { none } else { Hold { upstream, rows } }
-}
-
-// Bars what `add_for` would, but only for as long as the probe's breaker stays.
-pub fn Bars.hold_for(edit self, edit probe: Probe, owners: [Size]) {
-  (site, index) = (probe.survey.site, probe.tested.index)
-  above = site.above(index)
-  before = (above + [index]).map(at => (at, copy @barred[at]))
-  @add_for(edit probe, owners)
-  holds = above.filter_map(upstream => @as_hold(site, upstream))
-  @holds[index] = holds
-  for (at, barred) in take before { @barred[at] = barred }
 }

@@ -884,27 +884,45 @@ test "an unwanted trip counts for a breaker that's only live in a rare one" with
     """)
 }
 
-test "a cable that's unprotected in a rare one is reported, and is still saved from above"
+// Only a fault in a storm is too weak for the pump's 20x.
+const stormy_pump = """
+  model feeder
+    position quick curve=quick rating=50A
+    position patient curve=patient rating=50A
+    position delayed curve=delayed rating=50A
+  cable thick size=16mm2 k=115 rating=63A
+  cable thin size=1.5mm2 k=115 rating=17A
+  breaker hut model=feeder set=quick cable=thick
+  breaker pump under=hut model=motor set=20x cable=thin
+  arrangement summer
+    fault hut 800A 900A
+    fault pump 400A 400A
+  arrangement storm rare
+    fault hut 800A 900A
+    fault pump 200A 280A
+  """
+
+test "a cable that's unprotected in a rare one is mended, which frees the breaker above"
     with scenarios {
-  // Only a fault in a storm is too weak for the pump's 20x. The hut's patient position would end
-  // the summer's blackout too, but the pump would have to be moved with it.
-  study = """
-    model feeder
-      position quick curve=quick rating=50A
-      position patient curve=patient rating=50A
-      position delayed curve=delayed rating=50A
-    cable thick size=16mm2 k=115 rating=63A
-    cable thin size=1.5mm2 k=115 rating=17A
-    breaker hut model=feeder set=quick cable=thick
-    breaker pump under=hut model=motor set=20x cable=thin
-    arrangement summer
-      fault hut 800A 900A
-      fault pump 400A 400A
-    arrangement storm rare
-      fault hut 800A 900A
-      fault pump 200A 280A
-    """
-  expect_with_motors("suggest", study, 1, """
+  expect_with_motors("suggest", stormy_pump, 0, """
+    Suggested settings, for review: 2
+      Set hut to patient (now quick).
+      Set pump to 5x (now 20x).
+      Treated as rare: storm.
+
+    Findings: 3 now, and none with these settings.
+
+    Pairs passed: 1 of 1, with a margin of 0 s
+    Cables protected: 2 of 2
+    Currents evaluated: 358
+
+    """)
+}
+
+test "if it can't be mended it's reported, and is still saved from above" with scenarios {
+  // The hut's patient position would end the summer's blackout too, but wouldn't save the cable.
+  study = stormy_pump.replace("model=motor", "model=D16")
+  expect_with_motors("suggest", "{study}\nmodel D16\nposition 20x curve=D rating=16A", 1, """
     Suggested settings, for review: 1
       Set hut to delayed (now quick).
       Treated as rare: storm.

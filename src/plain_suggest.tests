@@ -84,7 +84,9 @@ fn node(site: Station, index: Size, grid: Axis, others: [List<Size>], losses: Lo
     Link { upstream, costs }
   })
 
-  var costs: List<Cost> = [Cost { unprotected: u32(not protects(below, site, index, site.position(index))) }]
+  var costs: List<Cost> = [
+    Cost { unprotected: u32(not protects(below, site, index, site.position(index))) },
+  ]
   for at in others[index] {
     keeps_rating = site.positions(index)[at].rating == site.position(index).rating
     costs.push(Cost { changes: 1, changed_ratings: if keeps_rating { 0 } else { 1 } })

@@ -54,7 +54,7 @@ pub spec fn Faults.is_within(self, index: Int, range: Range?) -> Bool {
   ends.high == 0 or (range is some(whole) and whole.low <= ends.low and ends.high <= whole.high)
 }
 
-// A rare arrangement is judged like any other, but its findings don't count when settings are
+// A rare arrangement is judged like any other, but its overlaps don't count when settings are
 // compared. The others are everyday ones.
 pub data Arrangement { name: Text, faults: Faults, is_rare: Bool = false }
 

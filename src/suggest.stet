@@ -50,26 +50,6 @@ inline fn spares_every_cable(edit probe: Probe, position: Size) -> Bool {
   probe.clears_in_time(position) and probe.exposed_above(position).is_empty()
 }
 
-// The same, for the faults of the everyday arrangements alone.
-inline fn spares_them_every_day(edit probe: Probe, position: Size) -> Bool {
-  if spares_every_cable(edit probe, position) { return true }
-
-  (site, index) = (probe.survey.site, probe.tested.index)
-  if probe.tested.faults.all(fault => site.is_everyday(fault)) { return false }
-
-  everyday = probe.tested.faults.filter(fault => site.is_everyday(fault))
-  for owner in [index] + probe.exposed_above(position) {
-    probe.against_cable(position, owner)
-    for fault in everyday {
-      range =
-        probe.tested.part_above(fault.range, site.harmless_current(index, owner)) else continue
-      if probe.clashes_in(range) { return false }
-    }
-  }
-
-  true
-}
-
 // Whether a breaker may be moved to a position, as far as everything but the starts goes.
 inline fn may_move(edit probe: Probe, index: Size, bars: Bars, position: Size) -> Bool {
   site = probe.survey.site
@@ -116,8 +96,7 @@ simd fn list_choices(
 ) -> Size {
   site = probe.survey.site
   setting = site.breakers[index].setting
-  is_protected =
-    site.overload(index, setting) is none and spares_them_every_day(edit probe, setting)
+  is_protected = site.overload(index, setting) is none and spares_every_cable(edit probe, setting)
   choices.clear()
   choices.push(Choice {
     column: u32(setting),
@@ -155,9 +134,7 @@ fn find_withheld(edit probe: Probe, index: Size, bars: Bars, rides: Rides) -> Ch
 // works upward. It also returns the changes that are withheld from such breakers, in the study's
 // order.
 //
-// One that can be moved is sure to be, unless it's only in rare arrangements that it leaves a cable
-// unprotected. Then it has holds in place of bars, and the search weighs moving it against keeping
-// to them.
+// One that can be moved is sure to be, so nothing is barred for its sake.
 fn find_bars(survey: Survey, rides: Rides) -> (Bars, List<Change>) {
   (site, settings) = (survey.site, survey.site.settings())
   var bars = Bars(settings.size), probe = Probe(survey), choices = List<Choice>()
@@ -166,11 +143,7 @@ fn find_bars(survey: Survey, rides: Rides) -> (Bars, List<Change>) {
     if owners.is_empty() and site.overload(index, settings[index]) is none { continue }
 
     probe.move_to(index)
-    offered = list_choices(edit probe, index, bars, rides, edit choices)
-    if offered > 1 {
-      if choices[0].kind is :stays { bars.hold_for(edit probe, owners) }
-      continue
-    }
+    if list_choices(edit probe, index, bars, rides, edit choices) > 1 { continue }
 
     // This has to come first, since the new bars may hold the breaker itself.
     if find_withheld(edit probe, index, bars, rides) is some(change) { withheld.push(change) }
@@ -281,7 +254,7 @@ simd fn Builder.build(
     choices: @choices,
     links: @links,
     rows: @rows,
-    holds: bars.holds_of(index),
+    holds: [],
   }
 
   store.add(node, feeders[index] is none)

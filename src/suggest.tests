@@ -75,12 +75,12 @@ const stormy_link = thin_link
     "arrangement calm\nfault hut 500A 900A\nfault pump 150A 180A\narrangement storm rare",
   )
 
-test "no breaker is moved for a cable that's only unprotected in a rare arrangement" {
-  expect suggested(stormy_link).is_empty()
+test "a breaker is moved for a cable further up that's only unprotected in a rare arrangement" {
+  expect suggested(stormy_link) == ["pump fast"]
   expect suggested(stormy_link.replace(" rare", "")) == ["pump fast"]
 }
 
-test "unless that lets the cable's own breaker end an everyday blackout" {
+test "that lets the cable's own breaker end an everyday blackout" {
   study = stormy_link.replace("set=patient", "set=quick")
   expect suggested(study) == ["hut patient", "pump fast"]
 
@@ -93,13 +93,26 @@ test "unless that lets the cable's own breaker end an everyday blackout" {
   expect suggested(radio.replace("pump 150A 280A", "pump 150A 180A")) == ["hut patient"]
 }
 
-test "an everyday cable is protected even if the search is too short to see what must make way" {
+test "both are moved to protect a cable even if the search is too short to try them together" {
   // The hut's own faults outlast the link unless it's quick, and it can't be changed unless the
   // pump is.
   site = reader.read(stormy_link.replace("hut 500A", "hut 300A"))
   surveyed = Survey(site, 10)
   expect suggest_from(surveyed, Charts(surveyed, :every_setting), each(1, 100)).changes
     == [Change { breaker: 0, position: 0 }, Change { breaker: 1, position: 0 }]
+}
+
+test "a cable is protected in a rare arrangement even if that adds an everyday blackout" {
+  // Only its quick position clears the storm's faults in time, and that trips with the pump.
+  study = stormy_link
+    .replace("storm rare\n  fault hut 500A", "storm rare\n  fault hut 300A")
+    .replace("position fast curve=quick rating=16A\n", "")
+    .replace("pump 150A 280A", "pump 150A 180A")
+  expect suggested(study) == ["hut quick"]
+  site = reader.read(study)
+  verdicts = sweeps.judge_all(apply(site, suggest(site, 10).changes), zone.grid_for(site, 10))
+  expect verdicts[1].pairs[0].overlaps.any(clash => clash.arrangement == 0)
+  expect sweeps.judge_all(site, zone.grid_for(site, 10))[1].pairs[0].is_passed()
 }
 
 test "a position that's only unsafe in a rare arrangement still isn't suggested" {
@@ -482,19 +495,18 @@ test "one with rare arrangements gets the plain suggestion, on any budget" (seed
   expect_plain_suggestion(rare_station(seed), 10, each(budget, budget % 8))
 }
 
-test "those often have a breaker that holds others, which is sometimes moved and sometimes not" {
-  var moved = 0, left = 0
+test "those often have a breaker that's moved for a cable that's only at risk in a rare one" {
+  var moved = 0
   for seed in 0..200 {
     site = rare_station(seed)
-    (bars, _) = find_bars(Survey(site, 1), Rides(site))
-    changes = suggest(site, 1).changes
-    for index in 0..site.breakers.size {
-      if bars.holds_of(index).is_empty() { continue }
-      if changes.any(change => change.breaker == index) { moved += 1 } else { left += 1 }
-    }
+    verdicts = sweeps.judge_all(site, zone.grid_for(site, 1))
+    moved += suggest(site, 1).changes.count(change => {
+      exposures = verdicts[change.breaker].protection.exposures
+      exposures.size > 0 and exposures.all(clash => site.arrangements[clash.arrangement].is_rare)
+    })
   }
 
-  expect min(moved, left) >= 15
+  expect moved >= 30
 }
 
 test "one with extreme starts gets the plain suggestion too" (seed: u64) {

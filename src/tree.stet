@@ -5,8 +5,7 @@
 pub const lanes = 16
 
 // What a choice costs by itself. Any of the later kinds is worse than the ones before it. A setting
-// is unfit if it leaves a cable unprotected every day, or has more unwanted trips than another
-// choice.
+// is unfit if it leaves a cable unprotected, or has more unwanted trips than another choice.
 pub table Kind   | key: Int {
   stays          | 0
   changes        | 0b10

@@ -55,8 +55,7 @@ expect 0 'Starts passed: 20000 of 20000' suggest started
 expect 0 '* a start that it carries' draw started b0
 
 # The last 19,000 or so of 20,000 breakers have none below them. They're too slow for their cables in
-# a storm, so each holds all of those above it. With no everyday overlap they're left as they are.
-# Otherwise they all have to be moved, to let those above be slowed.
+# a storm, so they all have to be moved, whether or not those above are graded already.
 stormy() {
   study 20000 28 | awk -v step="$1" '
     /^cable/ { print "cable thin size=35mm2 k=143 rating=100A" }
@@ -73,7 +72,7 @@ stormy() {
 }
 
 stormy 1 > graded
-expect 1 'Findings: 19285 now, and 19285 with' suggest graded
+expect 0 'Findings: 19285 now, and none with' suggest graded
 stormy 0 > ungraded
 expect 0 'Suggested settings, for review: 20000' suggest ungraded
 expect 0 'b19999 (p0)' draw ungraded b19999 --suggested
