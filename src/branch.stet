@@ -2,12 +2,9 @@
 //
 // A node is open if it may change. Whatever involves just one open node is first added to the keys
 // of that node's choices, so that the search itself only visits the open ones.
-//
-// The present picks must break no hold. Then whatever is picked above it, an open node has a choice
-// that isn't ruled out, so no sum has more than one that is.
 import masks
 import parallel
-import ./tree { Choice, Hold, Row, Tree, lanes }
+import ./tree { Choice, Row, Tree, lanes }
 
 // The sum of some keys. It has the blackouts and overlaps above the changes and changed ratings,
 // with 32 bits for each of those.
@@ -24,12 +21,9 @@ inline fn widened(key: Int) -> Cost { cost_of(findings_in(key), edits_in(key)) }
 // A link between two open nodes, with a row for each of the lower one's choices.
 data Term { depth: Size, block: Size, shift: Int where 0 <= it < 40, rows: [Row] }
 
-// A hold between two open nodes. `open` is the upper one.
-data OpenHold { open: Size, depth: Size, hold: read Hold }
-
 // An open node. Those below it follow it, up to `end`. Its keys start at `keys`. Its terms are
 // `terms..terms_end`, and those from `near_terms` on are with the nearest open node above, from its
-// last block to its first. Its holds are `holds..holds_end`.
+// last block to its first.
 data Open {
   place: Size,
   depth: Size,
@@ -41,14 +35,12 @@ data Open {
   terms: Size,
   near_terms: Size,
   terms_end: Size,
-  holds: Size,
-  holds_end: Size,
   fork: Size? = none,
 }
 
 // An open node that has more than leaves below it. `branches` are the open nodes just below it that
 // aren't leaves. Its choices are tried in `order`. Each has a bit in `gentler` for every other
-// choice that gives no node below it more findings, and breaks no more holds.
+// choice that gives no node below it more findings.
 data Fork { branches: List<Size>, order: List<Size>, gentler: List<u64> }
 
 // A node on the way down to the one that's being added. `open` is the nearest one that's open,
@@ -64,7 +56,6 @@ pub type Branch {
   opens: List<Open> = [],
   keys: List<Int> = [],
   terms: List<Term> = [],
-  holds: List<OpenHold> = [],
   pressures: List<[u32; lanes]> = [],
   pressure_of: List<Size> = [],
   path: List<Step> = [],
@@ -101,17 +92,6 @@ inline fn Branch.add_open(edit self, place: Size, above: Size?) {
     }
   }
 
-  holds = @holds.size
-  for hold in searched.node_at(place).holds {
-    depth = searched.depth_of(hold.upstream)
-    step = copy @path[depth]
-    if step.is_open and step.open is some(open) {
-      @holds.push(OpenHold { open, depth, hold })
-    } else if hold.bars(step.column) {
-      @keys[keys] |= tree.ruled_out
-    }
-  }
-
   @opens.push(Open {
     place,
     depth: searched.places[place].depth,
@@ -123,40 +103,11 @@ inline fn Branch.add_open(edit self, place: Size, above: Size?) {
     terms,
     near_terms,
     terms_end: @terms.size,
-    holds,
-    holds_end: @holds.size,
   })
 }
 
-// Rules out the choices of an open node that a hold bars.
-fn Branch.rule_out(edit self, at: Size, hold: Hold) {
-  for i, choice in @opens[at].choices {
-    if hold.bars(choice.column) { @keys[@opens[at].keys + i] |= tree.ruled_out }
-  }
-}
-
-// If the nodes below leave an open node no choice but to stay, its holds are as firm as a closed
-// one's.
-fn Branch.pin_if_held(edit self, at: Size) {
-  open = copy @opens[at]
-  if @keys[open.keys + 1..open.keys + open.choices.size].any(key => key < tree.ruled_out) { return }
-
-  for i in open.holds..open.holds_end {
-    held = copy @holds[i]
-    @rule_out(held.open, held.hold)
-  }
-
-  @opens[at].holds_end = open.holds
-}
-
 inline fn Branch.add_closed(edit self, place: Size) {
-  searched = @tree
-  node = searched.node_at(place)
-  for hold in node.holds {
-    step = copy @path[searched.depth_of(hold.upstream)]
-    if @picks[place] == 0 and step.is_open and step.open is some(open) { @rule_out(open, hold) }
-  }
-
+  node = @tree.node_at(place)
   for at, link in node.links {
     step = @path[link.depth]
     if not step.is_open { continue }
@@ -175,7 +126,6 @@ simd fn Branch.fill(edit self, top: Size, budget: Size) -> Bool {
   @opens.clear()
   @keys.clear()
   @terms.clear()
-  @holds.clear()
   @pressures.clear()
   @pressure_of.clear()
 
@@ -220,7 +170,6 @@ simd fn Branch.fill(edit self, top: Size, budget: Size) -> Bool {
     open = copy @opens[at]
     if open.above is some(above) { @opens[above].end = max(@opens[above].end, open.end) }
     if searched.places[open.place].end == open.place + 1 { continue }
-    if open.holds < open.holds_end { @pin_if_held(at) }
     for i, choice in open.choices {
       (row, lane) = (@pressure_of[at] + 2 * Size(choice.column / lanes), choice.column % lanes)
       @keys[open.keys + i] += Int(@pressures[row][lane]) << tree.overlap_shift
@@ -234,24 +183,17 @@ simd fn Branch.fill(edit self, top: Size, budget: Size) -> Bool {
 // A branch with more open nodes than this is worth sharing among the cores.
 const large_branch = 400
 
-// Marks each pair of columns in which the first has more than the second.
-inline fn add_excess(edit excess: [Row; lanes], row: Row) {
-  for one in 0..lanes {
-    for k in 0..lanes { excess[one][k] |= row[one].saturating_sub(row[k]) }
-  }
-}
-
 // Only the columns of the first block are compared, so the others are just tried in full.
 simd fn Branch.fork(self, at: Size) -> Fork {
   open = @opens[at]
   var excess = [[u8(0); lanes]; lanes]
   for term in @terms[open.terms_end..@opens[open.end - 1].terms_end] {
     if term.depth != open.depth or term.block != 0 { continue }
-    for row in term.rows { add_excess(edit excess, row) }
-  }
-
-  for held in @holds[open.holds_end..@opens[open.end - 1].holds_end] {
-    if held.open == at { add_excess(edit excess, held.hold.rows[0]) }
+    for row in term.rows {
+      for one in 0..lanes {
+        for k in 0..lanes { excess[one][k] |= row[one].saturating_sub(row[k]) }
+      }
+    }
   }
 
   var gentler = List.filled(open.choices.size, u64(0))
@@ -297,7 +239,7 @@ fn Branch.add_forks(edit self) {
 }
 
 // Works out each of a node's keys with some of its terms, given the column that's picked at each
-// depth. Its holds count as far down as the columns go.
+// depth.
 inline fn Branch.fill_keys(
   self,
   open: Open,
@@ -312,30 +254,19 @@ inline fn Branch.fill_keys(
     if column / lanes != term.block { continue }
     for choice, edit key in keys { key += Int(term.rows[choice][column % lanes]) << term.shift }
   }
-
-  for held in @holds[open.holds..open.holds_end] {
-    if columns.get(held.depth) is some(column) and held.hold.bars(column) {
-      keys[0] |= tree.ruled_out
-    }
-  }
 }
 
 // The two halves of a cost, for each of a block of columns.
 data Sums { findings: [Int; lanes] = [0; lanes], edits: [Int; lanes] = [0; lanes] }
 
-// Adds a leaf's least key under each column. `terms` are its terms with this block, and `barred`
-// has the columns under which it can't stay.
-inline fn Sums.add_least(edit self, keys: [Int], terms: [Term], barred: Row) {
+// Adds a leaf's least key under each column. `terms` are its terms with this block.
+inline fn Sums.add_least(edit self, keys: [Int], terms: [Term]) {
   var least = [Int.max_value(); lanes]
   for choice, key in keys {
     var under = [key; lanes]
     for term in terms {
       row = term.rows[choice]
       for k in 0..lanes { under[k] += Int(row[k]) << term.shift }
-    }
-
-    if choice == 0 {
-      for k in 0..lanes { under[k] |= Int(barred[k] != 0) * tree.ruled_out }
     }
 
     for k in 0..lanes { least[k] = min(least[k], under[k]) }
@@ -370,13 +301,11 @@ simd fn Branch.add_leaves(self, at: Size, edit trail: Trail) {
     next = leaf.end
     if not is_leaf { continue }
 
-    @fill_keys(leaf, leaf.near_terms, trail.columns[..open.depth], edit trail.keys)
-    near_hold = @holds[leaf.holds..leaf.holds_end].first_where(held => held.open == at)
+    @fill_keys(leaf, leaf.near_terms, trail.columns, edit trail.keys)
     var terms = @terms[leaf.near_terms..leaf.terms_end]
     for block in reverse 0..trail.sums.size {
       count = terms.find_where(term => term.block != block) else terms.size
-      barred: Row = if near_hold is some(held) { held.hold.rows[block] } else { [0; lanes] }
-      trail.sums[block].add_least(trail.keys, terms[..count], barred)
+      trail.sums[block].add_least(trail.keys, terms[..count])
       terms = terms[count..]
     }
 

@@ -1,10 +1,8 @@
 // The search as it was before it was tuned: each round tries every combination of its free nodes.
 import random
 
-// Each field matters more than all of those after it. `barred` counts picks that aren't allowed
-// together.
+// Each field matters more than all of those after it.
 pub data Cost {
-  barred: u32 = 0,
   unprotected: u32 = 0,
   unwanted: u32 = 0,
   blackouts: u32 = 0,
@@ -17,7 +15,6 @@ Cost is Ordered
 
 fn Cost.plus(self, other: Cost) -> Cost {
   Cost {
-    barred: @barred + other.barred,
     unprotected: @unprotected + other.unprotected,
     unwanted: @unwanted + other.unwanted,
     blackouts: @blackouts + other.blackouts,
@@ -104,28 +101,7 @@ fn Round.improve(self, take picks: List<Size>) -> List<Size> {
   picks
 }
 
-// Returns the first of the choices that leave the fewest cables unprotected and unwanted trips.
-pub fn first_fit(costs: [Cost]) -> Size {
-  costs.find_min_by(cost => (cost.unprotected, cost.unwanted)) else panic("a node has a choice")
-}
-
-// Each node starts at its first choice, with two exceptions. One that has to move does so at once
-// if a node below may bar the move, and so does one whose first choice is then barred.
-fn first_picks(nodes: [Node]) -> List<Size> {
-  var picks = List<Size>()
-  for index, node in nodes {
-    fit = first_fit(node.costs)
-    may_be_barred = nodes.any(lower => lower.links.any(link => {
-      link.upstream == index and link.costs[fit * lower.costs.size].barred > 0
-    }))
-
-    picks.push(if may_be_barred { fit } else if node.cost(0, picks).barred > 0 { 1 } else { 0 })
-  }
-
-  picks
-}
-
-// Never ends up costing more than each node's first choice. The answer is exact unless
+// Starts from each node's first choice, and never ends up costing more. The answer is exact unless
 // some path down the tree has more than `budget` combinations of choices. Then a few levels at a
 // time are searched in full, until that gains nothing.
 pub fn cheapest(nodes: [Node], budget: Size) -> Answer {
@@ -136,7 +112,7 @@ pub fn cheapest(nodes: [Node], budget: Size) -> Answer {
     depths[index] = depths[parent] + 1
   }
 
-  var picks = first_picks(nodes), least = total_cost(nodes, picks)
+  var picks = List.filled(nodes.size, Size(0)), least = total_cost(nodes, picks)
   loop {
     before = least
     for top in 0..=(depths.max() else 0) {

@@ -60,36 +60,9 @@ fn try_all(searched: Tree, picks: [u32], tops: [Size], budget: Size) -> List<Res
     .flatten()
 }
 
-// Returns the pick to start from at each place, which is usually its first choice. A hold could
-// keep an unfit node there for ever, if the two are never searched together. So such a node starts
-// at its second, and so does each one that has to make way.
-fn first_picks(searched: Tree) -> List<u32> {
-  (nodes, place_of) = (searched.nodes, searched.place_of[..])
-  var picks = List.filled(nodes.size, u32(0))
-  for node in nodes {
-    for hold in node.holds {
-      if nodes[hold.upstream].choices is [first, second, ..]
-          and first.kind is :stays_unfit
-          and hold.bars(second.column) {
-        picks[place_of[hold.upstream]] = 1
-      }
-    }
-  }
-
-  for index, node in nodes {
-    for hold in node.holds {
-      if hold.bars(nodes[hold.upstream].choices[picks[place_of[hold.upstream]]].column) {
-        picks[place_of[index]] = 1
-      }
-    }
-  }
-
-  picks
-}
-
-// Breaks no hold, and never ends up costing more than each node's first choice. The answer is exact
-// unless some path down the tree has more than `budget` combinations of choices. Then a few levels
-// at a time are searched in full, until that gains nothing.
+// Starts from each node's first choice, and never ends up costing more. The answer is exact unless
+// some path down the tree has more than `budget` combinations of choices. Then a few levels at a
+// time are searched in full, until that gains nothing.
 pub fn cheapest(nodes: [Node], budget: Size) -> Answer {
   searched = Tree(nodes)
   var levels = List<List<u32>>()
@@ -99,7 +72,7 @@ pub fn cheapest(nodes: [Node], budget: Size) -> Answer {
   }
 
   var progress = Progress {
-    picks: first_picks(searched),
+    picks: List.filled(nodes.size, u32(0)),
     is_settled: List.filled(nodes.size, false),
   }
 

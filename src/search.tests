@@ -2,26 +2,13 @@ import random
 import sim
 import tasks
 import ./plain_search { Cost }
-import ./tree { Choice, Hold, Kind, Link, Row, Store, lanes }
+import ./tree { Choice, Kind, Link, Row, Store, lanes }
 
 // A node that owns its parts.
-data Draft {
-  parent: Size?,
-  choices: List<Choice>,
-  links: List<Link>,
-  rows: List<Row>,
-  holds: List<Hold> = [],
-}
+data Draft { parent: Size?, choices: List<Choice>, links: List<Link>, rows: List<Row> }
 
 fn Draft.node(self) -> Node {
-  Node {
-    parent: @parent,
-    offered: @choices.size,
-    choices: @choices,
-    links: @links,
-    rows: @rows,
-    holds: @holds,
-  }
+  Node { parent: @parent, offered: @choices.size, choices: @choices, links: @links, rows: @rows }
 }
 
 // Few findings, so that there are many ties. With ordered rows, some columns are gentler than
@@ -66,27 +53,6 @@ fn random_tree(edit rng: random.Rng, size: Size, most_choices: Size) -> List<Dra
   nodes
 }
 
-// Has most of the nodes that may stay or move bar some choices of those above them.
-fn with_holds(edit rng: random.Rng, take nodes: List<Draft>) -> List<Draft> {
-  share = [0.1, 0.5, 0.9][rng.below(3)]
-  for index in 0..nodes.size {
-    if nodes[index].choices is not [Choice { kind: :stays, .. }, _, ..] or rng.chance(0.2) {
-      continue
-    }
-
-    for upstream in chain(nodes, nodes[index].parent) {
-      var rows = List.filled(5, [u8(0); lanes])
-      for choice in nodes[upstream].choices[1..] {
-        rows[choice.column / lanes][choice.column % lanes] = u8(rng.chance(share))
-      }
-
-      nodes[index].holds.push(Hold { upstream, rows })
-    }
-  }
-
-  nodes
-}
-
 // Returns this node and those above it.
 fn chain(nodes: [Draft], start: Size?) -> List<Size> {
   index = start else return []
@@ -104,16 +70,6 @@ fn plain_node(nodes: [Draft], node: Draft) -> plain_search.Node {
     }))
 
     links.push(plain_search.Link { upstream, costs })
-  }
-
-  for hold in node.holds {
-    costs = nodes[hold.upstream].choices.flat_map(upper => {
-      List.filled_by(node.choices.size, at => Cost {
-        barred: u32(at == 0 and hold.bars(upper.column)),
-      })
-    })
-
-    links.push(plain_search.Link { upstream: hold.upstream, costs })
   }
 
   costs = node.choices.map(choice => match choice.kind {
@@ -140,13 +96,6 @@ fn expect_plain_picks(nodes: [Draft], budget: Size) {
   expect answer.is_exact == plain.is_exact
   for index, pick in answer.picks {
     expect pruned[index].choices[pick] == nodes[index].choices[plain.picks[index]]
-
-    // Whatever the plain search does, no hold is broken and no node stays unfit that could move.
-    if pick > 0 { continue }
-    expect nodes[index].choices is not [Choice { kind: :stays_unfit, .. }, _, ..]
-    for hold in nodes[index].holds {
-      expect not hold.bars(pruned[hold.upstream].choices[answer.picks[hold.upstream]].column)
-    }
   }
 }
 
@@ -161,50 +110,12 @@ test "and in a tree that's large enough to share among the cores" {
   expect_plain_picks(random_tree(edit rng, 900, 3), 60)
 }
 
-test "so are they when some nodes hold those above them" (seed: u64) {
-  var rng = random.new(seed)
-  nodes = random_tree(edit rng, 1 + rng.below(14), 4)
-  expect_plain_picks(with_holds(edit rng, nodes), each(1, 4, 10, 30, 1000))
-}
-
-test "and with holds in a large tree" {
-  var rng = random.new(each(1..4))
-  nodes = random_tree(edit rng, 900, 3)
-  expect_plain_picks(with_holds(edit rng, nodes), 60)
-}
-
-// Returns a node of two choices that bars its parent's second.
-fn holder(parent: Size?) -> Draft {
-  var row = [u8(0); lanes]
-  row[1] = 1
-  Draft {
-    parent,
-    choices: [Choice { column: 0, kind: :stays }, Choice { column: 1, kind: :changes }],
-    links: [],
-    rows: [],
-    holds: if parent is some(upstream) { [Hold { upstream, rows: [row] }] } else { [] },
-  }
-}
-
-test "many nodes may hold the top while they're held by nodes beyond the budget" {
-  var nodes: List<Draft> = [holder(none)]
-  for _ in 0..20 { nodes.append([holder(0), holder(nodes.size)]) }
-  expect_plain_picks(nodes, 4)
-}
-
 // Returns the budget for a chain of nodes with these numbers of choices, and more beside its last.
 fn budget_of(chained: [Size], beside: Size = 0) -> Size {
   choices = [Choice { column: 0, kind: :stays }]
   budget_for(List.filled_by(chained.size + beside, index => {
     level = min(index, chained.size - 1)
-    Node {
-      parent: Size.of(level - 1),
-      offered: chained[level],
-      choices,
-      links: [],
-      rows: [],
-      holds: [],
-    }
+    Node { parent: Size.of(level - 1), offered: chained[level], choices, links: [], rows: [] }
   }))
 }
 

@@ -248,15 +248,7 @@ simd fn Builder.build(
     above = site.breakers[upstream].parent
   }
 
-  node = Node {
-    parent: breaker.parent,
-    offered,
-    choices: @choices,
-    links: @links,
-    rows: @rows,
-    holds: [],
-  }
-
+  node = Node { parent: breaker.parent, offered, choices: @choices, links: @links, rows: @rows }
   store.add(node, feeders[index] is none)
 }
 

@@ -10,13 +10,11 @@ pub table Kind   | key: Int {
   stays          | 0
   changes        | 0b10
   changes_rating | 0b11
-  stays_unfit    | ruled_out
+  stays_unfit    | 1 << 62
 }
 
 // A key is a cost of one node's choice, as one number. The fields, from the one that matters most,
-// are an unfit setting or a broken hold, blackouts, other overlaps, a change, and a change of
-// rating.
-pub const ruled_out = 1 << 62
+// are an unfit setting, blackouts, other overlaps, a change, and a change of rating.
 pub const blackout_shift = 34
 pub const overlap_shift = 2
 
@@ -33,32 +31,16 @@ pub inline fn Link.shift(self) -> Int {
   if @is_blackout { blackout_shift } else { overlap_shift }
 }
 
-// The columns of a node above that mustn't be picked while this one stays at its first choice. It
-// has a row for each block of them, with 1 for those that are barred. That node's first choice
-// never is.
-pub data Hold { upstream: Size, rows: List<Row> }
-
-pub inline fn Hold.bars(self, column: Size) -> Bool { @rows[column / lanes][column % lanes] != 0 }
-
-// A node comes after its parent, and its first choice is its present one. Each link has a row for
-// each choice. The links run upward, and through each node's blocks in order. `offered` is how many
-// choices there were before the useless ones were dropped. Only a node that may either stay or move
-// has holds.
-pub data Node {
-  parent: Size?,
-  offered: Size,
-  choices: [Choice],
-  links: [Link],
-  rows: [Row],
-  holds: [Hold],
-} where choices.size > 0, holds.is_empty() or (choices.size > 1 and choices[0].kind is :stays)
+// A node comes after its parent, and starts at its first choice. Each link has a row for each
+// choice. The links run upward, and through each node's blocks in order. `offered` is how many
+// choices there were before the useless ones were dropped.
+pub data Node { parent: Size?, offered: Size, choices: [Choice], links: [Link], rows: [Row] }
+  where choices.size > 0
 
 pub inline fn Node.rows_of(self, link: Size) -> [Row] { @rows.chunk(link, @choices.size) }
 
 // Whether one choice would always be picked before another, whatever is picked above it.
 inline fn Node.beats(self, one: Size, other: Size) -> Bool {
-  if one == 0 and not @holds.is_empty() { return false }
-
   (key, other_key) = (@choices[one].kind.key, @choices[other].kind.key)
   if key > other_key or (key == other_key and one >= other) { return false }
 
@@ -71,8 +53,8 @@ inline fn Node.beats(self, one: Size, other: Size) -> Bool {
   excess == [0; lanes]
 }
 
-// A node's counts of choices, links and holds.
-data Entry { parent: Size?, offered: u32, choices: u32, links: u32, holds: u32 }
+// A node's counts of choices and links.
+data Entry { parent: Size?, offered: u32, choices: u32, links: u32 }
 
 // Holds what some nodes borrow, one after another. `kept` is only scratch space.
 pub type Store {
@@ -80,22 +62,20 @@ pub type Store {
   choices: List<Choice> = [],
   links: List<Link> = [],
   rows: List<Row> = [],
-  holds: List<Hold> = [],
   kept: List<Size> = [],
 }
 
 pub fn Store.new() -> Store { Store {} }
 
 // Adds a copy of a node. A leaf's choice affects no other node, so any that could never be picked
-// is left out, unless the search may start from it.
+// is left out.
 pub simd fn Store.add(edit self, node: Node, is_leaf: Bool) {
-  last_start = Int(not node.holds.is_empty())
   @kept.clear()
   @kept.push(0)
   for choice in 1..node.choices.size {
     if is_leaf {
       if @kept.any(earlier => node.beats(earlier, choice)) { continue }
-      @kept.retain(earlier => earlier <= last_start or not node.beats(choice, earlier))
+      @kept.retain(earlier => earlier == 0 or not node.beats(choice, earlier))
     }
 
     @kept.push(choice)
@@ -106,11 +86,9 @@ pub simd fn Store.add(edit self, node: Node, is_leaf: Bool) {
     offered: u32(node.offered),
     choices: u32(@kept.size),
     links: u32(node.links.size),
-    holds: u32(node.holds.size),
   })
 
   @links.extend(node.links)
-  @holds.extend(node.holds)
   for choice in @kept { @choices.push(node.choices[choice]) }
   for link in 0..node.links.size {
     for choice in @kept { @rows.push(node.rows[link * node.choices.size + choice]) }
@@ -129,7 +107,6 @@ pub fn nodes_in(stores: [Store]) -> List<Node> {
   nodes.reserve_exact(stores.sum(store => store.entries.size))
   for store in stores {
     var choices = store.choices[..], links = store.links[..], rows = store.rows[..]
-    var holds = store.holds[..]
     for entry in store.entries {
       row_count: Size = entry.choices * entry.links
       nodes.push(Node {
@@ -138,11 +115,9 @@ pub fn nodes_in(stores: [Store]) -> List<Node> {
         choices: choices[..entry.choices],
         links: links[..entry.links],
         rows: rows[..row_count],
-        holds: holds[..entry.holds],
       })
 
       (choices, links, rows) = (choices[entry.choices..], links[entry.links..], rows[row_count..])
-      holds = holds[entry.holds..]
     }
   }
 
@@ -180,8 +155,6 @@ pub fn Tree.new(nodes: [Node]) -> Tree {
 }
 
 pub inline fn Tree.node_at(self, place: Size) -> read Node { @nodes[@places[place].node] }
-
-pub inline fn Tree.depth_of(self, node: Size) -> Size { @places[@place_of[node]].depth }
 
 pub inline fn Tree.place_above(self, place: Size) -> Size? { @place_of[try @node_at(place).parent] }
 
