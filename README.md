@@ -93,7 +93,7 @@ These are checked on every suggestion, and it's proved that none gets past the c
 - If some breaker would save a cable at the present settings, some breaker still saves it at the suggested ones. For an overload, the cable's own breaker or one above it meets both rules. For a tested fault, a breaker on its way clears it in time.
 - It adds no unwanted trip. A breaker that's rated for its load now still is, and one that rides through a start now still does.
 
-That holds when all of the changes are made together. The position in a "Left" line isn't checked, and with a rare arrangement it can take away a cable's last protection (see REVIEWS.md).
+That holds when all of the changes are made together. The position in a "Left" line is checked against the first two rules. The fourth, that a saved cable stays saved, is checked for following any of those lines along with the changes.
 
 ### Verdicts
 

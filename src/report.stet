@@ -220,6 +220,17 @@ pub fn of_suggestion(
     zone.grid_for(survey.site, survey.steps),
   )
 
+  proved require every change in suggestion.withheld {
+    safety.is_rated(survey.site, change.breaker, change.position)
+  }
+
+  proved require suggest.keeps_them_saved_with(
+    survey,
+    suggestion.settings(survey.site),
+    suggestion.withheld,
+    zone.grid_for(survey.site, survey.steps),
+  )
+
   proved require unwanted.adds_none(survey.site, suggestion.settings(survey.site))
 
   // What would remain is judged at exactly the settings that the report opens with.

@@ -72,16 +72,38 @@ pub spec fn stays_saved_from_overload(site: Station, settings: [Size], index: Si
   }
 }
 
-pub fn is_still_saved_from_overload(site: Station, settings: [Size], index: Size) -> Bool {
-  proved require site.lists(settings)
-  claim if result { stays_saved_from_overload(site, settings, index) }
+// Whether each breaker is at its position in either the suggested settings or the `followed` ones,
+// which have every "Left" line followed too.
+pub spec fn is_mix(mixed: [Size], settings: [Size], followed: [Size]) -> Bool {
+  mixed.size == settings.size and every index, position in mixed {
+    position == settings[index] or followed.get(index) == position
+  }
+}
 
-  if site.overload(index, settings[index]) is none { return true }
+pub fn is_still_saved_from_overload(
+  site: Station,
+  settings: [Size],
+  followed: [Size],
+  index: Size,
+) -> Bool {
+  proved require site.lists(settings), site.lists(followed)
+  claim every mixed: [Size] {
+    if result and is_mix(mixed, settings, followed) {
+      stays_saved_from_overload(site, mixed, index)
+    }
+  }
+
+  if site.overload(index, settings[index]) is none
+      and site.overload(index, followed[index]) is none {
+    return true
+  }
 
   cable = site.cable(index) else panic("only a cable can be overloaded")
   savers = [index] + site.above(index)
-  savers.all(saver => cable.overload(site.position(saver)) is not none)
-    or savers.any(saver => cable.overload(site.positions(saver)[settings[saver]]) is none)
+  savers.all(saver => cable.overload(site.position(saver)) is not none) or savers.any(saver => {
+    cable.overload(site.positions(saver)[settings[saver]]) is none
+      and cable.overload(site.positions(saver)[followed[saver]]) is none
+  })
 }
 
 // Whether a breaker above a zone, at a new position, still clears each current that it now clears
@@ -168,37 +190,76 @@ fn still_backs_up(
   true
 }
 
-// Whether a breaker stays as it is, and each one above it that's changed still backs it up.
-pub fn is_still_saved(
+// Whether a breaker's faults stay saved in every mix that doesn't follow a line of its own.
+pub spec fn stays_saved_in_mixes(
   site: Station,
   settings: [Size],
+  followed: [Size],
   index: Size,
   owner: Size,
   grid: Axis,
 ) -> Bool {
-  proved require site.lists(settings)
-  claim if result { stays_saved(site, settings, index, owner, grid) }
+  opaque
+  every mixed: [Size] {
+    if is_mix(mixed, settings, followed) and mixed.get(index) == settings.get(index) {
+      stays_saved(site, mixed, index, owner, grid)
+    }
+  }
+}
+
+// Whether a breaker stays as it is, and each one above it that may be changed still backs it up.
+pub fn is_still_saved(
+  site: Station,
+  settings: [Size],
+  followed: [Size],
+  index: Size,
+  owner: Size,
+  grid: Axis,
+) -> Bool {
+  proved require site.lists(settings), site.lists(followed)
+  claim if result {
+    stays_saved_in_mixes(site, settings, followed, index, owner, grid)
+  } by {
+    prove every mixed: [Size] {
+      if is_mix(mixed, settings, followed) and mixed.get(index) == settings.get(index) {
+        stays_saved(site, mixed, index, owner, grid)
+      }
+    } by {
+      backups_keep_it_saved(site, mixed, index, owner, grid)
+    }
+  }
 
   if settings[index] != site.breakers[index].setting { return false }
 
   above = site.above(index)
-  if above.all(upstream => settings[upstream] == site.breakers[upstream].setting) { return true }
+  if above.all(upstream => {
+    present = site.breakers[upstream].setting
+    settings[upstream] == present and followed[upstream] == present
+  }) {
+    return true
+  }
 
   below = Zone(site, index, grid)
   prove is_zone_of(below, site, index, grid)
   for done, upstream in above {
     invariant every upper in above[..done] {
-      settings[upper] == site.breakers[upper].setting
-        or backs_up(site, index, owner, upper, settings[upper], grid)
+      (settings[upper] == site.breakers[upper].setting
+          or backs_up(site, index, owner, upper, settings[upper], grid))
+        and (followed[upper] == site.breakers[upper].setting
+          or backs_up(site, index, owner, upper, followed[upper], grid))
     }
 
-    if settings[upstream] != site.breakers[upstream].setting
-        and not still_backs_up(site, index, owner, upstream, settings[upstream], below) {
+    (suggested, named) = (settings[upstream], followed[upstream])
+    if suggested != site.breakers[upstream].setting
+        and not still_backs_up(site, index, owner, upstream, suggested, below) {
+      return false
+    }
+
+    if named != suggested and not still_backs_up(site, index, owner, upstream, named, below) {
       return false
     }
   }
 
-  proof backups_keep_it_saved(site, settings, index, owner, grid)
   true
 }
 

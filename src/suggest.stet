@@ -25,7 +25,8 @@ pub data Change { breaker: Size, position: Size }
 // combination. `withheld` has the changes that would protect cables which are left unprotected, but
 // that a start bars.
 pub data Suggestion { changes: List<Change>, withheld: List<Change>, is_exact: Bool }
-  where every i in 1..changes.size { changes[i - 1].breaker < changes[i].breaker }
+  where every i in 1..changes.size { changes[i - 1].breaker < changes[i].breaker },
+    every i in 1..withheld.size { withheld[i - 1].breaker < withheld[i].breaker }
 
 // Whether these are the suggested settings, and the present ones for every other breaker.
 pub spec fn Suggestion.leads_to(self, site: Station, settings: [Size]) -> Bool {
@@ -43,6 +44,19 @@ pub fn Suggestion.settings(self, site: Station) -> List<Size> {
   var settings = site.settings()
   for change in @changes { settings[change.breaker] = change.position }
   settings
+}
+
+// Returns some settings once the withheld changes are made as well.
+fn Suggestion.followed(self, take settings: List<Size>) -> List<Size> {
+  claim result.size == settings.size
+  claim every change in @withheld { result.get(change.breaker) == change.position }
+  claim every index, position in result {
+    position == settings[index] or any change in @withheld { change.breaker == index }
+  }
+
+  var followed = settings
+  for change in @withheld { followed[change.breaker] = change.position }
+  followed
 }
 
 // Whether a position clears every fault in time for all the cables that it flows through.
@@ -375,20 +389,43 @@ pub spec fn keeps_them_saved_with(
   }
 }
 
-// Whether the changes are safe for the cables that other breakers' faults flow through. The grid is
-// only listed if some cable is left unprotected.
-fn are_cables_safe(survey: Survey, settings: [Size]) -> Bool {
-  proved require survey.site.lists(settings)
-  claim if result { spares_feeders(survey, settings) }
+// Whether each breaker that's at another position in `followed` spares every cable there.
+fn are_spared_if_followed(survey: Survey, settings: [Size], followed: [Size]) -> Bool {
+  proved require settings.size == followed.size
   claim if result {
-    keeps_cables_saved(survey, settings, zone.grid_for(survey.site, survey.steps))
+    every index, position in followed {
+      position == settings[index] or tally.lists_exposed(survey, index, position, [])
+    }
   }
+
+  if followed == settings { return true }
+
+  for index, owners in tally.exposed_cables(survey, followed) {
+    if followed[index] != settings[index] and not owners.is_empty() { return false }
+  }
+
+  true
+}
+
+// Whether the changes are safe for the cables that other breakers' faults flow through, with or
+// without any of the further ones in `followed`. The grid is only listed if some cable is left
+// unprotected.
+fn are_cables_safe(survey: Survey, settings: [Size], followed: [Size]) -> Bool {
+  proved require survey.site.lists(settings), survey.site.lists(followed)
+  claim if result { spares_feeders(survey, settings) }
+  claim every mixed: [Size] {
+    if result and saving.is_mix(mixed, settings, followed) {
+      keeps_cables_saved(survey, mixed, zone.grid_for(survey.site, survey.steps))
+    }
+  }
+
+  if not are_spared_if_followed(survey, settings, followed) { return false }
 
   (site, present) = (survey.site, survey.site.settings())
   exposed = tally.exposed_cables(survey, settings)
   for index, owners in exposed {
     if owners.any(owner => settings[index] != present[index] or settings[owner] != present[owner])
-        or not saving.is_still_saved_from_overload(site, settings, index) {
+        or not saving.is_still_saved_from_overload(site, settings, followed, index) {
       return false
     }
   }
@@ -397,8 +434,16 @@ fn are_cables_safe(survey: Survey, settings: [Size]) -> Bool {
 
   grid = zone.grid_for(site, survey.steps)
   verdicts = parallel.filled_by(exposed.size, index => {
-    exposed[index].all(owner => saving.is_still_saved(site, settings, index, owner, grid))
+    exposed[index].all(owner => saving.is_still_saved(site, settings, followed, index, owner, grid))
   })
+
+  prove every index, owners in exposed {
+    every owner in owners {
+      if verdicts[index] {
+        saving.stays_saved_in_mixes(site, settings, followed, index, owner, grid)
+      }
+    }
+  }
 
   not verdicts.has(false)
 }
@@ -429,7 +474,18 @@ pub fn suggest_from(survey: Survey, charts: Charts, budget: Size? = none) -> Sug
   // If some breaker would save a cable at the present settings, some breaker still does.
   claim keeps_cables_saved(survey, result.settings(site), zone.grid_for(site, survey.steps))
 
-  // That's so if any of the "Left" lines are followed as well.
+  // A "Left" line's position is rated as a suggested one is, and clears its own faults in time.
+  claim every change in result.withheld {
+    safety.is_rated(site, change.breaker, change.position)
+      and safety.clears_faults(
+        site,
+        change.breaker,
+        change.position,
+        zone.grid_for(site, survey.steps),
+      )
+  }
+
+  // Cables stay saved if any of those lines are followed as well.
   claim keeps_them_saved_with(
     survey,
     result.settings(site),
@@ -443,7 +499,8 @@ pub fn suggest_from(survey: Survey, charts: Charts, budget: Size? = none) -> Sug
   suggestion = propose(survey, charts, budget)
   settings = suggestion.settings(survey.site)
   if not are_safe(survey.site, survey.steps, suggestion.changes)
-      or not are_cables_safe(survey, settings)
+      or not are_safe(survey.site, survey.steps, suggestion.withheld)
+      or not are_cables_safe(survey, settings, suggestion.followed(settings))
       or not unwanted.is_none_added(survey.site, settings) {
     panic("only safe positions are offered")
   }

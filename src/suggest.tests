@@ -192,6 +192,11 @@ test "one unsafe change among safe ones is refused" {
   expect not are_safe(site, 10, safe + [Change { breaker: 0, position: delayed }])
 }
 
+// Checks some settings that come with no "Left" line.
+fn are_safe_alone(survey: Survey, settings: [Size]) -> Bool {
+  are_cables_safe(survey, settings, settings)
+}
+
 test "so is a change at either end of a fault that may outlast a cable further up" {
   site = reader.read(
     thin_link.replace(
@@ -201,12 +206,16 @@ test "so is a change at either end of a fault that may outlast a cable further u
   )
   (quick, patient, twin, fast, slow) = (0, 1, 0, 1, 2)
   surveyed = Survey(site, 10)
-  expect are_cables_safe(surveyed, [patient, slow]) and are_cables_safe(surveyed, [quick, fast])
-  expect not are_cables_safe(surveyed, [quick, slow])
-  expect not are_cables_safe(surveyed, [patient, twin])
+  expect are_safe_alone(surveyed, [patient, slow]) and are_safe_alone(surveyed, [quick, fast])
+  expect not are_safe_alone(surveyed, [quick, slow])
+  expect not are_safe_alone(surveyed, [patient, twin])
+
+  // A "Left" line's position has to spare the cables too.
+  expect are_cables_safe(surveyed, [patient, slow], [patient, fast])
+  expect not are_cables_safe(surveyed, [patient, slow], [patient, twin])
 }
 
-test "so is a change that takes away a cable's last protection" {
+test "so is a change or a Left line that takes away a cable's last protection" {
   study = """
     curve c
       earliest 1.1x 10s, 5x 10s, 5x 10ms, 10kA 10ms
@@ -228,7 +237,12 @@ test "so is a change that takes away a cable's last protection" {
     each(study, study.replace("rating=17A", "rating=40A"), study.replace("1.5mm2", "50mm2"))
   )
   surveyed = Survey(site, 10)
-  expect are_cables_safe(surveyed, [1, 2]) and not are_cables_safe(surveyed, [2, 2])
+  expect are_safe_alone(surveyed, [1, 2]) and not are_safe_alone(surveyed, [2, 2])
+
+  // The hut's line may be followed without the pump's.
+  pump = each(2, 0)
+  expect are_cables_safe(surveyed, [0, 2], [1, pump])
+  expect not are_cables_safe(surveyed, [0, 2], [2, pump])
 }
 
 test "so is a change that adds an unwanted trip" {
@@ -354,6 +368,21 @@ test "and when the fault is in a rare arrangement" (seed: Int, budget: u8) {
 
 test "and when a Left line is followed above a cable that's at risk" (seed: Int, budget: u8) {
   expect_cables_saved(reader.read(samples.held_study(seed)), budget)
+}
+
+test "those stations often have one above a cable that's left unprotected" {
+  var leaning = 0
+  for seed in 0..400 {
+    site = reader.read(samples.held_study(seed))
+    suggestion = suggest(site, 1)
+    for index, is_left in left_unprotected(site, suggestion) {
+      leaning += Int(
+        is_left and suggestion.withheld.any(line => site.above(index).has(line.breaker))
+      )
+    }
+  }
+
+  expect leaning >= 10
 }
 
 test "a breaker that rides through a start now still does, by the plain version" (
@@ -507,6 +536,10 @@ test "those often have a breaker that's moved for a cable that's only at risk in
   }
 
   expect moved >= 30
+}
+
+test "one with Left lines above such cables gets the plain suggestion" (seed: Int, budget: u8) {
+  expect_plain_suggestion(reader.read(samples.held_study(seed)), 10, budget)
 }
 
 test "one with extreme starts gets the plain suggestion too" (seed: u64) {
