@@ -1100,6 +1100,151 @@ test "a cable that's only unprotected in a rare arrangement is protected" with s
     """)
 }
 
+const short_delays = """
+  curve C
+    earliest 1.13x 1h, 5x 1.2s, 5x 4ms, 6kA 2ms
+    latest   1.45x 1h, 10x 2s, 10x 20ms, 6kA 8ms
+  curve instant
+    earliest 1.05x 2h, 2.7x 30s, 2.7x 10ms, 25kA 10ms
+    latest   1.3x 2h, 3.3x 35s, 3.3x 50ms, 25kA 50ms
+  curve delayed
+    earliest 1.05x 2h, 2.7x 30s, 2.7x 80ms, 25kA 80ms
+    latest   1.3x 2h, 3.3x 35s, 3.3x 140ms, 25kA 140ms
+
+  """
+
+// A fault just below main cuts off every circuit, whether main or the generator trips.
+const one_bus = short_delays + """
+  model genset
+    position fixed curve=delayed rating=110A
+  model incomer
+    position instant curve=instant rating=100A
+    position delayed curve=delayed rating=100A
+  model C16
+    position fixed curve=C rating=16A
+  cable bus size=35mm2 k=143 rating=125A
+  breaker generator model=genset set=fixed
+  breaker main under=generator model=incomer set=delayed cable=bus
+  breaker heater under=main model=C16 set=fixed
+  breaker lights under=main model=C16 set=fixed
+  arrangement summer
+    fault generator 1kA 2kA
+    fault main 900A 2kA
+    fault heater 200A 260A
+    fault lights 170A 240A
+  arrangement winter
+    fault generator 1kA 3kA
+    fault main 900A 3kA
+    fault heater 200A 400A
+    fault lights 170A 250A
+  """
+
+test "no real blackout is added to end one that either breaker's trip would cause" with scenarios {
+  expect_output("suggest", one_bus, 1, """
+    Suggested settings, for review: 0
+
+    Findings: 2 now, and 2 with these settings, as follows.
+
+    Blackouts: 2
+      With summer, a fault below main may trip generator and cut off every circuit.
+        Faults of 900 A to 2000 A.
+        Worst at 900 A: main may take 140 ms, and generator may trip in 80 ms.
+      With winter, a fault below main may trip generator and cut off every circuit.
+        Faults of 900 A to 3000 A.
+        Worst at 900 A: main may take 140 ms, and generator may trip in 80 ms.
+
+    Pairs passed: 4 of 5, with a margin of 0 s
+    Cables protected: 1 of 1 (none is given for 3 breakers)
+    Currents evaluated: 1,484
+
+    """)
+}
+
+test "nor is any other overlap" with scenarios {
+  study = short_delays + """
+    curve late
+      earliest 1.05x 2h, 2.7x 30s, 2.7x 240ms, 25kA 240ms
+      latest   1.3x 2h, 3.3x 35s, 3.3x 320ms, 25kA 320ms
+    model genset
+      position fixed curve=late rating=160A
+    model incomer
+      position delayed curve=delayed rating=125A
+      position late    curve=late    rating=125A
+    model feeder
+      position instant curve=instant rating=100A
+      position delayed curve=delayed rating=100A
+    model C16
+      position fixed curve=C rating=16A
+    breaker generator model=genset set=fixed
+    breaker main under=generator model=incomer set=late
+    breaker hut under=main model=feeder set=delayed
+    breaker heater under=hut model=C16 set=fixed
+    breaker lights under=main model=C16 set=fixed
+    arrangement summer
+      fault generator 1kA 2kA
+      fault main 900A 2kA
+      fault hut 700A 1.5kA
+      fault heater 200A 260A
+      fault lights 170A 240A
+    arrangement winter
+      fault generator 1kA 3kA
+      fault main 900A 3kA
+      fault hut 700A 2kA
+      fault heater 200A 400A
+      fault lights 170A 250A
+    """
+  expect_output("suggest", study, 1, """
+    Suggested settings, for review: 0
+
+    Findings: 2 now, and 2 with these settings, as follows.
+
+    Blackouts: 2
+      With summer, a fault below main may trip generator and cut off every circuit.
+        Faults of 900 A to 2000 A.
+        Worst at 900 A: main may take 320 ms, and generator may trip in 240 ms.
+      With winter, a fault below main may trip generator and cut off every circuit.
+        Faults of 900 A to 3000 A.
+        Worst at 900 A: main may take 320 ms, and generator may trip in 240 ms.
+
+    Pairs passed: 7 of 8, with a margin of 0 s
+    Cables protected: 0 of 0 (none is given for 5 breakers)
+    Currents evaluated: 1,944
+
+    """)
+}
+
+// Now main's instant position is apart from the heater all year.
+const spare_bus = one_bus.replace("heater 200A 400A", "heater 200A 260A")
+
+test "but it's ended if that only costs a change" with scenarios {
+  expect_output("suggest", spare_bus, 0, """
+    Suggested settings, for review: 1
+      Set main to instant (now delayed).
+
+    Findings: 2 now, and none with these settings.
+
+    Pairs passed: 5 of 5, with a margin of 0 s
+    Cables protected: 1 of 1 (none is given for 3 breakers)
+    Currents evaluated: 1,291
+
+    """)
+}
+
+test "unless it's only in a rare arrangement" with scenarios {
+  // In summer a fault below main is too weak to trip the generator.
+  study = spare_bus
+    .replace("rating=110A", "rating=400A")
+    .replace("main 900A 2kA", "main 340A 400A")
+    .replace("generator 1kA", "generator 1.5kA")
+  with_tool(() => {
+    write_file("everyday", study)
+    write_file("rare", study.replace("winter", "winter rare"))
+    expect run_command("suggest everyday").stdout.contains("Set main to instant")
+    result = run_command("suggest rare")
+    expect result.exit_code == 1 and result.stdout.starts_with("Suggested settings, for review: 0")
+  })
+}
+
 test "draw shows a breaker at its present or its suggested setting" with scenarios {
   with_tool(() => {
     expect run_command("draw base ice-drill") == CommandResult { stdout: polar_base_draw }
