@@ -1,12 +1,14 @@
 // The search as it was before it was tuned: each round tries every combination of its free nodes.
 import random
 
-// Each field matters more than all of those after it.
+// Each field matters more than all of those after it. An overlap is moot if its lower breaker feeds
+// every circuit, and then it's counted as nothing else.
 pub data Cost {
   unprotected: u32 = 0,
   unwanted: u32 = 0,
   blackouts: u32 = 0,
   overlaps: u32 = 0,
+  moot: u32 = 0,
   changes: u32 = 0,
   changed_ratings: u32 = 0,
 }
@@ -19,6 +21,7 @@ fn Cost.plus(self, other: Cost) -> Cost {
     unwanted: @unwanted + other.unwanted,
     blackouts: @blackouts + other.blackouts,
     overlaps: @overlaps + other.overlaps,
+    moot: @moot + other.moot,
     changes: @changes + other.changes,
     changed_ratings: @changed_ratings + other.changed_ratings,
   }
@@ -189,4 +192,6 @@ test "each kind of finding outweighs any number of the later kinds" {
   expect Cost { unwanted: 1 } > Cost { blackouts: 999 }
   expect Cost { blackouts: 1 } > Cost { overlaps: 999 }
   expect Cost { overlaps: 1 } > Cost { changes: 999 }
+  expect Cost { overlaps: 1 } > Cost { moot: 999 }
+  expect Cost { moot: 1 } > Cost { changes: 999 }
 }

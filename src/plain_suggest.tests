@@ -73,8 +73,13 @@ fn node(site: Station, index: Size, grid: Axis, others: [List<Size>], losses: Lo
         for at, (start, end) in windows {
           if site.arrangements[below.faults[at].arrangement].is_rare { continue }
           if gap.clashes(latest[start..end], earliest[start..end], margin).is_empty() { continue }
-          loss = losses.of(below.faults[at].arrangement, upstream)
-          if loss.is_blackout() { cost.blackouts += 1 } else { cost.overlaps += 1 }
+          if losses.of(below.faults[at].arrangement, index).is_blackout() {
+            cost.moot += 1
+          } else if losses.of(below.faults[at].arrangement, upstream).is_blackout() {
+            cost.blackouts += 1
+          } else {
+            cost.overlaps += 1
+          }
         }
 
         costs.push(cost)

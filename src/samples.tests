@@ -194,6 +194,36 @@ pub fn held_study(seed: Int) -> Text {
   text + calm + storm
 }
 
+// Returns the study of a chain of two or three breakers with others below it, some of which may be
+// off. There are too few delays to go around, and every position is safe.
+pub fn trunk_study(seed: Int) -> Text {
+  var rng = random.new(seed), text = dial_curves([3, 10]), parents = List<Int>()
+  trunk = rng.between(2, 3)
+  for index in 0..trunk + rng.between(2, 3) {
+    parents.push(if index <= trunk { index - 1 } else { rng.between(trunk - 1, index - 1) })
+    text.add("model m{index}\n")
+    for position in 0..rng.between(1, 3) {
+      curve = "c{pick(edit rng, [3, 3, 10])}-{pick(edit rng, [10, 80, 160])}"
+      text.add("  position p{position} curve={curve} rating=40A\n")
+    }
+
+    text.add("breaker b{index} model=m{index} set=p0")
+    text.add(if index > 0 { " under=b{parents[index]}\n" } else { "\n" })
+  }
+
+  for arrangement in 0..rng.between(1, 3) {
+    text.add("arrangement a{arrangement}{if arrangement == 2 { " rare" } else { "" }}\n")
+    var is_live = List<Bool>()
+    for index, parent in parents {
+      is_live.push(index < trunk or (is_live[parent] and (arrangement == 0 or rng.chance(0.7))))
+      low = pick(edit rng, [100, 200, 600])
+      text.add(if is_live[index] { "  fault b{index} {low}A {low + 10}A\n" } else { "  off b{index}\n" })
+    }
+  }
+
+  text
+}
+
 const top = 1_000_000_000_000
 
 // Returns a number of any magnitude. It's often the same as an earlier one, or very near it.

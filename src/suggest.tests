@@ -442,8 +442,13 @@ fn score(site: Station, changes: [Change], grid: Axis) -> Cost? {
     for pair in verdict.pairs {
       for clash in pair.overlaps {
         if site.arrangements[clash.arrangement].is_rare { continue }
-        is_blackout = plain.blacks_out(site, pair.upstream, clash.arrangement)
-        if is_blackout { cost.blackouts += 1 } else { cost.overlaps += 1 }
+        if plain.blacks_out(site, index, clash.arrangement) {
+          cost.moot += 1
+        } else if plain.blacks_out(site, pair.upstream, clash.arrangement) {
+          cost.blackouts += 1
+        } else {
+          cost.overlaps += 1
+        }
       }
     }
   }
@@ -480,6 +485,10 @@ test "nor would they with starts" (seed: Int) { expect_no_better_settings(starte
 
 test "or where some arrangements are rare" (seed: Int) {
   expect_no_better_settings(rare_station(seed))
+}
+
+test "or where the top breakers feed every circuit" (seed: Int) {
+  expect_no_better_settings(reader.read(samples.trunk_study(seed)))
 }
 
 // Returns whether each breaker leaves a cable unprotected once the suggested changes are made.
@@ -540,6 +549,10 @@ test "those often have a breaker that's moved for a cable that's only at risk in
 
 test "one with Left lines above such cables gets the plain suggestion" (seed: Int, budget: u8) {
   expect_plain_suggestion(reader.read(samples.held_study(seed)), 10, budget)
+}
+
+test "so does one whose top breakers feed every circuit" (seed: Int, budget: u8) {
+  expect_plain_suggestion(reader.read(samples.trunk_study(seed)), 10, each(budget, budget % 8))
 }
 
 test "one with extreme starts gets the plain suggestion too" (seed: u64) {
