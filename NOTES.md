@@ -20,7 +20,7 @@ None.
 12. Unless `suggest` says that better settings may exist, no allowed settings are better, leaving out a rare arrangement's blackouts and other overlaps. It never says so within the limits that README.md gives.
 13. A suggestion never adds an unwanted trip.
 14. A start is passed only if its own breaker and every one above it ride through it.
-15. A study with no rare arrangement gets the answers that it did before there were any, as fast.
+15. Rare arrangements cost nothing to a study that has none: all of its findings count, and it's as fast as before there were any.
 16. No breaker is passed at, or moved to, a position whose curve begins below its rating.
 
 ## Other rules
@@ -35,6 +35,7 @@ The owner has decided these:
 - When a cable and a blackout pull opposite ways, the cable comes first. The suggestion then names the overlap that it adds.
 - A breaker below a cable doesn't save it from an overload. So if a feeder is rated above its cable and can't be moved, the only breaker below it may still be raised within its own cable's rating.
 - An unwanted trip comes after a cable and before a blackout. So a suggestion may add a blackout to end one.
+- When `suggest` compares settings, a blackout whose lower breaker feeds every circuit too comes after other overlaps, and before the number of changes. So no other overlap is added to end those, however many there are. In a rare arrangement it doesn't count.
 - Starts aren't faults. No pair or cable is judged at them, and they aren't among the "Currents evaluated".
 - A breaker with no `cable`, which a fault may not trip, gets a "Left" line like any other.
 - When `suggest` compares settings, a rare arrangement's blackouts and other overlaps don't count, not even to break a tie. An unprotected cable, further up or not, counts there just as in an everyday one, even if protecting it adds an everyday blackout. Overloads and unwanted trips belong to no arrangement, so they count even for a breaker that's only live in a rare one.

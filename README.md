@@ -16,9 +16,11 @@ A finding from `check` looks like this:
       Faults of 337.5 A to 400 A.
       Worst at 337.5 A: ice-drill may take 1.49 s, and main may trip in 80 ms.
 
-`suggest` looks for the fewest breakers that leave a cable unprotected, then the fewest unwanted trips, then the fewest blackouts, then the fewest other overlaps, and then the fewest changes. It checks the station again with those settings, and reports what would remain. It never edits the study.
+`suggest` looks for the fewest breakers that leave a cable unprotected, then the fewest unwanted trips, then the fewest blackouts, then the fewest other overlaps, then the fewest moot ones, and then the fewest changes. It checks the station again with those settings, and reports what would remain. It never edits the study.
 
-Blackouts and other overlaps in an arrangement that's marked `rare` don't count in that comparison, and a line such as "Treated as rare: emergency." names those arrangements. They're still reported, and still make the exit code 1. An unprotected cable, further up or not, counts in a rare arrangement just as in an everyday one, even if protecting it adds an everyday blackout. Overloads and unwanted trips belong to no arrangement, so they always count.
+An overlap is *moot* if its lower breaker itself feeds every circuit of that arrangement, so that everything is cut off whichever of the two trips. It isn't counted among the blackouts in that comparison. But it's still reported as one, in the same words, and still makes the exit code 1.
+
+Overlaps of any kind in an arrangement that's marked `rare` don't count in that comparison, and a line such as "Treated as rare: emergency." names those arrangements. They're still reported, and still make the exit code 1. An unprotected cable, further up or not, counts in a rare arrangement just as in an everyday one, even if protecting it adds an everyday blackout. Overloads and unwanted trips belong to no arrangement, so they always count.
 
 An unwanted trip is a setting that's rated below its `load`, or a start that a breaker may not ride through. No breaker is moved to a position that may trip on a start which it now rides through. If that's all that keeps a breaker from protecting the cables, a line such as "Left pump at 20x" names the position.
 
@@ -134,7 +136,7 @@ If the times are within their bounds, it's proved that there's enough room for r
 - On random stations, every cable that a fault would overheat is named, and no fault overheats the cable of a breaker that's changed.
 - On random stations, the unwanted trips are those that the plain version finds, one for each breaker and start, and the "Left" lines name the positions that it does.
 - On random stations, every breaker above one that isn't moved keeps the protection that it gives, and no more positions are barred than that takes.
-- No other safe settings beat the suggestion, on random stations that are small enough to try them all. That includes leaving a rare arrangement's overlaps out of the comparison. The word `rare` changes neither which breakers leave a cable unprotected, nor the "Left" lines. With three levels of up to 405 positions, it's what a plain search of every combination finds.
+- No other safe settings beat the suggestion, on random stations that are small enough to try them all. That includes where moot overlaps rank, and leaving a rare arrangement's overlaps out of the comparison. The word `rare` changes neither which breakers leave a cable unprotected, nor the "Left" lines. With three levels of up to 405 positions, it's what a plain search of every combination finds.
 - Reading a study and refusing a bad one, the fine grid's spacing, the reports' totals, and the drawings.
 
 The slow, plain versions of the reader, the search, the suggestion and the reports are in `src/plain_*.tests`, and the fast ones are compared with them.

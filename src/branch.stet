@@ -4,22 +4,50 @@
 // of that node's choices, so that the search itself only visits the open ones.
 import masks
 import parallel
-import ./tree { Choice, Row, Tree, lanes }
+import ./tree { Choice, Harm, Key, Row, Tree, lanes }
 
-// The sum of some keys. It has the blackouts and overlaps above the changes and changed ratings,
-// with 32 bits for each of those.
-type Cost = i128
+// The sum of some keys. `findings` has the blackouts above the other overlaps, and `edits` has the
+// changes above the changed ratings, with 32 bits for the lesser of each.
+data Cost { findings: Int = 0, moot: Int = 0, edits: Int = 0 }
 
-inline fn findings_in(key: Int) -> Int { key >> tree.overlap_shift }
+Cost is Ordered
 
-inline fn edits_in(key: Int) -> Int { ((key & 0b10) << 31) | (key & 0b01) }
+inline fn Cost.plus(self, other: Cost) -> Cost {
+  Cost {
+    findings: @findings + other.findings,
+    moot: @moot + other.moot,
+    edits: @edits + other.edits,
+  }
+}
 
-inline fn cost_of(findings: Int, edits: Int) -> Cost { (i128(findings) << 64) + i128(edits) }
+inline fn Cost.minus(self, other: Cost) -> Cost {
+  Cost {
+    findings: @findings - other.findings,
+    moot: @moot - other.moot,
+    edits: @edits - other.edits,
+  }
+}
 
-inline fn widened(key: Int) -> Cost { cost_of(findings_in(key), edits_in(key)) }
+inline fn total(costs: [Cost]) -> Cost {
+  var sum = Cost {}
+  for cost in costs { sum = sum.plus(cost) }
+  sum
+}
+
+// Returns a key's high and low halves, since a vector's lanes can't hold a whole one.
+inline fn halves(key: Key) -> (Int, Int) { (Int(key >> 64), Int(key & Int.max_value())) }
+
+inline fn cost_of(high: Int, low: Int) -> Cost {
+  Cost { findings: high, moot: low >> Harm.moot.shift, edits: ((low & 0b10) << 31) | (low & 0b01) }
+}
+
+inline fn widened(key: Key) -> Cost {
+  (high, low) = halves(key)
+  cost_of(high, low)
+}
 
 // A link between two open nodes, with a row for each of the lower one's choices.
-data Term { depth: Size, block: Size, shift: Int where 0 <= it < 40, rows: [Row] }
+data Term { depth: Size, block: Size, harm: Harm, rows: [Row] }
 
 // An open node. Those below it follow it, up to `end`. Its keys start at `keys`. Its terms are
 // `terms..terms_end`, and those from `near_terms` on are with the nearest open node above, from its
@@ -47,14 +75,14 @@ data Fork { branches: List<Size>, order: List<Size>, gentler: List<u64> }
 // which may be itself, and `combinations` is the number of ways to pick the free ones.
 data Step { column: Size, is_open: Bool, open: Size?, combinations: Int, pressure: Size }
 
-// The lists are kept from one branch to the next. `pressures` has the overlaps and the blackouts
-// that each open node's columns gain from the closed nodes below it, and `path` has a step for each
+// The lists are kept from one branch to the next. `pressures` has the overlaps of each kind that
+// each open node's columns gain from the closed nodes below it, and `path` has a step for each
 // depth.
 pub type Branch {
   tree: read Tree,
   picks: [u32],
   opens: List<Open> = [],
-  keys: List<Int> = [],
+  keys: List<Key> = [],
   terms: List<Term> = [],
   pressures: List<[u32; lanes]> = [],
   pressure_of: List<Size> = [],
@@ -64,6 +92,8 @@ pub type Branch {
 
 // `picks` has the choice at each place.
 pub fn Branch.new(searched: Tree, picks: [u32]) -> Branch { Branch { tree: searched, picks } }
+
+const harms = Harm.all.size
 
 inline fn blocks_in(choices: [Choice]) -> Size {
   var last: u32 = 0
@@ -83,12 +113,10 @@ inline fn Branch.add_open(edit self, place: Size, above: Size?) {
     step = copy @path[link.depth]
     rows = searched.node_at(place).rows_of(at)
     if step.is_open {
-      @terms.push(Term { depth: link.depth, block: link.block, shift: link.shift(), rows })
+      @terms.push(Term { depth: link.depth, block: link.block, harm: link.harm, rows })
       near_terms += Int(link.depth < near_depth)
     } else if step.column / lanes == link.block {
-      for i, row in rows {
-        @keys[keys + i] += Int(row[step.column % lanes]) << link.shift()
-      }
+      for i, row in rows { @keys[keys + i] += link.harm.key(row[step.column % lanes]) }
     }
   }
 
@@ -113,7 +141,7 @@ inline fn Branch.add_closed(edit self, place: Size) {
     if not step.is_open { continue }
 
     row = node.rows[at * node.choices.size + @picks[place]]
-    edit pressure = @pressures[step.pressure + 2 * link.block + Int(link.is_blackout)]
+    edit pressure = @pressures[step.pressure + harms * link.block + Int(link.harm)]
     for k in 0..lanes { pressure[k] += row[k] }
   }
 }
@@ -155,7 +183,9 @@ simd fn Branch.fill(edit self, top: Size, budget: Size) -> Bool {
       @add_open(place, step.open)
       (step.open, step.pressure) = (@opens.size - 1, @pressures.size)
       @pressure_of.push(step.pressure)
-      if has_below { @pressures.grow_by(2 * blocks_in(node.choices), [0; lanes]) }
+      if has_below {
+        @pressures.grow_by(harms * blocks_in(node.choices), [0; lanes])
+      }
     } else {
       @add_closed(place)
     }
@@ -171,9 +201,10 @@ simd fn Branch.fill(edit self, top: Size, budget: Size) -> Bool {
     if open.above is some(above) { @opens[above].end = max(@opens[above].end, open.end) }
     if searched.places[open.place].end == open.place + 1 { continue }
     for i, choice in open.choices {
-      (row, lane) = (@pressure_of[at] + 2 * Size(choice.column / lanes), choice.column % lanes)
-      @keys[open.keys + i] += Int(@pressures[row][lane]) << tree.overlap_shift
-      @keys[open.keys + i] += Int(@pressures[row + 1][lane]) << tree.blackout_shift
+      (row, lane) = (@pressure_of[at] + harms * Size(choice.column / lanes), choice.column % lanes)
+      for harm in Harm.all {
+        @keys[open.keys + i] += harm.key(@pressures[row + Int(harm)][lane])
+      }
     }
   }
 
@@ -245,36 +276,51 @@ inline fn Branch.fill_keys(
   open: Open,
   terms_end: Size,
   columns: [Size],
-  edit keys: List<Int>,
+  edit keys: List<Key>,
 ) {
   keys.clear()
   keys.extend(@keys[open.keys..open.keys + open.choices.size])
   for term in @terms[open.terms..terms_end] {
     column = columns[term.depth]
     if column / lanes != term.block { continue }
-    for choice, edit key in keys { key += Int(term.rows[choice][column % lanes]) << term.shift }
+    for choice, edit key in keys { key += term.harm.key(term.rows[choice][column % lanes]) }
   }
 }
 
-// The two halves of a cost, for each of a block of columns.
-data Sums { findings: [Int; lanes] = [0; lanes], edits: [Int; lanes] = [0; lanes] }
+// The parts of a cost, for each of a block of columns.
+data Sums {
+  findings: [Int; lanes] = [0; lanes],
+  moot: [Int; lanes] = [0; lanes],
+  edits: [Int; lanes] = [0; lanes],
+}
 
 // Adds a leaf's least key under each column. `terms` are its terms with this block.
-inline fn Sums.add_least(edit self, keys: [Int], terms: [Term]) {
-  var least = [Int.max_value(); lanes]
+inline fn Sums.add_least(edit self, keys: [Key], terms: [Term]) {
+  var least_high = [Int.max_value(); lanes], least_low = [0; lanes]
   for choice, key in keys {
-    var under = [key; lanes]
+    (own_high, own_low) = halves(key)
+    var high = [own_high; lanes], low = [own_low; lanes]
     for term in terms {
       row = term.rows[choice]
-      for k in 0..lanes { under[k] += Int(row[k]) << term.shift }
+      match term.harm {
+        :blackout => for k in 0..lanes { high[k] += Int(row[k]) << (Harm.blackout.shift - 64) }
+        :overlap => for k in 0..lanes { high[k] += Int(row[k]) << (Harm.overlap.shift - 64) }
+        :moot => for k in 0..lanes { low[k] += Int(row[k]) << Harm.moot.shift }
+      }
     }
 
-    for k in 0..lanes { least[k] = min(least[k], under[k]) }
+    for k in 0..lanes {
+      is_less = (high[k] < least_high[k]) | ((high[k] == least_high[k]) & (low[k] < least_low[k]))
+      least_low[k] = if is_less { low[k] } else { least_low[k] }
+      least_high[k] = min(least_high[k], high[k])
+    }
   }
 
   for k in 0..lanes {
-    @findings[k] += findings_in(least[k])
-    @edits[k] += edits_in(least[k])
+    least = cost_of(least_high[k], least_low[k])
+    @findings[k] += least.findings
+    @moot[k] += least.moot
+    @edits[k] += least.edits
   }
 }
 
@@ -283,7 +329,7 @@ inline fn Sums.add_least(edit self, keys: [Int], terms: [Term]) {
 type Trail {
   columns: List<Size>,
   costs: List<Cost> = [],
-  keys: List<Int> = [],
+  keys: List<Key> = [],
   sums: List<Sums> = [],
 }
 
@@ -314,7 +360,8 @@ simd fn Branch.add_leaves(self, at: Size, edit trail: Trail) {
 
   for i, choice in open.choices {
     (sums, lane) = (trail.sums[choice.column / lanes], choice.column % lanes)
-    trail.costs[i] += cost_of(sums.findings[lane], sums.edits[lane])
+    leaves = Cost { findings: sums.findings[lane], moot: sums.moot[lane], edits: sums.edits[lane] }
+    trail.costs[i] = trail.costs[i].plus(leaves)
   }
 }
 
@@ -339,7 +386,7 @@ fn Branch.solve_each(self, branches: [Size], edit costs: [Cost], edit trail: Tra
 // known of the gentler ones, and is given up as soon as it can't be the best.
 fn Branch.best_at_fork(self, at: Size, fork: Fork, own: [Cost], edit trail: Trail) -> (Size, Cost) {
   (open, count) = (@opens[at], fork.branches.size)
-  var floors = List<Cost>.filled(own.size * count, 0), best: (Size, Cost)? = none
+  var floors = List<Cost>.filled(own.size * count, Cost {}), best: (Size, Cost)? = none
   for choice in fork.order {
     var gentler = fork.gentler[choice], is_beaten = false
     while gentler != 0 and not is_beaten {
@@ -354,20 +401,20 @@ fn Branch.best_at_fork(self, at: Size, fork: Fork, own: [Cost], edit trail: Trai
     if is_beaten { continue }
 
     limit = if best is some((earlier, least)) {
-      least + i128(choice < earlier)
+      least.plus(Cost { edits: Int(choice < earlier) })
     } else {
-      Cost.max_value()
+      Cost { findings: Int.max_value() }
     }
 
     width = if open.end - at <= large_branch { 1 } else if best is none { count } else { 4 }
     trail.columns[open.depth] = open.choices[choice].column
     edit costs = floors.chunk(choice, count)
-    var cost = own[choice] + costs.sum(), done: Size = 0
+    var cost = own[choice].plus(total(costs)), done: Size = 0
     while done < count and cost < limit {
       end = min(done + width, count)
-      cost -= costs[done..end].sum()
+      cost = cost.minus(total(costs[done..end]))
       @solve_each(fork.branches[done..end], edit costs[done..end], edit trail)
-      (cost, done) = (cost + costs[done..end].sum(), end)
+      (cost, done) = (cost.plus(total(costs[done..end])), end)
     }
 
     if cost < limit { best = (choice, cost) }
@@ -407,22 +454,22 @@ pub fn Branch.improve(edit self, top: Size, budget: Size, edit moves: List<Move>
   @add_forks()
   var trail = Trail { columns: List.filled(@path.size + 1, Size(0)) }
 
-  var present: Cost = 0, is_unfit = false
+  var present = Cost {}, is_unfit = false
   for open in @opens {
     trail.columns[open.depth] = open.choices[open.pick].column
     if open.choices[open.pick].kind is :stays_unfit {
       is_unfit = true
     } else {
       @fill_keys(open, open.terms_end, trail.columns, edit trail.keys)
-      present += widened(trail.keys[open.pick])
+      present = present.plus(widened(trail.keys[open.pick]))
     }
   }
 
-  var least: Cost = 0
+  var least = Cost {}
   for at, open in @opens {
     (pick, cost) = @best(at, edit trail)
     trail.columns[open.depth] = open.choices[pick].column
-    if open.above is none { least += cost }
+    if open.above is none { least = least.plus(cost) }
     if pick != open.pick { moves.push(Move { place: u32(open.place), pick: u32(pick) }) }
   }
 

@@ -217,7 +217,9 @@ pub fn trunk_study(seed: Int) -> Text {
     for index, parent in parents {
       is_live.push(index < trunk or (is_live[parent] and (arrangement == 0 or rng.chance(0.7))))
       low = pick(edit rng, [100, 200, 600])
-      text.add(if is_live[index] { "  fault b{index} {low}A {low + 10}A\n" } else { "  off b{index}\n" })
+      text.add(
+        if is_live[index] { "  fault b{index} {low}A {low + 10}A\n" } else { "  off b{index}\n" }
+      )
     }
   }
 

@@ -2,7 +2,7 @@ import random
 import sim
 import tasks
 import ./plain_search { Cost }
-import ./tree { Choice, Kind, Link, Row, Store, lanes }
+import ./tree { Choice, Harm, Kind, Link, Row, Store, lanes }
 
 // A node that owns its parts.
 data Draft { parent: Size?, choices: List<Choice>, links: List<Link>, rows: List<Row> }
@@ -38,9 +38,16 @@ fn random_tree(edit rng: random.Rng, size: Size, most_choices: Size) -> List<Dra
     above = chain(nodes, parent)
     for steps, upstream in above {
       for block in 0..=(nodes[upstream].choices.map(choice => choice.column).max() else 0) / lanes {
-        for is_blackout in [true, false] {
-          if rng.chance(if is_blackout { 0.8 } else { 0.2 }) { continue }
-          links.push(Link { depth: u32(above.size - 1 - steps), block, is_blackout })
+        for harm in Harm.all {
+          if rng.chance(match harm {
+            :blackout => 0.8
+            :overlap => 0.2
+            :moot => 0.5
+          }) {
+            continue
+          }
+
+          links.push(Link { depth: u32(above.size - 1 - steps), block, harm })
           most = 1 + rng.below(2)
           for _ in choices { rows.push(random_row(edit rng, most, is_ordered)) }
         }
@@ -66,7 +73,11 @@ fn plain_node(nodes: [Draft], node: Draft) -> plain_search.Node {
     upstream = above[above.size - 1 - link.depth]
     costs = nodes[upstream].choices.flat_map(upper => node.node().rows_of(at).map(row => {
       count = if upper.column / lanes == link.block { u32(row[upper.column % lanes]) } else { 0 }
-      if link.is_blackout { Cost { blackouts: count } } else { Cost { overlaps: count } }
+      match link.harm {
+        :blackout => Cost { blackouts: count }
+        :overlap => Cost { overlaps: count }
+        :moot => Cost { moot: count }
+      }
     }))
 
     links.push(plain_search.Link { upstream, costs })

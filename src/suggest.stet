@@ -15,7 +15,7 @@ import ./sieve { Sieve }
 import ./station { Station }
 import ./survey { Survey }
 import ./tally
-import ./tree { Choice, Link, Node, Row, Store }
+import ./tree { Choice, Harm, Link, Node, Row, Store }
 import ./unwanted
 import ./zone { Zone }
 
@@ -179,16 +179,27 @@ fn pickable(survey: Survey, index: Size, bars: Bars, rides: Rides) -> List<Row> 
 }
 
 // The parts of one breaker's node, in lists that are reused for the next. `clashes` has a row for
-// each choice and group of faults. `everyday` has each group's faults that count, and `blackouts`
-// has those that would cause one.
+// each choice and group of faults. `groups` says how each group's faults count.
 type Builder {
   sieve: Sieve,
   choices: List<Choice> = [],
   links: List<Link> = [],
   rows: List<Row> = [],
   clashes: List<Row> = [],
-  everyday: List<u8> = [],
-  blackouts: List<u8> = [],
+  groups: List<Marks> = [],
+}
+
+// A bit for each fault of a group that's in an everyday arrangement, for each in which the lower
+// breaker feeds every circuit, and for each in which the upper one does.
+data Marks { everyday: u8, lower: u8, upper: u8 = 0 }
+
+// Returns the faults whose clashes count as this kind of overlap.
+inline fn Marks.counted(self, harm: Harm) -> u8 {
+  @everyday & match harm {
+    :blackout => @upper & ~@lower
+    :overlap => ~@upper
+    :moot => @lower
+  }
 }
 
 // A link counts in bytes, so it has room for this many groups.
@@ -196,15 +207,14 @@ const groups_per_link = 255 / chart.group_size
 
 // Adds a link that counts the clashes of its kind in the groups start..end, unless there are none.
 inline fn Builder.add_link(edit self, link: Link, start: Size, end: Size) {
-  (groups, flip) = (@blackouts.size, if link.is_blackout { u8(0) } else { 255 })
-  if @blackouts[start..end].all(bits => bits == flip) { return }
+  if @groups[start..end].all(marks => marks.counted(link.harm) == 0) { return }
 
   var any = [u8(0); lanes]
   for choice in 0..@choices.size {
     var row = [u8(0); lanes]
     for group in start..end {
-      bits = @clashes[choice * groups + group]
-      counted = (@blackouts[group] ^ flip) & @everyday[group]
+      bits = @clashes[choice * @groups.size + group]
+      counted = @groups[group].counted(link.harm)
       for k in 0..lanes { row[k] += u8.wrap((bits[k] & counted).count_ones()) }
     }
 
@@ -235,15 +245,16 @@ simd fn Builder.build(
   @rows.clear()
   groups = @sieve.group_count()
   @clashes.grow_to(@choices.size * groups, [0; lanes])
-  @everyday.clear()
-  for group in 0..groups { @everyday.push(@sieve.everyday(group)) }
+  @groups.clear()
+  for group in 0..groups {
+    @groups.push(Marks { everyday: @sieve.everyday(group), lower: @sieve.blackouts(index, group) })
+  }
 
   var above = breaker.parent
   while above is some(upstream) {
     feeder = feeders[upstream] else panic("it has this one below it")
     charted = charts.find(breaker.model, site.breakers[upstream].model)
-    @blackouts.clear()
-    for group in 0..groups { @blackouts.push(@sieve.blackouts(upstream, group)) }
+    for group in 0..groups { @groups[group].upper = @sieve.blackouts(upstream, group) }
 
     for block, wanted in feeder.pickable {
       for at, choice in @choices {
@@ -251,11 +262,11 @@ simd fn Builder.build(
         @sieve.fill_clashes(charted, choice.column, upstream, block, wanted, edit rows)
       }
 
-      link = Link { depth: feeder.depth, block: u32(block), is_blackout: false }
       for start in 0..groups by groups_per_link {
         end = min(start + groups_per_link, groups)
-        @add_link(link, start, end)
-        @add_link(Link { ..link, is_blackout: true }, start, end)
+        for harm in Harm.all {
+          @add_link(Link { depth: feeder.depth, block: u32(block), harm }, start, end)
+        }
       }
     }
 

@@ -6,17 +6,26 @@ pub const lanes = 16
 
 // What a choice costs by itself. Any of the later kinds is worse than the ones before it. A setting
 // is unfit if it leaves a cable unprotected, or has more unwanted trips than another choice.
-pub table Kind   | key: Int {
+pub table Kind   | key: Key {
   stays          | 0
   changes        | 0b10
   changes_rating | 0b11
-  stays_unfit    | 1 << 62
+  stays_unfit    | 1 << 124
 }
 
 // A key is a cost of one node's choice, as one number. The fields, from the one that matters most,
-// are an unfit setting, blackouts, other overlaps, a change, and a change of rating.
-pub const blackout_shift = 34
-pub const overlap_shift = 2
+// are an unfit setting, blackouts, other overlaps, moot ones, a change, and a change of rating.
+pub type Key = i128
+
+// The kinds of overlap, and where a key counts each. One is moot if its lower breaker feeds every
+// circuit, so that they're all cut off whichever of the two trips.
+pub table Harm | shift: Int {
+  blackout     | 96
+  overlap      | 64
+  moot         | 2
+}
+
+pub inline fn Harm.key(self, count: Int) -> Key { i128(count) << @shift }
 
 // `column` is where to find this choice in the rows of the nodes below.
 pub data Choice { column: u32, kind: Kind }
@@ -25,11 +34,7 @@ pub data Choice { column: u32, kind: Kind }
 pub type Row = [u8; lanes]
 
 // Says what some of a node's rows count. `depth` is that of the node above, where the top is 0.
-pub data Link { depth: u32, block: u32, is_blackout: Bool }
-
-pub inline fn Link.shift(self) -> Int {
-  if @is_blackout { blackout_shift } else { overlap_shift }
-}
+pub data Link { depth: u32, block: u32, harm: Harm }
 
 // A node comes after its parent, and starts at its first choice. Each link has a row for each
 // choice. The links run upward, and through each node's blocks in order. `offered` is how many
