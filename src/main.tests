@@ -1245,6 +1245,129 @@ test "unless it's only in a rare arrangement" with scenarios {
   })
 }
 
+test "a breaker that's rated below a load further down is reported, with the first of the largest"
+    with scenarios {
+  study = short_delays + """
+    curve late
+      earliest 1.05x 2h, 2.7x 30s, 2.7x 240ms, 25kA 240ms
+      latest   1.3x 2h, 3.3x 35s, 3.3x 320ms, 25kA 320ms
+    curve tight
+      earliest 1x 1h, 5x 1.2s, 5x 4ms, 6kA 2ms
+      latest   1.45x 1h, 10x 2s, 10x 20ms, 6kA 8ms
+    model incomer
+      position fixed curve=late rating=55A
+    model feeder
+      position fixed curve=delayed rating=50A
+    model wide
+      position fixed curve=delayed rating=40A
+    model C63
+      position fixed curve=C rating=63A
+    model tight-32
+      position fixed curve=tight rating=32A
+    breaker main model=incomer set=fixed load=58A
+    breaker hut under=main model=feeder set=fixed
+    breaker heater under=hut model=C63 set=fixed load=60A
+    breaker melter under=hut model=C63 set=fixed load=60A
+    breaker shed under=main model=wide set=fixed
+    breaker saw under=shed model=tight-32 set=fixed load=32A
+    breaker lathe under=shed model=tight-32 set=fixed load=30A
+    arrangement normal
+      fault main 1kA 3kA
+      fault hut 900A 2kA
+      fault heater 700A 900A
+      fault melter 700A 900A
+      fault shed 900A 2kA
+      fault saw 400A 900A
+      fault lathe 400A 900A
+    """
+  expect_output("check", study, 1, """
+    Unwanted trips: 2
+      The load of heater may trip main.
+        main is rated 55 A, which is below that load of 60 A.
+      The load of heater may trip hut.
+        hut is rated 50 A, which is below that load of 60 A.
+
+    Pairs passed: 10 of 10, with a margin of 0 s
+    Cables protected: 0 of 0 (none is given for 7 breakers)
+    Currents evaluated: 2,107
+
+    """)
+}
+
+const loaded_hut = """
+  model feeder
+    position 40A curve=quick rating=40A
+    position 50A curve=late rating=50A
+  cable thin size=6mm2 k=115 rating=50A
+  breaker hut model=feeder set=50A cable=thin
+    start 200A 100ms
+  breaker heater under=hut model=motor set=5x load=45A
+  arrangement summer
+    fault hut 800A 2kA
+    off heater
+  arrangement winter rare
+    fault hut 800A 900A
+    fault heater 200A 280A
+  """
+
+test "a Left line names no position that's rated below a load further down" with scenarios {
+  with_tool(() => {
+    expect run_with_motors("suggest", loaded_hut.replace("45A", "40A")).stdout.contains("Left hut")
+    expect not run_with_motors("suggest", loaded_hut).stdout.contains("Left hut")
+  })
+}
+
+test "nor is one suggested, though the breaker's warnings only go by its own load" with scenarios {
+  study = loaded_hut.replace("start 200A 100ms", "")
+  with_tool(() => {
+    expect run_with_motors("suggest", study.replace("45A", "40A")).stdout.contains("""
+      Set hut to 40A (now 50A).
+          No load is given for it. Check that 40 A is enough.
+      """)
+    expect not run_with_motors("suggest", study).stdout.contains("Set hut")
+  })
+}
+
+test "in a tie with a load below it, a breaker's own is named" with scenarios {
+  study = loaded_hut.replace("45A", "55A").replace("set=50A", "set=50A load=55A")
+  with_tool(() => {
+    expect run_with_motors("check", study).stdout.contains("""
+      Unwanted trips: 2
+        The load of hut may trip it.
+          hut is rated 50 A, which is below its load of 55 A.
+        The load of heater may trip it.
+      """)
+  })
+}
+
+test "a feeder is raised to carry the load below it" with scenarios {
+  study = short_delays + """
+    model feeder
+      position 40A curve=delayed rating=40A
+      position 50A curve=delayed rating=50A
+      position 63A curve=delayed rating=63A
+    model C63
+      position fixed curve=C rating=63A
+    cable thick size=16mm2 k=143 rating=80A
+    breaker hut model=feeder set=50A cable=thick
+    breaker heater under=hut model=C63 set=fixed load=60A cable=thick
+    arrangement normal
+      fault hut 1kA 3kA
+      fault heater 700A 900A
+    """
+  expect_output("suggest", study, 0, """
+    Suggested settings, for review: 1
+      Set hut to 63A (now 50A).
+
+    Findings: 1 now, and none with these settings.
+
+    Pairs passed: 1 of 1, with a margin of 0 s
+    Cables protected: 2 of 2
+    Currents evaluated: 590
+
+    """)
+}
+
 test "draw shows a breaker at its present or its suggested setting" with scenarios {
   with_tool(() => {
     expect run_command("draw base ice-drill") == CommandResult { stdout: polar_base_draw }
