@@ -44,6 +44,18 @@ pub fn path(site: Station, index: Int) -> List<Int> {
   [index] + path(site, parent)
 }
 
+// Returns the first breaker with the largest load of those that one feeds, itself included, and
+// that load. It's 0 if none has one.
+pub fn largest_load(site: Station, upper: Int) -> (Int, Int) {
+  var largest = (upper, 0)
+  for index, breaker in site.breakers {
+    load = breaker.load else continue
+    if path(site, index).has(upper) and load > largest.1 { largest = (index, load) }
+  }
+
+  largest
+}
+
 // Returns the current through a breaker during a start, or none if it isn't on the start's way.
 pub fn carried(site: Station, start: Start, carrier: Int) -> Int? {
   way = path(site, start.breaker)

@@ -4,6 +4,7 @@ import ./axis { Range }
 import ./check { Verdict }
 import ./equipment { Cable, Overload, Position }
 import ./losses { Loss, Losses }
+import ./plain
 import ./station { Breaker, Station }
 import ./suggest { Suggestion }
 import ./sweeps
@@ -112,12 +113,21 @@ fn overload(breaker: Breaker, position: Position, cable: Cable, reason: Overload
 fn unwanted_trips(site: Station, index: Size) -> List<Finding> {
   (breaker, position) = (site.breakers[index], site.position(index))
   var found = List<Finding>()
-  if breaker.load is some(load) and position.rating < load {
+  (owner, load) = plain.largest_load(site, index)
+  if position.rating < load and owner == index {
     found.push(Finding {
       section: :unwanted,
       headline: "The load of {breaker.name} may trip it.",
       details: [
         "{breaker.name} is rated {current_text(position.rating)}, which is below its load of {current_text(load)}.",
+      ],
+    })
+  } else if position.rating < load {
+    found.push(Finding {
+      section: :unwanted,
+      headline: "The load of {site.breakers[owner].name} may trip {breaker.name}.",
+      details: [
+        "{breaker.name} is rated {current_text(position.rating)}, which is below that load of {current_text(load)}.",
       ],
     })
   }

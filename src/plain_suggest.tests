@@ -2,6 +2,7 @@
 import ./axis { Axis }
 import ./check
 import ./equipment { Cable, Position }
+import ./plain
 import ./plain_search { Cost, Link, Node }
 import ./losses { Losses }
 import ./station { Station }
@@ -22,7 +23,7 @@ fn protects(below: Zone, site: Station, index: Size, position: Position) -> Bool
 
 fn is_safe(below: Zone, site: Station, index: Size, position: Position) -> Bool {
   if site.cable(index) is none and position.rating > site.position(index).rating { return false }
-  position.rating >= (site.breakers[index].load else 0) and protects(below, site, index, position)
+  position.rating >= plain.largest_load(site, index).1 and protects(below, site, index, position)
 }
 
 // Whether a position may trip on a start that the breaker now rides through.

@@ -61,7 +61,11 @@ test "so are those of a station with starts" (seed: u32) {
   expect_plain_reports(reader.read(samples.with_starts(samples.study(seed), seed)), 3, seed)
 }
 
-test "and with extreme ones" (seed: u64) {
+test "or with many loads" (seed: u32) {
+  expect_plain_reports(reader.read(samples.with_loads(samples.any_study(seed), seed)), 3, seed)
+}
+
+test "or with extreme starts" (seed: u64) {
   expect_plain_reports(samples.extreme_starts(seed).0, 3, seed)
 }
 

@@ -9,6 +9,7 @@ import ./piece
 import ./station { Station }
 import ./sweep
 import ./units { Microamps, Microseconds }
+import ./unwanted
 import ./zone { Zone }
 
 // Whether a position is listed, and meets both of its cable's overload rules.
@@ -20,14 +21,14 @@ pub spec fn stops_overloads(site: Station, index: Size, position: Size) -> Bool 
   listed.rating <= wire.rating and listed.band.latest.corners[0].current * 100 <= wire.rating * 145
 }
 
-// Whether it carries the breaker's load as well. With no cable to go by, the present rating is the
-// most that it may have.
+// Whether it carries every load that the breaker feeds as well. With no cable to go by, the present
+// rating is the most that it may have.
 pub spec fn is_rated(site: Station, index: Size, position: Size) -> Bool {
   if not stops_overloads(site, index, position) { return false }
 
   breaker = site.breakers[index]
   positions = site.models[breaker.model].positions
-  positions[position].rating >= (breaker.load else 0)
+  unwanted.carries_load(site, index, position)
     and (breaker.cable is not none
       or positions[position].rating <= positions[breaker.setting].rating)
 }

@@ -1,4 +1,5 @@
 import ./axis { StepsPerDecade }
+import ./plain
 import ./reader
 import ./samples
 
@@ -8,7 +9,7 @@ fn expect_plain_answers(site: Station, steps: StepsPerDecade) {
   for index, breaker in site.breakers {
     below = Zone(site, index, grid)
     for at, position in site.positions(index) {
-      is_right = position.rating >= (breaker.load else 0)
+      is_right = position.rating >= plain.largest_load(site, index).1
         and (breaker.cable is not none or position.rating <= site.position(index).rating)
         and check.protection(below, site.cable(index), position).is_complete()
       expect is_safe(site, index, at, grid) == is_right

@@ -118,6 +118,21 @@ pub fn with_starts(text: Str, seed: Int) -> Text {
   started
 }
 
+// Gives a load to about half of the breakers that have none. They're often equal, or at a rating.
+pub fn with_loads(text: Str, seed: Int) -> Text {
+  var rng = random.new(seed), loaded = ""
+  for line in text.lines() {
+    loaded.add(line)
+    if line.starts_with("breaker") and not line.contains("load=") and rng.chance(0.5) {
+      loaded.add(" load={pick(edit rng, [20, 25, 40, 40, 60])}A")
+    }
+
+    loaded.add("\n")
+  }
+
+  loaded
+}
+
 // Makes one of a study's arrangements an everyday one, and most of the others rare.
 pub fn with_rare(text: Str, seed: Int) -> Text {
   var rng = random.new(seed), marked = "", at = 0

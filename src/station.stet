@@ -235,6 +235,14 @@ pub spec fn Station.upstreams(self, index: Int) -> [Size] {
   [parent] + @upstreams(parent)
 }
 
+// Whether a breaker is `upper`, or is anywhere below it.
+pub spec fn Station.feeds(self, upper: Int, index: Int) -> Bool {
+  decreases max(index, 0)
+
+  breaker = @breakers.get(index) else return false
+  index == upper or (breaker.parent is some(parent) and @feeds(upper, parent))
+}
+
 // Whether a start is a breaker's own, or that of one below it.
 pub spec fn Station.carries(self, carrier: Size, start: Start) -> Bool {
   carrier == start.breaker or @upstreams(start.breaker).has(carrier)

@@ -463,8 +463,8 @@ fn are_cables_safe(survey: Survey, settings: [Size], followed: [Size]) -> Bool {
 pub fn suggest_from(survey: Survey, charts: Charts, budget: Size? = none) -> Suggestion {
   spec site = survey.site
 
-  // A suggested setting is one of that breaker's listed positions. There it carries its load, and
-  // meets both of its cable's overload rules.
+  // A suggested setting is one of that breaker's listed positions. There it carries every load
+  // that it feeds, and meets both of its cable's overload rules.
   claim every change in result.changes { safety.is_rated(site, change.breaker, change.position) }
 
   // Its rating is never raised unless its cable is given.

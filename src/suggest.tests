@@ -255,7 +255,9 @@ test "so is a change that adds an unwanted trip" {
   expect unwanted.is_none_added(site, settings) == is_allowed
 }
 
-test "a changed breaker protects its cable and carries its load, by the plain version" (seed: Int) {
+test "a changed breaker protects its cable and carries its loads, by the plain version" (
+  seed: Int,
+) {
   site = reader.read(samples.study(seed))
   changes = suggest(site, 1).changes
   for index, breaker in apply(site, changes).breakers {
@@ -264,7 +266,7 @@ test "a changed breaker protects its cable and carries its load, by the plain ve
     if not is_changed { continue }
 
     position = site.positions(index)[breaker.setting]
-    expect position.rating >= (breaker.load else 0)
+    expect position.rating >= plain.largest_load(site, index).1
     expect breaker.cable is not none or position.rating <= site.position(index).rating
     expect not plain.allows_overload(position, site.cable(index))
     for fault in site.faults(index) {
@@ -401,6 +403,20 @@ test "a breaker that rides through a start now still does, by the plain version"
   }
 }
 
+test "no change or Left line names a position that a load further down may trip" (seed: Int) {
+  study = each(samples.held_study(seed), samples.any_study(seed))
+  site = reader.read(samples.with_loads(study, seed))
+  suggestion = suggest(site, 1)
+  for change in suggestion.changes + suggestion.withheld {
+    (position, (_, load)) =
+      (site.positions(change.breaker)[change.position], plain.largest_load(site, change.breaker))
+    expect position.rating >= load
+    expect not plain.trip_time(position.band.earliest, :earliest, load - 1).is_finite()
+  }
+
+  expect_plain_suggestion(site, 1, 100)
+}
+
 fn exposes_above(verdict: check.Verdict) -> Bool {
   verdict.pairs.any(pair => not pair.exposures.is_empty())
 }
@@ -414,7 +430,7 @@ fn score(site: Station, changes: [Change], grid: Axis) -> Cost? {
   for change in changes {
     breaker = changed.breakers[change.breaker]
     rating = changed.position(change.breaker).rating
-    if rating < (breaker.load else 0) { return none }
+    if rating < plain.largest_load(site, change.breaker).1 { return none }
     if breaker.cable is none and rating > site.position(change.breaker).rating { return none }
     if plain_suggest.adds_trip(site, change.breaker, changed.position(change.breaker)) {
       return none

@@ -66,7 +66,7 @@ pub spec fn Count.judges_cables(self, survey: Survey, settings: [Size], index: S
     and (@of(:further_up) > 0 or spares_cables_above(survey, settings, index))
 }
 
-// Whether a breaker is rated for its load, and rides through every start that it carries.
+// Whether a breaker is rated for every load, and rides through every start, that it carries.
 pub spec fn stays_closed(survey: Survey, settings: [Size], index: Size) -> Bool {
   opaque
   position = settings.get(index) else return false

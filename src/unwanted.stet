@@ -33,10 +33,17 @@ pub spec fn is_passed(site: Station, settings: [Size], start: Start) -> Bool {
   }
 }
 
+// Whether no load that a breaker feeds, its own included, is above a position's rating or above
+// where its curve begins.
 pub spec fn carries_load(site: Station, index: Size, position: Size) -> Bool {
+  opaque
   breaker = site.breakers.get(index) else return false
   listed = site.models[breaker.model].positions.get(position) else return false
-  listed.rating >= (breaker.load else 0)
+  every lower, fed in site.breakers {
+    if site.feeds(index, lower) and fed.load is some(load) {
+      load <= listed.rating and load <= listed.band.earliest.corners[0].current
+    }
+  }
 }
 
 // Returns a breaker's load, if a position is rated below it.
