@@ -21,7 +21,7 @@ None.
 13. A suggestion never adds an unwanted trip.
 14. A start is passed only if its own breaker and every one above it ride through it.
 15. Rare arrangements cost nothing to a study that has none: all of its findings count, and it's as fast as before there were any.
-16. No breaker is passed at, or moved to, a position whose curve begins below its rating.
+16. No breaker is passed at, or moved to, a position that's rated below a load that it feeds, or whose curve begins below that load.
 
 ## Other rules
 
@@ -54,12 +54,13 @@ And these are the smaller ones:
 - If such a breaker's faults may overheat a cable further up, that cable's breaker is left as it is too, even if it has findings of its own.
 - If such a breaker doesn't clear a tested current in time for a cable, its own or one further up, every breaker above it that now does may only be moved to a position that does too. That's so even if another would still save the cable. With no cable of its own, "in time" means sure to trip. A current within the rating of a cable further up doesn't count for that cable.
 - If such a breaker fails an overload rule, every breaker above it that now meets both rules for its cable may only be moved to a position that does too.
-- Every change to a breaker with no cable comes with a warning, after any about its load. It may still be given a longer delay or a higher pickup.
+- Every change to a breaker with no cable comes with a warning, after any about its load. The one about its load goes by its own `load` alone. The breaker may still be given a longer delay or a higher pickup.
 - A blackout that only a barred position would mend remains, and is reported like any other.
 - A fault that may overheat several cables is a finding for each. For a cable further up, its range leaves out the currents within that cable's rating.
 - Between suggestions that are equally good, the one that changes fewer ratings wins, and then the position that's listed first.
-- An unwanted trip is one finding however many arrangements there are. They're listed by the breaker that may trip, in the study's order: its load first, then the starts in the study's order.
-- A breaker with no cable that's rated below its `load` stays so, since its rating is never raised.
+- An unwanted trip is one finding however many arrangements there are. They're listed by the breaker that may trip, in the study's order: the load first, then the starts in the study's order.
+- A breaker that's rated below several loads has one unwanted trip for them all. It names the largest, and in a tie the first in the study, so its own comes first.
+- A breaker with no cable that's rated below a load that it feeds stays so, since its rating is never raised.
 - A "Left" line only names a position that every other rule allows, including those that keep the protection of a cable below. The word `rare` makes no difference to those lines.
 - A start that's beyond a breaker's curves is refused at that breaker's line. If it's beyond several, the nearest is named.
 - A start's mark covers any band or cable in its cell. A drawing with no starts has no legend for them.

@@ -22,7 +22,7 @@ An overlap is *moot* if its lower breaker itself feeds every circuit of that arr
 
 Overlaps of any kind in an arrangement that's marked `rare` don't count in that comparison, and a line such as "Treated as rare: emergency." names those arrangements. They're still reported, and still make the exit code 1. An unprotected cable, further up or not, counts in a rare arrangement just as in an everyday one, even if protecting it adds an everyday blackout. Overloads and unwanted trips belong to no arrangement, so they always count.
 
-An unwanted trip is a setting that's rated below its `load`, or a start that a breaker may not ride through. No breaker is moved to a position that may trip on a start which it now rides through. If that's all that keeps a breaker from protecting the cables, a line such as "Left pump at 20x" names the position.
+An unwanted trip is a setting that's rated below the largest `load` of its breaker or of any breaker below it, or a start that a breaker may not ride through. No breaker is moved to a position that may trip on a start which it now rides through. If that's all that keeps a breaker from protecting the cables, a line such as "Left pump at 20x" names the position.
 
 If a breaker leaves a cable unprotected and isn't moved, those above it may be all that save the cable. They're only moved to positions that keep the protection they give now, so a blackout may remain. Any change to a breaker with no `cable` comes with a warning to check what it feeds.
 
@@ -73,7 +73,7 @@ The exit code is 1 if `check` finds something, or if something would remain afte
 - A curve's points are joined by straight lines on log-log paper. Currents can't fall, and times can't rise. Below its first point a breaker doesn't trip, and every position's last point has to reach the highest fault or start that the breaker carries. Repeat `earliest` or `latest` to go on to another line.
 - A position's `rating` is the current that it carries as set. If any position's earliest curve begins below its rating, the study is refused, whether or not that position is used. So a dial that lowers the trip currents goes in the `rating`, and not in the curve.
 - The units are A, kA, ms, s, min, h and mm2. A cable's `k` is its material's factor, such as 115 for copper in PVC, and its `rating` is the current that it can carry as installed.
-- A breaker comes after the one that it's `under`. Its `cable` is the one that leaves it. No position that's rated below its `load` is suggested, nor, if it has no `cable`, one that's rated above its present one. All three are optional.
+- A breaker comes after the one that it's `under`. Its `cable` is the one that leaves it. It has to be rated for its own `load`, and for that of each breaker below it, in whichever arrangement that one is live. Loads aren't added up. No position that's rated below one of them is suggested or named in a "Left" line, nor, if it has no `cable`, one that's rated above its present one. All three are optional.
 - A breaker may have any number of `start` lines. Starts happen one at a time. A breaker above carries the start's current, plus the largest `load` from the starting breaker up to itself, less the starting breaker's own. A missing load counts as 0. A breaker rides through a start if the start's time is apart from its earliest time at that current, with no margin.
 - Each arrangement needs a `fault` line for every breaker, or `off NAME`, which covers those below it too. The word `rare` may follow its name. The others are everyday ones, and there has to be at least one.
 
@@ -89,11 +89,11 @@ Below, one time is *apart* from another if it comes first by at least 1 part in 
 
 These are checked on every suggestion, and it's proved that none gets past the check. That the search only picks settings that pass is tested. If it didn't, the program would stop before it printed any.
 
-- A suggested setting is one of that breaker's listed positions. It's rated for the breaker's own load, and it meets both of the cable's overload rules. If no cable is given, its rating isn't above the present one.
+- A suggested setting is one of that breaker's listed positions. No load of that breaker or of one below it is above the position's rating, or above where its curve begins. It meets both of the cable's overload rules. If no cable is given, its rating isn't above the present one.
 - It clears its own faults in time at every tested current, in every arrangement.
 - Its faults are cleared in time for the cables above it too, and so are the faults further down for its cable. A fault within the rating of a cable further up doesn't count for that cable.
 - If some breaker would save a cable at the present settings, some breaker still saves it at the suggested ones. For an overload, the cable's own breaker or one above it meets both rules. For a tested fault, a breaker on its way clears it in time.
-- It adds no unwanted trip. A breaker that's rated for its load now still is, and one that rides through a start now still does.
+- It adds no unwanted trip. A breaker that's rated for those loads now still is, and one that rides through a start now still does.
 
 That holds when all of the changes are made together. The position in a "Left" line is checked against the first two rules. The fourth, that a saved cable stays saved, is checked for following any of those lines along with the changes.
 
@@ -103,7 +103,7 @@ These are proved of `check` at the present settings, and of `suggest` at exactly
 
 - **Pairs.** Its latest time, plus the margin, is apart from the earliest time of every breaker above it. That's so at every tested current of every arrangement's faults: both ends, every corner of every position of the breaker and of those above it, and every step of the fine grid.
 - **Cables.** It meets both of its cable's overload rules, and clears a fault at each of those currents in time. It does so for every cable further up too, if the fault is above that cable's rating.
-- **Loads and starts.** It's rated for its own load, and rides through each start of its own and of the breakers below it.
+- **Loads and starts.** No load of its own or of a breaker below it is above its rating, or above where its curve begins. It rides through each start of its own and of those breakers.
 
 A breaker gets at least one finding for each of those rules that it breaks, and the exit code is then 1, or higher if the report can't be written. Every finding that's counted is printed, which is checked as the report is written. That the list is complete, with a finding for each pair, cable, start and arrangement that fails, is only tested. So is what each finding says.
 
@@ -134,7 +134,7 @@ If the times are within their bounds, it's proved that there's enough room for r
 - `check` and `suggest` give the answers of the full sweep, to the last byte of the report. That includes each finding's section, ranges and worst current, and the words that name the suggested settings. It's tried on ordinary random stations, on extreme curves that cross, touch and run parallel, and on a station of 20,000 breakers.
 - On random stations, the passes, findings and blackouts agree with the plain version, including at currents between the tested ones.
 - On random stations, every cable that a fault would overheat is named, and no fault overheats the cable of a breaker that's changed.
-- On random stations, the unwanted trips are those that the plain version finds, one for each breaker and start, and the "Left" lines name the positions that it does.
+- On random stations, the unwanted trips are those that the plain version finds, one for each breaker and start, a load's finding names the first of the largest, and the "Left" lines name the positions that it does.
 - On random stations, every breaker above one that isn't moved keeps the protection that it gives, and no more positions are barred than that takes.
 - No other safe settings beat the suggestion, on random stations that are small enough to try them all. That includes where moot overlaps rank, and leaving a rare arrangement's overlaps out of the comparison. The word `rare` changes neither which breakers leave a cable unprotected, nor the "Left" lines. With three levels of up to 405 positions, it's what a plain search of every combination finds.
 - Reading a study and refusing a bad one, the fine grid's spacing, the reports' totals, and the drawings.

@@ -4,6 +4,7 @@ import ./axis { Range }
 import ./chart { Charts }
 import ./currents
 import ./equipment { Overload }
+import ./loads { Load }
 import ./losses { Loss }
 import ./page { Phrase, put, put_amps, put_count, put_phrase, put_time }
 import ./probe { Probe }
@@ -12,7 +13,7 @@ import ./station { Station }
 import ./suggest { Suggestion }
 import ./survey { Survey }
 import ./tally { Count, Section }
-import ./units { Microamps, current_text }
+import ./units { current_text }
 import ./unwanted { Trip, Trips }
 import ./zone
 
@@ -353,11 +354,12 @@ fn overload_text(site: Station, index: Size, setting: Size, reason: Overload) ->
     """
 }
 
-fn load_text(site: Station, index: Size, setting: Size, load: Microamps) -> Text {
+fn load_text(site: Station, index: Size, setting: Size, load: Load) -> Text {
   (name, rating) = (site.breakers[index].name[..], site.positions(index)[setting].rating)
+  (tripped, whose) = if load.breaker == index { ("it", "its") } else { (name, "that") }
   """
-      The load of {name} may trip it.
-        {name} is rated {current_text(rating)}, which is below its load of {current_text(load)}.
+      The load of {site.breakers[load.breaker].name} may trip {tripped}.
+        {name} is rated {current_text(rating)}, which is below {whose} load of {current_text(load.current)}.
 
     """
 }
@@ -499,7 +501,7 @@ fn Report.add_unwanted(self, edit writer: Writer, index: Size) {
 
   (site, setting) = (@survey.site, @settings[index])
   var written = 0
-  if unwanted.excess_load(site, index, setting) is some(load) {
+  if unwanted.excess_load(@survey, index, setting) is some(load) {
     writer.add(load_text(site, index, setting, load))
     written += 1
   }

@@ -7,6 +7,7 @@ import ./equipment { Cable }
 import ./gap
 import ./piece
 import ./station { Station }
+import ./survey { Survey }
 import ./sweep
 import ./units { Microamps, Microseconds }
 import ./unwanted
@@ -71,13 +72,14 @@ pub spec fn clears_faults(site: Station, index: Size, position: Size, grid: Axis
   }
 }
 
-// Whether a position carries the breaker's load, and keeps any overload off its cable. If there's
+// Whether a position carries the breaker's loads, and keeps any overload off its cable. If there's
 // none, its rating mustn't be above the present one.
-pub inline fn is_rated_right(site: Station, index: Size, position: Size) -> Bool {
-  claim result == is_rated(site, index, position)
+pub inline fn is_rated_right(survey: Survey, index: Size, position: Size) -> Bool {
+  claim result == is_rated(survey.site, index, position)
 
+  site = survey.site
   (breaker, rating) = (site.breakers[index], site.positions(index)[position].rating)
-  rating >= (breaker.load else 0)
+  unwanted.excess_load(survey, index, position) is none
     and (breaker.cable is not none or rating <= site.position(index).rating)
     and site.overload(index, position) is none
 }
@@ -140,23 +142,24 @@ fn open_faults(site: Station, index: Size, position: Size) -> Range? {
 }
 
 // Whether a position is safe by its ratings and its corners alone, as most safe ones are.
-pub fn is_plainly_safe(site: Station, index: Size, position: Size) -> Bool {
+pub fn is_plainly_safe(survey: Survey, index: Size, position: Size) -> Bool {
   claim if result {
-    is_rated(site, index, position)
-      and every grid: Axis { clears_faults(site, index, position, grid) }
+    is_rated(survey.site, index, position)
+      and every grid: Axis { clears_faults(survey.site, index, position, grid) }
   }
 
-  is_rated_right(site, index, position) and open_faults(site, index, position) is none
+  is_rated_right(survey, index, position) and open_faults(survey.site, index, position) is none
 }
 
 // Whether a position is safe. It sweeps the grid where the corners leave that open.
-pub fn is_safe(site: Station, index: Size, position: Size, grid: Axis) -> Bool {
+pub fn is_safe(survey: Survey, index: Size, position: Size, grid: Axis) -> Bool {
   claim if result {
-    is_rated(site, index, position) and clears_faults(site, index, position, grid)
+    is_rated(survey.site, index, position) and clears_faults(survey.site, index, position, grid)
   }
 
-  if not is_rated_right(site, index, position) { return false }
+  if not is_rated_right(survey, index, position) { return false }
 
+  site = survey.site
   open = open_faults(site, index, position) else return true
   below = Zone(site, index, grid.with_corners(open, []))
   check.protection(below, site.cable(index), site.positions(index)[position]).is_complete()

@@ -5,15 +5,15 @@ import ./samples
 
 // A check that refused a safe position would stop `suggest`, so it has to be exact both ways.
 fn expect_plain_answers(site: Station, steps: StepsPerDecade) {
-  grid = zone.grid_for(site, steps)
+  (surveyed, grid) = (Survey(site, steps), zone.grid_for(site, steps))
   for index, breaker in site.breakers {
     below = Zone(site, index, grid)
     for at, position in site.positions(index) {
       is_right = position.rating >= plain.largest_load(site, index).1
         and (breaker.cable is not none or position.rating <= site.position(index).rating)
         and check.protection(below, site.cable(index), position).is_complete()
-      expect is_safe(site, index, at, grid) == is_right
-      expect is_right or not is_plainly_safe(site, index, at)
+      expect is_safe(surveyed, index, at, grid) == is_right
+      expect is_right or not is_plainly_safe(surveyed, index, at)
     }
   }
 }
@@ -46,8 +46,9 @@ type Finding = plainly_safe | safe_when_swept | unsafe
 
 fn finding(from: Str, to: Str) -> Finding {
   site = reader.read(sample.replace(from, to))
-  if is_plainly_safe(site, 0, 0) { return :plainly_safe }
-  if is_safe(site, 0, 0, zone.grid_for(site, 10)) { :safe_when_swept } else { :unsafe }
+  surveyed = Survey(site, 10)
+  if is_plainly_safe(surveyed, 0, 0) { return :plainly_safe }
+  if is_safe(surveyed, 0, 0, zone.grid_for(site, 10)) { :safe_when_swept } else { :unsafe }
 }
 
 test finding {

@@ -69,31 +69,31 @@ inline fn may_move(edit probe: Probe, index: Size, bars: Bars, position: Size) -
   site = probe.survey.site
   position != site.breakers[index].setting
     and not bars.has(index, position)
-    and safety.is_rated_right(site, index, position)
+    and safety.is_rated_right(probe.survey, index, position)
     and spares_every_cable(edit probe, position)
 }
 
-inline fn count_unwanted(site: Station, index: Size, rides: Rides, choice: Choice) -> Size {
+inline fn count_unwanted(survey: Survey, index: Size, rides: Rides, choice: Choice) -> Size {
   rides.of(index, choice.column).trips
-    + Int(unwanted.excess_load(site, index, choice.column) is not none)
+    + Int(unwanted.excess_load(survey, index, choice.column) is not none)
 }
 
 // An unwanted trip outweighs any number of blackouts, and depends on no other breaker's setting. So
 // only the choices with the fewest can be best, and the search needn't count them.
-fn keep_fewest_unwanted(site: Station, index: Size, rides: Rides, edit choices: List<Choice>) {
+fn keep_fewest_unwanted(survey: Survey, index: Size, rides: Rides, edit choices: List<Choice>) {
   present = copy choices[0]
-  now = count_unwanted(site, index, rides, present)
+  now = count_unwanted(survey, index, rides, present)
 
   // No choice adds one.
   if now == 0 { return }
 
   fewest = choices
       .filter(choice => choice.kind is not :stays_unfit)
-      .map(choice => count_unwanted(site, index, rides, choice))
+      .map(choice => count_unwanted(survey, index, rides, choice))
       .min()
     else return
   choices.retain(
-    choice => choice == present or count_unwanted(site, index, rides, choice) == fewest
+    choice => choice == present or count_unwanted(survey, index, rides, choice) == fewest
   )
   if now > fewest { choices[0].kind = :stays_unfit }
 }
@@ -128,7 +128,7 @@ simd fn list_choices(
   }
 
   offered = choices.size
-  keep_fewest_unwanted(site, index, rides, edit choices)
+  keep_fewest_unwanted(probe.survey, index, rides, edit choices)
   offered
 }
 
@@ -336,23 +336,29 @@ fn propose(survey: Survey, charts: Charts, budget: Size?) -> Suggestion {
 }
 
 // Whether every change is safe. The grid is only listed if one of them has to be swept.
-fn are_safe(site: Station, steps: StepsPerDecade, changes: [Change]) -> Bool {
+fn are_safe(survey: Survey, changes: [Change]) -> Bool {
+  spec site = survey.site
   claim if result {
     every change in changes {
       safety.is_rated(site, change.breaker, change.position)
-        and safety.clears_faults(site, change.breaker, change.position, zone.grid_for(site, steps))
+        and safety.clears_faults(
+          site,
+          change.breaker,
+          change.position,
+          zone.grid_for(site, survey.steps),
+        )
     }
   }
 
   open = parallel.filter(changes, change => {
-    not safety.is_plainly_safe(site, change.breaker, change.position)
+    not safety.is_plainly_safe(survey, change.breaker, change.position)
   })
 
   if open.is_empty() { return true }
 
-  grid = zone.grid_for(site, steps)
+  grid = zone.grid_for(survey.site, survey.steps)
   verdicts =
-    parallel.map(open, change => safety.is_safe(site, change.breaker, change.position, grid))
+    parallel.map(open, change => safety.is_safe(survey, change.breaker, change.position, grid))
   not verdicts.has(false)
 }
 
@@ -509,10 +515,10 @@ pub fn suggest_from(survey: Survey, charts: Charts, budget: Size? = none) -> Sug
 
   suggestion = propose(survey, charts, budget)
   settings = suggestion.settings(survey.site)
-  if not are_safe(survey.site, survey.steps, suggestion.changes)
-      or not are_safe(survey.site, survey.steps, suggestion.withheld)
+  if not are_safe(survey, suggestion.changes)
+      or not are_safe(survey, suggestion.withheld)
       or not are_cables_safe(survey, settings, suggestion.followed(settings))
-      or not unwanted.is_none_added(survey.site, settings) {
+      or not unwanted.is_none_added(survey, settings) {
     panic("only safe positions are offered")
   }
 

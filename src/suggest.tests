@@ -188,8 +188,8 @@ test "one unsafe change among safe ones is refused" {
   site = reader.read(polar_base.replace("load=110A", "cable=short") + short_cable)
   safe = suggest(site, 10).changes
   delayed = try site.positions(0).find_where(position => position.name == "125A/0.3s")
-  expect not safe.is_empty() and are_safe(site, 10, safe)
-  expect not are_safe(site, 10, safe + [Change { breaker: 0, position: delayed }])
+  expect not safe.is_empty() and are_safe(Survey(site, 10), safe)
+  expect not are_safe(Survey(site, 10), safe + [Change { breaker: 0, position: delayed }])
 }
 
 // Checks some settings that come with no "Left" line.
@@ -252,7 +252,7 @@ test "so is a change that adds an unwanted trip" {
     each((drill, 1, true), (drill, 0, false), (living, 2, true), (living, 0, false))
   var settings = site.settings()
   settings[breaker] = position
-  expect unwanted.is_none_added(site, settings) == is_allowed
+  expect unwanted.is_none_added(Survey(site, 10), settings) == is_allowed
 }
 
 test "a changed breaker protects its cable and carries its loads, by the plain version" (

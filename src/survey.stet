@@ -6,6 +6,7 @@ import ./curve { Curve, Edge }
 import ./equipment { Model }
 import ./grid { Grid }
 import ./heat
+import ./loads { Loads }
 import ./losses { Losses }
 import ./piece { Piece }
 import ./span { Mark }
@@ -156,9 +157,12 @@ pub type Survey {
   pub readonly grid: Grid,
   pub readonly corners: Corners,
   pub readonly losses: Losses,
+  pub readonly loads: Loads,
   pub readonly outlines: List<Outline?>,
   pub readonly carried: ProofOnly<List<Range?>>,
 }
+  claim @loads.are_of(@site)
+
   // An outline's pieces are its model's curves.
   claim @outlines.size == @site.models.size
   claim every model, found in @outlines {
@@ -258,6 +262,7 @@ pub fn Survey.new(site: Station, steps: StepsPerDecade) -> Survey {
     grid: fine,
     corners: all_corners,
     losses: Losses(site),
+    loads: Loads(site),
     outlines,
     carried: proof_only(carried),
   }

@@ -166,7 +166,7 @@ inline fn count(
   overloads = Int(site.overload(index, settings[index]) is not none)
   exposures = sieve.probe.count_exposures(settings[index], index)
   found.findings[Int(Section.unprotected)] = u32(exposures + overloads)
-  loads = Int(unwanted.excess_load(site, index, settings[index]) is not none)
+  loads = Int(unwanted.excess_load(sieve.probe.survey, index, settings[index]) is not none)
   found.findings[Int(Section.unwanted)] = u32(loads + trips.of(index).size)
   found
 }

@@ -1,9 +1,11 @@
-// Finds unwanted trips: a setting that's rated below its load, or that may trip on a start.
+// Finds unwanted trips: a setting that's rated below a load it feeds, or that may trip on a start.
 import parallel
 import ./axis { Range }
 import ./gap
+import ./loads { Load }
 import ./piece { Piece }
 import ./station { Passage, Start, Station }
+import ./survey { Survey }
 import ./sweep
 import ./units { Microamps }
 
@@ -46,10 +48,13 @@ pub spec fn carries_load(site: Station, index: Size, position: Size) -> Bool {
   }
 }
 
-// Returns a breaker's load, if a position is rated below it.
-pub inline fn excess_load(site: Station, index: Size, position: Size) -> Microamps? {
-  load = try site.breakers[index].load
-  if site.positions(index)[position].rating < load { load } else { none }
+// Returns the largest load that a breaker feeds, if a position is rated below it.
+pub inline fn excess_load(survey: Survey, index: Size, position: Size) -> Load? {
+  claim (result is none) == carries_load(survey.site, index, position)
+
+  rating = survey.site.positions(index)[position].rating
+  load = try survey.loads.of(index)
+  if rating < load.current { load } else { none }
 }
 
 // Returns how soon a position of a breaker on a start's way may trip, or none if it rides through.
@@ -151,7 +156,7 @@ pub fn Trips.new(site: Station, settings: [Size]) -> Trips {
   trips
 }
 
-// Whether each breaker that carries its load now, or rides through a start, still does at other
+// Whether each breaker that carries its loads now, or rides through a start, still does at other
 // settings.
 pub spec fn adds_none(site: Station, settings: [Size]) -> Bool {
   settings.size == site.breakers.size and every index, breaker in site.breakers {
@@ -183,13 +188,14 @@ fn is_still_ridden(site: Station, settings: [Size], start: Start) -> Bool {
 
 // Whether some settings add no unwanted trip. It has the last word on every suggestion, so it knows
 // nothing of what the search worked out.
-pub fn is_none_added(site: Station, settings: [Size]) -> Bool {
-  proved require site.lists(settings)
-  claim if result { adds_none(site, settings) }
+pub fn is_none_added(survey: Survey, settings: [Size]) -> Bool {
+  proved require survey.site.lists(settings)
+  claim if result { adds_none(survey.site, settings) }
 
+  site = survey.site
   for index, breaker in site.breakers {
-    if excess_load(site, index, settings[index]) is not none
-        and excess_load(site, index, breaker.setting) is none {
+    if excess_load(survey, index, settings[index]) is not none
+        and excess_load(survey, index, breaker.setting) is none {
       return false
     }
   }
