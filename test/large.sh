@@ -77,6 +77,17 @@ stormy 0 > ungraded
 expect 0 'Suggested settings, for review: 20000' suggest ungraded
 expect 0 'b19999 (p0)' draw ungraded b19999 --suggested
 
+# With a load on each of the last 19,000 or so. Only the very last one is above the ratings, so it
+# may trip its own breaker and the three above it.
+study 20000 28 | awk '/^breaker/ { b = n++; if (b >= 715) $0 = $0 " load=" (b < 19999 ? 16 : 17) "A" } { print }' > loaded
+expect 1 'Unwanted trips: 4' check loaded
+expect 1 'The load of b19999 may trip b0.' suggest loaded
+
+# A start keeps each of those from protecting its cable in a storm, so each has a Left line.
+stormy 1 | awk '{ print } /cable=thin/ { print "  start 100A 150ms" }' > held
+expect 1 'Left b19999 at p2. Position p0 would' suggest held
+[ "$(grep -c '^  Left' out)" = 19285 ]
+
 # The rare arrangements are named just before the line about too many combinations.
 sed 's/^arrangement a[24]/& rare/' deep > deep-rare
 expect 1 'Treated as rare: a2, a4.' suggest deep-rare
