@@ -79,6 +79,12 @@ The exit code is 1 if `check` finds something, or if something would remain afte
 
 A cable counts as protected if its own breaker clears every fault within (kS/I)², is rated no higher than the cable, and is sure to trip at 1.45 times the cable's rating. A fault further down flows through it too. If that's more than the cable's rating, the fault's own breaker has to clear it within the same limit, or the cable is listed under "Unprotected further up". NOTES.md has the assumptions behind that, and the smaller rules.
 
+## Limits
+
+- A position that only protects a cable in some arrangements isn't offered, even if it would mend the everyday ones. No line names it.
+- A blackout that remains may get wider without a note. The report gives its new range of faults, but only marks the findings that the suggested settings add.
+- A coarse `--steps` can miss faults just above a cable's rating. A fault further down starts to count there, but is only tested from the next step or corner, so a cable further up may pass that shouldn't. At the usual steps, that gap is at most 0.23% of the current.
+
 ## What's proved, and what's only tested
 
 The proofs start from a study that has been read, and cover every station and every arrangement, rare or not. They say nothing about a run that stops with an error. They show that nothing unsafe is passed or suggested, given the three things under "What the proofs rest on". That there are no false alarms, and that a suggestion helps, is only tested.
@@ -158,11 +164,11 @@ Breakers whose models are written the same way share most of the work. If all 20
 
 Checking the suggested settings adds little, unless cables are near their limits or faults are too weak to trip a breaker quickly. Then some currents are swept, which on such versions of this station added up to 3 ms, or 12 ms at the finest steps. The table leaves out the cables further up, which add about 5% to `suggest`.
 
-A cable that's left unprotected under a changed breaker is swept in full, to check that it's still saved. With 18,000 of those, `suggest` takes four times as long, and about 5 s at the finest steps.
+A cable that's left unprotected under a changed breaker, or under one with a "Left" line, is swept in full, to check that it's still saved. With 18,000 of those, `suggest` takes four times as long, and about 5 s at the finest steps.
 
 With a start on each of the 20,000 breakers, `check` takes about a third longer and `suggest` about twice as long, even if most of the starts may trip something.
 
-Rare arrangements add little. If 19,000 breakers leave a cable unprotected in a rare one alone, `suggest` takes about 0.2 s.
+Rare arrangements add little. If 19,000 breakers leave a cable unprotected in a rare one alone, `suggest` moves them all in under 0.1 s.
 
 `awk -v feeders=1 -f test/dials.awk` prints a study of 50 breakers in three levels, each with its own 405 positions, in 8 arrangements. `suggest` searches it in full in about a second and 20 MB. One with 64 arrangements and more corners took 6 s.
 
