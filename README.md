@@ -99,7 +99,7 @@ These are checked on every suggestion, and it's proved that none gets past the c
 - It clears its own faults in time at every tested current, in every arrangement.
 - Its faults are cleared in time for the cables above it too, and so are the faults further down for its cable. A fault within the rating of a cable further up doesn't count for that cable.
 - If some breaker would save a cable at the present settings, some breaker still saves it at the suggested ones. For an overload, the cable's own breaker or one above it meets both rules. For a tested fault, a breaker on its way clears it in time.
-- It adds no unwanted trip. A breaker that's rated for those loads now still is, and one that rides through a start now still does.
+- It adds no unwanted trip. A breaker that's rated for every load that it feeds now still is, and one that rides through a start now still does.
 
 That holds when all of the changes are made together. The position in a "Left" line is checked against the first two rules. The fourth, that a saved cable stays saved, is checked for following any of those lines along with the changes.
 
@@ -142,7 +142,8 @@ If the times are within their bounds, it's proved that there's enough room for r
 - On random stations, every cable that a fault would overheat is named, and no fault overheats the cable of a breaker that's changed.
 - On random stations, the unwanted trips are those that the plain version finds, one for each breaker and start, a load's finding names the first of the largest, and the "Left" lines name the positions that it does.
 - On random stations, every breaker above one that isn't moved keeps the protection that it gives, and no more positions are barred than that takes.
-- No other safe settings beat the suggestion, on random stations that are small enough to try them all. That includes where moot overlaps rank, and leaving a rare arrangement's overlaps out of the comparison. The word `rare` changes neither which breakers leave a cable unprotected, nor the "Left" lines. With three levels of up to 405 positions, it's what a plain search of every combination finds.
+- No other safe settings beat the suggestion, on random stations that are small enough to try them all. That includes where moot overlaps rank, and leaving a rare arrangement's overlaps out of the comparison. With three levels of up to 405 positions, it's what a plain search of every combination finds.
+- On random stations, the word `rare` changes neither which breakers leave a cable unprotected, nor the "Left" lines.
 - Reading a study and refusing a bad one, the fine grid's spacing, the reports' totals, and the drawings.
 
 The slow, plain versions of the reader, the search, the suggestion and the reports are in `src/plain_*.tests`, and the fast ones are compared with them.
