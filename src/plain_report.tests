@@ -6,7 +6,8 @@ import ./equipment { Cable, Overload, Position }
 import ./losses { Loss, Losses }
 import ./plain
 import ./station { Breaker, Station }
-import ./suggest { Suggestion }
+import ./suggest
+import ./suggestion { Suggestion }
 import ./sweeps
 import ./units { current_text }
 import ./zone { Clash }

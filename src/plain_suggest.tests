@@ -6,7 +6,7 @@ import ./plain
 import ./plain_search { Cost, Link, Node }
 import ./losses { Losses }
 import ./station { Station }
-import ./suggest { Change, Suggestion }
+import ./suggestion { Change, Suggestion }
 import ./sweeps
 import ./zone { Zone }
 import ./gap

@@ -10,11 +10,12 @@ import ./page { Phrase, put, put_amps, put_count, put_phrase, put_time }
 import ./probe { Probe }
 import ./safety
 import ./station { Station }
-import ./suggest { Suggestion }
+import ./suggestion { Suggestion }
 import ./survey { Survey }
 import ./tally { Count, Section }
 import ./units { current_text }
 import ./unwanted { Trip, Trips }
+import ./vetting
 import ./zone
 
 // A part is some finished text, or one section's findings for the breakers start..end.
@@ -214,8 +215,8 @@ pub fn of_suggestion(
       )
   }
 
-  proved require suggest.spares_feeders(survey, suggestion.settings(survey.site))
-  proved require suggest.keeps_cables_saved(
+  proved require vetting.spares_feeders(survey, suggestion.settings(survey.site))
+  proved require vetting.keeps_cables_saved(
     survey,
     suggestion.settings(survey.site),
     zone.grid_for(survey.site, survey.steps),
@@ -225,7 +226,7 @@ pub fn of_suggestion(
     safety.is_rated(survey.site, change.breaker, change.position)
   }
 
-  proved require suggest.keeps_them_saved_with(
+  proved require vetting.keeps_them_saved_with(
     survey,
     suggestion.settings(survey.site),
     suggestion.withheld,

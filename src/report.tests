@@ -6,7 +6,8 @@ import ./plain
 import ./plain_report
 import ./reader
 import ./samples
-import ./suggest { Change }
+import ./suggest
+import ./suggestion { Change }
 import ./sweeps
 
 fn whole_text(report: Report) -> Text {

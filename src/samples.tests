@@ -309,6 +309,15 @@ pub fn any_margin(edit rng: random.Rng, shape: Curve) -> Int {
 
 pub const polar_base: Str = embed "../examples/polar-base.txt"
 
+// Returns the example with a start, such as "90A 1s", for its ice drill.
+pub fn with_drill_start(start: Str) -> Text {
+  polar_base.replace("load=18A cable=2.5-pvc", "load=18A cable=2.5-pvc\n  start {start}")
+}
+
+// The example with a cable for main. It can take 2.4 kA for 140 ms, but not for 320 ms.
+pub const short_main_cable =
+  polar_base.replace("load=110A", "cable=short") + "cable short size=8mm2 k=143 rating=160A"
+
 // A thin link feeds a long run that's thick enough for its voltage drop. At 280 A the link lasts
 // 1.05 s, and the pump's breaker may take 1.42 s.
 pub const thin_link = """

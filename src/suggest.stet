@@ -2,62 +2,23 @@
 // whatever it picks, no cable loses its protection and no unwanted trip is added.
 import parallel
 import cpu/simd512
-import ./axis { Axis, StepsPerDecade }
+import ./axis { StepsPerDecade }
 import ./backup { Bars }
 import ./chart { Charts, lanes }
 import ./check
 import ./probe { Probe }
 import ./riding { Rides }
 import ./safety
-import ./saving
 import ./search
 import ./sieve { Sieve }
 import ./station { Station }
+import ./suggestion { Change, Suggestion }
 import ./survey { Survey }
 import ./tally
 import ./tree { Choice, Harm, Link, Node, Row, Store }
 import ./unwanted
+import ./vetting
 import ./zone { Zone }
-
-pub data Change { breaker: Size, position: Size }
-
-// No breaker is changed twice. If `is_exact` is false, the tree was too deep to try every
-// combination. `withheld` has the changes that would protect cables which are left unprotected, but
-// that a start bars.
-pub data Suggestion { changes: List<Change>, withheld: List<Change>, is_exact: Bool }
-  where every i in 1..changes.size { changes[i - 1].breaker < changes[i].breaker },
-    every i in 1..withheld.size { withheld[i - 1].breaker < withheld[i].breaker }
-
-// Whether these are the suggested settings, and the present ones for every other breaker.
-pub spec fn Suggestion.leads_to(self, site: Station, settings: [Size]) -> Bool {
-  settings.size == site.breakers.size
-    and (every change in @changes { settings.get(change.breaker) == change.position })
-    and every index, breaker in site.breakers {
-      settings[index] == breaker.setting or any change in @changes { change.breaker == index }
-    }
-}
-
-// Returns each breaker's setting once the changes are made.
-pub fn Suggestion.settings(self, site: Station) -> List<Size> {
-  claim @leads_to(site, result)
-
-  var settings = site.settings()
-  for change in @changes { settings[change.breaker] = change.position }
-  settings
-}
-
-// Returns some settings once the withheld changes are made as well.
-fn Suggestion.followed(self, take settings: List<Size>) -> List<Size> {
-  claim result.size == settings.size
-  claim every change in @withheld { result.get(change.breaker) == change.position }
-  claim every index, position in result {
-    position == settings[index] or any change in @withheld { change.breaker == index }
-  }
-
-  var followed = settings
-  for change in @withheld { followed[change.breaker] = change.position }
-  followed
-}
 
 // Whether a position clears every fault in time for all the cables that it flows through.
 inline fn spares_every_cable(edit probe: Probe, position: Size) -> Bool {
@@ -335,136 +296,6 @@ fn propose(survey: Survey, charts: Charts, budget: Size?) -> Suggestion {
   Suggestion { changes, withheld, is_exact: answer.is_exact }
 }
 
-// Whether every change is safe. The grid is only listed if one of them has to be swept.
-fn are_safe(survey: Survey, changes: [Change]) -> Bool {
-  spec site = survey.site
-  claim if result {
-    every change in changes {
-      safety.is_rated(site, change.breaker, change.position)
-        and safety.clears_faults(
-          site,
-          change.breaker,
-          change.position,
-          zone.grid_for(site, survey.steps),
-        )
-    }
-  }
-
-  open = parallel.filter(changes, change => {
-    not safety.is_plainly_safe(survey, change.breaker, change.position)
-  })
-
-  if open.is_empty() { return true }
-
-  grid = zone.grid_for(survey.site, survey.steps)
-  verdicts =
-    parallel.map(open, change => safety.is_safe(survey, change.breaker, change.position, grid))
-  not verdicts.has(false)
-}
-
-// Whether there are grounds to say that a breaker's faults spare the cable of one above it,
-// wherever either of the two is changed.
-pub spec fn spares_feeders(survey: Survey, settings: [Size]) -> Bool {
-  site = survey.site
-  settings.size == site.breakers.size and every index, breaker in site.breakers {
-    every upstream in site.upstreams(index) {
-      (settings[index] == breaker.setting
-          and settings.get(upstream) == site.breakers.get(upstream)?.setting)
-        or survey.spares_cable(index, settings[index], upstream)
-    }
-  }
-}
-
-// Whether each cable that some breaker saves now, from an overload or a tested fault, is still
-// saved at these settings. There's no need to ask where the fault's own breaker surely clears it in
-// time.
-pub spec fn keeps_cables_saved(survey: Survey, settings: [Size], grid: Axis) -> Bool {
-  site = survey.site
-  settings.size == site.breakers.size and every index, setting in settings {
-    saving.stays_saved_from_overload(site, settings, index)
-      and every owner in [index] + site.upstreams(index) {
-        survey.spares_cable(index, setting, owner)
-          or saving.stays_saved(site, settings, index, owner, grid)
-      }
-  }
-}
-
-// Whether that's so whichever of the withheld changes are made on top of these settings.
-pub spec fn keeps_them_saved_with(
-  survey: Survey,
-  settings: [Size],
-  withheld: [Change],
-  grid: Axis,
-) -> Bool {
-  every followed: [Size] {
-    if followed.size == settings.size and every index, position in followed {
-      position == settings[index]
-        or any change in withheld { change.breaker == index and change.position == position }
-    } {
-      keeps_cables_saved(survey, followed, grid)
-    }
-  }
-}
-
-// Whether each breaker that's at another position in `followed` spares every cable there.
-fn are_spared_if_followed(survey: Survey, settings: [Size], followed: [Size]) -> Bool {
-  proved require settings.size == followed.size
-  claim if result {
-    every index, position in followed {
-      position == settings[index] or tally.lists_exposed(survey, index, position, [])
-    }
-  }
-
-  if followed == settings { return true }
-
-  for index, owners in tally.exposed_cables(survey, followed) {
-    if followed[index] != settings[index] and not owners.is_empty() { return false }
-  }
-
-  true
-}
-
-// Whether the changes are safe for the cables that other breakers' faults flow through, with or
-// without any of the further ones in `followed`. The grid is only listed if some cable is left
-// unprotected.
-fn are_cables_safe(survey: Survey, settings: [Size], followed: [Size]) -> Bool {
-  proved require survey.site.lists(settings), survey.site.lists(followed)
-  claim if result { spares_feeders(survey, settings) }
-  claim every mixed: [Size] {
-    if result and saving.is_mix(mixed, settings, followed) {
-      keeps_cables_saved(survey, mixed, zone.grid_for(survey.site, survey.steps))
-    }
-  }
-
-  if not are_spared_if_followed(survey, settings, followed) { return false }
-
-  (site, present) = (survey.site, survey.site.settings())
-  exposed = tally.exposed_cables(survey, settings)
-  for index, owners in exposed {
-    if owners.any(owner => settings[index] != present[index] or settings[owner] != present[owner])
-        or not saving.is_still_saved_from_overload(site, settings, followed, index) {
-      return false
-    }
-  }
-
-  if exposed.all(owners => owners.is_empty()) { return true }
-
-  grid = zone.grid_for(site, survey.steps)
-  verdicts = parallel.filled_by(exposed.size, index => {
-    exposed[index].all(owner => saving.is_still_saved(site, settings, followed, index, owner, grid))
-  })
-
-  prove every index, owners in exposed {
-    every owner in owners {
-      if verdicts[index] {
-        saving.stays_saved_in_mixes(site, settings, followed, index, owner, grid)
-      }
-    }
-  }
-
-  not verdicts.has(false)
-}
-
 // `budget` takes the place of the search's own.
 pub fn suggest_from(survey: Survey, charts: Charts, budget: Size? = none) -> Suggestion {
   spec site = survey.site
@@ -486,10 +317,10 @@ pub fn suggest_from(survey: Survey, charts: Charts, budget: Size? = none) -> Sug
   }
 
   // It does so for the cables above it too, and no fault from further down outlasts its own.
-  claim spares_feeders(survey, result.settings(site))
+  claim vetting.spares_feeders(survey, result.settings(site))
 
   // If some breaker would save a cable at the present settings, some breaker still does.
-  claim keeps_cables_saved(survey, result.settings(site), zone.grid_for(site, survey.steps))
+  claim vetting.keeps_cables_saved(survey, result.settings(site), zone.grid_for(site, survey.steps))
 
   // A "Left" line's position is rated as a suggested one is, and clears its own faults in time.
   claim every change in result.withheld {
@@ -503,7 +334,7 @@ pub fn suggest_from(survey: Survey, charts: Charts, budget: Size? = none) -> Sug
   }
 
   // Cables stay saved if any of those lines are followed as well.
-  claim keeps_them_saved_with(
+  claim vetting.keeps_them_saved_with(
     survey,
     result.settings(site),
     result.withheld,
@@ -515,9 +346,9 @@ pub fn suggest_from(survey: Survey, charts: Charts, budget: Size? = none) -> Sug
 
   suggestion = propose(survey, charts, budget)
   settings = suggestion.settings(survey.site)
-  if not are_safe(survey, suggestion.changes)
-      or not are_safe(survey, suggestion.withheld)
-      or not are_cables_safe(survey, settings, suggestion.followed(settings))
+  if not vetting.are_safe(survey, suggestion.changes)
+      or not vetting.are_safe(survey, suggestion.withheld)
+      or not vetting.are_cables_safe(survey, settings, suggestion.followed(settings))
       or not unwanted.is_none_added(survey, settings) {
     panic("only safe positions are offered")
   }

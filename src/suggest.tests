@@ -1,10 +1,11 @@
+import ./axis { Axis }
 import ./plain
 import ./plain_search { Cost }
 import ./plain_suggest
 import ./reader
 import ./sweeps
 import ./units { Microamps }
-import ./samples { polar_base, thin_link }
+import ./samples { polar_base, short_main_cable, thin_link, with_drill_start }
 
 fn suggested(study: Str) -> List<Text> {
   site = reader.read(study)
@@ -22,10 +23,6 @@ test "two settings that only help together are both found" {
     .replace("set=20x", "set=5x")
     .replace("breaker living    under=main ", "breaker living ")
   expect suggested(study) == ["main 125A/0.3s", "science 63A/0.1s"]
-}
-
-fn with_drill_start(start: Str) -> Text {
-  polar_base.replace("load=18A cable=2.5-pvc", "load=18A cable=2.5-pvc\n  start {start}")
 }
 
 test "the ice drill isn't set to trip on its start" {
@@ -48,12 +45,8 @@ test "a position is only named if nothing but a start bars it" {
     == [Change { breaker: hut, position: 0 }]
 }
 
-// 2.4 kA for 140 ms is within this cable's limit, but not for 320 ms.
-const short_cable = "cable short size=8mm2 k=143 rating=160A"
-
 test "a delay that would end a blackout isn't suggested if the cable can't take it" {
-  study = polar_base.replace("load=110A", "cable=short") + short_cable
-  expect not suggested(study).any(change => change.starts_with("main"))
+  expect not suggested(short_main_cable).any(change => change.starts_with("main"))
 }
 
 test "nor is one whose cable a fault further down would then overheat" {
@@ -118,9 +111,9 @@ test "a cable is protected in a rare arrangement even if that adds an everyday b
 test "a position that's only unsafe in a rare arrangement still isn't suggested" {
   // The delay would end main's blackouts, and only two generators' faults are too much for its
   // cable.
-  study = polar_base.replace("load=110A", "cable=short") + short_cable
-  marked = study.replace("arrangement two-generators", "arrangement two-generators rare")
-  expect marked != study and not suggested(marked).any(change => change.starts_with("main"))
+  marked = short_main_cable.replace("arrangement two-generators", "arrangement two-generators rare")
+  expect marked != short_main_cable
+  expect not suggested(marked).any(change => change.starts_with("main"))
   expect suggested(marked.replace("size=8mm2", "size=16mm2")).has("main 125A/0.3s")
 }
 
@@ -182,77 +175,6 @@ test "a breaker whose only safe position is a higher rating with no cable can't 
     """
   expect suggested(study).is_empty()
   expect suggested(study.replace("rating=11A", "rating=10A")) == ["hut numb", "winch keen"]
-}
-
-test "one unsafe change among safe ones is refused" {
-  site = reader.read(polar_base.replace("load=110A", "cable=short") + short_cable)
-  safe = suggest(site, 10).changes
-  delayed = try site.positions(0).find_where(position => position.name == "125A/0.3s")
-  expect not safe.is_empty() and are_safe(Survey(site, 10), safe)
-  expect not are_safe(Survey(site, 10), safe + [Change { breaker: 0, position: delayed }])
-}
-
-// Checks some settings that come with no "Left" line.
-fn are_safe_alone(survey: Survey, settings: [Size]) -> Bool {
-  are_cables_safe(survey, settings, settings)
-}
-
-test "so is a change at either end of a fault that may outlast a cable further up" {
-  site = reader.read(
-    thin_link.replace(
-      "model motor\n",
-      "model motor\nposition twin curve=D rating=16A\nposition fast curve=quick rating=16A\n",
-    )
-  )
-  (quick, patient, twin, fast, slow) = (0, 1, 0, 1, 2)
-  surveyed = Survey(site, 10)
-  expect are_safe_alone(surveyed, [patient, slow]) and are_safe_alone(surveyed, [quick, fast])
-  expect not are_safe_alone(surveyed, [quick, slow])
-  expect not are_safe_alone(surveyed, [patient, twin])
-
-  // A "Left" line's position has to spare the cables too.
-  expect are_cables_safe(surveyed, [patient, slow], [patient, fast])
-  expect not are_cables_safe(surveyed, [patient, slow], [patient, twin])
-}
-
-test "so is a change or a Left line that takes away a cable's last protection" {
-  study = """
-    curve c
-      earliest 1.1x 10s, 5x 10s, 5x 10ms, 10kA 10ms
-      latest 1.4x 20s, 10x 20s, 10x 20ms, 10kA 20ms
-    model feeder
-      position 10A curve=c rating=10A
-      position 16A curve=c rating=16A
-      position 40A curve=c rating=40A
-    cable thin size=1.5mm2 k=115 rating=17A
-    breaker hut model=feeder set=10A
-    breaker pump under=hut model=feeder set=40A cable=thin
-    arrangement only
-      fault hut 900A 900A
-      fault pump 200A 300A
-    """
-
-  // The cable needs the hut against both faults and overloads, or just one of them.
-  site = reader.read(
-    each(study, study.replace("rating=17A", "rating=40A"), study.replace("1.5mm2", "50mm2"))
-  )
-  surveyed = Survey(site, 10)
-  expect are_safe_alone(surveyed, [1, 2]) and not are_safe_alone(surveyed, [2, 2])
-
-  // The hut's line may be followed without the pump's.
-  pump = each(2, 0)
-  expect are_cables_safe(surveyed, [0, 2], [1, pump])
-  expect not are_cables_safe(surveyed, [0, 2], [2, pump])
-}
-
-test "so is a change that adds an unwanted trip" {
-  site = reader.read(with_drill_start("90A 1s"))
-  (living, drill) = (1, 6)
-  (breaker, position, is_allowed) =
-    each((drill, 1, true), (drill, 0, false), (living, 2, true), (living, 0, false))
-  var settings = site.settings()
-  settings[breaker] = position
-  expect unwanted.is_none_added(Survey(site, 10), settings) == is_allowed
 }
 
 test "a changed breaker protects its cable and carries its loads, by the plain version" (

@@ -1,0 +1,140 @@
+// The last checks on a suggestion. They know nothing of how the search chose it, and it's proved
+// that nothing unsafe gets past them.
+import parallel
+import ./axis { Axis }
+import ./safety
+import ./saving
+import ./suggestion { Change }
+import ./survey { Survey }
+import ./tally
+import ./zone
+
+// Whether every change is safe. The grid is only listed if one of them has to be swept.
+pub fn are_safe(survey: Survey, changes: [Change]) -> Bool {
+  spec site = survey.site
+  claim if result {
+    every change in changes {
+      safety.is_rated(site, change.breaker, change.position)
+        and safety.clears_faults(
+          site,
+          change.breaker,
+          change.position,
+          zone.grid_for(site, survey.steps),
+        )
+    }
+  }
+
+  open = parallel.filter(changes, change => {
+    not safety.is_plainly_safe(survey, change.breaker, change.position)
+  })
+
+  if open.is_empty() { return true }
+
+  grid = zone.grid_for(survey.site, survey.steps)
+  verdicts =
+    parallel.map(open, change => safety.is_safe(survey, change.breaker, change.position, grid))
+  not verdicts.has(false)
+}
+
+// Whether there are grounds to say that a breaker's faults spare the cable of one above it,
+// wherever either of the two is changed.
+pub spec fn spares_feeders(survey: Survey, settings: [Size]) -> Bool {
+  site = survey.site
+  settings.size == site.breakers.size and every index, breaker in site.breakers {
+    every upstream in site.upstreams(index) {
+      (settings[index] == breaker.setting
+          and settings.get(upstream) == site.breakers.get(upstream)?.setting)
+        or survey.spares_cable(index, settings[index], upstream)
+    }
+  }
+}
+
+// Whether each cable that some breaker saves now, from an overload or a tested fault, is still
+// saved at these settings. There's no need to ask where the fault's own breaker surely clears it in
+// time.
+pub spec fn keeps_cables_saved(survey: Survey, settings: [Size], grid: Axis) -> Bool {
+  site = survey.site
+  settings.size == site.breakers.size and every index, setting in settings {
+    saving.stays_saved_from_overload(site, settings, index)
+      and every owner in [index] + site.upstreams(index) {
+        survey.spares_cable(index, setting, owner)
+          or saving.stays_saved(site, settings, index, owner, grid)
+      }
+  }
+}
+
+// Whether that's so whichever of the withheld changes are made on top of these settings.
+pub spec fn keeps_them_saved_with(
+  survey: Survey,
+  settings: [Size],
+  withheld: [Change],
+  grid: Axis,
+) -> Bool {
+  every followed: [Size] {
+    if followed.size == settings.size and every index, position in followed {
+      position == settings[index]
+        or any change in withheld { change.breaker == index and change.position == position }
+    } {
+      keeps_cables_saved(survey, followed, grid)
+    }
+  }
+}
+
+// Whether each breaker that's at another position in `followed` spares every cable there.
+fn are_spared_if_followed(survey: Survey, settings: [Size], followed: [Size]) -> Bool {
+  proved require settings.size == followed.size
+  claim if result {
+    every index, position in followed {
+      position == settings[index] or tally.lists_exposed(survey, index, position, [])
+    }
+  }
+
+  if followed == settings { return true }
+
+  for index, owners in tally.exposed_cables(survey, followed) {
+    if followed[index] != settings[index] and not owners.is_empty() { return false }
+  }
+
+  true
+}
+
+// Whether the changes are safe for the cables that other breakers' faults flow through, with or
+// without any of the further ones in `followed`. The grid is only listed if some cable is left
+// unprotected.
+pub fn are_cables_safe(survey: Survey, settings: [Size], followed: [Size]) -> Bool {
+  proved require survey.site.lists(settings), survey.site.lists(followed)
+  claim if result { spares_feeders(survey, settings) }
+  claim every mixed: [Size] {
+    if result and saving.is_mix(mixed, settings, followed) {
+      keeps_cables_saved(survey, mixed, zone.grid_for(survey.site, survey.steps))
+    }
+  }
+
+  if not are_spared_if_followed(survey, settings, followed) { return false }
+
+  (site, present) = (survey.site, survey.site.settings())
+  exposed = tally.exposed_cables(survey, settings)
+  for index, owners in exposed {
+    if owners.any(owner => settings[index] != present[index] or settings[owner] != present[owner])
+        or not saving.is_still_saved_from_overload(site, settings, followed, index) {
+      return false
+    }
+  }
+
+  if exposed.all(owners => owners.is_empty()) { return true }
+
+  grid = zone.grid_for(site, survey.steps)
+  verdicts = parallel.filled_by(exposed.size, index => {
+    exposed[index].all(owner => saving.is_still_saved(site, settings, followed, index, owner, grid))
+  })
+
+  prove every index, owners in exposed {
+    every owner in owners {
+      if verdicts[index] {
+        saving.stays_saved_in_mixes(site, settings, followed, index, owner, grid)
+      }
+    }
+  }
+
+  not verdicts.has(false)
+}
