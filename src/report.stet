@@ -8,7 +8,6 @@ import ./loads { Load }
 import ./losses { Loss }
 import ./page { Phrase, put, put_amps, put_count, put_phrase, put_time }
 import ./probe { Probe }
-import ./safety
 import ./station { Station }
 import ./suggestion { Suggestion }
 import ./survey { Survey }
@@ -16,7 +15,6 @@ import ./tally { Count, Section }
 import ./units { current_text }
 import ./unwanted { Trip, Trips }
 import ./vetting
-import ./zone
 
 // A part is some finished text, or one section's findings for the breakers start..end.
 pub type Part = text(Text) | findings(Section, start: Size, end: Size)
@@ -205,35 +203,7 @@ pub fn of_suggestion(
   proved require charts.are_of(survey)
 
   // No setting is put in a report unless it's safe, wherever it came from.
-  proved require every change in suggestion.changes {
-    safety.is_rated(survey.site, change.breaker, change.position)
-      and safety.clears_faults(
-        survey.site,
-        change.breaker,
-        change.position,
-        zone.grid_for(survey.site, survey.steps),
-      )
-  }
-
-  proved require vetting.spares_feeders(survey, suggestion.settings(survey.site))
-  proved require vetting.keeps_cables_saved(
-    survey,
-    suggestion.settings(survey.site),
-    zone.grid_for(survey.site, survey.steps),
-  )
-
-  proved require every change in suggestion.withheld {
-    safety.is_rated(survey.site, change.breaker, change.position)
-  }
-
-  proved require vetting.keeps_them_saved_with(
-    survey,
-    suggestion.settings(survey.site),
-    suggestion.withheld,
-    zone.grid_for(survey.site, survey.steps),
-  )
-
-  proved require unwanted.adds_none(survey.site, suggestion.settings(survey.site))
+  proved require vetting.meets_suggestion_spec(survey, suggestion)
 
   // What would remain is judged at exactly the settings that the report opens with.
   claim identical(result.survey, survey) and suggestion.leads_to(survey.site, result.settings)

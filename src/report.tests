@@ -9,6 +9,7 @@ import ./samples
 import ./suggest
 import ./suggestion { Change }
 import ./sweeps
+import ./zone
 
 fn whole_text(report: Report) -> Text {
   report.parts.flat_map(part => report.text(part)).utf8_lossy()

@@ -24,7 +24,7 @@ pub spec fn stops_overloads(site: Station, index: Size, position: Size) -> Bool 
 
 // Whether it carries every load that the breaker feeds as well. With no cable to go by, the present
 // rating is the most that it may have.
-pub spec fn is_rated(site: Station, index: Size, position: Size) -> Bool {
+spec fn is_rated(site: Station, index: Size, position: Size) -> Bool {
   if not stops_overloads(site, index, position) { return false }
 
   breaker = site.breakers[index]
@@ -58,18 +58,21 @@ pub spec fn is_cleared_when_swept(latest: Curve, cable: Cable?, current: Microam
 }
 
 // Whether a position clears a fault in time at every tested current, in every arrangement.
-pub spec fn clears_faults(site: Station, index: Size, position: Size, grid: Axis) -> Bool {
-  if not is_rated(site, index, position) { return false }
-
-  breaker = site.breakers[index]
-  latest = site.models[breaker.model].positions[position].band.latest
-  cable = site.cable_of(index)
+spec fn clears_faults(site: Station, index: Size, position: Size, grid: Axis) -> Bool {
+  breaker = site.breakers.get(index) else return false
+  listed = site.models[breaker.model].positions.get(position) else return false
+  (latest, cable) = (listed.band.latest, site.cable_of(index))
   every current: Microamps {
     if zone.is_tested(site, index, grid, current) {
       is_cleared_by_a_corner(latest, cable, current)
         or is_cleared_when_swept(latest, cable, current)
     }
   }
+}
+
+// All that a position has to do for its own breaker's loads and cable before it's advised.
+pub spec fn meets_position_spec(site: Station, index: Size, position: Size, grid: Axis) -> Bool {
+  is_rated(site, index, position) and clears_faults(site, index, position, grid)
 }
 
 // Whether a position carries the breaker's loads, and keeps any overload off its cable. If there's
@@ -144,8 +147,7 @@ fn open_faults(site: Station, index: Size, position: Size) -> Range? {
 // Whether a position is safe by its ratings and its corners alone, as most safe ones are.
 pub fn is_plainly_safe(survey: Survey, index: Size, position: Size) -> Bool {
   claim if result {
-    is_rated(survey.site, index, position)
-      and every grid: Axis { clears_faults(survey.site, index, position, grid) }
+    every grid: Axis { meets_position_spec(survey.site, index, position, grid) }
   }
 
   is_rated_right(survey, index, position) and open_faults(survey.site, index, position) is none
@@ -153,9 +155,7 @@ pub fn is_plainly_safe(survey: Survey, index: Size, position: Size) -> Bool {
 
 // Whether a position is safe. It sweeps the grid where the corners leave that open.
 pub fn is_safe(survey: Survey, index: Size, position: Size, grid: Axis) -> Bool {
-  claim if result {
-    is_rated(survey.site, index, position) and clears_faults(survey.site, index, position, grid)
-  }
+  claim if result { meets_position_spec(survey.site, index, position, grid) }
 
   if not is_rated_right(survey, index, position) { return false }
 

@@ -4,24 +4,54 @@ import parallel
 import ./axis { Axis }
 import ./safety
 import ./saving
-import ./suggestion { Change }
+import ./station { Station }
+import ./suggestion { Change, Suggestion }
 import ./survey { Survey }
 import ./tally
+import ./unwanted
 import ./zone
 
+// Every rule that a suggestion has to keep.
+pub spec fn meets_suggestion_spec(survey: Survey, suggestion: Suggestion) -> Bool {
+  site = survey.site
+  (settings, grid) = (suggestion.settings(site), zone.grid_for(site, survey.steps))
+
+  // Each position that's suggested, or named in a "Left" line, is one of its breaker's listed ones.
+  // It carries every load that it feeds, meets both of its cable's overload rules, and clears a
+  // fault in time at every tested current, in every arrangement.
+  each_meets_position_spec(site, suggestion.changes, grid)
+    and each_meets_position_spec(site, suggestion.withheld, grid)
+    // A suggested one does so for the cables above it too, and no fault from further down outlasts
+    // its own.
+    and spares_feeders(survey, settings)
+    // If some breaker would save a cable at the present settings, some breaker still does.
+    and keeps_cables_saved(survey, settings, grid)
+    // Cables stay saved if any of the withheld changes are made as well.
+    and keeps_them_saved_with(survey, settings, suggestion.withheld, grid)
+    and unwanted.adds_none(site, settings)
+}
+
+pub fn passes(survey: Survey, suggestion: Suggestion) -> Bool {
+  claim if result { meets_suggestion_spec(survey, suggestion) }
+
+  settings = suggestion.settings(survey.site)
+  are_safe(survey, suggestion.changes)
+    and are_safe(survey, suggestion.withheld)
+    and are_cables_safe(survey, settings, suggestion.followed(settings))
+    and unwanted.is_none_added(survey, settings)
+}
+
+pub spec fn each_meets_position_spec(site: Station, changes: [Change], grid: Axis) -> Bool {
+  every change in changes {
+    safety.meets_position_spec(site, change.breaker, change.position, grid)
+  }
+}
+
 // Whether every change is safe. The grid is only listed if one of them has to be swept.
-pub fn are_safe(survey: Survey, changes: [Change]) -> Bool {
+fn are_safe(survey: Survey, changes: [Change]) -> Bool {
   spec site = survey.site
   claim if result {
-    every change in changes {
-      safety.is_rated(site, change.breaker, change.position)
-        and safety.clears_faults(
-          site,
-          change.breaker,
-          change.position,
-          zone.grid_for(site, survey.steps),
-        )
-    }
+    each_meets_position_spec(site, changes, zone.grid_for(site, survey.steps))
   }
 
   open = parallel.filter(changes, change => {
@@ -38,7 +68,7 @@ pub fn are_safe(survey: Survey, changes: [Change]) -> Bool {
 
 // Whether there are grounds to say that a breaker's faults spare the cable of one above it,
 // wherever either of the two is changed.
-pub spec fn spares_feeders(survey: Survey, settings: [Size]) -> Bool {
+spec fn spares_feeders(survey: Survey, settings: [Size]) -> Bool {
   site = survey.site
   settings.size == site.breakers.size and every index, breaker in site.breakers {
     every upstream in site.upstreams(index) {
@@ -52,7 +82,7 @@ pub spec fn spares_feeders(survey: Survey, settings: [Size]) -> Bool {
 // Whether each cable that some breaker saves now, from an overload or a tested fault, is still
 // saved at these settings. There's no need to ask where the fault's own breaker surely clears it in
 // time.
-pub spec fn keeps_cables_saved(survey: Survey, settings: [Size], grid: Axis) -> Bool {
+spec fn keeps_cables_saved(survey: Survey, settings: [Size], grid: Axis) -> Bool {
   site = survey.site
   settings.size == site.breakers.size and every index, setting in settings {
     saving.stays_saved_from_overload(site, settings, index)
@@ -64,7 +94,7 @@ pub spec fn keeps_cables_saved(survey: Survey, settings: [Size], grid: Axis) -> 
 }
 
 // Whether that's so whichever of the withheld changes are made on top of these settings.
-pub spec fn keeps_them_saved_with(
+spec fn keeps_them_saved_with(
   survey: Survey,
   settings: [Size],
   withheld: [Change],
@@ -101,7 +131,7 @@ fn are_spared_if_followed(survey: Survey, settings: [Size], followed: [Size]) ->
 // Whether the changes are safe for the cables that other breakers' faults flow through, with or
 // without any of the further ones in `followed`. The grid is only listed if some cable is left
 // unprotected.
-pub fn are_cables_safe(survey: Survey, settings: [Size], followed: [Size]) -> Bool {
+fn are_cables_safe(survey: Survey, settings: [Size], followed: [Size]) -> Bool {
   proved require survey.site.lists(settings), survey.site.lists(followed)
   claim if result { spares_feeders(survey, settings) }
   claim every mixed: [Size] {

@@ -2,7 +2,6 @@
 import ./reader
 import ./samples { short_main_cable, thin_link, with_drill_start }
 import ./suggest
-import ./unwanted
 
 test "one unsafe change among safe ones is refused" {
   site = reader.read(short_main_cable)
