@@ -72,29 +72,29 @@ pub spec fn stays_saved_from_overload(site: Station, settings: [Size], index: Si
   }
 }
 
-// Whether each breaker is at its position in either the suggested settings or the `followed` ones,
-// which have every "Left" line followed too.
-pub spec fn is_mix(mixed: [Size], settings: [Size], followed: [Size]) -> Bool {
+// Whether each breaker is at its position in either the suggested settings or `with_withheld`,
+// which has every withheld change made too.
+pub spec fn is_mix(mixed: [Size], settings: [Size], with_withheld: [Size]) -> Bool {
   mixed.size == settings.size and every index, position in mixed {
-    position == settings[index] or followed.get(index) == position
+    position == settings[index] or with_withheld.get(index) == position
   }
 }
 
 pub fn is_still_saved_from_overload(
   site: Station,
   settings: [Size],
-  followed: [Size],
+  with_withheld: [Size],
   index: Size,
 ) -> Bool {
-  proved require site.lists(settings), site.lists(followed)
+  proved require site.lists(settings), site.lists(with_withheld)
   claim every mixed: [Size] {
-    if result and is_mix(mixed, settings, followed) {
+    if result and is_mix(mixed, settings, with_withheld) {
       stays_saved_from_overload(site, mixed, index)
     }
   }
 
   if site.overload(index, settings[index]) is none
-      and site.overload(index, followed[index]) is none {
+      and site.overload(index, with_withheld[index]) is none {
     return true
   }
 
@@ -102,7 +102,7 @@ pub fn is_still_saved_from_overload(
   savers = [index] + site.above(index)
   savers.all(saver => cable.overload(site.position(saver)) is not none) or savers.any(saver => {
     cable.overload(site.positions(saver)[settings[saver]]) is none
-      and cable.overload(site.positions(saver)[followed[saver]]) is none
+      and cable.overload(site.positions(saver)[with_withheld[saver]]) is none
   })
 }
 
@@ -190,18 +190,18 @@ fn still_backs_up(
   true
 }
 
-// Whether a breaker's faults stay saved in every mix that doesn't follow a line of its own.
+// Whether a breaker's faults stay saved in every mix that leaves out its own withheld change.
 pub spec fn stays_saved_in_mixes(
   site: Station,
   settings: [Size],
-  followed: [Size],
+  with_withheld: [Size],
   index: Size,
   owner: Size,
   grid: Axis,
 ) -> Bool {
   opaque
   every mixed: [Size] {
-    if is_mix(mixed, settings, followed) and mixed.get(index) == settings.get(index) {
+    if is_mix(mixed, settings, with_withheld) and mixed.get(index) == settings.get(index) {
       stays_saved(site, mixed, index, owner, grid)
     }
   }
@@ -211,17 +211,17 @@ pub spec fn stays_saved_in_mixes(
 pub fn is_still_saved(
   site: Station,
   settings: [Size],
-  followed: [Size],
+  with_withheld: [Size],
   index: Size,
   owner: Size,
   grid: Axis,
 ) -> Bool {
-  proved require site.lists(settings), site.lists(followed)
+  proved require site.lists(settings), site.lists(with_withheld)
   claim if result {
-    stays_saved_in_mixes(site, settings, followed, index, owner, grid)
+    stays_saved_in_mixes(site, settings, with_withheld, index, owner, grid)
   } by {
     prove every mixed: [Size] {
-      if is_mix(mixed, settings, followed) and mixed.get(index) == settings.get(index) {
+      if is_mix(mixed, settings, with_withheld) and mixed.get(index) == settings.get(index) {
         stays_saved(site, mixed, index, owner, grid)
       }
     } by {
@@ -234,7 +234,7 @@ pub fn is_still_saved(
   above = site.above(index)
   if above.all(upstream => {
     present = site.breakers[upstream].setting
-    settings[upstream] == present and followed[upstream] == present
+    settings[upstream] == present and with_withheld[upstream] == present
   }) {
     return true
   }
@@ -245,17 +245,17 @@ pub fn is_still_saved(
     invariant every upper in above[..done] {
       (settings[upper] == site.breakers[upper].setting
           or backs_up(site, index, owner, upper, settings[upper], grid))
-        and (followed[upper] == site.breakers[upper].setting
-          or backs_up(site, index, owner, upper, followed[upper], grid))
+        and (with_withheld[upper] == site.breakers[upper].setting
+          or backs_up(site, index, owner, upper, with_withheld[upper], grid))
     }
 
-    (suggested, named) = (settings[upstream], followed[upstream])
+    (suggested, withheld) = (settings[upstream], with_withheld[upstream])
     if suggested != site.breakers[upstream].setting
         and not still_backs_up(site, index, owner, upstream, suggested, below) {
       return false
     }
 
-    if named != suggested and not still_backs_up(site, index, owner, upstream, named, below) {
+    if withheld != suggested and not still_backs_up(site, index, owner, upstream, withheld, below) {
       return false
     }
   }

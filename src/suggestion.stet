@@ -5,7 +5,7 @@ pub data Change { breaker: Size, position: Size }
 
 // No breaker is changed twice. If `is_exact` is false, the tree was too deep to try every
 // combination. `withheld` has the changes that would protect cables which are left unprotected, but
-// that a start bars.
+// that a start bars. The report has a "Left" line for each of those.
 pub data Suggestion { changes: List<Change>, withheld: List<Change>, is_exact: Bool }
   where every i in 1..changes.size { changes[i - 1].breaker < changes[i].breaker },
     every i in 1..withheld.size { withheld[i - 1].breaker < withheld[i].breaker }
@@ -29,14 +29,14 @@ pub fn Suggestion.settings(self, site: Station) -> List<Size> {
 }
 
 // Returns some settings once the withheld changes are made as well.
-pub fn Suggestion.followed(self, take settings: List<Size>) -> List<Size> {
+pub fn Suggestion.with_withheld(self, take settings: List<Size>) -> List<Size> {
   claim result.size == settings.size
   claim every change in @withheld { result.get(change.breaker) == change.position }
   claim every index, position in result {
     position == settings[index] or any change in @withheld { change.breaker == index }
   }
 
-  var followed = settings
-  for change in @withheld { followed[change.breaker] = change.position }
-  followed
+  var changed = settings
+  for change in @withheld { changed[change.breaker] = change.position }
+  changed
 }

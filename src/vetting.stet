@@ -16,7 +16,7 @@ pub spec fn meets_suggestion_spec(survey: Survey, suggestion: Suggestion) -> Boo
   site = survey.site
   (settings, grid) = (suggestion.settings(site), zone.grid_for(site, survey.steps))
 
-  // Each position that's suggested, or named in a "Left" line, is one of its breaker's listed ones.
+  // Each position that's suggested, or withheld, is one of its breaker's listed ones.
   // It carries every load that it feeds, meets both of its cable's overload rules, and clears a
   // fault in time at every tested current, in every arrangement.
   each_meets_position_spec(site, suggestion.changes, grid)
@@ -37,7 +37,7 @@ pub fn passes(survey: Survey, suggestion: Suggestion) -> Bool {
   settings = suggestion.settings(survey.site)
   are_safe(survey, suggestion.changes)
     and are_safe(survey, suggestion.withheld)
-    and are_cables_safe(survey, settings, suggestion.followed(settings))
+    and are_cables_safe(survey, settings, suggestion.with_withheld(settings))
     and unwanted.is_none_added(survey, settings)
 }
 
@@ -100,53 +100,53 @@ spec fn keeps_them_saved_with(
   withheld: [Change],
   grid: Axis,
 ) -> Bool {
-  every followed: [Size] {
-    if followed.size == settings.size and every index, position in followed {
+  every mixed: [Size] {
+    if mixed.size == settings.size and every index, position in mixed {
       position == settings[index]
         or any change in withheld { change.breaker == index and change.position == position }
     } {
-      keeps_cables_saved(survey, followed, grid)
+      keeps_cables_saved(survey, mixed, grid)
     }
   }
 }
 
-// Whether each breaker that's at another position in `followed` spares every cable there.
-fn are_spared_if_followed(survey: Survey, settings: [Size], followed: [Size]) -> Bool {
-  proved require settings.size == followed.size
+// Whether each withheld position spares every cable.
+fn are_spared_by_withheld(survey: Survey, settings: [Size], with_withheld: [Size]) -> Bool {
+  proved require settings.size == with_withheld.size
   claim if result {
-    every index, position in followed {
+    every index, position in with_withheld {
       position == settings[index] or tally.lists_exposed(survey, index, position, [])
     }
   }
 
-  if followed == settings { return true }
+  if with_withheld == settings { return true }
 
-  for index, owners in tally.exposed_cables(survey, followed) {
-    if followed[index] != settings[index] and not owners.is_empty() { return false }
+  for index, owners in tally.exposed_cables(survey, with_withheld) {
+    if with_withheld[index] != settings[index] and not owners.is_empty() { return false }
   }
 
   true
 }
 
 // Whether the changes are safe for the cables that other breakers' faults flow through, with or
-// without any of the further ones in `followed`. The grid is only listed if some cable is left
-// unprotected.
-fn are_cables_safe(survey: Survey, settings: [Size], followed: [Size]) -> Bool {
-  proved require survey.site.lists(settings), survey.site.lists(followed)
+// without any of the withheld ones, which `with_withheld` has as well. The grid is only listed if
+// some cable is left unprotected.
+fn are_cables_safe(survey: Survey, settings: [Size], with_withheld: [Size]) -> Bool {
+  proved require survey.site.lists(settings), survey.site.lists(with_withheld)
   claim if result { spares_feeders(survey, settings) }
   claim every mixed: [Size] {
-    if result and saving.is_mix(mixed, settings, followed) {
+    if result and saving.is_mix(mixed, settings, with_withheld) {
       keeps_cables_saved(survey, mixed, zone.grid_for(survey.site, survey.steps))
     }
   }
 
-  if not are_spared_if_followed(survey, settings, followed) { return false }
+  if not are_spared_by_withheld(survey, settings, with_withheld) { return false }
 
   (site, present) = (survey.site, survey.site.settings())
   exposed = tally.exposed_cables(survey, settings)
   for index, owners in exposed {
     if owners.any(owner => settings[index] != present[index] or settings[owner] != present[owner])
-        or not saving.is_still_saved_from_overload(site, settings, followed, index) {
+        or not saving.is_still_saved_from_overload(site, settings, with_withheld, index) {
       return false
     }
   }
@@ -155,13 +155,15 @@ fn are_cables_safe(survey: Survey, settings: [Size], followed: [Size]) -> Bool {
 
   grid = zone.grid_for(site, survey.steps)
   verdicts = parallel.filled_by(exposed.size, index => {
-    exposed[index].all(owner => saving.is_still_saved(site, settings, followed, index, owner, grid))
+    exposed[index].all(
+      owner => saving.is_still_saved(site, settings, with_withheld, index, owner, grid)
+    )
   })
 
   prove every index, owners in exposed {
     every owner in owners {
       if verdicts[index] {
-        saving.stays_saved_in_mixes(site, settings, followed, index, owner, grid)
+        saving.stays_saved_in_mixes(site, settings, with_withheld, index, owner, grid)
       }
     }
   }
