@@ -1,8 +1,10 @@
 // These tests run the real main on a simulated machine.
-import server/scenarios { CommandResult, read_file, run_command, write_file }
-import ./samples { thin_link }
+import server/scenarios { CommandResult, read_file, run_command }
+import ./samples { polar_base, thin_link }
+import ./scenes/stage { expect_output, run_on, run_on_file }
 
-const polar_base: Str = embed "../examples/polar-base.txt"
+with scenarios
+
 const polar_base_check: Str = embed "../test/expected/check.txt"
 const polar_base_suggest: Str = embed "../test/expected/suggest.txt"
 const polar_base_draw: Str = embed "../test/expected/draw.txt"
@@ -19,23 +21,22 @@ const one_breaker = """
     fault main 100A 100A
   """
 
-fn with_tool(scene: fn()) {
+pub fn with_tool(scene: fn()) {
   scenarios.run(main, autostart: false, files: [("base", polar_base), ("one", one_breaker)], scene)
 }
 
 // Runs a command on the study of one breaker, once it's been changed.
 fn run_changed(command: Str, from: Str, to: Str) -> CommandResult {
-  write_file("changed", one_breaker.replace(from, to))
-  run_command("{command} changed")
+  run_on_file(command, one_breaker.replace(from, to))
 }
 
-test "check reports the example's blackouts, overlaps and cable" with scenarios {
+test "check reports the example's blackouts, overlaps and cable" {
   with_tool(() => {
     expect run_command("check base") == CommandResult { exit_code: 1, stdout: polar_base_check }
   })
 }
 
-test "a station with nothing wrong exits with 0" with scenarios {
+test "a station with nothing wrong exits with 0" {
   with_tool(() => {
     expect run_command("check one") == CommandResult {
       stdout: "Pairs passed: 0 of 0, with a margin of 0 s\nCables protected: 1 of 1\nCurrents evaluated: 1\n",
@@ -43,7 +44,7 @@ test "a station with nothing wrong exits with 0" with scenarios {
   })
 }
 
-test "overloads and faults that never trip are explained" with scenarios {
+test "overloads and faults that never trip are explained" {
   (from, to, explanation) = each(
     ("rating=20A", "rating=9A", "wire.\n    main is rated 10 A, which is above the cable's 9 A.\n"),
     (
@@ -65,10 +66,9 @@ test "overloads and faults that never trip are explained" with scenarios {
   })
 }
 
-test "a cable that a fault further down would overheat isn't called protected" with scenarios {
+test "a cable that a fault further down would overheat isn't called protected" {
   with_tool(() => {
-    write_file("link", thin_link)
-    result = run_command("check link")
+    result = run_on_file("check", thin_link)
     expect result.exit_code == 1
     expect result.stdout.starts_with("""
       Unprotected further up: 1
@@ -79,32 +79,32 @@ test "a cable that a fault further down would overheat isn't called protected" w
       Pairs passed: 1 of 1, with a margin of 0 s
       Cables protected: 1 of 2
       """)
-    expect run_command("draw link pump").stdout.contains("==!!!!!!! only")
+    expect run_on_file("draw", thin_link, "pump").stdout.contains("==!!!!!!! only")
   })
 }
 
-test "a study that can't be used exits with 2, and prints no verdict" with scenarios {
+test "a study that can't be used exits with 2, and prints no verdict" {
   with_tool(() => {
     expect run_changed("check", "set=p", "set=q") == CommandResult {
       exit_code: 2,
-      stderr: "breakers: changed:7: model m has no position named q\n",
+      stderr: "breakers: study:7: model m has no position named q\n",
     }
 
     expect run_changed("check", one_breaker, "")
-      == CommandResult { exit_code: 2, stderr: "breakers: changed: there are no breakers\n" }
+      == CommandResult { exit_code: 2, stderr: "breakers: study: there are no breakers\n" }
     expect run_command("check x")
       == CommandResult { exit_code: 2, stderr: "breakers: x: no such file or folder\n" }
     expect run_command("check one --steps 0").exit_code == 2
   })
 }
 
-test "suggest clears the example" with scenarios {
+test "suggest clears the example" {
   with_tool(() => {
     expect run_command("suggest base") == CommandResult { stdout: polar_base_suggest }
   })
 }
 
-test "a breaker that no position can make safe is left alone, and still reported" with scenarios {
+test "a breaker that no position can make safe is left alone, and still reported" {
   with_tool(() => {
     result = run_changed("suggest", "rating=20A", "rating=9A")
     expect result.exit_code == 1
@@ -118,15 +118,14 @@ test "a breaker that no position can make safe is left alone, and still reported
   })
 }
 
-test "a suggestion owns up to a lower rating, and to an overlap that it adds" with scenarios {
+test "a suggestion owns up to a lower rating, and to an overlap that it adds" {
   // The feeders have to come down to 50 A for their cables, and no such position has a delay.
   study = polar_base
     .replace("16mm2  k=143 rating=80A", "16mm2 k=143 rating=55A")
     .replace("load=55A", "")
     .replace("50A/0.1s    curve=delay-100", "50A/quick curve=instant")
   with_tool(() => {
-    write_file("tight", study)
-    result = run_command("suggest tight")
+    result = run_on_file("suggest", study)
     expect result.exit_code == 1
     expect result.stdout.contains("""
       Set living to 50A/instant (now 63A/0.1s).
@@ -138,49 +137,22 @@ test "a suggestion owns up to a lower rating, and to an overlap that it adds" wi
   })
 }
 
-const hut_curves = """
-  curve quick
-    earliest 1.05x 2h, 2.7x 30s, 2.7x 10ms, 25kA 10ms
-    latest 1.3x 2h, 3.3x 35s, 3.3x 50ms, 25kA 50ms
-  curve patient
-    earliest 1.05x 2h, 12x 3s, 12x 30ms, 25kA 30ms
-    latest 1.3x 2h, 14x 4s, 14x 50ms, 25kA 50ms
-  curve D
-    earliest 1.13x 1h, 3x 3.5s, 10x 0.4s, 10x 4ms, 6kA 2ms
-    latest 1.45x 1h, 5x 7s, 20x 1.2s, 20x 20ms, 6kA 8ms
-  curve delayed
-    earliest 1.05x 2h, 2.7x 30s, 2.7x 80ms, 25kA 80ms
-    latest 1.3x 2h, 3.3x 35s, 3.3x 140ms, 25kA 140ms
-  curve B
-    earliest 1.13x 1h, 3x 3.5s, 3x 4ms, 6kA 2ms
-    latest 1.45x 1h, 5x 7s, 5x 20ms, 6kA 8ms
-
-  """
-
-// Expects all that `suggest` prints for a study that uses those curves.
-fn expect_suggestion(study: Str, exit_code: u8, stdout: Str) {
-  with_tool(() => {
-    write_file("hut", "{hut_curves}{study}")
-    expect run_command("suggest hut") == CommandResult { exit_code, stdout }
-  })
-}
-
-test "a breaker that saves a cable below it isn't slowed" with scenarios {
+test "a breaker that saves a cable below it isn't slowed" {
   study = """
     model feeder
-      position quick curve=quick rating=50A
+      position quick curve=instant rating=50A
       position patient curve=patient rating=50A
-    model motor
+    model D16
       position slow curve=D rating=16A
     cable thick size=16mm2 k=115 rating=63A
     cable thin size=1.5mm2 k=115 rating=17A
     breaker hut model=feeder set=quick cable=thick
-    breaker pump under=hut model=motor set=slow cable=thin
+    breaker pump under=hut model=D16 set=slow cable=thin
     arrangement winter
       fault hut 800A 900A
       fault pump 200A 280A
     """
-  expect_suggestion(study, 1, """
+  expect_output("suggest", study, 1, """
     Suggested settings, for review: 0
 
     Findings: 2 now, and 2 with these settings, as follows.
@@ -202,27 +174,27 @@ test "a breaker that saves a cable below it isn't slowed" with scenarios {
     """)
 }
 
-test "it may be slowed as far as still saves the cable" with scenarios {
+test "it may be slowed as far as still saves the cable" {
   study = """
     model feeder
-      position quick curve=quick rating=50A
+      position quick curve=instant rating=50A
       position patient curve=patient rating=50A
       position delayed curve=delayed rating=50A
-    model motor
+    model D16
       position slow curve=D rating=16A
     model B10
       position fixed curve=B rating=10A
     cable thick size=16mm2 k=115 rating=63A
     cable thin size=1.5mm2 k=115 rating=17A
     breaker hut model=feeder set=quick cable=thick
-    breaker pump under=hut model=motor set=slow cable=thin
+    breaker pump under=hut model=D16 set=slow cable=thin
     breaker lights under=hut model=B10 set=fixed cable=thin
     arrangement winter
       fault hut 800A 900A
       fault pump 200A 280A
       fault lights 200A 400A
     """
-  expect_suggestion(study, 1, """
+  expect_output("suggest", study, 1, """
     Suggested settings, for review: 1
       Set hut to delayed (now quick).
 
@@ -245,23 +217,23 @@ test "it may be slowed as far as still saves the cable" with scenarios {
     """)
 }
 
-test "or further, if the lower breaker is made safe" with scenarios {
+test "or further, if the lower breaker is made safe" {
   study = """
     model feeder
-      position quick curve=quick rating=50A
+      position quick curve=instant rating=50A
       position patient curve=patient rating=50A
-    model motor
+    model two-speed
       position slow curve=D rating=16A
       position fast curve=B rating=16A
     cable thick size=16mm2 k=115 rating=63A
     cable thin size=1.5mm2 k=115 rating=17A
     breaker hut model=feeder set=quick cable=thick
-    breaker pump under=hut model=motor set=slow cable=thin
+    breaker pump under=hut model=two-speed set=slow cable=thin
     arrangement winter
       fault hut 800A 900A
       fault pump 200A 280A
     """
-  expect_suggestion(study, 0, """
+  expect_output("suggest", study, 0, """
     Suggested settings, for review: 2
       Set hut to patient (now quick).
       Set pump to fast (now slow).
@@ -275,10 +247,10 @@ test "or further, if the lower breaker is made safe" with scenarios {
     """)
 }
 
-test "one that keeps an overload off a cable below it isn't raised" with scenarios {
+test "one that keeps an overload off a cable below it isn't raised" {
   study = """
     model feeder
-      position 16A curve=quick rating=16A
+      position 16A curve=instant rating=16A
       position 63A curve=delayed rating=63A
     model B20
       position fixed curve=B rating=20A
@@ -290,7 +262,7 @@ test "one that keeps an overload off a cable below it isn't raised" with scenari
       fault hut 800A 900A
       fault heater 200A 280A
     """
-  expect_suggestion(study, 1, """
+  expect_output("suggest", study, 1, """
     Suggested settings, for review: 0
 
     Findings: 2 now, and 2 with these settings, as follows.
@@ -311,11 +283,11 @@ test "one that keeps an overload off a cable below it isn't raised" with scenari
     """)
 }
 
-test "nor is one that's all that would trip for a fault with no cable" with scenarios {
+test "nor is one that's all that would trip for a fault with no cable" {
   study = """
     model feeder
-      position 50A curve=quick rating=50A
-      position 100A curve=quick rating=100A
+      position 50A curve=instant rating=50A
+      position 100A curve=instant rating=100A
     model D63
       position fixed curve=D rating=63A
     cable wide size=35mm2 k=115 rating=110A
@@ -325,7 +297,7 @@ test "nor is one that's all that would trip for a fault with no cable" with scen
       fault hut 800A 900A
       fault winch 75A 85A
     """
-  expect_suggestion(study, 1, """
+  expect_output("suggest", study, 1, """
     Suggested settings, for review: 0
 
     Findings: 2 now, and 2 with these settings, as follows.
@@ -347,7 +319,7 @@ test "nor is one that's all that would trip for a fault with no cable" with scen
     """)
 }
 
-test "a breaker with no cable isn't given a higher rating" with scenarios {
+test "a breaker with no cable isn't given a higher rating" {
   study = """
     model feeder
       position 16A curve=B rating=16A
@@ -360,7 +332,7 @@ test "a breaker with no cable isn't given a higher rating" with scenarios {
       fault hut 800A 900A
       fault lights 200A 400A
     """
-  expect_suggestion(study, 1, """
+  expect_output("suggest", study, 1, """
     Suggested settings, for review: 0
 
     Findings: 1 now, and 1 with these settings, as follows.
@@ -377,10 +349,10 @@ test "a breaker with no cable isn't given a higher rating" with scenarios {
     """)
 }
 
-test "any other change to it comes with a warning" with scenarios {
+test "any other change to it comes with a warning" {
   study = """
     model feeder
-      position 63A/quick curve=quick rating=63A
+      position 63A/quick curve=instant rating=63A
       position 100A/delayed curve=delayed rating=100A
       position 50A/delayed curve=delayed rating=50A
     model B10
@@ -391,7 +363,7 @@ test "any other change to it comes with a warning" with scenarios {
       fault hut 800A 900A
       fault lights 200A 400A
     """
-  expect_suggestion(study, 0, """
+  expect_output("suggest", study, 0, """
     Suggested settings, for review: 1
       Set hut to 50A/delayed (now 63A/quick).
         No load is given for it. Check that 50 A is enough.
@@ -406,10 +378,9 @@ test "any other change to it comes with a warning" with scenarios {
     """)
 }
 
-test "three levels of 150 positions each get the best settings" with scenarios {
+test "three levels of 150 positions each get the best settings" {
   with_tool(() => {
-    write_file("dials", samples.three_dials())
-    expect run_command("suggest dials") == CommandResult {
+    expect run_on_file("suggest", samples.three_dials()) == CommandResult {
       stdout: """
         Suggested settings, for review: 13
           Set b to 630A/10x/240ms (now 630A/10x/10ms).
@@ -437,34 +408,7 @@ test "three levels of 150 positions each get the best settings" with scenarios {
   })
 }
 
-// With those curves, this is what the studies of starts have in common.
-const motors = """
-  curve C
-    earliest 1.13x 1h, 3x 3.5s, 5x 1.2s, 5x 4ms, 6kA 2ms
-    latest 1.45x 1h, 5x 7s, 10x 2s, 10x 20ms, 6kA 8ms
-  curve late
-    earliest 1.05x 2h, 2.7x 30s, 2.7x 240ms, 25kA 240ms
-    latest 1.3x 2h, 3.3x 35s, 3.3x 320ms, 25kA 320ms
-  model motor
-    position 5x curve=B rating=16A
-    position 10x curve=C rating=16A
-    position 20x curve=D rating=16A
-
-  """
-
-fn run_with_motors(command: Str, study: Str) -> CommandResult {
-  write_file("motors", "{hut_curves}{motors}{study}")
-  run_command("{command} motors")
-}
-
-// Expects all that a command prints for such a study.
-fn expect_with_motors(command: Str, study: Str, exit_code: u8, stdout: Str) {
-  with_tool(() => {
-    expect run_with_motors(command, study) == CommandResult { exit_code, stdout }
-  })
-}
-
-test "unwanted trips are listed once each, by the breaker that may trip" with scenarios {
+test "unwanted trips are listed once each, by the breaker that may trip" {
   study = """
     model feeder
       position fixed curve=delayed rating=50A
@@ -485,7 +429,7 @@ test "unwanted trips are listed once each, by the breaker that may trip" with sc
       fault drill 350A 600A
       off pump
     """
-  expect_with_motors("check", study, 1, """
+  expect_output("check", study, 1, """
     Unwanted trips: 4
       The load of hut may trip it.
         hut is rated 50 A, which is below its load of 55 A.
@@ -504,7 +448,7 @@ test "unwanted trips are listed once each, by the breaker that may trip" with sc
     """)
 }
 
-test "the margin doesn't apply to a start" with scenarios {
+test "the margin doesn't apply to a start" {
   study = """
     margin 50ms
     model feeder
@@ -520,7 +464,7 @@ test "the margin doesn't apply to a start" with scenarios {
       fault hut 800A 900A
       fault pump 350A 600A
     """
-  expect_with_motors("check", study, 0, """
+  expect_output("check", study, 0, """
     Pairs passed: 1 of 1, with a margin of 50 ms
     Cables protected: 2 of 2
     Starts passed: 3 of 3
@@ -529,7 +473,7 @@ test "the margin doesn't apply to a start" with scenarios {
     """)
 }
 
-test "a breaker above carries a start with the largest load on its way" with scenarios {
+test "a breaker above carries a start with the largest load on its way" {
   study = """
     model incomer
       position fixed curve=late rating=50A
@@ -548,7 +492,7 @@ test "a breaker above carries a start with the largest load on its way" with sce
       fault drill 350A 600A
       fault pump 350A 600A
     """
-  expect_with_motors("check", study, 1, """
+  expect_output("check", study, 1, """
     Unwanted trips: 4
       Starting drill may trip main.
         main carries 135 A for 500 ms, and may trip in 240 ms.
@@ -567,12 +511,12 @@ test "a breaker above carries a start with the largest load on its way" with sce
     """)
 }
 
-test "a start that's beyond the curves of a breaker above it is refused" with scenarios {
+test "a start that's beyond the curves of a breaker above it is refused" {
   study = """
     model feeder
       position fixed curve=C rating=63A
     model big
-      position fixed curve=quick rating=16A
+      position fixed curve=instant rating=16A
     breaker hut model=feeder set=fixed load=60A
     breaker winch under=hut model=big set=fixed load=10A
       start 5.99kA 1ms
@@ -581,14 +525,14 @@ test "a start that's beyond the curves of a breaker above it is refused" with sc
       fault winch 200A 280A
     """
   with_tool(() => {
-    expect run_with_motors("check", study) == CommandResult {
+    expect run_on("check", study) == CommandResult {
       exit_code: 2,
-      stderr: "breakers: motors:30: hut carries 6040 A when winch starts, but position fixed's curve ends at 6000 A\n",
+      stderr: "breakers: study:5: hut carries 6040 A when winch starts, but position fixed's curve ends at 6000 A\n",
     }
   })
 }
 
-test "a breaker isn't moved to a position that may trip on a start" with scenarios {
+test "a breaker isn't moved to a position that may trip on a start" {
   study = """
     model feeder
       position fixed curve=delayed rating=63A
@@ -601,7 +545,7 @@ test "a breaker isn't moved to a position that may trip on a start" with scenari
       fault hut 800A 900A
       fault drill 200A 600A
     """
-  expect_with_motors("suggest", study, 0, """
+  expect_output("suggest", study, 0, """
     Suggested settings, for review: 1
       Set drill to 10x (now 20x).
 
@@ -615,7 +559,7 @@ test "a breaker isn't moved to a position that may trip on a start" with scenari
     """)
 }
 
-test "a start that may already trip it bars nothing" with scenarios {
+test "a start that may already trip it bars nothing" {
   study = """
     cable thin size=1.5mm2 k=115 rating=17A
     breaker winch model=motor set=20x load=14A cable=thin
@@ -624,7 +568,7 @@ test "a start that may already trip it bars nothing" with scenarios {
     arrangement winter
       fault winch 200A 280A
     """
-  expect_with_motors("suggest", study, 1, """
+  expect_output("suggest", study, 1, """
     Suggested settings, for review: 1
       Set winch to 10x (now 20x).
 
@@ -642,7 +586,7 @@ test "a start that may already trip it bars nothing" with scenarios {
     """)
 }
 
-test "unwanted trips are ended even if that adds a blackout" with scenarios {
+test "unwanted trips are ended even if that adds a blackout" {
   study = """
     model feeder
       position 40A curve=delayed rating=40A
@@ -656,7 +600,7 @@ test "unwanted trips are ended even if that adds a blackout" with scenarios {
       fault hut 800A 900A
       fault drill 200A 600A
     """
-  expect_with_motors("suggest", study, 1, """
+  expect_output("suggest", study, 1, """
     Suggested settings, for review: 2
       Set hut to 50A (now 40A).
       Set drill to 20x (now 5x).
@@ -677,11 +621,10 @@ test "unwanted trips are ended even if that adds a blackout" with scenarios {
     """)
 }
 
-test "a breaker that a start holds is named, and the one above goes on saving its cable"
-    with scenarios {
+test "a breaker that a start holds is named, and the one above goes on saving its cable" {
   study = """
     model feeder
-      position quick curve=quick rating=50A
+      position quick curve=instant rating=50A
       position patient curve=patient rating=50A
     cable thick size=16mm2 k=115 rating=63A
     cable thin size=1.5mm2 k=115 rating=17A
@@ -692,7 +635,7 @@ test "a breaker that a start holds is named, and the one above goes on saving it
       fault hut 800A 900A
       fault pump 200A 280A
     """
-  expect_with_motors("suggest", study, 1, """
+  expect_output("suggest", study, 1, """
     Suggested settings, for review: 0
       Left pump at 20x. Position 5x would protect the cables, but may trip on a start.
 
@@ -716,8 +659,7 @@ test "a breaker that a start holds is named, and the one above goes on saving it
     """)
 }
 
-test "such breakers follow the changes in the study's order, each with its first position"
-    with scenarios {
+test "such breakers follow the changes in the study's order, each with its first position" {
   study = """
     cable thin size=1.5mm2 k=115 rating=17A
     breaker winch model=motor set=20x cable=thin
@@ -734,7 +676,7 @@ test "such breakers follow the changes in the study's order, each with its first
       fault pump 200A 280A
     """
   with_tool(() => {
-    expect run_with_motors("suggest", study).stdout.starts_with("""
+    expect run_on("suggest", study).stdout.starts_with("""
       Suggested settings, for review: 1
         Set fan to 5x (now 20x).
         Left winch at 20x. Position 5x would protect the cables, but may trip on a start.
@@ -745,7 +687,7 @@ test "such breakers follow the changes in the study's order, each with its first
   })
 }
 
-// With the hut's curves, this is what the studies of rare arrangements have in common.
+// This is what the studies of rare arrangements have in common.
 const two_pickups = """
   curve high
     earliest 1.05x 2h, 9x 4s, 9x 80ms, 25kA 80ms
@@ -783,8 +725,8 @@ const emergency = two_pickups + """
     fault lights 200A 300A
   """
 
-test "check reports a finding in a rare arrangement" with scenarios {
-  expect_with_motors("check", emergency, 1, """
+test "check reports a finding in a rare arrangement" {
+  expect_output("check", emergency, 1, """
     Blackouts: 1
       With emergency, a fault below hut may trip main and cut off every circuit.
         Faults of 400 A to 450 A.
@@ -797,8 +739,8 @@ test "check reports a finding in a rare arrangement" with scenarios {
     """)
 }
 
-test "no setting is changed for the sake of a blackout in a rare arrangement" with scenarios {
-  expect_with_motors("suggest", emergency, 1, """
+test "no setting is changed for the sake of a blackout in a rare arrangement" {
+  expect_output("suggest", emergency, 1, """
     Suggested settings, for review: 0
       Treated as rare: emergency.
 
@@ -819,8 +761,8 @@ test "no setting is changed for the sake of a blackout in a rare arrangement" wi
 // With its low pickup, the hut overlaps with the drill all summer.
 const daily_overlap = emergency.replace("set=high", "set=low").replace("400A 600A", "200A 300A")
 
-test "an everyday overlap is ended even if that adds a rare blackout" with scenarios {
-  expect_with_motors("suggest", daily_overlap, 1, """
+test "an everyday overlap is ended even if that adds a rare blackout" {
+  expect_output("suggest", daily_overlap, 1, """
     Suggested settings, for review: 1
       Set hut to high (now low).
       Treated as rare: emergency.
@@ -840,17 +782,16 @@ test "an everyday overlap is ended even if that adds a rare blackout" with scena
     """)
 }
 
-test "the word only changes a drawing of the suggested settings" with scenarios {
+test "the word only changes a drawing of the suggested settings" {
   with_tool(() => {
-    write_file("rare", "{hut_curves}{motors}{daily_overlap}")
-    write_file("plain", "{hut_curves}{motors}{daily_overlap.replace(" rare", "")}")
-    expect run_command("draw rare hut") == run_command("draw plain hut")
-    expect run_command("draw rare hut --suggested").stdout.contains("hut (high)")
-    expect run_command("draw plain hut --suggested").stdout.contains("hut (low)")
+    unmarked = daily_overlap.replace(" rare", "")
+    expect run_on("draw", daily_overlap, "hut") == run_on("draw", unmarked, "hut")
+    expect run_on("draw", daily_overlap, "hut --suggested").stdout.contains("hut (high)")
+    expect run_on("draw", unmarked, "hut --suggested").stdout.contains("hut (low)")
   })
 }
 
-test "an unwanted trip counts for a breaker that's only live in a rare one" with scenarios {
+test "an unwanted trip counts for a breaker that's only live in a rare one" {
   study = two_pickups + """
     breaker hut model=feeder set=low cable=thick
     breaker lights under=hut model=B10 set=fixed cable=thin
@@ -869,7 +810,7 @@ test "an unwanted trip counts for a breaker that's only live in a rare one" with
       fault lights 200A 300A
       off pump
     """
-  expect_with_motors("suggest", study, 0, """
+  expect_output("suggest", study, 0, """
     Suggested settings, for review: 1
       Set pump to 20x (now 5x).
       Treated as rare: storm, emergency.
@@ -887,7 +828,7 @@ test "an unwanted trip counts for a breaker that's only live in a rare one" with
 // Only a fault in a storm is too weak for the pump's 20x.
 const stormy_pump = """
   model feeder
-    position quick curve=quick rating=50A
+    position quick curve=instant rating=50A
     position patient curve=patient rating=50A
     position delayed curve=delayed rating=50A
   cable thick size=16mm2 k=115 rating=63A
@@ -902,9 +843,8 @@ const stormy_pump = """
     fault pump 200A 280A
   """
 
-test "a cable that's unprotected in a rare one is mended, which frees the breaker above"
-    with scenarios {
-  expect_with_motors("suggest", stormy_pump, 0, """
+test "a cable that's unprotected in a rare one is mended, which frees the breaker above" {
+  expect_output("suggest", stormy_pump, 0, """
     Suggested settings, for review: 2
       Set hut to patient (now quick).
       Set pump to 5x (now 20x).
@@ -919,10 +859,10 @@ test "a cable that's unprotected in a rare one is mended, which frees the breake
     """)
 }
 
-test "if it can't be mended it's reported, and is still saved from above" with scenarios {
+test "if it can't be mended it's reported, and is still saved from above" {
   // The hut's patient position would end the summer's blackout too, but wouldn't save the cable.
   study = stormy_pump.replace("model=motor", "model=D16")
-  expect_with_motors("suggest", "{study}\nmodel D16\nposition 20x curve=D rating=16A", 1, """
+  expect_output("suggest", "{study}\nmodel D16\nposition 20x curve=D rating=16A", 1, """
     Suggested settings, for review: 1
       Set hut to delayed (now quick).
       Treated as rare: storm.
@@ -946,8 +886,8 @@ test "if it can't be mended it's reported, and is still saved from above" with s
     """)
 }
 
-test "an arrangement that's named rare is an everyday one" with scenarios {
-  expect_with_motors("suggest", emergency.replace("emergency rare", "rare"), 0, """
+test "an arrangement that's named rare is an everyday one" {
+  expect_output("suggest", emergency.replace("emergency rare", "rare"), 0, """
     Suggested settings, for review: 1
       Set hut to low (now high).
 
@@ -960,30 +900,21 @@ test "an arrangement that's named rare is an everyday one" with scenarios {
     """)
 }
 
-test "a study with no everyday arrangement is refused, and so is any other word" with scenarios {
+test "a study with no everyday arrangement is refused, and so is any other word" {
   with_tool(() => {
-    expect run_with_motors("check", emergency.replace("summer", "summer rare")) == CommandResult {
+    expect run_on("check", emergency.replace("summer", "summer rare")) == CommandResult {
       exit_code: 2,
-      stderr: "breakers: motors: every arrangement is rare, but one has to be everyday\n",
+      stderr: "breakers: study: every arrangement is rare, but one has to be everyday\n",
     }
 
-    expect run_with_motors("suggest", emergency.replace("rare", "seldom")) == CommandResult {
+    expect run_on("suggest", emergency.replace("rare", "seldom")) == CommandResult {
       exit_code: 2,
-      stderr: "breakers: motors:50: unexpected 'seldom' after the name\n",
+      stderr: "breakers: study:25: unexpected 'seldom' after the name\n",
     }
   })
 }
 
-// Expects all that a command prints for a whole study.
-fn expect_output(command: Str, study: Str, exit_code: u8, stdout: Str) {
-  with_tool(() => {
-    write_file("study", study)
-    expect run_command("{command} study") == CommandResult { exit_code, stdout }
-  })
-}
-
-test "a position whose curve begins below its rating is refused, with or without a load"
-    with scenarios {
+test "a position whose curve begins below its rating is refused, with or without a load" {
   study = """
     curve dial-1.0
       earliest 1.05x 2h, 5x 6s, 5x 10ms, 10kA 10ms
@@ -991,11 +922,8 @@ test "a position whose curve begins below its rating is refused, with or without
     curve dial-0.5
       earliest 0.525x 2h, 2.5x 6s, 2.5x 10ms, 10kA 10ms
       latest   0.65x 2h, 3x 8s, 3x 40ms, 10kA 40ms
-    curve delayed
-      earliest 1.05x 2h, 2.7x 30s, 2.7x 240ms, 25kA 240ms
-      latest   1.3x 2h, 3.3x 35s, 3.3x 320ms, 25kA 320ms
     model incomer
-      position fixed curve=delayed rating=160A
+      position fixed curve=late rating=160A
     model frame-100
       position full curve=dial-1.0 rating=100A
       position half curve=dial-0.5 rating=100A
@@ -1007,39 +935,33 @@ test "a position whose curve begins below its rating is refused, with or without
       fault heater 500A 2kA
     """
   with_tool(() => {
-    write_file("dial", each(study, study.replace(" load=90A", "")))
-    expect run_command("{each("suggest", "check")} dial") == CommandResult {
+    written = each(study, study.replace(" load=90A", ""))
+    expect run_on(each("suggest", "check"), written) == CommandResult {
       exit_code: 2,
-      stderr: "breakers: dial:14: position half is rated 100 A, but curve dial-0.5 begins at 52.5 A. Its rating has to be the current that it carries as set\n",
+      stderr: "breakers: study:11: position half is rated 100 A, but curve dial-0.5 begins at 52.5 A. Its rating has to be the current that it carries as set\n",
     }
   })
 }
 
-test "a Left line comes with the change that keeps a cable below it protected" with scenarios {
+test "a Left line comes with the change that keeps a cable below it protected" {
   study = """
-    curve B
-      earliest 1.13x 1h, 3x 3.5s, 3x 4ms, 6kA 2ms
-      latest   1.45x 1h, 5x 7s, 5x 20ms, 6kA 8ms
-    curve D
+    curve D-straight
       earliest 1.13x 1h, 10x 0.4s, 10x 4ms, 6kA 2ms
       latest   1.45x 1h, 20x 1.2s, 20x 20ms, 6kA 8ms
-    curve delayed
-      earliest 1.05x 2h, 2.7x 30s, 2.7x 240ms, 25kA 240ms
-      latest   1.3x 2h, 3.3x 35s, 3.3x 320ms, 25kA 320ms
-    curve quick
+    curve high-instant
       earliest 1.05x 2h, 9x 4s, 9x 40ms, 25kA 40ms
       latest   1.3x 2h, 11x 5s, 11x 80ms, 25kA 80ms
     model feeder
-      position delayed curve=delayed rating=50A
-      position quick   curve=quick   rating=50A
-    model motor
-      position 5x  curve=B rating=16A
-      position 20x curve=D rating=16A
+      position delayed curve=late rating=50A
+      position quick curve=high-instant rating=50A
+    model two-speed
+      position 5x curve=B rating=16A
+      position 20x curve=D-straight rating=16A
     cable thick size=16mm2  k=115 rating=68A
     cable thin  size=1.5mm2 k=115 rating=17A
     breaker hut model=feeder set=delayed cable=thick
       start 500A 100ms
-    breaker pump under=hut model=motor set=20x cable=thin
+    breaker pump under=hut model=two-speed set=20x cable=thin
     arrangement normal
       fault hut  1kA  4kA
       fault pump 400A 900A
@@ -1068,14 +990,8 @@ test "a Left line comes with the change that keeps a cable below it protected" w
     """)
 }
 
-test "a cable that's only unprotected in a rare arrangement is protected" with scenarios {
+test "a cable that's only unprotected in a rare arrangement is protected" {
   study = """
-    curve B
-      earliest 1.13x 1h, 3x 3.5s, 3x 4ms, 6kA 2ms
-      latest 1.45x 1h, 5x 7s, 5x 20ms, 6kA 8ms
-    curve C
-      earliest 1.13x 1h, 3x 3.5s, 5x 1.2s, 5x 4ms, 6kA 2ms
-      latest 1.45x 1h, 5x 7s, 10x 2s, 10x 20ms, 6kA 8ms
     model mcb
       position C curve=C rating=16A
       position B curve=B rating=16A
@@ -1100,28 +1016,15 @@ test "a cable that's only unprotected in a rare arrangement is protected" with s
     """)
 }
 
-const short_delays = """
-  curve C
-    earliest 1.13x 1h, 5x 1.2s, 5x 4ms, 6kA 2ms
-    latest   1.45x 1h, 10x 2s, 10x 20ms, 6kA 8ms
-  curve instant
-    earliest 1.05x 2h, 2.7x 30s, 2.7x 10ms, 25kA 10ms
-    latest   1.3x 2h, 3.3x 35s, 3.3x 50ms, 25kA 50ms
-  curve delayed
-    earliest 1.05x 2h, 2.7x 30s, 2.7x 80ms, 25kA 80ms
-    latest   1.3x 2h, 3.3x 35s, 3.3x 140ms, 25kA 140ms
-
-  """
-
 // A fault just below main cuts off every circuit, whether main or the generator trips.
-const one_bus = short_delays + """
+const one_bus = """
   model genset
     position fixed curve=delayed rating=110A
   model incomer
     position instant curve=instant rating=100A
     position delayed curve=delayed rating=100A
   model C16
-    position fixed curve=C rating=16A
+    position fixed curve=C-straight rating=16A
   cable bus size=35mm2 k=143 rating=125A
   breaker generator model=genset set=fixed
   breaker main under=generator model=incomer set=delayed cable=bus
@@ -1139,7 +1042,7 @@ const one_bus = short_delays + """
     fault lights 170A 250A
   """
 
-test "no real blackout is added to end one that either breaker's trip would cause" with scenarios {
+test "no real blackout is added to end one that either breaker's trip would cause" {
   expect_output("suggest", one_bus, 1, """
     Suggested settings, for review: 0
 
@@ -1160,11 +1063,8 @@ test "no real blackout is added to end one that either breaker's trip would caus
     """)
 }
 
-test "nor is any other overlap" with scenarios {
-  study = short_delays + """
-    curve late
-      earliest 1.05x 2h, 2.7x 30s, 2.7x 240ms, 25kA 240ms
-      latest   1.3x 2h, 3.3x 35s, 3.3x 320ms, 25kA 320ms
+test "nor is any other overlap" {
+  study = """
     model genset
       position fixed curve=late rating=160A
     model incomer
@@ -1174,7 +1074,7 @@ test "nor is any other overlap" with scenarios {
       position instant curve=instant rating=100A
       position delayed curve=delayed rating=100A
     model C16
-      position fixed curve=C rating=16A
+      position fixed curve=C-straight rating=16A
     breaker generator model=genset set=fixed
     breaker main under=generator model=incomer set=late
     breaker hut under=main model=feeder set=delayed
@@ -1216,7 +1116,7 @@ test "nor is any other overlap" with scenarios {
 // Now main's instant position is apart from the heater all year.
 const spare_bus = one_bus.replace("heater 200A 400A", "heater 200A 260A")
 
-test "but it's ended if that only costs a change" with scenarios {
+test "but it's ended if that only costs a change" {
   expect_output("suggest", spare_bus, 0, """
     Suggested settings, for review: 1
       Set main to instant (now delayed).
@@ -1230,27 +1130,21 @@ test "but it's ended if that only costs a change" with scenarios {
     """)
 }
 
-test "unless it's only in a rare arrangement" with scenarios {
+test "unless it's only in a rare arrangement" {
   // In summer a fault below main is too weak to trip the generator.
   study = spare_bus
     .replace("rating=110A", "rating=400A")
     .replace("main 900A 2kA", "main 340A 400A")
     .replace("generator 1kA", "generator 1.5kA")
   with_tool(() => {
-    write_file("everyday", study)
-    write_file("rare", study.replace("winter", "winter rare"))
-    expect run_command("suggest everyday").stdout.contains("Set main to instant")
-    result = run_command("suggest rare")
+    expect run_on("suggest", study).stdout.contains("Set main to instant")
+    result = run_on("suggest", study.replace("winter", "winter rare"))
     expect result.exit_code == 1 and result.stdout.starts_with("Suggested settings, for review: 0")
   })
 }
 
-test "a breaker that's rated below a load further down is reported, with the first of the largest"
-    with scenarios {
-  study = short_delays + """
-    curve late
-      earliest 1.05x 2h, 2.7x 30s, 2.7x 240ms, 25kA 240ms
-      latest   1.3x 2h, 3.3x 35s, 3.3x 320ms, 25kA 320ms
+test "a breaker that's rated below a load further down is reported, with the first of the largest" {
+  study = """
     curve tight
       earliest 1x 1h, 5x 1.2s, 5x 4ms, 6kA 2ms
       latest   1.45x 1h, 10x 2s, 10x 20ms, 6kA 8ms
@@ -1261,7 +1155,7 @@ test "a breaker that's rated below a load further down is reported, with the fir
     model wide
       position fixed curve=delayed rating=40A
     model C63
-      position fixed curve=C rating=63A
+      position fixed curve=C-straight rating=63A
     model tight-32
       position fixed curve=tight rating=32A
     breaker main model=incomer set=fixed load=58A
@@ -1296,7 +1190,7 @@ test "a breaker that's rated below a load further down is reported, with the fir
 
 const loaded_hut = """
   model feeder
-    position 40A curve=quick rating=40A
+    position 40A curve=instant rating=40A
     position 50A curve=late rating=50A
   cable thin size=6mm2 k=115 rating=50A
   breaker hut model=feeder set=50A cable=thin
@@ -1310,28 +1204,28 @@ const loaded_hut = """
     fault heater 200A 280A
   """
 
-test "a Left line names no position that's rated below a load further down" with scenarios {
+test "a Left line names no position that's rated below a load further down" {
   with_tool(() => {
-    expect run_with_motors("suggest", loaded_hut.replace("45A", "40A")).stdout.contains("Left hut")
-    expect not run_with_motors("suggest", loaded_hut).stdout.contains("Left hut")
+    expect run_on("suggest", loaded_hut.replace("45A", "40A")).stdout.contains("Left hut")
+    expect not run_on("suggest", loaded_hut).stdout.contains("Left hut")
   })
 }
 
-test "nor is one suggested, though the breaker's warnings only go by its own load" with scenarios {
+test "nor is one suggested, though the breaker's warnings only go by its own load" {
   study = loaded_hut.replace("start 200A 100ms", "")
   with_tool(() => {
-    expect run_with_motors("suggest", study.replace("45A", "40A")).stdout.contains("""
+    expect run_on("suggest", study.replace("45A", "40A")).stdout.contains("""
       Set hut to 40A (now 50A).
           No load is given for it. Check that 40 A is enough.
       """)
-    expect not run_with_motors("suggest", study).stdout.contains("Set hut")
+    expect not run_on("suggest", study).stdout.contains("Set hut")
   })
 }
 
-test "in a tie with a load below it, a breaker's own is named" with scenarios {
+test "in a tie with a load below it, a breaker's own is named" {
   study = loaded_hut.replace("45A", "55A").replace("set=50A", "set=50A load=55A")
   with_tool(() => {
-    expect run_with_motors("check", study).stdout.contains("""
+    expect run_on("check", study).stdout.contains("""
       Unwanted trips: 2
         The load of hut may trip it.
           hut is rated 50 A, which is below its load of 55 A.
@@ -1340,14 +1234,14 @@ test "in a tie with a load below it, a breaker's own is named" with scenarios {
   })
 }
 
-test "a feeder is raised to carry the load below it" with scenarios {
-  study = short_delays + """
+test "a feeder is raised to carry the load below it" {
+  study = """
     model feeder
       position 40A curve=delayed rating=40A
       position 50A curve=delayed rating=50A
       position 63A curve=delayed rating=63A
     model C63
-      position fixed curve=C rating=63A
+      position fixed curve=C-straight rating=63A
     cable thick size=16mm2 k=143 rating=80A
     breaker hut model=feeder set=50A cable=thick
     breaker heater under=hut model=C63 set=fixed load=60A cable=thick
@@ -1368,7 +1262,7 @@ test "a feeder is raised to carry the load below it" with scenarios {
     """)
 }
 
-test "draw shows a breaker at its present or its suggested setting" with scenarios {
+test "draw shows a breaker at its present or its suggested setting" {
   with_tool(() => {
     expect run_command("draw base ice-drill") == CommandResult { stdout: polar_base_draw }
     mended = run_command("draw base ice-drill --suggested").stdout
@@ -1379,7 +1273,7 @@ test "draw shows a breaker at its present or its suggested setting" with scenari
   })
 }
 
-test "draw saves a picture, but never over the study" with scenarios {
+test "draw saves a picture, but never over the study" {
   with_tool(() => {
     expect run_command("draw base heater --svg heater.svg") == CommandResult {}
     expect read_file("heater.svg") is some(text) and text.contains("Faults below heater")
