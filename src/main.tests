@@ -1,7 +1,7 @@
 // These tests run the real main on a simulated machine.
 import server/scenarios { CommandResult, read_file, run_command }
-import ./samples { polar_base, thin_link }
-import ./scenes/stage { expect_output, run_on, run_on_file }
+import ./samples { polar_base }
+import ./scenes/stage { expect_output, one_breaker, run_changed, run_on, run_on_file }
 
 with scenarios
 
@@ -9,25 +9,8 @@ const polar_base_check: Str = embed "../test/expected/check.txt"
 const polar_base_suggest: Str = embed "../test/expected/suggest.txt"
 const polar_base_draw: Str = embed "../test/expected/draw.txt"
 
-const one_breaker = """
-  curve c
-    earliest 1.1x 1s, 1kA 5ms
-    latest 1.4x 2s, 1kA 20ms
-  model m
-    position p curve=c rating=10A
-  cable wire size=2.5mm2 k=115 rating=20A
-  breaker main model=m set=p cable=wire
-  arrangement only
-    fault main 100A 100A
-  """
-
 pub fn with_tool(scene: fn()) {
-  scenarios.run(main, autostart: false, files: [("base", polar_base), ("one", one_breaker)], scene)
-}
-
-// Runs a command on the study of one breaker, once it's been changed.
-fn run_changed(command: Str, from: Str, to: Str) -> CommandResult {
-  run_on_file(command, one_breaker.replace(from, to))
+  scenarios.run(main, autostart: false, files: [("base", polar_base)], scene)
 }
 
 test "check reports the example's blackouts, overlaps and cable" {
@@ -38,48 +21,9 @@ test "check reports the example's blackouts, overlaps and cable" {
 
 test "a station with nothing wrong exits with 0" {
   with_tool(() => {
-    expect run_command("check one") == CommandResult {
+    expect run_on_file("check", one_breaker) == CommandResult {
       stdout: "Pairs passed: 0 of 0, with a margin of 0 s\nCables protected: 1 of 1\nCurrents evaluated: 1\n",
     }
-  })
-}
-
-test "overloads and faults that never trip are explained" {
-  (from, to, explanation) = each(
-    ("rating=20A", "rating=9A", "wire.\n    main is rated 10 A, which is above the cable's 9 A.\n"),
-    (
-      "1.4x",
-      "3x",
-      "main is only sure to trip at 30 A, which is over 1.45 times the cable's 20 A.\n",
-    ),
-    ("100A 100A", "13A 13A", "Worst at 13 A: main may never trip, and the cable lasts 489 s.\n"),
-    (
-      " cable=wire\narrangement only\n  fault main 100A",
-      "\narrangement only\nfault main 13A",
-      "a fault below main may not trip it.\n",
-    ),
-  )
-  with_tool(() => {
-    result = run_changed("check", from, to)
-    expect result.exit_code == 1 and result.stdout.starts_with("Unprotected: 1\n")
-    expect result.stdout.contains(explanation)
-  })
-}
-
-test "a cable that a fault further down would overheat isn't called protected" {
-  with_tool(() => {
-    result = run_on_file("check", thin_link)
-    expect result.exit_code == 1
-    expect result.stdout.starts_with("""
-      Unprotected further up: 1
-        With only, a fault below pump may overheat the cable of hut, link.
-          Faults of 185.8 A to 280 A.
-          Worst at 280 A: pump may take 1.42 s, and the cable lasts 1.05 s.
-
-      Pairs passed: 1 of 1, with a margin of 0 s
-      Cables protected: 1 of 2
-      """)
-    expect run_on_file("draw", thin_link, "pump").stdout.contains("==!!!!!!! only")
   })
 }
 
@@ -94,7 +38,7 @@ test "a study that can't be used exits with 2, and prints no verdict" {
       == CommandResult { exit_code: 2, stderr: "breakers: study: there are no breakers\n" }
     expect run_command("check x")
       == CommandResult { exit_code: 2, stderr: "breakers: x: no such file or folder\n" }
-    expect run_command("check one --steps 0").exit_code == 2
+    expect run_on_file("check", one_breaker, "--steps 0").exit_code == 2
   })
 }
 
@@ -102,280 +46,6 @@ test "suggest clears the example" {
   with_tool(() => {
     expect run_command("suggest base") == CommandResult { stdout: polar_base_suggest }
   })
-}
-
-test "a breaker that no position can make safe is left alone, and still reported" {
-  with_tool(() => {
-    result = run_changed("suggest", "rating=20A", "rating=9A")
-    expect result.exit_code == 1
-    expect result.stdout.starts_with("""
-      Suggested settings, for review: 0
-
-      Findings: 1 now, and 1 with these settings, as follows.
-
-      Unprotected: 1
-      """)
-  })
-}
-
-test "a suggestion owns up to a lower rating, and to an overlap that it adds" {
-  // The feeders have to come down to 50 A for their cables, and no such position has a delay.
-  study = polar_base
-    .replace("16mm2  k=143 rating=80A", "16mm2 k=143 rating=55A")
-    .replace("load=55A", "")
-    .replace("50A/0.1s    curve=delay-100", "50A/quick curve=instant")
-  with_tool(() => {
-    result = run_on_file("suggest", study)
-    expect result.exit_code == 1
-    expect result.stdout.contains("""
-      Set living to 50A/instant (now 63A/0.1s).
-          No load is given for it. Check that 50 A is enough.
-      """)
-    expect result.stdout.contains(
-      "living may trip in 10 ms.\n    The suggested settings add this one.\n"
-    )
-  })
-}
-
-test "a breaker that saves a cable below it isn't slowed" {
-  study = """
-    model feeder
-      position quick curve=instant rating=50A
-      position patient curve=patient rating=50A
-    model D16
-      position slow curve=D rating=16A
-    cable thick size=16mm2 k=115 rating=63A
-    cable thin size=1.5mm2 k=115 rating=17A
-    breaker hut model=feeder set=quick cable=thick
-    breaker pump under=hut model=D16 set=slow cable=thin
-    arrangement winter
-      fault hut 800A 900A
-      fault pump 200A 280A
-    """
-  expect_output("suggest", study, 1, """
-    Suggested settings, for review: 0
-
-    Findings: 2 now, and 2 with these settings, as follows.
-
-    Blackouts: 1
-      With winter, a fault below pump may trip hut and cut off every circuit.
-        Faults of 200 A to 280 A.
-        Worst at 200 A: pump may take 2.18 s, and hut may trip in 10 ms.
-
-    Unprotected: 1
-      With winter, a fault below pump may overheat its cable, thin.
-        Faults of 200 A to 280 A.
-        Worst at 280 A: pump may take 1.42 s, and the cable lasts 380 ms.
-
-    Pairs passed: 0 of 1, with a margin of 0 s
-    Cables protected: 1 of 2
-    Currents evaluated: 201
-
-    """)
-}
-
-test "it may be slowed as far as still saves the cable" {
-  study = """
-    model feeder
-      position quick curve=instant rating=50A
-      position patient curve=patient rating=50A
-      position delayed curve=delayed rating=50A
-    model D16
-      position slow curve=D rating=16A
-    model B10
-      position fixed curve=B rating=10A
-    cable thick size=16mm2 k=115 rating=63A
-    cable thin size=1.5mm2 k=115 rating=17A
-    breaker hut model=feeder set=quick cable=thick
-    breaker pump under=hut model=D16 set=slow cable=thin
-    breaker lights under=hut model=B10 set=fixed cable=thin
-    arrangement winter
-      fault hut 800A 900A
-      fault pump 200A 280A
-      fault lights 200A 400A
-    """
-  expect_output("suggest", study, 1, """
-    Suggested settings, for review: 1
-      Set hut to delayed (now quick).
-
-    Findings: 3 now, and 2 with these settings, as follows.
-
-    Blackouts: 1
-      With winter, a fault below pump may trip hut and cut off every circuit.
-        Faults of 200 A to 280 A.
-        Worst at 200 A: pump may take 2.18 s, and hut may trip in 80 ms.
-
-    Unprotected: 1
-      With winter, a fault below pump may overheat its cable, thin.
-        Faults of 200 A to 280 A.
-        Worst at 280 A: pump may take 1.42 s, and the cable lasts 380 ms.
-
-    Pairs passed: 1 of 2, with a margin of 0 s
-    Cables protected: 2 of 3
-    Currents evaluated: 504
-
-    """)
-}
-
-test "or further, if the lower breaker is made safe" {
-  study = """
-    model feeder
-      position quick curve=instant rating=50A
-      position patient curve=patient rating=50A
-    model two-speed
-      position slow curve=D rating=16A
-      position fast curve=B rating=16A
-    cable thick size=16mm2 k=115 rating=63A
-    cable thin size=1.5mm2 k=115 rating=17A
-    breaker hut model=feeder set=quick cable=thick
-    breaker pump under=hut model=two-speed set=slow cable=thin
-    arrangement winter
-      fault hut 800A 900A
-      fault pump 200A 280A
-    """
-  expect_output("suggest", study, 0, """
-    Suggested settings, for review: 2
-      Set hut to patient (now quick).
-      Set pump to fast (now slow).
-
-    Findings: 2 now, and none with these settings.
-
-    Pairs passed: 1 of 1, with a margin of 0 s
-    Cables protected: 2 of 2
-    Currents evaluated: 201
-
-    """)
-}
-
-test "one that keeps an overload off a cable below it isn't raised" {
-  study = """
-    model feeder
-      position 16A curve=instant rating=16A
-      position 63A curve=delayed rating=63A
-    model B20
-      position fixed curve=B rating=20A
-    cable thick size=16mm2 k=115 rating=63A
-    cable thin size=1.5mm2 k=115 rating=17A
-    breaker hut model=feeder set=16A cable=thick
-    breaker heater under=hut model=B20 set=fixed cable=thin
-    arrangement winter
-      fault hut 800A 900A
-      fault heater 200A 280A
-    """
-  expect_output("suggest", study, 1, """
-    Suggested settings, for review: 0
-
-    Findings: 2 now, and 2 with these settings, as follows.
-
-    Blackouts: 1
-      With winter, a fault below heater may trip hut and cut off every circuit.
-        Faults of 200 A to 280 A.
-        Worst at 200 A: heater may take 17.1 ms, and hut may trip in 10 ms.
-
-    Unprotected: 1
-      An overload below heater may overheat its cable, thin.
-        heater is rated 20 A, which is above the cable's 17 A.
-
-    Pairs passed: 0 of 1, with a margin of 0 s
-    Cables protected: 1 of 2
-    Currents evaluated: 202
-
-    """)
-}
-
-test "nor is one that's all that would trip for a fault with no cable" {
-  study = """
-    model feeder
-      position 50A curve=instant rating=50A
-      position 100A curve=instant rating=100A
-    model D63
-      position fixed curve=D rating=63A
-    cable wide size=35mm2 k=115 rating=110A
-    breaker hut model=feeder set=50A cable=wide
-    breaker winch under=hut model=D63 set=fixed
-    arrangement winter
-      fault hut 800A 900A
-      fault winch 75A 85A
-    """
-  expect_output("suggest", study, 1, """
-    Suggested settings, for review: 0
-
-    Findings: 2 now, and 2 with these settings, as follows.
-
-    Blackouts: 1
-      With winter, a fault below winch may trip hut and cut off every circuit.
-        Faults of 75 A to 85 A.
-        Worst at 75 A: winch may never trip, and hut may trip in 909 s.
-
-    Unprotected: 1
-      With winter, a fault below winch may not trip it.
-        Faults of 75 A to 85 A.
-        Worst at 75 A: winch may never trip.
-
-    Pairs passed: 0 of 1, with a margin of 0 s
-    Cables protected: 1 of 1 (none is given for 1 breaker)
-    Currents evaluated: 109
-
-    """)
-}
-
-test "a breaker with no cable isn't given a higher rating" {
-  study = """
-    model feeder
-      position 16A curve=B rating=16A
-      position 200A curve=B rating=200A
-    model B10
-      position fixed curve=B rating=10A
-    breaker hut model=feeder set=16A
-    breaker lights under=hut model=B10 set=fixed
-    arrangement winter
-      fault hut 800A 900A
-      fault lights 200A 400A
-    """
-  expect_output("suggest", study, 1, """
-    Suggested settings, for review: 0
-
-    Findings: 1 now, and 1 with these settings, as follows.
-
-    Blackouts: 1
-      With winter, a fault below lights may trip hut and cut off every circuit.
-        Faults of 200 A to 400 A.
-        Worst at 200 A: lights may take 15.3 ms, and hut may trip in 3.26 ms.
-
-    Pairs passed: 0 of 1, with a margin of 0 s
-    Cables protected: 0 of 0 (none is given for 2 breakers)
-    Currents evaluated: 358
-
-    """)
-}
-
-test "any other change to it comes with a warning" {
-  study = """
-    model feeder
-      position 63A/quick curve=instant rating=63A
-      position 100A/delayed curve=delayed rating=100A
-      position 50A/delayed curve=delayed rating=50A
-    model B10
-      position fixed curve=B rating=10A
-    breaker hut model=feeder set=63A/quick
-    breaker lights under=hut model=B10 set=fixed
-    arrangement winter
-      fault hut 800A 900A
-      fault lights 200A 400A
-    """
-  expect_output("suggest", study, 0, """
-    Suggested settings, for review: 1
-      Set hut to 50A/delayed (now 63A/quick).
-        No load is given for it. Check that 50 A is enough.
-        No cable is given for it. Check that what it feeds is still protected.
-
-    Findings: 1 now, and none with these settings.
-
-    Pairs passed: 1 of 1, with a margin of 0 s
-    Cables protected: 0 of 0 (none is given for 2 breakers)
-    Currents evaluated: 359
-
-    """)
 }
 
 test "three levels of 150 positions each get the best settings" {

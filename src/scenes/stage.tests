@@ -59,3 +59,20 @@ pub fn expect_output(command: Str, study: Str, exit_code: u8, stdout: Str) {
     expect run_on(command, study) == CommandResult { exit_code, stdout }
   })
 }
+
+pub const one_breaker = """
+  curve c
+    earliest 1.1x 1s, 1kA 5ms
+    latest 1.4x 2s, 1kA 20ms
+  model m
+    position p curve=c rating=10A
+  cable wire size=2.5mm2 k=115 rating=20A
+  breaker main model=m set=p cable=wire
+  arrangement only
+    fault main 100A 100A
+  """
+
+// Runs a command on the study of one breaker, once it's been changed.
+pub fn run_changed(command: Str, from: Str, to: Str) -> CommandResult {
+  run_on_file(command, one_breaker.replace(from, to))
+}
