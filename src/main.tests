@@ -78,285 +78,6 @@ test "three levels of 150 positions each get the best settings" {
   })
 }
 
-test "unwanted trips are listed once each, by the breaker that may trip" {
-  study = """
-    model feeder
-      position fixed curve=delayed rating=50A
-    cable thick size=16mm2 k=115 rating=63A
-    cable thin size=2.5mm2 k=115 rating=24A
-    breaker hut model=feeder set=fixed load=55A cable=thick
-    breaker drill under=hut model=motor set=5x load=14A cable=thin
-      start 180A 10ms
-      start 100A 0.5s
-    breaker pump under=hut model=motor set=20x load=12A cable=thin
-      start 70A 1s
-    arrangement summer
-      fault hut 900A 2kA
-      fault drill 400A 900A
-      fault pump 400A 900A
-    arrangement winter
-      fault hut 800A 900A
-      fault drill 350A 600A
-      off pump
-    """
-  expect_output("check", study, 1, """
-    Unwanted trips: 4
-      The load of hut may trip it.
-        hut is rated 50 A, which is below its load of 55 A.
-      Starting drill may trip hut.
-        hut carries 141 A for 500 ms, and may trip in 80 ms.
-      Starting drill may trip drill.
-        drill carries 180 A for 10 ms, and may trip in 3.31 ms.
-      Starting drill may trip drill.
-        drill carries 100 A for 500 ms, and may trip in 3.6 ms.
-
-    Pairs passed: 2 of 2, with a margin of 0 s
-    Cables protected: 3 of 3
-    Starts passed: 1 of 3
-    Currents evaluated: 1,169
-
-    """)
-}
-
-test "the margin doesn't apply to a start" {
-  study = """
-    margin 50ms
-    model feeder
-      position fixed curve=delayed rating=50A
-    cable thick size=16mm2 k=115 rating=63A
-    cable thin size=2.5mm2 k=115 rating=24A
-    breaker hut model=feeder set=fixed load=50A cable=thick
-      start 400A 75ms
-    breaker pump under=hut model=motor set=10x load=12A cable=thin
-      start 79A 1.2s   # just short of the drop
-      start 18A 1h
-    arrangement winter
-      fault hut 800A 900A
-      fault pump 350A 600A
-    """
-  expect_output("check", study, 0, """
-    Pairs passed: 1 of 1, with a margin of 50 ms
-    Cables protected: 2 of 2
-    Starts passed: 3 of 3
-    Currents evaluated: 289
-
-    """)
-}
-
-test "a breaker above carries a start with the largest load on its way" {
-  study = """
-    model incomer
-      position fixed curve=late rating=50A
-    model feeder
-      position fixed curve=delayed rating=50A
-    breaker main model=incomer set=fixed
-    breaker hut under=main model=feeder set=fixed load=45A
-      start 200A 80ms
-    breaker drill under=hut model=motor set=20x load=10A
-      start 100A 0.5s
-    breaker pump under=hut model=motor set=10x
-      start 80A 0.5s
-    arrangement winter
-      fault main 900A 1kA
-      fault hut 800A 900A
-      fault drill 350A 600A
-      fault pump 350A 600A
-    """
-  expect_output("check", study, 1, """
-    Unwanted trips: 4
-      Starting drill may trip main.
-        main carries 135 A for 500 ms, and may trip in 240 ms.
-      Starting hut may trip hut.
-        hut carries 200 A for 80 ms, and may trip in 80 ms.
-      Starting drill may trip hut.
-        hut carries 135 A for 500 ms, and may trip in 80 ms.
-      Starting pump may trip pump.
-        pump carries 80 A for 500 ms, and may trip in 4 ms.
-
-    Pairs passed: 5 of 5, with a margin of 0 s
-    Cables protected: 0 of 0 (none is given for 4 breakers)
-    Starts passed: 0 of 3
-    Currents evaluated: 572
-
-    """)
-}
-
-test "a start that's beyond the curves of a breaker above it is refused" {
-  study = """
-    model feeder
-      position fixed curve=C rating=63A
-    model big
-      position fixed curve=instant rating=16A
-    breaker hut model=feeder set=fixed load=60A
-    breaker winch under=hut model=big set=fixed load=10A
-      start 5.99kA 1ms
-    arrangement winter
-      fault hut 800A 900A
-      fault winch 200A 280A
-    """
-  with_tool(() => {
-    expect run_on("check", study) == CommandResult {
-      exit_code: 2,
-      stderr: "breakers: study:5: hut carries 6040 A when winch starts, but position fixed's curve ends at 6000 A\n",
-    }
-  })
-}
-
-test "a breaker isn't moved to a position that may trip on a start" {
-  study = """
-    model feeder
-      position fixed curve=delayed rating=63A
-    cable thick size=16mm2 k=115 rating=63A
-    cable thin size=2.5mm2 k=115 rating=24A
-    breaker hut model=feeder set=fixed load=40A cable=thick
-    breaker drill under=hut model=motor set=20x load=14A cable=thin
-      start 72A 1s
-    arrangement winter
-      fault hut 800A 900A
-      fault drill 200A 600A
-    """
-  expect_output("suggest", study, 0, """
-    Suggested settings, for review: 1
-      Set drill to 10x (now 20x).
-
-    Findings: 2 now, and none with these settings.
-
-    Pairs passed: 1 of 1, with a margin of 0 s
-    Cables protected: 2 of 2
-    Starts passed: 1 of 1
-    Currents evaluated: 534
-
-    """)
-}
-
-test "a start that may already trip it bars nothing" {
-  study = """
-    cable thin size=1.5mm2 k=115 rating=17A
-    breaker winch model=motor set=20x load=14A cable=thin
-      start 200A 20ms
-      start 72A 1s
-    arrangement winter
-      fault winch 200A 280A
-    """
-  expect_output("suggest", study, 1, """
-    Suggested settings, for review: 1
-      Set winch to 10x (now 20x).
-
-    Findings: 2 now, and 1 with these settings, as follows.
-
-    Unwanted trips: 1
-      Starting winch may trip winch.
-        winch carries 200 A for 20 ms, and may trip in 3.45 ms.
-
-    Pairs passed: 0 of 0, with a margin of 0 s
-    Cables protected: 1 of 1
-    Starts passed: 1 of 2
-    Currents evaluated: 148
-
-    """)
-}
-
-test "unwanted trips are ended even if that adds a blackout" {
-  study = """
-    model feeder
-      position 40A curve=delayed rating=40A
-      position 50A curve=delayed rating=50A
-    cable thick size=16mm2 k=115 rating=63A
-    cable thin size=4mm2 k=115 rating=32A
-    breaker hut model=feeder set=40A load=42A cable=thick
-    breaker drill under=hut model=motor set=5x load=14A cable=thin
-      start 96A 0.5s
-    arrangement winter
-      fault hut 800A 900A
-      fault drill 200A 600A
-    """
-  expect_output("suggest", study, 1, """
-    Suggested settings, for review: 2
-      Set hut to 50A (now 40A).
-      Set drill to 20x (now 5x).
-
-    Findings: 3 now, and 1 with these settings, as follows.
-
-    Blackouts: 1
-      With winter, a fault below drill may trip hut and cut off every circuit.
-        Faults of 200 A to 320 A.
-        Worst at 200 A: drill may take 2.18 s, and hut may trip in 80 ms.
-        The suggested settings add this one.
-
-    Pairs passed: 0 of 1, with a margin of 0 s
-    Cables protected: 2 of 2
-    Starts passed: 1 of 1
-    Currents evaluated: 533
-
-    """)
-}
-
-test "a breaker that a start holds is named, and the one above goes on saving its cable" {
-  study = """
-    model feeder
-      position quick curve=instant rating=50A
-      position patient curve=patient rating=50A
-    cable thick size=16mm2 k=115 rating=63A
-    cable thin size=1.5mm2 k=115 rating=17A
-    breaker hut model=feeder set=quick cable=thick
-    breaker pump under=hut model=motor set=20x cable=thin
-      start 96A 0.5s
-    arrangement winter
-      fault hut 800A 900A
-      fault pump 200A 280A
-    """
-  expect_output("suggest", study, 1, """
-    Suggested settings, for review: 0
-      Left pump at 20x. Position 5x would protect the cables, but may trip on a start.
-
-    Findings: 2 now, and 2 with these settings, as follows.
-
-    Blackouts: 1
-      With winter, a fault below pump may trip hut and cut off every circuit.
-        Faults of 200 A to 280 A.
-        Worst at 200 A: pump may take 2.18 s, and hut may trip in 10 ms.
-
-    Unprotected: 1
-      With winter, a fault below pump may overheat its cable, thin.
-        Faults of 200 A to 280 A.
-        Worst at 280 A: pump may take 1.42 s, and the cable lasts 380 ms.
-
-    Pairs passed: 0 of 1, with a margin of 0 s
-    Cables protected: 1 of 2
-    Starts passed: 1 of 1
-    Currents evaluated: 201
-
-    """)
-}
-
-test "such breakers follow the changes in the study's order, each with its first position" {
-  study = """
-    cable thin size=1.5mm2 k=115 rating=17A
-    breaker winch model=motor set=20x cable=thin
-      start 100A 0.5s
-    breaker fan model=motor set=20x cable=thin
-    breaker hoist model=motor set=20x
-      start 100A 0.5s
-    breaker pump model=motor set=20x cable=thin
-      start 100A 0.5s
-    arrangement winter
-      fault winch 200A 280A
-      fault fan 200A 280A
-      fault hoist 200A 280A
-      fault pump 200A 280A
-    """
-  with_tool(() => {
-    expect run_on("suggest", study).stdout.starts_with("""
-      Suggested settings, for review: 1
-        Set fan to 5x (now 20x).
-        Left winch at 20x. Position 5x would protect the cables, but may trip on a start.
-        Left pump at 20x. Position 5x would protect the cables, but may trip on a start.
-
-      Findings: 3 now, and 2 with these settings, as follows.
-      """)
-  })
-}
-
 // This is what the studies of rare arrangements have in common.
 const two_pickups = """
   curve high
@@ -584,82 +305,6 @@ test "a study with no everyday arrangement is refused, and so is any other word"
   })
 }
 
-test "a position whose curve begins below its rating is refused, with or without a load" {
-  study = """
-    curve dial-1.0
-      earliest 1.05x 2h, 5x 6s, 5x 10ms, 10kA 10ms
-      latest   1.3x 2h, 6x 8s, 6x 40ms, 10kA 40ms
-    curve dial-0.5
-      earliest 0.525x 2h, 2.5x 6s, 2.5x 10ms, 10kA 10ms
-      latest   0.65x 2h, 3x 8s, 3x 40ms, 10kA 40ms
-    model incomer
-      position fixed curve=late rating=160A
-    model frame-100
-      position full curve=dial-1.0 rating=100A
-      position half curve=dial-0.5 rating=100A
-    cable wire size=50mm2 k=143 rating=150A
-    breaker main model=incomer set=fixed
-    breaker heater under=main model=frame-100 set=full load=90A cable=wire
-    arrangement normal
-      fault main   1kA  4kA
-      fault heater 500A 2kA
-    """
-  with_tool(() => {
-    written = each(study, study.replace(" load=90A", ""))
-    expect run_on(each("suggest", "check"), written) == CommandResult {
-      exit_code: 2,
-      stderr: "breakers: study:11: position half is rated 100 A, but curve dial-0.5 begins at 52.5 A. Its rating has to be the current that it carries as set\n",
-    }
-  })
-}
-
-test "a Left line comes with the change that keeps a cable below it protected" {
-  study = """
-    curve D-straight
-      earliest 1.13x 1h, 10x 0.4s, 10x 4ms, 6kA 2ms
-      latest   1.45x 1h, 20x 1.2s, 20x 20ms, 6kA 8ms
-    curve high-instant
-      earliest 1.05x 2h, 9x 4s, 9x 40ms, 25kA 40ms
-      latest   1.3x 2h, 11x 5s, 11x 80ms, 25kA 80ms
-    model feeder
-      position delayed curve=late rating=50A
-      position quick curve=high-instant rating=50A
-    model two-speed
-      position 5x curve=B rating=16A
-      position 20x curve=D-straight rating=16A
-    cable thick size=16mm2  k=115 rating=68A
-    cable thin  size=1.5mm2 k=115 rating=17A
-    breaker hut model=feeder set=delayed cable=thick
-      start 500A 100ms
-    breaker pump under=hut model=two-speed set=20x cable=thin
-    arrangement normal
-      fault hut  1kA  4kA
-      fault pump 400A 900A
-    arrangement emergency rare
-      fault hut  600A 900A
-      fault pump 200A 300A
-    """
-  expect_output("suggest", study, 1, """
-    Suggested settings, for review: 1
-      Set pump to 5x (now 20x).
-      Left hut at delayed. Position quick would protect the cables, but may trip on a start.
-      Treated as rare: emergency.
-
-    Findings: 3 now, and 1 with these settings, as follows.
-
-    Unprotected: 1
-      With normal, a fault below hut may overheat its cable, thick.
-        Faults of 3258 A to 4000 A.
-        Worst at 4000 A: hut may take 320 ms, and the cable lasts 212 ms.
-
-    Pairs passed: 1 of 1, with a margin of 0 s
-    Cables protected: 1 of 2
-    Starts passed: 1 of 1
-    Currents evaluated: 1,487
-
-    """)
-}
-
 test "a cable that's only unprotected in a rare arrangement is protected" {
   study = """
     model mcb
@@ -811,125 +456,6 @@ test "unless it's only in a rare arrangement" {
     result = run_on("suggest", study.replace("winter", "winter rare"))
     expect result.exit_code == 1 and result.stdout.starts_with("Suggested settings, for review: 0")
   })
-}
-
-test "a breaker that's rated below a load further down is reported, with the first of the largest" {
-  study = """
-    curve tight
-      earliest 1x 1h, 5x 1.2s, 5x 4ms, 6kA 2ms
-      latest   1.45x 1h, 10x 2s, 10x 20ms, 6kA 8ms
-    model incomer
-      position fixed curve=late rating=55A
-    model feeder
-      position fixed curve=delayed rating=50A
-    model wide
-      position fixed curve=delayed rating=40A
-    model C63
-      position fixed curve=C-straight rating=63A
-    model tight-32
-      position fixed curve=tight rating=32A
-    breaker main model=incomer set=fixed load=58A
-    breaker hut under=main model=feeder set=fixed
-    breaker heater under=hut model=C63 set=fixed load=60A
-    breaker melter under=hut model=C63 set=fixed load=60A
-    breaker shed under=main model=wide set=fixed
-    breaker saw under=shed model=tight-32 set=fixed load=32A
-    breaker lathe under=shed model=tight-32 set=fixed load=30A
-    arrangement normal
-      fault main 1kA 3kA
-      fault hut 900A 2kA
-      fault heater 700A 900A
-      fault melter 700A 900A
-      fault shed 900A 2kA
-      fault saw 400A 900A
-      fault lathe 400A 900A
-    """
-  expect_output("check", study, 1, """
-    Unwanted trips: 2
-      The load of heater may trip main.
-        main is rated 55 A, which is below that load of 60 A.
-      The load of heater may trip hut.
-        hut is rated 50 A, which is below that load of 60 A.
-
-    Pairs passed: 10 of 10, with a margin of 0 s
-    Cables protected: 0 of 0 (none is given for 7 breakers)
-    Currents evaluated: 2,107
-
-    """)
-}
-
-const loaded_hut = """
-  model feeder
-    position 40A curve=instant rating=40A
-    position 50A curve=late rating=50A
-  cable thin size=6mm2 k=115 rating=50A
-  breaker hut model=feeder set=50A cable=thin
-    start 200A 100ms
-  breaker heater under=hut model=motor set=5x load=45A
-  arrangement summer
-    fault hut 800A 2kA
-    off heater
-  arrangement winter rare
-    fault hut 800A 900A
-    fault heater 200A 280A
-  """
-
-test "a Left line names no position that's rated below a load further down" {
-  with_tool(() => {
-    expect run_on("suggest", loaded_hut.replace("45A", "40A")).stdout.contains("Left hut")
-    expect not run_on("suggest", loaded_hut).stdout.contains("Left hut")
-  })
-}
-
-test "nor is one suggested, though the breaker's warnings only go by its own load" {
-  study = loaded_hut.replace("start 200A 100ms", "")
-  with_tool(() => {
-    expect run_on("suggest", study.replace("45A", "40A")).stdout.contains("""
-      Set hut to 40A (now 50A).
-          No load is given for it. Check that 40 A is enough.
-      """)
-    expect not run_on("suggest", study).stdout.contains("Set hut")
-  })
-}
-
-test "in a tie with a load below it, a breaker's own is named" {
-  study = loaded_hut.replace("45A", "55A").replace("set=50A", "set=50A load=55A")
-  with_tool(() => {
-    expect run_on("check", study).stdout.contains("""
-      Unwanted trips: 2
-        The load of hut may trip it.
-          hut is rated 50 A, which is below its load of 55 A.
-        The load of heater may trip it.
-      """)
-  })
-}
-
-test "a feeder is raised to carry the load below it" {
-  study = """
-    model feeder
-      position 40A curve=delayed rating=40A
-      position 50A curve=delayed rating=50A
-      position 63A curve=delayed rating=63A
-    model C63
-      position fixed curve=C-straight rating=63A
-    cable thick size=16mm2 k=143 rating=80A
-    breaker hut model=feeder set=50A cable=thick
-    breaker heater under=hut model=C63 set=fixed load=60A cable=thick
-    arrangement normal
-      fault hut 1kA 3kA
-      fault heater 700A 900A
-    """
-  expect_output("suggest", study, 0, """
-    Suggested settings, for review: 1
-      Set hut to 63A (now 50A).
-
-    Findings: 1 now, and none with these settings.
-
-    Pairs passed: 1 of 1, with a margin of 0 s
-    Cables protected: 2 of 2
-    Currents evaluated: 590
-
-    """)
 }
 
 test "draw shows a breaker at its present or its suggested setting" {

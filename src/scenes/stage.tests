@@ -76,3 +76,21 @@ pub const one_breaker = """
 pub fn run_changed(command: Str, from: Str, to: Str) -> CommandResult {
   run_on_file(command, one_breaker.replace(from, to))
 }
+
+// Only the hut's 40A position protects its cable. That may trip on its start, and is rated below
+// the heater's load.
+pub const loaded_hut = """
+  model feeder
+    position 40A curve=instant rating=40A
+    position 50A curve=late rating=50A
+  cable thin size=6mm2 k=115 rating=50A
+  breaker hut model=feeder set=50A cable=thin
+    start 200A 100ms
+  breaker heater under=hut model=motor set=5x load=45A
+  arrangement summer
+    fault hut 800A 2kA
+    off heater
+  arrangement winter rare
+    fault hut 800A 900A
+    fault heater 200A 280A
+  """
