@@ -1,0 +1,30 @@
+// What `draw` prints and saves.
+import server/scenarios { CommandResult, read_file, run_command }
+import /src/main { with_tool }
+import /src/samples { polar_base }
+
+with scenarios
+
+const polar_base_draw: Str = embed "../../test/expected/draw.txt"
+
+test "draw shows a breaker at its present or its suggested setting" {
+  with_tool(() => {
+    expect run_command("draw base ice-drill") == CommandResult { stdout: polar_base_draw }
+    mended = run_command("draw base ice-drill --suggested").stdout
+    expect mended.contains("1 ice-drill (5x)")
+      and mended.contains(" {"=".repeat(27)} two-generators")
+    expect run_command("draw base sauna")
+      == CommandResult { exit_code: 2, stderr: "breakers: there's no breaker named sauna\n" }
+  })
+}
+
+test "draw saves a picture, but never over the study" {
+  with_tool(() => {
+    expect run_command("draw base heater --svg heater.svg") == CommandResult {}
+    expect read_file("heater.svg") is some(text) and text.contains("Faults below heater")
+    expect run_command("draw base heater --svg ./base")
+      == CommandResult { exit_code: 2, stderr: "breakers: the picture would overwrite the study\n" }
+    expect read_file("base") == polar_base
+    expect run_command("draw base heater --svg nowhere/heater.svg").exit_code == 3
+  })
+}
