@@ -45,6 +45,40 @@ test "a cable that a fault further down would overheat isn't called protected" {
   })
 }
 
+test "a cable may be unprotected both from an overload and from a fault further down" {
+  study = """
+    curve lax
+      earliest 1.05x 2h, 12x 3s, 12x 30ms, 25kA 30ms
+      latest 1.6x 2h, 14x 4s, 14x 50ms, 25kA 50ms
+    model feeder
+      position fixed curve=lax rating=24A
+    model D16
+      position fixed curve=D rating=16A
+    cable link size=2.5mm2 k=115 rating=24A
+    cable long-run size=10mm2 k=115 rating=57A
+    breaker hut model=feeder set=fixed cable=link
+    breaker pump under=hut model=D16 set=fixed cable=long-run
+    arrangement winter
+      fault hut 500A 900A
+      fault pump 150A 280A
+    """
+  expect_output("check", study, 1, """
+    Unprotected: 1
+      An overload below hut may overheat its cable, link.
+        hut is only sure to trip at 38.4 A, which is over 1.45 times the cable's 24 A.
+
+    Unprotected further up: 1
+      With winter, a fault below pump may overheat the cable of hut, link.
+        Faults of 185.8 A to 280 A.
+        Worst at 280 A: pump may take 1.42 s, and the cable lasts 1.05 s.
+
+    Pairs passed: 1 of 1, with a margin of 0 s
+    Cables protected: 1 of 2
+    Currents evaluated: 532
+
+    """)
+}
+
 test "a breaker that no position can make safe is left alone, and still reported" {
   with_tool(() => {
     result = run_changed("suggest", "rating=20A", "rating=9A")

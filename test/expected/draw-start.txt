@@ -1,0 +1,36 @@
+Faults below drill
+
+  10000 s |        11111              2222
+          |        11111              222222
+          |         111111              222222
+   1000 s |\\        1111111              222222
+          |  \\\\\    11111111             222222
+          |       \\\\\ 11111111             222222
+    100 s |            \\\\1111111             222222
+          |               1\\\\\1111            222222
+          |                 1111\\\\\1            22222
+          |                  11111111\\\\\         2222
+     10 s |                   111111111111\\\\\    2222
+          |                     111111111111111\\\\2222
+          |                       11111111111111111\\\\\11
+      1 s |                            111111111111++++1\\\\\
+          |                            *    1111111++++111111\\\\\
+          |                                       1++++111111     \\\\\
+          |                                       1++++++++++2222222222\\\\22
+   100 ms |                                       1++++++++++22222222222222\\
+          |                                       11111111111
+          |                                       1111111111111111111111111
+    10 ms |                                       111111111111111111111111111
+          |                                       111111111111111111111111111
+          |                                          111111111111111111111111
+     1 ms |
+          +'--------------------------------'-------------------------------'
+         10 A                             100 A                           1 kA
+                                                     ########========= winter
+
+  1 drill (20x)
+  2 hut (fixed)
+  \ the limit of cable thin
+  * a start that it carries
+  + bands that share a cell
+  = fault currents   X overlap   ! unprotected   # both
