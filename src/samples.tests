@@ -22,6 +22,37 @@ fn curve_text(edit rng: random.Rng, name: Int) -> Text {
     """
 }
 
+// Returns one arrangement's `fault` and `off` lines. The first `always_live` breakers are live, and
+// each of the rest has a chance to be if its parent is. `amps` gives a fault's two ends.
+fn supply_lines(
+  edit rng: random.Rng,
+  parents: [Int?],
+  always_live: Int,
+  chance: F64,
+  amps: fn(edit random.Rng) -> (Int, Int),
+) -> Text {
+  var text = "", is_live = List<Bool>()
+  for index, parent in parents {
+    is_fed = if parent is some(above) { is_live[above] } else { true }
+    is_live.push(index < always_live or (is_fed and rng.chance(chance)))
+    (low, high) = amps(edit rng)
+    text.add(if is_live[index] { "  fault b{index} {low}A {high}A\n" } else { "  off b{index}\n" })
+  }
+
+  text
+}
+
+// Returns the ends of a fault that begins at one of these currents.
+fn any_range(edit rng: random.Rng, lows: [Int]) -> (Int, Int) {
+  low = pick(edit rng, lows)
+  (low, low * pick(edit rng, [1, 2, 3, 8]))
+}
+
+// Returns the words that put a breaker under one of the two before it, which makes a deep tree.
+fn under_recent(edit rng: random.Rng, index: Int) -> Text {
+  if index == 0 { "" } else { " under=b{max(index - pick(edit rng, [1, 1, 2]), 0)}" }
+}
+
 pub fn study(seed: Int) -> Text {
   var rng = random.new(seed), text = "margin {pick(edit rng, [0, 0, 50])}ms\n"
   for name in 0..4 { text.add(curve_text(edit rng, name)) }
@@ -51,16 +82,10 @@ pub fn study(seed: Int) -> Text {
 
   for arrangement in 0..1 + rng.below(3) {
     text.add("arrangement a{arrangement}\n")
-    var is_live = List<Bool>()
-    for index, parent in parents {
-      is_fed = if parent is some(above) { is_live[above] } else { true }
-      is_live.push(is_fed and (arrangement == 0 or rng.chance(0.8)))
-      low = pick(edit rng, [60, 200, 240, 400, 800, 1000])
-      high = low * pick(edit rng, [1, 2, 3, 8])
-      text.add(
-        if is_live[index] { "  fault b{index} {low}A {high}A\n" } else { "  off b{index}\n" }
-      )
-    }
+    always_live = if arrangement == 0 { parents.size } else { 0 }
+    text.add(supply_lines(edit rng, parents, always_live, 0.8, (edit drawn) => {
+      any_range(edit drawn, [60, 200, 240, 400, 800, 1000])
+    }))
   }
 
   text
@@ -83,11 +108,7 @@ pub fn backed_up_study(seed: Int) -> Text {
     size = pick(edit rng, if is_weak { [1, 2, 4, 25] } else { [6, 70, 70] })
     rating = if is_weak { pick(edit rng, [20, 40, 40]) } else { 200 }
     text.add("cable w{index} size={size}mm2 k=115 rating={rating}A\n")
-    text.add("breaker b{index} model=m{index} set=p0")
-    if index > 0 {
-      text.add(" under=b{max(index - pick(edit rng, [1, 1, 2]), 0)}")
-    }
-
+    text.add("breaker b{index} model=m{index} set=p0{under_recent(edit rng, index)}")
     text.add(if rng.chance(if is_weak { 0.7 } else { 0.85 }) { " cable=w{index}\n" } else { "\n" })
     for edit lines in faults {
       low = pick(edit rng, if is_weak { [40, 40, 150, 300, 600] } else { [300, 600] })
@@ -168,8 +189,9 @@ pub fn storm_study(seed: Int) -> Text {
     }
 
     text.add("cable w{index} size={pick(edit rng, [4, 6, 10, 70])}mm2 k=115 rating=40A\n")
-    text.add("breaker b{index} model=m{index} set=p0 cable=w{index}")
-    text.add(if index > 0 { " under=b{max(index - pick(edit rng, [1, 1, 2]), 0)}\n" } else { "\n" })
+    text.add(
+      "breaker b{index} model=m{index} set=p0 cable=w{index}{under_recent(edit rng, index)}\n"
+    )
     (strong, weak) = (pick(edit rng, [100, 500, 900, 900]), pick(edit rng, [150, 250, 350]))
     calm.add("  fault b{index} {strong}A {strong + 100}A\n")
     storm.add("  fault b{index} {weak}A {weak + 50}A\n")
@@ -195,8 +217,9 @@ pub fn held_study(seed: Int) -> Text {
 
     (size, rating) = (if is_feeder { 6 } else { 2 }, pick(edit rng, [25, 40, 40]))
     text.add("cable w{index} size={size}mm2 k=115 rating={rating}A\n")
-    text.add("breaker b{index} model=m{index} set=p0 cable=w{index}")
-    text.add(if index > 0 { " under=b{max(index - pick(edit rng, [1, 1, 2]), 0)}\n" } else { "\n" })
+    text.add(
+      "breaker b{index} model=m{index} set=p0 cable=w{index}{under_recent(edit rng, index)}\n"
+    )
     if rng.chance(0.6) {
       text.add("  start {if is_feeder { 400 } else { 150 }}A 200ms\n")
     }
@@ -212,10 +235,12 @@ pub fn held_study(seed: Int) -> Text {
 // Returns the study of a chain of two or three breakers with others below it, some of which may be
 // off. There are too few delays to go around, and every position is safe.
 pub fn trunk_study(seed: Int) -> Text {
-  var rng = random.new(seed), text = dial_curves([3, 10]), parents = List<Int>()
+  var rng = random.new(seed), text = dial_curves([3, 10]), parents = List<Int?>()
   trunk = rng.between(2, 3)
   for index in 0..trunk + rng.between(2, 3) {
-    parents.push(if index <= trunk { index - 1 } else { rng.between(trunk - 1, index - 1) })
+    parents.push(
+      if index <= trunk { Size.of(index - 1) } else { rng.between(trunk - 1, index - 1) }
+    )
     text.add("model m{index}\n")
     for position in 0..rng.between(1, 3) {
       curve = "c{pick(edit rng, [3, 3, 10])}-{pick(edit rng, [10, 80, 160])}"
@@ -223,19 +248,16 @@ pub fn trunk_study(seed: Int) -> Text {
     }
 
     text.add("breaker b{index} model=m{index} set=p0")
-    text.add(if index > 0 { " under=b{parents[index]}\n" } else { "\n" })
+    text.add(if parents[index] is some(above) { " under=b{above}\n" } else { "\n" })
   }
 
   for arrangement in 0..rng.between(1, 3) {
     text.add("arrangement a{arrangement}{if arrangement == 2 { " rare" } else { "" }}\n")
-    var is_live = List<Bool>()
-    for index, parent in parents {
-      is_live.push(index < trunk or (is_live[parent] and (arrangement == 0 or rng.chance(0.7))))
-      low = pick(edit rng, [100, 200, 600])
-      text.add(
-        if is_live[index] { "  fault b{index} {low}A {low + 10}A\n" } else { "  off b{index}\n" }
-      )
-    }
+    always_live = if arrangement == 0 { parents.size } else { trunk }
+    text.add(supply_lines(edit rng, parents, always_live, 0.7, (edit drawn) => {
+      low = pick(edit drawn, [100, 200, 600])
+      (low, low + 10)
+    }))
   }
 
   text
@@ -557,26 +579,21 @@ pub fn crowded_study(seed: Int, count: Size) -> Text {
   }
 
   text.add("cable w size=25mm2 k=115 rating=50A\n")
-  var parents = List<Int>()
+  var parents = List<Int?>()
   for index in 0..count {
     model = if index == 0 { 0 } else { rng.below(2) }
-    parents.push(if index == 0 { 0 } else { rng.below(index) })
+    parents.push(if index == 0 { none } else { rng.below(index) })
     text.add("breaker b{index} model=m{model} set=p{rng.below(sizes[model])}")
-    if index > 0 { text.add(" under=b{parents[index]}") }
+    if parents[index] is some(above) { text.add(" under=b{above}") }
     text.add(if rng.chance(0.3) { " cable=w\n" } else { "\n" })
   }
 
   for arrangement in 0..11 {
     text.add("arrangement a{arrangement}\n")
-    var is_live = List<Bool>()
-    for index, parent in parents {
-      is_live.push(index == 0 or (is_live[parent] and (arrangement == 0 or rng.chance(0.9))))
-      low = pick(edit rng, [120, 200, 240, 400, 800])
-      high = low * pick(edit rng, [1, 2, 3, 8])
-      text.add(
-        if is_live[index] { "  fault b{index} {low}A {high}A\n" } else { "  off b{index}\n" }
-      )
-    }
+    always_live = if arrangement == 0 { parents.size } else { 1 }
+    text.add(supply_lines(edit rng, parents, always_live, 0.9, (edit drawn) => {
+      any_range(edit drawn, [120, 200, 240, 400, 800])
+    }))
   }
 
   text
