@@ -5,7 +5,7 @@ import ./check { Verdict }
 import ./plain
 import ./plain_report
 import ./reader
-import ./samples
+import ./samples { each_small_station }
 import ./suggest
 import ./suggestion { Change }
 import ./sweeps
@@ -50,32 +50,16 @@ fn expect_plain_reports(site: Station, steps: axis.StepsPerDecade, seed: u64) {
   expect suggested.is_clear() == has_no_findings(suggest.apply(site, changes), after)
 }
 
-test "an ordinary station's reports are the plain ones, in parts of any size" (seed: u32) {
-  expect_plain_reports(reader.read(samples.study(seed)), 20, seed)
+test "a small station's reports are the plain ones, in parts of any size" (seed: u32) {
+  expect_plain_reports(each_small_station(seed), each(3, 20), seed)
 }
 
-test "so are an extreme station's" (seed: u64) {
-  (site, steps) = samples.extreme_station(seed)
+test "an extreme station's reports are the plain ones, with starts or without" (seed: u64) {
+  (site, steps) = each(samples.extreme_station(seed), (samples.extreme_starts(seed).0, 3))
   expect_plain_reports(site, steps, seed)
 }
 
-test "so are those of a station with starts" (seed: u32) {
-  expect_plain_reports(reader.read(samples.with_starts(samples.study(seed), seed)), 3, seed)
-}
-
-test "or with many loads" (seed: u32) {
-  expect_plain_reports(reader.read(samples.with_loads(samples.any_study(seed), seed)), 3, seed)
-}
-
-test "or with extreme starts" (seed: u64) {
-  expect_plain_reports(samples.extreme_starts(seed).0, 3, seed)
-}
-
-test "so are those of a station with rare arrangements" (seed: u32) {
-  expect_plain_reports(reader.read(samples.with_rare(samples.study(seed), seed)), 3, seed)
-}
-
-test "so are those of a station with many positions and arrangements" {
+test "the reports of a station with many positions and arrangements are the plain ones" {
   seed = each(0..4)
   expect_plain_reports(reader.read(samples.crowded_study(seed, 8)), 3, u64(seed))
 }

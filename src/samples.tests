@@ -2,9 +2,46 @@
 import random
 import ./axis { Axis, Range }
 import ./equipment { Band, Cable, Model, Position }
+import ./reader
 import ./station { Arrangement, Breaker, Faults, Start, Station }
 import ./curve { Corner, Curve }
 import ./units { Microamps }
+
+// The kinds of small station. A rule that's tested on `each_small_station` is tried on all of them,
+// so a new kind needs no new tests. The extreme, crowded and dialed stations further down are made
+// from other arguments, and have tests of their own.
+pub type Kind =
+  | ordinary
+  | ordinary_with_starts
+  | ordinary_with_rare
+  | backed_up  // A cable is often saved by a breaker further up than its own.
+  | backed_up_with_starts
+  | loaded  // An ordinary or a backed-up one, with more loads.
+  | stormy  // A cable is often only at risk in a rare arrangement.
+  | held    // A start often holds a breaker that's above a cable at risk.
+  | held_with_loads
+  | trunk  // The top breakers feed every circuit.
+
+pub fn Kind.station(self, seed: Int) -> Station {
+  reader.read(match self {
+    :ordinary => study(seed)
+    :ordinary_with_starts => with_starts(study(seed), seed)
+    :ordinary_with_rare => with_rare(study(seed), seed)
+    :backed_up => backed_up_study(seed)
+    :backed_up_with_starts => with_starts(backed_up_study(seed), seed)
+    :loaded => with_loads(any_study(seed), seed)
+    :stormy => any_stormy_study(seed)
+    :held => held_study(seed)
+    :held_with_loads => with_loads(held_study(seed), seed)
+    :trunk => trunk_study(seed)
+  })
+}
+
+// Runs the test again for each of `count` stations of every kind. Stet gives a slow test as few as
+// 200 seeds, so with one station for each, it would try too few of a kind.
+pub fn each_small_station(seed: Int, count: Int = 20) -> Station {
+  each(Kind.all).station(seed *% count +% each(0..count))
+}
 
 fn pick(edit rng: random.Rng, choices: [Int]) -> Int { choices[rng.below(choices.size)] }
 
@@ -93,7 +130,7 @@ pub fn study(seed: Int) -> Text {
 
 // Returns the study of a deep tree in which some breakers have one position and a thin cable, or
 // weak faults. So a cable is often saved by a breaker further up than its own.
-pub fn backed_up_study(seed: Int) -> Text {
+fn backed_up_study(seed: Int) -> Text {
   var rng = random.new(seed), text = "", faults = ["arrangement a0\n", "arrangement a1\n"].map(Text)
   for name in 0..4 { text.add(curve_text(edit rng, name)) }
 
@@ -140,7 +177,7 @@ pub fn with_starts(text: Str, seed: Int) -> Text {
 }
 
 // Gives a load to about half of the breakers that have none. They're often equal, or at a rating.
-pub fn with_loads(text: Str, seed: Int) -> Text {
+fn with_loads(text: Str, seed: Int) -> Text {
   var rng = random.new(seed), loaded = ""
   for line in text.lines() {
     loaded.add(line)
@@ -173,7 +210,7 @@ pub fn with_rare(text: Str, seed: Int) -> Text {
 
 // Returns the study of a deep tree in which every breaker has a choice. The faults in a storm are
 // often too weak for some positions to clear in time, and the everyday ones seldom are.
-pub fn storm_study(seed: Int) -> Text {
+fn storm_study(seed: Int) -> Text {
   var rng = random.new(seed)
   var text = ""
   var calm = "arrangement calm\n"
@@ -200,9 +237,15 @@ pub fn storm_study(seed: Int) -> Text {
   text + calm + storm
 }
 
+// Returns a study with rare arrangements, which is usually of that kind and may have starts.
+fn any_stormy_study(seed: Int) -> Text {
+  text = if seed % 4 == 0 { with_rare(any_study(seed / 4), seed) } else { storm_study(seed) }
+  if seed % 3 == 0 { with_starts(text, seed) } else { text }
+}
+
 // Returns the study of a deep tree whose cables often need a shorter delay or a lower pickup, which
 // a start may bar. So it often has "Left" lines, some of them above cables that are at risk.
-pub fn held_study(seed: Int) -> Text {
+fn held_study(seed: Int) -> Text {
   var rng = random.new(seed), text = dial_curves([3, 5, 10])
   var calm = "arrangement calm\n", storm = "arrangement storm rare\n"
   for index in 0..rng.between(2, 5) {
@@ -234,7 +277,7 @@ pub fn held_study(seed: Int) -> Text {
 
 // Returns the study of a chain of two or three breakers with others below it, some of which may be
 // off. There are too few delays to go around, and every position is safe.
-pub fn trunk_study(seed: Int) -> Text {
+fn trunk_study(seed: Int) -> Text {
   var rng = random.new(seed), text = dial_curves([3, 10]), parents = List<Int?>()
   trunk = rng.between(2, 3)
   for index in 0..trunk + rng.between(2, 3) {

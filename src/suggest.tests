@@ -5,7 +5,9 @@ import ./plain_suggest
 import ./reader
 import ./sweeps
 import ./units { Microamps }
-import ./samples { polar_base, short_main_cable, thin_link, with_drill_start }
+import ./samples {
+  Kind, each_small_station, polar_base, short_main_cable, thin_link, with_drill_start,
+}
 
 fn suggested(study: Str) -> List<Text> {
   site = reader.read(study)
@@ -49,7 +51,7 @@ test "a delay that would end a blackout isn't suggested if the cable can't take 
   expect not suggested(short_main_cable).any(change => change.starts_with("main"))
 }
 
-test "nor is one whose cable a fault further down would then overheat" {
+test "a delay isn't suggested if a fault further down would then overheat the cable" {
   // The hut trips with the pump, and that's all that saves the link.
   expect suggested(thin_link.replace("set=patient", "set=quick")).is_empty()
 }
@@ -73,7 +75,7 @@ test "a breaker is moved for a cable further up that's only unprotected in a rar
   expect suggested(stormy_link.replace(" rare", "")) == ["pump fast"]
 }
 
-test "that lets the cable's own breaker end an everyday blackout" {
+test "mending a cable for a rare arrangement lets its own breaker end an everyday blackout" {
   study = stormy_link.replace("set=patient", "set=quick")
   expect suggested(study) == ["hut patient", "pump fast"]
 
@@ -86,7 +88,7 @@ test "that lets the cable's own breaker end an everyday blackout" {
   expect suggested(radio.replace("pump 150A 280A", "pump 150A 180A")) == ["hut patient"]
 }
 
-test "both are moved to protect a cable even if the search is too short to try them together" {
+test "two breakers are moved to protect a cable even if the search can't try them together" {
   // The hut's own faults outlast the link unless it's quick, and it can't be changed unless the
   // pump is.
   site = reader.read(stormy_link.replace("hut 500A", "hut 300A"))
@@ -180,7 +182,7 @@ test "a breaker whose only safe position is a higher rating with no cable can't 
 test "a changed breaker protects its cable and carries its loads, by the plain version" (
   seed: Int,
 ) {
-  site = reader.read(samples.study(seed))
+  site = each_small_station(seed)
   changes = suggest(site, 1).changes
   for index, breaker in apply(site, changes).breakers {
     is_changed = breaker.setting != site.breakers[index].setting
@@ -205,7 +207,11 @@ fn is_reported(verdicts: [check.Verdict], owner: Size) -> Bool {
   })
 }
 
-fn expect_no_overheating(site: Station, budget: Size) {
+test "no fault anywhere overheats a changed breaker's cable, or one that was protected" (
+  seed: Int,
+  budget: u8,
+) {
+  site = each_small_station(seed)
   surveyed = Survey(site, 100)
   changes = suggest_from(surveyed, Charts(surveyed, :every_setting), budget).changes
   (before, changed) = (sweeps.judge_all(site, zone.grid_for(site, 100)), apply(site, changes))
@@ -214,17 +220,6 @@ fn expect_no_overheating(site: Station, budget: Size) {
       expect not plain.overheats(changed, owner)
     }
   }
-}
-
-test "no fault anywhere overheats a changed breaker's cable, or one that was protected" (
-  seed: Int,
-  budget: u8,
-) {
-  expect_no_overheating(reader.read(samples.study(seed)), budget)
-}
-
-test "nor does one in a rare arrangement" (seed: Int, budget: u8) {
-  expect_no_overheating(rare_station(seed), budget)
 }
 
 // Returns the tested currents of a breaker's faults that could overheat `owner`'s cable.
@@ -254,8 +249,11 @@ fn expect_still_saved(site: Station, changed: Station) {
   }
 }
 
-// Makes the suggested changes, along with none, some or all of those that "Left" lines name.
-fn expect_cables_saved(site: Station, budget: Size) {
+test "a cable that's saved now is still saved, whichever Left lines are followed" (
+  seed: Int,
+  budget: u8,
+) {
+  site = each_small_station(seed)
   surveyed = Survey(site, 10)
   suggestion = suggest_from(surveyed, Charts(surveyed, :every_setting), budget)
   var sets: List<List<Change>> = [suggestion.changes]
@@ -263,57 +261,11 @@ fn expect_cables_saved(site: Station, budget: Size) {
   for changes in sets { expect_still_saved(site, apply(site, changes)) }
 }
 
-test "a cable that some breaker saves now is still saved by some breaker" (seed: Int, budget: u8) {
-  expect_cables_saved(reader.read(samples.any_study(seed)), budget)
-}
-
-fn started_station(seed: Int) -> Station {
-  reader.read(samples.with_starts(samples.any_study(seed), seed))
-}
-
-test "it is when starts hold some breakers where they are" (seed: Int, budget: u8) {
-  expect_cables_saved(started_station(seed), budget)
-}
-
-// Returns a station with rare arrangements, which often has a cable that's only at risk in those.
-fn rare_station(seed: Int) -> Station {
-  study = if seed % 4 == 0 {
-    samples.with_rare(samples.any_study(seed / 4), seed)
-  } else {
-    samples.storm_study(seed)
-  }
-
-  reader.read(if seed % 3 == 0 { samples.with_starts(study, seed) } else { study })
-}
-
-test "and when the fault is in a rare arrangement" (seed: Int, budget: u8) {
-  expect_cables_saved(rare_station(seed), budget)
-}
-
-test "and when a Left line is followed above a cable that's at risk" (seed: Int, budget: u8) {
-  expect_cables_saved(reader.read(samples.held_study(seed)), budget)
-}
-
-test "those stations often have one above a cable that's left unprotected" {
-  var leaning = 0
-  for seed in 0..400 {
-    site = reader.read(samples.held_study(seed))
-    suggestion = suggest(site, 1)
-    for index, is_left in left_unprotected(site, suggestion) {
-      leaning += Int(
-        is_left and suggestion.withheld.any(line => site.above(index).has(line.breaker))
-      )
-    }
-  }
-
-  expect leaning >= 10
-}
-
 test "a breaker that rides through a start now still does, by the plain version" (
   seed: Int,
   budget: u8,
 ) {
-  site = started_station(seed)
+  site = each_small_station(seed)
   surveyed = Survey(site, 10)
   changed = apply(site, suggest_from(surveyed, Charts(surveyed, :every_setting), budget).changes)
   for start in site.starts {
@@ -326,8 +278,7 @@ test "a breaker that rides through a start now still does, by the plain version"
 }
 
 test "no change or Left line names a position that a load further down may trip" (seed: Int) {
-  study = each(samples.held_study(seed), samples.any_study(seed))
-  site = reader.read(samples.with_loads(study, seed))
+  site = each_small_station(seed)
   suggestion = suggest(site, 1)
   for change in suggestion.changes + suggestion.withheld {
     (position, (_, load)) =
@@ -335,8 +286,6 @@ test "no change or Left line names a position that a load further down may trip"
     expect position.rating >= load
     expect not plain.trip_time(position.band.earliest, :earliest, load - 1).is_finite()
   }
-
-  expect_plain_suggestion(site, 1, 100)
 }
 
 fn exposes_above(verdict: check.Verdict) -> Bool {
@@ -409,24 +358,11 @@ fn every_set_of_changes(site: Station) -> List<List<Change>> {
   sets
 }
 
-fn expect_no_better_settings(site: Station) {
+test "no other safe settings would give a better check" (seed: Int) {
+  site = each_small_station(seed, count: 13)  // Trying every setting is slow.
   grid = zone.grid_for(site, 1)
   best = every_set_of_changes(site).filter_map(changes => score(site, changes, grid)).min()
   expect score(site, suggest(site, 1).changes, grid) == best
-}
-
-test "no other safe settings would give a better check" (seed: Int) {
-  expect_no_better_settings(reader.read(samples.any_study(seed)))
-}
-
-test "nor would they with starts" (seed: Int) { expect_no_better_settings(started_station(seed)) }
-
-test "or where some arrangements are rare" (seed: Int) {
-  expect_no_better_settings(rare_station(seed))
-}
-
-test "or where the top breakers feed every circuit" (seed: Int) {
-  expect_no_better_settings(reader.read(samples.trunk_study(seed)))
 }
 
 // Returns whether each breaker leaves a cable unprotected once the suggested changes are made.
@@ -436,7 +372,7 @@ fn left_unprotected(site: Station, suggestion: Suggestion) -> List<Bool> {
 }
 
 test "the word rare never costs a cable its protection, or changes a Left line" (seed: Int) {
-  site = each(rare_station(seed), reader.read(samples.held_study(seed)))
+  site = each_small_station(seed)
   var everyday = copy site
   for edit arrangement in everyday.arrangements { arrangement.is_rare = false }
   (marked, unmarked) = (suggest(site, 1), suggest(everyday, 1))
@@ -450,75 +386,24 @@ fn expect_plain_suggestion(site: Station, steps: StepsPerDecade, budget: Size) {
     == plain_suggest.suggest(site, zone.grid_for(site, steps), budget)
 }
 
-test "an ordinary station's suggestion is the plain one, on any budget" (seed: Int, budget: u8) {
-  expect_plain_suggestion(reader.read(samples.study(seed)), 10, budget)
+test "a small station gets the plain suggestion, on any budget" (seed: Int, budget: u8) {
+  (steps, limit) = each((10, budget), (10, budget % 8), (1, 100))
+  expect_plain_suggestion(each_small_station(seed), steps, limit)
 }
 
-test "so is that of one whose cables lean on the breakers further up" (seed: Int, budget: u8) {
-  expect_plain_suggestion(reader.read(samples.backed_up_study(seed)), 10, budget)
-}
-
-test "so is that of one with starts" (seed: Int, budget: u8) {
-  expect_plain_suggestion(started_station(seed), 10, budget)
-}
-
-test "those stations often have a change that's withheld" {
-  counts = List.filled_by(200, seed => suggest(started_station(seed), 1).withheld.size)
-  expect counts.count(count => count > 0) >= 10
-}
-
-test "one with rare arrangements gets the plain suggestion, on any budget" (seed: Int, budget: u8) {
-  expect_plain_suggestion(rare_station(seed), 10, each(budget, budget % 8))
-}
-
-test "those often have a breaker that's moved for a cable that's only at risk in a rare one" {
-  var moved = 0
-  for seed in 0..200 {
-    site = rare_station(seed)
-    verdicts = sweeps.judge_all(site, zone.grid_for(site, 1))
-    moved += suggest(site, 1).changes.count(change => {
-      exposures = verdicts[change.breaker].protection.exposures
-      exposures.size > 0 and exposures.all(clash => site.arrangements[clash.arrangement].is_rare)
-    })
-  }
-
-  expect moved >= 30
-}
-
-test "one with Left lines above such cables gets the plain suggestion" (seed: Int, budget: u8) {
-  expect_plain_suggestion(reader.read(samples.held_study(seed)), 10, budget)
-}
-
-test "so does one whose top breakers feed every circuit" (seed: Int, budget: u8) {
-  expect_plain_suggestion(reader.read(samples.trunk_study(seed)), 10, each(budget, budget % 8))
-}
-
-test "one with extreme starts gets the plain suggestion too" (seed: u64) {
-  expect_plain_suggestion(samples.extreme_starts(seed).0, 3, search.usual_budget)
-}
-
-test "so is an extreme station's" (seed: u64) {
-  (site, steps) = samples.extreme_station(seed)
+test "an extreme station gets the plain suggestion, with starts or without" (seed: u64) {
+  (site, steps) = each(samples.extreme_station(seed), (samples.extreme_starts(seed).0, 3))
   expect_plain_suggestion(site, steps, search.usual_budget)
 }
 
-test "so is that of a station with many positions and arrangements" {
-  expect_plain_suggestion(reader.read(samples.crowded_study(each(0..3), 7)), 1, each(20, 400))
-}
-
-test "and with starts too" {
+test "a station with many positions and arrangements gets the plain suggestion" {
   seed = each(0..4)
-  study = samples.with_starts(samples.crowded_study(seed, 7), seed)
+  crowded = samples.crowded_study(seed, 7)
+  study = each(crowded, samples.with_starts(crowded, seed), samples.with_rare(crowded, seed))
   expect_plain_suggestion(reader.read(study), 1, each(20, 400))
 }
 
-test "and with rare arrangements among them" {
-  seed = each(0..4)
-  study = samples.with_rare(samples.crowded_study(seed, 7), seed)
-  expect_plain_suggestion(reader.read(study), 1, each(20, 400))
-}
-
-test "so is that of one with more arrangements than a link can count" {
+test "a station with more arrangements than a link can count gets the plain suggestion" {
   study = samples.dialed_study(each(0..4), 4, 5)
   (equipment, faults) = study.cut_text("arrangement a0\n")
   first = (try faults).cut_text("arrangement").0
@@ -535,15 +420,53 @@ fn expect_the_best(study: Str) {
 
 test "three levels with a choice get the best settings, wherever they are in the tree" {
   seed = each(0..24)
-  expect_the_best(samples.dialed_study(seed, 4 + seed % 5, 28 + seed))
+  study = samples.dialed_study(seed, 4 + seed % 5, 28 + seed)
+  expect_the_best(each(study, samples.with_starts(study, seed)))
 }
 
-test "they do with starts" {
-  seed = each(0..12)
-  expect_the_best(samples.with_starts(samples.dialed_study(seed, 4 + seed % 5, 28 + seed), seed))
-}
-
-test "they do with all 405 positions too" {
+test "three levels of 405 positions get the best settings" {
   set_time_limit(120s)
   expect_the_best(samples.dialed_study(1, 4, 405))
+}
+
+// The rules above say little unless the stations often come near to breaking them.
+
+test "the stations with starts often have a Left line" {
+  var with_line = 0
+  for kind in [Kind.ordinary_with_starts, :backed_up_with_starts] {
+    for seed in 0..100 {
+      with_line += Int(suggest(kind.station(seed), 1).withheld.size > 0)
+    }
+  }
+
+  expect with_line >= 10
+}
+
+test "the held stations often have a Left line above a cable that's left unprotected" {
+  var leaning = 0
+  for seed in 0..400 {
+    site = Kind.held.station(seed)
+    suggestion = suggest(site, 1)
+    for index, is_left in left_unprotected(site, suggestion) {
+      leaning += Int(
+        is_left and suggestion.withheld.any(line => site.above(index).has(line.breaker))
+      )
+    }
+  }
+
+  expect leaning >= 10
+}
+
+test "the stormy stations often have a change for a cable that only a rare fault endangers" {
+  var moved = 0
+  for seed in 0..200 {
+    site = Kind.stormy.station(seed)
+    verdicts = sweeps.judge_all(site, zone.grid_for(site, 1))
+    moved += suggest(site, 1).changes.count(change => {
+      exposures = verdicts[change.breaker].protection.exposures
+      exposures.size > 0 and exposures.all(clash => site.arrangements[clash.arrangement].is_rare)
+    })
+  }
+
+  expect moved >= 30
 }
