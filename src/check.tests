@@ -88,7 +88,7 @@ fn main_exposures(faults: Str) -> List<Range> {
   verdicts(study.replace("150A 499A", faults))[1].pairs[0].exposures.flat_map(clash => clash.ranges)
 }
 
-test "so is a cable further up, but only above its rating" {
+test "a cable further up is exposed by a fault, but only above its rating" {
   expect main_exposures("20A 64A").is_empty()
   expect main_exposures("65A 499A") == [amps(65, 100)]
   expect main_exposures("150A 2034A") == [amps(2034, 2034)]

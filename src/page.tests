@@ -22,7 +22,7 @@ test "the fast texts are the plain ones at any size, and at halves" (seed: u64) 
   }
 }
 
-test "and where they gain a digit" {
+test "the fast texts are the plain ones where a number gains a digit" {
   edge = 10.pow(each(0..=12)) * each(99_949, 99_950, 99_995, 100_000) / 100_000
   bits = F32(to_float(edge)).bits()
   for offset in -1..=1 {

@@ -168,7 +168,7 @@ test "within its budget, the search finds the cheapest picks" (seed: Int) {
   expect total_cost(nodes, answer.picks) == least_by_trying_all(nodes, [])
 }
 
-test "past its budget, it's never worse than the start, and no one change would help" (
+test "past its budget, the search loses nothing, and no one change would help" (
   seed: Int,
   is_tiny: Bool,
 ) {

@@ -6,12 +6,14 @@ test "an ordinary station's clashes are those of a full sweep" (seed: Int, is_fi
   expect_plain_clashes(reader.read(samples.study(seed)), if is_fine { 200 } else { 1 })
 }
 
-test "so are those of extreme curves that cross, touch and run together" (seed: u64) {
+test "the clashes of extreme curves that cross, touch and run together are a full sweep's" (
+  seed: u64,
+) {
   (site, steps) = samples.extreme_station(seed)
   expect_plain_clashes(site, steps)
 }
 
-test "so are the example's" {
+test "the example's clashes are those of a full sweep" {
   expect_plain_clashes(reader.read(samples.polar_base), each(1, 1000, 20_000))
 }
 
@@ -35,7 +37,7 @@ const parallel_lines = """
     fault heater 110A 150A
   """
 
-test "so are those of parallel lines, over many blocks of the grid" {
+test "the clashes of parallel lines are a full sweep's, over many blocks of the grid" {
   study = parallel_lines.replace("40ms", each("40ms", "40.003ms", "39.99ms"))
   expect_plain_clashes(reader.read(study), each(1000, 30_000))
 }

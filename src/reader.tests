@@ -297,7 +297,7 @@ test "whatever punctuation is in a name, a study is refused or means the same" (
   }
 }
 
-test "and so it is whatever ends a line that has a comment" {
+test "whatever ends a line that has a comment, a study is refused or means the same" {
   ending = each("\r\n", "\r", "\u{b}", "\u{c}", "\u{85}", "\u{2028}", "\u{2029}")
   lines = sample.lines()
   at = each(1..lines.size)

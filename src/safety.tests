@@ -22,7 +22,7 @@ test "a position of an ordinary station is safe just when a full sweep says so" 
   expect_plain_answers(reader.read(samples.study(seed)), 10)
 }
 
-test "so is one of an extreme station" (seed: u64) {
+test "a position of an extreme station is safe just when a full sweep says so" (seed: u64) {
   (site, steps) = samples.extreme_station(seed)
   expect_plain_answers(site, steps)
 }

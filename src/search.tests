@@ -116,7 +116,7 @@ test "the picks are the plain search's, ties and all, on any budget" (seed: u64)
   expect_plain_picks(nodes, try rng.choice([1, 4, 10, 30, 1000]))
 }
 
-test "and in a tree that's large enough to share among the cores" {
+test "the picks are the plain search's in a tree that's shared among the cores" {
   var rng = random.new(1)
   expect_plain_picks(random_tree(edit rng, 900, 3), 60)
 }

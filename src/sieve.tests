@@ -44,11 +44,14 @@ test "an ordinary station's clashes are a full sweep's, with charts or without" 
   expect_plain_bits(reader.read(samples.study(seed)), 10, is_charted)
 }
 
-test "so are an extreme station's" (seed: u64, is_charted: Bool) {
+test "an extreme station's clashes are a full sweep's, with charts or without" (
+  seed: u64,
+  is_charted: Bool,
+) {
   (site, steps) = samples.extreme_station(seed)
   expect_plain_bits(site, steps, is_charted)
 }
 
-test "so are those of more positions than a block has, and more faults than a group has" {
+test "clashes are a full sweep's past a block of positions, and past a group of faults" {
   expect_plain_bits(reader.read(samples.crowded_study(each(0..3), 3)), 1, each(true, false))
 }

@@ -1,3 +1,5 @@
+// Worked examples come first, and then each rule on random stations. Those have to be in this file,
+// since it's only here that the tested claim of `suggest` is tried on their calls.
 import ./axis { Axis }
 import ./plain
 import ./plain_search { Cost }

@@ -59,7 +59,7 @@ test "a start is passed just if every breaker on its way rides through it" (seed
   expect_fair_trips(reader.read(samples.with_starts(samples.any_study(seed), seed)))
 }
 
-test "and so it is in an extreme station" (seed: u64) {
+test "an extreme start is passed just if every breaker on its way rides through it" (seed: u64) {
   expect_fair_trips(samples.extreme_starts(seed).0)
 }
 
