@@ -1,6 +1,6 @@
 // What a drawing of one breaker's zone shows, whether it's made of characters or is an SVG.
 import ./axis { Range }
-import ./check { Verdict }
+import ./full_sweep { Verdict }
 import ./equipment { Band, Cable }
 import ./station { Station }
 import ./units { Microamps, Microseconds }

@@ -5,7 +5,7 @@ import io
 import system
 import ./axis { StepsPerDecade }
 import ./chart { Charts }
-import ./check
+import ./full_sweep
 import ./figure { Figure }
 import ./plot
 import ./reader
@@ -122,7 +122,7 @@ fn run_draw(study: cli.File, name: Str, drawing: Drawing, steps: StepsPerDecade)
     site = suggest.apply(site, changes)
   }
 
-  shown = Figure(site, index, check.judge(site, index, grid))
+  shown = Figure(site, index, full_sweep.judge(site, index, grid))
   if drawing.svg is some(out) { save(out, study, svg.draw(shown)) } else { print(plot.draw(shown)) }
   0
 }

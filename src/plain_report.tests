@@ -1,14 +1,14 @@
 // The reports as they were before they were tuned: from whole verdicts, with a text for each
 // finding.
 import ./axis { Range }
-import ./check { Verdict }
+import ./full_sweep { Verdict }
 import ./equipment { Cable, Overload, Position }
 import ./losses { Loss, Losses }
 import ./plain
 import ./station { Breaker, Station }
 import ./suggest
 import ./suggestion { Suggestion }
-import ./sweeps
+import ./verdict_helpers
 import ./units { current_text }
 import ./zone { Clash }
 
@@ -134,7 +134,7 @@ fn unwanted_trips(site: Station, index: Size) -> List<Finding> {
   }
 
   for start in site.starts {
-    (current, earliest) = sweeps.trip_on(site, start, index, position) else continue
+    (current, earliest) = verdict_helpers.trip_on(site, start, index, position) else continue
     length = units.time_text(F64(start.time) / 1e6)
     found.push(Finding {
       section: :unwanted,
@@ -222,7 +222,7 @@ fn totals_text(site: Station, verdicts: [Verdict]) -> Text {
   if site.starts.size > 0 {
     ridden = site.starts.count(start => {
       ([start.breaker] + site.above(start.breaker)).all(
-        at => sweeps.trip_on(site, start, at, site.position(at)) is none
+        at => verdict_helpers.trip_on(site, start, at, site.position(at)) is none
       )
     })
 

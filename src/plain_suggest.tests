@@ -1,23 +1,23 @@
 // The suggestion without its tuning: every choice is swept against every other.
 import ./axis { Axis }
-import ./check
+import ./full_sweep
 import ./equipment { Cable, Position }
 import ./plain
 import ./plain_search { Cost, Link, Node }
 import ./losses { Losses }
 import ./station { Station }
 import ./suggestion { Change, Suggestion }
-import ./sweeps
+import ./verdict_helpers
 import ./zone { Zone }
 import ./gap
 
 fn exposed_above(below: Zone, site: Station, index: Size, position: Position) -> List<Size> {
   site.above(index)
-    .filter(owner => not check.exposures_above(below, site.cable(owner), position).is_empty())
+    .filter(owner => not full_sweep.exposures_above(below, site.cable(owner), position).is_empty())
 }
 
 fn protects(below: Zone, site: Station, index: Size, position: Position) -> Bool {
-  check.protection(below, site.cable(index), position).is_complete()
+  full_sweep.protection(below, site.cable(index), position).is_complete()
     and exposed_above(below, site, index, position).is_empty()
 }
 
@@ -29,8 +29,8 @@ fn is_safe(below: Zone, site: Station, index: Size, position: Position) -> Bool 
 // Whether a position may trip on a start that the breaker now rides through.
 pub fn adds_trip(site: Station, index: Size, position: Position) -> Bool {
   site.starts.any(start => {
-    sweeps.trip_on(site, start, index, position) is not none
-      and sweeps.trip_on(site, start, index, site.position(index)) is none
+    verdict_helpers.trip_on(site, start, index, position) is not none
+      and verdict_helpers.trip_on(site, start, index, site.position(index)) is none
   })
 }
 
@@ -99,7 +99,8 @@ fn node(site: Station, index: Size, grid: Axis, others: [List<Size>], losses: Lo
   }
 
   for choice, at in [breaker.setting] + others[index] {
-    costs[choice].unwanted = u32(sweeps.count_unwanted(site, index, site.positions(index)[at]))
+    costs[choice].unwanted =
+      u32(verdict_helpers.count_unwanted(site, index, site.positions(index)[at]))
   }
 
   Node { parent: breaker.parent, costs, links }
@@ -107,7 +108,7 @@ fn node(site: Station, index: Size, grid: Axis, others: [List<Size>], losses: Lo
 
 // Returns whether a position clears each of a zone's currents in time for a cable.
 fn in_time(below: Zone, position: Position, cable: Cable?) -> List<Bool> {
-  (times, limits) = (below.latest(position), check.deadlines(cable, below.tested))
+  (times, limits) = (below.latest(position), full_sweep.deadlines(cable, below.tested))
   List.filled_by(times.size, i => gap.is_apart(times[i], limits[i], 0.0))
 }
 

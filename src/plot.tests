@@ -1,4 +1,4 @@
-import ./check
+import ./full_sweep
 import ./reader
 import ./samples
 import ./zone
@@ -6,7 +6,7 @@ import ./zone
 fn figure_of(study: Str) -> Figure {
   site = reader.read(study)
   last = site.breakers.size - 1
-  Figure(site, last, check.judge(site, last, zone.grid_for(site, 1)))
+  Figure(site, last, full_sweep.judge(site, last, zone.grid_for(site, 1)))
 }
 
 test "a strip shows every finding, however narrow it is" (seed: Int) {

@@ -1,6 +1,6 @@
 import ./reader
 import ./samples
-import ./sweeps { expect_plain_clashes }
+import ./verdict_helpers { expect_plain_clashes }
 
 test "an ordinary station's clashes are those of a full sweep" (seed: Int, is_fine: Bool) {
   expect_plain_clashes(reader.read(samples.study(seed)), if is_fine { 200 } else { 1 })

@@ -1,14 +1,14 @@
 import random
 import sim
 import tasks
-import ./check { Verdict }
+import ./full_sweep { Verdict }
 import ./plain
 import ./plain_report
 import ./reader
 import ./samples { each_small_station }
 import ./suggest
 import ./suggestion { Change }
-import ./sweeps
+import ./verdict_helpers
 import ./zone
 
 fn whole_text(report: Report) -> Text {
@@ -17,8 +17,8 @@ fn whole_text(report: Report) -> Text {
 
 fn has_no_findings(site: Station, verdicts: [Verdict]) -> Bool {
   for index, verdict in verdicts {
-    if not sweeps.is_clear(verdict)
-        or sweeps.count_unwanted(site, index, site.position(index)) > 0 {
+    if not verdict_helpers.is_clear(verdict)
+        or verdict_helpers.count_unwanted(site, index, site.position(index)) > 0 {
       return false
     }
   }
@@ -37,8 +37,8 @@ fn expect_plain_reports(site: Station, steps: axis.StepsPerDecade, seed: u64) {
   withheld = changes.first_items(rng.below(3))
   suggestion = Suggestion { changes, withheld, is_exact: rng.chance(0.5) }
   (surveyed, fine) = (Survey(site, steps), zone.grid_for(site, steps))
-  before = sweeps.judge_all(site, fine)
-  after = sweeps.judge_all(suggest.apply(site, changes), fine)
+  before = verdict_helpers.judge_all(site, fine)
+  after = verdict_helpers.judge_all(suggest.apply(site, changes), fine)
 
   checked = of_check(surveyed, 1 + rng.below(5))
   expect whole_text(checked) == plain_report.of_check(site, before)

@@ -1,7 +1,7 @@
 // Decides whether a breaker may be moved to a position. It has the last word on every suggestion,
 // so it uses none of the shortcuts that the search relies on.
 import ./axis { Axis, Range }
-import ./check
+import ./full_sweep
 import ./curve { Corner, Curve }
 import ./equipment { Cable }
 import ./gap
@@ -162,5 +162,5 @@ pub fn is_safe(survey: Survey, index: Size, position: Size, grid: Axis) -> Bool 
   site = survey.site
   open = open_faults(site, index, position) else return true
   below = Zone(site, index, grid.with_corners(open, []))
-  check.protection(below, site.cable(index), site.positions(index)[position]).is_complete()
+  full_sweep.protection(below, site.cable(index), site.positions(index)[position]).is_complete()
 }

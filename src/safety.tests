@@ -11,7 +11,7 @@ fn expect_plain_answers(site: Station, steps: StepsPerDecade) {
     for at, position in site.positions(index) {
       is_right = position.rating >= plain.largest_load(site, index).1
         and (breaker.cable is not none or position.rating <= site.position(index).rating)
-        and check.protection(below, site.cable(index), position).is_complete()
+        and full_sweep.protection(below, site.cable(index), position).is_complete()
       expect is_safe(surveyed, index, at, grid) == is_right
       expect is_right or not is_plainly_safe(surveyed, index, at)
     }

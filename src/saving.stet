@@ -2,7 +2,7 @@
 // last word on every suggestion, so it sweeps every tested current, and knows nothing of the
 // search's bars.
 import ./axis { Axis }
-import ./check
+import ./full_sweep
 import ./gap
 import ./safety
 import ./station { Station }
@@ -143,7 +143,7 @@ simd fn clears_each(
   }
 
   times = sweep.trip_times(site.positions(saver)[position].band.latest, :latest, tested)
-  limits = check.deadlines(site.cable(owner), tested)
+  limits = full_sweep.deadlines(site.cable(owner), tested)
   List.filled_by(times.size, i => gap.is_apart(times[i], limits[i], 0.0))
 }
 

@@ -2,7 +2,7 @@
 // counts their clashes, search.stet picks the best, and vetting.stet checks the result.
 import ./axis { StepsPerDecade }
 import ./chart { Charts }
-import ./check
+import ./full_sweep
 import ./offers { Offers }
 import ./packing
 import ./search
@@ -53,7 +53,7 @@ pub fn suggest(site: Station, steps: StepsPerDecade) -> Suggestion {
   // Where the corners settle that, a sweep agrees with them.
   tested claim every change in result.changes {
     position = site.positions(change.breaker)[change.position]
-    check.protection(Zone(site, change.breaker, grid), site.cable(change.breaker), position)
+    full_sweep.protection(Zone(site, change.breaker, grid), site.cable(change.breaker), position)
       .is_complete()
   }
 

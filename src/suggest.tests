@@ -5,7 +5,7 @@ import ./plain
 import ./plain_search { Cost }
 import ./plain_suggest
 import ./reader
-import ./sweeps
+import ./verdict_helpers
 import ./units { Microamps }
 import ./samples {
   Kind, each_small_station, polar_base, short_main_cable, thin_link, with_drill_start,
@@ -107,9 +107,10 @@ test "a cable is protected in a rare arrangement even if that adds an everyday b
     .replace("pump 150A 280A", "pump 150A 180A")
   expect suggested(study) == ["hut quick"]
   site = reader.read(study)
-  verdicts = sweeps.judge_all(apply(site, suggest(site, 10).changes), zone.grid_for(site, 10))
+  verdicts =
+    verdict_helpers.judge_all(apply(site, suggest(site, 10).changes), zone.grid_for(site, 10))
   expect verdicts[1].pairs[0].overlaps.any(clash => clash.arrangement == 0)
-  expect sweeps.judge_all(site, zone.grid_for(site, 10))[1].pairs[0].is_passed()
+  expect verdict_helpers.judge_all(site, zone.grid_for(site, 10))[1].pairs[0].is_passed()
 }
 
 test "a position that's only unsafe in a rare arrangement still isn't suggested" {
@@ -203,7 +204,7 @@ test "a changed breaker protects its cable and carries its loads, by the plain v
 }
 
 // Whether a check reports a breaker's cable.
-fn is_reported(verdicts: [check.Verdict], owner: Size) -> Bool {
+fn is_reported(verdicts: [full_sweep.Verdict], owner: Size) -> Bool {
   not verdicts[owner].protection.is_complete() or verdicts.any(verdict => {
     verdict.pairs.any(pair => pair.upstream == owner and not pair.exposures.is_empty())
   })
@@ -216,7 +217,8 @@ test "no fault anywhere overheats a changed breaker's cable, or one that was pro
   site = each_small_station(seed)
   surveyed = Survey(site, 100)
   changes = suggest_from(surveyed, Charts(surveyed, :every_setting), budget).changes
-  (before, changed) = (sweeps.judge_all(site, zone.grid_for(site, 100)), apply(site, changes))
+  (before, changed) =
+    (verdict_helpers.judge_all(site, zone.grid_for(site, 100)), apply(site, changes))
   for owner in 0..site.breakers.size {
     if changes.any(change => change.breaker == owner) or not is_reported(before, owner) {
       expect not plain.overheats(changed, owner)
@@ -290,7 +292,7 @@ test "no change or Left line names a position that a load further down may trip"
   }
 }
 
-fn exposes_above(verdict: check.Verdict) -> Bool {
+fn exposes_above(verdict: full_sweep.Verdict) -> Bool {
   verdict.pairs.any(pair => not pair.exposures.is_empty())
 }
 
@@ -298,7 +300,7 @@ fn exposes_above(verdict: check.Verdict) -> Bool {
 // It returns none if one of the changes is unsafe in any arrangement.
 fn score(site: Station, changes: [Change], grid: Axis) -> Cost? {
   changed = apply(site, changes)
-  verdicts = sweeps.judge_all(changed, grid)
+  verdicts = verdict_helpers.judge_all(changed, grid)
   var cost = Cost { changes: u32(changes.size) }
   for change in changes {
     breaker = changed.breakers[change.breaker]
@@ -325,7 +327,7 @@ fn score(site: Station, changes: [Change], grid: Axis) -> Cost? {
   }
 
   for index, verdict in verdicts {
-    cost.unwanted += u32(sweeps.count_unwanted(site, index, changed.position(index)))
+    cost.unwanted += u32(verdict_helpers.count_unwanted(site, index, changed.position(index)))
     if not verdict.protection.is_complete() or exposes_above(verdict) { cost.unprotected += 1 }
 
     for pair in verdict.pairs {
@@ -369,7 +371,7 @@ test "no other safe settings would give a better check" (seed: Int) {
 
 // Returns whether each breaker leaves a cable unprotected once the suggested changes are made.
 fn left_unprotected(site: Station, suggestion: Suggestion) -> List<Bool> {
-  sweeps.judge_all(apply(site, suggestion.changes), zone.grid_for(site, 1))
+  verdict_helpers.judge_all(apply(site, suggestion.changes), zone.grid_for(site, 1))
     .map(verdict => not verdict.protection.is_complete() or exposes_above(verdict))
 }
 
@@ -463,7 +465,7 @@ test "the stormy stations often have a change for a cable that only a rare fault
   var moved = 0
   for seed in 0..200 {
     site = Kind.stormy.station(seed)
-    verdicts = sweeps.judge_all(site, zone.grid_for(site, 1))
+    verdicts = verdict_helpers.judge_all(site, zone.grid_for(site, 1))
     moved += suggest(site, 1).changes.count(change => {
       exposures = verdicts[change.breaker].protection.exposures
       exposures.size > 0 and exposures.all(clash => site.arrangements[clash.arrangement].is_rare)

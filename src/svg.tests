@@ -1,4 +1,4 @@
-import ./check
+import ./full_sweep
 import ./reader
 import ./zone
 
@@ -19,7 +19,7 @@ const study = """
 
 fn picture(text: Str = study, index: Size = 1) -> Text {
   site = reader.read(text)
-  draw(Figure(site, index, check.judge(site, index, zone.grid_for(site, 1))))
+  draw(Figure(site, index, full_sweep.judge(site, index, zone.grid_for(site, 1))))
 }
 
 test "bands, the cable's limit and findings are where the scales say" {

@@ -1,6 +1,6 @@
 // Judges stations by sweeping every tested current, and holds a probe to the same answers.
 import ./axis { Axis, Range }
-import ./check { Verdict }
+import ./full_sweep { Verdict }
 import ./equipment { Position }
 import ./gap
 import ./plain
@@ -13,7 +13,7 @@ import ./zone { Clash }
 
 // Returns a verdict for each breaker.
 pub fn judge_all(site: Station, grid: Axis) -> List<Verdict> {
-  List.filled_by(site.breakers.size, index => check.judge(site, index, grid))
+  List.filled_by(site.breakers.size, index => full_sweep.judge(site, index, grid))
 }
 
 pub fn is_clear(verdict: Verdict) -> Bool {
@@ -58,7 +58,7 @@ pub fn expect_plain_clashes(site: Station, steps: axis.StepsPerDecade) {
   (surveyed, fine) = (Survey(site, steps), zone.grid_for(site, steps))
   var probe = Probe(surveyed)
   for index, breaker in site.breakers {
-    verdict = check.judge(site, index, fine)
+    verdict = full_sweep.judge(site, index, fine)
     probe.move_to(index)
     expect probe.count_exposures(breaker.setting, index) == verdict.protection.exposures.size
     expect probe.clears_in_time(breaker.setting) == verdict.protection.exposures.is_empty()

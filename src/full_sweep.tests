@@ -3,7 +3,7 @@ import ./losses { Losses }
 import ./plain
 import ./reader
 import ./samples
-import ./sweeps { judge_all }
+import ./verdict_helpers { judge_all }
 
 // Each curve drops from a slow time to a fast one. The small one has dropped by 100 A, and the
 // large one starts to at 500 A.
@@ -25,7 +25,7 @@ const sample = """
 // Uses the coarsest grid, so that only the corners and the ends can find anything.
 fn verdicts(study: Str) -> List<Verdict> {
   site = reader.read(study)
-  sweeps.expect_plain_clashes(site, 1)
+  verdict_helpers.expect_plain_clashes(site, 1)
   judge_all(site, zone.grid_for(site, 1))
 }
 
@@ -39,7 +39,7 @@ fn heater_exposures(study: Str) -> List<Range> {
   verdicts(study)[1].protection.exposures.flat_map(clash => clash.ranges)
 }
 
-expect verdicts(sample).all(verdict => sweeps.is_clear(verdict))
+expect verdicts(sample).all(verdict => verdict_helpers.is_clear(verdict))
 
 test "an overlap starts exactly at the upstream breaker's drop" {
   expect heater_overlaps(sample.replace("499A", "500A")) == [amps(500, 500)]
@@ -114,7 +114,7 @@ fn expect_fair(clashes: [Clash], fault: station.Fault, probes: [Int], share: fn(
 
 fn expect_plain_verdicts(seed: Int, steps: axis.StepsPerDecade) {
   site = reader.read(samples.study(seed))
-  sweeps.expect_plain_clashes(site, steps)
+  verdict_helpers.expect_plain_clashes(site, steps)
   losses = Losses(site)
   for index, verdict in judge_all(site, zone.grid_for(site, steps)) {
     lower = site.position(index)
