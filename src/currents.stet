@@ -33,7 +33,7 @@ pub spec fn Currents.has(self, current: Microamps) -> Bool {
 
 // Whether it has every current that a full sweep would test, each within one of its faults.
 pub spec fn Currents.is_complete(self) -> Bool {
-  @survey.carries(@index, @range) and every current: Microamps {
+  @survey.faults_cover(@index, @range) and every current: Microamps {
     if @survey.must_test(@index, current) {
       @has(current) and any fault in @faults { fault.range.holds(current) }
     }

@@ -24,7 +24,7 @@ inline fn Offers.may_move(self, edit probe: Probe, index: Size, position: Size) 
   site = probe.survey.site
   position != site.breakers[index].setting
     and not @bars.has(index, position)
-    and safety.is_rated_right(probe.survey, index, position)
+    and safety.passes_load_and_overload_check(probe.survey, index, position)
     and spares_every_cable(edit probe, position)
 }
 

@@ -63,11 +63,12 @@ pub inline fn put_count(edit page: [u8], at: Size, count: Size) -> Size {
   if Digits.of(count) is some(digits) {
     put_decimal(edit page, at, digits, 0)
   } else {
-    put_rare(edit page, at, "{count}")
+    put_slowly(edit page, at, "{count}")
   }
 }
 
-fn put_rare(edit page: [u8], at: Size, text: Str) -> Size { put(edit page, at, text) }
+// For the few numbers that have to be made into text first. It's kept out of its callers' loops.
+fn put_slowly(edit page: [u8], at: Size, text: Str) -> Size { put(edit page, at, text) }
 
 // For each number of places, the microamps in the last digit.
 const microamps_per_digit = [1_000_000, 100_000, 10_000, 1000]
@@ -76,7 +77,7 @@ const digits_per_microamp = [1e-6, 1e-5, 1e-4, 1e-3]
 // Puts `units.current_text` without its unit.
 pub inline fn put_amps(edit page: [u8], at: Size, current: Microamps) -> Size {
   if current < million {
-    return put_rare(edit page, at, units.current_text(current).trim_suffix(" A"))
+    return put_slowly(edit page, at, units.current_text(current).trim_suffix(" A"))
   }
 
   places =
@@ -97,7 +98,7 @@ const powers_of_ten = [1.0, 10.0, 100.0, 1000.0]
 // Puts `units.time_text`. An F32 has few enough digits to be scaled exactly.
 pub inline fn put_time(edit page: [u8], at: Size, seconds: F32) -> Size {
   if not (0.001 <= F64(seconds) <= 1e6) {
-    return put_rare(edit page, at, units.time_text(F64(seconds)))
+    return put_slowly(edit page, at, units.time_text(F64(seconds)))
   }
 
   is_short = F64(seconds) < 0.9995

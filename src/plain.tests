@@ -46,7 +46,7 @@ pub fn path(site: Station, index: Int) -> List<Int> {
 
 // Returns the first breaker with the largest load of those that one feeds, itself included, and
 // that load. It's 0 if none has one.
-pub fn largest_load(site: Station, upper: Int) -> (Int, Int) {
+pub fn largest_load_fed(site: Station, upper: Int) -> (Int, Int) {
   var largest = (upper, 0)
   for index, breaker in site.breakers {
     load = breaker.load else continue

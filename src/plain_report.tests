@@ -114,7 +114,7 @@ fn overload(breaker: Breaker, position: Position, cable: Cable, reason: Overload
 fn unwanted_trips(site: Station, index: Size) -> List<Finding> {
   (breaker, position) = (site.breakers[index], site.position(index))
   var found = List<Finding>()
-  (owner, load) = plain.largest_load(site, index)
+  (owner, load) = plain.largest_load_fed(site, index)
   if position.rating < load and owner == index {
     found.push(Finding {
       section: :unwanted,

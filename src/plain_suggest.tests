@@ -23,7 +23,8 @@ fn protects(below: Zone, site: Station, index: Size, position: Position) -> Bool
 
 fn is_safe(below: Zone, site: Station, index: Size, position: Position) -> Bool {
   if site.cable(index) is none and position.rating > site.position(index).rating { return false }
-  position.rating >= plain.largest_load(site, index).1 and protects(below, site, index, position)
+  position.rating >= plain.largest_load_fed(site, index).1
+    and protects(below, site, index, position)
 }
 
 // Whether a position may trip on a start that the breaker now rides through.

@@ -190,7 +190,9 @@ simd fn Probe.count_clashes(edit self, floor: Int) -> Size {
 inline fn Probe.judge_by_heat(edit self, position: Size, owner: Size) -> Bool? {
   claim identical(@tested, old @tested)
   claim every current: Microamps {
-    if result == true and @survey.carries(@tested.index, @tested.range) and @tested.has(current) {
+    if result == true
+        and @survey.faults_cover(@tested.index, @tested.range)
+        and @tested.has(current) {
       @survey.shows_cleared(@tested.index, position, owner, current)
     }
   }
@@ -203,7 +205,7 @@ inline fn Probe.judge_by_heat(edit self, position: Size, owner: Size) -> Bool? {
 
   // The outline's range covers the zone's, so its bound holds here too.
   prove every current: Microamps {
-    if surveyed.carries(@tested.index, @tested.range)
+    if surveyed.faults_cover(@tested.index, @tested.range)
         and @tested.range.holds(current)
         and outline.most_heat.get(position) is some(most) {
       heat.is_bounded(latest, current, most)

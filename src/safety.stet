@@ -22,14 +22,14 @@ pub spec fn stops_overloads(site: Station, index: Size, position: Size) -> Bool 
   listed.rating <= wire.rating and listed.band.latest.corners[0].current * 100 <= wire.rating * 145
 }
 
-// Whether it carries every load that the breaker feeds as well. With no cable to go by, the present
-// rating is the most that it may have.
-spec fn is_rated(site: Station, index: Size, position: Size) -> Bool {
+// Whether it's rated for every load that the breaker feeds as well. With no cable to go by, the
+// present rating is the most that it may have.
+spec fn meets_load_and_overload_spec(site: Station, index: Size, position: Size) -> Bool {
   if not stops_overloads(site, index, position) { return false }
 
   breaker = site.breakers[index]
   positions = site.models[breaker.model].positions
-  unwanted.carries_load(site, index, position)
+  unwanted.is_rated_for_loads(site, index, position)
     and (breaker.cable is not none
       or positions[position].rating <= positions[breaker.setting].rating)
 }
@@ -72,13 +72,13 @@ spec fn clears_faults(site: Station, index: Size, position: Size, grid: Axis) ->
 
 // All that a position has to do for its own breaker's loads and cable before it's advised.
 pub spec fn meets_position_spec(site: Station, index: Size, position: Size, grid: Axis) -> Bool {
-  is_rated(site, index, position) and clears_faults(site, index, position, grid)
+  meets_load_and_overload_spec(site, index, position) and clears_faults(site, index, position, grid)
 }
 
-// Whether a position carries the breaker's loads, and keeps any overload off its cable. If there's
-// none, its rating mustn't be above the present one.
-pub inline fn is_rated_right(survey: Survey, index: Size, position: Size) -> Bool {
-  claim result == is_rated(survey.site, index, position)
+// Whether a position is rated for the breaker's loads, and keeps any overload off its cable. If
+// there's none, its rating mustn't be above the present one.
+pub inline fn passes_load_and_overload_check(survey: Survey, index: Size, position: Size) -> Bool {
+  claim result == meets_load_and_overload_spec(survey.site, index, position)
 
   site = survey.site
   (breaker, rating) = (site.breakers[index], site.positions(index)[position].rating)
@@ -150,14 +150,15 @@ pub fn is_plainly_safe(survey: Survey, index: Size, position: Size) -> Bool {
     every grid: Axis { meets_position_spec(survey.site, index, position, grid) }
   }
 
-  is_rated_right(survey, index, position) and open_faults(survey.site, index, position) is none
+  passes_load_and_overload_check(survey, index, position)
+    and open_faults(survey.site, index, position) is none
 }
 
 // Whether a position is safe. It sweeps the grid where the corners leave that open.
 pub fn is_safe(survey: Survey, index: Size, position: Size, grid: Axis) -> Bool {
   claim if result { meets_position_spec(survey.site, index, position, grid) }
 
-  if not is_rated_right(survey, index, position) { return false }
+  if not passes_load_and_overload_check(survey, index, position) { return false }
 
   site = survey.site
   open = open_faults(site, index, position) else return true

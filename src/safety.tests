@@ -9,7 +9,7 @@ fn expect_plain_answers(site: Station, steps: StepsPerDecade) {
   for index, breaker in site.breakers {
     below = Zone(site, index, grid)
     for at, position in site.positions(index) {
-      is_right = position.rating >= plain.largest_load(site, index).1
+      is_right = position.rating >= plain.largest_load_fed(site, index).1
         and (breaker.cable is not none or position.rating <= site.position(index).rating)
         and full_sweep.protection(below, site.cable(index), position).is_complete()
       expect is_safe(surveyed, index, at, grid) == is_right

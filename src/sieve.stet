@@ -136,7 +136,7 @@ pub inline fn Sieve.pair_clashes(
   spec models = (breakers[old @probe.tested.index].model, breakers[upstream].model)
   proved require @is_grouped(),
     @probe.tested.is_complete(),
-    surveyed.carries(upstream, @probe.tested.range)
+    surveyed.faults_cover(upstream, @probe.tested.range)
   proved require position < surveyed.position_count(models.0),
     upper_position < surveyed.position_count(models.1)
   proved require if charted is some(found) { found.is_of(surveyed, models) }

@@ -244,7 +244,7 @@ pub spec fn Station.feeds(self, upper: Int, index: Int) -> Bool {
 }
 
 // Whether a start is a breaker's own, or that of one below it.
-pub spec fn Station.carries(self, carrier: Size, start: Start) -> Bool {
+pub spec fn Station.carries_start(self, carrier: Size, start: Start) -> Bool {
   carrier == start.breaker or @upstreams(start.breaker).has(carrier)
 }
 
@@ -254,24 +254,24 @@ spec fn Station.load_of(self, index: Int) -> Int {
 }
 
 // The largest load from one breaker up to another.
-spec fn Station.largest_load(self, index: Int, carrier: Int) -> Int {
+spec fn Station.largest_load_up_to(self, index: Int, carrier: Int) -> Int {
   decreases max(index, 0)
 
   breaker = @breakers.get(index) else return 0
   parent = breaker.parent else return @load_of(index)
   if index == carrier { return @load_of(index) }
-  max(@load_of(index), @largest_load(parent, carrier))
+  max(@load_of(index), @largest_load_up_to(parent, carrier))
 }
 
 pub spec fn Station.current_through(self, carrier: Size, start: Start) -> Int {
-  start.current + @largest_load(start.breaker, carrier) - @load_of(start.breaker)
+  start.current + @largest_load_up_to(start.breaker, carrier) - @load_of(start.breaker)
 }
 
 // Returns each breaker that carries a start, beginning with its own. The rest of a breaker's load
 // goes on running during the start, and that's taken to be no less than the load of one below it.
 pub fn Station.passages(self, start: Start) -> List<Passage> {
   claim every carrier: Size {
-    if @carries(carrier, start) {
+    if @carries_start(carrier, start) {
       any passage in result { passage.carrier == carrier }
     }
   }
@@ -282,7 +282,7 @@ pub fn Station.passages(self, start: Start) -> List<Passage> {
   var passages = List<Passage>(), largest = 0, next: Size? = start.breaker
   while next is some(carrier) {
     invariant every upper: Size {
-      if @carries(upper, start) {
+      if @carries_start(upper, start) {
         (any passage in passages { passage.carrier == upper })
           or (next is some(at) and (upper == at or @upstreams(at).has(upper)))
       }
@@ -290,7 +290,7 @@ pub fn Station.passages(self, start: Start) -> List<Passage> {
 
     invariant if next is some(at) {
       largest >= 0 and every upper in 0..=at {
-        @largest_load(start.breaker, upper) == max(largest, @largest_load(at, upper))
+        @largest_load_up_to(start.breaker, upper) == max(largest, @largest_load_up_to(at, upper))
       }
     }
 

@@ -193,7 +193,7 @@ test "a changed breaker protects its cable and carries its loads, by the plain v
     if not is_changed { continue }
 
     position = site.positions(index)[breaker.setting]
-    expect position.rating >= plain.largest_load(site, index).1
+    expect position.rating >= plain.largest_load_fed(site, index).1
     expect breaker.cable is not none or position.rating <= site.position(index).rating
     expect not plain.allows_overload(position, site.cable(index))
     for fault in site.faults(index) {
@@ -285,8 +285,10 @@ test "no change or Left line names a position that a load further down may trip"
   site = each_small_station(seed)
   suggestion = suggest(site, 1)
   for change in suggestion.changes + suggestion.withheld {
-    (position, (_, load)) =
-      (site.positions(change.breaker)[change.position], plain.largest_load(site, change.breaker))
+    (position, (_, load)) = (
+      site.positions(change.breaker)[change.position],
+      plain.largest_load_fed(site, change.breaker),
+    )
     expect position.rating >= load
     expect not plain.trip_time(position.band.earliest, :earliest, load - 1).is_finite()
   }
@@ -305,7 +307,7 @@ fn score(site: Station, changes: [Change], grid: Axis) -> Cost? {
   for change in changes {
     breaker = changed.breakers[change.breaker]
     rating = changed.position(change.breaker).rating
-    if rating < plain.largest_load(site, change.breaker).1 { return none }
+    if rating < plain.largest_load_fed(site, change.breaker).1 { return none }
     if breaker.cable is none and rating > site.position(change.breaker).rating { return none }
     if plain_suggest.adds_trip(site, change.breaker, changed.position(change.breaker)) {
       return none

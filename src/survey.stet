@@ -345,7 +345,7 @@ pub spec fn Survey.reaches(self, model: Int, current: Int) -> Bool {
 }
 
 // Whether a range is within the faults that a breaker carries.
-pub spec fn Survey.carries(self, index: Int, range: Range) -> Bool {
+pub spec fn Survey.faults_cover(self, index: Int, range: Range) -> Bool {
   @carried.get(index) is some(found) and includes(found, range)
 }
 

@@ -70,7 +70,7 @@ pub spec fn Count.judges_cables(self, survey: Survey, settings: [Size], index: S
 pub spec fn stays_closed(survey: Survey, settings: [Size], index: Size) -> Bool {
   opaque
   position = settings.get(index) else return false
-  unwanted.carries_load(survey.site, index, position)
+  unwanted.is_rated_for_loads(survey.site, index, position)
     and unwanted.rides_through_all(survey.site, index, position)
 }
 
@@ -84,7 +84,7 @@ inline fn count_pair(
   spec tested = old sieve.probe.tested
   proved require sieve.is_grouped(),
     tested.is_complete(),
-    tested.survey.carries(upstream, tested.range)
+    tested.survey.faults_cover(upstream, tested.range)
   proved require tested.survey.site.lists(settings), charts.are_of(tested.survey)
   claim identical(sieve.probe.tested, tested) and sieve.is_grouped()
   claim if result == (0, 0) { stays_apart(tested.survey, settings, tested.index, upstream) }
@@ -143,7 +143,7 @@ inline fn count(
   while site.breakers[at].parent is some(upstream) {
     invariant identical(sieve.probe.tested, tested)
       and sieve.is_grouped()
-      and survey.carries(at, tested.range)
+      and survey.faults_cover(at, tested.range)
     invariant done + site.upstreams(at) == site.upstreams(index) and found.pairs == done.size
     invariant found.passed <= done.count(upper => stays_apart(survey, settings, index, upper))
     invariant (found.passed == found.pairs) == (found.of(:blackouts) + found.of(:overlaps) == 0)

@@ -29,7 +29,7 @@ pub spec fn rides_through(site: Station, carrier: Size, position: Size, start: S
 // Whether a start's own breaker and every one above it ride through it.
 pub spec fn is_passed(site: Station, settings: [Size], start: Start) -> Bool {
   every carrier: Size {
-    if site.carries(carrier, start) {
+    if site.carries_start(carrier, start) {
       settings.get(carrier) is some(position) and rides_through(site, carrier, position, start)
     }
   }
@@ -37,7 +37,7 @@ pub spec fn is_passed(site: Station, settings: [Size], start: Start) -> Bool {
 
 // Whether no load that a breaker feeds, its own included, is above a position's rating or above
 // where its curve begins.
-pub spec fn carries_load(site: Station, index: Size, position: Size) -> Bool {
+pub spec fn is_rated_for_loads(site: Station, index: Size, position: Size) -> Bool {
   opaque
   breaker = site.breakers.get(index) else return false
   listed = site.models[breaker.model].positions.get(position) else return false
@@ -50,7 +50,7 @@ pub spec fn carries_load(site: Station, index: Size, position: Size) -> Bool {
 
 // Returns the largest load that a breaker feeds, if a position is rated below it.
 pub inline fn excess_load(survey: Survey, index: Size, position: Size) -> Load? {
-  claim (result is none) == carries_load(survey.site, index, position)
+  claim (result is none) == is_rated_for_loads(survey.site, index, position)
 
   rating = survey.site.positions(index)[position].rating
   load = try survey.loads.of(index)
@@ -79,7 +79,7 @@ pub data Trip { carrier: Size, start: Size, current: Microamps, earliest: F32 }
 fn trips_on(site: Station, settings: [Size], at: Size) -> List<Trip> {
   require at < site.starts.size
   claim every carrier: Size {
-    if site.carries(carrier, site.starts[at]) {
+    if site.carries_start(carrier, site.starts[at]) {
       (any trip in result { trip.carrier == carrier })
         or (settings.get(carrier) is some(position)
           and rides_through(site, carrier, position, site.starts[at]))
@@ -114,7 +114,7 @@ pub inline fn Trips.of(self, carrier: Size) -> [Trip] {
 // Whether a breaker rides through every start that it carries.
 pub spec fn rides_through_all(site: Station, carrier: Size, position: Size) -> Bool {
   every start in site.starts {
-    if site.carries(carrier, start) { rides_through(site, carrier, position, start) }
+    if site.carries_start(carrier, start) { rides_through(site, carrier, position, start) }
   }
 }
 
@@ -156,18 +156,19 @@ pub fn Trips.new(site: Station, settings: [Size]) -> Trips {
   trips
 }
 
-// Whether each breaker that carries its loads now, or rides through a start, still does at other
-// settings.
+// Whether each breaker that's rated for its loads now, or rides through a start, still does at
+// other settings.
 pub spec fn adds_none(site: Station, settings: [Size]) -> Bool {
   settings.size == site.breakers.size and every index, breaker in site.breakers {
-    (carries_load(site, index, settings[index]) or not carries_load(site, index, breaker.setting))
+    (is_rated_for_loads(site, index, settings[index])
+        or not is_rated_for_loads(site, index, breaker.setting))
       and every start in site.starts { still_rides_through(site, index, settings[index], start) }
   }
 }
 
 spec fn still_rides_through(site: Station, carrier: Size, position: Size, start: Start) -> Bool {
   breaker = site.breakers.get(carrier) else return false
-  if site.carries(carrier, start) and rides_through(site, carrier, breaker.setting, start) {
+  if site.carries_start(carrier, start) and rides_through(site, carrier, breaker.setting, start) {
     rides_through(site, carrier, position, start)
   }
 }

@@ -35,7 +35,7 @@ pub fn trip_on(
 
 // Returns how many unwanted trips a breaker would have at a position.
 pub fn count_unwanted(site: Station, index: Size, position: Position) -> Int {
-  Int(position.rating < plain.largest_load(site, index).1)
+  Int(position.rating < plain.largest_load_fed(site, index).1)
     + site.starts.count(start => trip_on(site, start, index, position) is not none)
 }
 

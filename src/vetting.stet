@@ -16,9 +16,9 @@ pub spec fn meets_suggestion_spec(survey: Survey, suggestion: Suggestion) -> Boo
   site = survey.site
   (settings, grid) = (suggestion.settings(site), zone.grid_for(site, survey.steps))
 
-  // Each position that's suggested, or withheld, is one of its breaker's listed ones.
-  // It carries every load that it feeds, meets both of its cable's overload rules, and clears a
-  // fault in time at every tested current, in every arrangement.
+  // Each position that's suggested or withheld is one of its breaker's listed ones. It's rated for
+  // every load that it feeds, meets both of its cable's overload rules, and clears a fault in time
+  // at every tested current, in every arrangement.
   each_meets_position_spec(site, suggestion.changes, grid)
     and each_meets_position_spec(site, suggestion.withheld, grid)
     // A suggested one does so for the cables above it too, and no fault from further down outlasts
