@@ -196,15 +196,6 @@ fn read_margin(blocks: [Block]) -> Size {
   if units.is_zero(time, :time) { 0 } else { block.head.quantity(time, :time) }
 }
 
-// Returns an arrangement's name, and whether the word after it is `rare`.
-fn read_heading(line: Line) -> (Text, Bool) {
-  var words = line.rest.words().list()
-  is_rare = words.get(1) == "rare"
-  if is_rare { _ = words.remove(1) }
-  rest = words.join(" ")
-  (Text(Line { ..line, rest }.only_name()), is_rare)
-}
-
 fn read_arrangements(all: Blocks, breakers: [Breaker]) -> List<Arrangement> {
   blocks = all.of(:arrangement)
   if blocks.is_empty() {
@@ -212,7 +203,7 @@ fn read_arrangements(all: Blocks, breakers: [Breaker]) -> List<Arrangement> {
   }
 
   arrangements = parallel.filled_by(blocks.size, index => {
-    (name, is_rare) = read_heading(blocks[index].head)
+    (name, is_rare) = blocks[index].head.name_and_flag("rare")
     all.names_of(:arrangement).refuse_repeat(blocks[index].head, name, index)
     faults = read_faults(blocks[index], breakers, all.names_of(:breaker))
     Arrangement { name, faults, is_rare }

@@ -81,6 +81,9 @@ test complaint {
   "storm", "storm rare rare"              => "18: unexpected 'rare' after the name"
   "storm", "storm rare wind"              => "18: unexpected 'wind' after the name"
   "storm", "storm wind rare"              => "18: unexpected 'wind' after the name"
+  "storm", ""                             => "18: arrangement needs a name"
+  "storm", "a=b rare"                     => "18: arrangement needs a name before a=b"
+  "storm", "storm rare a=b"               => "18: unexpected 'a=b' after the name"
   "off hut", "off hut rare"               => "20: unexpected 'rare' after the name"
   "off hut", "off shed"                   => "20: there's no breaker named shed"
   "off hut", "off radio"                  => "20: this arrangement already has a line for radio"

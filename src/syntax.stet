@@ -32,6 +32,25 @@ pub fn Line.mistake(self, message: Str) -> Mistake { Mistake { line: @number, me
 // Returns the first word, for a line that has just a name.
 pub fn Line.only_name(self) -> Str { @fields([]).name }
 
+// The same for a line that may have one fixed word after its name. It also returns whether it has.
+pub fn Line.name_and_flag(self, flag: Str) -> (Str, Bool) {
+  var words = @rest.words()
+  name = @as_name(words.next())
+  second = words.next() else return (name, false)
+  if second != flag { fail @unexpected(second) }
+  if words.next() is some(third) { fail @unexpected(third) }
+  (name, true)
+}
+
+// Refuses a first word that's missing, or that can't be a name.
+inline fn Line.as_name(self, word: Str?) -> Str {
+  name = word else fail @mistake("{@keyword.name} needs a name")
+  if name.has('=') { fail @mistake("{@keyword.name} needs a name before {name}") }
+  name
+}
+
+fn Line.unexpected(self, word: Str) -> Mistake { @mistake("unexpected '{word}' after the name") }
+
 pub fn Line.quantity(self, word: Str, kind: Kind) -> Millionths {
   units.parse(word, kind) catch problem {
     fail @mistake(match problem {
@@ -51,16 +70,14 @@ pub fn Line.fields(self, keys: [Str]) -> Fields {
   require keys.size <= most_keys
 
   var words = @rest.words(), values: [Str?; most_keys] = [none; most_keys]
-  name = words.next() else fail @mistake("{@keyword.name} needs a name")
-  if name.has('=') { fail @mistake("{@keyword.name} needs a name before {name}") }
-
+  name = @as_name(words.next())
   while words.next() is some(word) {
     (key, after) = word.cut('=')
     if after is some(value) and keys.find(key) is some(at) {
       if values[at] is not none { fail @mistake("{key}= is given twice") }
       values[at] = value
     } else if keys.is_empty() {
-      fail @mistake("unexpected '{word}' after the name")
+      fail @unexpected(word)
     } else {
       fail @mistake("expected one of {keys.join("= ")}=, but found '{word}'")
     }
