@@ -113,55 +113,89 @@ fn strip_parts(shown: Figure, strip: Strip, y: F64) -> List<Html> {
   parts
 }
 
-pub fn draw(shown: Figure) -> Text {
-  var curves = List<Html>(), keys = List<(Text, Text)>()
+fn band_color(layer: Size) -> Str { band_colors[layer % band_colors.size] }
+
+// What's drawn within the plot's own frame.
+fn curves(shown: Figure) -> List<Html> {
+  var parts = List<Html>()
+  for index, layer in shown.layers { parts.push(band_shape(shown, layer.band, band_color(index))) }
+  if shown.cable is some(cable) { parts.push(cable_line(shown, cable)) }
+  parts
+}
+
+data Key { color: Text, text: Text }
+
+// There's a row for each key to a color, and then one for each note about another kind of mark.
+data Legend { keys: List<Key>, notes: List<Text> }
+
+fn Legend.new(shown: Figure) -> Legend {
+  var keys = List<Key>(), notes = List<Text>()
   for index, layer in shown.layers {
-    color = band_colors[index % band_colors.size]
-    curves.push(band_shape(shown, layer.band, color))
-    keys.push((color, layer.label))
+    keys.push(Key { color: band_color(index), text: layer.label })
   }
 
-  if shown.cable is some(cable) { curves.push(cable_line(shown, cable)) }
   keys.extend([
-    (fault_color, "fault currents"),
-    (overlap_color, "overlap"),
-    (exposure_color, "unprotected"),
+    Key { color: fault_color, text: "fault currents" },
+    Key { color: overlap_color, text: "overlap" },
+    Key { color: exposure_color, text: "unprotected" },
   ])
 
-  var notes = List<Html>(), y = top
-  for (color, text) in keys {
-    notes.extend([
-      box(legend_left, y, 14.0, 14.0, color),
-      label(legend_left + 22.0, y + 12.0, "start", text),
-    ])
-    y += row_height
+  if shown.cable is some(cable) { notes.push("dashes: limit of {cable.name}") }
+  if not shown.starts.is_empty() { notes.push("dots: starts that it carries") }
+  Legend { keys, notes }
+}
+
+fn row_top(row: Size) -> F64 { top + F64(row) * row_height }
+
+fn note_label(row: Size, text: Str) -> Html {
+  label(legend_left, row_top(row) + 12.0, "start", text)
+}
+
+fn legend_parts(shown: Figure, legend: Legend) -> List<Html> {
+  var parts = List<Html>()
+  for row, key in legend.keys {
+    parts.push(box(legend_left, row_top(row), 14.0, 14.0, key.color))
+    parts.push(label(legend_left + 22.0, row_top(row) + 12.0, "start", key.text))
   }
 
-  cable_note = if shown.cable is some(cable) { "dashes: limit of {cable.name}" } else { Text("") }
-  notes.push(label(legend_left, y + 12.0, "start", cable_note))
-  start_note = if shown.starts.is_empty() { Text("") } else { "dots: starts that it carries" }
-  if not shown.starts.is_empty() {
-    if shown.cable is not none { y += row_height }
-    notes.push(label(legend_left, y + 12.0, "start", start_note))
-    for start in shown.starts { notes.push(dot(shown, start)) }
-  }
+  // This shows nothing. It's only here so that a saved picture stays the same to the byte.
+  if shown.cable is none { parts.push(note_label(legend.keys.size, "")) }
+  for at, note in legend.notes { parts.push(note_label(legend.keys.size + at, note)) }
+  parts
+}
 
-  y = max(y + row_height, top + height + 32.0)
-  for strip in shown.strips {
-    notes.append(strip_parts(shown, strip, y))
-    y += row_height
-  }
+// Where the strips begin, and the size of the whole picture.
+data Layout { strips_top: F64, wide: F64, high: F64 }
 
-  texts = keys.map(key => key.1) + shown.strips.map(strip => strip.name) + [cable_note, start_note]
+// The strips go below both the plot and the legend, which has room for a note even if there's none.
+// Their names are in the legend's column.
+fn Layout.new(shown: Figure, legend: Legend) -> Layout {
+  strips_top = max(row_top(legend.keys.size + max(legend.notes.size, 1)), top + height + 32.0)
+  texts = legend.keys.map(key => key.text) + legend.notes + shown.strips.map(strip => strip.name)
   longest = texts.map(text => text.char_count()).max() else panic("there's always a key")
-  (wide, high) = (legend_left + 30.0 + F64(longest) * legend_char_width, y + 10.0)
+  Layout {
+    strips_top,
+    wide: legend_left + 30.0 + F64(longest) * legend_char_width,
+    high: strips_top + F64(shown.strips.size) * row_height + 10.0,
+  }
+}
+
+pub fn draw(shown: Figure) -> Text {
+  legend = Legend(shown)
+  Layout { strips_top, wide, high } = Layout(shown, legend)
+  var outside = legend_parts(shown, legend)
+  for start in shown.starts { outside.push(dot(shown, start)) }
+  for row, strip in shown.strips {
+    outside.append(strip_parts(shown, strip, strips_top + F64(row) * row_height))
+  }
+
   picture: Html = """
     <svg xmlns='http://www.w3.org/2000/svg' width='{px(wide)}' height='{px(high)}' font-family='sans-serif' font-size='13'>
     <title>{shown.title}</title>
     {box(0.0, 0.0, wide, high, "#ffffff")}<text x='{px(left)}' y='32' font-size='18'>{shown.title}</text>
     {paper(shown)}<svg x='{px(left)}' y='{px(top)}' width='{px(width)}' height='{px(height)}'>
-    {curves}</svg>
-    {notes}</svg>
+    {curves(shown)}</svg>
+    {outside}</svg>
 
     """
   picture.xml()

@@ -47,3 +47,23 @@ test "a dot marks each start that the breaker carries, at the current through it
   expect upper.contains("<circle cx='720.0' cy='570.0'")
   expect lower.contains("dots: starts") and not picture().contains("dots")
 }
+
+// Returns the text of each note in the legend, with where it is.
+fn notes_in(text: Str) -> List<Text> {
+  text.lines().filter_map(line => {
+    note = try line.strip_prefix("<text x='{px(legend_left)}' y=")
+    if note.contains("only") { none } else { note.replace(" text-anchor='start'", "") }
+  })
+}
+
+test "the legend's notes follow its keys, the cable's first" {
+  started = study.replace("cable=wire", "cable=wire\nstart 10A 1s")
+  expect notes_in(picture()) == ["'172.0'>dashes: limit of wire</text>"]
+  expect notes_in(picture(started))
+    == ["'172.0'>dashes: limit of wire</text>", "'194.0'>dots: starts that it carries</text>"]
+
+  // Main has no cable, and one key fewer.
+  expect notes_in(picture(study, 0)) == ["'150.0'></text>"]
+  expect notes_in(picture(started, 0))
+    == ["'150.0'></text>", "'150.0'>dots: starts that it carries</text>"]
+}
