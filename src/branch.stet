@@ -4,54 +4,12 @@
 // of that node's choices, so that the search itself only visits the open ones.
 import masks
 import parallel
-import ./tree { Choice, Harm, Key, Row, Tree, lanes }
+import ./cost { Cost, Costs, Key, Term, key_of, total }
+import ./tree { Choice, Harm, Tree, lanes }
 
-// The sum of some keys. `findings` has the blackouts above the other overlaps, and `edits` has the
-// changes above the changed ratings, with 32 bits for the lesser of each.
-data Cost { findings: Int = 0, moot: Int = 0, edits: Int = 0 }
-
-Cost is Ordered
-
-inline fn Cost.plus(self, other: Cost) -> Cost {
-  Cost {
-    findings: @findings + other.findings,
-    moot: @moot + other.moot,
-    edits: @edits + other.edits,
-  }
-}
-
-inline fn Cost.minus(self, other: Cost) -> Cost {
-  Cost {
-    findings: @findings - other.findings,
-    moot: @moot - other.moot,
-    edits: @edits - other.edits,
-  }
-}
-
-inline fn total(costs: [Cost]) -> Cost {
-  var sum = Cost {}
-  for cost in costs { sum = sum.plus(cost) }
-  sum
-}
-
-// Returns a key's high and low halves, since a vector's lanes can't hold a whole one.
-inline fn halves(key: Key) -> (Int, Int) { (Int(key >> 64), Int(key & Int.max_value())) }
-
-inline fn cost_of(high: Int, low: Int) -> Cost {
-  Cost { findings: high, moot: low >> Harm.moot.shift, edits: ((low & 0b10) << 31) | (low & 0b01) }
-}
-
-inline fn widened(key: Key) -> Cost {
-  (high, low) = halves(key)
-  cost_of(high, low)
-}
-
-// A link between two open nodes, with a row for each of the lower one's choices.
-data Term { depth: Size, block: Size, harm: Harm, rows: [Row] }
-
-// An open node. Those below it follow it, up to `end`. Its keys start at `keys`. Its terms are
-// `terms..terms_end`, and those from `near_terms` on are with the nearest open node above, from its
-// last block to its first.
+// An open node. Those below it follow it, up to `end`. Its keys start at `keys`. Its terms are its
+// links with other open nodes. They are `terms..terms_end`, and those from `near_terms` on are with
+// the nearest open node above, from its last block to its first.
 data Open {
   place: Size,
   depth: Size,
@@ -104,7 +62,7 @@ inline fn blocks_in(choices: [Choice]) -> Size {
 inline fn Branch.add_open(edit self, place: Size, above: Size?) {
   (node, searched) = (@tree.node_at(place), @tree)
   (keys, terms) = (@keys.size, @terms.size)
-  for choice in node.choices { @keys.push(choice.kind.key) }
+  for choice in node.choices { @keys.push(key_of(choice.kind)) }
 
   // The links run upward, so going through them backward puts the nearest last.
   var near_terms = terms
@@ -116,7 +74,9 @@ inline fn Branch.add_open(edit self, place: Size, above: Size?) {
       @terms.push(Term { depth: link.depth, block: link.block, harm: link.harm, rows })
       near_terms += Int(link.depth < near_depth)
     } else if step.column / lanes == link.block {
-      for i, row in rows { @keys[keys + i] += link.harm.key(row[step.column % lanes]) }
+      for i, row in rows {
+        @keys[keys + i].add_overlaps(link.harm, row[step.column % lanes])
+      }
     }
   }
 
@@ -203,7 +163,7 @@ simd fn Branch.fill(edit self, top: Size, budget: Size) -> Bool {
     for i, choice in open.choices {
       (row, lane) = (@pressure_of[at] + harms * Size(choice.column / lanes), choice.column % lanes)
       for harm in Harm.all {
-        @keys[open.keys + i] += harm.key(@pressures[row + Int(harm)][lane])
+        @keys[open.keys + i].add_overlaps(harm, @pressures[row + Int(harm)][lane])
       }
     }
   }
@@ -283,44 +243,9 @@ inline fn Branch.fill_keys(
   for term in @terms[open.terms..terms_end] {
     column = columns[term.depth]
     if column / lanes != term.block { continue }
-    for choice, edit key in keys { key += term.harm.key(term.rows[choice][column % lanes]) }
-  }
-}
-
-// The parts of a cost, for each of a block of columns.
-data Sums {
-  findings: [Int; lanes] = [0; lanes],
-  moot: [Int; lanes] = [0; lanes],
-  edits: [Int; lanes] = [0; lanes],
-}
-
-// Adds a leaf's least key under each column. `terms` are its terms with this block.
-inline fn Sums.add_least(edit self, keys: [Key], terms: [Term]) {
-  var least_high = [Int.max_value(); lanes], least_low = [0; lanes]
-  for choice, key in keys {
-    (own_high, own_low) = halves(key)
-    var high = [own_high; lanes], low = [own_low; lanes]
-    for term in terms {
-      row = term.rows[choice]
-      match term.harm {
-        :blackout => for k in 0..lanes { high[k] += Int(row[k]) << (Harm.blackout.shift - 64) }
-        :overlap => for k in 0..lanes { high[k] += Int(row[k]) << (Harm.overlap.shift - 64) }
-        :moot => for k in 0..lanes { low[k] += Int(row[k]) << Harm.moot.shift }
-      }
+    for choice, edit key in keys {
+      key.add_overlaps(term.harm, term.rows[choice][column % lanes])
     }
-
-    for k in 0..lanes {
-      is_less = (high[k] < least_high[k]) | ((high[k] == least_high[k]) & (low[k] < least_low[k]))
-      least_low[k] = if is_less { low[k] } else { least_low[k] }
-      least_high[k] = min(least_high[k], high[k])
-    }
-  }
-
-  for k in 0..lanes {
-    least = cost_of(least_high[k], least_low[k])
-    @findings[k] += least.findings
-    @moot[k] += least.moot
-    @edits[k] += least.edits
   }
 }
 
@@ -330,7 +255,7 @@ type Trail {
   columns: List<Size>,
   costs: List<Cost> = [],
   keys: List<Key> = [],
-  sums: List<Sums> = [],
+  sums: List<Costs> = [],
 }
 
 // Adds to each of a node's costs the least cost of the open nodes just below it that have none
@@ -338,7 +263,7 @@ type Trail {
 simd fn Branch.add_leaves(self, at: Size, edit trail: Trail) {
   open = @opens[at]
   trail.sums.clear()
-  trail.sums.grow_to(blocks_in(open.choices), Sums {})
+  trail.sums.grow_to(blocks_in(open.choices), cost.zeros)
 
   var next = at + 1
   while next < open.end {
@@ -359,8 +284,7 @@ simd fn Branch.add_leaves(self, at: Size, edit trail: Trail) {
   }
 
   for i, choice in open.choices {
-    (sums, lane) = (trail.sums[choice.column / lanes], choice.column % lanes)
-    leaves = Cost { findings: sums.findings[lane], moot: sums.moot[lane], edits: sums.edits[lane] }
+    leaves = trail.sums[choice.column / lanes].at(choice.column % lanes)
     trail.costs[i] = trail.costs[i].plus(leaves)
   }
 }
@@ -386,7 +310,7 @@ fn Branch.solve_each(self, branches: [Size], edit costs: [Cost], edit trail: Tra
 // known of the gentler ones, and is given up as soon as it can't be the best.
 fn Branch.best_at_fork(self, at: Size, fork: Fork, own: [Cost], edit trail: Trail) -> (Size, Cost) {
   (open, count) = (@opens[at], fork.branches.size)
-  var floors = List<Cost>.filled(own.size * count, Cost {}), best: (Size, Cost)? = none
+  var floors = List<Cost>.filled(own.size * count, cost.zero), best: (Size, Cost)? = none
   for choice in fork.order {
     var gentler = fork.gentler[choice], is_beaten = false
     while gentler != 0 and not is_beaten {
@@ -401,9 +325,9 @@ fn Branch.best_at_fork(self, at: Size, fork: Fork, own: [Cost], edit trail: Trai
     if is_beaten { continue }
 
     limit = if best is some((earlier, least)) {
-      least.plus(Cost { edits: Int(choice < earlier) })
+      if choice < earlier { least.next() } else { least }
     } else {
-      Cost { findings: Int.max_value() }
+      cost.highest
     }
 
     width = if open.end - at <= large_branch { 1 } else if best is none { count } else { 4 }
@@ -429,7 +353,7 @@ simd fn Branch.best(self, at: Size, edit trail: Trail) -> (Size, Cost) {
   open = @opens[at]
   @fill_keys(open, open.terms_end, trail.columns, edit trail.keys)
   trail.costs.clear()
-  for key in trail.keys { trail.costs.push(widened(key)) }
+  for key in trail.keys { trail.costs.push(key.cost()) }
 
   if open.end > at + 1 { @add_leaves(at, edit trail) }
   if open.fork is some(fork) {
@@ -454,18 +378,18 @@ pub fn Branch.improve(edit self, top: Size, budget: Size, edit moves: List<Move>
   @add_forks()
   var trail = Trail { columns: List.filled(@path.size + 1, Size(0)) }
 
-  var present = Cost {}, is_unfit = false
+  var present = cost.zero, is_unfit = false
   for open in @opens {
     trail.columns[open.depth] = open.choices[open.pick].column
     if open.choices[open.pick].kind is :stays_unfit {
       is_unfit = true
     } else {
       @fill_keys(open, open.terms_end, trail.columns, edit trail.keys)
-      present = present.plus(widened(trail.keys[open.pick]))
+      present = present.plus(trail.keys[open.pick].cost())
     }
   }
 
-  var least = Cost {}
+  var least = cost.zero
   for at, open in @opens {
     (pick, cost) = @best(at, edit trail)
     trail.columns[open.depth] = open.choices[pick].column

@@ -1,31 +1,16 @@
-// What the search is given: a tree of nodes, each with choices that have costs. It knows nothing of
-// curves.
+// What the search is given: a tree of nodes, each with choices that cost.stet weighs. It knows
+// nothing of curves.
 
 // A row is this many columns, so that it fits in a vector.
 pub const lanes = 16
 
-// What a choice costs by itself. Any of the later kinds is worse than the ones before it. A setting
-// is unfit if it leaves a cable unprotected, or has more unwanted trips than another choice.
-pub table Kind   | key: Key {
-  stays          | 0
-  changes        | 0b10
-  changes_rating | 0b11
-  stays_unfit    | 1 << 124
-}
+// What a choice is by itself. Any of the later kinds is worse than the ones before it. A setting is
+// unfit if it leaves a cable unprotected, or has more unwanted trips than another choice.
+pub type Kind = stays | changes | changes_rating | stays_unfit
 
-// A key is a cost of one node's choice, as one number. The fields, from the one that matters most,
-// are an unfit setting, blackouts, other overlaps, moot ones, a change, and a change of rating.
-pub type Key = i128
-
-// The kinds of overlap, and where a key counts each. One is moot if its lower breaker feeds every
-// circuit, so that they're all cut off whichever of the two trips.
-pub table Harm | shift: Int {
-  blackout     | 96
-  overlap      | 64
-  moot         | 2
-}
-
-pub inline fn Harm.key(self, count: Int) -> Key { i128(count) << @shift }
+// The kinds of overlap. One is moot if its lower breaker feeds every circuit, so that they're all
+// cut off whichever of the two trips.
+pub type Harm = blackout | overlap | moot
 
 // `column` is where to find this choice in the rows of the nodes below.
 pub data Choice { column: u32, kind: Kind }
@@ -46,8 +31,8 @@ pub inline fn Node.rows_of(self, link: Size) -> [Row] { @rows.chunk(link, @choic
 
 // Whether one choice would always be picked before another, whatever is picked above it.
 inline fn Node.beats(self, one: Size, other: Size) -> Bool {
-  (key, other_key) = (@choices[one].kind.key, @choices[other].kind.key)
-  if key > other_key or (key == other_key and one >= other) { return false }
+  (rank, other_rank) = (Int(@choices[one].kind), Int(@choices[other].kind))
+  if rank > other_rank or (rank == other_rank and one >= other) { return false }
 
   var excess = [u8(0); lanes]
   for link in 0..@links.size {
