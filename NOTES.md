@@ -27,7 +27,6 @@ These are the ones that neither SPEC.md nor README.md gives.
 - The whole fault current passes through every breaker above the fault. So with generators in parallel, the tree should start where their currents have joined. A breaker that carries only a share of the fault isn't modeled.
 - The rules for cables follow IEC 60364-4-43. A verdict gives no credit for a breaker above the fault's own, even the cable's, or for current limiting.
 - The cable's limit is used at any time, though the standard stops at 5 s. So a weak fault can raise a false alarm: a 24 A cable is said to last 144 s at 24 A.
-- A position is the whole breaker's setting, with one tolerance band. For a breaker with several dials, list each combination that may be used.
 - A breaker below a cable doesn't save it from an overload. So if a feeder is rated above its cable and can't be moved, the only breaker below it may still be raised within its own cable's rating.
 - Starts aren't faults. No pair or cable is judged at them, and they aren't among the "Currents evaluated".
 - A breaker with no `cable`, which a fault may not trip, gets a "Left" line like any other.
@@ -43,7 +42,6 @@ These are the ones that neither SPEC.md nor README.md gives.
 
 - At a current that's exactly on a vertical drop, the band covers the whole drop. Two drops that meet at one current are an overlap there.
 - A pair passes at a current that's too low to trip the upstream breaker. If it may not trip the downstream one either, that's reported as unprotected, even with no cable.
-- A circuit is a live breaker with no live breaker below it. A blackout is an overlap with a breaker that feeds every circuit of that arrangement.
 - A fault on the top breaker's own bus isn't reported as a blackout, since no setting could prevent it.
 - A pair that overlaps in two arrangements is two findings. The suggestion counts it twice too, if both are everyday ones.
 - A reported range runs between failing tested currents, so the true one may be up to one step wider at each end.
