@@ -72,6 +72,7 @@ spec fn clears_faults(site: Station, index: Size, position: Size, grid: Axis) ->
 
 // All that a position has to do for its own breaker's loads and cable before it's advised.
 pub spec fn meets_position_spec(site: Station, index: Size, position: Size, grid: Axis) -> Bool {
+  opaque
   meets_load_and_overload_spec(site, index, position) and clears_faults(site, index, position, grid)
 }
 
